@@ -1,0 +1,181 @@
+// Reads one log line, in the layout that README.md gives: TIME QUEUE EVENT name=value …
+import time
+
+pub type QueueNumber = distinct Text where is_queue_number(it)
+
+// The domain is in lower case, so that one mailbox has one spelling.
+pub type Address = distinct Text
+
+// `offset` is the server's distance from UTC, in minutes.
+pub data Stamp { moment: Moment, offset: time.Offset }
+
+pub data Entry { at: Stamp, queue: QueueNumber, event: Event }
+
+pub type Event =
+  | received(Envelope)
+  | attempt(Attempt)
+  | bounce(QueueNumber, List<Address>)  // the notice's own number, and who it's for
+  | removed
+
+pub data Envelope { sender: Address, recipients: List<Address>, subject: Text = "" }
+pub data Attempt { recipients: List<Address>, answer: Answer, via: Text = "", reply: Text = "" }
+
+// A message that's `filtered` has passed the spam filter, and carries on under the new number.
+pub type Answer = delivered | deferred | failed | blocked | filtered(QueueNumber)
+
+pub type Problem =
+  | bad_time
+  | bad_queue_number
+  | unknown_event
+  | bad_field
+  | repeated_field(Text)
+  | missing_field(Text)
+  | bad_recipient
+  | same_queue_number
+
+pub fn Problem.explanation(self) -> Text {
+  match self {
+    :bad_time => "it doesn't begin with a time such as 2027-01-05T09:14:02Z"
+    :bad_queue_number => "a queue number has to be letters and digits"
+    :unknown_event => "its event isn't one that the layout has"
+    :bad_field => `a field has to be name=value or name="some words"`
+    :repeated_field(name) => "it has {name}= twice"
+    :missing_field(name) => "it needs a value for {name}="
+    :bad_recipient => "its to= has an empty address"
+    :same_queue_number => "its as= has to be a new queue number"
+  }
+}
+
+// Returns the date and time on the server's own clock, as in 2027-01-05 09:14:02.
+pub fn Stamp.wall_clock(self) -> Text {
+  local = @moment + 1m * @offset
+  clock = time.time_of_day(local)
+  hour = clock.hour.zero_pad(2)
+  "{time.date(local)} {hour}:{clock.minute.zero_pad(2)}:{clock.second.zero_pad(2)}"
+}
+
+pub fn parse(line: Str) -> Entry {
+  (time_word, after_time) = first_word(line)
+  (queue_word, after_queue) = first_word(after_time)
+  (event_word, rest) = first_word(after_queue)
+  (timestamp, offset) = time.Timestamp.parse_zoned(time_word) catch _ { fail Problem.bad_time }
+  queue = QueueNumber.of(queue_word) else fail Problem.bad_queue_number
+  event = parse_event(event_word, queue, rest)
+  Entry { at: Stamp { moment: timestamp.moment(), offset }, queue, event }
+}
+
+fn parse_event(word: Str, queue: QueueNumber, rest: Str) -> Event {
+  match word {
+    "received" => :received(parse_fields(rest).envelope())
+    "delivered" => :attempt(parse_fields(rest).attempt(:delivered))
+    "deferred" => :attempt(parse_fields(rest).attempt(:deferred))
+    "failed" => :attempt(parse_fields(rest).attempt(:failed))
+    "blocked" => :attempt(parse_fields(rest).attempt(:blocked))
+    "filtered" => {
+      fields = parse_fields(rest)
+      :attempt(fields.attempt(:filtered(fields.new_number(queue))))
+    }
+    "bounce" => {
+      fields = parse_fields(rest)
+      :bounce(fields.new_number(queue), fields.recipients())
+    }
+    "removed" => {
+      _ = parse_fields(rest)  // It needs none, but other text may be a second line run into it.
+      :removed
+    }
+    else => fail Problem.unknown_event
+  }
+}
+
+fn is_queue_number(word: Str) -> Bool {
+  not word.is_empty() and word.bytes.all(byte => byte.is_letter() or byte.is_digit())
+}
+
+const blank = ascii_set(" \t")
+
+// Returns the first word, and what follows it.
+fn first_word(text: Str) -> (Str, Str) {
+  trimmed = text.trim_start()
+  end = trimmed.find_in(blank) else trimmed.size
+  (trimmed[..end], trimmed[end..])
+}
+
+type Fields { values: Map<Text, Text> }
+
+fn parse_fields(text: Str) -> Fields {
+  var values = Map<Text, Text>(), rest = text.trim()
+  while not rest.is_empty() {
+    (name, some(after_name)) = rest.cut('=') else fail Problem.bad_field
+    if name.is_empty() or name.find_in(blank) is not none { fail Problem.bad_field }
+    if values.has(name) { fail Problem.repeated_field(name) }
+    (value, size) = first_value(after_name) else fail Problem.bad_field
+    values[name] = value
+    rest = after_name[size..].trim_start()
+  }
+
+  Fields { values }
+}
+
+// Returns the value that `text` begins with, and how many bytes it takes up there.
+fn first_value(text: Str) -> (Text, Size)? {
+  if not text.starts_with(`"`) {
+    size = text.find_in(blank) else text.size
+    return (Text(text[..size]), size)
+  }
+
+  var value = "", size = 1, is_escaped = false
+  for char in text[1..].chars {
+    size += char.utf8_size()
+    if is_escaped or char is not '"' | '\\' {
+      value.push_char(char)
+      is_escaped = false
+    } else if char == '\\' {
+      is_escaped = true
+    } else {
+      is_at_word_end = size == text.size or blank.has(text[size])
+      return if is_at_word_end { (value, size) } else { none }
+    }
+  }
+
+  none
+}
+
+fn Fields.required(self, name: Str) -> Str {
+  value = @optional(name).trim()
+  if value.is_empty() { fail Problem.missing_field(name) }
+  value
+}
+
+fn Fields.optional(self, name: Str) -> Str { @values.get(name) else "" }
+
+fn Fields.envelope(self) -> Envelope {
+  sender = address(@required("from"))
+  Envelope { sender, recipients: @recipients(), subject: @optional("subject") }
+}
+
+fn Fields.attempt(self, take answer: Answer) -> Attempt {
+  Attempt { recipients: @recipients(), answer, via: @optional("via"), reply: @optional("reply") }
+}
+
+fn Fields.new_number(self, current: QueueNumber) -> QueueNumber {
+  number = QueueNumber.of(@required("as")) else fail Problem.bad_queue_number
+  if number == current { fail Problem.same_queue_number }
+  number
+}
+
+// An address that's listed twice counts once.
+fn Fields.recipients(self) -> List<Address> {
+  var found = Set<Address>()
+  for written in @required("to").split(',') {
+    if written.is_blank() { fail Problem.bad_recipient }
+    found.add(address(written.trim()))
+  }
+
+  found.keys()
+}
+
+// A server may treat Ann@ and ann@ as two mailboxes, so the part before the @ keeps its case.
+pub fn address(written: Str) -> Address {
+  (mailbox, some(domain)) = written.cut_last('@') else return Address(written)
+  Address("{mailbox}@{domain.lower_ascii()}")
+}

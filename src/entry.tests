@@ -1,0 +1,83 @@
+const noon = "2027-01-05T12:00:00Z"
+
+fn event_in(rest: Str) -> Event { parse("{noon} A1 {rest}").event }
+
+fn addresses(written: [Str]) -> List<Address> { written.map(each_one => Address(each_one)) }
+
+test "a line has a time, a queue number and an event" {
+  line = parse("2027-01-05T09:14:02.5+01:00 \t4F2a1  removed ")
+  expect line.queue == "4F2a1" and line.event is :removed
+  expect line.at.moment == time.parse("2027-01-05T08:14:02.5Z")
+  expect line.at.wall_clock() == "2027-01-05 09:14:02"
+}
+
+test "the earliest and latest times can be shown" {
+  expect parse("0000-01-01T00:00:00Z A removed").at.wall_clock() == "0000-01-01 00:00:00"
+  expect parse("9999-12-31T23:59:59+23:59 A removed").at.wall_clock() == "9999-12-31 23:59:59"
+}
+
+test "a received line gives the envelope" {
+  expect event_in(`received from=may@far to=ann@home,bob@home subject="Hi there" size=9`)
+    == :received(Envelope {
+      sender: Address("may@far"),
+      recipients: addresses(["ann@home", "bob@home"]),
+      subject: "Hi there",
+    })
+}
+
+test "each kind of attempt is read" {
+  (word, answer) = each(
+    ("delivered", Answer.delivered),
+    ("deferred", Answer.deferred),
+    ("failed", Answer.failed),
+    ("blocked", Answer.blocked),
+    ("filtered as=B2", Answer.filtered(QueueNumber("B2"))),
+  )
+  expect event_in("{word} reply=\"250 to=bob@home\" to=ann@home via=mx") == :attempt(Attempt {
+    recipients: addresses(["ann@home"]),
+    answer,
+    via: "mx",
+    reply: "250 to=bob@home",
+  })
+}
+
+test "a bounce line gives the notice's number" {
+  expect event_in("bounce as=C3 to=may@far") == :bounce(QueueNumber("C3"), addresses(["may@far"]))
+}
+
+test "a domain's case is ignored, and a mailbox's isn't" {
+  expect event_in(`failed to="Ann@HOME, ann@Home,ann@home,root"`) is :attempt(attempt)
+    and attempt.recipients == addresses(["Ann@home", "ann@home", "root"])
+}
+
+test "any subject can be written in quotes" (subject: Text) {
+  escaped = subject.replace(`\`, `\\`).replace(`"`, `\"`)
+  expect event_in("received subject=\"{escaped}\" from=a to=b") is :received(envelope)
+    and envelope.subject == subject
+}
+
+test "a line outside the layout is refused with its reason" {
+  expect parse("") fails :bad_time
+  expect parse("Jan  5 09:14:02 A1 removed") fails :bad_time
+  expect parse("2027-02-30T00:00:00Z A1 removed") fails :bad_time
+  expect parse(noon) fails :bad_queue_number
+  expect parse("{noon} A1: removed") fails :bad_queue_number
+  expect event_in("") fails :unknown_event
+  expect event_in("connect from far") fails :unknown_event
+  expect event_in("removed {noon} B2 removed") fails :bad_field
+  expect event_in("delivered to=ann bob via=mx") fails :bad_field
+  expect event_in("delivered =ann") fails :bad_field
+  expect event_in(`delivered to=ann reply="cut of`) fails :bad_field
+  expect event_in(`delivered to=ann reply="a"b=c`) fails :bad_field
+  expect event_in("delivered to=ann to=bob") fails :repeated_field("to")
+  expect event_in("delivered to= via=mx") fails :missing_field("to")
+  expect event_in("received to=ann") fails :missing_field("from")
+  expect event_in("filtered to=ann") fails :missing_field("as")
+  expect event_in("received from=may to=ann,") fails :bad_recipient
+  expect event_in("filtered to=ann as=B-2") fails :bad_queue_number
+  expect event_in("bounce to=may as=A1") fails :same_queue_number
+}
+
+test "no text after an event makes the parser panic" (rest: Text) {
+  _ = event_in("{each("received from=", "filtered to=\"", "bounce ")}{rest}") catch _ { :removed }
+}
