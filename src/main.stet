@@ -1,20 +1,44 @@
-// mailtrail LOG
+// mailtrail LOG...
 //
-// Reads a mail server's log, and shows it on the terminal until the user quits.
+// Reads a mail server's logs, and shows them on the terminal until the user quits.
 import cli
 import io
 import screen_io { ScreenIo }
 import terminal
 import extra/term_ui as ui
+import ./logs { Logs }
 import ./view
 
 // Shows what happened to each message in a mail server's logs.
-data Options { file: cli.File }
+data Options { files: Files }
 
-Options is cli.Cli { file as "LOG" }
+type Files = List<cli.File> where it.size > 0
+
+Options is cli.Cli { files as "LOG" }
+
+type Compressed { name: Text }
+
+Compressed is Shown {
+  fn text(self) -> LogLine { "{@name} is compressed, so unpack it with gunzip first" }
+}
+
+const gzip_signature: [u8] = [0x1f, 0x8b]
 
 // How long the program has to finish after a signal such as SIGTERM.
 const time_to_stop = 5s
+
+// A file that's named twice is read once, or each of its lines would count twice.
+fn load(files: [cli.File]) -> Logs {
+  var loaded = List<Logs>()
+  for index, file in files {
+    if files[..index].any(earlier => io.is_same_file(earlier.path(), file.path())) { continue }
+    contents = io.read(file.path())
+    if contents.starts_with(gzip_signature) { fail Compressed { name: file.text() } }
+    loaded.push(logs.read_file(file.text(), contents))
+  }
+
+  logs.merge(loaded)
+}
 
 // Takes over the terminal, runs the view until it ends, and then puts the terminal back.
 fn run_on_screen(edit lines: List<Text>) -> ui.Ending {
@@ -31,8 +55,8 @@ fn run_on_screen(edit lines: List<Text>) -> ui.Ending {
 
 fn main() -> u8 {
   options = cli.read<Options>("mailtrail") catch e { return cli.report(e) }
-  contents = io.read(options.file.path()) catch e { return io.report(1, "mailtrail: {e}") }
-  var lines = contents.utf8_lossy().lines().map(line => Text(line))
+  loaded = load(options.files) catch e { return io.report(1, "mailtrail: {e}") }
+  var lines = loaded.lines.map(line => line.source.text)
   ending = run_on_screen(edit lines) catch e {
     return io.report(1, "mailtrail: can't use the terminal: {e}")
   }

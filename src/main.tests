@@ -52,3 +52,23 @@ test "it names a log that it can't read" {
   Env.arguments = ["gone.log"]
   expect main() == 1 and Log.lines == [`mailtrail: "gone.log": no such file or folder`]
 }
+
+test "a compressed log is refused, and not shown as thousands of bad lines" {
+  run_as_written()
+  Fs.files["mail.log.2.gz"] = [0x1f, 0x8b, 8, 0]
+  Env.arguments = ["mail.log", "mail.log.2.gz"]
+  expect main() == 1
+  expect Log.lines == [`mailtrail: "mail.log.2.gz" is compressed, so unpack it with gunzip first`]
+}
+
+test "it needs at least one log" {
+  run_as_written()
+  Env.arguments = []
+  expect main() == 2
+}
+
+test "a file that's named twice is read once" {
+  run_as_written()
+  Env.arguments = ["mail.log", "./mail.log"]
+  expect load(cli.read<Options>("mailtrail").files).lines.size == 2
+}
