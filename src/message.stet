@@ -1,0 +1,134 @@
+// One message's history, and what it says about the outcome.
+import ./entry { Address, QueueNumber }
+
+pub type MessageId = Size  // a position among all the messages
+pub type LineId = Size     // a position among all the log lines
+pub type StayId = Size     // a position among one message's stays
+
+pub type Outcome = delivered | failed | unknown
+
+// What became of the message for one recipient.
+pub table Fate | outcome: Outcome {
+  delivered    | :delivered
+  refused      | :failed
+  blocked      | :failed
+  dropped      | :failed  // It left the queue while it was still waiting.
+  waiting      | :unknown
+}
+
+pub type Origin =
+  | received(sender: Address, subject: Text)
+  | notice(about: MessageId)
+  | not_logged  // Its first line is missing, and with it the list of recipients.
+
+// The time that a message spends in the queue under one number. Each pass through the spam filter
+// begins another.
+pub data Stay { number: QueueNumber, lines: List<LineId>, has_left: Bool = false }
+
+// `stay` is the one that the recipient's copy is in afterward, which is a new one after the filter.
+pub data Attempt { line: LineId, result: AttemptResult, stay: StayId }
+
+pub type AttemptResult = delivered | deferred | failed | blocked | filtered
+
+pub type Message {
+  pub readonly origin: Origin,
+  pub readonly stays: List<Stay>,
+  pub readonly recipients: Map<Address, List<Attempt>>,
+  pub readonly notices: List<MessageId> = [],
+}
+  claim @stays.size > 0
+  claim every _, attempts in @recipients {
+    every attempt in attempts { attempt.stay < @stays.size }
+  }
+
+pub fn Message.new(take origin: Origin, take first_stay: Stay, addresses: [Address]) -> Message {
+  claim result.origin == origin and result.stays == [first_stay] and result.notices.is_empty()
+  claim every address: Address { result.recipients.has(address) == addresses.has(address) }
+  claim every _, attempts in result.recipients { attempts.is_empty() }
+
+  var recipients = Map<Address, List<Attempt>>()
+  for address in addresses { recipients[address] = [] }
+  Message { origin, stays: [first_stay], recipients }
+}
+
+pub fn Message.add_stay(edit self, take stay: Stay) -> StayId {
+  @stays.push(stay)
+  @stays.size - 1
+}
+
+pub fn Message.add_line(edit self, stay: StayId, line: LineId) { @stays[stay].lines.push(line) }
+
+pub fn Message.leave_queue(edit self, stay: StayId) { @stays[stay].has_left = true }
+
+pub fn Message.add_notice(edit self, notice: MessageId) { @notices.push(notice) }
+
+// An address that wasn't on the envelope becomes a recipient too.
+pub fn Message.add_attempt(edit self, address: Address, attempt: Attempt) {
+  require attempt.stay < @stays.size
+  claim @recipients.get(address) is some(attempts)
+    and attempts == ((old @recipients).get(address) else []) + [attempt]
+  claim every other: Address {
+    other == address or @recipients.get(other) == (old @recipients).get(other)
+  }
+
+  @recipients.get_or_insert(address, []).push(attempt)
+}
+
+// Returns the fate of the recipient who had these attempts.
+pub fn Message.fate(self, attempts: [Attempt]) -> Fate {
+  claim (result.outcome is :delivered) == ended_in_success(attempts)
+  claim (result.outcome is :failed) == ended_in_failure(@stays, attempts)
+
+  last = attempts.last() else return unfinished_fate(@stays[0])
+  match last.result {
+    :delivered => :delivered
+    :failed => :refused
+    :blocked => :blocked
+    :deferred | :filtered => unfinished_fate(@stays[last.stay])
+  }
+}
+
+fn unfinished_fate(stay: Stay) -> Fate {
+  if stay.has_left { :dropped } else { :waiting }
+}
+
+pub fn Message.outcome(self) -> Outcome {
+  // It's delivered exactly when the logs list its recipients, and each one's last attempt
+  // succeeded.
+  claim (result is :delivered)
+    == (@origin is not :not_logged
+      and not @recipients.is_empty()
+      and every _, attempts in @recipients { ended_in_success(attempts) })
+
+  // It has failed exactly when that's certain for some recipient. Anything else is unknown.
+  claim (result is :failed) == any _, attempts in @recipients { ended_in_failure(@stays, attempts) }
+
+  // Nobody is told that it arrived while there's a recipient to whom it was never handed over.
+  claim if result is :delivered {
+    every _, attempts in @recipients { attempts.any(attempt => attempt.result is :delivered) }
+  }
+
+  // Nobody is told that it's lost while the server is still trying, and has had no refusal.
+  claim if result is :failed {
+    @stays.any(stay => stay.has_left) or any _, attempts in @recipients {
+      attempts.any(attempt => attempt.result is :failed | :blocked)
+    }
+  }
+
+  if @recipients.any((_, attempts) => @fate(attempts).outcome is :failed) { return :failed }
+  if @origin is :not_logged or @recipients.is_empty() { return :unknown }
+  has_reached_all = @recipients.all((_, attempts) => @fate(attempts) is :delivered)
+  if has_reached_all { :delivered } else { :unknown }
+}
+
+spec fn ended_in_success(attempts: [Attempt]) -> Bool {
+  attempts.size > 0 and attempts[attempts.size - 1].result is :delivered
+}
+
+// The last attempt was refused for good, or the recipient's copy left the queue undelivered.
+spec fn ended_in_failure(stays: [Stay], attempts: [Attempt]) -> Bool {
+  is_refused = attempts.last() is some(last) and last.result is :failed | :blocked
+  holder = attempts.last()?.stay else 0
+  has_left = stays.get(holder) is some(stay) and stay.has_left
+  is_refused or (has_left and not ended_in_success(attempts))
+}
