@@ -9,7 +9,7 @@ pub type Address = distinct Text
 // `offset` is the server's distance from UTC, in minutes.
 pub data Stamp { moment: Moment, offset: time.Offset }
 
-pub data Entry { at: Stamp, queue: QueueNumber, event: Event }
+pub data Entry { at: Stamp, queue: QueueNumber, event: Event } where event.new_number() != queue
 
 pub type Event =
   | received(Envelope)
@@ -22,6 +22,15 @@ pub data Attempt { recipients: List<Address>, answer: Answer, via: Text = "", re
 
 // A message that's `filtered` has passed the spam filter, and carries on under the new number.
 pub type Answer = delivered | deferred | failed | blocked | filtered(QueueNumber)
+
+// Returns the number that the event gives to a renumbered message or a bounce notice.
+pub fn Event.new_number(self) -> QueueNumber? {
+  match self {
+    :attempt(attempt) => if attempt.answer is :filtered(number) { number } else { none }
+    :bounce(number, _) => number
+    :received(_) | :removed => none
+  }
+}
 
 pub type Problem =
   | bad_time
@@ -60,11 +69,12 @@ pub fn parse(line: Str) -> Entry {
   (event_word, rest) = first_word(after_queue)
   (timestamp, offset) = time.Timestamp.parse_zoned(time_word) catch _ { fail Problem.bad_time }
   queue = QueueNumber.of(queue_word) else fail Problem.bad_queue_number
-  event = parse_event(event_word, queue, rest)
+  event = parse_event(event_word, rest)
+  if event.new_number() == queue { fail Problem.same_queue_number }
   Entry { at: Stamp { moment: timestamp.moment(), offset }, queue, event }
 }
 
-fn parse_event(word: Str, queue: QueueNumber, rest: Str) -> Event {
+fn parse_event(word: Str, rest: Str) -> Event {
   match word {
     "received" => :received(parse_fields(rest).envelope())
     "delivered" => :attempt(parse_fields(rest).attempt(:delivered))
@@ -73,11 +83,11 @@ fn parse_event(word: Str, queue: QueueNumber, rest: Str) -> Event {
     "blocked" => :attempt(parse_fields(rest).attempt(:blocked))
     "filtered" => {
       fields = parse_fields(rest)
-      :attempt(fields.attempt(:filtered(fields.new_number(queue))))
+      :attempt(fields.attempt(:filtered(fields.new_number())))
     }
     "bounce" => {
       fields = parse_fields(rest)
-      :bounce(fields.new_number(queue), fields.recipients())
+      :bounce(fields.new_number(), fields.recipients())
     }
     "removed" => {
       _ = parse_fields(rest)  // It needs none, but other text may be a second line run into it.
@@ -157,10 +167,8 @@ fn Fields.attempt(self, take answer: Answer) -> Attempt {
   Attempt { recipients: @recipients(), answer, via: @optional("via"), reply: @optional("reply") }
 }
 
-fn Fields.new_number(self, current: QueueNumber) -> QueueNumber {
-  number = QueueNumber.of(@required("as")) else fail Problem.bad_queue_number
-  if number == current { fail Problem.same_queue_number }
-  number
+fn Fields.new_number(self) -> QueueNumber {
+  QueueNumber.of(@required("as")) else fail Problem.bad_queue_number
 }
 
 // An address that's listed twice counts once.

@@ -1,0 +1,134 @@
+// Joins log lines by queue number into one history for each message.
+import ./entry { Address, Entry, QueueNumber }
+import ./logs { Line }
+import ./message { Attempt, AttemptResult, LineId, Message, MessageId, Origin, Stay, StayId }
+
+pub data Place { message: MessageId, stay: StayId }
+
+// `in_queue` says who holds each queue number, as of the latest line.
+pub type Histories {
+  pub readonly messages: List<Message> = [],
+  in_queue: Map<QueueNumber, Place> = Map(),
+}
+  // A number only ever leads to a stay that has that number, and that hasn't left.
+  claim every number, place in @in_queue { is_queued_as(@messages, place, number) }
+
+spec fn is_queued_as(messages: [Message], place: Place, number: QueueNumber) -> Bool {
+  place.message < messages.size
+    and messages[place.message].stays.get(place.stay) is some(stay)
+    and stay.number == number
+    and not stay.has_left
+}
+
+// Returns the messages in the order in which they first appear.
+pub fn assemble(lines: [Line]) -> List<Message> {
+  var histories = Histories {}
+  for id, line in lines { _ = histories.add(id, line.entry) }
+  histories.messages
+}
+
+// Adds a line to the history that it belongs to, and returns where it went.
+pub fn Histories.add(edit self, line: LineId, logged: Entry) -> Place {
+  // A line continues the message that holds its number. If none does, or the line says that a
+  // message was received, it starts a new history.
+  claim if logged.event is not :received(_) and (old @in_queue).get(logged.queue) is some(holder) {
+    result == holder
+  } else {
+    result.message == (old @messages).size
+  }
+
+  // The line is recorded there, and no other history changes.
+  claim @messages[result.message].stays[result.stay].lines.last() == line
+  claim every id in 0..(old @messages).size {
+    id == result.message or identical(@messages[id], (old @messages)[id])
+  }
+
+  // A number is free again after `removed`, and not before.
+  claim @in_queue.get(logged.queue) == if logged.event is :removed { none } else { result }
+
+  // The spam filter's new number continues this same history.
+  claim if logged.event is :attempt(attempt) and attempt.answer is :filtered(number) {
+    @in_queue.get(number) is some(next) and next.message == result.message
+  }
+
+  // A bounce's new number starts a history for the notice, and each links to the other.
+  claim if logged.event is :bounce(number, _) {
+    @in_queue.get(number) is some(notice)
+      and notice.message >= (old @messages).size
+      and @messages[notice.message].origin == :notice(result.message)
+      and @messages[result.message].notices.last() == notice.message
+  }
+
+  // No other number changes hands.
+  claim every other: QueueNumber {
+    other == logged.queue
+      or logged.event.new_number() == other
+      or @in_queue.get(other) == (old @in_queue).get(other)
+  }
+
+  // Whatever is logged later, a message that has left the queue keeps its history.
+  claim every id, before in old @messages {
+    if before.stays.all(stay => stay.has_left) { identical(@messages[id], before) }
+  }
+
+  place = @place_line(line, logged)
+  match logged.event {
+    :received(_) => {}
+    :attempt(attempt) => @add_attempt(place, line, attempt)
+    :bounce(number, recipients) => {
+      notice = @start(:notice(place.message), number, line, recipients)
+      @messages[place.message].add_notice(notice.message)
+    }
+    :removed => {
+      _ = @in_queue.swap_remove(logged.queue)
+      @messages[place.message].leave_queue(place.stay)
+    }
+  }
+
+  place
+}
+
+fn Histories.place_line(edit self, line: LineId, logged: Entry) -> Place {
+  if logged.event is :received(envelope) {
+    origin = Origin.received(envelope.sender, envelope.subject)
+    return @start(origin, logged.queue, line, envelope.recipients)
+  }
+
+  holder = @in_queue.get(logged.queue) else return @start(:not_logged, logged.queue, line, [])
+  @messages[holder.message].add_line(holder.stay, line)
+  holder
+}
+
+// If the number seems to be in use, its last holder's `removed` line is missing. That message gets
+// no more lines under it, and isn't marked as having left, since the logs don't say how it ended.
+fn Histories.start(
+  edit self,
+  take origin: Origin,
+  number: QueueNumber,
+  line: LineId,
+  recipients: [Address],
+) -> Place {
+  place = Place { message: @messages.size, stay: 0 }
+  @messages.push(Message(origin, Stay { number, lines: [line] }, recipients))
+  @in_queue[number] = place
+  place
+}
+
+fn Histories.add_attempt(edit self, place: Place, line: LineId, attempt: entry.Attempt) {
+  var stay = place.stay
+  if attempt.answer is :filtered(number) {
+    stay = @messages[place.message].add_stay(Stay { number, lines: [line] })
+    @in_queue[number] = Place { message: place.message, stay }
+  }
+
+  recorded = Attempt { line, result: result_of(attempt.answer), stay }
+  for address in attempt.recipients { @messages[place.message].add_attempt(address, recorded) }
+}
+
+table result_of(answer: entry.Answer) -> AttemptResult {
+  :delivered   => :delivered
+  :deferred    => :deferred
+  :failed      => :failed
+  :blocked     => :blocked
+  :filtered(_) => :filtered
+}

@@ -1,0 +1,96 @@
+import ./message { Outcome }
+import ./samples { log_of }
+
+fn messages_in(lines: [Str]) -> List<Message> {
+  log = log_of(lines)
+  expect log.unreadable.is_empty()
+  assemble(log.lines)
+}
+
+fn outcomes(messages: [Message]) -> List<Outcome> { messages.map(each_one => each_one.outcome()) }
+
+// The lines of each of a message's stays.
+fn lines_of(found: Message) -> List<List<LineId>> { found.stays.map(stay => stay.lines) }
+
+test "interleaved lines are joined by queue number" {
+  messages = messages_in([
+    "A received from=may to=ann,bob",
+    "B received from=joe to=ann",
+    "A delivered to=ann",
+    "B deferred to=ann",
+    "A delivered to=bob",
+  ])
+  expect messages.map(lines_of) == [[[0, 2, 4]], [[1, 3]]]
+  expect outcomes(messages) == [:delivered, :unknown]
+}
+
+test "a number that's reused after its message has left starts a new history" {
+  messages = messages_in([
+    "A received from=may to=ann",
+    "A failed to=ann",
+    "A removed",
+    "A received from=joe to=ann",
+    "A delivered to=ann",
+    "A removed",
+    "A delivered to=ann",
+  ])
+  expect messages.map(lines_of) == [[[0, 1, 2]], [[3, 4, 5]], [[6]]]
+  expect outcomes(messages) == [:failed, :delivered, :unknown]
+}
+
+test "if the removed line is missing, the earlier message gets no credit from the later one" {
+  messages = messages_in([
+    "A received from=may to=ann",
+    "A deferred to=ann",
+    "A received from=joe to=ann",
+    "A delivered to=ann",
+    "A removed",
+  ])
+  expect outcomes(messages) == [:unknown, :delivered]
+}
+
+test "a history goes on through the spam filter, while its first number is used again" {
+  messages = messages_in([
+    "A received from=may to=ann",
+    "A filtered to=ann as=B",
+    "A removed",
+    "A received from=joe to=ann",
+    "B delivered to=ann",
+  ])
+  expect messages.map(lines_of) == [[[0, 1, 2], [1, 4]], [[3]]]
+  expect outcomes(messages) == [:delivered, :unknown]
+}
+
+test "passing the spam filter isn't delivery" {
+  messages = messages_in(["A received from=may to=ann", "A filtered to=ann as=B", "A removed"])
+  expect outcomes(messages) == [:unknown]
+}
+
+test "the filter may split a message, and give it a number that it had before" {
+  messages = messages_in([
+    "A received from=may to=ann,bob",
+    "A filtered to=ann as=B",
+    "A filtered to=bob as=C",
+    "A removed",
+    "B delivered to=ann",
+    "C filtered to=bob as=A",
+    "C removed",
+    "A delivered to=bob",
+  ])
+  expect messages.map(lines_of) == [[[0, 1, 2, 3], [1, 4], [2, 5, 6], [5, 7]]]
+  expect outcomes(messages) == [:delivered]
+}
+
+test "a bounce notice is a message of its own, and its delivery isn't the original's" {
+  messages = messages_in([
+    "C received from=joe to=bob",
+    "C removed",
+    "A received from=may to=ann",
+    "A failed to=ann",
+    "A bounce as=C to=may",
+    "A removed",
+    "C delivered to=may",
+  ])
+  expect outcomes(messages) == [:failed, :failed, :delivered]
+  expect messages[1].notices == [2] and messages[2].origin == :notice(1)
+}

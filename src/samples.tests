@@ -1,0 +1,9 @@
+// Logs for the tests of several modules.
+import ./logs { Logs }
+
+// Makes mail.log from lines that have no time. They're a second apart, from 09:00:00.
+pub fn log_of(lines: [Str]) -> Logs {
+  start = Moment.from_seconds(1_799_139_600)
+  timed = List.filled_by(lines.size, index => "{start + 1s * index} {lines[index]}\n")
+  logs.read_file("mail.log", timed.join(""))
+}
