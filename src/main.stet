@@ -6,6 +6,7 @@ import io
 import screen_io { ScreenIo }
 import terminal
 import extra/term_ui as ui
+import ./app { App }
 import ./logs { Logs }
 import ./view
 
@@ -41,10 +42,10 @@ fn load(files: [cli.File]) -> Logs {
 }
 
 // Takes over the terminal, runs the view until it ends, and then puts the terminal back.
-fn run_on_screen(edit lines: List<Text>) -> ui.Ending {
+fn run_on_screen(edit app: App) -> ui.Ending {
   (ending, received) = terminal.full_screen(time_to_stop, screen => with ScreenIo = screen.io() {
-    ui.run(edit lines, (edit draft, edit provider) => with ui.View = edit provider {
-      view.show(draft)
+    ui.run(edit app, (edit draft, edit provider) => with ui.View = edit provider {
+      view.show(edit draft)
     })
   })
 
@@ -56,8 +57,8 @@ fn run_on_screen(edit lines: List<Text>) -> ui.Ending {
 fn main() -> u8 {
   options = cli.read<Options>("mailtrail") catch e { return cli.report(e) }
   loaded = load(options.files) catch e { return io.report(1, "mailtrail: {e}") }
-  var lines = loaded.lines.map(line => line.source.text)
-  ending = run_on_screen(edit lines) catch e {
+  var app = App(loaded)
+  ending = run_on_screen(edit app) catch e {
     return io.report(1, "mailtrail: can't use the terminal: {e}")
   }
 

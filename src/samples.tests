@@ -7,3 +7,7 @@ pub fn log_of(lines: [Str]) -> Logs {
   timed = List.filled_by(lines.size, index => "{start + 1s * index} {lines[index]}\n")
   logs.read_file("mail.log", timed.join(""))
 }
+
+const example_bytes: [u8] = embed "../examples/mail.log"
+
+pub fn example() -> Logs { logs.read_file("mail.log", example_bytes) }

@@ -1,9 +1,12 @@
-// What the screen shows, and what each key does.
+// Puts the screen together.
 import extra/term_ui as ui
+import ./app { App }
+import ./list_view
 
 // This runs again after every key, so it changes the state only inside a handler.
-pub fn show(lines: [Text]) {
-  ui.scroll_list("lines", lines.size, index => ui.label(lines[index]))
+pub fn show(edit app: App) {
+  list_view.show(edit app)
   if ui.is_pressed(:char('q'), help: "quit") { ui.quit() }
+  ui.separator()
   ui.key_help()
 }

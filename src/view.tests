@@ -1,7 +1,61 @@
 // A Session runs the view with no terminal.
+import extra/tui { Frame }
+import ./logs { Logs }
+import ./samples { example, log_of }
 
-test "the screen shows the log and the keys" {
-  var session = ui.Session.new((40, 10))
-  frame = session.render((edit provider) => with ui.View = edit provider { show(["a line"]) })
-  expect frame.text().contains("a line") and frame.text().contains("quit")
+const down = "\x1b[B"
+
+fn render(edit session: ui.Session, edit app: App) -> Frame {
+  session.render((edit provider) => with ui.View = edit provider { show(edit app) })
+}
+
+// Types each group of keys in turn, and returns the screen.
+fn frame_after(take log: Logs, groups: [Str]) -> Frame {
+  var app = App(log), session = ui.Session.new((80, 24))
+  for keys in groups { session.send_keys(keys) }
+  render(edit session, edit app)
+}
+
+// The rows that aren't blank or rules.
+fn rows_after(take log: Logs, groups: [Str]) -> List<Text> {
+  screen = frame_after(log, groups).text()
+  screen.lines()
+    .filter(row => not row.is_blank() and not row.starts_with("─"))
+    .map(row => Text(row.trim_end()))
+}
+
+fn selection_after(take log: Logs, groups: [Str]) -> Text {
+  ui.highlighted_text(frame_after(log, groups))
+}
+
+test "the list has each message once, newest first, with its outcome" {
+  expect rows_after(example(), []).join("\n").contains("""
+    ? unknown    bob@home.example → may@aunt.example, leo@cousin.example
+      1 of 2     2027-01-05 21:05:51  Dinner on Sunday?
+    ✓ delivered  ann@home.example → may@aunt.example
+      1 of 1     2027-01-05 08:02:19  Re: Photos from the lake
+    ✓ delivered  (this server) → may@aunt.example
+      1 of 1     2027-01-04 10:49:41  Bounce notice
+    ✗ failed     prizes@winner.example → ann@home.example
+      0 of 1     2027-01-04 09:31:12  You have WON
+    ✓ delivered  school@town.example → bob@home.example
+      1 of 1     2027-01-04 09:14:03  Term dates
+    ✗ failed     may@aunt.example → ann@home.example, grandpa@oldisp.example
+      1 of 2     2027-01-04 09:14:02  Photos from the lake
+    ? unknown    (sender not logged) → ann@home.example
+      1 of ?     2027-01-04 07:58:10  (its arrival isn't in these logs)
+    """)
+}
+
+test "Down moves the selection" {
+  expect selection_after(example(), [down]).contains("Re: Photos")
+}
+
+test "empty logs say so" {
+  expect rows_after(log_of([]), []).has("There are no messages in these logs.")
+}
+
+test "a subject can't send commands to the terminal" {
+  log = log_of(["A received from=may to=ann subject=\x1b[2Jhi"])
+  expect frame_after(log, []).text().contains("?[2Jhi")
 }
