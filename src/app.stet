@@ -1,17 +1,42 @@
 // The state of the interface. This module knows nothing about the screen or the keys.
 import ./archive { Archive }
+import ./filter { Filter }
 import ./logs { Logs }
-import ./message { MessageId }
+import ./message { MessageId, Outcome }
 
 // The state is copied at each key, so whatever grows with the logs is frozen.
 pub type App {
   pub readonly archive: Frozen<Archive>,
-  pub readonly listed: Frozen<List<MessageId>>,  // newest first
-  pub selected: Size = 0,                        // a position in `listed`
+  pub readonly filter: Filter = Filter {},
+  pub readonly listed: Frozen<List<MessageId>>,
+  pub selected: Size = 0,  // a position in `listed`
+  pub is_typing: Bool = false,
 }
+  // The list is never out of step with the filter.
+  claim @listed.value == @filter.select(@archive.messages)
 
 pub fn App.new(take logs: Logs) -> App {
   loaded = Archive(logs)
-  listed = List.filled_by(loaded.messages.size, id => Size(id)).reversed()
+  listed = Filter {}.select(loaded.messages)
   App { archive: Frozen.of(loaded), listed: Frozen.of(listed) }
+}
+
+// The same message stays selected if it still matches.
+pub fn App.set_filter(edit self, take filter: Filter) {
+  if filter == @filter { return }
+  listed = filter.select(@archive.messages)
+  @selected = if @listed.get(@selected) is some(id) { listed.find(id) else 0 } else { 0 }
+  @listed = Frozen.of(listed)
+  @filter = filter
+}
+
+pub fn App.filter_by_next_outcome(edit self) {
+  @set_filter(Filter { ..@filter, outcome: next_outcome(@filter.outcome) })
+}
+
+table next_outcome(current: Outcome?) -> Outcome? {
+  none             => :failed
+  some(:failed)    => :unknown
+  some(:unknown)   => :delivered
+  some(:delivered) => none
 }

@@ -6,7 +6,7 @@ import ./list_view
 // This runs again after every key, so it changes the state only inside a handler.
 pub fn show(edit app: App) {
   list_view.show(edit app)
-  if ui.is_pressed(:char('q'), help: "quit") { ui.quit() }
+  if not app.is_typing and ui.is_pressed(:char('q'), help: "quit") { ui.quit() }
   ui.separator()
   ui.key_help()
 }

@@ -4,6 +4,7 @@ import ./logs { Logs }
 import ./samples { example, log_of }
 
 const down = "\x1b[B"
+const escape = "\x1b"
 
 fn render(edit session: ui.Session, edit app: App) -> Frame {
   session.render((edit provider) => with ui.View = edit provider { show(edit app) })
@@ -58,4 +59,35 @@ test "empty logs say so" {
 test "a subject can't send commands to the terminal" {
   log = log_of(["A received from=may to=ann subject=\x1b[2Jhi"])
   expect frame_after(log, []).text().contains("?[2Jhi")
+}
+
+fn heading_after(groups: [Str]) -> Text {
+  rows_after(example(), groups)[..2].join(" ").words().list().join(" ")
+}
+
+test "the list narrows as an address is typed" {
+  expect heading_after(["/grand"]).ends_with("1 of 7 messages Address: grand Outcome: any")
+  expect selection_after(example(), ["/grand\r"]).contains("Photos from the lake")
+}
+
+test "letters that are shortcuts elsewhere are just letters in the address" {
+  rows = rows_after(example(), ["/qo/"])
+  expect rows[1].starts_with("Address: qo/") and rows[2] == "No message matches."
+}
+
+test "o goes through the outcomes" {
+  expect heading_after(["o"]).ends_with("2 of 7 messages Address: any Outcome: failed")
+  expect heading_after(["oo"]).ends_with("2 of 7 messages Address: any Outcome: unknown")
+  expect heading_after(["ooo"]).ends_with("3 of 7 messages Address: any Outcome: delivered")
+  expect heading_after(["oooo"]) == heading_after([])
+}
+
+test "Escape drops the address that's being typed, and then the whole filter" {
+  expect heading_after(["o/may\r"]).ends_with("1 of 7 messages Address: may Outcome: failed")
+  expect heading_after(["o/may", escape]) == heading_after(["o"])
+  expect heading_after(["o/may\r", escape]) == heading_after([])
+}
+
+test "a message stays selected when the filter changes" {
+  expect selection_after(example(), ["o", down, escape]).contains("may@aunt.example → ann")
 }
