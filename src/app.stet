@@ -3,6 +3,7 @@ import ./archive { Archive }
 import ./filter { Filter }
 import ./logs { Logs }
 import ./message { MessageId, Outcome }
+import ./page { Page }
 
 // The state is copied at each key, so whatever grows with the logs is frozen.
 pub type App {
@@ -11,6 +12,7 @@ pub type App {
   pub readonly listed: Frozen<List<MessageId>>,
   pub selected: Size = 0,  // a position in `listed`
   pub is_typing: Bool = false,
+  pub pages: List<Page> = [],  // those that are open over the list, with the visible one last
 }
   // The list is never out of step with the filter.
   claim @listed.value == @filter.select(@archive.messages)
@@ -40,3 +42,16 @@ table next_outcome(current: Outcome?) -> Outcome? {
   some(:unknown)   => :delivered
   some(:delivered) => none
 }
+
+// Opens the selected message, or acts on the selected row of the visible page.
+pub fn App.open_selected(edit self) {
+  edit current = @pages.last() else {
+    if @listed.get(@selected) is some(id) { @pages.push(Page(@archive, id)) }
+    return
+  }
+
+  row = current.rows.get(current.selected) else return
+  if row is :recipient(address) { current.toggle_fold(@archive, address) }
+}
+
+pub fn App.go_back(edit self) { _ = @pages.pop() }

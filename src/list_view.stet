@@ -65,6 +65,7 @@ fn message_list(edit app: App) {
 }
 
 fn shortcuts(edit app: App) {
+  if ui.is_pressed(:enter, help: "open") or ui.is_pressed(:right) { app.open_selected() }
   if ui.is_pressed(:char('/'), help: "address") { app.is_typing = true }
   if ui.is_pressed(:char('o'), help: "outcome") { app.filter_by_next_outcome() }
   if app.filter.is_active() and ui.is_pressed(:escape, help: "show all") {
@@ -74,11 +75,9 @@ fn shortcuts(edit app: App) {
 
 fn message_item(loaded: Archive, id: MessageId) {
   shown = loaded.messages[id]
-  badge = wording.badge(shown.outcome())
   addresses = "{wording.sender(shown)} → {wording.recipients(shown)}"
-  ui.styled_text([badge, Run { text: addresses }], wraps: false)
+  ui.styled_text([wording.badge(shown.outcome()), Run { text: addresses }], wraps: false)
 
-  reach = "  {wording.reach(shown)}".pad_end(badge.text.char_count())
-  details = Run { text: "{reach}{loaded.first_seen(id).wall_clock()}  ", style: muted }
+  details = wording.reach_and_time(loaded, id)
   ui.styled_text([details, Run { text: wording.subject(shown) }], wraps: false)
 }

@@ -91,3 +91,56 @@ test "Escape drops the address that's being typed, and then the whole filter" {
 test "a message stays selected when the filter changes" {
   expect selection_after(example(), ["o", down, escape]).contains("may@aunt.example → ann")
 }
+
+// These keys open Aunt May's photos, which bounced for Grandpa.
+const open_photos = "/grandpa\r\r"
+
+test "an opened message shows each recipient's attempts" {
+  expect rows_after(example(), [open_photos]).join("\n").starts_with("""
+    ✗ failed     Photos from the lake
+      1 of 2     2027-01-04 09:14:02  from may@aunt.example
+    ✓ delivered  ann@home.example
+        2027-01-04 09:14:04  4F2A1  passed the spam filter → 7B3C9
+                                    clean, score 0.4
+        2027-01-04 09:14:05  7B3C9  delivered via mailbox
+    ✗ failed     grandpa@oldisp.example  the server gave up
+        2027-01-04 09:14:04  4F2A1  passed the spam filter → 7B3C9
+                                    clean, score 0.4
+        2027-01-04 09:14:35  7B3C9  deferred via mx.oldisp.example
+                                    connection timed out
+        2027-01-04 09:44:40  7B3C9  deferred via mx.oldisp.example
+                                    451 4.7.1 greylisted, try again later
+        2027-01-04 10:49:41  7B3C9  failed via mx.oldisp.example
+                                    552 5.2.2 mailbox is full
+    """)
+}
+
+test "a recipient who wasn't reached has the reason beside them" {
+  (last_line, expected) = each(
+    ("A deferred to=ann", "? unknown    ann  the logs end before an outcome"),
+    ("A blocked to=ann", "✗ failed     ann  stopped by the spam filter"),
+    ("A removed", "✗ failed     ann  it left the queue undelivered"),
+  )
+  expect rows_after(log_of(["A received from=may to=ann", last_line]), ["\r"]).has(expected)
+}
+
+test "a message whose arrival is missing says why it isn't known to be delivered" {
+  rows = rows_after(log_of([each("A delivered to=ann", "A removed")]), ["\r"])
+  expect rows[0].starts_with("? unknown") and rows[2].contains("don't list its recipients")
+}
+
+test "Enter hides a recipient's attempts, and shows them again" {
+  rows = rows_after(example(), [open_photos, "\r"])
+  expect rows[2].ends_with("(2 attempts hidden)") and rows[3].contains("grandpa")
+  expect rows_after(example(), [open_photos, "\r\r"]) == rows_after(example(), [open_photos])
+}
+
+test "Escape goes back to the list as it was" {
+  (before, after) = (["o", down], ["o", down, "\r", escape])
+  expect rows_after(example(), after) == rows_after(example(), before)
+  expect selection_after(example(), after) == selection_after(example(), before)
+}
+
+test "Enter does nothing when the list is empty" {
+  expect rows_after(example(), ["/nobody\r\r"]).has("No message matches.")
+}

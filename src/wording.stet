@@ -1,17 +1,22 @@
 // The words and colors that several screens share.
 import extra/tui { Run, Style }
-import ./message { Message, Outcome }
+import ./archive { Archive }
+import ./message { Message, MessageId, Outcome }
 
 pub const muted = Style { dim: true }
 pub const strong = Style { bold: true }
 
+const badge_width = 13
+
 // Each outcome has a mark and a word too, so that none depends on color.
 pub fn badge(outcome: Outcome) -> Run {
-  match outcome {
-    :delivered => Run { text: "✓ delivered  ", style: Style { color: :green } }
-    :failed => Run { text: "✗ failed     ", style: Style { color: :red, bold: true } }
-    :unknown => Run { text: "? unknown    ", style: Style { color: :yellow } }
+  (mark, style) = match outcome {
+    :delivered => ("✓", Style { color: :green })
+    :failed => ("✗", Style { color: :red, bold: true })
+    :unknown => ("?", Style { color: :yellow })
   }
+
+  Run { text: "{mark} {outcome.name}".pad_end(badge_width), style }
 }
 
 pub fn sender(shown: Message) -> Text {
@@ -35,12 +40,12 @@ pub fn subject(shown: Message) -> Text {
   }
 }
 
-// Says how many recipients it reached, as in "1 of 2". The total is ? if the logs don't give it.
-pub fn reach(shown: Message) -> Text {
+// Says how many recipients it reached, as in "1 of 2", and when it was first seen. It goes on the
+// row below a badge, and lines up with what follows that.
+pub fn reach_and_time(loaded: Archive, id: MessageId) -> Run {
+  shown = loaded.messages[id]
   reached = shown.recipients.count((_, attempts) => shown.fate(attempts) is :delivered)
-  if shown.origin is :not_logged {
-    "{reached} of ?"
-  } else {
-    "{reached} of {shown.recipients.size}"
-  }
+  total = if shown.origin is :not_logged { "?" } else { "{shown.recipients.size}" }
+  reach = "  {reached} of {total} ".pad_end(badge_width)
+  Run { text: "{reach}{loaded.first_seen(id).wall_clock()}  ", style: muted }
 }
