@@ -46,12 +46,13 @@ table next_outcome(current: Outcome?) -> Outcome? {
 // Opens the selected message, or acts on the selected row of the visible page.
 pub fn App.open_selected(edit self) {
   edit current = @pages.last() else {
-    if @listed.get(@selected) is some(id) { @pages.push(Page(@archive, id)) }
+    if @listed.get(@selected) is some(id) { @pages.push(Page(@archive, :message(id))) }
     return
   }
 
   row = current.rows.get(current.selected) else return
-  if row is :recipient(address) { current.toggle_fold(@archive, address) }
+  if row is :recipient(address) { return current.toggle_fold(@archive, address) }
+  if current.follow(@archive, row) is some(next) { @pages.push(next) }
 }
 
 pub fn App.go_back(edit self) { _ = @pages.pop() }

@@ -1,8 +1,8 @@
 // The logs and the histories that were assembled from them. Nothing in it changes after loading.
 import ./entry { Stamp }
-import ./histories
+import ./histories { Place }
 import ./logs { Logs }
-import ./message { Message, MessageId }
+import ./message { LineId, Message, MessageId, Stay }
 
 pub type Archive { pub readonly logs: Logs, pub readonly messages: List<Message> }
 
@@ -11,6 +11,8 @@ pub fn Archive.new(take logs: Logs) -> Archive {
   Archive { logs, messages }
 }
 
-pub fn Archive.first_seen(self, id: MessageId) -> Stamp {
-  @logs.lines[@messages[id].stays[0].lines[0]].entry.at
-}
+pub fn Archive.first_line(self, id: MessageId) -> LineId { @messages[id].stays[0].lines[0] }
+
+pub fn Archive.first_seen(self, id: MessageId) -> Stamp { @logs.lines[@first_line(id)].entry.at }
+
+pub fn Archive.stay(self, place: Place) -> read Stay { @messages[place.message].stays[place.stay] }

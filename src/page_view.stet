@@ -1,18 +1,27 @@
-// The screen for an opened message.
+// The screen for an opened message, or for the log lines under one of its queue numbers.
 import extra/term_ui as ui
-import extra/tui { Run }
+import extra/tui { Run, Style }
 import ./app { App }
 import ./archive { Archive }
 import ./entry { Address }
-import ./message { Attempt, Fate, MessageId }
+import ./histories { Place }
+import ./logs { Source }
+import ./message { Attempt, Fate, MessageId, Stay }
 import ./page { Page, Row }
 import ./wording { muted, strong }
+
+const link = Style { color: :cyan }
 
 pub fn show(edit app: App) {
   loaded = app.archive
   depth = app.pages.size
   edit current = app.pages.last() else panic("a page is open")
-  heading(loaded, current.message)
+  heading(loaded, current.message())
+  if current.topic is :stay(place) {
+    stay = loaded.stay(place)
+    ui.label("Queue number {stay.number}: {stay_summary(stay)}", style: strong)
+  }
+
   ui.separator()
 
   // The name gives each page a scroll position of its own.
@@ -20,21 +29,23 @@ pub fn show(edit app: App) {
     row_item(loaded, current, current.rows[index])
   })
 
-  if current.rows.get(current.selected) is some(row) and action_name(current, row) is some(name) {
+  if current.rows.get(current.selected) is some(row)
+      and action_name(loaded, current, row) is some(name) {
     if ui.is_pressed(:enter, help: name) or ui.is_pressed(:right) { app.open_selected() }
   }
 
   if ui.is_pressed(:escape, help: "back") or ui.is_pressed(:left) { app.go_back() }
 }
 
-fn action_name(current: Page, row: Row) -> Str? {
-  match row {
-    :recipient(address) => if current.folded.has(address) {
-      "show attempts"
-    } else {
-      "hide attempts"
-    }
-    :attempt(_) => none
+// Says what Enter does on this row, if anything.
+fn action_name(loaded: Archive, current: Page, row: Row) -> Text? {
+  if row is :recipient(address) {
+    return if current.folded.has(address) { "show attempts" } else { "hide attempts" }
+  }
+
+  match try current.link(loaded, row) {
+    :message(_) => if row is :original(_) { "original message" } else { "bounce notice" }
+    :stay(place) => "log lines for {loaded.stay(place).number}"
   }
 }
 
@@ -53,11 +64,19 @@ fn row_item(loaded: Archive, current: Page, row: Row) {
   match row {
     :recipient(address) => recipient_item(loaded, current, address)
     :attempt(attempt) => attempt_item(loaded, attempt)
+    :notice(id) =>
+      message_link(loaded, id, "Bounce notice to {wording.recipients(loaded.messages[id])}")
+    :original(id) => message_link(loaded, id, "It's about: {wording.subject(loaded.messages[id])}")
+    :stay(stay) => stay_link(loaded, Place { message: current.message(), stay })
+    :line(line) => {
+      style = if current.link(loaded, row) is none { Style {} } else { link }
+      source_item(loaded.logs.lines[line].source, style)
+    }
   }
 }
 
 fn recipient_item(loaded: Archive, current: Page, address: Address) {
-  shown = loaded.messages[current.message]
+  shown = loaded.messages[current.message()]
   attempts = shown.recipients[address]
   fate = shown.fate(attempts)
   count = attempts.size.with_noun("attempt", "attempts")
@@ -96,4 +115,28 @@ fn attempt_item(loaded: Archive, attempt: Attempt) {
       if not details.reply.is_empty() { ui.text(details.reply, style: muted) }
     })
   })
+}
+
+fn message_link(loaded: Archive, id: MessageId, title: Str) {
+  outcome = wording.badge(loaded.messages[id].outcome())
+  ui.styled_text([Run { text: "→ {title}", style: link }, Run { text: "  " }, outcome])
+}
+
+fn stay_link(loaded: Archive, place: Place) {
+  stay = loaded.stay(place)
+  title = if place.stay == 0 { "Queued as" } else { "Renumbered by the spam filter as" }
+  ui.styled_text([
+    Run { text: "→ {title} {stay.number}", style: link },
+    Run { text: "  {stay_summary(stay)}", style: muted },
+  ])
+}
+
+fn stay_summary(stay: Stay) -> Text {
+  ending = if stay.has_left { "left the queue" } else { "not seen leaving" }
+  "{stay.lines.size.with_noun("line", "lines")}, {ending}"
+}
+
+fn source_item(source: Source, style: Style) {
+  ui.label(source.location(), style: muted)
+  ui.row(padding: (2, 0), () => ui.text(source.text, style: style, width: :fill))
 }

@@ -112,6 +112,9 @@ test "an opened message shows each recipient's attempts" {
                                     451 4.7.1 greylisted, try again later
         2027-01-04 10:49:41  7B3C9  failed via mx.oldisp.example
                                     552 5.2.2 mailbox is full
+    → Bounce notice to may@aunt.example  ✓ delivered
+    → Queued as 4F2A1  3 lines, left the queue
+    → Renumbered by the spam filter as 7B3C9  7 lines, left the queue
     """)
 }
 
@@ -143,4 +146,47 @@ test "Escape goes back to the list as it was" {
 
 test "Enter does nothing when the list is empty" {
   expect rows_after(example(), ["/nobody\r\r"]).has("No message matches.")
+}
+
+test "an attempt opens at its own log line" {
+  keys = [open_photos, down.repeat(7), "\r"]
+  expect rows_after(example(), keys)[2] == "Queue number 7B3C9: 7 lines, left the queue"
+  expect selection_after(example(), keys).starts_with("mail.log:17")
+}
+
+test "a queue number's page leaves out the message that reused it" {
+  rows = rows_after(example(), [open_photos, down.repeat(9), "\r"])
+  expect rows.filter(row => row.starts_with("mail.log"))
+    == ["mail.log:3", "mail.log:5", "mail.log:6"]
+}
+
+test "log lines lead through the spam filter and on to the bounce notice" {
+  through_filter = "{open_photos}{down.repeat(9)}\r{down}\r"
+  expect rows_after(example(), [through_filter])[2].starts_with("Queue number 7B3C9")
+  expect rows_after(example(), [through_filter, down.repeat(5), "\r"])[0]
+    == "✓ delivered  Bounce notice"
+}
+
+test "the line that began a page doesn't open it again" {
+  expect rows_after(example(), [open_photos, down, "\r\r", escape])[2].contains("ann@home.example")
+}
+
+test "a message and its bounce notice lead to each other, and Escape retraces the way" {
+  to_notice = "{open_photos}{down.repeat(8)}\r"
+  expect rows_after(example(), [to_notice]).has("→ It's about: Photos from the lake  ✗ failed")
+  expect rows_after(example(), [to_notice, down, down, "\r"])
+    == rows_after(example(), [open_photos])
+  expect selection_after(example(), [to_notice, escape]).starts_with("→ Bounce notice to may")
+}
+
+test "two bounce notices with one number each have their own link" {
+  log = log_of([
+    "A received from=may to=ann",
+    "A bounce as=N to=first",
+    "N removed",
+    "A bounce as=N to=second",
+  ])
+  (line, expected) = each((1, "first"), (2, "second"))
+  rows = rows_after(log, ["/ann\r\r", down.repeat(3), "\r", down.repeat(line), "\r"])
+  expect rows[2].contains(expected)
 }
