@@ -12,6 +12,7 @@ pub type App {
   pub readonly listed: Frozen<List<MessageId>>,
   pub selected: Size = 0,  // a position in `listed`
   pub is_typing: Bool = false,
+  pub is_showing_unreadable: Bool = false,
   pub pages: List<Page> = [],  // those that are open over the list, with the visible one last
 }
   // The list is never out of step with the filter.

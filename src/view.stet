@@ -1,13 +1,50 @@
 // Puts the screen together.
 import extra/term_ui as ui
+import extra/tui { Style }
 import ./app { App }
 import ./list_view
+import ./logs { Unreadable }
 import ./page_view
+import ./wording { strong }
+
+const warning = Style { color: :yellow }
 
 // This runs again after every key, so it changes the state only inside a handler.
 pub fn show(edit app: App) {
-  if app.pages.is_empty() { list_view.show(edit app) } else { page_view.show(edit app) }
+  if app.is_showing_unreadable {
+    unreadable_lines(app.archive.logs.unreadable)
+    if ui.is_pressed(:escape, help: "back") or ui.is_pressed(:left) {
+      app.is_showing_unreadable = false
+    }
+
+    ui.separator()
+  } else {
+    if app.pages.is_empty() { list_view.show(edit app) } else { page_view.show(edit app) }
+    ui.separator()
+    unreadable_warning(edit app)
+  }
+
   if not app.is_typing and ui.is_pressed(:char('q'), help: "quit") { ui.quit() }
-  ui.separator()
   ui.key_help()
+}
+
+// This is below every history, since any of them may be missing one of those lines.
+fn unreadable_warning(edit app: App) {
+  count = app.archive.logs.unreadable.size
+  if count == 0 { return }
+  lines = count.with_noun("line", "lines")
+  ui.label("{lines} couldn't be read, so a history may be incomplete.", style: warning)
+  if not app.is_typing and ui.is_pressed(:char('u'), help: "unreadable") {
+    app.is_showing_unreadable = true
+  }
+}
+
+fn unreadable_lines(lines: [Unreadable]) {
+  ui.label("Lines that couldn't be read", style: strong)
+  ui.separator()
+  ui.scroll_list("unreadable", lines.size, index => {
+    line = lines[index]
+    ui.text("{line.source.location()}: {line.problem.explanation()}", style: warning)
+    ui.row(padding: (2, 0), () => ui.text(line.source.text, width: :fill))
+  })
 }

@@ -190,3 +190,30 @@ test "two bounce notices with one number each have their own link" {
   rows = rows_after(log, ["/ann\r\r", down.repeat(3), "\r", down.repeat(line), "\r"])
   expect rows[2].contains(expected)
 }
+
+test "a line that couldn't be read is mentioned below every history, and u shows it" {
+  keys = each("", open_photos)
+  expect rows_after(example(), [keys])
+    .has("1 line couldn't be read, so a history may be incomplete.")
+  expect rows_after(example(), [keys, "u"])[1..3] == [
+    "mail.log:26: its event isn't one that the layout has",
+    "  2027-01-05T18:40:00+01:00 mail server reloaded its settings",
+  ]
+  expect rows_after(example(), [keys, "u", escape]) == rows_after(example(), [keys])
+}
+
+test "there's no warning if every line was read" {
+  expect not frame_after(log_of(["A removed"]), ["u"]).text().contains("read")
+}
+
+test "no keys or clicks break a screen of any size" (choices: List<u8>, columns: u8, rows: u8) {
+  var app = App(example()), session = ui.Session.new((Int(columns), Int(rows % 50)))
+  _ = render(edit session, edit app)
+  for choice in choices.first_items(40) {
+    events = session.active_events().filter(event => event is not :key(:char('q'), _))
+    session.send_event(events[choice % events.size])
+    _ = render(edit session, edit app)
+    expect app.selected < max(app.listed.size, 1)
+    expect not app.is_typing or (app.pages.is_empty() and not app.is_showing_unreadable)
+  }
+}
