@@ -43,6 +43,32 @@ pub fn Histories.add(edit self, line: LineId, logged: Entry) -> Place {
     id == result.message or identical(@messages[id], (old @messages)[id])
   }
 
+  // A received line makes each of its addresses a recipient, who hasn't been tried yet.
+  claim if logged.event is :received(envelope) {
+    every address in envelope.recipients {
+      @messages[result.message].recipients.get(address) is some(attempts) and attempts.is_empty()
+    }
+  }
+
+  // An attempt becomes the last one for each of its recipients, and is a success only if the line
+  // says `delivered`.
+  claim if logged.event is :attempt(attempt) {
+    every address in attempt.recipients {
+      @messages[result.message].recipients.get(address) is some(attempts)
+        and attempts.last() is some(last)
+        and last.line == line
+        and (last.result is :delivered) == (attempt.answer is :delivered)
+    }
+  }
+
+  // No line takes a recipient away, or changes the attempts of one that it doesn't name.
+  claim if (old @messages).get(result.message) is some(before) {
+    every address, attempts in before.recipients {
+      (logged.event is :attempt(attempt) and attempt.recipients.has(address))
+        or @messages[result.message].recipients.get(address) == attempts
+    }
+  }
+
   // A number is free again after `removed`, and not before.
   claim @in_queue.get(logged.queue) == if logged.event is :removed { none } else { result }
 

@@ -55,6 +55,8 @@ fn run_on_screen(edit app: App) -> ui.Ending {
 }
 
 fn main() -> u8 {
+  claim never uses files except [files.read]
+
   options = cli.read<Options>("mailtrail") catch e { return cli.report(e) }
   loaded = load(options.files) catch e { return io.report(1, "mailtrail: {e}") }
   var app = App(loaded)

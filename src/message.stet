@@ -108,7 +108,7 @@ pub fn Message.outcome(self) -> Outcome {
     every _, attempts in @recipients { attempts.any(attempt => attempt.result is :delivered) }
   }
 
-  // Nobody is told that it's lost while the server is still trying, and has had no refusal.
+  // Nobody is told that it's lost when nothing has been refused and nothing has left the queue.
   claim if result is :failed {
     @stays.any(stay => stay.has_left) or any _, attempts in @recipients {
       attempts.any(attempt => attempt.result is :failed | :blocked)
