@@ -11,7 +11,9 @@ pub fn show(edit app: App) {
   ui.row(gap: 2, () => {
     ui.label("What happened to that email?", style: strong, width: :fill)
     total = app.archive.messages.size.with_noun("message", "messages")
-    ui.label(if app.filter.is_active() { "{app.listed.size} of {total}" } else { total })
+    ui.label(
+      if app.filter.is_active() { "{app.listed.size.with_commas()} of {total}" } else { total }
+    )
   })
 
   filter_bar(edit app)

@@ -1,6 +1,6 @@
 // Types into the built program, PROGRAM, on a terminal of its own, and checks what it draws.
 //
-// Keep this to starting, a key or two and quitting. Test whole screens with a ui.Session.
+// It finds one bounced message among a million log lines. Whole screens are tested in src/.
 import exec
 import io
 import net
@@ -11,9 +11,32 @@ import extra/tui
 // Plays the program's output on `screen`, which is a terminal emulator, until that shows `text`.
 fn wait_for(terminal: net.Conn, edit screen: tui.Pane, text: Str) {
   while not screen.frame(0).text().contains(text) {
-    output = tasks.limit_waits(10s, () => terminal.next()) catch _ { none }
+    output = tasks.limit_waits(60s, () => terminal.next()) catch _ { none }
     _ = screen.push(output else panic("it didn't show {text}, but {screen.frame(0).text()}"))
   }
+}
+
+const bounced = """
+  2027-01-05T09:00:00Z A1 received from=may@far.example to=grandpa@old.example subject=Photos
+  2027-01-05T09:00:01Z A1 filtered to=grandpa@old.example as=B1
+  2027-01-05T09:00:01Z A1 removed
+  2027-01-05T09:00:02Z B1 failed to=grandpa@old.example reply="mailbox is full"
+  2027-01-05T09:00:02Z B1 bounce as=C1 to=may@far.example
+  2027-01-05T09:00:02Z B1 removed
+  """
+
+// Later mail, which reuses the bounced message's numbers thousands of times.
+fn busy_log() -> Text {
+  var log = ""
+  for index in 0..200_000 {
+    at = Moment.from_seconds(1_800_000_000 + index)
+    (first, second) = ("A{index % 97}", "B{index % 89}")
+    log.add("{at} {first} received from=shop{index}@far.example to=ann@home.example\n")
+    log.add("{at} {first} filtered to=ann@home.example as={second}\n{at} {first} removed\n")
+    log.add("{at} {second} delivered to=ann@home.example\n{at} {second} removed\n")
+  }
+
+  log
 }
 
 fn main() {
@@ -26,14 +49,23 @@ fn main() {
     input_permit: exec.any_input(),
   }
 
-  io.save("mail.log", "2027-01-05T09:00:00Z A1 received from=may@far.example to=ann@home.example\n")
-  :started(child) = exec.start("{program} mail.log", options) else panic("it didn't start")
+  io.save("mail.log", busy_log())
+  io.save("mail.log.1", bounced)
+  :started(child) =
+    exec.start("{program} mail.log mail.log.1", options) else panic("it didn't start")
   terminal = Exec.stream(child, :input) else panic("it has no terminal")
   var screen = tui.Pane.new(80, 24, 0)
-  wait_for(terminal, edit screen, "may@far.example")
+  wait_for(terminal, edit screen, "200,002 messages")
+  terminal.add("ooo".bytes)
+  wait_for(terminal, edit screen, "200,000 of 200,002 messages")
+  terminal.add("oo".bytes)
+  wait_for(terminal, edit screen, "1 of 200,002 messages")
+  terminal.add("\r".bytes)
+  wait_for(terminal, edit screen, "mailbox is full")
+  wait_for(terminal, edit screen, "Bounce notice to may@far.example  ? unknown")
   terminal.add("q".bytes)
 
   // Read to the end, since it can't end while the terminal's buffer is full.
-  while tasks.limit_waits(10s, () => terminal.next()) is not none {}
+  while tasks.limit_waits(60s, () => terminal.next()) is not none {}
   if not exec.wait_for_end(child) is :exited(0) { panic("it didn't end cleanly") }
 }
