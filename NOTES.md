@@ -10,6 +10,20 @@
 2. When the logs end before an outcome, I'm told that it's unknown, and not given a guess.
 3. A queue number that's reused after a message has left starts a new history, and never changes the old one.
 4. A link takes me to the renumbered message or the bounce notice that it's about, and never to a stranger with the same number.
-5. No log line disappears. Each is in one history, or I'm told that it couldn't be read.
+5. No log line disappears. Each is in a history, or I'm told that it couldn't be read.
 6. A filter shows all the messages that match it, and no others.
 7. Looking at my logs never changes them.
+
+## Other rules
+- Files are merged by time, but a file's own lines are never reordered, even if its clock was set back. At a tie, the file that began earlier goes first.
+- A file that's named twice is read once. Two copies of a log are both read, so their lines count twice.
+- A file that's missing, unreadable or compressed with gzip stops the program with exit code 1. A wrong command line exits with 2, and Ctrl-C with 130.
+- The logs are read once, at the start. The list has the message that appeared last at the top.
+- Times are shown as the server wrote them, without converting time zones.
+- A `received`, `filtered` or `bounce` line takes over its new number even if the last holder has no `removed` line. Whoever was still waiting under it stays unknown.
+- A bounce notice is a message of its own, with its own outcome. It doesn't change the original's.
+- An attempt for an address that wasn't on the `received` line adds that recipient.
+- Two recipients are the same if they differ only in the case of the domain. The address filter ignores case altogether.
+- The outcome filter goes by the whole message, even when an address is given too.
+- Bytes that aren't UTF-8 are replaced, and the line is still read.
+- A line that can't be read is in no history, and affects no outcome. A warning is shown below the list and every history.
