@@ -1,0 +1,177 @@
+// A slow model of the histories, written from the spec's words. It keeps no queue: it finds each
+// line's message by reading the log backward. Apart from `log`, it calls nothing of the program's.
+import ./logs { Logs }
+import ./samples { log_of }
+
+pub type Number = a | b | c  // With only three, they're often reused.
+pub type Word = delivered | deferred | failed | blocked
+
+pub table Group | to: Str {
+  ann           | "ann"
+  bob           | "bob"
+  both          | "ann,bob"
+}
+
+pub type Act =
+  | receive(Group)
+  | try_to(Word, Group)
+  | renumber(Number, Group)
+  | notify(Number, Group)
+  | remove
+
+// A step is one line of a log.
+pub data Step { number: Number, act: Act }
+
+pub fn Step.text(self) -> Text {
+  rest = match @act {
+    :receive(group) => "received from=may to={group.to}"
+    :try_to(word, group) => "{word.name} to={group.to}"
+    :renumber(next, group) => "filtered as={next.name} to={group.to}"
+    :notify(next, group) => "bounce as={next.name} to={group.to}"
+    :remove => "removed"
+  }
+
+  "{@number.name} {rest}"
+}
+
+fn Step.gives(self, number: Number) -> Bool {
+  @act is :renumber(next, _) | :notify(next, _) and next == number
+}
+
+// The parser refuses a line that gives a message its own number.
+pub fn readable(drawn: [Step]) -> List<Step> {
+  drawn.first_items(60).filter(step => not step.gives(step.number))
+}
+
+pub fn log(steps: [Step]) -> Logs {
+  texts = steps.map(step => step.text())
+  logs = log_of(texts.map(text => text[..]))
+  expect logs.unreadable.is_empty()
+  logs
+}
+
+// What the log says of one message. Other messages are known by their positions among the stories.
+pub data Story {
+  outcome: Outcome,
+  is_start_logged: Bool,
+  stays: List<Stay>,
+  recipients: List<Recipient>,
+  notices: List<Size>,
+  original: Size?,
+}
+
+pub data Stay { number: Number, steps: List<Size>, has_left: Bool }
+pub data Recipient { person: Text, attempts: List<Size>, fate: Fate }
+pub type Outcome = delivered | failed | unknown
+pub type Fate = delivered | refused | blocked | dropped | waiting
+
+// A use of a queue number is known by the step at which it began.
+data Use { step: Size, number: Number }
+
+fn use_at(steps: [Step], at: Size) -> Use {
+  number = steps[at].number
+  var first = at
+  for earlier in reverse 0..at {
+    if steps[first].act is :receive(_) { break }
+    if steps[earlier].gives(number) { return Use { step: earlier, number } }
+    if steps[earlier].number != number { continue }
+    if steps[earlier].act is :remove { break }
+    first = earlier
+  }
+
+  Use { step: first, number }
+}
+
+// A message is known by its first use of a number.
+fn message_of(steps: [Step], start: Use) -> Use {
+  step = steps[start.step]
+  is_renumbered = step.act is :renumber(_, _) and step.gives(start.number)
+  if is_renumbered { message_of(steps, use_at(steps, start.step)) } else { start }
+}
+
+fn positions(steps: [Step]) -> List<Size> { List.filled_by(steps.size, at => Size(at)) }
+
+fn steps_of(steps: [Step], first: Use) -> List<Size> {
+  positions(steps).filter(at => message_of(steps, use_at(steps, at)) == first)
+}
+
+fn stay_of(steps: [Step], start: Use) -> Stay {
+  own = positions(steps).filter(at => at == start.step or use_at(steps, at) == start)
+  Stay { number: start.number, steps: own, has_left: own.any(at => steps[at].act is :remove) }
+}
+
+// Returns who the message was addressed to, or none if the logs don't say.
+fn envelope_of(steps: [Step], first: Use) -> Group? {
+  match steps[first.step].act {
+    :receive(group) => group
+    :notify(number, group) if number == first.number => group
+    else => none
+  }
+}
+
+// Returns none for someone who isn't a recipient.
+fn recipient_of(steps: [Step], first: Use, person: Str) -> Recipient? {
+  attempts = steps_of(steps, first).filter(at => {
+    steps[at].act is :try_to(_, group) | :renumber(_, group) and group.to.contains(person)
+  })
+
+  is_addressed = envelope_of(steps, first) is some(group) and group.to.contains(person)
+  if attempts.is_empty() and not is_addressed { return none }
+  Recipient { person, attempts, fate: fate_of(steps, first, attempts) }
+}
+
+fn fate_of(steps: [Step], first: Use, attempts: [Size]) -> Fate {
+  var holder = first
+  if attempts.last() is some(last) {
+    match steps[last].act {
+      :try_to(:delivered, _) => return :delivered
+      :try_to(:failed, _) => return :refused
+      :try_to(:blocked, _) => return :blocked
+      :renumber(next, _) => holder = Use { step: last, number: next }
+      else => holder = use_at(steps, last)
+    }
+  }
+
+  if stay_of(steps, holder).has_left { :dropped } else { :waiting }
+}
+
+fn outcome_of(recipients: [Recipient], is_start_logged: Bool) -> Outcome {
+  fates = recipients.map(recipient => recipient.fate)
+  if fates.any(fate => fate is :refused | :blocked | :dropped) { return :failed }
+  if is_start_logged and not fates.has(:waiting) { :delivered } else { :unknown }
+}
+
+// Returns a story for each message, in the order in which they first appear.
+pub fn stories(steps: [Step]) -> List<Story> {
+  var firsts = List<Use>()
+  for at, step in steps {
+    firsts.push_unique(message_of(steps, use_at(steps, at)))
+    if step.act is :notify(number, _) { firsts.push(Use { step: at, number }) }
+  }
+
+  firsts.map(first => story_of(steps, firsts, first))
+}
+
+fn story_of(steps: [Step], firsts: [Use], first: Use) -> Story {
+  var stays: List<Stay> = [stay_of(steps, first)], notices = List<Size>()
+  for step in steps_of(steps, first) {
+    match steps[step].act {
+      :renumber(number, _) => stays.push(stay_of(steps, Use { step, number }))
+      :notify(number, _) =>
+        notices.push(firsts.find(Use { step, number }) else panic("it's listed"))
+      else => {}
+    }
+  }
+
+  is_notice = steps[first.step].gives(first.number)
+  original = if is_notice {
+    firsts.find(message_of(steps, use_at(steps, first.step)))
+  } else {
+    none
+  }
+
+  is_start_logged = envelope_of(steps, first) is not none
+  recipients = ["ann", "bob"].filter_map(person => recipient_of(steps, first, person))
+  outcome = outcome_of(recipients, is_start_logged)
+  Story { outcome, is_start_logged, stays, recipients, notices, original }
+}
