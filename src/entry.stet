@@ -173,8 +173,16 @@ fn Fields.new_number(self) -> QueueNumber {
 
 // An address that's listed twice counts once.
 fn Fields.recipients(self) -> List<Address> {
+  // Each address that's written is a recipient, however many there are.
+  claim if succeeds {
+    every written in @required("to").split(',').list() { result.has(address(written.trim())) }
+  }
+
+  parts = @required("to").split(',').list()
   var found = Set<Address>()
-  for written in @required("to").split(',') {
+  for at, written in parts {
+    invariant every earlier in parts[..at] { found.has(address(earlier.trim())) }
+
     if written.is_blank() { fail Problem.bad_recipient }
     found.add(address(written.trim()))
   }

@@ -45,6 +45,32 @@ test "a bounce line gives the notice's number" {
   expect event_in("bounce as=C3 to=may@far") == :bounce(QueueNumber("C3"), addresses(["may@far"]))
 }
 
+// Returns the addresses in `to`, as each kind of line that has that field gives them.
+fn recipients_in(to: Str) -> List<Address> {
+  start = each("received from=may", "delivered", "failed", "filtered as=B2", "bounce as=C3")
+  match event_in("{start} to=\"{to}\"") {
+    :received(envelope) => envelope.recipients
+    :attempt(attempt) => attempt.recipients
+    :bounce(_, recipients) => recipients
+    :removed => panic("it has no recipients")
+  }
+}
+
+test "a line keeps all of its recipients, in order, however many it has" {
+  written = List.filled_by(each(1, 2, 4, 1000), index => "cousin{index}@home")
+  expect recipients_in(written.join(each(",", " , "))).map(found => "{found}") == written
+}
+
+test "an address that's listed again counts once, and hides no other" (
+  first: u8,
+  others: List<u8>,
+) {
+  written = ([first] + others).map(index => "cousin{index % 12}@home")
+  var expected = List<Text>()
+  for one in written { expected.push_unique(one) }
+  expect recipients_in(written.join(",")).map(found => "{found}") == expected
+}
+
 test "a domain's case is ignored, and a mailbox's isn't" {
   expect event_in(`failed to="Ann@HOME, ann@Home,ann@home,root"`) is :attempt(attempt)
     and attempt.recipients == addresses(["Ann@home", "ann@home", "root"])
