@@ -20,6 +20,16 @@ spec fn is_queued_as(messages: [Message], place: Place, number: QueueNumber) -> 
     and not stay.has_left
 }
 
+spec fn is_same_result(recorded: AttemptResult, answer: entry.Answer) -> Bool {
+  match answer {
+    :delivered => recorded is :delivered
+    :deferred => recorded is :deferred
+    :failed => recorded is :failed
+    :blocked => recorded is :blocked
+    :filtered(_) => recorded is :filtered
+  }
+}
+
 // Returns the messages in the order in which they first appear.
 pub fn assemble(lines: [Line]) -> List<Message> {
   var histories = Histories {}
@@ -50,14 +60,14 @@ pub fn Histories.add(edit self, line: LineId, logged: Entry) -> Place {
     }
   }
 
-  // An attempt becomes the last one for each of its recipients, and is a success only if the line
-  // says `delivered`.
+  // An attempt becomes the last one for each of its recipients, with the result that the line
+  // gives.
   claim if logged.event is :attempt(attempt) {
     every address in attempt.recipients {
       @messages[result.message].recipients.get(address) is some(attempts)
         and attempts.last() is some(last)
         and last.line == line
-        and (last.result is :delivered) == (attempt.answer is :delivered)
+        and is_same_result(last.result, attempt.answer)
     }
   }
 
@@ -71,6 +81,7 @@ pub fn Histories.add(edit self, line: LineId, logged: Entry) -> Place {
 
   // A number is free again after `removed`, and not before.
   claim @in_queue.get(logged.queue) == if logged.event is :removed { none } else { result }
+  claim @messages[result.message].stays[result.stay].has_left == (logged.event is :removed)
 
   // The spam filter's new number continues this same history.
   claim if logged.event is :attempt(attempt) and attempt.answer is :filtered(number) {
@@ -83,6 +94,15 @@ pub fn Histories.add(edit self, line: LineId, logged: Entry) -> Place {
       and notice.message >= (old @messages).size
       and @messages[notice.message].origin == :notice(result.message)
       and @messages[result.message].notices.last() == notice.message
+  }
+
+  // The notice's recipients are the addresses on the bounce line, and none has been tried yet.
+  claim if logged.event is :bounce(number, addresses) {
+    @in_queue.get(number) is some(notice)
+      and (every address: Address {
+        @messages[notice.message].recipients.has(address) == addresses.has(address)
+      })
+      and every _, attempts in @messages[notice.message].recipients { attempts.is_empty() }
   }
 
   // No other number changes hands.
@@ -148,7 +168,7 @@ fn Histories.add_attempt(edit self, place: Place, line: LineId, attempt: entry.A
   }
 
   recorded = Attempt { line, result: result_of(attempt.answer), stay }
-  for address in attempt.recipients { @messages[place.message].add_attempt(address, recorded) }
+  @messages[place.message].add_attempt_for_all(attempt.recipients, recorded)
 }
 
 table result_of(answer: entry.Answer) -> AttemptResult {

@@ -74,6 +74,27 @@ pub fn Message.add_attempt(edit self, address: Address, attempt: Attempt) {
   @recipients.get_or_insert(address, []).push(attempt)
 }
 
+pub fn Message.add_attempt_for_all(edit self, addresses: [Address], attempt: Attempt) {
+  require attempt.stay < @stays.size
+  claim identical(self, Message { ..old self, recipients: @recipients })
+  claim every address in addresses {
+    @recipients.get(address) is some(attempts) and attempts.last() == attempt
+  }
+
+  claim every other: Address {
+    addresses.has(other) or @recipients.get(other) == (old @recipients).get(other)
+  }
+
+  // It makes up no other attempt.
+  claim every address, attempts in @recipients {
+    every found in attempts {
+      found == attempt or ((old @recipients).get(address) is some(before) and before.has(found))
+    }
+  }
+
+  for address in addresses { @add_attempt(address, attempt) }
+}
+
 // Returns the fate of the recipient who had these attempts.
 pub fn Message.fate(self, attempts: [Attempt]) -> Fate {
   claim (result.outcome is :delivered) == ended_in_success(attempts)
