@@ -1,5 +1,6 @@
 // Joins log lines by queue number into one history for each message.
 import ./entry { Address, Entry, QueueNumber }
+import ./evidence
 import ./logs { Line }
 import ./message { Attempt, AttemptResult, LineId, Message, MessageId, Origin, Stay, StayId }
 
@@ -30,10 +31,54 @@ spec fn is_same_result(recorded: AttemptResult, answer: entry.Answer) -> Bool {
   }
 }
 
+spec fn is_listed(messages: [Message], place: Place, number: QueueNumber, line: Int) -> Bool {
+  place.message < messages.size
+    and messages[place.message].stays.get(place.stay) is some(stay)
+    and stay.number == number
+    and stay.lines.has(line)
+}
+
 // Returns the messages in the order in which they first appear.
 pub fn assemble(lines: [Line]) -> List<Message> {
+  // No line disappears. Each is in a history, under its own queue number.
+  claim every id, line in lines {
+    any found in result {
+      any stay in found.stays { stay.number == line.entry.queue and stay.lines.has(id) }
+    }
+  }
+
+  // A stay has the lines of one use of its number, and none of a stranger's.
+  claim every found in result {
+    every stay in found.stays { evidence.is_one_use(lines, stay) }
+  }
+
   var histories = Histories {}
-  for id, line in lines { _ = histories.add(id, line.entry) }
+  spec var places = List<Place>()
+  for id, line in lines {
+    invariant places.size == id
+    invariant every earlier in 0..id {
+      is_listed(histories.messages, places[earlier], lines[earlier].entry.queue, earlier)
+    }
+
+    invariant every found in histories.messages {
+      every stay in found.stays {
+        evidence.is_one_use(lines, stay) and stay.lines[stay.lines.size - 1] < id
+      }
+    }
+
+    invariant every number, holder in histories.in_queue {
+      histories.messages[holder.message].stays[holder.stay].lines.last() is some(last)
+        and evidence.is_quiet(lines, number, last, id)
+    }
+
+    invariant every number: QueueNumber {
+      histories.in_queue.has(number) or evidence.is_free(lines, number, id)
+    }
+
+    place = histories.add(id, line.entry)
+    spec places = places + [place]
+  }
+
   histories.messages
 }
 
@@ -51,6 +96,15 @@ pub fn Histories.add(edit self, line: LineId, logged: Entry) -> Place {
   claim @messages[result.message].stays[result.stay].lines.last() == line
   claim every id in 0..(old @messages).size {
     id == result.message or identical(@messages[id], (old @messages)[id])
+  }
+
+  // No line is ever taken out of a stay.
+  claim every id, before in old @messages {
+    every at, stay in before.stays {
+      @messages[id].stays.get(at) is some(now)
+        and now.number == stay.number
+        and (now.lines == stay.lines or now.lines == stay.lines + [line])
+    }
   }
 
   // A received line makes each of its addresses a recipient, who hasn't been tried yet.
