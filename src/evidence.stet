@@ -1,10 +1,10 @@
 // What it means for a history to be true to the logs. These terms are only for claims. They speak
 // of the log lines alone, and not of the queue that's kept while the histories are assembled.
-import ./entry { Entry, QueueNumber }
+import ./entry { Address, Answer, Entry, QueueNumber }
 import ./logs { Line }
-import ./message { Stay }
+import ./message { Attempt, AttemptResult, Message, Stay }
 
-spec fn mentions(logged: Entry, number: QueueNumber) -> Bool {
+pub spec fn mentions(logged: Entry, number: QueueNumber) -> Bool {
   logged.queue == number or logged.event.new_number() == number
 }
 
@@ -51,4 +51,104 @@ pub spec fn is_one_use(lines: [Line], stay: Stay) -> Bool {
     })
     and lines.get(stay.lines[stay.lines.size - 1]) is some(last)
     and stay.has_left == (last.entry.event is :removed)
+}
+
+pub spec fn is_same_result(recorded: AttemptResult, answer: Answer) -> Bool {
+  match answer {
+    :delivered => recorded is :delivered
+    :deferred => recorded is :deferred
+    :failed => recorded is :failed
+    :blocked => recorded is :blocked
+    :filtered(_) => recorded is :filtered
+  }
+}
+
+pub spec fn first_line(found: Message) -> Int { found.stays[0].lines.first() else -1 }
+
+// The addresses on the message's `received` line, or for a notice, on its `bounce` line.
+pub spec fn addressed_to(lines: [Line], found: Message) -> [Address]? {
+  match (try lines.get(first_line(found))).entry.event {
+    :received(envelope) => envelope.recipients
+    :bounce(number, addresses) if number == found.stays[0].number => addresses
+    else => none
+  }
+}
+
+// The origin is what the first line says, and everyone to whom it was addressed is a recipient.
+pub spec fn has_logged_origin(lines: [Line], found: Message) -> Bool {
+  lines.get(first_line(found)) is some(first) and gives_origin(first.entry, found)
+}
+
+pub spec fn gives_origin(first: Entry, found: Message) -> Bool {
+  match first.event {
+    :received(envelope) => found.origin == :received(envelope.sender, envelope.subject)
+      and every address in envelope.recipients { found.recipients.has(address) }
+    :bounce(number, addresses) if number == found.stays[0].number => found.origin is :notice(_)
+      and every address in addresses { found.recipients.has(address) }
+    else => found.origin is :not_logged
+  }
+}
+
+// The line is one of the message's, names the recipient and has the attempt's result. Their copy is
+// then under the line's number, or the new one that the filter gave it.
+pub spec fn gives_attempt(
+  logged: Entry,
+  found: Message,
+  address: Address,
+  attempt: Attempt,
+) -> Bool {
+  logged.event is :attempt(written)
+    and written.recipients.has(address)
+    and is_same_result(attempt.result, written.answer)
+    and found.stays.get(attempt.stay) is some(stay)
+    and stay.lines.has(attempt.line)
+    and stay.number == (logged.event.new_number() else logged.queue)
+}
+
+pub spec fn has_only_logged_attempts(lines: [Line], found: Message) -> Bool {
+  every address, attempts in found.recipients {
+    every attempt in attempts {
+      lines.get(attempt.line) is some(line) and gives_attempt(line.entry, found, address, attempt)
+    }
+  }
+}
+
+pub spec fn is_attempt_for(lines: [Line], id: Int, address: Address) -> Bool {
+  lines.get(id) is some(line)
+    and line.entry.event is :attempt(logged)
+    and logged.recipients.has(address)
+}
+
+// None of the message's lines tries a recipient later than their last attempt.
+pub spec fn misses_no_last_attempt(lines: [Line], found: Message) -> Bool {
+  every stay in found.stays {
+    every id in stay.lines {
+      every address: Address {
+        if is_attempt_for(lines, id, address) {
+          found.recipients.get(address) is some(attempts)
+            and attempts.last() is some(last)
+            and last.line >= id
+        }
+      }
+    }
+  }
+}
+
+// The last of the message's lines to try this address says `delivered`.
+pub spec fn ends_in_delivery(lines: [Line], found: Message, address: Address) -> Bool {
+  any stay in found.stays {
+    any id in stay.lines {
+      is_attempt_for(lines, id, address)
+        and lines[id].entry.event is :attempt(logged)
+        and logged.answer is :delivered
+        and every other in found.stays {
+          every later in other.lines { later <= id or not is_attempt_for(lines, later, address) }
+        }
+    }
+  }
+}
+
+pub spec fn reached_everyone(lines: [Line], found: Message) -> Bool {
+  addressed_to(lines, found) is some(addresses)
+    and every address in addresses { ends_in_delivery(lines, found, address) }
 }

@@ -4,6 +4,8 @@ import ./evidence
 import ./logs { Line }
 import ./message { Attempt, AttemptResult, LineId, Message, MessageId, Origin, Stay, StayId }
 
+part proofs/histories
+
 pub data Place { message: MessageId, stay: StayId }
 
 // `in_queue` says who holds each queue number, as of the latest line.
@@ -21,23 +23,6 @@ spec fn is_queued_as(messages: [Message], place: Place, number: QueueNumber) -> 
     and not stay.has_left
 }
 
-spec fn is_same_result(recorded: AttemptResult, answer: entry.Answer) -> Bool {
-  match answer {
-    :delivered => recorded is :delivered
-    :deferred => recorded is :deferred
-    :failed => recorded is :failed
-    :blocked => recorded is :blocked
-    :filtered(_) => recorded is :filtered
-  }
-}
-
-spec fn is_listed(messages: [Message], place: Place, number: QueueNumber, line: Int) -> Bool {
-  place.message < messages.size
-    and messages[place.message].stays.get(place.stay) is some(stay)
-    and stay.number == number
-    and stay.lines.has(line)
-}
-
 // Returns the messages in the order in which they first appear.
 pub fn assemble(lines: [Line]) -> List<Message> {
   // No line disappears. Each is in a history, under its own queue number.
@@ -52,6 +37,17 @@ pub fn assemble(lines: [Line]) -> List<Message> {
     every stay in found.stays { evidence.is_one_use(lines, stay) }
   }
 
+  // Its sender, its recipients and their attempts are what its own lines say.
+  claim every found in result { evidence.has_logged_origin(lines, found) }
+  claim every found in result { evidence.has_only_logged_attempts(lines, found) }
+  claim every found in result { evidence.misses_no_last_attempt(lines, found) }
+
+  // Nobody is told that a message was delivered unless the logs say who it was for, and the last
+  // of its lines to name each of them says `delivered`.
+  claim every found in result {
+    if found.outcome() is :delivered { evidence.reached_everyone(lines, found) }
+  }
+
   var histories = Histories {}
   spec var places = List<Place>()
   for id, line in lines {
@@ -60,23 +56,22 @@ pub fn assemble(lines: [Line]) -> List<Message> {
       is_listed(histories.messages, places[earlier], lines[earlier].entry.queue, earlier)
     }
 
-    invariant every found in histories.messages {
-      every stay in found.stays {
-        evidence.is_one_use(lines, stay) and stay.lines[stay.lines.size - 1] < id
-      }
-    }
+    invariant has_true_stays(lines, histories, id)
+    invariant has_true_origins(lines, histories.messages)
+    invariant has_true_attempts(lines, histories.messages, id)
 
-    invariant every number, holder in histories.in_queue {
-      histories.messages[holder.message].stays[holder.stay].lines.last() is some(last)
-        and evidence.is_quiet(lines, number, last, id)
-    }
-
-    invariant every number: QueueNumber {
-      histories.in_queue.has(number) or evidence.is_free(lines, number, id)
-    }
-
+    spec before = histories
     place = histories.add(id, line.entry)
+    proof stays_are_kept_true(lines, id, before, histories, place)
+    proof origins_are_kept_true(lines, id, before.messages, histories.messages, place)
+    proof attempts_are_kept_true(lines, id, before.messages, histories.messages, place)
     spec places = places + [place]
+  }
+
+  prove every found in histories.messages {
+    if found.outcome() is :delivered { evidence.reached_everyone(lines, found) }
+  } by {
+    delivery_is_logged(lines, found)
   }
 
   histories.messages
@@ -98,12 +93,14 @@ pub fn Histories.add(edit self, line: LineId, logged: Entry) -> Place {
     id == result.message or identical(@messages[id], (old @messages)[id])
   }
 
-  // No line is ever taken out of a stay.
-  claim every id, before in old @messages {
-    every at, stay in before.stays {
-      @messages[id].stays.get(at) is some(now)
-        and now.number == stay.number
-        and (now.lines == stay.lines or now.lines == stay.lines + [line])
+  claim files_line(old @messages, @messages, line, logged, result)
+
+  // A message's origin is what its first line says, and never changes.
+  claim every id, found in @messages {
+    if (old @messages).get(id) is some(before) {
+      found.origin == before.origin
+    } else {
+      evidence.gives_origin(logged, found)
     }
   }
 
@@ -121,7 +118,7 @@ pub fn Histories.add(edit self, line: LineId, logged: Entry) -> Place {
       @messages[result.message].recipients.get(address) is some(attempts)
         and attempts.last() is some(last)
         and last.line == line
-        and is_same_result(last.result, attempt.answer)
+        and evidence.is_same_result(last.result, attempt.answer)
     }
   }
 
@@ -132,6 +129,9 @@ pub fn Histories.add(edit self, line: LineId, logged: Entry) -> Place {
         or @messages[result.message].recipients.get(address) == attempts
     }
   }
+
+  // No attempt is recorded but the one that the line gives.
+  claim makes_up_no_attempt(old @messages, @messages, line, logged)
 
   // A number is free again after `removed`, and not before.
   claim @in_queue.get(logged.queue) == if logged.event is :removed { none } else { result }
@@ -157,6 +157,11 @@ pub fn Histories.add(edit self, line: LineId, logged: Entry) -> Place {
         @messages[notice.message].recipients.has(address) == addresses.has(address)
       })
       and every _, attempts in @messages[notice.message].recipients { attempts.is_empty() }
+  }
+
+  // Either new number leads to a stay that this line begins.
+  claim if logged.event.new_number() is some(number) {
+    @in_queue.get(number) is some(next) and @messages[next.message].stays[next.stay].lines == [line]
   }
 
   // No other number changes hands.
@@ -186,6 +191,55 @@ pub fn Histories.add(edit self, line: LineId, logged: Entry) -> Place {
   }
 
   place
+}
+
+// The line goes at the end of the stay at `place`, which has left the queue if it says `removed`.
+// If it gives out a new number, it also begins a stay under that. Every other stay is as it was.
+spec fn files_line(
+  before: [Message],
+  after: [Message],
+  line: Int,
+  logged: Entry,
+  place: Place,
+) -> Bool {
+  before.size <= after.size
+    and (every id, was in before { was.stays.size <= after[id].stays.size })
+    and after.get(place.message) is some(joined)
+    and place.stay < joined.stays.size
+    and every id, found in after {
+      every at, stay in found.stays {
+        had = before.get(id)?.stays.get(at)
+        if id == place.message and at == place.stay {
+          stay.number == logged.queue
+            and stay.has_left == (logged.event is :removed)
+            and if had is some(earlier) {
+              earlier.number == stay.number and stay.lines == earlier.lines + [line]
+            } else {
+              stay.lines == [line]
+            }
+        } else if had is some(earlier) {
+          stay == earlier
+        } else {
+          logged.event.new_number() == stay.number
+            and (id == place.message) == (logged.event is :attempt(_))
+            and stay.lines == [line]
+            and not stay.has_left
+        }
+      }
+    }
+}
+
+spec fn makes_up_no_attempt(before: [Message], after: [Message], line: Int, logged: Entry) -> Bool {
+  every id, found in after {
+    every address, attempts in found.recipients {
+      every attempt in attempts {
+        (attempt.line == line and evidence.gives_attempt(logged, found, address, attempt))
+          or (before.get(id) is some(was)
+            and was.recipients.get(address) is some(had)
+            and had.has(attempt))
+      }
+    }
+  }
 }
 
 fn Histories.place_line(edit self, line: LineId, logged: Entry) -> Place {

@@ -1,0 +1,140 @@
+// The lemmas behind the claims on `assemble`. Most say that adding a line keeps one of them true.
+part of histories
+
+spec fn is_listed(messages: [Message], place: Place, number: QueueNumber, line: Int) -> Bool {
+  place.message < messages.size
+    and messages[place.message].stays.get(place.stay) is some(stay)
+    and stay.number == number
+    and stay.lines.has(line)
+}
+
+// Each stay is one use of its number, and the queue is as the lines before `done` leave it.
+spec fn has_true_stays(lines: [Line], histories: Histories, done: Int) -> Bool {
+  opaque
+  (every found in histories.messages {
+    every stay in found.stays { evidence.is_one_use(lines, stay) }
+  })
+    and (every number, holder in histories.in_queue {
+      histories.messages[holder.message].stays[holder.stay].lines.last() is some(last)
+        and last < done
+        and evidence.is_quiet(lines, number, last, done)
+    })
+    and every number: QueueNumber {
+      histories.in_queue.has(number) or evidence.is_free(lines, number, done)
+    }
+}
+
+proof fn stays_are_kept_true(
+  lines: [Line],
+  line: Size,
+  before: Histories,
+  after: Histories,
+  place: Place,
+) {
+  require line < lines.size
+  require has_true_stays(lines, before, line)
+  require files_line(before.messages, after.messages, line, lines[line].entry, place)
+  require if lines[line].entry.event is not :received(_)
+      and before.in_queue.get(lines[line].entry.queue) is some(holder) {
+    place == holder
+  } else {
+    place.message == before.messages.size
+  }
+
+  require after.in_queue.get(lines[line].entry.queue)
+    == if lines[line].entry.event is :removed { none } else { place }
+  require if lines[line].entry.event.new_number() is some(number) {
+    after.in_queue.get(number) is some(next)
+      and after.messages[next.message].stays[next.stay].lines == [line]
+  }
+
+  require every other: QueueNumber {
+    evidence.mentions(lines[line].entry, other)
+      or after.in_queue.get(other) == before.in_queue.get(other)
+  }
+
+  claim has_true_stays(lines, after, line + 1)
+}
+
+spec fn has_true_origins(lines: [Line], messages: [Message]) -> Bool {
+  opaque
+  every found in messages { evidence.has_logged_origin(lines, found) }
+}
+
+proof fn origins_are_kept_true(
+  lines: [Line],
+  line: Size,
+  before: [Message],
+  after: [Message],
+  place: Place,
+) {
+  require line < lines.size
+  require has_true_origins(lines, before)
+  require files_line(before, after, line, lines[line].entry, place)
+  require every id, found in after {
+    if before.get(id) is some(was) {
+      found.origin == was.origin
+        and every address, _ in was.recipients { found.recipients.has(address) }
+    } else {
+      evidence.gives_origin(lines[line].entry, found)
+    }
+  }
+
+  claim has_true_origins(lines, after)
+}
+
+spec fn has_true_attempts(lines: [Line], messages: [Message], done: Int) -> Bool {
+  opaque
+  every found in messages {
+    evidence.has_only_logged_attempts(lines, found)
+      and evidence.misses_no_last_attempt(lines, found)
+      and every stay in found.stays {
+        every id in stay.lines { id < done }
+      }
+  }
+}
+
+proof fn attempts_are_kept_true(
+  lines: [Line],
+  line: Size,
+  before: [Message],
+  after: [Message],
+  place: Place,
+) {
+  require line < lines.size
+  require has_true_attempts(lines, before, line)
+  require files_line(before, after, line, lines[line].entry, place)
+  require makes_up_no_attempt(before, after, line, lines[line].entry)
+  require if lines[line].entry.event is :attempt(attempt) {
+    every address in attempt.recipients {
+      after[place.message].recipients.get(address) is some(attempts)
+        and attempts.last() is some(last)
+        and last.line == line
+    }
+  }
+
+  require every id, found in before {
+    every address, attempts in found.recipients {
+      (id == place.message and evidence.is_attempt_for(lines, line, address))
+        or after[id].recipients.get(address) == attempts
+    }
+  }
+
+  claim has_true_attempts(lines, after, line + 1)
+
+  prove every found in after { evidence.has_only_logged_attempts(lines, found) }
+  prove every found in after { evidence.misses_no_last_attempt(lines, found) }
+}
+
+proof fn delivery_is_logged(lines: [Line], found: Message) {
+  require evidence.has_logged_origin(lines, found)
+  require evidence.has_only_logged_attempts(lines, found)
+  require evidence.misses_no_last_attempt(lines, found)
+  claim if found.outcome() is :delivered { evidence.reached_everyone(lines, found) }
+
+  prove every address, attempts in found.recipients {
+    if attempts.last() is some(last) and last.result is :delivered {
+      evidence.ends_in_delivery(lines, found, address)
+    }
+  }
+}
