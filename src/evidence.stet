@@ -152,3 +152,69 @@ pub spec fn reached_everyone(lines: [Line], found: Message) -> Bool {
   addressed_to(lines, found) is some(addresses)
     and every address in addresses { ends_in_delivery(lines, found, address) }
 }
+
+// The message has this line under the line's own number, and not just under one that it gave out.
+pub spec fn has_own_line(lines: [Line], found: Message, id: Int) -> Bool {
+  lines.get(id) is some(line)
+    and any stay in found.stays { stay.number == line.entry.queue and stay.lines.has(id) }
+}
+
+// This line gave the stay its number.
+pub spec fn begins_stay(lines: [Line], id: Int, stay: Stay) -> Bool {
+  lines.get(id) is some(line)
+    and line.entry.event.new_number() == stay.number
+    and stay.lines.first() == id
+}
+
+// The message and its notices point to each other, and each notice began at its bounce line.
+pub spec fn has_only_logged_notices(lines: [Line], messages: [Message], id: Int) -> Bool {
+  found = messages.get(id) else return false
+  (every notice in found.notices {
+    messages.get(notice) is some(other) and other.origin is :notice(about) and about == id
+  })
+    and if found.origin is :notice(about) {
+      messages.get(about) is some(original)
+        and original.notices.has(id)
+        and has_own_line(lines, original, first_line(found))
+    }
+}
+
+// Each stay but the first began at one of the message's own `filtered` lines.
+pub spec fn has_only_logged_stays(lines: [Line], found: Message) -> Bool {
+  every at in 1..found.stays.size {
+    found.stays[at].lines.first() is some(id)
+      and begins_stay(lines, id, found.stays[at])
+      and lines[id].entry.event is :attempt(_)
+      and has_own_line(lines, found, id)
+  }
+}
+
+// If this line gives out a number, the message has the notice or the stay that it began.
+pub spec fn leads_on(lines: [Line], messages: [Message], found: Message, id: Int) -> Bool {
+  line = lines.get(id) else return false
+  event = line.entry.event
+  if event is :bounce(_, _) {
+    any notice in found.notices {
+      messages.get(notice) is some(other) and begins_stay(lines, id, other.stays[0])
+    }
+  } else {
+    event.new_number() is none
+      or any at in 1..found.stays.size { begins_stay(lines, id, found.stays[at]) }
+  }
+}
+
+pub spec fn misses_no_link(lines: [Line], messages: [Message], found: Message) -> Bool {
+  every stay in found.stays {
+    every id in stay.lines {
+      if lines.get(id) is some(line) and line.entry.queue == stay.number {
+        leads_on(lines, messages, found, id)
+      }
+    }
+  }
+}
+
+pub spec fn has_logged_links(lines: [Line], messages: [Message], id: Int) -> Bool {
+  has_only_logged_notices(lines, messages, id)
+    and has_only_logged_stays(lines, messages[id])
+    and misses_no_link(lines, messages, messages[id])
+}

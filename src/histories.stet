@@ -48,6 +48,9 @@ pub fn assemble(lines: [Line]) -> List<Message> {
     if found.outcome() is :delivered { evidence.reached_everyone(lines, found) }
   }
 
+  // A message is linked to just the notices and new numbers that its own lines gave out.
+  claim every id in 0..result.size { evidence.has_logged_links(lines, result, id) }
+
   var histories = Histories {}
   spec var places = List<Place>()
   for id, line in lines {
@@ -59,12 +62,14 @@ pub fn assemble(lines: [Line]) -> List<Message> {
     invariant has_true_stays(lines, histories, id)
     invariant has_true_origins(lines, histories.messages)
     invariant has_true_attempts(lines, histories.messages, id)
+    invariant has_true_links(lines, histories.messages)
 
     spec before = histories
     place = histories.add(id, line.entry)
     proof stays_are_kept_true(lines, id, before, histories, place)
     proof origins_are_kept_true(lines, id, before.messages, histories.messages, place)
     proof attempts_are_kept_true(lines, id, before.messages, histories.messages, place)
+    proof links_are_kept_true(lines, id, before.messages, histories.messages, place)
     spec places = places + [place]
   }
 
@@ -164,6 +169,9 @@ pub fn Histories.add(edit self, line: LineId, logged: Entry) -> Place {
     @in_queue.get(number) is some(next) and @messages[next.message].stays[next.stay].lines == [line]
   }
 
+  // No other link is made, and none is lost.
+  claim makes_links(old @messages, @messages, line, logged, result.message)
+
   // No other number changes hands.
   claim every other: QueueNumber {
     other == logged.queue
@@ -222,6 +230,7 @@ spec fn files_line(
         } else {
           logged.event.new_number() == stay.number
             and (id == place.message) == (logged.event is :attempt(_))
+            and (id == place.message or id >= before.size)
             and stay.lines == [line]
             and not stay.has_left
         }
@@ -240,6 +249,39 @@ spec fn makes_up_no_attempt(before: [Message], after: [Message], line: Int, logg
       }
     }
   }
+}
+
+// A bounce line adds its notice as the last message, and a `filtered` line adds a last stay.
+spec fn makes_links(
+  before: [Message],
+  after: [Message],
+  line: Int,
+  logged: Entry,
+  joined: Int,
+) -> Bool {
+  is_bounce = logged.event is :bounce(_, _)
+  newest = after.size - 1
+  0 <= joined < after.size
+    and joined <= before.size
+    and after.size == max(before.size, joined + 1) + (if is_bounce { 1 } else { 0 })
+    and (every id, found in after {
+      had = if before.get(id) is some(was) { was.notices[..] } else { [] }
+      found.notices == if is_bounce and id == joined { had + [newest] } else { had }
+    })
+    and (joined < before.size or after[joined].origin is not :notice(_))
+    and if logged.event is :bounce(number, _) {
+      after[newest].origin is :notice(about)
+        and about == joined
+        and after[newest].stays.size == 1
+        and after[newest].stays[0].number == number
+    } else if logged.event.new_number() is some(number) {
+      after[joined].stays.size > 1
+        and after[joined].stays.last() is some(last)
+        and last.number == number
+        and last.lines == [line]
+    } else {
+      true
+    }
 }
 
 fn Histories.place_line(edit self, line: LineId, logged: Entry) -> Place {

@@ -126,6 +126,56 @@ proof fn attempts_are_kept_true(
   prove every found in after { evidence.misses_no_last_attempt(lines, found) }
 }
 
+spec fn has_true_links(lines: [Line], messages: [Message]) -> Bool {
+  opaque
+  every id in 0..messages.size { evidence.has_logged_links(lines, messages, id) }
+}
+
+proof fn links_are_kept_true(
+  lines: [Line],
+  line: Size,
+  before: [Message],
+  after: [Message],
+  place: Place,
+) {
+  require line < lines.size
+  require has_true_links(lines, before)
+  require every found in before {
+    every stay in found.stays { stay.lines.size > 0 }
+  }
+
+  require files_line(before, after, line, lines[line].entry, place)
+  require makes_links(before, after, line, lines[line].entry, place.message)
+  require every id, was in before { after[id].origin == was.origin }
+  require place.stay == 0
+    or (before.get(place.message) is some(was) and place.stay < was.stays.size)
+  claim has_true_links(lines, after)
+
+  prove every id, was in before {
+    every listed: Size {
+      if evidence.has_own_line(lines, was, listed) {
+        evidence.has_own_line(lines, after[id], listed)
+      }
+    }
+  }
+
+  prove is_listed(after, place, lines[line].entry.queue, line)
+  prove evidence.has_own_line(lines, after[place.message], line)
+  prove every id, was in before { evidence.first_line(after[id]) == evidence.first_line(was) }
+  prove every id in 0..after.size { evidence.has_only_logged_notices(lines, after, id) }
+  prove every found in after { evidence.has_only_logged_stays(lines, found) }
+  prove every id, was in before {
+    every listed: Size {
+      if evidence.leads_on(lines, before, was, listed) {
+        evidence.leads_on(lines, after, after[id], listed)
+      }
+    }
+  }
+
+  prove evidence.leads_on(lines, after, after[place.message], line)
+  prove every found in after { evidence.misses_no_link(lines, after, found) }
+}
+
 proof fn delivery_is_logged(lines: [Line], found: Message) {
   require evidence.has_logged_origin(lines, found)
   require evidence.has_only_logged_attempts(lines, found)
