@@ -1,12 +1,16 @@
 // The logs and the histories that were assembled from them. Nothing in it changes after loading.
 import ./entry { Stamp }
+import ./evidence
 import ./histories { Place }
 import ./logs { Logs }
 import ./message { LineId, Message, MessageId, Stay }
 
 pub type Archive { pub readonly logs: Logs, pub readonly messages: List<Message> }
+  claim every id in 0..@messages.size { evidence.has_logged_links(@logs.lines, @messages, id) }
 
 pub fn Archive.new(take logs: Logs) -> Archive {
+  claim identical(result.logs, logs) and identical(result.messages, histories.assemble(logs.lines))
+
   messages = histories.assemble(logs.lines)
   Archive { logs, messages }
 }

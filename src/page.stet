@@ -2,6 +2,7 @@
 // where they lead.
 import ./archive { Archive }
 import ./entry { Address }
+import ./evidence
 import ./histories { Place }
 import ./message { Attempt, LineId, Message, MessageId, StayId }
 
@@ -25,6 +26,8 @@ pub type Page {
 }
 
 pub fn Page.new(loaded: Archive, topic: Topic) -> Page {
+  claim result.topic == topic
+
   Page { topic, rows: Frozen.of(rows_for(loaded, topic, Set())) }
 }
 
@@ -44,6 +47,8 @@ pub fn Page.toggle_fold(edit self, loaded: Archive, address: Address) {
 
 // Returns the page that one of this page's rows leads to.
 pub fn Page.follow(self, loaded: Archive, row: Row) -> Page? {
+  claim result?.topic == @link(loaded, row)
+
   var next = Page(loaded, try @link(loaded, row))
   if row is :attempt(attempt) {
     next.selected = next.rows.find(:line(attempt.line)) else panic("its stay lists its line")
@@ -54,6 +59,17 @@ pub fn Page.follow(self, loaded: Archive, row: Row) -> Page? {
 
 // A link holds a position and never a queue number, which may have been used again since.
 pub fn Page.link(self, loaded: Archive, row: Row) -> Topic? {
+  claim if row is :notice(id) | :original(id) { result == :message(id) }
+  claim if row is :attempt(Attempt { stay, .. }) | :stay(stay) {
+    result == :stay(Place { message: @message(), stay })
+  }
+
+  // A line leads to what it began, unless that's the page that it's on.
+  claim if row is :line(line) {
+    begun = begun_by(loaded, @message(), line)
+    result == if begun == @topic { none } else { begun }
+  }
+
   match row {
     :recipient(_) => none
     :attempt(Attempt { stay, .. }) | :stay(stay) => :stay(Place { message: @message(), stay })
@@ -67,6 +83,25 @@ pub fn Page.link(self, loaded: Archive, row: Row) -> Topic? {
 
 // Returns the bounce notice or the renumbered stay that one of this message's lines began.
 fn begun_by(loaded: Archive, id: MessageId, line: LineId) -> Topic? {
+  spec lines = loaded.logs.lines
+
+  // A bounce line leads to the notice about this message that began at that very line.
+  claim if result is some(:message(notice)) {
+    loaded.messages[notice].origin == :notice(id)
+      and evidence.first_line(loaded.messages[notice]) == line
+  }
+
+  // A `filtered` line leads to this message's stay under the number that the line gave out.
+  claim if result is some(:stay(place))
+      and evidence.has_own_line(lines, loaded.messages[id], line) {
+    place.message == id and evidence.begins_stay(lines, line, loaded.messages[id].stays[place.stay])
+  }
+
+  // Each of the message's lines that gives out a number has a link, and no other has.
+  claim if evidence.has_own_line(lines, loaded.messages[id], line) {
+    (result is not none) == (lines[line].entry.event.new_number() is not none)
+  }
+
   owner = loaded.messages[id]
   match loaded.logs.lines[line].entry.event {
     :bounce(_, _) =>
@@ -88,6 +123,17 @@ fn rows_for(loaded: Archive, topic: Topic, folded: Set<Address>) -> List<Row> {
 }
 
 fn message_rows(shown: Message, folded: Set<Address>) -> List<Row> {
+  // There's a row for each recipient, and for each of their attempts unless they're folded.
+  claim every address, attempts in shown.recipients {
+    result.has(:recipient(address))
+      and (folded.has(address) or every attempt in attempts { result.has(:attempt(attempt)) })
+  }
+
+  // There's a link to each of the message's notices and stays, and to its original, and no others.
+  claim every id: MessageId { result.has(:notice(id)) == shown.notices.has(id) }
+  claim every id: MessageId { result.has(:original(id)) == (shown.origin == :notice(id)) }
+  claim every stay: StayId { result.has(:stay(stay)) == (stay < shown.stays.size) }
+
   var rows = List<Row>()
   for address, attempts in shown.recipients {
     rows.push(:recipient(address))

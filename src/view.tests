@@ -191,6 +191,21 @@ test "two bounce notices with one number each have their own link" {
   expect rows[2].contains(expected)
 }
 
+test "each bounce row names its own notice, and opens that one" {
+  log = log_of([
+    "A received from=may to=ann",
+    "A bounce as=N to=first",
+    "N failed to=first",
+    "A bounce as=N to=second",
+    "N delivered to=second",
+  ])
+  expect rows_after(log, ["/ann\r\r"])[3..5]
+    == ["→ Bounce notice to first  ✗ failed", "→ Bounce notice to second  ✓ delivered"]
+
+  (row, expected) = each((1, "✗ failed     first  the server gave up"), (2, "✓ delivered  second"))
+  expect rows_after(log, ["/ann\r\r", down.repeat(row), "\r"])[2] == expected
+}
+
 test "a line that couldn't be read is mentioned below every history, and u shows it" {
   keys = each("", open_photos)
   expect rows_after(example(), [keys])
