@@ -19,6 +19,8 @@ pub type App {
   claim @listed.value == @filter.select(@archive.messages)
 
 pub fn App.new(take logs: Logs) -> App {
+  claim identical(result.archive.logs, logs) and result.filter == Filter {}
+
   loaded = Archive(logs)
   listed = Filter {}.select(loaded.messages)
   App { archive: Frozen.of(loaded), listed: Frozen.of(listed) }
@@ -26,6 +28,11 @@ pub fn App.new(take logs: Logs) -> App {
 
 // The same message stays selected if it still matches.
 pub fn App.set_filter(edit self, take filter: Filter) {
+  claim @filter == filter and identical(@archive, old @archive)
+  claim if (old @listed).get(old @selected) is some(id) and @listed.has(id) {
+    @listed.get(@selected) == id
+  }
+
   if filter == @filter { return }
   listed = filter.select(@archive.messages)
   @selected = if @listed.get(@selected) is some(id) { listed.find(id) else 0 } else { 0 }
@@ -34,6 +41,8 @@ pub fn App.set_filter(edit self, take filter: Filter) {
 }
 
 pub fn App.filter_by_next_outcome(edit self) {
+  claim @filter.address == old @filter.address and @filter.outcome != old @filter.outcome
+
   @set_filter(Filter { ..@filter, outcome: next_outcome(@filter.outcome) })
 }
 

@@ -1,5 +1,6 @@
 // Chooses which messages the list shows.
 import unicode
+import ./entry { Address }
 import ./message { Message, MessageId, Outcome }
 
 // A message has to match both parts. A blank address or no outcome matches any.
@@ -7,11 +8,23 @@ pub data Filter { address: Text = "", outcome: Outcome? = none }
 
 pub fn Filter.is_active(self) -> Bool { not @address.is_blank() or @outcome is not none }
 
+// What it means to match. It shares no helper with `matches`, so that a slip can't be in both.
+spec fn is_wanted(filter: Filter, candidate: Message) -> Bool {
+  has_outcome = filter.outcome is none or filter.outcome == candidate.outcome()
+  is_sender = candidate.origin is :received(sender, _) and is_part_of(filter.address, sender)
+  is_recipient = any address, _ in candidate.recipients { is_part_of(filter.address, address) }
+  has_outcome and (filter.address.is_blank() or is_sender or is_recipient)
+}
+
+spec fn is_part_of(typed: Str, address: Address) -> Bool {
+  unicode.fold_simple(Str(address).trim()).contains(unicode.fold_simple(typed.trim()))
+}
+
 // Returns the messages that match, newest first.
 pub fn Filter.select(self, messages: [Message]) -> List<MessageId> {
-  claim every id in result { id < messages.size and @matches(messages[id]) }
+  claim every id in result { id < messages.size and is_wanted(self, messages[id]) }
   claim every id, candidate in messages {
-    if @matches(candidate) { result.has(id) }
+    if is_wanted(self, candidate) { result.has(id) }
   }
 
   claim every at in 1..result.size { result[at - 1] > result[at] }
@@ -25,6 +38,8 @@ pub fn Filter.select(self, messages: [Message]) -> List<MessageId> {
 }
 
 fn Filter.matches(self, candidate: Message) -> Bool {
+  claim result == is_wanted(self, candidate)
+
   (@outcome is none or candidate.outcome() == @outcome)
     and (@address.is_blank() or involves(candidate, search_key(@address)))
 }

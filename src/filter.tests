@@ -35,3 +35,34 @@ test "an outcome is the whole message's, and combines with an address" {
   expect selected_by(Filter { address: "ann", outcome: :failed }) == [0]
   expect selected_by(Filter { address: "joe", outcome: :failed }).is_empty()
 }
+
+test "any part of any address finds its message, whatever the message's origin" {
+  messages = histories.assemble(
+    log_of([
+      "A received from=May@Aunt.example to=one,two,three,Grandpa@old.example",
+      "A delivered to=Alias@home.example",
+      "A bounce as=N to=root,Postmaster@lake.example",
+      "B deferred to=Leo@cousin.example",
+    ]).lines
+  )
+  (address, id) = each(
+    ("may@aunt.example", 0),
+    ("grandpa@old.example", 0),
+    ("alias@home.example", 0),
+    ("postmaster@lake.example", 1),
+    ("leo@cousin.example", 2),
+  )
+  for start in 0..address.size {
+    for end in start + 1..=address.size {
+      expect Filter { address: address[start..end].upper_ascii() }.select(messages).has(id)
+    }
+  }
+
+  expect Filter { address }.select(messages) == [id]
+}
+
+test "a bounce notice is found by its own recipients, and not by the original's addresses" {
+  log = log_of(["A received from=may to=ann", "A bounce as=N to=may", "A bounce as=M to=root"])
+  (address, expected) = each(("may", [1, 0][..]), ("ann", [0][..]), ("root", [2][..]))
+  expect Filter { address }.select(histories.assemble(log.lines)) == expected
+}

@@ -82,6 +82,27 @@ test "o goes through the outcomes" {
   expect heading_after(["oooo"]) == heading_after([])
 }
 
+test "o keeps the address that was typed" {
+  expect heading_after(["/may\r"]).ends_with("4 of 7 messages Address: may Outcome: any")
+  expect heading_after(["/may\ro"]).ends_with("1 of 7 messages Address: may Outcome: failed")
+  expect heading_after(["/may\roo"]).ends_with("1 of 7 messages Address: may Outcome: unknown")
+  expect heading_after(["/may\rooo"]).ends_with("2 of 7 messages Address: may Outcome: delivered")
+  expect heading_after(["/may\roooo"]) == heading_after(["/may\r"])
+}
+
+test "a filtered list shows just the messages that match, and opens the one that's selected" {
+  keys = "/may\rooo"
+  expect rows_after(example(), [keys])[2..7] == [
+    "✓ delivered  ann@home.example → may@aunt.example",
+    "  1 of 1     2027-01-05 08:02:19  Re: Photos from the lake",
+    "✓ delivered  (this server) → may@aunt.example",
+    "  1 of 1     2027-01-04 10:49:41  Bounce notice",
+    "1 line couldn't be read, so a history may be incomplete.",
+  ]
+  expect rows_after(example(), [keys, "\r"])[0].ends_with("Re: Photos from the lake")
+  expect rows_after(example(), [keys, down, "\r"])[0].ends_with("Bounce notice")
+}
+
 test "Escape drops the address that's being typed, and then the whole filter" {
   expect heading_after(["o/may\r"]).ends_with("1 of 7 messages Address: may Outcome: failed")
   expect heading_after(["o/may", escape]) == heading_after(["o"])
