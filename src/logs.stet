@@ -39,18 +39,53 @@ fn read_lines(name: Str, texts: [Str]) -> Logs {
 // Merges files by time. A file's own lines keep their order, even if its clock was set back. At a
 // tie, the file that began earlier goes first, as a rotated log has to.
 pub fn merge(take files: List<Logs>) -> Logs {
+  // No line is lost or repeated, whether or not it could be read.
+  claim every line: Line {
+    result.lines.count_of(line) == files.sum(file => file.lines.count_of(line))
+  }
+
+  claim every line: Unreadable {
+    result.unreadable.count_of(line) == files.sum(file => file.unreadable.count_of(line))
+  }
+
+  // If no clock was set back, the lines are in the order of their true times, whatever their zones.
+  claim if files.all(file => is_in_time_order(file.lines)) { is_in_time_order(result.lines) }
+
   files.sort_by(file => file.time_span())
+  spec sorted = files
   var timed = List<(Moment, Line)>(), unreadable = List<Unreadable>()
-  for file in take files {
+  for at, file in take files {
+    invariant every line: Line {
+      timed.count(pair => pair.1 == line) == sorted[..at].sum(done => done.lines.count_of(line))
+    }
+
+    invariant every line: Unreadable {
+      unreadable.count_of(line) == sorted[..at].sum(done => done.unreadable.count_of(line))
+    }
+
+    invariant if sorted.all(one => is_in_time_order(one.lines)) {
+      every pair in timed { pair.0 == pair.1.entry.at.moment }
+    }
+
     Logs { lines, unreadable: others } = take file
     timed.append(with_rising_times(lines))
     unreadable.append(others)
   }
 
   timed.sort_by(((moment, _)) => moment)
+  spec pairs = timed
   var lines = List<Line>()
-  for (_, line) in take timed { lines.push(line) }
+  for at, (_, line) in take timed {
+    invariant lines == pairs[..at].map(pair => pair.1)
+
+    lines.push(line)
+  }
+
   Logs { lines, unreadable }
+}
+
+spec fn is_in_time_order(lines: [Line]) -> Bool {
+  every at in 1..lines.size { lines[at - 1].entry.at.moment <= lines[at].entry.at.moment }
 }
 
 fn Logs.time_span(self) -> (Moment, Moment) {
@@ -60,6 +95,16 @@ fn Logs.time_span(self) -> (Moment, Moment) {
 
 // Pairs each line with the latest time that its file has shown so far.
 fn with_rising_times(take lines: List<Line>) -> List<(Moment, Line)> {
+  claim result.map(pair => pair.1) == lines
+  claim every at, pair in result {
+    own = pair.1.entry.at.moment
+    pair.0 == if at == 0 { own } else { max(result[at - 1].0, own) }
+  }
+
+  claim if is_in_time_order(lines) {
+    every pair in result { pair.0 == pair.1.entry.at.moment }
+  }
+
   var timed = List<(Moment, Line)>()
   for line in take lines {
     own = line.entry.at.moment

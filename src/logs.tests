@@ -46,3 +46,61 @@ test "merging keeps the unreadable lines of every file" {
   merged = merge([read_file("a", "x"), read_file("b", "y\nz")])
   expect merged.unreadable.map(line => line.source.location()) == ["a:1", "b:1", "b:2"]
 }
+
+test "files in different zones are merged by the true time" {
+  east =
+    read_file("east", "2027-01-05T14:00:00+05:00 A removed\n2027-01-05T14:00:02+05:00 A removed")
+  west =
+    read_file("west", "2027-01-05T01:00:01-08:00 A removed\n2027-01-05T01:00:03-08:00 A removed")
+  expect locations(merge(each([east, west], [west, east])))
+    == ["east:1", "west:1", "east:2", "west:2"]
+}
+
+test "a log that's rotated as summer time ends goes before the next one" {
+  // Its first line looks the later on the wall clock, and its last ties with the next one's first.
+  before =
+    read_file("old", "2027-10-31T02:50:00+02:00 A removed\n2027-10-31T02:10:00+01:00 A removed")
+  after =
+    read_file("new", "2027-10-31T02:10:00+01:00 A removed\n2027-10-31T02:20:00+01:00 A removed")
+  expect locations(merge(each([before, after], [after, before])))
+    == ["old:1", "old:2", "new:1", "new:2"]
+}
+
+test "of two files that begin together, the one that truly ends first goes first" {
+  short = read_file("short", "2027-01-05T09:00:00Z A removed\n2027-01-05T14:00:01+05:00 A removed")
+  long = read_file("long", "2027-01-05T09:00:00Z A removed\n2027-01-05T09:00:02Z A removed")
+  expect locations(merge(each([short, long], [long, short])))
+    == ["short:1", "long:1", "short:2", "long:2"]
+}
+
+table Zone | hours: Int | suffix: Str {
+  west     | -8         | "-08:00"
+  utc      | 0          | "Z"
+  east     | 5          | "+05:00"
+}
+
+type Second = Int where 0 <= it <= 5  // With so few, there are many ties.
+
+fn zoned_line(second: Second, zone: Zone) -> Text {
+  "2027-01-05T{(12 + zone.hours).zero_pad(2)}:00:0{second}{zone.suffix} A1 removed\n"
+}
+
+test "any files are merged as the notes say, whatever their zones" (
+  files: List<List<(Second, Zone)>>,
+) {
+  // A line's turn is set by the latest time in its file so far, then by when the file begins and
+  // ends, and only then by the order in which it was named.
+  var turns = List<(Int, Int, Int, Int, Int)>(), read_files = List<Logs>()
+  for index, file in files {
+    read_files.push(
+      read_file("{index}", file.map(((second, zone)) => zoned_line(second, zone)).join(""))
+    )
+    seconds = file.map(line => Int(line.0))
+    for at in 0..seconds.size {
+      latest = seconds[..at + 1].max() else panic("it has this line")
+      turns.push((latest, seconds[0], seconds[seconds.size - 1], index, at + 1))
+    }
+  }
+
+  expect locations(merge(read_files)) == turns.sorted().map(turn => "{turn.3}:{turn.4}")
+}
