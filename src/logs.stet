@@ -19,6 +19,14 @@ pub fn read_file(name: Str, contents: [u8]) -> Logs {
 fn read_lines(name: Str, texts: [Str]) -> Logs {
   // Each line that isn't blank is either read or reported.
   claim result.lines.size + result.unreadable.size == texts.count(text => not text.is_blank())
+  claim every index, text in texts {
+    text.is_blank()
+      or result.lines.any(line => is_source(line.source, name, index, text))
+      or result.unreadable.any(line => is_source(line.source, name, index, text))
+  }
+
+  // A line's entry comes from its own text.
+  claim every line in result.lines { entry.parse(line.source.text) == line.entry }
 
   file = Frozen.of(Text(name))
   var logs = Logs {}
@@ -36,6 +44,10 @@ fn read_lines(name: Str, texts: [Str]) -> Logs {
   logs
 }
 
+spec fn is_source(source: Source, name: Str, index: Int, text: Str) -> Bool {
+  source.file.value == name and source.number == index + 1 and source.text == text
+}
+
 // Merges files by time. A file's own lines keep their order, even if its clock was set back. At a
 // tie, the file that began earlier goes first, as a rotated log has to.
 pub fn merge(take files: List<Logs>) -> Logs {
@@ -47,6 +59,8 @@ pub fn merge(take files: List<Logs>) -> Logs {
   claim every line: Unreadable {
     result.unreadable.count_of(line) == files.sum(file => file.unreadable.count_of(line))
   }
+
+  claim every file in files { has_all_of(result, file) }
 
   // If no clock was set back, the lines are in the order of their true times, whatever their zones.
   claim if files.all(file => is_in_time_order(file.lines)) { is_in_time_order(result.lines) }
@@ -82,6 +96,11 @@ pub fn merge(take files: List<Logs>) -> Logs {
   }
 
   Logs { lines, unreadable }
+}
+
+pub spec fn has_all_of(merged: Logs, file: Logs) -> Bool {
+  (every line in file.lines { merged.lines.has(line) })
+    and every line in file.unreadable { merged.unreadable.has(line) }
 }
 
 spec fn is_in_time_order(lines: [Line]) -> Bool {

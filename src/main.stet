@@ -30,8 +30,29 @@ const time_to_stop = 5s
 
 // A file that's named twice is read once, or each of its lines would count twice.
 fn load(files: [cli.File]) -> Logs {
+  // Each file is read, unless it's the same as one that was named before it.
+  claim if succeeds {
+    every index, file in files {
+      (any io.read(path, _) returned _ { path == file.path() })
+        or any io.is_same_file(first, second) returned true {
+          second == file.path() and files[..index].any(earlier => earlier.path() == first)
+        }
+    }
+  }
+
+  // What was read is split into lines, and each of those is in the result.
+  claim if succeeds {
+    after io.read(_, _) returned bytes { logs.read_file(_, bytes) returned _ }
+  }
+
+  claim if succeeds {
+    every logs.read_file(_, _) returned one { logs.has_all_of(result, one) }
+  }
+
   var loaded = List<Logs>()
   for index, file in files {
+    invariant every logs.read_file(_, _) returned one { loaded.has(one) }
+
     if files[..index].any(earlier => io.is_same_file(earlier.path(), file.path())) { continue }
     contents = io.read(file.path())
     if contents.starts_with(gzip_signature) { fail Compressed { name: file.text() } }

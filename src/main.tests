@@ -72,3 +72,49 @@ test "a file that's named twice is read once" {
   Env.arguments = ["mail.log", "./mail.log"]
   expect load(cli.read<Options>("mailtrail").files).lines.size == 2
 }
+
+// Writes this many logs. Each has a message of its own, and then a line that can't be read.
+fn write_logs(count: Int) -> List<Text> {
+  names = List.filled_by(count, index => "mail.log.{index}")
+  for index, name in names {
+    at = Moment.from_seconds(1_799_139_600 + index)
+    Fs.files[name] = copy "{at} A received from=sender{index} to=ann\noops {index}\n".bytes
+  }
+
+  names
+}
+
+test "every line of every log is loaded once, however many are named, and however often" {
+  run_as_written()
+  names = write_logs(each(1, 2, 3, 40))
+  again = names.map(name => "./{name}")
+  Env.arguments = each(names, names.reversed(), names + again, names.flat_map(name => [name, name]))
+  loaded = load(cli.read<Options>("mailtrail").files)
+  expect loaded.lines.map(line => line.source.location()) == names.map(name => "{name}:1")
+  expect loaded.unreadable.map(line => line.source.location()) == names.map(name => "{name}:2")
+}
+
+test "two copies of a log are both read" {
+  run_as_written()
+  Fs.files["copy.log"] = copy one_message.bytes
+  Env.arguments = ["mail.log", "copy.log"]
+  expect load(cli.read<Options>("mailtrail").files).lines.size == 4
+}
+
+test "the screen has every log's messages and bad lines, and the logs are left as they were" {
+  run_as_written()
+  Env.arguments = write_logs(5)
+  before = copy Fs.files
+  Stdin.after(1s, "q")
+  expect main() == 0 and Fs.files == before
+  for index in 0..5 { expect Stdout.out.contains("sender{index}") }
+  expect Stdout.out.contains("5 lines couldn't be read")
+}
+
+test "a log that can't be read stops the program, wherever it's named" {
+  run_as_written()
+  var names = write_logs(3)
+  names.insert(each(0..=3), "gone.log")
+  Env.arguments = names
+  expect main() == 1 and Log.lines == [`mailtrail: "gone.log": no such file or folder`]
+}
