@@ -238,6 +238,60 @@ test "a line that couldn't be read is mentioned below every history, and u shows
   expect rows_after(example(), [keys, "u", escape]) == rows_after(example(), [keys])
 }
 
+test "each unreadable line has its own row, with its file, its number and its reason" {
+  noon = "2027-01-05T12:00:00Z"
+  first = logs.read_file("a.log", "oops\n{noon} A-1 removed\n\n{noon} A lost\n{noon} A removed now")
+  second = logs.read_file(
+    "b.log",
+    """
+      {noon} A failed to=ann to=bob
+      {noon} A failed via=mx
+      {noon} A failed to=ann,
+      {noon} A bounce to=may as=A
+      """,
+  )
+  log = logs.merge([first, second])
+  expect rows_after(log, []).has("8 lines couldn't be read, so a history may be incomplete.")
+  expect rows_after(log, ["u"])[1..17] == [
+    "a.log:1: it doesn't begin with a time such as 2027-01-05T09:14:02Z",
+    "  oops",
+    "a.log:2: a queue number has to be letters and digits",
+    "  {noon} A-1 removed",
+    "a.log:4: its event isn't one that the layout has",
+    "  {noon} A lost",
+    `a.log:5: a field has to be name=value or name="some words"`,
+    "  {noon} A removed now",
+    "b.log:1: it has to= twice",
+    "  {noon} A failed to=ann to=bob",
+    "b.log:2: it needs a value for to=",
+    "  {noon} A failed via=mx",
+    "b.log:3: its to= has an empty address",
+    "  {noon} A failed to=ann,",
+    "b.log:4: its as= has to be a new queue number",
+    "  {noon} A bounce to=may as=A",
+  ]
+}
+
+// Presses Down this many times, and returns each different row that was on the screen on the way.
+// The last column is left out, since it has the scroll bar.
+fn rows_while_scrolling(take log: Logs, keys: Str, presses: Int) -> Set<Text> {
+  var app = App(log), session = ui.Session.new((80, 24)), seen = Set<Text>()
+  session.send_keys(keys)
+  for _ in 0..=presses {
+    screen = render(edit session, edit app).text()
+    for row in screen.lines() { seen.add(row.first_bytes(79).trim()) }
+    session.send_keys(down)
+  }
+
+  seen
+}
+
+test "scrolling reaches every unreadable line" {
+  texts = List.filled_by(50, index => "oops {index}")
+  seen = rows_while_scrolling(logs.read_file("a.log", texts.join("\n")), "u", 100)
+  for text in texts { expect seen.has(text) }
+}
+
 test "there's no warning if every line was read" {
   expect not frame_after(log_of(["A removed"]), ["u"]).text().contains("read")
 }
