@@ -142,6 +142,13 @@ pub fn Message.outcome(self) -> Outcome {
   if has_reached_all { :delivered } else { :unknown }
 }
 
+// Returns how many recipients it was delivered to.
+pub fn Message.reached_count(self) -> Int {
+  claim result == @recipients.values().count(attempts => ended_in_success(attempts))
+
+  @recipients.count((_, attempts) => @fate(attempts) is :delivered)
+}
+
 spec fn ended_in_success(attempts: [Attempt]) -> Bool {
   attempts.size > 0 and attempts[attempts.size - 1].result is :delivered
 }

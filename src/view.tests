@@ -1,6 +1,7 @@
 // A Session runs the view with no terminal.
 import extra/tui { Frame }
 import ./logs { Logs }
+import ./model { Step }
 import ./samples { example, log_of }
 
 const down = "\x1b[B"
@@ -146,6 +147,52 @@ test "a recipient who wasn't reached has the reason beside them" {
     ("A removed", "✗ failed     ann  it left the queue undelivered"),
   )
   expect rows_after(log_of(["A received from=may to=ann", last_line]), ["\r"]).has(expected)
+}
+
+test "only a recipient whose last attempt succeeded counts as reached" {
+  last_line = each(
+    "A deferred to=bob",
+    "A failed to=bob",
+    "A blocked to=bob",
+    "A filtered to=bob as=B",
+    "A removed",
+  )
+  log = log_of(["A received from=may to=ann,bob", "A delivered to=ann", last_line])
+  expect rows_after(log, [])[3].starts_with("  1 of 2 ")
+  expect rows_after(log, ["\r"])[1].starts_with("  1 of 2 ")
+}
+
+table badge_for(outcome: model.Outcome) -> Str {
+  :delivered => "✓ delivered  "
+  :failed    => "✗ failed     "
+  :unknown   => "? unknown    "
+}
+
+table row_for(fate: model.Fate, person: Str) -> Text {
+  :delivered | _ => "✓ delivered  {person}"
+  :refused   | _ => "✗ failed     {person}  the server gave up"
+  :blocked   | _ => "✗ failed     {person}  stopped by the spam filter"
+  :dropped   | _ => "✗ failed     {person}  it left the queue undelivered"
+  :waiting   | _ => "? unknown    {person}  the logs end before an outcome"
+}
+
+test "in any log, the screens show the model's outcomes and counts" (drawn: List<Step>) {
+  // Four steps make at most eight messages, which all fit on the screen.
+  steps = model.readable(drawn).first_items(4)
+  listed = rows_after(model.log(steps), [])
+  for row, story in model.stories(steps).reversed() {
+    reached = story.recipients.count(recipient => recipient.fate is :delivered)
+    total = if story.is_start_logged { "{story.recipients.size}" } else { "?" }
+    opened = rows_after(model.log(steps), [down.repeat(row), "\r"])
+    for heading in [listed[2 + 2 * row..], opened[..]] {
+      expect heading[0].starts_with(badge_for(story.outcome))
+      expect heading[1].starts_with("  {reached} of {total} ")
+    }
+
+    for recipient in story.recipients {
+      expect opened.has(row_for(recipient.fate, recipient.person))
+    }
+  }
 }
 
 test "a message whose arrival is missing says why it isn't known to be delivered" {

@@ -44,8 +44,7 @@ pub fn subject(shown: Message) -> Text {
 // row below a badge, and lines up with what follows that.
 pub fn reach_and_time(loaded: Archive, id: MessageId) -> Run {
   shown = loaded.messages[id]
-  reached = shown.recipients.count((_, attempts) => shown.fate(attempts) is :delivered)
   total = if shown.origin is :not_logged { "?" } else { "{shown.recipients.size}" }
-  reach = "  {reached} of {total} ".pad_end(badge_width)
+  reach = "  {shown.reached_count()} of {total} ".pad_end(badge_width)
   Run { text: "{reach}{loaded.first_seen(id).wall_clock()}  ", style: muted }
 }
