@@ -25,5 +25,6 @@
 - An attempt for an address that wasn't on the `received` line adds that recipient.
 - Two recipients are the same if they differ only in the case of the domain. The address filter ignores case altogether.
 - The outcome filter goes by the whole message, even when an address is given too.
+- A line with nothing but spaces is blank, even if they're Unicode or zero-width ones. It still counts in the line numbers.
 - Bytes that aren't UTF-8 are replaced, and the line is still read.
 - A line that can't be read is in no history, and affects no outcome. A warning is shown below the list and every history.

@@ -75,6 +75,12 @@ pub fn parse(line: Str) -> Entry {
 }
 
 fn parse_event(word: Str, rest: Str) -> Event {
+  // No other word is taken for a delivery, or for leaving the queue.
+  claim if succeeds {
+    (result is :attempt(attempt) and attempt.answer is :delivered) == (word == "delivered")
+      and (result is :removed) == (word == "removed")
+  }
+
   match word {
     "received" => :received(parse_fields(rest).envelope())
     "delivered" => :attempt(parse_fields(rest).attempt(:delivered))

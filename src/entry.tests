@@ -16,6 +16,25 @@ test "the earliest and latest times can be shown" {
   expect parse("9999-12-31T23:59:59+23:59 A removed").at.wall_clock() == "9999-12-31 23:59:59"
 }
 
+test "a time is shown as it was written, even where UTC has another date" {
+  (written, offset) = each(
+    ("2027-01-05T23:30:07", "-08:00"),
+    ("2027-01-01T00:10:00", "+05:45"),
+    ("2028-02-29T22:00:59", "-03:30"),
+  )
+  at = parse("{written}{offset} A removed").at
+  expect at.wall_clock() == written.replace("T", " ")
+  expect at.moment == time.parse("{written}{offset}")
+}
+
+// If two numbers were read as one, their messages would be mixed up.
+test "a queue number keeps its whole length and its case" {
+  number = each("4Pq7Zk1x2Yz9sW3b", "007", "9".repeat(100))
+  expect "{parse("{noon} {number} removed").queue}" == number
+  expect event_in("{each("filtered", "bounce")} to=ann as={number}").new_number() is some(given)
+    and "{given}" == number
+}
+
 test "a received line gives the envelope" {
   expect event_in(`received from=may@far to=ann@home,bob@home subject="Hi there" size=9`)
     == :received(Envelope {
@@ -74,6 +93,12 @@ test "an address that's listed again counts once, and hides no other" (
 test "a domain's case is ignored, and a mailbox's isn't" {
   expect event_in(`failed to="Ann@HOME, ann@Home,ann@home,root"`) is :attempt(attempt)
     and attempt.recipients == addresses(["Ann@home", "ann@home", "root"])
+}
+
+test "only what follows an address's last @ is its domain" {
+  expect event_in("received from=Ann@Work@FAR to=Bob@Work@HOME") is :received(envelope)
+    and envelope.sender == Address("Ann@Work@far")
+    and envelope.recipients == addresses(["Bob@Work@home"])
 }
 
 test "any subject can be written in quotes" (subject: Text) {

@@ -12,18 +12,15 @@ pub fn Source.location(self) -> Text { "{@file.value}:{@number}" }
 
 // Bytes that aren't UTF-8 are replaced, since an odd subject is no reason to lose a message.
 pub fn read_file(name: Str, contents: [u8]) -> Logs {
+  // Each line that isn't blank is either read or reported, once, with its own number and text.
+  claim accounts_for(result, name, contents.utf8_lossy().trim_prefix("\u{feff}").lines())
+
   text = contents.utf8_lossy()
   read_lines(name, text.trim_prefix("\u{feff}").lines())
 }
 
 fn read_lines(name: Str, texts: [Str]) -> Logs {
-  // Each line that isn't blank is either read or reported.
-  claim result.lines.size + result.unreadable.size == texts.count(text => not text.is_blank())
-  claim every index, text in texts {
-    text.is_blank()
-      or result.lines.any(line => is_source(line.source, name, index, text))
-      or result.unreadable.any(line => is_source(line.source, name, index, text))
-  }
+  claim accounts_for(result, name, texts)
 
   // A line's entry comes from its own text.
   claim every line in result.lines { entry.parse(line.source.text) == line.entry }
@@ -42,6 +39,15 @@ fn read_lines(name: Str, texts: [Str]) -> Logs {
   }
 
   logs
+}
+
+spec fn accounts_for(logs: Logs, name: Str, texts: [Str]) -> Bool {
+  logs.lines.size + logs.unreadable.size == texts.count(text => not text.is_blank())
+    and every index, text in texts {
+      text.is_blank()
+        or logs.lines.any(line => is_source(line.source, name, index, text))
+        or logs.unreadable.any(line => is_source(line.source, name, index, text))
+    }
 }
 
 spec fn is_source(source: Source, name: Str, index: Int, text: Str) -> Bool {

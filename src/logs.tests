@@ -19,6 +19,20 @@ test "a byte-order mark or a byte that isn't UTF-8 loses no line" {
     and envelope.subject == "caf\u{fffd}"
 }
 
+test "no kind of odd line is skipped, or hides or renumbers the lines after it" {
+  odd = each(
+    "# a comment",
+    "\x00\x00\x00",
+    "\x1a",
+    "one\rtwo",
+    "\u{feff}oops",
+    "long ".repeat(20_000),
+  )
+  logs = read_file("a", "\n \u{feff}\n{odd}\n2027-01-05T12:00:00Z A1 removed")
+  expect logs.unreadable.map(line => (line.source.location(), line.source.text)) == [("a:3", odd)]
+  expect locations(logs) == ["a:4"]
+}
+
 test "rotated files can be named in any order, even if they meet within a second" {
   merged = merge([file_at("new", [5, 6]), file_at("short", [5]), file_at("old", [4, 5])])
   expect locations(merged) == ["old:1", "old:2", "short:1", "new:1", "new:2"]

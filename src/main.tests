@@ -61,6 +61,13 @@ test "a compressed log is refused, and not shown as thousands of bad lines" {
   expect Log.lines == [`mailtrail: "mail.log.2.gz" is compressed, so unpack it with gunzip first`]
 }
 
+test "a log with gzip's signature in the middle is still read" {
+  run_as_written()
+  Fs.files["mail.log"] = concat([one_message.bytes, "\n", [0x1f, 0x8b]])
+  loaded = load(cli.read<Options>("mailtrail").files)
+  expect loaded.lines.size == 2 and loaded.unreadable.size == 1
+}
+
 test "it needs at least one log" {
   run_as_written()
   Env.arguments = []
