@@ -30,6 +30,20 @@ fn selection_after(take log: Logs, groups: [Str]) -> Text {
   ui.highlighted_text(frame_after(log, groups))
 }
 
+// Presses Down this many times, and returns each different row that was on the screen on the way.
+// The last column is left out, since it has the scroll bar.
+fn rows_while_scrolling(take log: Logs, keys: Str, presses: Int) -> Set<Text> {
+  var app = App(log), session = ui.Session.new((80, 24)), seen = Set<Text>()
+  session.send_keys(keys)
+  for _ in 0..=presses {
+    screen = render(edit session, edit app).text()
+    for row in screen.lines() { seen.add(row.first_bytes(79).trim()) }
+    session.send_keys(down)
+  }
+
+  seen
+}
+
 test "the list has each message once, newest first, with its outcome" {
   expect rows_after(example(), []).join("\n").contains("""
     ? unknown    bob@home.example → may@aunt.example, leo@cousin.example
@@ -53,6 +67,24 @@ test "Down moves the selection" {
   expect selection_after(example(), [down]).contains("Re: Photos")
 }
 
+test "scrolling reaches every message" {
+  lines = List.filled_by(50, index => "A received from=sender{index} to=ann")
+  seen = rows_while_scrolling(log_of(lines.map(line => line[..])), "", 50)
+  for index in 0..50 { expect seen.has("? unknown    sender{index} → ann") }
+}
+
+test "a message's row names and counts all of its recipients" {
+  log = log_of(["A received from=may to=a,b,c,d,e", "A delivered to=a,b,d,e"])
+  expect rows_after(log, [])[2..4]
+    == ["? unknown    may → a, b, c, d, e", "  4 of 5     2027-01-05 09:00:00  (no subject)"]
+}
+
+test "only a delivery is green, and only a failure is red" {
+  expect wording.badge(:delivered).style.color == :green
+  expect wording.badge(:failed).style.color == :red
+  expect wording.badge(:unknown).style.color == :yellow
+}
+
 test "empty logs say so" {
   expect rows_after(log_of([]), []).has("There are no messages in these logs.")
 }
@@ -72,8 +104,8 @@ test "the list narrows as an address is typed" {
 }
 
 test "letters that are shortcuts elsewhere are just letters in the address" {
-  rows = rows_after(example(), ["/qo/"])
-  expect rows[1].starts_with("Address: qo/") and rows[2] == "No message matches."
+  rows = rows_after(example(), ["/qo/uQ"])
+  expect rows[1].starts_with("Address: qo/uQ ") and rows[2] == "No message matches."
 }
 
 test "o goes through the outcomes" {
@@ -138,6 +170,28 @@ test "an opened message shows each recipient's attempts" {
     → Queued as 4F2A1  3 lines, left the queue
     → Renumbered by the spam filter as 7B3C9  7 lines, left the queue
     """)
+}
+
+test "an attempt is shown with the answer that its line gives" {
+  (event, expected) = each(
+    ("delivered", "delivered via mx"),
+    ("deferred", "deferred via mx"),
+    ("failed", "failed via mx"),
+    ("blocked", "blocked as spam via mx"),
+    ("filtered as=B", "passed the spam filter via mx → B"),
+  )
+  expect rows_after(log_of(["A received from=may to=ann", "A {event} to=ann via=mx"]), ["\r"])[3]
+    == "    2027-01-05 09:00:01  A  {expected}"
+}
+
+test "scrolling reaches every recipient of a message, and every one of its lines" {
+  names = List.filled_by(40, index => "cousin{index}")
+  lines = ["A received from=may to={names.join(",")}"] + names.map(name => "A delivered to={name}")
+  log = log_of(lines.map(line => line[..]))
+  on_message = rows_while_scrolling(log, "\r", 80)
+  for name in names { expect on_message.has("✓ delivered  {name}") }
+  on_stay = rows_while_scrolling(log, "\r{down.repeat(80)}\r", 40)
+  for number in 1..=41 { expect on_stay.has("mail.log:{number}") }
 }
 
 test "a recipient who wasn't reached has the reason beside them" {
@@ -206,6 +260,21 @@ test "Enter hides a recipient's attempts, and shows them again" {
   expect rows_after(example(), [open_photos, "\r\r"]) == rows_after(example(), [open_photos])
 }
 
+test "each recipient is folded separately" {
+  log = log_of(["A received from=may to=ann,bob", "A delivered to=ann,bob"])
+  attempt = "    2027-01-05 09:00:01  A  delivered"
+  (ann, bob, hidden) = ("✓ delivered  ann", "✓ delivered  bob", "   (1 attempt hidden)")
+  expect rows_after(log, ["\r\r"])[2..5] == [ann + hidden, bob, attempt]
+  expect rows_after(log, ["\r\r", down, "\r\r"])[2..5] == [ann + hidden, bob, attempt]
+}
+
+test "Right and Left do what Enter and Escape do" {
+  (right, left) = ("\x1b[C", "\x1b[D")
+  keys = each("", "\r{down}")
+  expect rows_after(example(), [keys, right]) == rows_after(example(), [keys, "\r"])
+  expect rows_after(example(), [keys, each("\r", "u"), left]) == rows_after(example(), [keys])
+}
+
 test "Escape goes back to the list as it was" {
   (before, after) = (["o", down], ["o", down, "\r", escape])
   expect rows_after(example(), after) == rows_after(example(), before)
@@ -226,6 +295,38 @@ test "a queue number's page leaves out the message that reused it" {
   rows = rows_after(example(), [open_photos, down.repeat(9), "\r"])
   expect rows.filter(row => row.starts_with("mail.log"))
     == ["mail.log:3", "mail.log:5", "mail.log:6"]
+}
+
+test "a stay's row says how it got its number, and whether it was seen leaving" {
+  log = log_of([
+    "A received from=may to=ann",
+    "A filtered to=ann as=B",
+    "B filtered to=ann as=C",
+    "B removed",
+  ])
+  expect rows_after(log, ["\r"])[5..8] == [
+    "→ Queued as A  2 lines, not seen leaving",
+    "→ Renumbered by the spam filter as B  3 lines, left the queue",
+    "→ Renumbered by the spam filter as C  1 line, not seen leaving",
+  ]
+}
+
+test "the help says where Enter leads" {
+  (keys, expected) = each(
+    (down.repeat(8), "enter bounce notice"),
+    (down.repeat(9), "enter log lines for 4F2A1"),
+    (down.repeat(10), "enter log lines for 7B3C9"),
+    ("{down.repeat(8)}\r{down.repeat(2)}", "enter original message"),
+  )
+  expect rows_after(example(), [open_photos, keys]).last() is some(help)
+    and help.starts_with(expected)
+}
+
+test "a log line that's wider than the screen is shown whole, whether or not it could be read" {
+  (event, keys) = each(("received", "\r{down}\r"), ("garbled", "u"))
+  line = "A {event} from=may to=ann subject=\"{"so long ".repeat(30)}\""
+  shown = rows_after(log_of([line]), [keys]).join(" ")
+  expect shown.words().list().join("").contains(line.words().list().join(""))
 }
 
 test "log lines lead through the spam filter and on to the bounce notice" {
@@ -317,20 +418,6 @@ test "each unreadable line has its own row, with its file, its number and its re
     "b.log:4: its as= has to be a new queue number",
     "  {noon} A bounce to=may as=A",
   ]
-}
-
-// Presses Down this many times, and returns each different row that was on the screen on the way.
-// The last column is left out, since it has the scroll bar.
-fn rows_while_scrolling(take log: Logs, keys: Str, presses: Int) -> Set<Text> {
-  var app = App(log), session = ui.Session.new((80, 24)), seen = Set<Text>()
-  session.send_keys(keys)
-  for _ in 0..=presses {
-    screen = render(edit session, edit app).text()
-    for row in screen.lines() { seen.add(row.first_bytes(79).trim()) }
-    session.send_keys(down)
-  }
-
-  seen
 }
 
 test "scrolling reaches every unreadable line" {
