@@ -23,7 +23,9 @@ fn read_lines(name: Str, texts: [Str]) -> Logs {
   claim accounts_for(result, name, texts)
 
   // A line's entry comes from its own text.
-  claim every line in result.lines { entry.parse(line.source.text) == line.entry }
+  claim every line in result.lines {
+    any entry.parse(text) returned parsed { text == line.source.text and parsed == line.entry }
+  }
 
   file = Frozen.of(Text(name))
   var logs = Logs {}
