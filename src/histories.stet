@@ -59,10 +59,11 @@ pub fn assemble(lines: [Line]) -> List<Message> {
       is_listed(histories.messages, places[earlier], lines[earlier].entry.queue, earlier)
     }
 
+    // The histories are true to the lines so far. A lemma below keeps each part of that.
     invariant has_true_stays(lines, histories, id)
-    invariant has_true_origins(lines, histories.messages)
-    invariant has_true_attempts(lines, histories.messages, id)
-    invariant has_true_links(lines, histories.messages)
+      and has_true_origins(lines, histories.messages)
+      and has_true_attempts(lines, histories.messages, id)
+      and has_true_links(lines, histories.messages)
 
     spec before = histories
     place = histories.add(id, line.entry)

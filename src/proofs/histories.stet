@@ -161,7 +161,6 @@ proof fn links_are_kept_true(
 
   prove is_listed(after, place, lines[line].entry.queue, line)
   prove evidence.has_own_line(lines, after[place.message], line)
-  prove every id, was in before { evidence.first_line(after[id]) == evidence.first_line(was) }
   prove every id in 0..after.size { evidence.has_only_logged_notices(lines, after, id) }
   prove every found in after { evidence.has_only_logged_stays(lines, found) }
   prove every id, was in before {
