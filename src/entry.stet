@@ -81,6 +81,11 @@ fn parse_event(word: Str, rest: Str) -> Event {
       and (result is :removed) == (word == "removed")
   }
 
+  // Each kind of line has all the addresses in its `to`.
+  claim if succeeds and addresses_in(result) is some(found) {
+    found == parse_fields(rest).recipients()
+  }
+
   match word {
     "received" => :received(parse_fields(rest).envelope())
     "delivered" => :attempt(parse_fields(rest).attempt(:delivered))
@@ -100,6 +105,15 @@ fn parse_event(word: Str, rest: Str) -> Event {
       :removed
     }
     else => fail Problem.unknown_event
+  }
+}
+
+spec fn addresses_in(event: Event) -> [Address]? {
+  match event {
+    :received(envelope) => envelope.recipients
+    :attempt(attempt) => attempt.recipients
+    :bounce(_, recipients) => recipients
+    :removed => none
   }
 }
 

@@ -26,7 +26,14 @@ pub type Page {
 }
 
 pub fn Page.new(loaded: Archive, topic: Topic) -> Page {
-  claim result.topic == topic
+  claim result.topic == topic and result.folded.is_empty()
+  claim if topic is :message(id) {
+    result.rows.value == message_rows(loaded.messages[id], result.folded)
+  }
+
+  claim if topic is :stay(place) {
+    result.rows.value == loaded.stay(place).lines.map(line => Row.line(line))
+  }
 
   Page { topic, rows: Frozen.of(rows_for(loaded, topic, Set())) }
 }
@@ -41,6 +48,9 @@ pub fn Page.message(self) -> MessageId {
 
 // Hides a recipient's attempts, or shows them again.
 pub fn Page.toggle_fold(edit self, loaded: Archive, address: Address) {
+  claim @topic == old @topic
+  claim if @topic is :message(id) { @rows.value == message_rows(loaded.messages[id], @folded) }
+
   if @folded.has(address) { _ = @folded.swap_remove(address) } else { @folded.add(address) }
   @rows = Frozen.of(rows_for(loaded, @topic, @folded))
 }
