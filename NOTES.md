@@ -4,6 +4,7 @@
 - **Which layout?** The spec asks for a simple documented one and names no server, so the program has its own, which README.md gives. A server that writes another needs its logs converted first.
 - **What's a message that failed for one recipient while another is still waiting?** It's shown as failed, since it's already known not to have reached everyone. The waiting recipient is shown as unknown.
 - **What if the logs begin after a message arrived?** They don't list its recipients then, so it's never shown as delivered, even if each attempt in them succeeded. It's unknown, or failed if one failed.
+- **Which goes first, when one of several logs has a wrong time?** The times are believed. A line that's dated far ahead holds the rest of its file back until after the other files, and a file that begins with a date far in the past has those lines put first. If a queue number is reused across those files, a line can then join the wrong message, and change its outcome. A single file is always read in its own order, so joining rotated logs with `cat`, oldest first, avoids this.
 
 ## Rules that must always hold
 1. A message is shown as delivered only when every recipient's last attempt succeeded. Getting through the spam filter isn't delivery.
