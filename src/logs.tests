@@ -1,3 +1,5 @@
+import ./histories
+
 // A file with a line for each of these seconds.
 fn file_at(name: Str, seconds: [Int]) -> Logs {
   read_file(name, seconds.map(second => "{Moment.from_seconds(second)} A1 removed\n").join(""))
@@ -46,6 +48,18 @@ test "files that cover the same time are interleaved" {
 test "a clock that was set back doesn't reorder a file" {
   merged = merge([file_at("a", [50, 1, 51]), file_at("b", [20])])
   expect locations(merged) == ["b:1", "a:1", "a:2", "a:3"]
+}
+
+test "a line that's dated far ahead doesn't give its file's deliveries to the next one's mail" {
+  rotated = """
+    2027-01-05T09:00:00Z A received from=joe to=ann
+    2037-01-05T09:00:01Z A deferred to=ann
+    2027-01-05T09:00:02Z A delivered to=ann
+    2027-01-05T09:00:03Z A removed
+    """
+  current = "2027-01-06T09:00:00Z A received from=may to=ann"
+  merged = merge([read_file("mail.log", current), read_file("mail.log.1", rotated)])
+  expect histories.assemble(merged.lines).map(found => found.outcome()) == [:delivered, :unknown]
 }
 
 test "merging keeps each file's lines, in their order" (files: List<List<u8>>) {
