@@ -132,3 +132,39 @@ test "any files are merged as the notes say, whatever their zones" (
 
   expect locations(merge(read_files)) == turns.sorted().map(turn => "{turn.3}:{turn.4}")
 }
+
+// The time at which a line was written, unless the clock was wrong.
+type Dated = rightly | ahead(u8) | behind(u8)
+
+fn Dated.second(self, written_at: Int) -> Int {
+  match self {
+    :rightly => written_at
+    :ahead(seconds) => 1_000_000 + Int(seconds)
+    :behind(seconds) => -1 - Int(seconds)
+  }
+}
+
+test "rotated logs are joined as cat would, if each begins and ends on time" (
+  middles: List<List<Dated>>,
+) {
+  var rotated = List<Logs>(), start = 0
+  for index, middle in middles {
+    dates = [Dated.rightly] + middle + [Dated.rightly]
+    rotated.push(file_at("{index}", List.filled_by(dates.size, at => dates[at].second(start + at))))
+    start += dates.size - 1  // The next file begins in this one's last second.
+  }
+
+  expect locations(merge(each(rotated, rotated.reversed()))) == rotated.flat_map(locations)
+}
+
+test "a time that's far out doesn't move the other lines of logs that cover the same time" (
+  middle: List<(Dated, Dated)>,
+) {
+  on_time = [(Dated.rightly, Dated.rightly)]
+  dates = on_time + middle + on_time
+  even = List.filled_by(dates.size, at => dates[at].0.second(2 * at))
+  odd = List.filled_by(dates.size, at => dates[at].1.second(2 * at + 1))
+  merged = merge([file_at("odd", odd), file_at("even", even)])
+  seconds = merged.lines.map(line => line.entry.at.moment.seconds())
+  expect seconds.filter(second => 0 <= second < 2 * dates.size).is_sorted()
+}
