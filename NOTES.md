@@ -4,7 +4,7 @@
 - **Which layout?** The spec asks for a simple documented one and names no server, so the program has its own, which README.md gives. A server that writes another needs its logs converted first.
 - **What's a message that failed for one recipient while another is still waiting?** It's shown as failed, since it's already known not to have reached everyone. The waiting recipient is shown as unknown.
 - **What if the logs begin after a message arrived?** They don't list its recipients then, so it's never shown as delivered, even if each attempt in them succeeded. It's unknown, or failed if one failed.
-- **Which goes first, when one of several logs has a wrong time?** The times are believed. A line that's dated far ahead holds the rest of its file back until after the other files, and a file that begins with a date far in the past has those lines put first. If a queue number is reused across those files, a line can then join the wrong message, and change its outcome. A single file is always read in its own order, so joining rotated logs with `cat`, oldest first, avoids this.
+- **Should logs that seem to overlap be interleaved?** They are, since a filter may keep a log of its own. But rotated logs also seem to overlap, or to be in the other order, if the first or last line of one has a wrong time, as when a server starts up in 1970. A line can then join the wrong message and change its outcome, with no warning. The alternatives are to warn of any overlap, or to take the files whole, in the order that they're named. Joining them with `cat`, oldest first, does that today.
 
 ## Rules that must always hold
 1. A message is shown as delivered only when every recipient's last attempt succeeded. Getting through the spam filter isn't delivery.
@@ -17,6 +17,7 @@
 
 ## Other rules
 - Files are merged by time, but a file's own lines are never reordered, even if its clock was set back. At a tie, the file that began earlier goes first.
+- A line that's dated after its file's last line is merged as if it had the next line's time, unless the file also ends earlier than it begins.
 - A file that's named twice is read once. Two copies of a log are both read, so their lines count twice.
 - A file that's missing, unreadable or compressed with gzip stops the program with exit code 1. A wrong command line exits with 2, and Ctrl-C with 130.
 - The logs are read once, at the start. The list has the message that appeared last at the top.

@@ -120,11 +120,11 @@ fn Logs.time_span(self) -> (Moment, Moment) {
   (@lines[0].entry.at.moment, @lines[@lines.size - 1].entry.at.moment)
 }
 
-// Pairs each line with the latest time that its file has shown so far.
+// Pairs each line with the latest time that's believed of its file so far.
 fn with_rising_times(take lines: List<Line>) -> List<(Moment, Line)> {
   claim result.map(pair => pair.1) == lines
   claim every at, pair in result {
-    own = pair.1.entry.at.moment
+    own = believed_times(lines)[at]
     pair.0 == if at == 0 { own } else { max(result[at - 1].0, own) }
   }
 
@@ -132,12 +132,31 @@ fn with_rising_times(take lines: List<Line>) -> List<(Moment, Line)> {
     every pair in result { pair.0 == pair.1.entry.at.moment }
   }
 
+  believed = believed_times(lines)
   var timed = List<(Moment, Line)>()
-  for line in take lines {
-    own = line.entry.at.moment
+  for at, line in take lines {
+    own = believed[at]
     moment = if timed.last() is some((latest, _)) { max(latest, own) } else { own }
     timed.push((moment, line))
   }
 
   timed
+}
+
+// A line can't have been written after its file's last one. If it says so, it's given the next
+// line's time, or it would hold the rest of its file back until after the next log.
+fn believed_times(lines: [Line]) -> List<Moment> {
+  claim result.size == lines.size
+  claim if is_in_time_order(lines) {
+    every at, line in lines { result[at] == line.entry.at.moment }
+  }
+
+  var times = lines.map(line => line.entry.at.moment)
+  end = times.last() else return times
+  if end < times[0] { return times }  // It may be the last line that's wrong.
+  for at in reverse 0..times.size - 1 {
+    if times[at] > end { times[at] = times[at + 1] }
+  }
+
+  times
 }

@@ -116,8 +116,8 @@ fn zoned_line(second: Second, zone: Zone) -> Text {
 test "any files are merged as the notes say, whatever their zones" (
   files: List<List<(Second, Zone)>>,
 ) {
-  // A line's turn is set by the latest time in its file so far, then by when the file begins and
-  // ends, and only then by the order in which it was named.
+  // A line's turn is set by the latest time that's believed of its file so far, then by when the
+  // file begins and ends, and only then by the order in which it was named.
   var turns = List<(Int, Int, Int, Int, Int)>(), read_files = List<Logs>()
   for index, file in files {
     read_files.push(
@@ -125,8 +125,12 @@ test "any files are merged as the notes say, whatever their zones" (
     )
     seconds = file.map(line => Int(line.0))
     for at in 0..seconds.size {
-      latest = seconds[..at + 1].max() else panic("it has this line")
-      turns.push((latest, seconds[0], seconds[seconds.size - 1], index, at + 1))
+      (first, last) = (seconds[0], seconds[seconds.size - 1])
+      limit = if first <= last { last } else { Int.max_value() }
+      own = seconds[at..].first_where(second => second <= limit) else panic("the last is believed")
+      so_far = seconds[..at].filter(second => second <= limit) + [own]
+      latest = so_far.max() else panic("it has this line")
+      turns.push((latest, first, last, index, at + 1))
     }
   }
 
