@@ -82,6 +82,19 @@ test "the filter may split a message, and give it a number that it had before" {
   expect outcomes(messages) == [:delivered]
 }
 
+test "the filter may log a line for each recipient, with one new number for them all" {
+  messages = messages_in([
+    "A received from=may to=ann,bob",
+    "A filtered to=ann as=B",
+    "A filtered to=bob as=B",
+    "A removed",
+    "B delivered to=bob",
+    "B removed",
+  ])
+  expect outcomes(messages) == [:failed]
+  expect messages.map(lines_of) == [[[0, 1, 2, 3], [1, 2, 4, 5]]]
+}
+
 test "a bounce notice is a message of its own, and its delivery isn't the original's" {
   messages = messages_in([
     "C received from=joe to=bob",
