@@ -180,6 +180,11 @@ pub fn Histories.add(edit self, line: LineId, logged: Entry) -> Place {
       or @in_queue.get(other) == (old @in_queue).get(other)
   }
 
+  // For as long as a message holds a number, its lines under that number stay together.
+  claim every number, before in old @in_queue {
+    if @in_queue.get(number) is some(after) and after.message == before.message { after == before }
+  }
+
   // Whatever is logged later, a message that has left the queue keeps its history.
   claim every id, before in old @messages {
     if before.stays.all(stay => stay.has_left) { identical(@messages[id], before) }

@@ -68,40 +68,62 @@ pub type Fate = delivered | refused | blocked | dropped | waiting
 // A use of a queue number is known by the step at which it began.
 data Use { step: Size, number: Number }
 
-fn use_at(steps: [Step], at: Size) -> Use {
-  number = steps[at].number
-  var first = at
-  for earlier in reverse 0..at {
-    if steps[first].act is :receive(_) { break }
-    if steps[earlier].gives(number) { return Use { step: earlier, number } }
-    if steps[earlier].number != number { continue }
-    if steps[earlier].act is :remove { break }
-    first = earlier
+// A message is known by its first use of a number.
+data Holder { use: Use, message: Use }
+
+// A step, with who holds its own number, and the one that it gives out.
+data Placed { act: Act, own: Holder, given: Holder? }
+
+fn holder_after(earlier: [Placed], number: Number) -> Holder? {
+  for step in reverse earlier {
+    if step.given?.use.number == number { return step.given }
+    if step.own.use.number == number {
+      return if step.act is :remove { none } else { step.own }
+    }
   }
 
-  Use { step: first, number }
+  none
 }
 
-// A message is known by its first use of a number.
-fn message_of(steps: [Step], start: Use) -> Use {
-  step = steps[start.step]
-  is_renumbered = step.act is :renumber(_, _) and step.gives(start.number)
-  if is_renumbered { message_of(steps, use_at(steps, start.step)) } else { start }
+fn new_message(step: Size, number: Number) -> Holder {
+  Holder { use: Use { step, number }, message: Use { step, number } }
 }
 
-fn positions(steps: [Step]) -> List<Size> { List.filled_by(steps.size, at => Size(at)) }
+fn place_after(earlier: [Placed], step: Step) -> Placed {
+  at = earlier.size
+  continued = if step.act is :receive(_) { none } else { holder_after(earlier, step.number) }
+  own = continued else new_message(at, step.number)
+  given: Holder? = match step.act {
+    :renumber(number, _) => {
+      held = holder_after(earlier, number)
+      if held?.message == own.message {
+        held
+      } else {
+        Holder { ..own, use: Use { step: at, number } }
+      }
+    }
+    :notify(number, _) => new_message(at, number)
+    else => none
+  }
 
-fn steps_of(steps: [Step], first: Use) -> List<Size> {
-  positions(steps).filter(at => message_of(steps, use_at(steps, at)) == first)
+  Placed { act: step.act, own, given }
 }
 
-fn stay_of(steps: [Step], start: Use) -> Stay {
-  own = positions(steps).filter(at => at == start.step or use_at(steps, at) == start)
+fn Placed.given_use(self) -> Use { @given?.use else panic("it gives out a number") }
+
+fn positions(steps: [Placed]) -> List<Size> { List.filled_by(steps.size, at => Size(at)) }
+
+fn steps_of(steps: [Placed], first: Use) -> List<Size> {
+  positions(steps).filter(at => steps[at].own.message == first)
+}
+
+fn stay_of(steps: [Placed], start: Use) -> Stay {
+  own = positions(steps).filter(at => steps[at].own.use == start or steps[at].given?.use == start)
   Stay { number: start.number, steps: own, has_left: own.any(at => steps[at].act is :remove) }
 }
 
 // Returns who the message was addressed to, or none if the logs don't say.
-fn envelope_of(steps: [Step], first: Use) -> Group? {
+fn envelope_of(steps: [Placed], first: Use) -> Group? {
   match steps[first.step].act {
     :receive(group) => group
     :notify(number, group) if number == first.number => group
@@ -110,7 +132,7 @@ fn envelope_of(steps: [Step], first: Use) -> Group? {
 }
 
 // Returns none for someone who isn't a recipient.
-fn recipient_of(steps: [Step], first: Use, person: Str) -> Recipient? {
+fn recipient_of(steps: [Placed], first: Use, person: Str) -> Recipient? {
   attempts = steps_of(steps, first).filter(at => {
     steps[at].act is :try_to(_, group) | :renumber(_, group) and group.to.contains(person)
   })
@@ -120,15 +142,15 @@ fn recipient_of(steps: [Step], first: Use, person: Str) -> Recipient? {
   Recipient { person, attempts, fate: fate_of(steps, first, attempts) }
 }
 
-fn fate_of(steps: [Step], first: Use, attempts: [Size]) -> Fate {
+fn fate_of(steps: [Placed], first: Use, attempts: [Size]) -> Fate {
   var holder = first
   if attempts.last() is some(last) {
     match steps[last].act {
       :try_to(:delivered, _) => return :delivered
       :try_to(:failed, _) => return :refused
       :try_to(:blocked, _) => return :blocked
-      :renumber(next, _) => holder = Use { step: last, number: next }
-      else => holder = use_at(steps, last)
+      :renumber(_, _) => holder = steps[last].given_use()
+      else => holder = steps[last].own.use
     }
   }
 
@@ -143,33 +165,29 @@ fn outcome_of(recipients: [Recipient], is_start_logged: Bool) -> Outcome {
 
 // Returns a story for each message, in the order in which they first appear.
 pub fn stories(steps: [Step]) -> List<Story> {
-  var firsts = List<Use>()
+  var placed = List<Placed>(), firsts = List<Use>()
   for at, step in steps {
-    firsts.push_unique(message_of(steps, use_at(steps, at)))
+    placed.push(place_after(placed, step))
+    firsts.push_unique(placed[at].own.message)
     if step.act is :notify(number, _) { firsts.push(Use { step: at, number }) }
   }
 
-  firsts.map(first => story_of(steps, firsts, first))
+  firsts.map(first => story_of(placed, firsts, first))
 }
 
-fn story_of(steps: [Step], firsts: [Use], first: Use) -> Story {
+fn story_of(steps: [Placed], firsts: [Use], first: Use) -> Story {
   var stays: List<Stay> = [stay_of(steps, first)], notices = List<Size>()
   for step in steps_of(steps, first) {
     match steps[step].act {
-      :renumber(number, _) => stays.push(stay_of(steps, Use { step, number }))
+      :renumber(_, _) => stays.push_unique(stay_of(steps, steps[step].given_use()))
       :notify(number, _) =>
         notices.push(firsts.find(Use { step, number }) else panic("it's listed"))
       else => {}
     }
   }
 
-  is_notice = steps[first.step].gives(first.number)
-  original = if is_notice {
-    firsts.find(message_of(steps, use_at(steps, first.step)))
-  } else {
-    none
-  }
-
+  source = steps[first.step].own.message
+  original = if source == first { none } else { firsts.find(source) }
   is_start_logged = envelope_of(steps, first) is not none
   recipients = ["ann", "bob"].filter_map(person => recipient_of(steps, first, person))
   outcome = outcome_of(recipients, is_start_logged)
