@@ -22,7 +22,7 @@
 - A file that's missing, unreadable or compressed with gzip stops the program with exit code 1. A wrong command line exits with 2, and Ctrl-C with 130.
 - The logs are read once, at the start. The list has the message that appeared last at the top.
 - Times are shown as the server wrote them, without converting time zones.
-- A `received`, `filtered` or `bounce` line takes over its new number even if the last holder has no `removed` line. Whoever was still waiting under it stays unknown.
+- A `received`, `filtered` or `bounce` line takes over its new number even if the last holder has no `removed` line. Whoever was still waiting under it stays unknown. But if the filter gives a message a number that it still holds, its lines under that number carry on.
 - A bounce notice is a message of its own, with its own outcome. It doesn't change the original's.
 - An attempt for an address that wasn't on the `received` line adds that recipient.
 - Two recipients are the same if they differ only in the case of the domain. The address filter ignores case altogether.

@@ -33,11 +33,16 @@ spec fn begins_use(lines: [Line], number: QueueNumber, id: Int) -> Bool {
         and (line.entry.event is :received(_) or is_free(lines, number, id))))
 }
 
+spec fn is_filtered_as(logged: Entry, number: QueueNumber) -> Bool {
+  logged.event is :attempt(attempt) and attempt.answer == :filtered(number)
+}
+
+// A `filtered` line has to be the same message's too, as `has_no_strangers_line` says.
 spec fn continues_use(lines: [Line], number: QueueNumber, previous: Int, next: Int) -> Bool {
   0 <= previous < next < lines.size
     and lines[previous].entry.event is not :removed
     and is_quiet(lines, number, previous, next)
-    and lines[next].entry.queue == number
+    and (lines[next].entry.queue == number or is_filtered_as(lines[next].entry, number))
     and lines[next].entry.event is not :received(_)
 }
 
@@ -166,6 +171,11 @@ pub spec fn begins_stay(lines: [Line], id: Int, stay: Stay) -> Bool {
     and stay.lines.first() == id
 }
 
+// This line gave out the stay's number, and is one of its lines.
+pub spec fn enters_stay(lines: [Line], id: Int, stay: Stay) -> Bool {
+  lines.get(id) is some(line) and is_filtered_as(line.entry, stay.number) and stay.lines.has(id)
+}
+
 // The message and its notices point to each other, and each notice began at its bounce line.
 pub spec fn has_only_logged_notices(lines: [Line], messages: [Message], id: Int) -> Bool {
   found = messages.get(id) else return false
@@ -189,7 +199,14 @@ pub spec fn has_only_logged_stays(lines: [Line], found: Message) -> Bool {
   }
 }
 
-// If this line gives out a number, the message has the notice or the stay that it began.
+// Only a stay's first line can be another message's, as a notice's bounce line is.
+pub spec fn has_no_strangers_line(lines: [Line], found: Message) -> Bool {
+  every stay in found.stays {
+    every at in 1..stay.lines.size { has_own_line(lines, found, stay.lines[at]) }
+  }
+}
+
+// If this line gives out a number, the message has the notice or the stay that it leads to.
 pub spec fn leads_on(lines: [Line], messages: [Message], found: Message, id: Int) -> Bool {
   line = lines.get(id) else return false
   event = line.entry.event
@@ -198,8 +215,7 @@ pub spec fn leads_on(lines: [Line], messages: [Message], found: Message, id: Int
       messages.get(notice) is some(other) and begins_stay(lines, id, other.stays[0])
     }
   } else {
-    event.new_number() is none
-      or any at in 1..found.stays.size { begins_stay(lines, id, found.stays[at]) }
+    event.new_number() is none or any stay in found.stays { enters_stay(lines, id, stay) }
   }
 }
 
@@ -216,5 +232,6 @@ pub spec fn misses_no_link(lines: [Line], messages: [Message], found: Message) -
 pub spec fn has_logged_links(lines: [Line], messages: [Message], id: Int) -> Bool {
   has_only_logged_notices(lines, messages, id)
     and has_only_logged_stays(lines, messages[id])
+    and has_no_strangers_line(lines, messages[id])
     and misses_no_link(lines, messages, messages[id])
 }

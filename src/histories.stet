@@ -100,6 +100,7 @@ pub fn Histories.add(edit self, line: LineId, logged: Entry) -> Place {
   }
 
   claim files_line(old @messages, @messages, line, logged, result)
+  claim changes_only_holders(old self, @messages)
 
   // A message's origin is what its first line says, and never changes.
   claim every id, found in @messages {
@@ -165,9 +166,10 @@ pub fn Histories.add(edit self, line: LineId, logged: Entry) -> Place {
       and every _, attempts in @messages[notice.message].recipients { attempts.is_empty() }
   }
 
-  // Either new number leads to a stay that this line begins.
+  // Either new number leads to a stay that has this line too.
   claim if logged.event.new_number() is some(number) {
-    @in_queue.get(number) is some(next) and @messages[next.message].stays[next.stay].lines == [line]
+    @in_queue.get(number) is some(next)
+      and @messages[next.message].stays[next.stay].lines.last() == line
   }
 
   // No other link is made, and none is lost.
@@ -208,7 +210,8 @@ pub fn Histories.add(edit self, line: LineId, logged: Entry) -> Place {
 }
 
 // The line goes at the end of the stay at `place`, which has left the queue if it says `removed`.
-// If it gives out a new number, it also begins a stay under that. Every other stay is as it was.
+// If it gives out a number, it also begins a stay under that, or joins the one that the message
+// has. Every other stay is as it was.
 spec fn files_line(
   before: [Message],
   after: [Message],
@@ -233,6 +236,12 @@ spec fn files_line(
             }
         } else if had is some(earlier) {
           stay == earlier
+            or (id == place.message
+              and logged.event is :attempt(_)
+              and logged.event.new_number() == stay.number
+              and earlier.number == stay.number
+              and stay.lines == earlier.lines + [line]
+              and not stay.has_left)
         } else {
           logged.event.new_number() == stay.number
             and (id == place.message) == (logged.event is :attempt(_))
@@ -242,6 +251,16 @@ spec fn files_line(
         }
       }
     }
+}
+
+// A stay that has lost its number gets no more lines.
+spec fn changes_only_holders(before: Histories, after: [Message]) -> Bool {
+  every id, was in before.messages {
+    every at, stay in was.stays {
+      after.get(id)?.stays.get(at) == stay
+        or before.in_queue.get(stay.number) == Place { message: id, stay: at }
+    }
+  }
 }
 
 spec fn makes_up_no_attempt(before: [Message], after: [Message], line: Int, logged: Entry) -> Bool {
@@ -257,7 +276,7 @@ spec fn makes_up_no_attempt(before: [Message], after: [Message], line: Int, logg
   }
 }
 
-// A bounce line adds its notice as the last message, and a `filtered` line adds a last stay.
+// A bounce line adds its notice as the last message, and a `filtered` line leads to a stay.
 spec fn makes_links(
   before: [Message],
   after: [Message],
@@ -281,10 +300,7 @@ spec fn makes_links(
         and after[newest].stays.size == 1
         and after[newest].stays[0].number == number
     } else if logged.event.new_number() is some(number) {
-      after[joined].stays.size > 1
-        and after[joined].stays.last() is some(last)
-        and last.number == number
-        and last.lines == [line]
+      any stay in after[joined].stays { stay.number == number and stay.lines.last() == line }
     } else {
       true
     }
@@ -318,13 +334,21 @@ fn Histories.start(
 
 fn Histories.add_attempt(edit self, place: Place, line: LineId, attempt: entry.Attempt) {
   var stay = place.stay
-  if attempt.answer is :filtered(number) {
-    stay = @messages[place.message].add_stay(Stay { number, lines: [line] })
-    @in_queue[number] = Place { message: place.message, stay }
-  }
-
+  if attempt.answer is :filtered(number) { stay = @renumber(place.message, number, line) }
   recorded = Attempt { line, result: result_of(attempt.answer), stay }
   @messages[place.message].add_attempt_for_all(attempt.recipients, recorded)
+}
+
+// The message may hold the number already, as when the filter logs a line for each recipient.
+fn Histories.renumber(edit self, id: MessageId, number: QueueNumber, line: LineId) -> StayId {
+  if @in_queue.get(number) is some(holder) and holder.message == id {
+    @messages[id].add_line(holder.stay, line)
+    return holder.stay
+  }
+
+  stay = @messages[id].add_stay(Stay { number, lines: [line] })
+  @in_queue[number] = Place { message: id, stay }
+  stay
 }
 
 table result_of(answer: entry.Answer) -> AttemptResult {

@@ -74,10 +74,10 @@ pub fn Page.link(self, loaded: Archive, row: Row) -> Topic? {
     result == :stay(Place { message: @message(), stay })
   }
 
-  // A line leads to what it began, unless that's the page that it's on.
+  // A line leads to the number that it gave out, unless that's the page that it's on.
   claim if row is :line(line) {
-    begun = begun_by(loaded, @message(), line)
-    result == if begun == @topic { none } else { begun }
+    next = destination(loaded, @message(), line)
+    result == if next == @topic { none } else { next }
   }
 
   match row {
@@ -85,14 +85,14 @@ pub fn Page.link(self, loaded: Archive, row: Row) -> Topic? {
     :attempt(Attempt { stay, .. }) | :stay(stay) => :stay(Place { message: @message(), stay })
     :notice(id) | :original(id) => :message(id)
     :line(line) => {
-      begun = try begun_by(loaded, @message(), line)
-      if begun == @topic { none } else { begun }
+      next = try destination(loaded, @message(), line)
+      if next == @topic { none } else { next }
     }
   }
 }
 
-// Returns the bounce notice or the renumbered stay that one of this message's lines began.
-fn begun_by(loaded: Archive, id: MessageId, line: LineId) -> Topic? {
+// Returns the bounce notice or the renumbered stay that one of this message's lines leads to.
+fn destination(loaded: Archive, id: MessageId, line: LineId) -> Topic? {
   spec lines = loaded.logs.lines
 
   // A bounce line leads to the notice about this message that began at that very line.
@@ -104,7 +104,7 @@ fn begun_by(loaded: Archive, id: MessageId, line: LineId) -> Topic? {
   // A `filtered` line leads to this message's stay under the number that the line gave out.
   claim if result is some(:stay(place))
       and evidence.has_own_line(lines, loaded.messages[id], line) {
-    place.message == id and evidence.begins_stay(lines, line, loaded.messages[id].stays[place.stay])
+    place.message == id and evidence.enters_stay(lines, line, loaded.messages[id].stays[place.stay])
   }
 
   // Each of the message's lines that gives out a number has a link, and no other has.
@@ -116,9 +116,8 @@ fn begun_by(loaded: Archive, id: MessageId, line: LineId) -> Topic? {
   match loaded.logs.lines[line].entry.event {
     :bounce(_, _) =>
       :message(try owner.notices.first_where(notice => loaded.first_line(notice) == line))
-    :attempt(attempt) if attempt.answer is :filtered(_) => {
-      // If the logs begin at this line, it's the first line of the old number too.
-      stay = try owner.stays.find_last_where(each_one => each_one.lines[0] == line)
+    :attempt(attempt) if attempt.answer is :filtered(number) => {
+      stay = try owner.stays.find_where(one => one.number == number and one.lines.has(line))
       :stay(Place { message: id, stay })
     }
     else => none

@@ -43,8 +43,8 @@ fn model_link(steps: [Step], stories: [Story], place: Place, line: LineId) -> To
   if steps[line].number != story.stays[place.stay].number { return none }
   match steps[line].act {
     :renumber(number, _) => {
-      stay = story.stays.find_where(stay => stay.number == number and stay.steps[0] == line)
-      stay_at(place.message, stay else panic("it began a stay"))
+      stay = story.stays.find_where(stay => stay.number == number and stay.steps.has(line))
+      stay_at(place.message, stay else panic("it entered a stay"))
     }
     :notify(_, _) => {
       notice =

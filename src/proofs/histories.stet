@@ -34,6 +34,7 @@ proof fn stays_are_kept_true(
   require line < lines.size
   require has_true_stays(lines, before, line)
   require files_line(before.messages, after.messages, line, lines[line].entry, place)
+  require changes_only_holders(before, after.messages)
   require if lines[line].entry.event is not :received(_)
       and before.in_queue.get(lines[line].entry.queue) is some(holder) {
     place == holder
@@ -45,7 +46,7 @@ proof fn stays_are_kept_true(
     == if lines[line].entry.event is :removed { none } else { place }
   require if lines[line].entry.event.new_number() is some(number) {
     after.in_queue.get(number) is some(next)
-      and after.messages[next.message].stays[next.stay].lines == [line]
+      and after.messages[next.message].stays[next.stay].lines.last() == line
   }
 
   require every other: QueueNumber {
@@ -163,6 +164,7 @@ proof fn links_are_kept_true(
   prove evidence.has_own_line(lines, after[place.message], line)
   prove every id in 0..after.size { evidence.has_only_logged_notices(lines, after, id) }
   prove every found in after { evidence.has_only_logged_stays(lines, found) }
+  prove every found in after { evidence.has_no_strangers_line(lines, found) }
   prove every id, was in before {
     every listed: Size {
       if evidence.leads_on(lines, before, was, listed) {
