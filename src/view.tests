@@ -329,6 +329,27 @@ test "a log line that's wider than the screen is shown whole, whether or not it 
   expect shown.words().list().join("").contains(line.words().list().join(""))
 }
 
+// Returns the words that can be seen after `keys`, by pressing any one key and then holding Down.
+fn words_within_reach(log: Logs, keys: Str) -> Set<Text> {
+  var app = App(log), session = ui.Session.new((80, 24)), words = Set<Text>()
+  session.send_keys(keys)
+  _ = render(edit session, edit app)
+  for event in session.active_events() {
+    :key(:char(letter), _) = event else continue
+    for row in rows_while_scrolling(log, "{keys}{letter}", 60) {
+      for word in row.words() { words.add(word) }
+    }
+  }
+
+  words
+}
+
+test "the middle of a log line that's taller than the screen can be read" {
+  words = List.filled_by(400, index => "word{index}")
+  log = log_of(["A received from=may to=ann subject=\" {words.join(" ")} \"", "A removed"])
+  expect words_within_reach(log, "\r{down}\r").has("word200")
+}
+
 test "log lines lead through the spam filter and on to the bounce notice" {
   through_filter = "{open_photos}{down.repeat(9)}\r{down}\r"
   expect rows_after(example(), [through_filter])[2].starts_with("Queue number 7B3C9")
