@@ -1,4 +1,5 @@
 // A Session runs the view with no terminal.
+import unicode
 import extra/tui { Frame }
 import ./logs { Logs }
 import ./model { Step }
@@ -37,7 +38,7 @@ fn rows_while_scrolling(take log: Logs, keys: Str, presses: Int) -> Set<Text> {
   session.send_keys(keys)
   for _ in 0..=presses {
     screen = render(edit session, edit app).text()
-    for row in screen.lines() { seen.add(row.first_bytes(79).trim()) }
+    for row in screen.lines() { seen.add(unicode.first_graphemes(row, 79).trim()) }
     session.send_keys(down)
   }
 
@@ -348,6 +349,21 @@ test "the middle of a log line that's taller than the screen can be read" {
   words = List.filled_by(400, index => "word{index}")
   log = log_of(["A received from=may to=ann subject=\" {words.join(" ")} \"", "A removed"])
   expect words_within_reach(log, "\r{down}\r").has("word200")
+}
+
+test "every word can be read, on each kind of row that shows text from the logs" {
+  (line, keys) = each(
+    ("A received from=may to=LONG", "\r"),
+    ("A failed to=ann reply=LONG", "\r{down}"),
+    ("A failed to=ann via=LONG", "\r{down}"),
+    ("A bounce as=N to=LONG", "{down}\r"),
+    ("A filtered as=B to=ann reply=LONG", "\r{down}{down}\r"),
+    ("A garbled LONG", "u"),
+  )
+  words = List.filled_by(each(20, 300), index => "word{index}")
+  log = log_of([line.replace("LONG", "\"( {words.join(" ")} )\""), "A removed"])
+  seen = words_within_reach(log, keys)
+  expect words.first_where(word => not seen.has(word)) is none
 }
 
 test "log lines lead through the spam filter and on to the bounce notice" {
