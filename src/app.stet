@@ -65,4 +65,9 @@ pub fn App.open_selected(edit self) {
   if current.follow(@archive, row) is some(next) { @pages.push(next) }
 }
 
+pub fn App.show_selected_row(edit self) {
+  edit current = @pages.last() else panic("a page is open")
+  current.is_showing_one_row = true
+}
+
 pub fn App.go_back(edit self) { _ = @pages.pop() }

@@ -23,6 +23,7 @@ pub type Page {
   pub readonly folded: Set<Address> = Set(),  // recipients whose attempts are hidden
   pub readonly rows: Frozen<List<Row>>,
   pub selected: Size = 0,
+  pub is_showing_one_row: Bool = false,  // the selected one, which may be taller than the screen
 }
 
 pub fn Page.new(loaded: Archive, topic: Topic) -> Page {

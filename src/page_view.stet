@@ -24,6 +24,8 @@ pub fn show(edit app: App) {
 
   ui.separator()
 
+  if current.is_showing_one_row { return whole_row(loaded, edit current) }
+
   // The name gives each page a scroll position of its own.
   current.selected = ui.list("page {depth}", current.rows.size, current.selected, index => {
     row_item(loaded, current, current.rows[index])
@@ -34,7 +36,16 @@ pub fn show(edit app: App) {
     if ui.is_pressed(:enter, help: name) or ui.is_pressed(:right) { app.open_selected() }
   }
 
+  if ui.is_pressed(:char('v'), help: "whole row") { app.show_selected_row() }
   if ui.is_pressed(:escape, help: "back") or ui.is_pressed(:left) { app.go_back() }
+}
+
+// A list moves by whole rows, so it can't show the middle of one that's taller than the screen.
+fn whole_row(loaded: Archive, edit current: Page) {
+  ui.scroll("row", () => row_item(loaded, current, current.rows[current.selected]))
+  if ui.is_pressed(:escape, help: "back") or ui.is_pressed(:left) {
+    current.is_showing_one_row = false
+  }
 }
 
 // Says what Enter does on this row, if anything.

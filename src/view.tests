@@ -330,13 +330,17 @@ test "a log line that's wider than the screen is shown whole, whether or not it 
   expect shown.words().list().join("").contains(line.words().list().join(""))
 }
 
-// Returns the words that can be seen after `keys`, by pressing any one key and then holding Down.
+// Returns the words that can be seen after `keys`, by one letter or none, and then holding Down.
 fn words_within_reach(log: Logs, keys: Str) -> Set<Text> {
   var app = App(log), session = ui.Session.new((80, 24)), words = Set<Text>()
   session.send_keys(keys)
   _ = render(edit session, edit app)
+  var letters: List<Text> = [""]
   for event in session.active_events() {
-    :key(:char(letter), _) = event else continue
+    if event is :key(:char(letter), _) { letters.push("{letter}") }
+  }
+
+  for letter in letters {
     for row in rows_while_scrolling(log, "{keys}{letter}", 60) {
       for word in row.words() { words.add(word) }
     }
@@ -364,6 +368,17 @@ test "every word can be read, on each kind of row that shows text from the logs"
   log = log_of([line.replace("LONG", "\"( {words.join(" ")} )\""), "A removed"])
   seen = words_within_reach(log, keys)
   expect words.first_where(word => not seen.has(word)) is none
+}
+
+test "v shows the selected row alone, and Escape or Left goes back to it" {
+  on_refusal = "{open_photos}{down.repeat(7)}"
+  expect rows_after(example(), [on_refusal, "v"])[2..5].map(row => row.trim()) == [
+    "2027-01-04 10:49:41  7B3C9  failed via mx.oldisp.example",
+    "552 5.2.2 mailbox is full",
+    "1 line couldn't be read, so a history may be incomplete.",
+  ]
+  and_back = [on_refusal[..], "v", each(escape, "\x1b[D"), down]
+  expect selection_after(example(), and_back) == selection_after(example(), [on_refusal, down])
 }
 
 test "log lines lead through the spam filter and on to the bounce notice" {
