@@ -116,6 +116,11 @@ test "a bounce notice is delivered only when it has reached all of its own recip
   expect outcomes(messages_in(lines + ["N delivered to=root"])) == [:unknown, :delivered]
 }
 
+test "a delivery counts when its line has the domain in another case, even outside ASCII" {
+  lines = ["A received from=may to=ann@MÜLLER.example", "A delivered to=ann@müller.example"]
+  expect outcomes(messages_in(lines + ["A removed"])) == [:delivered]
+}
+
 fn expect_same(found: Message, story: Story) {
   expect found.outcome().name == story.outcome.name
   expect found.stays.map(stay => ("{stay.number}", stay.lines, stay.has_left))
