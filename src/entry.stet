@@ -1,5 +1,6 @@
 // Reads one log line, in the layout that README.md gives: TIME QUEUE EVENT name=value …
 import time
+import unicode
 
 pub type QueueNumber = distinct Text where is_queue_number(it)
 
@@ -213,5 +214,5 @@ fn Fields.recipients(self) -> List<Address> {
 // A server may treat Ann@ and ann@ as two mailboxes, so the part before the @ keeps its case.
 pub fn address(written: Str) -> Address {
   (mailbox, some(domain)) = written.cut_last('@') else return Address(written)
-  Address("{mailbox}@{domain.lower_ascii()}")
+  Address("{mailbox}@{unicode.lower_simple(domain)}")
 }
