@@ -121,6 +121,11 @@ test "a delivery counts when its line has the domain in another case, even outsi
   expect outcomes(messages_in(lines + ["A removed"])) == [:delivered]
 }
 
+test "a delivery counts when its line repeats a field that the layout doesn't have" {
+  log = log_of(["A received from=may to=ann", "A delivered to=ann tag=a tag=b", "A removed"])
+  expect outcomes(assemble(log.lines)) == [:delivered]
+}
+
 fn expect_same(found: Message, story: Story) {
   expect found.outcome().name == story.outcome.name
   expect found.stays.map(stay => ("{stay.number}", stay.lines, stay.has_left))
