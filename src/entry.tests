@@ -107,6 +107,25 @@ test "any subject can be written in quotes" (subject: Text) {
     and envelope.subject == subject
 }
 
+type OtherField = tag | size | too | fro
+
+test "fields outside the layout never change what a line says" (others: List<(OtherField, u8)>) {
+  extra = others.map(((field, value)) => "{field.name}={value}").join(" ")
+  (word, fields) = each(
+    ("received", "from=may to=ann subject=hi"),
+    ("delivered", "to=ann via=mx reply=ok"),
+    ("filtered", "to=ann as=B2"),
+    ("bounce", "to=may as=C3"),
+    ("removed", ""),
+  )
+  expect event_in("{word} {extra} {fields} {extra}") == event_in("{word} {fields}")
+}
+
+test "a field of the layout can't have two values" {
+  name = each("from", "to", "subject", "as", "via", "reply")
+  expect event_in("received {name}=a {name}=b") fails :repeated_field(_)
+}
+
 test "a line outside the layout is refused with its reason" {
   expect parse("") fails :bad_time
   expect parse("Jan  5 09:14:02 A1 removed") fails :bad_time
