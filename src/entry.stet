@@ -131,17 +131,19 @@ fn first_word(text: Str) -> (Str, Str) {
   (trimmed[..end], trimmed[end..])
 }
 
-type Fields { values: Map<Text, Text> }
+type Field = from | to | subject | as | via | reply
+type Fields { values: Map<Field, Text> }
 
 fn parse_fields(text: Str) -> Fields {
-  var values = Map<Text, Text>(), rest = text.trim()
+  var values = Map<Field, Text>(), rest = text.trim()
   while not rest.is_empty() {
     (name, some(after_name)) = rest.cut('=') else fail Problem.bad_field
     if name.is_empty() or name.find_in(blank) is not none { fail Problem.bad_field }
-    if values.has(name) { fail Problem.repeated_field(name) }
     (value, size) = first_value(after_name) else fail Problem.bad_field
-    values[name] = value
     rest = after_name[size..].trim_start()
+    field = Field.from_name(name) else continue
+    if values.has(field) { fail Problem.repeated_field(name) }
+    values[field] = value
   }
 
   Fields { values }
@@ -171,35 +173,35 @@ fn first_value(text: Str) -> (Text, Size)? {
   none
 }
 
-fn Fields.required(self, name: Str) -> Str {
-  value = @optional(name).trim()
-  if value.is_empty() { fail Problem.missing_field(name) }
+fn Fields.required(self, field: Field) -> Str {
+  value = @optional(field).trim()
+  if value.is_empty() { fail Problem.missing_field(field.name) }
   value
 }
 
-fn Fields.optional(self, name: Str) -> Str { @values.get(name) else "" }
+fn Fields.optional(self, field: Field) -> Str { @values.get(field) else "" }
 
 fn Fields.envelope(self) -> Envelope {
-  sender = address(@required("from"))
-  Envelope { sender, recipients: @recipients(), subject: @optional("subject") }
+  sender = address(@required(:from))
+  Envelope { sender, recipients: @recipients(), subject: @optional(:subject) }
 }
 
 fn Fields.attempt(self, take answer: Answer) -> Attempt {
-  Attempt { recipients: @recipients(), answer, via: @optional("via"), reply: @optional("reply") }
+  Attempt { recipients: @recipients(), answer, via: @optional(:via), reply: @optional(:reply) }
 }
 
 fn Fields.new_number(self) -> QueueNumber {
-  QueueNumber.of(@required("as")) else fail Problem.bad_queue_number
+  QueueNumber.of(@required(:as)) else fail Problem.bad_queue_number
 }
 
 // An address that's listed twice counts once.
 fn Fields.recipients(self) -> List<Address> {
   // Each address that's written is a recipient, however many there are.
   claim if succeeds {
-    every written in @required("to").split(',').list() { result.has(address(written.trim())) }
+    every written in @required(:to).split(',').list() { result.has(address(written.trim())) }
   }
 
-  parts = @required("to").split(',').list()
+  parts = @required(:to).split(',').list()
   var found = Set<Address>()
   for at, written in parts {
     invariant every earlier in parts[..at] { found.has(address(earlier.trim())) }
