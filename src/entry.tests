@@ -107,6 +107,11 @@ test "any subject can be written in quotes" (subject: Text) {
     and envelope.subject == subject
 }
 
+test "a backslash that escapes nothing is kept" {
+  expect event_in(`failed to=ann reply="no user HOME\ann"`) is :attempt(attempt)
+    and attempt.reply == `no user HOME\ann`
+}
+
 type OtherField = tag | size | too | fro
 
 test "fields outside the layout never change what a line says" (others: List<(OtherField, u8)>) {
