@@ -112,6 +112,12 @@ test "a backslash that escapes nothing is kept" {
     and attempt.reply == `no user HOME\ann`
 }
 
+test "quotes change no text that has neither of the layout's escapes" (parts: List<Text>) {
+  subject = parts.map(part => "{part.replace(`\`, "").replace(`"`, "")}.").join(`\`)
+  expect event_in("received subject=\"{subject}\" from=a to=b") is :received(envelope)
+    and envelope.subject == subject
+}
+
 type OtherField = tag | size | too | fro
 
 test "fields outside the layout never change what a line says" (others: List<(OtherField, u8)>) {
