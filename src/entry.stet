@@ -160,6 +160,7 @@ fn first_value(text: Str) -> (Text, Size)? {
   for char in text[1..].chars {
     size += char.utf8_size()
     if is_escaped or char is not '"' | '\\' {
+      if is_escaped and char is not '"' | '\\' { value.push('\\') }
       value.push_char(char)
       is_escaped = false
     } else if char == '\\' {
