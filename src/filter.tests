@@ -24,6 +24,10 @@ test "an address matches part of the sender or of any recipient, in any case" {
   expect selected_by(Filter { address: "@HOME" }) == [1, 0]
 }
 
+test "a pasted address matches, even with a no-break space or a separate accent" {
+  expect selected_by(Filter { address: each("zoë@home\u{a0}", "zoe\u{308}@home") }) == [1]
+}
+
 test "an address isn't looked for in the subject, or across two addresses" {
   expect selected_by(Filter { address: "joe" }) == [1]
   expect selected_by(Filter { address: "home,bob" }).is_empty()
