@@ -17,7 +17,7 @@ spec fn is_wanted(filter: Filter, candidate: Message) -> Bool {
 }
 
 spec fn is_part_of(typed: Str, address: Address) -> Bool {
-  unicode.fold_simple(Str(address).trim()).contains(unicode.fold_simple(typed.trim()))
+  unicode.name_key(Str(address)).contains(unicode.name_key(typed))
 }
 
 // Returns the messages that match, newest first.
@@ -41,13 +41,11 @@ fn Filter.matches(self, candidate: Message) -> Bool {
   claim result == is_wanted(self, candidate)
 
   (@outcome is none or candidate.outcome() == @outcome)
-    and (@address.is_blank() or involves(candidate, search_key(@address)))
+    and (@address.is_blank() or involves(candidate, unicode.name_key(@address)))
 }
-
-fn search_key(text: Str) -> Text { unicode.fold_simple(text.trim()) }
 
 // Returns whether `wanted` is part of the sender's address or of any recipient's.
 fn involves(candidate: Message, wanted: Str) -> Bool {
-  (candidate.origin is :received(sender, _) and search_key(Str(sender)).contains(wanted))
-    or candidate.recipients.any((address, _) => search_key(Str(address)).contains(wanted))
+  (candidate.origin is :received(sender, _) and unicode.name_key(Str(sender)).contains(wanted))
+    or candidate.recipients.any((address, _) => unicode.name_key(Str(address)).contains(wanted))
 }
