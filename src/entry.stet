@@ -65,6 +65,12 @@ pub fn Stamp.wall_clock(self) -> Text {
 }
 
 pub fn parse(line: Str) -> Entry {
+  // The event is the one that the third word names, with the fields that follow it.
+  claim if succeeds {
+    (word, fields) = first_word(first_word(first_word(line).1).1)
+    result.event == parse_event(word, fields)
+  }
+
   (time_word, after_time) = first_word(line)
   (queue_word, after_queue) = first_word(after_time)
   (event_word, rest) = first_word(after_queue)
@@ -200,6 +206,13 @@ fn Fields.recipients(self) -> List<Address> {
   // Each address that's written is a recipient, however many there are.
   claim if succeeds {
     every written in @required(:to).split(',').list() { result.has(address(written.trim())) }
+  }
+
+  // Nobody else is.
+  claim if succeeds {
+    every recipient in result {
+      any written in @required(:to).split(',').list() { recipient == address(written.trim()) }
+    }
   }
 
   parts = @required(:to).split(',').list()

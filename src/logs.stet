@@ -15,14 +15,17 @@ pub fn read_file(name: Str, contents: [u8]) -> Logs {
   // Each line that isn't blank is either read or reported, once, with its own number and text.
   claim accounts_for(result, name, contents.utf8_lossy().trim_prefix("\u{feff}").lines())
 
+  // A line's entry comes from its own text.
+  claim every line in result.lines {
+    any entry.parse(own) returned parsed { own == line.source.text and parsed == line.entry }
+  }
+
   text = contents.utf8_lossy()
   read_lines(name, text.trim_prefix("\u{feff}").lines())
 }
 
 fn read_lines(name: Str, texts: [Str]) -> Logs {
   claim accounts_for(result, name, texts)
-
-  // A line's entry comes from its own text.
   claim every line in result.lines {
     any entry.parse(text) returned parsed { text == line.source.text and parsed == line.entry }
   }
