@@ -482,8 +482,14 @@ test "there's no warning if every line was read" {
   expect not frame_after(log_of(["A removed"]), ["u"]).text().contains("read")
 }
 
-test "no keys or clicks break a screen of any size" (choices: List<u8>, columns: u8, rows: u8) {
-  var app = App(example()), session = ui.Session.new((Int(columns), Int(rows % 50)))
+test "no keys or clicks break a screen of any size" (
+  choices: List<u8>,
+  columns: u8,
+  rows: u8,
+  drawn: List<Step>,
+) {
+  log = each(example(), model.log(model.readable(drawn)))
+  var app = App(log), session = ui.Session.new((Int(columns), Int(rows % 50)))
   _ = render(edit session, edit app)
   for choice in choices.first_items(40) {
     events = session.active_events().filter(event => event is not :key(:char('q'), _))
