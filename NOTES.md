@@ -5,6 +5,11 @@
 - **What's a message that failed for one recipient while another is still waiting?** It's shown as failed, since it's already known not to have reached everyone. The waiting recipient is shown as unknown.
 - **What if the logs begin after a message arrived?** They don't list its recipients then, so it's never shown as delivered, even if each attempt in them succeeded. It's unknown, or failed if one failed.
 - **Should logs that seem to overlap be interleaved?** They are, since a filter may keep a log of its own. But rotated logs also seem to overlap, or to be in the other order, if the first or last line of one has a wrong time, as when a server starts up in 1970. A line can then join the wrong message and change its outcome, with no warning. The alternatives are to warn of any overlap, or to take the files whole, in the order that they're named. Joining them with `cat`, oldest first, does that today.
+- **Has a recipient failed, if the message left the queue with no outcome for them?** They're shown as failed. That's wrong if their `delivered` line is missing or couldn't be read. The alternative is unknown, which would also cover mail that was deleted from the queue.
+- **What if a log in the middle is missing?** A number is held until a line frees it or takes it over, however long that is. If both a message's `removed` line and the next holder's first line are missing, the two are shown as one, and the first may get the second's delivery. The alternative is to free a number after some days of silence.
+- **Should a copy of a log be skipped?** Both copies are read, since two real attempts can look the same. Their lines count twice, which splits histories and adds messages that aren't real. The alternative is to drop a file whose lines are all in another.
+- **Is a last line with no newline complete?** It's read as it stands, so an address that was cut off becomes another recipient. The alternative is to list that line as unreadable, which would also catch logs that were saved by hand.
+- **Are two `bounce` lines with the same new number one notice?** They're two, and the first stays unknown. The alternative is one notice with the recipients of both.
 
 ## Rules that must always hold
 1. A message is shown as delivered only when every recipient's last attempt succeeded. Getting through the spam filter isn't delivery.
@@ -18,7 +23,7 @@
 ## Other rules
 - Files are merged by time, but a file's own lines are never reordered, even if its clock was set back. At a tie, the file that began earlier goes first.
 - A line that's dated after its file's last line is merged as if it had the next line's time, unless the file also ends earlier than it begins.
-- A file that's named twice is read once. Two copies of a log are both read, so their lines count twice.
+- A file that's named twice is read once.
 - A file that's missing, unreadable or compressed with gzip stops the program with exit code 1. A wrong command line exits with 2, and Ctrl-C with 130.
 - The logs are read once, at the start. The list has the message that appeared last at the top.
 - Times are shown as the server wrote them, without converting time zones.
@@ -29,4 +34,4 @@
 - The outcome filter goes by the whole message, even when an address is given too.
 - A line with nothing but spaces is blank, even if they're Unicode or zero-width ones. It still counts in the line numbers.
 - Bytes that aren't UTF-8 are replaced, and the line is still read.
-- A line that can't be read is in no history, and affects no outcome. A warning is shown below the list and every history.
+- A line that can't be read is in no history, so outcomes are as if it had never been logged. A warning is shown below the list and every history.
