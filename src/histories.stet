@@ -55,6 +55,8 @@ pub fn assemble(lines: [Line]) -> List<Message> {
   spec var places = List<Place>()
   for id, line in lines {
     invariant places.size == id
+
+    // Each line so far is still where it was put.
     invariant every earlier in 0..id {
       is_listed(histories.messages, places[earlier], lines[earlier].entry.queue, earlier)
     }

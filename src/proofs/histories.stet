@@ -164,7 +164,6 @@ proof fn links_are_kept_true(
   prove evidence.has_own_line(lines, after[place.message], line)
   prove every id in 0..after.size { evidence.has_only_logged_notices(lines, after, id) }
   prove every found in after { evidence.has_only_logged_stays(lines, found) }
-  prove every found in after { evidence.has_no_strangers_line(lines, found) }
   prove every id, was in before {
     every listed: Size {
       if evidence.leads_on(lines, before, was, listed) {
