@@ -204,6 +204,44 @@ test "a recipient who wasn't reached has the reason beside them" {
   expect rows_after(log_of(["A received from=may to=ann", last_line]), ["\r"]).has(expected)
 }
 
+test "a message whose delivery can't be read is unknown, and not failed" {
+  log = log_of([
+    "A received from=may@aunt.example to=ann@home.example subject=Photos",
+    "A delivered to=ann@home.example reply=250 ok",
+    "A removed",
+  ])
+  expect rows_after(log, [each("", "oo")])[2..5] == [
+    "? unknown    may@aunt.example → ann@home.example",
+    "  0 of 1     2027-01-05 09:00:00  Photos",
+    "1 line couldn't be read, so a history may be incomplete.",
+  ]
+  expect rows_after(log, ["o"])[2] == "No message matches."
+  expect rows_after(log, ["\r"])[2]
+    == "? unknown    ann@home.example  it left the queue with no outcome logged"
+}
+
+test "a recipient who is refused has failed, and one who is dropped is unknown" {
+  start = [
+    "A received from=may@aunt.example to=ann@home.example,bob@home.example,leo@home.example subject=Photos",
+    "A delivered to=ann@home.example",
+    "A deferred to=bob@home.example",
+  ]
+  (unknown, failed) = ("? unknown    ", "✗ failed     ")
+  (dropped, waiting) =
+    ("it left the queue with no outcome logged", "the logs end before an outcome")
+  refusal = "A failed to=leo@home.example"
+  (ending, badge, for_bob, for_leo) = each<([Str], Str, Str, Str)>(
+    ([refusal, "A removed"], failed, dropped, "the server gave up"),
+    (["A removed"], unknown, dropped, dropped),
+    ([], unknown, waiting, waiting),
+  )
+  rows = rows_after(log_of(start + ending), ["\r"])
+  expect rows[0] == "{badge}Photos" and rows[1].starts_with("  1 of 3 ")
+  expect rows.has("✓ delivered  ann@home.example")
+  expect rows.has("{unknown}bob@home.example  {for_bob}")
+  expect rows.has("{badge}leo@home.example  {for_leo}")
+}
+
 test "only a recipient whose last attempt succeeded counts as reached" {
   last_line = each(
     "A deferred to=bob",
