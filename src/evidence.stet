@@ -139,13 +139,13 @@ pub spec fn misses_no_last_attempt(lines: [Line], found: Message) -> Bool {
   }
 }
 
-// The last of the message's lines to try this address says `delivered`.
-pub spec fn ends_in_delivery(lines: [Line], found: Message, address: Address) -> Bool {
+// The last of the message's lines to try this address gives this answer.
+pub spec fn ends_in(lines: [Line], found: Message, address: Address, answer: Answer) -> Bool {
   any stay in found.stays {
     any id in stay.lines {
       is_attempt_for(lines, id, address)
         and lines[id].entry.event is :attempt(logged)
-        and logged.answer is :delivered
+        and logged.answer == answer
         and every other in found.stays {
           every later in other.lines { later <= id or not is_attempt_for(lines, later, address) }
         }
@@ -153,9 +153,15 @@ pub spec fn ends_in_delivery(lines: [Line], found: Message, address: Address) ->
   }
 }
 
+pub spec fn was_refused(lines: [Line], found: Message) -> Bool {
+  any address: Address {
+    ends_in(lines, found, address, :failed) or ends_in(lines, found, address, :blocked)
+  }
+}
+
 pub spec fn reached_everyone(lines: [Line], found: Message) -> Bool {
   addressed_to(lines, found) is some(addresses)
-    and every address in addresses { ends_in_delivery(lines, found, address) }
+    and every address in addresses { ends_in(lines, found, address, :delivered) }
 }
 
 // The message has this line under the line's own number, and not just under one that it gave out.

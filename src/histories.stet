@@ -48,6 +48,12 @@ pub fn assemble(lines: [Line]) -> List<Message> {
     if found.outcome() is :delivered { evidence.reached_everyone(lines, found) }
   }
 
+  // A message has failed exactly when the last of its lines to try someone says `failed` or
+  // `blocked`.
+  claim every found in result {
+    (found.outcome() is :failed) == evidence.was_refused(lines, found)
+  }
+
   // A message is linked to just the notices and new numbers that its own lines gave out.
   claim every id in 0..result.size { evidence.has_logged_links(lines, result, id) }
 
@@ -80,6 +86,12 @@ pub fn assemble(lines: [Line]) -> List<Message> {
     if found.outcome() is :delivered { evidence.reached_everyone(lines, found) }
   } by {
     delivery_is_logged(lines, found)
+  }
+
+  prove every found in histories.messages {
+    (found.outcome() is :failed) == evidence.was_refused(lines, found)
+  } by {
+    failure_is_logged(lines, found)
   }
 
   histories.messages

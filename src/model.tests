@@ -159,8 +159,8 @@ fn fate_of(steps: [Placed], first: Use, attempts: [Size]) -> Fate {
 
 fn outcome_of(recipients: [Recipient], is_start_logged: Bool) -> Outcome {
   fates = recipients.map(recipient => recipient.fate)
-  if fates.any(fate => fate is :refused | :blocked | :dropped) { return :failed }
-  if is_start_logged and not fates.has(:waiting) { :delivered } else { :unknown }
+  if fates.any(fate => fate is :refused | :blocked) { return :failed }
+  if is_start_logged and fates.all(fate => fate is :delivered) { :delivered } else { :unknown }
 }
 
 // Returns a story for each message, in the order in which they first appear.

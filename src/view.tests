@@ -265,7 +265,7 @@ table row_for(fate: model.Fate, person: Str) -> Text {
   :delivered | _ => "✓ delivered  {person}"
   :refused   | _ => "✗ failed     {person}  the server gave up"
   :blocked   | _ => "✗ failed     {person}  stopped by the spam filter"
-  :dropped   | _ => "✗ failed     {person}  it left the queue undelivered"
+  :dropped   | _ => "? unknown    {person}  it left the queue with no outcome logged"
   :waiting   | _ => "? unknown    {person}  the logs end before an outcome"
 }
 

@@ -184,7 +184,18 @@ proof fn delivery_is_logged(lines: [Line], found: Message) {
 
   prove every address, attempts in found.recipients {
     if attempts.last() is some(last) and last.result is :delivered {
-      evidence.ends_in_delivery(lines, found, address)
+      evidence.ends_in(lines, found, address, :delivered)
     }
+  }
+}
+
+proof fn failure_is_logged(lines: [Line], found: Message) {
+  require evidence.has_only_logged_attempts(lines, found)
+  require evidence.misses_no_last_attempt(lines, found)
+  claim (found.outcome() is :failed) == evidence.was_refused(lines, found)
+
+  prove every address, attempts in found.recipients {
+    (attempts.last()?.result == :failed) == evidence.ends_in(lines, found, address, :failed)
+      and (attempts.last()?.result == :blocked) == evidence.ends_in(lines, found, address, :blocked)
   }
 }
