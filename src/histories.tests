@@ -91,7 +91,7 @@ test "the filter may log a line for each recipient, with one new number for them
     "B delivered to=bob",
     "B removed",
   ])
-  expect outcomes(messages) == [:failed]
+  expect messages[0].recipients.map((_, tried) => messages[0].fate(tried)) == [:dropped, :delivered]
   expect messages.map(lines_of) == [[[0, 1, 2, 3], [1, 2, 4, 5]]]
 }
 
@@ -105,14 +105,15 @@ test "a bounce notice is a message of its own, and its delivery isn't the origin
     "A removed",
     "C delivered to=may",
   ])
-  expect outcomes(messages) == [:failed, :failed, :delivered]
+  expect outcomes(messages) == [:unknown, :failed, :delivered]
   expect messages[1].notices == [2] and messages[2].origin == :notice(1)
 }
 
 test "a bounce notice is delivered only when it has reached all of its own recipients" {
   lines = ["A received from=may to=ann", "A bounce as=N to=may,root", "N delivered to=may"]
   expect outcomes(messages_in(lines)) == [:unknown, :unknown]
-  expect outcomes(messages_in(lines + ["N removed"])) == [:unknown, :failed]
+  expect outcomes(messages_in(lines + ["N removed"])) == [:unknown, :unknown]
+  expect outcomes(messages_in(lines + ["N failed to=root"])) == [:unknown, :failed]
   expect outcomes(messages_in(lines + ["N delivered to=root"])) == [:unknown, :delivered]
 }
 

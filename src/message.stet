@@ -12,7 +12,7 @@ pub table Fate | outcome: Outcome {
   delivered    | :delivered
   refused      | :failed
   blocked      | :failed
-  dropped      | :failed  // It left the queue while it was still waiting.
+  dropped      | :unknown  // It left the queue, and the logs don't say how it ended.
   waiting      | :unknown
 }
 
@@ -98,7 +98,10 @@ pub fn Message.add_attempt_for_all(edit self, addresses: [Address], attempt: Att
 // Returns the fate of the recipient who had these attempts.
 pub fn Message.fate(self, attempts: [Attempt]) -> Fate {
   claim (result.outcome is :delivered) == ended_in_success(attempts)
-  claim (result.outcome is :failed) == ended_in_failure(@stays, attempts)
+  claim (result.outcome is :failed) == ended_in_failure(attempts)
+  claim if result.outcome is :unknown {
+    (result is :dropped) == @stays[attempts.last()?.stay else 0].has_left
+  }
 
   last = attempts.last() else return unfinished_fate(@stays[0])
   match last.result {
@@ -122,16 +125,16 @@ pub fn Message.outcome(self) -> Outcome {
       and every _, attempts in @recipients { ended_in_success(attempts) })
 
   // It has failed exactly when that's certain for some recipient. Anything else is unknown.
-  claim (result is :failed) == any _, attempts in @recipients { ended_in_failure(@stays, attempts) }
+  claim (result is :failed) == any _, attempts in @recipients { ended_in_failure(attempts) }
 
   // Nobody is told that it arrived while there's a recipient to whom it was never handed over.
   claim if result is :delivered {
     every _, attempts in @recipients { attempts.any(attempt => attempt.result is :delivered) }
   }
 
-  // Nobody is told that it's lost when nothing has been refused and nothing has left the queue.
+  // Nobody is told that it's lost when nothing has been refused.
   claim if result is :failed {
-    @stays.any(stay => stay.has_left) or any _, attempts in @recipients {
+    any _, attempts in @recipients {
       attempts.any(attempt => attempt.result is :failed | :blocked)
     }
   }
@@ -153,10 +156,6 @@ spec fn ended_in_success(attempts: [Attempt]) -> Bool {
   attempts.size > 0 and attempts[attempts.size - 1].result is :delivered
 }
 
-// The last attempt was refused for good, or the recipient's copy left the queue undelivered.
-spec fn ended_in_failure(stays: [Stay], attempts: [Attempt]) -> Bool {
-  is_refused = attempts.last() is some(last) and last.result is :failed | :blocked
-  holder = attempts.last()?.stay else 0
-  has_left = stays.get(holder) is some(stay) and stay.has_left
-  is_refused or (has_left and not ended_in_success(attempts))
+spec fn ended_in_failure(attempts: [Attempt]) -> Bool {
+  attempts.last() is some(last) and last.result is :failed | :blocked
 }

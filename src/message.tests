@@ -35,10 +35,10 @@ test "one failure is enough, even while another recipient waits" {
   expect message.fates() == [:blocked, :waiting] and message.outcome() == :failed
 }
 
-test "leaving the queue fails those who were still waiting" {
+test "leaving the queue is no outcome for those who were still waiting" {
   var message = message_after([:deferred], [])
   message.leave_queue(0)
-  expect message.fates() == [:dropped, :dropped] and message.outcome() == :failed
+  expect message.fates() == [:dropped, :dropped] and message.outcome() == :unknown
 }
 
 test "after the filter, it's the new number that has to leave" {
@@ -46,9 +46,9 @@ test "after the filter, it's the new number that has to leave" {
   renumbered = message.add_stay(stay_under("B2"))
   message.add_attempt(ann, Attempt { line: 0, result: :filtered, stay: renumbered })
   message.leave_queue(0)
-  expect message.outcome() == :unknown
+  expect message.fates() == [:waiting, :delivered]
   message.leave_queue(renumbered)
-  expect message.outcome() == :failed
+  expect message.fates() == [:dropped, :delivered]
 }
 
 test "a message whose recipients were never listed isn't known to be delivered" {

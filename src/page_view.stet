@@ -103,7 +103,7 @@ table explanation(fate: Fate) -> Str {
   :delivered => ""
   :refused   => "the server gave up"
   :blocked   => "stopped by the spam filter"
-  :dropped   => "it left the queue undelivered"
+  :dropped   => "it left the queue with no outcome logged"
   :waiting   => "the logs end before an outcome"
 }
 

@@ -199,7 +199,7 @@ test "a recipient who wasn't reached has the reason beside them" {
   (last_line, expected) = each(
     ("A deferred to=ann", "? unknown    ann  the logs end before an outcome"),
     ("A blocked to=ann", "✗ failed     ann  stopped by the spam filter"),
-    ("A removed", "✗ failed     ann  it left the queue undelivered"),
+    ("A removed", "? unknown    ann  it left the queue with no outcome logged"),
   )
   expect rows_after(log_of(["A received from=may to=ann", last_line]), ["\r"]).has(expected)
 }
