@@ -6,7 +6,12 @@ pub data Source { file: Frozen<Text>, number: Int, text: Text }
 
 pub data Line { source: Source, entry: Entry }
 pub data Unreadable { source: Source, problem: Problem }
-pub data Logs { lines: List<Line> = [], unreadable: List<Unreadable> = [] }
+
+pub data Logs {
+  lines: List<Line> = [],
+  unreadable: List<Unreadable> = [],
+  has_overlap: Bool = false,  // Two files cover the same time, so the lines' order is in doubt.
+}
 
 pub fn Source.location(self) -> Text { "{@file.value}:{@number}" }
 
@@ -76,6 +81,9 @@ pub fn merge(take files: List<Logs>) -> Logs {
   // If no clock was set back, the lines are in the order of their true times, whatever their zones.
   claim if files.all(file => is_in_time_order(file.lines)) { is_in_time_order(result.lines) }
 
+  // It reports an overlap exactly when each of two files has a line before one of the other's.
+  claim result.has_overlap == has_two_that_overlap(files)
+
   files.sort_by(file => file.time_span())
   spec sorted = files
   var timed = List<(Moment, Line)>(), unreadable = List<Unreadable>()
@@ -92,7 +100,7 @@ pub fn merge(take files: List<Logs>) -> Logs {
       every pair in timed { pair.0 == pair.1.entry.at.moment }
     }
 
-    Logs { lines, unreadable: others } = take file
+    Logs { lines, unreadable: others, .. } = take file
     timed.append(with_rising_times(lines))
     unreadable.append(others)
   }
@@ -116,6 +124,18 @@ pub spec fn has_all_of(merged: Logs, file: Logs) -> Bool {
 
 spec fn is_in_time_order(lines: [Line]) -> Bool {
   every at in 1..lines.size { lines[at - 1].entry.at.moment <= lines[at].entry.at.moment }
+}
+
+spec fn has_two_that_overlap(files: [Logs]) -> Bool {
+  any at, one in files {
+    any other in files[..at] { has_line_before(one, other) and has_line_before(other, one) }
+  }
+}
+
+spec fn has_line_before(one: Logs, other: Logs) -> Bool {
+  any early in one.lines {
+    any late in other.lines { early.entry.at.moment < late.entry.at.moment }
+  }
 }
 
 fn Logs.time_span(self) -> (Moment, Moment) {

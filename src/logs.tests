@@ -113,6 +113,10 @@ fn zoned_line(second: Second, zone: Zone) -> Text {
   "2027-01-05T{(12 + zone.hours).zero_pad(2)}:00:0{second}{zone.suffix} A1 removed\n"
 }
 
+fn zoned_file(name: Str, times: [(Second, Zone)]) -> Logs {
+  read_file(name, times.map(((second, zone)) => zoned_line(second, zone)).join(""))
+}
+
 test "any files are merged as the notes say, whatever their zones" (
   files: List<List<(Second, Zone)>>,
 ) {
@@ -120,9 +124,7 @@ test "any files are merged as the notes say, whatever their zones" (
   // file begins and ends, and only then by the order in which it was named.
   var turns = List<(Int, Int, Int, Int, Int)>(), read_files = List<Logs>()
   for index, file in files {
-    read_files.push(
-      read_file("{index}", file.map(((second, zone)) => zoned_line(second, zone)).join(""))
-    )
+    read_files.push(zoned_file("{index}", file))
     seconds = file.map(line => Int(line.0))
     for at in 0..seconds.size {
       (first, last) = (seconds[0], seconds[seconds.size - 1])
@@ -171,4 +173,28 @@ test "a time that's far out doesn't move the other lines of logs that cover the 
   merged = merge([file_at("odd", odd), file_at("even", even)])
   seconds = merged.lines.map(line => line.entry.at.moment.seconds())
   expect seconds.filter(second => 0 <= second < 2 * dates.size).is_sorted()
+}
+
+test "files overlap by their lines' own times, whatever their zones, and are otherwise kept whole" (
+  drawn: List<List<(Second, Zone)>>,
+) {
+  // With more files or lines than this, nearly every draw would overlap.
+  files = drawn.first_items(each(2, 4)).map(file => copy file.first_items(3))
+  var read_files = List<Logs>(), has_overlap = false
+  for index, file in files {
+    read_files.push(zoned_file("{index}", file))
+    for other in files[..index] {
+      is_before = file.any(early => other.any(late => early.0 < late.0))
+      is_after = file.any(late => other.any(early => early.0 < late.0))
+      if is_before and is_after { has_overlap = true }
+    }
+  }
+
+  merged = merge(read_files)
+  expect merged.has_overlap == has_overlap
+
+  // One file's lines never go among another's without a warning.
+  var turns = merged.lines.map(line => line.source.file.value)
+  turns.dedup()
+  expect merged.has_overlap or turns.size == files.count(file => not file.is_empty())
 }
