@@ -4,7 +4,6 @@
 - **Which layout?** The spec asks for a simple documented one and names no server, so the program has its own, which README.md gives. A server that writes another needs its logs converted first.
 - **What's a message that failed for one recipient while another is still waiting?** It's shown as failed, since it's already known not to have reached everyone. The waiting recipient is shown as unknown.
 - **What if the logs begin after a message arrived?** They don't list its recipients then, so it's never shown as delivered, even if each attempt in them succeeded. It's unknown, or failed if one failed.
-- **Should logs that seem to overlap be interleaved?** They are, since a filter may keep a log of its own. But rotated logs also seem to overlap, or to be in the other order, if the first or last line of one has a wrong time, as when a server starts up in 1970. A line can then join the wrong message and change its outcome, with no warning. The alternatives are to warn of any overlap, or to take the files whole, in the order that they're named. Joining them with `cat`, oldest first, does that today.
 - **What if a log in the middle is missing?** A number is held until a line frees it or takes it over, however long that is. If both a message's `removed` line and the next holder's first line are missing, the two are shown as one, and the first may get the second's delivery. The alternative is to free a number after some days of silence.
 - **Should a copy of a log be skipped?** Both copies are read, since two real attempts can look the same. Their lines count twice, which splits histories and adds messages that aren't real. The alternative is to drop a file whose lines are all in another.
 - **Is a last line with no newline complete?** It's read as it stands, so an address that was cut off becomes another recipient. The alternative is to list that line as unreadable, which would also catch logs that were saved by hand.
@@ -23,6 +22,7 @@
 ## Other rules
 - Files are merged by time, but a file's own lines are never reordered, even if its clock was set back. At a tie, the file that began earlier goes first.
 - A line that's dated after its file's last line is merged as if it had the next line's time, unless the file also ends earlier than it begins.
+- Files that overlap are merged like any others, since a filter may keep a log of its own. Overlap goes by readable lines' own times, to the microsecond, allowing for zones. Files that only meet at one time don't overlap, and a single file never does.
 - A file that's named twice is read once.
 - A file that's missing, unreadable or compressed with gzip stops the program with exit code 1. A wrong command line exits with 2, and Ctrl-C with 130.
 - The logs are read once, at the start. The list has the message that appeared last at the top.

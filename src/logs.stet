@@ -84,6 +84,7 @@ pub fn merge(take files: List<Logs>) -> Logs {
   // It reports an overlap exactly when each of two files has a line before one of the other's.
   claim result.has_overlap == has_two_that_overlap(files)
 
+  has_overlap = any_overlap(files)
   files.sort_by(file => file.time_span())
   spec sorted = files
   var timed = List<(Moment, Line)>(), unreadable = List<Unreadable>()
@@ -114,7 +115,7 @@ pub fn merge(take files: List<Logs>) -> Logs {
     lines.push(line)
   }
 
-  Logs { lines, unreadable }
+  Logs { lines, unreadable, has_overlap }
 }
 
 pub spec fn has_all_of(merged: Logs, file: Logs) -> Bool {
@@ -136,6 +137,29 @@ spec fn has_line_before(one: Logs, other: Logs) -> Bool {
   any early in one.lines {
     any late in other.lines { early.entry.at.moment < late.entry.at.moment }
   }
+}
+
+fn any_overlap(files: [Logs]) -> Bool {
+  claim result == has_two_that_overlap(files)
+
+  ranges = files.map(file => file.time_range())
+  for at, range in ranges {
+    if ranges[..at].any(other => ranges_overlap(range, other)) { return true }
+  }
+
+  false
+}
+
+data TimeRange { earliest: Moment, latest: Moment }
+
+// If a clock was wrong, these needn't be the times of the first line and the last.
+fn Logs.time_range(self) -> TimeRange? {
+  times = @lines.map(line => line.entry.at.moment)
+  TimeRange { earliest: try times.min(), latest: try times.max() }
+}
+
+fn ranges_overlap(one: TimeRange?, other: TimeRange?) -> Bool {
+  one is some(a) and other is some(b) and a.earliest < b.latest and b.earliest < a.latest
 }
 
 fn Logs.time_span(self) -> (Moment, Moment) {

@@ -21,11 +21,16 @@ pub fn show(edit app: App) {
   } else {
     if app.pages.is_empty() { list_view.show(edit app) } else { page_view.show(edit app) }
     ui.separator()
+    if app.archive.logs.has_overlap { overlap_warning() }
     unreadable_warning(edit app)
   }
 
   if not app.is_typing and ui.is_pressed(:char('q'), help: "quit") { ui.quit() }
   ui.key_help()
+}
+
+fn overlap_warning() {
+  ui.text("The times in these logs overlap, so lines may be in the wrong history.", style: warning)
 }
 
 // This is below every history, since any of them may be missing one of those lines.

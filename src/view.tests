@@ -520,7 +520,7 @@ test "there's no warning if every line was read" {
   expect not frame_after(log_of(["A removed"]), ["u"]).text().contains("read")
 }
 
-const overlap_warning = "The times in these logs overlap, so lines may be in the wrong history."
+const overlap_words = "The times in these logs overlap, so lines may be in the wrong history."
 
 const deferred_for_may = """
   2027-01-04T09:00:00Z A received from=may@aunt.example to=ann@home.example subject=May
@@ -544,7 +544,7 @@ test "logs that overlap are warned of below the list and every history" {
   message = down.repeat(each(0..3))
   keys = each("", "/nobody", "{message}\r", "{message}\rv", "{message}\r{down}\r")
   rows = rows_after(log, [keys])
-  expect rows[rows.size - 2] == overlap_warning
+  expect rows[rows.size - 2] == overlap_words
 }
 
 test "joining those logs, oldest first, gives the true outcomes and no warning" {
@@ -566,13 +566,13 @@ test "logs that only meet within a second don't overlap, whatever their zones" {
   expect rows[2..rows.size - 1]
     == ["✓ delivered  may@aunt.example → ann@home.example", "  1 of 1     2027-01-04 09:00:00  May"]
   expect rows_after(merged([deferred_for_may, next.replace("10:00:01", "10:00:00")]), [])
-    .has(overlap_warning)
+    .has(overlap_words)
 }
 
 test "both warnings are shown together" {
   rows = rows_after(merged([deferred_for_may, started_in_1970, "oops"]), [each("", "\r")])
   expect rows[rows.size - 3..rows.size - 1]
-    == [overlap_warning, "1 line couldn't be read, so a history may be incomplete."]
+    == [overlap_words, "1 line couldn't be read, so a history may be incomplete."]
 }
 
 test "no keys or clicks break a screen of any size" (
