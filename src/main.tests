@@ -108,6 +108,29 @@ test "two copies of a log are both read" {
   expect load(cli.read<Options>("mailtrail").files).lines.size == 4
 }
 
+test "a backup of a log, whole or cut short, adds nothing to it" {
+  run_as_written()
+  log = """
+    2027-01-04T09:00:00Z A received from=may@aunt.example to=ann@home.example subject=Photos
+    2027-01-04T09:00:01Z A deferred to=ann@home.example
+    2027-01-04T09:00:01Z A deferred to=ann@home.example
+    2027-01-04T09:00:02Z A delivered to=ann@home.example
+    2027-01-04T09:00:03Z A removed
+
+    """
+  Fs.files["mail.log"] = copy log.bytes
+  Fs.files["same.log"] = copy log.bytes
+  Fs.files["early.log"] = copy log.cut_text("vered").0.bytes
+  Env.arguments = ["early.log", "mail.log", "same.log"]
+  loaded = load(cli.read<Options>("mailtrail").files)
+  expect loaded.lines.map(line => line.source.location())
+    == ["mail.log:1", "mail.log:2", "mail.log:3", "mail.log:4", "mail.log:5"]
+  expect loaded.unreadable.is_empty() and not loaded.has_overlap
+  expect App(loaded).archive.messages is [photos]
+    and photos.outcome() == :delivered
+    and photos.recipients.map((_, attempts) => attempts.size) == [3]
+}
+
 test "the screen has every log's messages and bad lines, and the logs are left as they were" {
   run_as_written()
   Env.arguments = write_logs(5)
