@@ -45,6 +45,13 @@ fn load(files: [cli.File]) -> Logs {
     after io.read(_, _) returned bytes { logs.read_file(_, bytes) returned _ }
   }
 
+  // No copy is split into lines: of two files that are, neither begins with the other.
+  claim before logs.read_file(_, bytes) {
+    every logs.read_file(_, earlier) returned _ {
+      not bytes.starts_with(earlier) and not earlier.starts_with(bytes)
+    }
+  }
+
   claim if succeeds {
     every logs.read_file(_, _) returned one { logs.has_all_of(result, one) }
   }

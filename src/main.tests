@@ -131,6 +131,32 @@ test "a backup of a log, whole or cut short, adds nothing to it" {
     and photos.recipients.map((_, attempts) => attempts.size) == [3]
 }
 
+// Files that are made of so few pieces often begin alike, and may end partway through a line.
+table Piece | text: Str {
+  line      | "2027-01-05T09:00:00Z A removed\n"
+  later     | "2027-01-05T09:00:01Z A removed\n"
+  cut_off   | "2027-01-05T09:00:00Z A rem"
+}
+
+test "of any files, just those that no other makes needless are loaded, each of them whole" (
+  drawn: List<List<Piece>>,
+) {
+  run_as_written()
+  texts = drawn.first_items(5).map(pieces => pieces.first_items(3).map(one => one.text).join(""))
+  if texts.is_empty() { return }
+  var names = List<Text>(), wanted = List<Logs>()
+  for index, text in texts {
+    names.push("{index}.log")
+    Fs.files["{index}.log"] = copy text.bytes
+    is_repeat = texts[..index].has(text)
+    is_beginning = texts.any(other => other.size > text.size and other[..text.size] == text)
+    if not is_repeat and not is_beginning { wanted.push(logs.read_file("{index}.log", text)) }
+  }
+
+  Env.arguments = names
+  expect load(cli.read<Options>("mailtrail").files) == logs.merge(wanted)
+}
+
 test "the screen has every log's messages and bad lines, and the logs are left as they were" {
   run_as_written()
   Env.arguments = write_logs(5)
