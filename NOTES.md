@@ -5,7 +5,6 @@
 - **What's a message that failed for one recipient while another is still waiting?** It's shown as failed, since it's already known not to have reached everyone. The waiting recipient is shown as unknown.
 - **What if the logs begin after a message arrived?** They don't list its recipients then, so it's never shown as delivered, even if each attempt in them succeeded. It's unknown, or failed if one failed.
 - **What if a log in the middle is missing?** A number is held until a line frees it or takes it over, however long that is. If both a message's `removed` line and the next holder's first line are missing, the two are shown as one, and the first may get the second's delivery. The alternative is to free a number after some days of silence.
-- **Should a copy of a log be skipped?** Both copies are read, since two real attempts can look the same. Their lines count twice, which splits histories and adds messages that aren't real. The alternative is to drop a file whose lines are all in another.
 - **Is a last line with no newline complete?** It's read as it stands, so an address that was cut off becomes another recipient. The alternative is to list that line as unreadable, which would also catch logs that were saved by hand.
 - **Are two `bounce` lines with the same new number one notice?** They're two, and the first stays unknown. The alternative is one notice with the recipients of both.
 
@@ -18,12 +17,13 @@
 6. A filter shows all the messages that match it, and no others.
 7. Looking at my logs never changes them.
 8. I'm told that a message failed only when a line in its history says `failed` or `blocked`.
+9. A copy of a log never makes a line count twice, or go missing.
 
 ## Other rules
 - Files are merged by time, but a file's own lines are never reordered, even if its clock was set back. At a tie, the file that began earlier goes first.
 - A line that's dated after its file's last line is merged as if it had the next line's time, unless the file also ends earlier than it begins.
 - Files that overlap are merged like any others, since a filter may keep a log of its own. Overlap goes by readable lines' own times, to the microsecond, allowing for zones. Files that only meet at one time don't overlap, and a single file never does.
-- A file that's named twice is read once.
+- A file whose bytes are the same as another's, or the beginning of them, is skipped, and causes no warning. Of identical files, the one that's named first is kept. Files that only share some lines are both read, and equal lines within one file all count.
 - A file that's missing, unreadable or compressed with gzip stops the program with exit code 1. A wrong command line exits with 2, and Ctrl-C with 130.
 - The logs are read once, at the start. The list has the message that appeared last at the top.
 - Times are shown as the server wrote them, without converting time zones.

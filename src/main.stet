@@ -8,6 +8,7 @@ import terminal
 import extra/term_ui as ui
 import ./app { App }
 import ./logs { Logs }
+import ./originals { File, Originals }
 import ./view
 
 // Shows what happened to each message in a mail server's logs.
@@ -28,7 +29,6 @@ const gzip_signature: [u8] = [0x1f, 0x8b]
 // How long the program has to finish after a signal such as SIGTERM.
 const time_to_stop = 5s
 
-// A file that's named twice is read once, or each of its lines would count twice.
 fn load(files: [cli.File]) -> Logs {
   // Each file is read, unless it's the same as one that was named before it.
   claim if succeeds {
@@ -40,9 +40,11 @@ fn load(files: [cli.File]) -> Logs {
     }
   }
 
-  // What was read is split into lines, and each of those is in the result.
+  // What was read is split into lines, or else a file that begins with all of it is.
   claim if succeeds {
-    after io.read(_, _) returned bytes { logs.read_file(_, bytes) returned _ }
+    after io.read(_, _) returned bytes {
+      any logs.read_file(_, whole) returned _ { whole.starts_with(bytes) }
+    }
   }
 
   // No copy is split into lines: of two files that are, neither begins with the other.
@@ -52,18 +54,30 @@ fn load(files: [cli.File]) -> Logs {
     }
   }
 
+  // Each of those lines is in the result.
   claim if succeeds {
     every logs.read_file(_, _) returned one { logs.has_all_of(result, one) }
   }
 
-  var loaded = List<Logs>()
+  var found = Originals()
   for index, file in files {
-    invariant every logs.read_file(_, _) returned one { loaded.has(one) }
+    invariant every io.read(_, _) returned bytes { found.covers(bytes) }
 
+    // A pipe that's named twice can't be read twice.
     if files[..index].any(earlier => io.is_same_file(earlier.path(), file.path())) { continue }
     contents = io.read(file.path())
     if contents.starts_with(gzip_signature) { fail Compressed { name: file.text() } }
-    loaded.push(logs.read_file(file.text(), contents))
+    found.add(File { name: file.text(), contents })
+  }
+
+  var loaded = List<Logs>()
+  for at, file in found.files {
+    invariant every logs.read_file(_, _) returned one { loaded.has(one) }
+    invariant after io.read(_, _) returned _ {
+      every done in found.files[..at] { logs.read_file(_, done.contents) returned _ }
+    }
+
+    loaded.push(logs.read_file(file.name, file.contents))
   }
 
   logs.merge(loaded)

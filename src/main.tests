@@ -101,11 +101,13 @@ test "every line of every log is loaded once, however many are named, and howeve
   expect loaded.unreadable.map(line => line.source.location()) == names.map(name => "{name}:2")
 }
 
-test "two copies of a log are both read" {
+test "of two copies of a log, the one that's named first is read" {
   run_as_written()
   Fs.files["copy.log"] = copy one_message.bytes
-  Env.arguments = ["mail.log", "copy.log"]
-  expect load(cli.read<Options>("mailtrail").files).lines.size == 4
+  (first, second) = each(("mail.log", "copy.log"), ("copy.log", "mail.log"))
+  Env.arguments = [first, second]
+  expect load(cli.read<Options>("mailtrail").files).lines.map(line => line.source.location())
+    == ["{first}:1", "{first}:2"]
 }
 
 test "a backup of a log, whole or cut short, adds nothing to it" {
