@@ -111,8 +111,8 @@ pub spec fn gives_attempt(
 }
 
 pub spec fn has_only_logged_attempts(lines: [Line], found: Message) -> Bool {
-  every address, attempts in found.recipients {
-    every attempt in attempts {
+  every address, recipient in found.recipients {
+    every attempt in recipient.attempts {
       lines.get(attempt.line) is some(line) and gives_attempt(line.entry, found, address, attempt)
     }
   }
@@ -130,8 +130,8 @@ pub spec fn misses_no_last_attempt(lines: [Line], found: Message) -> Bool {
     every id in stay.lines {
       every address: Address {
         if is_attempt_for(lines, id, address) {
-          found.recipients.get(address) is some(attempts)
-            and attempts.last() is some(last)
+          found.recipients.get(address) is some(recipient)
+            and recipient.attempts.last() is some(last)
             and last.line >= id
         }
       }

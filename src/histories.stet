@@ -128,7 +128,8 @@ pub fn Histories.add(edit self, line: LineId, logged: Entry) -> Place {
   // A received line makes each of its addresses a recipient, who hasn't been tried yet.
   claim if logged.event is :received(envelope) {
     every address in envelope.recipients {
-      @messages[result.message].recipients.get(address) is some(attempts) and attempts.is_empty()
+      @messages[result.message].recipients.get(address) is some(recipient)
+        and recipient.attempts.is_empty()
     }
   }
 
@@ -136,8 +137,8 @@ pub fn Histories.add(edit self, line: LineId, logged: Entry) -> Place {
   // gives.
   claim if logged.event is :attempt(attempt) {
     every address in attempt.recipients {
-      @messages[result.message].recipients.get(address) is some(attempts)
-        and attempts.last() is some(last)
+      @messages[result.message].recipients.get(address) is some(recipient)
+        and recipient.attempts.last() is some(last)
         and last.line == line
         and evidence.is_same_result(last.result, attempt.answer)
     }
@@ -145,9 +146,9 @@ pub fn Histories.add(edit self, line: LineId, logged: Entry) -> Place {
 
   // No line takes a recipient away, or changes the attempts of one that it doesn't name.
   claim if (old @messages).get(result.message) is some(before) {
-    every address, attempts in before.recipients {
+    every address, recipient in before.recipients {
       (logged.event is :attempt(attempt) and attempt.recipients.has(address))
-        or @messages[result.message].recipients.get(address) == attempts
+        or @messages[result.message].recipients.get(address) == recipient
     }
   }
 
@@ -177,7 +178,9 @@ pub fn Histories.add(edit self, line: LineId, logged: Entry) -> Place {
       and (every address: Address {
         @messages[notice.message].recipients.has(address) == addresses.has(address)
       })
-      and every _, attempts in @messages[notice.message].recipients { attempts.is_empty() }
+      and every _, recipient in @messages[notice.message].recipients {
+        recipient.attempts.is_empty()
+      }
   }
 
   // Either new number leads to a stay that has this line too.
@@ -279,12 +282,12 @@ spec fn changes_only_holders(before: Histories, after: [Message]) -> Bool {
 
 spec fn makes_up_no_attempt(before: [Message], after: [Message], line: Int, logged: Entry) -> Bool {
   every id, found in after {
-    every address, attempts in found.recipients {
-      every attempt in attempts {
+    every address, recipient in found.recipients {
+      every attempt in recipient.attempts {
         (attempt.line == line and evidence.gives_attempt(logged, found, address, attempt))
           or (before.get(id) is some(was)
             and was.recipients.get(address) is some(had)
-            and had.has(attempt))
+            and had.attempts.has(attempt))
       }
     }
   }

@@ -91,7 +91,7 @@ test "the filter may log a line for each recipient, with one new number for them
     "B delivered to=bob",
     "B removed",
   ])
-  expect messages[0].recipients.map((_, tried) => messages[0].fate(tried)) == [:dropped, :delivered]
+  expect messages[0].recipients.map((_, one) => messages[0].fate(one)) == [:dropped, :delivered]
   expect messages.map(lines_of) == [[[0, 1, 2, 3], [1, 2, 4, 5]]]
 }
 
@@ -134,9 +134,9 @@ fn expect_same(found: Message, story: Story) {
 
   expect found.recipients.size == story.recipients.size
   for recipient in story.recipients {
-    attempts = found.recipients[Address(recipient.person)]
-    expect attempts.map(attempt => attempt.line) == recipient.attempts
-    expect found.fate(attempts).name == recipient.fate.name
+    recorded = found.recipients[Address(recipient.person)]
+    expect recorded.attempts.map(attempt => attempt.line) == recipient.attempts
+    expect found.fate(recorded).name == recipient.fate.name
   }
 
   expect found.notices == story.notices

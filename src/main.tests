@@ -130,7 +130,7 @@ test "a backup of a log, whole or cut short, adds nothing to it" {
   expect loaded.unreadable.is_empty() and not loaded.has_overlap
   expect App(loaded).archive.messages is [photos]
     and photos.outcome() == :delivered
-    and photos.recipients.map((_, attempts) => attempts.size) == [3]
+    and photos.recipients.map((_, recipient) => recipient.attempts.size) == [3]
 }
 
 // Files that are made of so few pieces often begin alike, and may end partway through a line.

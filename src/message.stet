@@ -30,24 +30,28 @@ pub data Attempt { line: LineId, result: AttemptResult, stay: StayId }
 
 pub type AttemptResult = delivered | deferred | failed | blocked | filtered
 
+// `first_stay` is the one that their copy is in until it's tried.
+pub data Recipient { first_stay: StayId = 0, attempts: List<Attempt> = [] }
+
 pub type Message {
   pub readonly origin: Origin,
   pub readonly stays: List<Stay>,
-  pub readonly recipients: Map<Address, List<Attempt>>,
+  pub readonly recipients: Map<Address, Recipient>,
   pub readonly notices: List<MessageId> = [],
 }
   claim @stays.size > 0
-  claim every _, attempts in @recipients {
-    every attempt in attempts { attempt.stay < @stays.size }
+  claim every _, recipient in @recipients {
+    recipient.first_stay < @stays.size
+      and every attempt in recipient.attempts { attempt.stay < @stays.size }
   }
 
 pub fn Message.new(take origin: Origin, take first_stay: Stay, addresses: [Address]) -> Message {
   claim result.origin == origin and result.stays == [first_stay] and result.notices.is_empty()
   claim every address: Address { result.recipients.has(address) == addresses.has(address) }
-  claim every _, attempts in result.recipients { attempts.is_empty() }
+  claim every _, recipient in result.recipients { recipient == Recipient {} }
 
-  var recipients = Map<Address, List<Attempt>>()
-  for address in addresses { recipients[address] = [] }
+  var recipients = Map<Address, Recipient>()
+  for address in addresses { recipients[address] = Recipient {} }
   Message { origin, stays: [first_stay], recipients }
 }
 
@@ -65,20 +69,20 @@ pub fn Message.add_notice(edit self, notice: MessageId) { @notices.push(notice) 
 // An address that wasn't on the envelope becomes a recipient too.
 pub fn Message.add_attempt(edit self, address: Address, attempt: Attempt) {
   require attempt.stay < @stays.size
-  claim @recipients.get(address) is some(attempts)
-    and attempts == ((old @recipients).get(address) else []) + [attempt]
+  claim @recipients.get(address) is some(recipient)
+    and recipient.attempts == ((old @recipients).get(address)?.attempts else []) + [attempt]
   claim every other: Address {
     other == address or @recipients.get(other) == (old @recipients).get(other)
   }
 
-  @recipients.get_or_insert(address, []).push(attempt)
+  @recipients.get_or_insert(address, Recipient {}).attempts.push(attempt)
 }
 
 pub fn Message.add_attempt_for_all(edit self, addresses: [Address], attempt: Attempt) {
   require attempt.stay < @stays.size
   claim identical(self, Message { ..old self, recipients: @recipients })
   claim every address in addresses {
-    @recipients.get(address) is some(attempts) and attempts.last() == attempt
+    @recipients.get(address) is some(recipient) and recipient.attempts.last() == attempt
   }
 
   claim every other: Address {
@@ -86,24 +90,25 @@ pub fn Message.add_attempt_for_all(edit self, addresses: [Address], attempt: Att
   }
 
   // It makes up no other attempt.
-  claim every address, attempts in @recipients {
-    every found in attempts {
-      found == attempt or ((old @recipients).get(address) is some(before) and before.has(found))
+  claim every address, recipient in @recipients {
+    every found in recipient.attempts {
+      found == attempt
+        or ((old @recipients).get(address) is some(before) and before.attempts.has(found))
     }
   }
 
   for address in addresses { @add_attempt(address, attempt) }
 }
 
-// Returns the fate of the recipient who had these attempts.
-pub fn Message.fate(self, attempts: [Attempt]) -> Fate {
-  claim (result.outcome is :delivered) == ended_in_success(attempts)
-  claim (result.outcome is :failed) == ended_in_failure(attempts)
+pub fn Message.fate(self, recipient: Recipient) -> Fate {
+  claim (result.outcome is :delivered) == ended_in_success(recipient.attempts)
+  claim (result.outcome is :failed) == ended_in_failure(recipient.attempts)
   claim if result.outcome is :unknown {
-    (result is :dropped) == @stays[attempts.last()?.stay else 0].has_left
+    (result is :dropped)
+      == @stays[recipient.attempts.last()?.stay else recipient.first_stay].has_left
   }
 
-  last = attempts.last() else return unfinished_fate(@stays[0])
+  last = recipient.attempts.last() else return unfinished_fate(@stays[recipient.first_stay])
   match last.result {
     :delivered => :delivered
     :failed => :refused
@@ -122,34 +127,37 @@ pub fn Message.outcome(self) -> Outcome {
   claim (result is :delivered)
     == (@origin is not :not_logged
       and not @recipients.is_empty()
-      and every _, attempts in @recipients { ended_in_success(attempts) })
+      and every _, recipient in @recipients { ended_in_success(recipient.attempts) })
 
   // It has failed exactly when that's certain for some recipient. Anything else is unknown.
-  claim (result is :failed) == any _, attempts in @recipients { ended_in_failure(attempts) }
+  claim (result is :failed)
+    == any _, recipient in @recipients { ended_in_failure(recipient.attempts) }
 
   // Nobody is told that it arrived while there's a recipient to whom it was never handed over.
   claim if result is :delivered {
-    every _, attempts in @recipients { attempts.any(attempt => attempt.result is :delivered) }
+    every _, recipient in @recipients {
+      recipient.attempts.any(attempt => attempt.result is :delivered)
+    }
   }
 
   // Nobody is told that it's lost when nothing has been refused.
   claim if result is :failed {
-    any _, attempts in @recipients {
-      attempts.any(attempt => attempt.result is :failed | :blocked)
+    any _, recipient in @recipients {
+      recipient.attempts.any(attempt => attempt.result is :failed | :blocked)
     }
   }
 
-  if @recipients.any((_, attempts) => @fate(attempts).outcome is :failed) { return :failed }
+  if @recipients.any((_, recipient) => @fate(recipient).outcome is :failed) { return :failed }
   if @origin is :not_logged or @recipients.is_empty() { return :unknown }
-  has_reached_all = @recipients.all((_, attempts) => @fate(attempts) is :delivered)
+  has_reached_all = @recipients.all((_, recipient) => @fate(recipient) is :delivered)
   if has_reached_all { :delivered } else { :unknown }
 }
 
 // Returns how many recipients it was delivered to.
 pub fn Message.reached_count(self) -> Int {
-  claim result == @recipients.values().count(attempts => ended_in_success(attempts))
+  claim result == @recipients.values().count(recipient => ended_in_success(recipient.attempts))
 
-  @recipients.count((_, attempts) => @fate(attempts) is :delivered)
+  @recipients.count((_, recipient) => @fate(recipient) is :delivered)
 }
 
 spec fn ended_in_success(attempts: [Attempt]) -> Bool {

@@ -17,7 +17,7 @@ fn message_after(for_ann: [AttemptResult], for_bob: [AttemptResult]) -> Message 
   message
 }
 
-fn Message.fates(self) -> List<Fate> { @recipients.map((_, attempts) => @fate(attempts)) }
+fn Message.fates(self) -> List<Fate> { @recipients.map((_, recipient) => @fate(recipient)) }
 
 test "only each recipient's last attempt counts" {
   expect message_after([:deferred, :delivered], [:failed, :delivered]).outcome() == :delivered

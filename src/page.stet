@@ -134,9 +134,10 @@ fn rows_for(loaded: Archive, topic: Topic, folded: Set<Address>) -> List<Row> {
 
 fn message_rows(shown: Message, folded: Set<Address>) -> List<Row> {
   // There's a row for each recipient, and for each of their attempts unless they're folded.
-  claim every address, attempts in shown.recipients {
+  claim every address, recipient in shown.recipients {
     result.has(:recipient(address))
-      and (folded.has(address) or every attempt in attempts { result.has(:attempt(attempt)) })
+      and (folded.has(address)
+        or every attempt in recipient.attempts { result.has(:attempt(attempt)) })
   }
 
   // There's a link to each of the message's notices and stays, and to its original, and no others.
@@ -145,10 +146,10 @@ fn message_rows(shown: Message, folded: Set<Address>) -> List<Row> {
   claim every stay: StayId { result.has(:stay(stay)) == (stay < shown.stays.size) }
 
   var rows = List<Row>()
-  for address, attempts in shown.recipients {
+  for address, recipient in shown.recipients {
     rows.push(:recipient(address))
     if folded.has(address) { continue }
-    for attempt in attempts { rows.push(:attempt(attempt)) }
+    for attempt in recipient.attempts { rows.push(:attempt(attempt)) }
   }
 
   for notice in shown.notices { rows.push(:notice(notice)) }

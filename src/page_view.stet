@@ -88,9 +88,9 @@ fn row_item(loaded: Archive, current: Page, row: Row) {
 
 fn recipient_item(loaded: Archive, current: Page, address: Address) {
   shown = loaded.messages[current.message()]
-  attempts = shown.recipients[address]
-  fate = shown.fate(attempts)
-  count = attempts.size.with_noun("attempt", "attempts")
+  recipient = shown.recipients[address]
+  fate = shown.fate(recipient)
+  count = recipient.attempts.size.with_noun("attempt", "attempts")
   hidden = if current.folded.has(address) { " ({count} hidden)" } else { "" }
   ui.styled_text([
     wording.badge(fate.outcome),

@@ -108,16 +108,16 @@ proof fn attempts_are_kept_true(
   require makes_up_no_attempt(before, after, line, lines[line].entry)
   require if lines[line].entry.event is :attempt(attempt) {
     every address in attempt.recipients {
-      after[place.message].recipients.get(address) is some(attempts)
-        and attempts.last() is some(last)
+      after[place.message].recipients.get(address) is some(recipient)
+        and recipient.attempts.last() is some(last)
         and last.line == line
     }
   }
 
   require every id, found in before {
-    every address, attempts in found.recipients {
+    every address, recipient in found.recipients {
       (id == place.message and evidence.is_attempt_for(lines, line, address))
-        or after[id].recipients.get(address) == attempts
+        or after[id].recipients.get(address) == recipient
     }
   }
 
@@ -182,8 +182,8 @@ proof fn delivery_is_logged(lines: [Line], found: Message) {
   require evidence.misses_no_last_attempt(lines, found)
   claim if found.outcome() is :delivered { evidence.reached_everyone(lines, found) }
 
-  prove every address, attempts in found.recipients {
-    if attempts.last() is some(last) and last.result is :delivered {
+  prove every address, recipient in found.recipients {
+    if recipient.attempts.last() is some(last) and last.result is :delivered {
       evidence.ends_in(lines, found, address, :delivered)
     }
   }
@@ -194,8 +194,10 @@ proof fn failure_is_logged(lines: [Line], found: Message) {
   require evidence.misses_no_last_attempt(lines, found)
   claim (found.outcome() is :failed) == evidence.was_refused(lines, found)
 
-  prove every address, attempts in found.recipients {
-    (attempts.last()?.result == :failed) == evidence.ends_in(lines, found, address, :failed)
-      and (attempts.last()?.result == :blocked) == evidence.ends_in(lines, found, address, :blocked)
+  prove every address, recipient in found.recipients {
+    (recipient.attempts.last()?.result == :failed)
+        == evidence.ends_in(lines, found, address, :failed)
+      and (recipient.attempts.last()?.result == :blocked)
+        == evidence.ends_in(lines, found, address, :blocked)
   }
 }
