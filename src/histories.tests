@@ -10,6 +10,10 @@ fn messages_in(lines: [Str]) -> List<Message> {
 
 fn outcomes(messages: [Message]) -> List<Outcome> { messages.map(each_one => each_one.outcome()) }
 
+fn fates(found: Message) -> List<message.Fate> {
+  found.recipients.map((_, recipient) => found.fate(recipient))
+}
+
 // The lines of each of a message's stays.
 fn lines_of(found: Message) -> List<List<LineId>> { found.stays.map(stay => stay.lines) }
 
@@ -91,7 +95,7 @@ test "the filter may log a line for each recipient, with one new number for them
     "B delivered to=bob",
     "B removed",
   ])
-  expect messages[0].recipients.map((_, one) => messages[0].fate(one)) == [:dropped, :delivered]
+  expect fates(messages[0]) == [:dropped, :delivered]
   expect messages.map(lines_of) == [[[0, 1, 2, 3], [1, 2, 4, 5]]]
 }
 
@@ -115,6 +119,44 @@ test "a bounce notice is delivered only when it has reached all of its own recip
   expect outcomes(messages_in(lines + ["N removed"])) == [:unknown, :unknown]
   expect outcomes(messages_in(lines + ["N failed to=root"])) == [:unknown, :failed]
   expect outcomes(messages_in(lines + ["N delivered to=root"])) == [:unknown, :delivered]
+}
+
+test "a later bounce line adds its new recipients to the notice, and keeps the attempts" {
+  messages = messages_in([
+    "A received from=may to=ann,bob",
+    "A bounce as=N to=may",
+    "N delivered to=may",
+    "A filtered as=B to=bob",
+    "B bounce as=N to=may,root",
+  ])
+  expect messages.map(lines_of) == [[[0, 1, 3], [3, 4]], [[1, 2, 4]]]
+  expect fates(messages[1]) == [:delivered, :waiting] and messages[1].outcome() == :unknown
+}
+
+test "someone who is added to a renumbered notice waits under its new number" {
+  lines = [
+    "A bounce as=N to=may",
+    "N filtered as=M to=may",
+    "N removed",
+    "A bounce as=M to=root",
+    "M delivered to=may",
+  ]
+  expect fates(messages_in(lines)[1]) == [:delivered, :waiting]
+  expect fates(messages_in(lines + ["M removed"])[1]) == [:delivered, :dropped]
+}
+
+test "a bounce line begins a new notice if its number has left, or anything else holds it" {
+  before = ["A received from=may to=ann", "A bounce as=N to=may"] + each<[Str]>(
+    ["N removed"],
+    ["N filtered as=M to=may", "N removed"],
+    ["N received from=joe to=may"],
+    ["B bounce as=N to=may"],
+    ["A filtered as=N to=ann"],
+    ["A removed"],
+  )
+  messages = messages_in(before + ["A bounce as=N to=root"])
+  expect lines_of(messages[messages.size - 1]) == [[before.size]]
+  expect messages[1] == messages_in(before)[1]
 }
 
 test "a delivery counts when its line has the domain in another case, even outside ASCII" {

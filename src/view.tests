@@ -465,6 +465,41 @@ test "each bounce row names its own notice, and opens that one" {
   expect rows_after(log, ["/ann\r\r", down.repeat(row), "\r"])[2] == expected
 }
 
+test "bounce lines that give one number make one notice, until it leaves the queue" {
+  log = log_of([
+    "A received from=may@aunt.example to=ann@home.example,bob@home.example,leo@home.example subject=Photos",
+    "A failed to=ann@home.example",
+    "A bounce to=may@aunt.example as=N",
+    "A failed to=bob@home.example",
+    "A bounce to=may@aunt.example,postmaster@home.example as=N",
+    "N delivered to=may@aunt.example,postmaster@home.example",
+    "N removed",
+    "A failed to=leo@home.example",
+    "A bounce to=may@aunt.example as=N",
+  ])
+  listed = rows_after(log, [])
+  expect listed[2..listed.size - 1] == [
+    "? unknown    (this server) → may@aunt.example",
+    "  0 of 1     2027-01-05 09:00:08  Bounce notice",
+    "✓ delivered  (this server) → may@aunt.example, postmaster@home.example",
+    "  2 of 2     2027-01-05 09:00:02  Bounce notice",
+    "✗ failed     may@aunt.example → ann@home.example, bob@home.example, leo@home.ex…",
+    "  0 of 3     2027-01-05 09:00:00  Photos",
+  ]
+
+  end = "\x1b[F"
+  expect rows_after(log, [down, "\r", end, "\r"]).filter(row => row.starts_with("mail.log"))
+    == ["mail.log:3", "mail.log:5", "mail.log:6", "mail.log:7"]
+  expect rows_after(log, [end, "\r"]).filter(row => row.starts_with("→ Bounce")) == [
+    "→ Bounce notice to may@aunt.example, postmaster@home.example  ✓ delivered",
+    "→ Bounce notice to may@aunt.example  ? unknown",
+  ]
+
+  (line, badge) = each((2, "✓ delivered  "), (4, "✓ delivered  "), (6, "? unknown    "))
+  expect rows_after(log, [end, "\r", end, "\r", down.repeat(line), "\r"])[0]
+    == "{badge}Bounce notice"
+}
+
 test "a line that couldn't be read is mentioned below every history, and u shows it" {
   keys = each("", open_photos)
   expect rows_after(example(), [keys])
