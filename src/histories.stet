@@ -204,6 +204,13 @@ pub fn Histories.add(edit self, line: LineId, logged: Entry) -> Place {
     if @in_queue.get(number) is some(after) and after.message == before.message { after == before }
   }
 
+  // A notice doesn't lose its number to another bounce line about the same message.
+  claim if logged.event is :bounce(number, _)
+      and (old @in_queue).get(number) is some(holder)
+      and (old @messages)[holder.message].origin == :notice(result.message) {
+    @in_queue.get(number) == holder
+  }
+
   // Whatever is logged later, a message that has left the queue keeps its history.
   claim every id, before in old @messages {
     if before.stays.all(stay => stay.has_left) { identical(@messages[id], before) }

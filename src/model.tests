@@ -89,6 +89,12 @@ fn new_message(step: Size, number: Number) -> Holder {
   Holder { use: Use { step, number }, message: Use { step, number } }
 }
 
+// Returns the message that this one is a notice about, if it is one.
+fn original_of(steps: [Placed], first: Use) -> Use? {
+  source = steps[first.step].own.message
+  if source == first { none } else { source }
+}
+
 fn place_after(earlier: [Placed], step: Step) -> Placed {
   at = earlier.size
   continued = if step.act is :receive(_) { none } else { holder_after(earlier, step.number) }
@@ -102,7 +108,14 @@ fn place_after(earlier: [Placed], step: Step) -> Placed {
         Holder { ..own, use: Use { step: at, number } }
       }
     }
-    :notify(number, _) => new_message(at, number)
+    :notify(number, _) => {
+      held = holder_after(earlier, number)
+      if held is some(holder) and original_of(earlier, holder.message) == own.message {
+        held
+      } else {
+        new_message(at, number)
+      }
+    }
     else => none
   }
 
@@ -122,11 +135,11 @@ fn stay_of(steps: [Placed], start: Use) -> Stay {
   Stay { number: start.number, steps: own, has_left: own.any(at => steps[at].act is :remove) }
 }
 
-// Returns who the message was addressed to, or none if the logs don't say.
-fn envelope_of(steps: [Placed], first: Use) -> Group? {
-  match steps[first.step].act {
-    :receive(group) => group
-    :notify(number, group) if number == first.number => group
+// Returns who the step addresses this message to, and under which number, if it does.
+fn envelope_in(step: Placed, first: Use) -> (Group, Use)? {
+  match step.act {
+    :receive(group) if step.own.message == first => (group, step.own.use)
+    :notify(_, group) if step.given?.message == first => (group, step.given_use())
     else => none
   }
 }
@@ -137,13 +150,15 @@ fn recipient_of(steps: [Placed], first: Use, person: Str) -> Recipient? {
     steps[at].act is :try_to(_, group) | :renumber(_, group) and group.to.contains(person)
   })
 
-  is_addressed = envelope_of(steps, first) is some(group) and group.to.contains(person)
-  if attempts.is_empty() and not is_addressed { return none }
-  Recipient { person, attempts, fate: fate_of(steps, first, attempts) }
+  envelopes = steps.filter_map(step => envelope_in(step, first))
+  addressed = envelopes.first_where(((group, _)) => group.to.contains(person))
+  if attempts.is_empty() and addressed is none { return none }
+  start = if addressed is some((_, use)) { use } else { first }
+  Recipient { person, attempts, fate: fate_of(steps, start, attempts) }
 }
 
-fn fate_of(steps: [Placed], first: Use, attempts: [Size]) -> Fate {
-  var holder = first
+fn fate_of(steps: [Placed], start: Use, attempts: [Size]) -> Fate {
+  var holder = start
   if attempts.last() is some(last) {
     match steps[last].act {
       :try_to(:delivered, _) => return :delivered
@@ -169,7 +184,7 @@ pub fn stories(steps: [Step]) -> List<Story> {
   for at, step in steps {
     placed.push(place_after(placed, step))
     firsts.push_unique(placed[at].own.message)
-    if step.act is :notify(number, _) { firsts.push(Use { step: at, number }) }
+    if placed[at].given is some(given) { firsts.push_unique(given.message) }
   }
 
   firsts.map(first => story_of(placed, firsts, first))
@@ -180,15 +195,16 @@ fn story_of(steps: [Placed], firsts: [Use], first: Use) -> Story {
   for step in steps_of(steps, first) {
     match steps[step].act {
       :renumber(_, _) => stays.push_unique(stay_of(steps, steps[step].given_use()))
-      :notify(number, _) =>
-        notices.push(firsts.find(Use { step, number }) else panic("it's listed"))
+      :notify(_, _) => {
+        notice = firsts.find_where(other => other == steps[step].given?.message)
+        notices.push_unique(notice else panic("it's listed"))
+      }
       else => {}
     }
   }
 
-  source = steps[first.step].own.message
-  original = if source == first { none } else { firsts.find(source) }
-  is_start_logged = envelope_of(steps, first) is not none
+  original = firsts.find_where(other => other == original_of(steps, first))
+  is_start_logged = envelope_in(steps[first.step], first) is not none
   recipients = ["ann", "bob"].filter_map(person => recipient_of(steps, first, person))
   outcome = outcome_of(recipients, is_start_logged)
   Story { outcome, is_start_logged, stays, recipients, notices, original }

@@ -47,9 +47,11 @@ fn model_link(steps: [Step], stories: [Story], place: Place, line: LineId) -> To
       stay_at(place.message, stay else panic("it entered a stay"))
     }
     :notify(_, _) => {
-      notice =
-        stories.find_where(other => other.original is not none and other.stays[0].steps[0] == line)
-      :message(notice else panic("it began a notice"))
+      notice = stories.find_where(other => {
+        other.original == place.message and other.stays.any(stay => stay.steps.has(line))
+      })
+
+      :message(notice else panic("it's listed under a notice"))
     }
     else => none
   }
