@@ -6,7 +6,6 @@
 - **What if the logs begin after a message arrived?** They don't list its recipients then, so it's never shown as delivered, even if each attempt in them succeeded. It's unknown, or failed if one failed.
 - **What if a log in the middle is missing?** A number is held until a line frees it or takes it over, however long that is. If both a message's `removed` line and the next holder's first line are missing, the two are shown as one, and the first may get the second's delivery. The alternative is to free a number after some days of silence.
 - **Is a last line with no newline complete?** It's read as it stands, so an address that was cut off becomes another recipient. The alternative is to list that line as unreadable, which would also catch logs that were saved by hand.
-- **Are two `bounce` lines with the same new number one notice?** They're two, and the first stays unknown. The alternative is one notice with the recipients of both.
 
 ## Rules that must always hold
 1. A message is shown as delivered only when every recipient's last attempt succeeded. Getting through the spam filter isn't delivery.
@@ -18,6 +17,7 @@
 7. Looking at my logs never changes them.
 8. I'm told that a message failed only when a line in its history says `failed` or `blocked`.
 9. A copy of a log never makes a line count twice, or go missing.
+10. A number that's reused after a notice has left never changes that notice.
 
 ## Other rules
 - Files are merged by time, but a file's own lines are never reordered, even if its clock was set back. At a tie, the file that began earlier goes first.
@@ -29,6 +29,7 @@
 - Times are shown as the server wrote them, without converting time zones.
 - A `received`, `filtered` or `bounce` line takes over its new number even if the last holder has no `removed` line. Whoever was still waiting under it stays unknown. But if the filter gives a message a number that it still holds, its lines under that number carry on.
 - A bounce notice is a message of its own, with its own outcome. It doesn't change the original's.
+- A `bounce` line whose new number is still held by a notice about the same message belongs to that notice, even if the filter gave it that number. It's listed under the number, and adds any new recipients, who wait under it. Earlier attempts stay as they are. If the number has left, or anything else holds it, the line begins a new notice.
 - An attempt for an address that wasn't on the `received` line adds that recipient.
 - Two recipients are the same if they differ only in the case of the domain. The address filter ignores case altogether.
 - The outcome filter goes by the whole message, even when an address is given too.

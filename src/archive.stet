@@ -15,7 +15,7 @@ pub fn Archive.new(take logs: Logs) -> Archive {
   Archive { logs, messages }
 }
 
-pub fn Archive.first_line(self, id: MessageId) -> LineId { @messages[id].stays[0].lines[0] }
+fn Archive.first_line(self, id: MessageId) -> LineId { @messages[id].stays[0].lines[0] }
 
 pub fn Archive.first_seen(self, id: MessageId) -> Stamp { @logs.lines[@first_line(id)].entry.at }
 

@@ -37,12 +37,16 @@ spec fn is_filtered_as(logged: Entry, number: QueueNumber) -> Bool {
   logged.event is :attempt(attempt) and attempt.answer == :filtered(number)
 }
 
-// A `filtered` line has to be the same message's too, as `has_no_strangers_line` says.
+spec fn is_bounced_as(logged: Entry, number: QueueNumber) -> Bool {
+  logged.event is :bounce(given, _) and given == number
+}
+
+// If the line gives out the number, `has_no_strangers_line` says whose it has to be.
 spec fn continues_use(lines: [Line], number: QueueNumber, previous: Int, next: Int) -> Bool {
   0 <= previous < next < lines.size
     and lines[previous].entry.event is not :removed
     and is_quiet(lines, number, previous, next)
-    and (lines[next].entry.queue == number or is_filtered_as(lines[next].entry, number))
+    and mentions(lines[next].entry, number)
     and lines[next].entry.event is not :received(_)
 }
 
@@ -91,6 +95,25 @@ pub spec fn gives_origin(first: Entry, found: Message) -> Bool {
     :bounce(number, addresses) if number == found.stays[0].number => found.origin is :notice(_)
       and every address in addresses { found.recipients.has(address) }
     else => found.origin is :not_logged
+  }
+}
+
+// This line is a bounce line that addresses a notice with this number to them.
+pub spec fn is_notice_for(lines: [Line], id: Int, number: QueueNumber, address: Address) -> Bool {
+  lines.get(id) is some(line)
+    and line.entry.event is :bounce(given, addresses)
+    and given == number
+    and addresses.has(address)
+}
+
+// Everyone on any of a notice's bounce lines is a recipient.
+pub spec fn misses_no_addressee(lines: [Line], found: Message) -> Bool {
+  every stay in found.stays {
+    every id in stay.lines {
+      every address: Address {
+        if is_notice_for(lines, id, stay.number, address) { found.recipients.has(address) }
+      }
+    }
   }
 }
 
@@ -161,7 +184,16 @@ pub spec fn was_refused(lines: [Line], found: Message) -> Bool {
 
 pub spec fn reached_everyone(lines: [Line], found: Message) -> Bool {
   addressed_to(lines, found) is some(addresses)
-    and every address in addresses { ends_in(lines, found, address, :delivered) }
+    and (every address in addresses { ends_in(lines, found, address, :delivered) })
+    and every stay in found.stays {
+      every id in stay.lines {
+        every address: Address {
+          if is_notice_for(lines, id, stay.number, address) {
+            ends_in(lines, found, address, :delivered)
+          }
+        }
+      }
+    }
 }
 
 // The message has this line under the line's own number, and not just under one that it gave out.
@@ -180,6 +212,13 @@ pub spec fn begins_stay(lines: [Line], id: Int, stay: Stay) -> Bool {
 // This line gave out the stay's number, and is one of its lines.
 pub spec fn enters_stay(lines: [Line], id: Int, stay: Stay) -> Bool {
   lines.get(id) is some(line) and is_filtered_as(line.entry, stay.number) and stay.lines.has(id)
+}
+
+// This is a bounce line, and the notice lists it under the number that it gave out.
+pub spec fn enters_notice(lines: [Line], id: Int, notice: Message) -> Bool {
+  lines.get(id) is some(line) and any stay in notice.stays {
+    is_bounced_as(line.entry, stay.number) and stay.lines.has(id)
+  }
 }
 
 // The message and its notices point to each other, and each notice began at its bounce line.
@@ -205,10 +244,19 @@ pub spec fn has_only_logged_stays(lines: [Line], found: Message) -> Bool {
   }
 }
 
-// Only a stay's first line can be another message's, as a notice's bounce line is.
-pub spec fn has_no_strangers_line(lines: [Line], found: Message) -> Bool {
+// After its first, a stay has only the message's own lines, and bounce lines from its original.
+pub spec fn has_no_strangers_line(lines: [Line], messages: [Message], found: Message) -> Bool {
   every stay in found.stays {
-    every at in 1..stay.lines.size { has_own_line(lines, found, stay.lines[at]) }
+    every at in 1..stay.lines.size {
+      id = stay.lines[at]
+      if lines.get(id) is some(line) and is_bounced_as(line.entry, stay.number) {
+        found.origin is :notice(about)
+          and messages.get(about) is some(original)
+          and has_own_line(lines, original, id)
+      } else {
+        has_own_line(lines, found, id)
+      }
+    }
   }
 }
 
@@ -218,7 +266,7 @@ pub spec fn leads_on(lines: [Line], messages: [Message], found: Message, id: Int
   event = line.entry.event
   if event is :bounce(_, _) {
     any notice in found.notices {
-      messages.get(notice) is some(other) and begins_stay(lines, id, other.stays[0])
+      messages.get(notice) is some(other) and enters_notice(lines, id, other)
     }
   } else {
     event.new_number() is none or any stay in found.stays { enters_stay(lines, id, stay) }
@@ -238,6 +286,6 @@ pub spec fn misses_no_link(lines: [Line], messages: [Message], found: Message) -
 pub spec fn has_logged_links(lines: [Line], messages: [Message], id: Int) -> Bool {
   has_only_logged_notices(lines, messages, id)
     and has_only_logged_stays(lines, messages[id])
-    and has_no_strangers_line(lines, messages[id])
+    and has_no_strangers_line(lines, messages, messages[id])
     and misses_no_link(lines, messages, messages[id])
 }

@@ -15,6 +15,10 @@ pub type Histories {
 }
   // A number only ever leads to a stay that has that number, and that hasn't left.
   claim every number, place in @in_queue { is_queued_as(@messages, place, number) }
+  // A notice comes after the message that it's about.
+  claim every id, found in @messages {
+    if found.origin is :notice(about) { about < id }
+  }
 
 spec fn is_queued_as(messages: [Message], place: Place, number: QueueNumber) -> Bool {
   place.message < messages.size
@@ -39,6 +43,7 @@ pub fn assemble(lines: [Line]) -> List<Message> {
 
   // Its sender, its recipients and their attempts are what its own lines say.
   claim every found in result { evidence.has_logged_origin(lines, found) }
+  claim every found in result { evidence.misses_no_addressee(lines, found) }
   claim every found in result { evidence.has_only_logged_attempts(lines, found) }
   claim every found in result { evidence.misses_no_last_attempt(lines, found) }
 
@@ -70,6 +75,7 @@ pub fn assemble(lines: [Line]) -> List<Message> {
     // The histories are true to the lines so far. A lemma below keeps each part of that.
     invariant has_true_stays(lines, histories, id)
       and has_true_origins(lines, histories.messages)
+      and has_all_addressees(lines, histories.messages)
       and has_true_attempts(lines, histories.messages, id)
       and has_true_links(lines, histories.messages)
 
@@ -77,6 +83,7 @@ pub fn assemble(lines: [Line]) -> List<Message> {
     place = histories.add(id, line.entry)
     proof stays_are_kept_true(lines, id, before, histories, place)
     proof origins_are_kept_true(lines, id, before.messages, histories.messages, place)
+    proof addressees_are_kept(lines, id, before.messages, histories.messages, place)
     proof attempts_are_kept_true(lines, id, before.messages, histories.messages, place)
     proof links_are_kept_true(lines, id, before.messages, histories.messages, place)
     spec places = places + [place]
@@ -107,10 +114,12 @@ pub fn Histories.add(edit self, line: LineId, logged: Entry) -> Place {
     result.message == (old @messages).size
   }
 
-  // The line is recorded there, and no other history changes.
+  // The line is recorded there, and no other history changes but a notice that it joins.
   claim @messages[result.message].stays[result.stay].lines.last() == line
   claim every id in 0..(old @messages).size {
-    id == result.message or identical(@messages[id], (old @messages)[id])
+    id == result.message
+      or (joined_notice(old self, logged, result) is some(notice) and id == notice.message)
+      or identical(@messages[id], (old @messages)[id])
   }
 
   claim files_line(old @messages, @messages, line, logged, result)
@@ -164,16 +173,27 @@ pub fn Histories.add(edit self, line: LineId, logged: Entry) -> Place {
     @in_queue.get(number) is some(next) and next.message == result.message
   }
 
-  // A bounce's new number starts a history for the notice, and each links to the other.
-  claim if logged.event is :bounce(number, _) {
+  // If a notice about this message holds a bounce's new number, it keeps the number, and gains just
+  // the recipients that it didn't have.
+  claim if logged.event is :bounce(number, addresses)
+      and joined_notice(old self, logged, result) is some(notice) {
+    had = (old @messages)[notice.message].recipients
+    @in_queue.get(number) == notice
+      and @messages.size == (old @messages).size
+      and message.has_added(had, @messages[notice.message].recipients, addresses, notice.stay)
+  }
+
+  // Otherwise that number starts a history for the notice, and each links to the other.
+  claim if logged.event is :bounce(number, _) and joined_notice(old self, logged, result) is none {
     @in_queue.get(number) is some(notice)
       and notice.message >= (old @messages).size
       and @messages[notice.message].origin == :notice(result.message)
       and @messages[result.message].notices.last() == notice.message
   }
 
-  // The notice's recipients are the addresses on the bounce line, and none has been tried yet.
-  claim if logged.event is :bounce(number, addresses) {
+  // A new notice's recipients are the addresses on the bounce line, and none has been tried yet.
+  claim if logged.event is :bounce(number, addresses)
+      and joined_notice(old self, logged, result) is none {
     @in_queue.get(number) is some(notice)
       and (every address: Address {
         @messages[notice.message].recipients.has(address) == addresses.has(address)
@@ -204,13 +224,6 @@ pub fn Histories.add(edit self, line: LineId, logged: Entry) -> Place {
     if @in_queue.get(number) is some(after) and after.message == before.message { after == before }
   }
 
-  // A notice doesn't lose its number to another bounce line about the same message.
-  claim if logged.event is :bounce(number, _)
-      and (old @in_queue).get(number) is some(holder)
-      and (old @messages)[holder.message].origin == :notice(result.message) {
-    @in_queue.get(number) == holder
-  }
-
   // Whatever is logged later, a message that has left the queue keeps its history.
   claim every id, before in old @messages {
     if before.stays.all(stay => stay.has_left) { identical(@messages[id], before) }
@@ -220,10 +233,7 @@ pub fn Histories.add(edit self, line: LineId, logged: Entry) -> Place {
   match logged.event {
     :received(_) => {}
     :attempt(attempt) => @add_attempt(place, line, attempt)
-    :bounce(number, recipients) => {
-      notice = @start(:notice(place.message), number, line, recipients)
-      @messages[place.message].add_notice(notice.message)
-    }
+    :bounce(number, recipients) => @add_bounce(place.message, number, line, recipients)
     :removed => {
       _ = @in_queue.swap_remove(logged.queue)
       @messages[place.message].leave_queue(place.stay)
@@ -233,9 +243,17 @@ pub fn Histories.add(edit self, line: LineId, logged: Entry) -> Place {
   place
 }
 
+// If this is a bounce line of the message at `place`, and a notice about that message holds its new
+// number, returns where.
+spec fn joined_notice(before: Histories, logged: Entry, place: Place) -> Place? {
+  :bounce(number, _) = logged.event else return none
+  holder = try before.in_queue.get(number)
+  if before.messages.get(holder.message)?.origin == :notice(place.message) { holder } else { none }
+}
+
 // The line goes at the end of the stay at `place`, which has left the queue if it says `removed`.
 // If it gives out a number, it also begins a stay under that, or joins the one that the message
-// has. Every other stay is as it was.
+// or its notice has. Every other stay is as it was.
 spec fn files_line(
   before: [Message],
   after: [Message],
@@ -260,8 +278,8 @@ spec fn files_line(
             }
         } else if had is some(earlier) {
           stay == earlier
-            or (id == place.message
-              and logged.event is :attempt(_)
+            or ((id == place.message) == (logged.event is :attempt(_))
+              and (id == place.message or found.origin == :notice(place.message))
               and logged.event.new_number() == stay.number
               and earlier.number == stay.number
               and stay.lines == earlier.lines + [line]
@@ -300,7 +318,8 @@ spec fn makes_up_no_attempt(before: [Message], after: [Message], line: Int, logg
   }
 }
 
-// A bounce line adds its notice as the last message, and a `filtered` line leads to a stay.
+// A bounce line adds its notice as the last message, or leads to one that the message has. A
+// `filtered` line leads to a stay.
 spec fn makes_links(
   before: [Message],
   after: [Message],
@@ -308,21 +327,27 @@ spec fn makes_links(
   logged: Entry,
   joined: Int,
 ) -> Bool {
-  is_bounce = logged.event is :bounce(_, _)
+  adds_notice = logged.event is :bounce(_, _) and after.size > max(before.size, joined + 1)
   newest = after.size - 1
   0 <= joined < after.size
     and joined <= before.size
-    and after.size == max(before.size, joined + 1) + (if is_bounce { 1 } else { 0 })
+    and after.size == max(before.size, joined + 1) + (if adds_notice { 1 } else { 0 })
     and (every id, found in after {
       had = if before.get(id) is some(was) { was.notices[..] } else { [] }
-      found.notices == if is_bounce and id == joined { had + [newest] } else { had }
+      found.notices == if adds_notice and id == joined { had + [newest] } else { had }
     })
     and (joined < before.size or after[joined].origin is not :notice(_))
-    and if logged.event is :bounce(number, _) {
+    and if adds_notice and logged.event is :bounce(number, _) {
       after[newest].origin is :notice(about)
         and about == joined
         and after[newest].stays.size == 1
         and after[newest].stays[0].number == number
+    } else if logged.event is :bounce(number, _) {
+      any id in 0..before.size {
+        after[id].origin is :notice(about)
+          and about == joined
+          and any stay in after[id].stays { stay.number == number and stay.lines.last() == line }
+      }
     } else if logged.event.new_number() is some(number) {
       any stay in after[joined].stays { stay.number == number and stay.lines.last() == line }
     } else {
@@ -350,6 +375,8 @@ fn Histories.start(
   line: LineId,
   recipients: [Address],
 ) -> Place {
+  proved require if origin is :notice(about) { about < @messages.size }
+
   place = Place { message: @messages.size, stay: 0 }
   @messages.push(Message(origin, Stay { number, lines: [line] }, recipients))
   @in_queue[number] = place
@@ -373,6 +400,26 @@ fn Histories.renumber(edit self, id: MessageId, number: QueueNumber, line: LineI
   stay = @messages[id].add_stay(Stay { number, lines: [line] })
   @in_queue[number] = Place { message: id, stay }
   stay
+}
+
+// A notice about the message may hold the number already, as when each failure gets a bounce line.
+fn Histories.add_bounce(
+  edit self,
+  id: MessageId,
+  number: QueueNumber,
+  line: LineId,
+  recipients: [Address],
+) {
+  proved require id < @messages.size
+
+  if @in_queue.get(number) is some(holder) and @messages[holder.message].origin == :notice(id) {
+    @messages[holder.message].add_line(holder.stay, line)
+    @messages[holder.message].add_recipients(recipients, holder.stay)
+    return
+  }
+
+  notice = @start(:notice(id), number, line, recipients)
+  @messages[id].add_notice(notice.message)
 }
 
 table result_of(answer: entry.Answer) -> AttemptResult {

@@ -66,6 +66,29 @@ pub fn Message.leave_queue(edit self, stay: StayId) { @stays[stay].has_left = tr
 
 pub fn Message.add_notice(edit self, notice: MessageId) { @notices.push(notice) }
 
+// Anyone who is a recipient already stays as they are.
+pub fn Message.add_recipients(edit self, addresses: [Address], first_stay: StayId) {
+  require first_stay < @stays.size
+  claim identical(self, Message { ..old self, recipients: @recipients })
+  claim has_added(old @recipients, @recipients, addresses, first_stay)
+
+  for address in addresses {
+    if not @recipients.has(address) { @recipients[address] = Recipient { first_stay } }
+  }
+}
+
+pub spec fn has_added(
+  before: Map<Address, Recipient>,
+  after: Map<Address, Recipient>,
+  addresses: [Address],
+  first_stay: StayId,
+) -> Bool {
+  every address: Address {
+    is_new = addresses.has(address) and not before.has(address)
+    after.get(address) == if is_new { some(Recipient { first_stay }) } else { before.get(address) }
+  }
+}
+
 // An address that wasn't on the envelope becomes a recipient too.
 pub fn Message.add_attempt(edit self, address: Address, attempt: Attempt) {
   require attempt.stay < @stays.size
@@ -98,6 +121,11 @@ pub fn Message.add_attempt_for_all(edit self, addresses: [Address], attempt: Att
   }
 
   for address in addresses { @add_attempt(address, attempt) }
+}
+
+// Returns the stay that lists this line under this number.
+pub fn Message.stay_with(self, number: QueueNumber, line: LineId) -> StayId? {
+  @stays.find_where(stay => stay.number == number and stay.lines.has(line))
 }
 
 pub fn Message.fate(self, recipient: Recipient) -> Fate {

@@ -96,10 +96,10 @@ pub fn Page.link(self, loaded: Archive, row: Row) -> Topic? {
 fn destination(loaded: Archive, id: MessageId, line: LineId) -> Topic? {
   spec lines = loaded.logs.lines
 
-  // A bounce line leads to the notice about this message that began at that very line.
+  // A bounce line leads to the notice about this message that lists that very line.
   claim if result is some(:message(notice)) {
     loaded.messages[notice].origin == :notice(id)
-      and evidence.first_line(loaded.messages[notice]) == line
+      and evidence.enters_notice(lines, line, loaded.messages[notice])
   }
 
   // A `filtered` line leads to this message's stay under the number that the line gave out.
@@ -115,12 +115,11 @@ fn destination(loaded: Archive, id: MessageId, line: LineId) -> Topic? {
 
   owner = loaded.messages[id]
   match loaded.logs.lines[line].entry.event {
-    :bounce(_, _) =>
-      :message(try owner.notices.first_where(notice => loaded.first_line(notice) == line))
-    :attempt(attempt) if attempt.answer is :filtered(number) => {
-      stay = try owner.stays.find_where(one => one.number == number and one.lines.has(line))
-      :stay(Place { message: id, stay })
-    }
+    :bounce(number, _) => :message(try owner.notices.first_where(notice => {
+      loaded.messages[notice].stay_with(number, line) is not none
+    }))
+    :attempt(attempt) if attempt.answer is :filtered(number) =>
+      :stay(Place { message: id, stay: try owner.stay_with(number, line) })
     else => none
   }
 }

@@ -13,7 +13,7 @@ test "each bounce row leads to its own notice" {
   loaded = Archive(log_of([
     "A received from=may to=ann",
     "A bounce as=N to=first",
-    "B received from=joe to=bob",
+    "N received from=joe to=bob",
     "A bounce as=N to=second",
   ]))
   expect links_on(loaded, :message(0)) == [none, :message(1), :message(3), stay_at(0, 0)]

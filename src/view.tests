@@ -455,6 +455,7 @@ test "each bounce row names its own notice, and opens that one" {
     "A received from=may to=ann",
     "A bounce as=N to=first",
     "N failed to=first",
+    "N removed",
     "A bounce as=N to=second",
     "N delivered to=second",
   ])
@@ -483,7 +484,7 @@ test "bounce lines that give one number make one notice, until it leaves the que
     "  0 of 1     2027-01-05 09:00:08  Bounce notice",
     "✓ delivered  (this server) → may@aunt.example, postmaster@home.example",
     "  2 of 2     2027-01-05 09:00:02  Bounce notice",
-    "✗ failed     may@aunt.example → ann@home.example, bob@home.example, leo@home.ex…",
+    "✗ failed     may@aunt.example → ann@home.example, bob@home.example, leo@home.e…",
     "  0 of 3     2027-01-05 09:00:00  Photos",
   ]
 

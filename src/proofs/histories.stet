@@ -84,6 +84,36 @@ proof fn origins_are_kept_true(
   claim has_true_origins(lines, after)
 }
 
+spec fn has_all_addressees(lines: [Line], messages: [Message]) -> Bool {
+  opaque
+  every found in messages { evidence.misses_no_addressee(lines, found) }
+}
+
+proof fn addressees_are_kept(
+  lines: [Line],
+  line: Size,
+  before: [Message],
+  after: [Message],
+  place: Place,
+) {
+  require line < lines.size
+  require has_all_addressees(lines, before)
+  require files_line(before, after, line, lines[line].entry, place)
+  require every id, was in before {
+    every address, _ in was.recipients { after[id].recipients.has(address) }
+  }
+
+  require if lines[line].entry.event is :bounce(_, addresses) {
+    every id, found in after {
+      id == place.message
+        or before.get(id)?.stays == found.stays
+        or every address in addresses { found.recipients.has(address) }
+    }
+  }
+
+  claim has_all_addressees(lines, after)
+}
+
 spec fn has_true_attempts(lines: [Line], messages: [Message], done: Int) -> Bool {
   opaque
   every found in messages {
@@ -178,6 +208,7 @@ proof fn links_are_kept_true(
 
 proof fn delivery_is_logged(lines: [Line], found: Message) {
   require evidence.has_logged_origin(lines, found)
+  require evidence.misses_no_addressee(lines, found)
   require evidence.has_only_logged_attempts(lines, found)
   require evidence.misses_no_last_attempt(lines, found)
   claim if found.outcome() is :delivered { evidence.reached_everyone(lines, found) }
