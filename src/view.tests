@@ -13,15 +13,15 @@ fn render(edit session: ui.Session, edit app: App) -> Frame {
 }
 
 // Types each group of keys in turn, and returns the screen.
-fn frame_after(take log: Logs, groups: [Str]) -> Frame {
-  var app = App(log), session = ui.Session.new((80, 24))
+fn frame_after(take log: Logs, groups: [Str], size: (Size, Size) = (80, 24)) -> Frame {
+  var app = App(log), session = ui.Session.new(size)
   for keys in groups { session.send_keys(keys) }
   render(edit session, edit app)
 }
 
 // The rows that aren't blank or rules.
-fn rows_after(take log: Logs, groups: [Str]) -> List<Text> {
-  screen = frame_after(log, groups).text()
+fn rows_after(take log: Logs, groups: [Str], size: (Size, Size) = (80, 24)) -> List<Text> {
+  screen = frame_after(log, groups, size).text()
   screen.lines()
     .filter(row => not row.is_blank() and not row.starts_with("─"))
     .map(row => Text(row.trim_end()))
@@ -171,6 +171,20 @@ test "an opened message shows each recipient's attempts" {
     → Queued as 4F2A1  3 lines, left the queue
     → Renumbered by the spam filter as 7B3C9  7 lines, left the queue
     """)
+}
+
+// The same, without the scroll bar.
+fn rows_at_width(take log: Logs, keys: Str, columns: Size) -> List<Text> {
+  rows_after(log, [keys], (columns, 30))
+    .map(row => Text(unicode.first_graphemes(row, columns - 1).trim_end()))
+}
+
+test "at 40 columns, an attempt's text is on the rows under its time and queue number" {
+  expect rows_at_width(example(), open_photos, 40)[3..6] == [
+    "    2027-01-04 09:14:04  4F2A1",
+    "    passed the spam filter → 7B3C9",
+    "    clean, score 0.4",
+  ]
 }
 
 test "an attempt is shown with the answer that its line gives" {
