@@ -187,6 +187,38 @@ test "at 40 columns, an attempt's text is on the rows under its time and queue n
   ]
 }
 
+test "at any width, an attempt is beside its time from 60 columns up, and else under it" {
+  columns = each(40..=64)
+  (event, what) = each(
+    ("deferred", "deferred"),
+    ("blocked", "blocked as spam"),
+    ("failed via=mx", "failed via mx"),
+  )
+
+  // Neither a scroll bar nor showing the row alone may move the limit.
+  (count, keys) = each((1, "\r"), (40, "\r"), (1, "\r{down}v"))
+  attempt = "A {event} to=ann reply=\"try again later\""
+  log = log_of(["A received from=may to=ann"] + List.filled(count, attempt[..]))
+  start = "    2027-01-05 09:00:01  A"
+  expected: List<Text> = if columns < 60 {
+    [start, "    {what}", "    try again later"]
+  } else {
+    ["{start}  {what}", "{" ".repeat(start.size)}  try again later"]
+  }
+
+  rows = rows_at_width(log, keys, columns)
+  top = rows.find_where(row => row.starts_with(start)) else panic("it shows the attempt")
+  expect rows[top..top + expected.size] == expected
+}
+
+test "a narrow screen shows all of a long queue number, and of the warning of overlap" {
+  log = log_of(["4Xk9Tq2Lm7zB1cD received from=may to=ann", "4Xk9Tq2Lm7zB1cD failed to=ann"])
+  expect rows_at_width(log, "\r{down}v", 40).any(row => row.ends_with(" 4Xk9Tq2Lm7zB1cD"))
+  expect rows_after(merged([deferred_for_may, started_in_1970]), [], (40, 30))
+    .join(" ")
+    .contains(overlap_words)
+}
+
 test "an attempt is shown with the answer that its line gives" {
   (event, expected) = each(
     ("delivered", "delivered via mx"),
