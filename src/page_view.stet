@@ -12,7 +12,14 @@ import ./wording { muted, strong }
 
 const link = Style { color: :cyan }
 
+// On a narrower screen, there's too little room for an attempt's text beside its time.
+const wide_columns = 60
+
 pub fn show(edit app: App) {
+  ui.with_size((columns, _) => show_page(edit app, is_narrow: columns < wide_columns))
+}
+
+fn show_page(edit app: App, is_narrow: Bool) {
   loaded = app.archive
   depth = app.pages.size
   edit current = app.pages.last() else panic("a page is open")
@@ -24,11 +31,11 @@ pub fn show(edit app: App) {
 
   ui.separator()
 
-  if current.is_showing_one_row { return whole_row(loaded, edit current) }
+  if current.is_showing_one_row { return whole_row(loaded, edit current, is_narrow) }
 
   // The name gives each page a scroll position of its own.
   current.selected = ui.list("page {depth}", current.rows.size, current.selected, index => {
-    row_item(loaded, current, current.rows[index])
+    row_item(loaded, current, current.rows[index], is_narrow)
   })
 
   if current.rows.get(current.selected) is some(row)
@@ -41,8 +48,8 @@ pub fn show(edit app: App) {
 }
 
 // A list moves by whole rows, so it can't show the middle of one that's taller than the screen.
-fn whole_row(loaded: Archive, edit current: Page) {
-  ui.scroll("row", () => row_item(loaded, current, current.rows[current.selected]))
+fn whole_row(loaded: Archive, edit current: Page, is_narrow: Bool) {
+  ui.scroll("row", () => row_item(loaded, current, current.rows[current.selected], is_narrow))
   if ui.is_pressed(:escape, help: "back") or ui.is_pressed(:left) {
     current.is_showing_one_row = false
   }
@@ -71,10 +78,10 @@ fn heading(loaded: Archive, id: MessageId) {
   }
 }
 
-fn row_item(loaded: Archive, current: Page, row: Row) {
+fn row_item(loaded: Archive, current: Page, row: Row, is_narrow: Bool) {
   match row {
     :recipient(address) => recipient_item(loaded, current, address)
-    :attempt(attempt) => attempt_item(loaded, attempt)
+    :attempt(attempt) => attempt_item(loaded, attempt, is_narrow)
     :notice(id) =>
       message_link(loaded, id, "Bounce notice to {wording.recipients(loaded.messages[id])}")
     :original(id) => message_link(loaded, id, "It's about: {wording.subject(loaded.messages[id])}")
@@ -107,7 +114,7 @@ table explanation(fate: Fate) -> Str {
   :waiting   => "the logs end before an outcome"
 }
 
-fn attempt_item(loaded: Archive, attempt: Attempt) {
+fn attempt_item(loaded: Archive, attempt: Attempt, is_narrow: Bool) {
   logged = loaded.logs.lines[attempt.line].entry
   :attempt(details) = logged.event else panic("an attempt comes from an attempt's line")
   via = if details.via.is_empty() { "" } else { " via {details.via}" }
@@ -119,9 +126,11 @@ fn attempt_item(loaded: Archive, attempt: Attempt) {
     :filtered(number) => "passed the spam filter{via} → {number}"
   }
 
+  time_and_number = "{logged.at.wall_clock()}  {logged.queue}"
   ui.row(gap: 2, padding: (4, 0), () => {
-    ui.label("{logged.at.wall_clock()}  {logged.queue}", style: muted)
+    if not is_narrow { ui.label(time_and_number, style: muted) }
     ui.column(width: :fill, () => {
+      if is_narrow { ui.text(time_and_number, style: muted) }
       ui.text(what)
       if not details.reply.is_empty() { ui.text(details.reply, style: muted) }
     })
