@@ -61,6 +61,23 @@ test "a compressed log is refused, and not shown as thousands of bad lines" {
   expect Log.lines == [`mailtrail: "mail.log.2.gz" is compressed, so unpack it with gunzip first`]
 }
 
+test "a log that's compressed with xz is refused too" {
+  run_as_written()
+  Fs.files["mail.2"] = [0xfd, '7', 'z', 'X', 'Z', 0, 0, 4]
+  Env.arguments = ["mail.log", "mail.2"]
+  Stdin.after(1s, "q")
+  expect main() == 1
+  expect Log.lines == ["mailtrail: mail.2 is compressed, so unpack it with unxz first"]
+}
+
+test "a plain log is read, even if it's named like a compressed one" {
+  run_as_written()
+  name = each("mail.gz", "mail.xz", "mail.bz2", "mail.zst")
+  Fs.files[name] = copy one_message.bytes
+  Env.arguments = [name]
+  expect load(cli.read<Options>("mailtrail").files).lines.size == 2
+}
+
 test "a log with gzip's signature in the middle is still read" {
   run_as_written()
   Fs.files["mail.log"] = concat([one_message.bytes, "\n", [0x1f, 0x8b]])
