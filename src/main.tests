@@ -1,4 +1,5 @@
 // These tests run the real main on a fake terminal. Time is simulated, so waiting takes no time.
+import codec
 import sockets { FakeSignals }
 import system { FakeDisk, FakeEnv, FakeLog, FakeStdin, FakeStdout }
 import unix { FakeTerminal }
@@ -68,6 +69,35 @@ test "a log that's compressed with xz is refused too" {
   Stdin.after(1s, "q")
   expect main() == 1
   expect Log.lines == ["mailtrail: mail.2 is compressed, so unpack it with unxz first"]
+}
+
+test "each compressor's output is refused with the name of its tool, wherever it's named" (
+  rest: List<u8>,
+) {
+  run_as_written()
+
+  // These are the first bytes that the real tools write.
+  (start, tool) = each(
+    ("1f8b0800", "gunzip"),
+    ("fd377a585a000004", "unxz"),
+    ("425a6839314159265359", "bunzip2"),
+    ("425a6831314159265359", "bunzip2"),  // by bzip2 -1
+    ("425a6839177245385090", "bunzip2"),  // of an empty log
+    ("28b52ffd0458", "unzstd"),
+    ("502a4d1804000000", "unzstd"),  // by pzstd
+  )
+  Fs.files["old"] = (codec.from_hex(start) else panic("it's hex")) + rest
+  Env.arguments = each<List<Text>>(["old", "mail.log"], ["mail.log", "old"])
+  Stdin.after(1s, "q")
+  expect main() == 1
+  expect Log.lines is [line] and line.ends_with(" is compressed, so unpack it with {tool} first")
+}
+
+test "a log whose first line only looks like a signature is still read" {
+  run_as_written()
+  Fs.files["mail.log"] = copy "{each("BZh", "BZh91 removed", "P*M", "7zXZ")}\n{one_message}".bytes
+  loaded = load(cli.read<Options>("mailtrail").files)
+  expect loaded.lines.size == 2 and loaded.unreadable.size == 1
 }
 
 test "a plain log is read, even if it's named like a compressed one" {
