@@ -24,7 +24,7 @@
 - A line that's dated after its file's last line is merged as if it had the next line's time, unless the file also ends earlier than it begins.
 - Files that overlap are merged like any others, since a filter may keep a log of its own. Overlap goes by readable lines' own times, to the microsecond, allowing for zones. Files that only meet at one time don't overlap, and a single file never does.
 - A file whose bytes are the same as another's, or the beginning of them, is skipped, and causes no warning. Of identical files, the one that's named first is kept. Files that only share some lines are both read, and equal lines within one file all count.
-- A file that's missing, unreadable or compressed with gzip stops the program with exit code 1. A wrong command line exits with 2, and Ctrl-C with 130.
+- A file that's missing, unreadable or compressed stops the program with exit code 1. gzip, xz, bzip2 and zstd are known by their contents, and the message names the tool that unpacks each. A wrong command line exits with 2, and Ctrl-C with 130.
 - The logs are read once, at the start. The list has the message that appeared last at the top.
 - Times are shown as the server wrote them, without converting time zones.
 - Below 60 columns, an attempt's text is on the rows under its time and queue number.

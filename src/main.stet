@@ -4,9 +4,11 @@
 import cli
 import io
 import screen_io { ScreenIo }
+import system
 import terminal
 import extra/term_ui as ui
 import ./app { App }
+import ./compression
 import ./logs { Logs }
 import ./originals { File, Originals }
 import ./view
@@ -18,13 +20,13 @@ type Files = List<cli.File> where it.size > 0
 
 Options is cli.Cli { files as "LOG" }
 
-type Compressed { name: Text }
+type Compressed { name: Text, tool: Text }
 
 Compressed is Shown {
-  fn text(self) -> LogLine { "{@name} is compressed, so unpack it with gunzip first" }
+  fn text(self) -> LogLine {
+    "{system.unquoted_line(@name)} is compressed, so unpack it with {@tool} first"
+  }
 }
-
-const gzip_signature: [u8] = [0x1f, 0x8b]
 
 // How long the program has to finish after a signal such as SIGTERM.
 const time_to_stop = 5s
@@ -66,7 +68,10 @@ fn load(files: [cli.File]) -> Logs {
     // A pipe that's named twice can't be read twice.
     if files[..index].any(earlier => io.is_same_file(earlier.path(), file.path())) { continue }
     contents = io.read(file.path())
-    if contents.starts_with(gzip_signature) { fail Compressed { name: file.text() } }
+    if compression.tool_to_unpack(contents) is some(tool) {
+      fail Compressed { name: file.text(), tool }
+    }
+
     found.add(File { name: file.text(), contents })
   }
 

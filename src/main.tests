@@ -59,7 +59,7 @@ test "a compressed log is refused, and not shown as thousands of bad lines" {
   Fs.files["mail.log.2.gz"] = [0x1f, 0x8b, 8, 0]
   Env.arguments = ["mail.log", "mail.log.2.gz"]
   expect main() == 1
-  expect Log.lines == [`mailtrail: "mail.log.2.gz" is compressed, so unpack it with gunzip first`]
+  expect Log.lines == ["mailtrail: mail.log.2.gz is compressed, so unpack it with gunzip first"]
 }
 
 test "a log that's compressed with xz is refused too" {
