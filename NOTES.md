@@ -1,11 +1,7 @@
 # Notes
 
 ## Open questions about the spec
-- **Which layout?** The spec asks for a simple documented one and names no server, so the program has its own, which README.md gives. A server that writes another needs its logs converted first.
-- **What's a message that failed for one recipient while another is still waiting?** It's shown as failed, since it's already known not to have reached everyone. The waiting recipient is shown as unknown.
-- **What if the logs begin after a message arrived?** They don't list its recipients then, so it's never shown as delivered, even if each attempt in them succeeded. It's unknown, or failed if one failed.
-- **What if a log in the middle is missing?** A number is held until a line frees it or takes it over, however long that is. If both a message's `removed` line and the next holder's first line are missing, the two are shown as one, and the first may get the second's delivery. The alternative is to free a number after some days of silence.
-- **Is a last line with no newline complete?** It's read as it stands, so an address that was cut off becomes another recipient. The alternative is to list that line as unreadable, which would also catch logs that were saved by hand.
+None.
 
 ## Rules that must always hold
 1. A message is shown as delivered only when every recipient's last attempt succeeded. Getting through the spam filter isn't delivery.
@@ -20,6 +16,11 @@
 10. A number that's reused after a notice has left never changes that notice.
 
 ## Other rules
+- The layout is the program's own, which README.md gives. A server that writes another needs its logs converted first.
+- One failed recipient makes the message failed, even while another waits. The waiting one is shown as unknown.
+- A message whose arrival isn't logged is never delivered, even if each attempt succeeded. It's unknown, or failed if a recipient failed.
+- A number never expires. It's held until a line frees it or takes it over, so a missing log in the middle can join two messages.
+- A last line with no newline is read as it stands.
 - Files are merged by time, but a file's own lines are never reordered, even if its clock was set back. At a tie, the file that began earlier goes first.
 - A line that's dated after its file's last line is merged as if it had the next line's time, unless the file also ends earlier than it begins.
 - Files that overlap are merged like any others, since a filter may keep a log of its own. Overlap goes by readable lines' own times, to the microsecond, allowing for zones. Files that only meet at one time don't overlap, and a single file never does.
