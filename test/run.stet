@@ -1,6 +1,7 @@
 // Types into the built program, PROGRAM, on a terminal of its own, and checks what it draws.
 //
-// It finds one bounced message among a million log lines. Whole screens are tested in src/.
+// It finds one bounced message among a million log lines, with two backups of them named too. Whole
+// screens are tested in src/.
 import exec
 import io
 import net
@@ -49,13 +50,17 @@ fn main() {
     input_permit: exec.any_input(),
   }
 
-  io.save("mail.log", busy_log())
+  log = busy_log()
+  io.save("mail.log", log)
+  io.save("same.log", log)
+  io.save("early.log", log.first_bytes(log.size - 100))
   io.save("mail.log.1", bounced)
-  :started(child) =
-    exec.start("{program} mail.log mail.log.1", options) else panic("it didn't start")
+  :started(child) = exec.start("{program} early.log mail.log same.log mail.log.1", options)
+    else panic("it didn't start")
   terminal = Exec.stream(child, :input) else panic("it has no terminal")
   var screen = tui.Pane.new(80, 24, 0)
   wait_for(terminal, edit screen, "200,002 messages")
+  if screen.frame(0).text().contains("overlap") { panic("a backup caused a warning") }
   terminal.add("ooo".bytes)
   wait_for(terminal, edit screen, "200,000 of 200,002 messages")
   terminal.add("oo".bytes)
