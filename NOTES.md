@@ -29,7 +29,7 @@ None.
 - The logs are read once, at the start. The list has the message that appeared last at the top.
 - Times are shown as the server wrote them, without converting time zones.
 - Below 60 columns, an attempt's text is on the rows under its time and queue number.
-- A `received`, `filtered` or `bounce` line takes over its new number even if the last holder has no `removed` line. Whoever was still waiting under it stays unknown. But if the filter gives a message a number that it still holds, its lines under that number carry on.
+- A `received`, `filtered` or `bounce` line takes over its new number even if the last holder has no `removed` line. Whoever was still waiting under it stays unknown. But if the filter gives a message a number that it still holds, its lines under that number carry on, and a notice's can too, as below.
 - A bounce notice is a message of its own, with its own outcome. It doesn't change the original's.
 - A `bounce` line whose new number is still held by a notice about the same message belongs to that notice, even if the filter gave it that number. It's listed under the number, and adds any new recipients, who wait under it. Earlier attempts stay as they are. If the number has left, or anything else holds it, the line begins a new notice.
 - An attempt for an address that wasn't on the `received` line adds that recipient.
