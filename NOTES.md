@@ -1,35 +1,38 @@
 # Notes
 
 ## Open questions about the spec
-None.
+- An `orig_to` only takes the place of a recipient whose `to` was that address. If an alias is reached through another, Postfix may repeat the outer one as `orig_to`. The inner alias then keeps its row and stays unknown, and so does the message. Should it be replaced too?
+- Someone who is addressed twice, as directly and through an alias, counts twice in `nrcpt` but is one recipient. The message then has "1 more, not named", and stays unknown. Should each `orig_to` count separately?
 
 ## Rules that must always hold
 1. A message is shown as delivered only when every recipient's last attempt succeeded. Getting through the spam filter isn't delivery.
 2. When the logs end before an outcome, I'm told that it's unknown, and not given a guess.
 3. A queue number that's reused after a message has left starts a new history, and never changes the old one.
 4. A link takes me to the renumbered message or the bounce notice that it's about, and never to a stranger with the same number.
-5. No log line disappears. Each is in a history, or I'm told that it couldn't be read.
+5. No log line disappears. Each is in a history or among the other lines, or I'm told that it couldn't be read.
 6. A filter shows all the messages that match it, and no others.
 7. Looking at my logs never changes them.
-8. I'm told that a message failed only when a line in its history says `failed` or `blocked`.
+8. I'm told that a message failed only when a line in its history says so: `failed` or `blocked`, or in Postfix's words, that it bounced, expired, was discarded by the filter or was rejected with a code that begins with 5.
 9. A copy of a log never makes a line count twice, or go missing.
 10. A number that's reused after a notice has left never changes that notice.
+11. A Postfix message is never shown as delivered while the logs count a recipient that they don't name.
+12. No words in another server's reply change an outcome or make a link.
 
 ## Other rules
-- The layout is the program's own, which README.md gives. A server that writes another needs its logs converted first.
+- Two layouts are read, the program's own and Postfix's, and README.md gives both. A server that writes another needs its logs converted first.
 - One failed recipient makes the message failed, even while another waits. The waiting one is shown as unknown.
-- A message whose arrival isn't logged is never delivered, even if each attempt succeeded. It's unknown, or failed if a recipient failed.
+- In the program's own layout, a message whose arrival isn't logged is never delivered, even if each attempt succeeded. It's unknown, or failed if a recipient failed.
 - A number never expires. It's held until a line frees it or takes it over, so a missing log in the middle can join two messages.
 - A last line with no newline is read as it stands.
 - Files are merged by time, but a file's own lines are never reordered, even if its clock was set back. At a tie, the file that began earlier goes first.
 - A line that's dated after its file's last line is merged as if it had the next line's time, unless the file also ends earlier than it begins.
-- Files that overlap are merged like any others, since a filter may keep a log of its own. Overlap goes by readable lines' own times, to the microsecond, allowing for zones. Files that only meet at one time don't overlap, and a single file never does.
+- Files that overlap are merged like any others, since a filter may keep a log of its own. Overlap goes by the own times of lines that are in histories, to the microsecond, allowing for zones. Files that only meet at one time don't overlap, and a single file never does.
 - A file whose bytes are the same as another's, or the beginning of them, is skipped, and causes no warning. Of identical files, the one that's named first is kept. Files that only share some lines are both read, and equal lines within one file all count.
 - A file that's missing, unreadable or compressed stops the program with exit code 1. gzip, xz, bzip2 and zstd are known by their contents, and the message names the tool that unpacks each. A wrong command line exits with 2, and Ctrl-C with 130.
 - The logs are read once, at the start. The list has the message that appeared last at the top.
 - Times are shown as the server wrote them, without converting time zones.
 - Below 60 columns, an attempt's text is on the rows under its time and queue number.
-- A `received`, `filtered` or `bounce` line takes over its new number even if the last holder has no `removed` line. Whoever was still waiting under it stays unknown. But if the filter gives a message a number that it still holds, its lines under that number carry on, and a notice's can too, as below.
+- A `received`, `client=`, `uid=`, `filtered` or `bounce` line takes over its new number even if the last holder has no `removed` line. Whoever was still waiting under it stays unknown. But if the filter gives a message a number that it still holds, its lines under that number carry on, and a notice's can too, as below.
 - A bounce notice is a message of its own, with its own outcome. It doesn't change the original's.
 - A `bounce` line whose new number is still held by a notice about the same message belongs to that notice, even if the filter gave it that number. It's listed under the number, and adds any new recipients, who wait under it. Earlier attempts stay as they are. If the number has left, or anything else holds it, the line begins a new notice.
 - An attempt for an address that wasn't on the `received` line adds that recipient.
@@ -38,3 +41,17 @@ None.
 - A line with nothing but spaces is blank, even if they're Unicode or zero-width ones. It still counts in the line numbers.
 - Bytes that aren't UTF-8 are replaced, and the line is still read.
 - A line that can't be read is in no history, so outcomes are as if it had never been logged. A warning is shown below the list and every history.
+
+## Other rules for Postfix
+- The two layouts can be mixed, and share their queue numbers. A message with any Postfix line but `removed` needs an `nrcpt` like any other of Postfix's.
+- `x` lists the other lines file by file, and is only offered if there are any.
+- A `NOQUEUE` line that rejects no recipient is among the other lines. Under a number, a rejection with no `to` only gives the sender.
+- A line that's cut off before its reply's closing parenthesis is no attempt, and is only listed. A line that names its own number as NEW is unreadable.
+- The sender and the `message-id` are the first that are logged under the message's earliest number to have one. A notice is shown as a notice, whatever they are.
+- The total is `?` unless the message's first number has an `nrcpt`. If a number has several, the largest counts.
+- A rejection isn't a status. So it doesn't count toward `nrcpt`, and someone who was told to try again doesn't expire. Nobody expires twice without being deferred again.
+- Which of two uses began later goes by the order of the lines. The 60 seconds go by their times, and a use that's dated after the line that names it is within them.
+- A use is either part of the message that names it, or its notice. A line that names it as the other kind begins a new use.
+- A message's attempts are in the order of their lines, except that those under NEW wait for the last Postfix line that sends anyone there from an earlier number.
+- An alias keeps its row if it's tried again after it was sent on, as when it's one of its own members. Once it's replaced, it doesn't count toward the new number's `nrcpt`.
+- A member who is already a recipient keeps one row, with their own attempts before the ones that they inherit.
