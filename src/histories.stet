@@ -1,8 +1,9 @@
 // Joins log lines by queue number into one history for each message.
-import ./entry { Address, Entry, QueueNumber }
+import ./entry { Entry, QueueNumber }
 import ./evidence
 import ./logs { Line }
-import ./message { Attempt, AttemptResult, LineId, Message, MessageId, Origin, Stay, StayId }
+import ./message { LineId, Message, MessageId, Origin, Stay, StayId }
+import ./tally
 
 part proofs/histories
 
@@ -73,35 +74,31 @@ pub fn assemble(lines: [Line]) -> List<Message> {
     }
 
     // The histories are true to the lines so far. A lemma below keeps each part of that.
-    invariant has_true_stays(lines, histories, id)
-      and has_true_origins(lines, histories.messages)
-      and has_all_addressees(lines, histories.messages)
-      and has_true_attempts(lines, histories.messages, id)
-      and has_true_links(lines, histories.messages)
+    invariant has_true_stays(lines, histories, id) and has_true_links(lines, histories.messages)
 
     spec before = histories
     place = histories.add(id, line.entry)
     proof stays_are_kept_true(lines, id, before, histories, place)
-    proof origins_are_kept_true(lines, id, before.messages, histories.messages, place)
-    proof addressees_are_kept(lines, id, before.messages, histories.messages, place)
-    proof attempts_are_kept_true(lines, id, before.messages, histories.messages, place)
     proof links_are_kept_true(lines, id, before.messages, histories.messages, place)
     spec places = places + [place]
   }
 
-  prove every found in histories.messages {
+  var messages = take histories.messages
+  for edit found in messages { tally.fill_in(edit found, lines) }
+
+  prove every found in messages {
     if found.outcome() is :delivered { evidence.reached_everyone(lines, found) }
   } by {
     delivery_is_logged(lines, found)
   }
 
-  prove every found in histories.messages {
+  prove every found in messages {
     (found.outcome() is :failed) == evidence.was_refused(lines, found)
   } by {
     failure_is_logged(lines, found)
   }
 
-  histories.messages
+  messages
 }
 
 // Adds a line to the history that it belongs to, and returns where it went.
@@ -125,44 +122,8 @@ pub fn Histories.add(edit self, line: LineId, logged: Entry) -> Place {
   claim files_line(old @messages, @messages, line, logged, result)
   claim changes_only_holders(old self, @messages)
 
-  // A message's origin is what its first line says, and never changes.
-  claim every id, found in @messages {
-    if (old @messages).get(id) is some(before) {
-      found.origin == before.origin
-    } else {
-      evidence.gives_origin(logged, found)
-    }
-  }
-
-  // A received line makes each of its addresses a recipient, who hasn't been tried yet.
-  claim if logged.event is :received(envelope) {
-    every address in envelope.recipients {
-      @messages[result.message].recipients.get(address) is some(recipient)
-        and recipient.attempts.is_empty()
-    }
-  }
-
-  // An attempt becomes the last one for each of its recipients, with the result that the line
-  // gives.
-  claim if logged.event is :attempt(attempt) {
-    every address in attempt.recipients {
-      @messages[result.message].recipients.get(address) is some(recipient)
-        and recipient.attempts.last() is some(last)
-        and last.line == line
-        and evidence.is_same_result(last.result, attempt.answer)
-    }
-  }
-
-  // No line takes a recipient away, or changes the attempts of one that it doesn't name.
-  claim if (old @messages).get(result.message) is some(before) {
-    every address, recipient in before.recipients {
-      (logged.event is :attempt(attempt) and attempt.recipients.has(address))
-        or @messages[result.message].recipients.get(address) == recipient
-    }
-  }
-
-  // No attempt is recorded but the one that the line gives.
-  claim makes_up_no_attempt(old @messages, @messages, line, logged)
+  // A message's origin never changes.
+  claim every id, before in old @messages { @messages[id].origin == before.origin }
 
   // A number is free again after `removed`, and not before.
   claim @in_queue.get(logged.queue) == if logged.event is :removed { none } else { result }
@@ -173,14 +134,10 @@ pub fn Histories.add(edit self, line: LineId, logged: Entry) -> Place {
     @in_queue.get(number) is some(next) and next.message == result.message
   }
 
-  // If a notice about this message holds a bounce's new number, it keeps the number, and gains just
-  // the recipients that it didn't have.
-  claim if logged.event is :bounce(number, addresses)
+  // If a notice about this message holds a bounce's new number, it keeps the number.
+  claim if logged.event is :bounce(number, _)
       and joined_notice(old self, logged, result) is some(notice) {
-    had = (old @messages)[notice.message].recipients
-    @in_queue.get(number) == notice
-      and @messages.size == (old @messages).size
-      and message.has_added(had, @messages[notice.message].recipients, addresses, notice.stay)
+    @in_queue.get(number) == notice and @messages.size == (old @messages).size
   }
 
   // Otherwise that number starts a history for the notice, and each links to the other.
@@ -189,18 +146,6 @@ pub fn Histories.add(edit self, line: LineId, logged: Entry) -> Place {
       and notice.message >= (old @messages).size
       and @messages[notice.message].origin == :notice(result.message)
       and @messages[result.message].notices.last() == notice.message
-  }
-
-  // A new notice's recipients are the addresses on the bounce line, and none has been tried yet.
-  claim if logged.event is :bounce(number, addresses)
-      and joined_notice(old self, logged, result) is none {
-    @in_queue.get(number) is some(notice)
-      and (every address: Address {
-        @messages[notice.message].recipients.has(address) == addresses.has(address)
-      })
-      and every _, recipient in @messages[notice.message].recipients {
-        recipient.attempts.is_empty()
-      }
   }
 
   // Either new number leads to a stay that has this line too.
@@ -232,8 +177,10 @@ pub fn Histories.add(edit self, line: LineId, logged: Entry) -> Place {
   place = @place_line(line, logged)
   match logged.event {
     :received(_) => {}
-    :attempt(attempt) => @add_attempt(place, line, attempt)
-    :bounce(number, recipients) => @add_bounce(place.message, number, line, recipients)
+    :attempt(attempt) => if attempt.answer is :filtered(number) {
+      @renumber(place.message, number, line)
+    }
+    :bounce(number, _) => @add_bounce(place.message, number, line)
     :removed => {
       _ = @in_queue.swap_remove(logged.queue)
       @messages[place.message].leave_queue(place.stay)
@@ -305,19 +252,6 @@ spec fn changes_only_holders(before: Histories, after: [Message]) -> Bool {
   }
 }
 
-spec fn makes_up_no_attempt(before: [Message], after: [Message], line: Int, logged: Entry) -> Bool {
-  every id, found in after {
-    every address, recipient in found.recipients {
-      every attempt in recipient.attempts {
-        (attempt.line == line and evidence.gives_attempt(logged, found, address, attempt))
-          or (before.get(id) is some(was)
-            and was.recipients.get(address) is some(had)
-            and had.attempts.has(attempt))
-      }
-    }
-  }
-}
-
 // A bounce line adds its notice as the last message, or leads to one that the message has. A
 // `filtered` line leads to a stay.
 spec fn makes_links(
@@ -358,74 +292,45 @@ spec fn makes_links(
 fn Histories.place_line(edit self, line: LineId, logged: Entry) -> Place {
   if logged.event is :received(envelope) {
     origin = Origin.received(envelope.sender, envelope.subject)
-    return @start(origin, logged.queue, line, envelope.recipients)
+    return @start(origin, logged.queue, line)
   }
 
-  holder = @in_queue.get(logged.queue) else return @start(:not_logged, logged.queue, line, [])
+  holder = @in_queue.get(logged.queue) else return @start(:not_logged, logged.queue, line)
   @messages[holder.message].add_line(holder.stay, line)
   holder
 }
 
 // If the number seems to be in use, its last holder's `removed` line is missing. That message gets
 // no more lines under it, and isn't marked as having left, since the logs don't say how it ended.
-fn Histories.start(
-  edit self,
-  take origin: Origin,
-  number: QueueNumber,
-  line: LineId,
-  recipients: [Address],
-) -> Place {
+fn Histories.start(edit self, take origin: Origin, number: QueueNumber, line: LineId) -> Place {
   proved require if origin is :notice(about) { about < @messages.size }
 
   place = Place { message: @messages.size, stay: 0 }
-  @messages.push(Message(origin, Stay { number, lines: [line] }, recipients))
+  @messages.push(Message(origin, Stay { number, lines: [line] }))
   @in_queue[number] = place
   place
 }
 
-fn Histories.add_attempt(edit self, place: Place, line: LineId, attempt: entry.Attempt) {
-  var stay = place.stay
-  if attempt.answer is :filtered(number) { stay = @renumber(place.message, number, line) }
-  recorded = Attempt { line, result: result_of(attempt.answer), stay }
-  @messages[place.message].add_attempt_for_all(attempt.recipients, recorded)
-}
-
 // The message may hold the number already, as when the filter logs a line for each recipient.
-fn Histories.renumber(edit self, id: MessageId, number: QueueNumber, line: LineId) -> StayId {
+fn Histories.renumber(edit self, id: MessageId, number: QueueNumber, line: LineId) {
   if @in_queue.get(number) is some(holder) and holder.message == id {
     @messages[id].add_line(holder.stay, line)
-    return holder.stay
+    return
   }
 
   stay = @messages[id].add_stay(Stay { number, lines: [line] })
   @in_queue[number] = Place { message: id, stay }
-  stay
 }
 
 // A notice about the message may hold the number already, as when each failure gets a bounce line.
-fn Histories.add_bounce(
-  edit self,
-  id: MessageId,
-  number: QueueNumber,
-  line: LineId,
-  recipients: [Address],
-) {
+fn Histories.add_bounce(edit self, id: MessageId, number: QueueNumber, line: LineId) {
   proved require id < @messages.size
 
   if @in_queue.get(number) is some(holder) and @messages[holder.message].origin == :notice(id) {
     @messages[holder.message].add_line(holder.stay, line)
-    @messages[holder.message].add_recipients(recipients, holder.stay)
     return
   }
 
-  notice = @start(:notice(id), number, line, recipients)
+  notice = @start(:notice(id), number, line)
   @messages[id].add_notice(notice.message)
-}
-
-table result_of(answer: entry.Answer) -> AttemptResult {
-  :delivered   => :delivered
-  :deferred    => :deferred
-  :failed      => :failed
-  :blocked     => :blocked
-  :filtered(_) => :filtered
 }

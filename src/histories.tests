@@ -1,3 +1,4 @@
+import ./entry { Address }
 import ./message { Outcome }
 import ./model { Step, Story }
 import ./samples { log_of }

@@ -45,14 +45,11 @@ pub type Message {
       and every attempt in recipient.attempts { attempt.stay < @stays.size }
   }
 
-pub fn Message.new(take origin: Origin, take first_stay: Stay, addresses: [Address]) -> Message {
+pub fn Message.new(take origin: Origin, take first_stay: Stay) -> Message {
   claim result.origin == origin and result.stays == [first_stay] and result.notices.is_empty()
-  claim every address: Address { result.recipients.has(address) == addresses.has(address) }
-  claim every _, recipient in result.recipients { recipient == Recipient {} }
+  claim result.recipients.is_empty()
 
-  var recipients = Map<Address, Recipient>()
-  for address in addresses { recipients[address] = Recipient {} }
-  Message { origin, stays: [first_stay], recipients }
+  Message { origin, stays: [first_stay], recipients: Map() }
 }
 
 pub fn Message.add_stay(edit self, take stay: Stay) -> StayId {

@@ -5,7 +5,8 @@ fn stay_under(number: Str) -> Stay { Stay { number: QueueNumber(number), lines: 
 
 // A message to Ann and Bob that has had these attempts, all in its first stay.
 fn message_after(for_ann: [AttemptResult], for_bob: [AttemptResult]) -> Message {
-  var message = Message.new(:received(Address("may@far"), ""), stay_under("A1"), [ann, bob])
+  var message = Message.new(:received(Address("may@far"), ""), stay_under("A1"))
+  message.add_recipients([ann, bob], 0)
   for result in for_ann {
     message.add_attempt(ann, Attempt { line: 0, result, stay: 0 })
   }
@@ -52,7 +53,7 @@ test "after the filter, it's the new number that has to leave" {
 }
 
 test "a message whose recipients were never listed isn't known to be delivered" {
-  var message = Message.new(:not_logged, stay_under("A1"), [])
+  var message = Message.new(:not_logged, stay_under("A1"))
   expect message.outcome() == :unknown
   message.add_attempt(ann, Attempt { line: 0, result: :delivered, stay: 0 })
   expect message.fates() == [:delivered] and message.outcome() == :unknown

@@ -57,106 +57,6 @@ proof fn stays_are_kept_true(
   claim has_true_stays(lines, after, line + 1)
 }
 
-spec fn has_true_origins(lines: [Line], messages: [Message]) -> Bool {
-  opaque
-  every found in messages { evidence.has_logged_origin(lines, found) }
-}
-
-proof fn origins_are_kept_true(
-  lines: [Line],
-  line: Size,
-  before: [Message],
-  after: [Message],
-  place: Place,
-) {
-  require line < lines.size
-  require has_true_origins(lines, before)
-  require files_line(before, after, line, lines[line].entry, place)
-  require every id, found in after {
-    if before.get(id) is some(was) {
-      found.origin == was.origin
-        and every address, _ in was.recipients { found.recipients.has(address) }
-    } else {
-      evidence.gives_origin(lines[line].entry, found)
-    }
-  }
-
-  claim has_true_origins(lines, after)
-}
-
-spec fn has_all_addressees(lines: [Line], messages: [Message]) -> Bool {
-  opaque
-  every found in messages { evidence.misses_no_addressee(lines, found) }
-}
-
-proof fn addressees_are_kept(
-  lines: [Line],
-  line: Size,
-  before: [Message],
-  after: [Message],
-  place: Place,
-) {
-  require line < lines.size
-  require has_all_addressees(lines, before)
-  require files_line(before, after, line, lines[line].entry, place)
-  require every id, was in before {
-    every address, _ in was.recipients { after[id].recipients.has(address) }
-  }
-
-  require if lines[line].entry.event is :bounce(_, addresses) {
-    every id, found in after {
-      id == place.message
-        or before.get(id)?.stays == found.stays
-        or every address in addresses { found.recipients.has(address) }
-    }
-  }
-
-  claim has_all_addressees(lines, after)
-}
-
-spec fn has_true_attempts(lines: [Line], messages: [Message], done: Int) -> Bool {
-  opaque
-  every found in messages {
-    evidence.has_only_logged_attempts(lines, found)
-      and evidence.misses_no_last_attempt(lines, found)
-      and every stay in found.stays {
-        every id in stay.lines { id < done }
-      }
-  }
-}
-
-proof fn attempts_are_kept_true(
-  lines: [Line],
-  line: Size,
-  before: [Message],
-  after: [Message],
-  place: Place,
-) {
-  require line < lines.size
-  require has_true_attempts(lines, before, line)
-  require files_line(before, after, line, lines[line].entry, place)
-  require makes_up_no_attempt(before, after, line, lines[line].entry)
-  require if lines[line].entry.event is :attempt(attempt) {
-    every address in attempt.recipients {
-      after[place.message].recipients.get(address) is some(recipient)
-        and recipient.attempts.last() is some(last)
-        and last.line == line
-    }
-  }
-
-  require every id, found in before {
-    every address, recipient in found.recipients {
-      (id == place.message and evidence.is_attempt_for(lines, line, address))
-        or after[id].recipients.get(address) == recipient
-    }
-  }
-
-  claim has_true_attempts(lines, after, line + 1)
-
-  prove every found in after { evidence.has_only_logged_attempts(lines, found) }
-  prove every found in after { evidence.misses_no_last_attempt(lines, found) }
-}
-
 spec fn has_true_links(lines: [Line], messages: [Message]) -> Bool {
   opaque
   every id in 0..messages.size { evidence.has_logged_links(lines, messages, id) }

@@ -1,0 +1,103 @@
+// Works out a message's recipients and their attempts, once all of its lines are known.
+import ./entry { Address, Entry }
+import ./evidence
+import ./logs { Line }
+import ./message { Attempt, AttemptResult, LineId, Message, StayId }
+
+// One line of one stay. `onward` is the stay that the line sends its recipients to, or else `stay`.
+data Step { line: LineId, stay: StayId, onward: StayId }
+
+pub fn fill_in(edit found: Message, lines: [Line]) {
+  for step in steps_of(found, lines) { record(edit found, lines[step.line].entry, step) }
+}
+
+// Returns the message's lines in the order in which they take effect.
+fn steps_of(found: Message, lines: [Line]) -> List<Step> {
+  entered = stays_entered(found, lines)
+  var steps = List<Step>()
+  for at, stay in found.stays {
+    for line in stay.lines {
+      steps.push(Step { line, stay: at, onward: entered.get(line) else at })
+    }
+  }
+
+  steps.sort_by(step => step.line)
+  steps
+}
+
+// Returns the stay that each line which gives out one of the message's numbers leads to.
+fn stays_entered(found: Message, lines: [Line]) -> Map<LineId, StayId> {
+  var entered = Map<LineId, StayId>()
+  for at, stay in found.stays {
+    for line in stay.lines {
+      if lines[line].entry.queue != stay.number { entered[line] = at }
+    }
+  }
+
+  entered
+}
+
+fn record(edit found: Message, logged: Entry, step: Step) {
+  spec is_listed_as_own = logged.queue == (old found).stays[step.stay].number
+
+  // A received line, or a notice's bounce line, adds just the recipients that the message didn't
+  // have. They wait under that number, and haven't been tried yet.
+  claim if logged.event is :received(envelope) {
+    message.has_added(old found.recipients, found.recipients, envelope.recipients, step.stay)
+  }
+
+  claim if logged.event is :bounce(_, addresses) and not is_listed_as_own {
+    message.has_added(old found.recipients, found.recipients, addresses, step.stay)
+  }
+
+  // An attempt becomes the last one for each of its recipients, with the result that the line
+  // gives.
+  claim if logged.event is :attempt(attempt) and is_listed_as_own {
+    every address in attempt.recipients {
+      found.recipients.get(address) is some(recipient)
+        and recipient.attempts.last() is some(last)
+        and last.line == step.line
+        and last.stay == step.onward
+        and evidence.is_same_result(last.result, attempt.answer)
+    }
+  }
+
+  // No line takes a recipient away, or changes the attempts of one that it doesn't name.
+  claim every address, recipient in old found.recipients {
+    (logged.event is :attempt(attempt) and is_listed_as_own and attempt.recipients.has(address))
+      or found.recipients.get(address) == recipient
+  }
+
+  // No attempt is recorded but the one that the line gives.
+  claim every address, recipient in found.recipients {
+    every attempt in recipient.attempts {
+      (attempt.line == step.line and is_tried(logged, address, attempt.result))
+        or ((old found.recipients).get(address) is some(had) and had.attempts.has(attempt))
+    }
+  }
+
+  is_own = logged.queue == found.stays[step.stay].number
+  match logged.event {
+    :received(envelope) => found.add_recipients(envelope.recipients, step.stay)
+    :bounce(_, addresses) => if not is_own { found.add_recipients(addresses, step.stay) }
+    :attempt(attempt) => if is_own {
+      recorded = Attempt { line: step.line, result: result_of(attempt.answer), stay: step.onward }
+      found.add_attempt_for_all(attempt.recipients, recorded)
+    }
+    :removed => {}
+  }
+}
+
+spec fn is_tried(logged: Entry, address: Address, result: AttemptResult) -> Bool {
+  logged.event is :attempt(attempt)
+    and attempt.recipients.has(address)
+    and evidence.is_same_result(result, attempt.answer)
+}
+
+table result_of(answer: entry.Answer) -> AttemptResult {
+  :delivered   => :delivered
+  :deferred    => :deferred
+  :failed      => :failed
+  :blocked     => :blocked
+  :filtered(_) => :filtered
+}
