@@ -1,5 +1,5 @@
 import ./entry { Address }
-import ./message { Outcome }
+import ./message { LineId, Outcome }
 import ./model { Step, Story }
 import ./samples { log_of }
 

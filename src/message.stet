@@ -57,10 +57,6 @@ pub fn Message.add_stay(edit self, take stay: Stay) -> StayId {
   @stays.size - 1
 }
 
-pub fn Message.add_line(edit self, stay: StayId, line: LineId) { @stays[stay].lines.push(line) }
-
-pub fn Message.leave_queue(edit self, stay: StayId) { @stays[stay].has_left = true }
-
 pub fn Message.add_notice(edit self, notice: MessageId) { @notices.push(notice) }
 
 // Anyone who is a recipient already stays as they are.

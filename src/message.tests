@@ -18,6 +18,8 @@ fn message_after(for_ann: [AttemptResult], for_bob: [AttemptResult]) -> Message 
   message
 }
 
+fn Message.leave_queue(edit self, stay: StayId) { @stays[stay].has_left = true }
+
 fn Message.fates(self) -> List<Fate> { @recipients.map((_, recipient) => @fate(recipient)) }
 
 test "only each recipient's last attempt counts" {
