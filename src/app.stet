@@ -5,6 +5,9 @@ import ./logs { Logs }
 import ./message { MessageId, Outcome }
 import ./page { Page }
 
+// A list of the lines that are in no history.
+pub type Aside = unreadable | others
+
 // The state is copied at each key, so whatever grows with the logs is frozen.
 pub type App {
   pub readonly archive: Frozen<Archive>,
@@ -12,7 +15,7 @@ pub type App {
   pub readonly listed: Frozen<List<MessageId>>,
   pub selected: Size = 0,  // a position in `listed`
   pub is_typing: Bool = false,
-  pub is_showing_unreadable: Bool = false,
+  pub aside: Aside? = none,    // the one that's shown over everything else
   pub pages: List<Page> = [],  // those that are open over the list, with the visible one last
 }
   // The list is never out of step with the filter.

@@ -1,4 +1,5 @@
-// Reads one log line, in the layout that README.md gives: TIME QUEUE EVENT name=value …
+// What a log line says, and how to read one in the program's own layout:
+// TIME QUEUE EVENT name=value …
 import time
 import unicode
 
@@ -10,13 +11,18 @@ pub type Address = distinct Text
 // `offset` is the server's distance from UTC, in minutes.
 pub data Stamp { moment: Moment, offset: time.Offset }
 
-pub data Entry { at: Stamp, queue: QueueNumber, event: Event } where event.new_number() != queue
+// `removed` means the same in both layouts, so that line is never marked as Postfix's.
+pub data Entry { at: Stamp, queue: QueueNumber, event: Event, is_postfix: Bool = false }
+  where event.new_number() != queue
 
 pub type Event =
   | received(Envelope)
   | attempt(Attempt)
   | bounce(QueueNumber, List<Address>)  // the notice's own number, and who it's for
   | removed
+  // The rest are only Postfix's.
+  | arrived  // It's a new message, and later lines say whose.
+  | remark   // It's only listed.
 
 pub data Envelope { sender: Address, recipients: List<Address>, subject: Text = "" }
 pub data Attempt { recipients: List<Address>, answer: Answer, via: Text = "", reply: Text = "" }
@@ -29,7 +35,7 @@ pub fn Event.new_number(self) -> QueueNumber? {
   match self {
     :attempt(attempt) => if attempt.answer is :filtered(number) { number } else { none }
     :bounce(number, _) => number
-    :received(_) | :removed => none
+    :received(_) | :removed | :arrived | :remark => none
   }
 }
 
@@ -74,11 +80,16 @@ pub fn parse(line: Str) -> Entry {
   (time_word, after_time) = first_word(line)
   (queue_word, after_queue) = first_word(after_time)
   (event_word, rest) = first_word(after_queue)
-  (timestamp, offset) = time.Timestamp.parse_zoned(time_word) catch _ { fail Problem.bad_time }
+  at = parse_time(time_word)
   queue = QueueNumber.of(queue_word) else fail Problem.bad_queue_number
   event = parse_event(event_word, rest)
   if event.new_number() == queue { fail Problem.same_queue_number }
-  Entry { at: Stamp { moment: timestamp.moment(), offset }, queue, event }
+  Entry { at, queue, event }
+}
+
+pub fn parse_time(word: Str) -> Stamp {
+  (timestamp, offset) = time.Timestamp.parse_zoned(word) catch _ { fail Problem.bad_time }
+  Stamp { moment: timestamp.moment(), offset }
 }
 
 fn parse_event(word: Str, rest: Str) -> Event {
@@ -120,7 +131,7 @@ spec fn addresses_in(event: Event) -> [Address]? {
     :received(envelope) => envelope.recipients
     :attempt(attempt) => attempt.recipients
     :bounce(_, recipients) => recipients
-    :removed => none
+    else => none
   }
 }
 
@@ -131,7 +142,7 @@ fn is_queue_number(word: Str) -> Bool {
 const blank = ascii_set(" \t")
 
 // Returns the first word, and what follows it.
-fn first_word(text: Str) -> (Str, Str) {
+pub fn first_word(text: Str) -> (Str, Str) {
   trimmed = text.trim_start()
   end = trimmed.find_in(blank) else trimmed.size
   (trimmed[..end], trimmed[end..])

@@ -71,7 +71,7 @@ fn recipients_in(to: Str) -> List<Address> {
     :received(envelope) => envelope.recipients
     :attempt(attempt) => attempt.recipients
     :bounce(_, recipients) => recipients
-    :removed => panic("it has no recipients")
+    else => panic("it has no recipients")
   }
 }
 

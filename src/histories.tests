@@ -1,7 +1,7 @@
 import ./entry { Address }
 import ./message { LineId, Outcome }
 import ./model { Step, Story }
-import ./samples { log_of }
+import ./samples { log_of, postfix_log }
 
 fn messages_in(lines: [Str]) -> List<Message> {
   log = log_of(lines)
@@ -168,6 +168,24 @@ test "a delivery counts when its line has the domain in another case, even outsi
 test "a delivery counts when its line repeats a field that the layout doesn't have" {
   log = log_of(["A received from=may to=ann", "A delivered to=ann tag=a tag=b", "A removed"])
   expect outcomes(assemble(log.lines)) == [:delivered]
+}
+
+fn postfix_messages(short: Str) -> List<Message> {
+  log = postfix_log(short)
+  expect log.unreadable.is_empty()
+  assemble(log.lines)
+}
+
+test "Postfix's lines are joined by number, from an arrival to a removal" {
+  messages = postfix_messages("""
+    09:00:00 smtpd A1: client=mx[192.0.2.7]
+    09:00:00 cleanup B2: warning: header X
+    09:00:01 cleanup A1: warning: header X
+    09:00:02 pickup A1: uid=1000 from=<ann>
+    09:00:03 qmgr A1: removed
+    09:00:04 cleanup A1: warning: header X
+    """)
+  expect messages.map(lines_of) == [[[0, 2]], [[1]], [[3, 4]], [[5]]]
 }
 
 fn expect_same(found: Message, story: Story) {

@@ -1,5 +1,6 @@
-// Turns log files into one sequence of lines, and keeps the lines that can't be read beside it.
+// Turns log files into one sequence of lines, and keeps the rest beside it.
 import ./entry { Entry, Problem }
+import ./postfix
 
 // A line as it was written, and where to find it. The first line of a file is number 1.
 pub data Source { file: Frozen<Text>, number: Int, text: Text }
@@ -9,6 +10,7 @@ pub data Unreadable { source: Source, problem: Problem }
 
 pub data Logs {
   lines: List<Line> = [],
+  others: List<Source> = [],  // Lines in Postfix's form that aren't about a message.
   unreadable: List<Unreadable> = [],
   has_overlap: Bool = false,  // Two files cover the same time, so the lines' order is in doubt.
 }
@@ -17,12 +19,12 @@ pub fn Source.location(self) -> Text { "{@file.value}:{@number}" }
 
 // Bytes that aren't UTF-8 are replaced, since an odd subject is no reason to lose a message.
 pub fn read_file(name: Str, contents: [u8]) -> Logs {
-  // Each line that isn't blank is either read or reported, once, with its own number and text.
+  // Each line that isn't blank is read, set aside or reported, once, with its own number and text.
   claim accounts_for(result, name, contents.utf8_lossy().trim_prefix("\u{feff}").lines())
 
   // A line's entry comes from its own text.
   claim every line in result.lines {
-    any entry.parse(own) returned parsed { own == line.source.text and parsed == line.entry }
+    any parse_line(own) returned parsed { own == line.source.text and parsed == line.entry }
   }
 
   text = contents.utf8_lossy()
@@ -32,7 +34,7 @@ pub fn read_file(name: Str, contents: [u8]) -> Logs {
 fn read_lines(name: Str, texts: [Str]) -> Logs {
   claim accounts_for(result, name, texts)
   claim every line in result.lines {
-    any entry.parse(text) returned parsed { text == line.source.text and parsed == line.entry }
+    any parse_line(text) returned parsed { text == line.source.text and parsed == line.entry }
   }
 
   file = Frozen.of(Text(name))
@@ -40,22 +42,32 @@ fn read_lines(name: Str, texts: [Str]) -> Logs {
   for index, text in texts {
     if text.is_blank() { continue }
     source = Source { file, number: index + 1, text }
-    parsed = entry.parse(text) catch problem {
+    parsed = parse_line(text) catch problem {
       logs.unreadable.push(Unreadable { source, problem })
       continue
     }
 
-    logs.lines.push(Line { source, entry: parsed })
+    match take parsed {
+      some(about) => logs.lines.push(Line { source, entry: about })
+      none => logs.others.push(source)
+    }
   }
 
   logs
 }
 
+// Returns none for a line that isn't about a message.
+fn parse_line(text: Str) -> Entry? {
+  if postfix.has_form(text) { postfix.parse(text) } else { entry.parse(text) }
+}
+
 spec fn accounts_for(logs: Logs, name: Str, texts: [Str]) -> Bool {
-  logs.lines.size + logs.unreadable.size == texts.count(text => not text.is_blank())
+  logs.lines.size + logs.others.size + logs.unreadable.size
+      == texts.count(text => not text.is_blank())
     and every index, text in texts {
       text.is_blank()
         or logs.lines.any(line => is_source(line.source, name, index, text))
+        or logs.others.any(source => is_source(source, name, index, text))
         or logs.unreadable.any(line => is_source(line.source, name, index, text))
     }
 }
@@ -70,6 +82,10 @@ pub fn merge(take files: List<Logs>) -> Logs {
   // No line is lost or repeated, whether or not it could be read.
   claim every line: Line {
     result.lines.count_of(line) == files.sum(file => file.lines.count_of(line))
+  }
+
+  claim every line: Source {
+    result.others.count_of(line) == files.sum(file => file.others.count_of(line))
   }
 
   claim every line: Unreadable {
@@ -87,10 +103,14 @@ pub fn merge(take files: List<Logs>) -> Logs {
   has_overlap = any_overlap(files)
   files.sort_by(file => file.time_span())
   spec sorted = files
-  var timed = List<(Moment, Line)>(), unreadable = List<Unreadable>()
+  var timed = List<(Moment, Line)>(), others = List<Source>(), unreadable = List<Unreadable>()
   for at, file in take files {
     invariant every line: Line {
       timed.count(pair => pair.1 == line) == sorted[..at].sum(done => done.lines.count_of(line))
+    }
+
+    invariant every line: Source {
+      others.count_of(line) == sorted[..at].sum(done => done.others.count_of(line))
     }
 
     invariant every line: Unreadable {
@@ -101,9 +121,10 @@ pub fn merge(take files: List<Logs>) -> Logs {
       every pair in timed { pair.0 == pair.1.entry.at.moment }
     }
 
-    Logs { lines, unreadable: others, .. } = take file
+    Logs { lines, others: set_aside, unreadable: reported, .. } = take file
     timed.append(with_rising_times(lines))
-    unreadable.append(others)
+    others.append(set_aside)
+    unreadable.append(reported)
   }
 
   timed.sort_by(((moment, _)) => moment)
@@ -115,11 +136,12 @@ pub fn merge(take files: List<Logs>) -> Logs {
     lines.push(line)
   }
 
-  Logs { lines, unreadable, has_overlap }
+  Logs { lines, others, unreadable, has_overlap }
 }
 
 pub spec fn has_all_of(merged: Logs, file: Logs) -> Bool {
   (every line in file.lines { merged.lines.has(line) })
+    and (every line in file.others { merged.others.has(line) })
     and every line in file.unreadable { merged.unreadable.has(line) }
 }
 

@@ -75,6 +75,23 @@ test "merging keeps the unreadable lines of every file" {
   expect merged.unreadable.map(line => line.source.location()) == ["a:1", "b:1", "b:2"]
 }
 
+test "lines that aren't about a message are kept apart, and make no files overlap" {
+  imap = """
+    1970-01-01T00:00:01Z mail dovecot: imap-login: Login
+    1970-01-01T00:00:09Z mail postfix/smtpd[812]: connect from far
+    """
+  mail = "1970-01-01T00:00:05Z mail postfix/qmgr[700]: A1: removed\n1970-01-01T00:00:06Z mail cron:"
+  merged = merge([read_file("a", imap), read_file("b", mail)])
+  expect merged.others.map(source => source.location()) == ["a:1", "a:2", "b:2"]
+  expect locations(merged) == ["b:1"] and merged.unreadable.is_empty() and not merged.has_overlap
+}
+
+test "a time with no year is unreadable" {
+  logs = read_file("a", "Jan  4 09:00:00 mail postfix/qmgr[700]: A1: removed")
+  expect logs.lines.is_empty() and logs.others.is_empty()
+  expect logs.unreadable is [line] and line.problem is :bad_time
+}
+
 test "files in different zones are merged by the true time" {
   east =
     read_file("east", "2027-01-05T14:00:00+05:00 A removed\n2027-01-05T14:00:02+05:00 A removed")

@@ -8,6 +8,16 @@ pub fn log_of(lines: [Str]) -> Logs {
   logs.read_file("mail.log", timed.join(""))
 }
 
+// Makes mail.log from lines such as "09:00:00 smtp TEXT", as Postfix would write them.
+pub fn postfix_log(short: Str) -> Logs {
+  full = short.lines().map(line => {
+    [time, program, text] = line.words_n(3) else panic("it has a time, a program and a text")
+    "2027-01-04T{time}Z mail postfix/{program}[812]: {text}\n"
+  })
+
+  logs.read_file("mail.log", full.join(""))
+}
+
 const example_bytes: [u8] = embed "../examples/mail.log"
 
 pub fn example() -> Logs { logs.read_file("mail.log", example_bytes) }

@@ -84,7 +84,7 @@ fn record(edit found: Message, logged: Entry, step: Step) {
       recorded = Attempt { line: step.line, result: result_of(attempt.answer), stay: step.onward }
       found.add_attempt_for_all(attempt.recipients, recorded)
     }
-    :removed => {}
+    :removed | :arrived | :remark => {}
   }
 }
 

@@ -34,7 +34,8 @@ pub fn find(lines: [Line]) -> List<Use> {
 fn Uses.add(edit self, line: LineId, logged: Entry) -> UseId {
   // A line continues the use that holds its number. If none does, or the line says that a message
   // was received, it begins a new one.
-  claim if logged.event is not :received(_) and (old self).holder(logged.queue) is some(holder) {
+  claim if logged.event is not :received(_) | :arrived
+      and (old self).holder(logged.queue) is some(holder) {
     result == holder
   } else {
     result == (old @all).size and @all[result].tie is none
@@ -79,7 +80,7 @@ fn Uses.holder(self, number: QueueNumber) -> UseId? {
 }
 
 fn Uses.place_line(edit self, line: LineId, logged: Entry) -> UseId {
-  if logged.event is :received(_) { return @start(logged.queue, line, none) }
+  if logged.event is :received(_) | :arrived { return @start(logged.queue, line, none) }
   holder = @holder(logged.queue) else return @start(logged.queue, line, none)
   @all[holder].stay.lines.push(line)
   holder

@@ -3,7 +3,7 @@ import unicode
 import extra/tui { Frame }
 import ./logs { Logs }
 import ./model { Step }
-import ./samples { example, log_of }
+import ./samples { example, log_of, postfix_log }
 
 const down = "\x1b[B"
 const escape = "\x1b"
@@ -602,6 +602,28 @@ test "there's no warning if every line was read" {
   expect not frame_after(log_of(["A removed"]), ["u"]).text().contains("read")
 }
 
+test "x lists the other lines, from the list or a history, and they cause no warning" {
+  log = postfix_log("09:00:00 smtpd connect from far\n09:00:01 qmgr A1: removed")
+  keys = each("", "\r")
+  expect rows_after(log, [keys]).last() is some(help) and help.contains("x other lines")
+  expect not frame_after(log, [keys]).text().contains("couldn't be read")
+  expect rows_after(log, [keys, "x"])[1..3]
+    == ["mail.log:1", "  2027-01-04T09:00:00Z mail postfix/smtpd[812]: connect from far"]
+  expect rows_after(log, [keys, "x", each(escape, "\x1b[D")]) == rows_after(log, [keys])
+  expect rows_after(log, ["/x"])[1].starts_with("Address: x ")
+}
+
+test "x isn't offered if there are no other lines" {
+  expect not frame_after(example(), []).text().contains("other lines")
+  expect rows_after(example(), ["x"]) == rows_after(example(), [])
+}
+
+test "scrolling reaches every one of the other lines" {
+  log = postfix_log("09:00:00 anvil statistics: none\n".repeat(50))
+  seen = rows_while_scrolling(log, "x", 100)
+  for number in 1..=50 { expect seen.has("mail.log:{number}") }
+}
+
 const overlap_words = "The times in these logs overlap, so lines may be in the wrong history."
 
 const deferred_for_may = """
@@ -671,6 +693,6 @@ test "no keys or clicks break a screen of any size" (
     session.send_event(events[choice % events.size])
     _ = render(edit session, edit app)
     expect app.selected < max(app.listed.size, 1)
-    expect not app.is_typing or (app.pages.is_empty() and not app.is_showing_unreadable)
+    expect not app.is_typing or (app.pages.is_empty() and app.aside is none)
   }
 }
