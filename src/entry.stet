@@ -21,8 +21,10 @@ pub type Event =
   | bounce(QueueNumber, List<Address>)  // the notice's own number, and who it's for
   | removed
   // The rest are only Postfix's.
-  | arrived  // It's a new message, and later lines say whose.
-  | remark   // It's only listed.
+  | arrived                 // It's a new message, and later lines say whose.
+  | identified(Text)        // its message-id
+  | counted(Address, Size)  // its sender, and how many recipients it has under this number
+  | remark                  // It's only listed.
 
 pub data Envelope { sender: Address, recipients: List<Address>, subject: Text = "" }
 pub data Attempt { recipients: List<Address>, answer: Answer, via: Text = "", reply: Text = "" }
@@ -35,7 +37,7 @@ pub fn Event.new_number(self) -> QueueNumber? {
   match self {
     :attempt(attempt) => if attempt.answer is :filtered(number) { number } else { none }
     :bounce(number, _) => number
-    :received(_) | :removed | :arrived | :remark => none
+    else => none
   }
 }
 

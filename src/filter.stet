@@ -11,7 +11,12 @@ pub fn Filter.is_active(self) -> Bool { not @address.is_blank() or @outcome is n
 // What it means to match. It shares no helper with `matches`, so that a slip can't be in both.
 spec fn is_wanted(filter: Filter, candidate: Message) -> Bool {
   has_outcome = filter.outcome is none or filter.outcome == candidate.outcome()
-  is_sender = candidate.origin is :received(sender, _) and is_part_of(filter.address, sender)
+  is_sender = match candidate.origin {
+    :received(sender, _) => is_part_of(filter.address, sender)
+    :notice(_) => false
+    else => candidate.details?.sender is some(sender) and is_part_of(filter.address, sender)
+  }
+
   is_recipient = any address, _ in candidate.recipients { is_part_of(filter.address, address) }
   has_outcome and (filter.address.is_blank() or is_sender or is_recipient)
 }
@@ -46,6 +51,6 @@ fn Filter.matches(self, candidate: Message) -> Bool {
 
 // Returns whether `wanted` is part of the sender's address or of any recipient's.
 fn involves(candidate: Message, wanted: Str) -> Bool {
-  (candidate.origin is :received(sender, _) and unicode.name_key(Str(sender)).contains(wanted))
+  (candidate.sender() is some(sender) and unicode.name_key(Str(sender)).contains(wanted))
     or candidate.recipients.any((address, _) => unicode.name_key(Str(address)).contains(wanted))
 }

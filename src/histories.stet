@@ -88,6 +88,7 @@ fn gather(take all: List<Use>, lines: [Line]) -> List<Message> {
 }
 
 fn origin_at(first: Entry) -> Origin {
+  if first.is_postfix { return :postfix }
   :received(envelope) = first.event else return :not_logged
   :received(envelope.sender, envelope.subject)
 }

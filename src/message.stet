@@ -19,6 +19,7 @@ pub table Fate | outcome: Outcome {
 pub type Origin =
   | received(sender: Address, subject: Text)
   | notice(about: MessageId)
+  | postfix     // No one line gives its envelope, so that's in its `Details`.
   | not_logged  // Its first line is missing, and with it the list of recipients.
 
 // The time that a message spends in the queue under one number. Each pass through the spam filter
@@ -33,11 +34,20 @@ pub type AttemptResult = delivered | deferred | failed | blocked | filtered
 // `first_stay` is the one that their copy is in until it's tried.
 pub data Recipient { first_stay: StayId = 0, attempts: List<Attempt> = [] }
 
+// What Postfix's lines say of a message, besides its attempts.
+pub data Details {
+  sender: Address? = none,
+  message_id: Text? = none,
+  // For each stay, how many recipients it counts and doesn't name, or none if it has no count.
+  shortfalls: List<Size?> = [],
+}
+
 pub type Message {
   pub readonly origin: Origin,
   pub readonly stays: List<Stay>,
   pub readonly recipients: Map<Address, Recipient>,
   pub readonly notices: List<MessageId> = [],
+  pub readonly details: Details? = none,  // only if it has a line that's Postfix's
 }
   claim @stays.size > 0
   claim every _, recipient in @recipients {
@@ -47,7 +57,7 @@ pub type Message {
 
 pub fn Message.new(take origin: Origin, take first_stay: Stay) -> Message {
   claim result.origin == origin and result.stays == [first_stay] and result.notices.is_empty()
-  claim result.recipients.is_empty()
+  claim result.recipients.is_empty() and result.details is none
 
   Message { origin, stays: [first_stay], recipients: Map() }
 }
@@ -58,6 +68,8 @@ pub fn Message.add_stay(edit self, take stay: Stay) -> StayId {
 }
 
 pub fn Message.add_notice(edit self, notice: MessageId) { @notices.push(notice) }
+
+pub fn Message.set_details(edit self, take details: Details) { @details = details }
 
 // Anyone who is a recipient already stays as they are.
 pub fn Message.add_recipients(edit self, addresses: [Address], first_stay: StayId) {
@@ -144,10 +156,11 @@ fn unfinished_fate(stay: Stay) -> Fate {
 
 pub fn Message.outcome(self) -> Outcome {
   // It's delivered exactly when the logs list its recipients, and each one's last attempt
-  // succeeded.
+  // succeeded. Postfix has no list, so it has to be done with all that it counted.
   claim (result is :delivered)
     == (@origin is not :not_logged
       and not @recipients.is_empty()
+      and is_accounted_for(self)
       and every _, recipient in @recipients { ended_in_success(recipient.attempts) })
 
   // It has failed exactly when that's certain for some recipient. Anything else is unknown.
@@ -169,9 +182,55 @@ pub fn Message.outcome(self) -> Outcome {
   }
 
   if @recipients.any((_, recipient) => @fate(recipient).outcome is :failed) { return :failed }
-  if @origin is :not_logged or @recipients.is_empty() { return :unknown }
+  if @recipients.is_empty() or @may_have_others() { return :unknown }
   has_reached_all = @recipients.all((_, recipient) => @fate(recipient) is :delivered)
   if has_reached_all { :delivered } else { :unknown }
+}
+
+// An alias can hide a shortfall, so Postfix's count only settles it once every number has left.
+pub fn Message.may_have_others(self) -> Bool {
+  if @origin is :not_logged { return true }
+  details = @details else return false
+  details.shortfalls.any(shortfall => shortfall != 0) or @stays.any(stay => not stay.has_left)
+}
+
+spec fn is_accounted_for(found: Message) -> Bool {
+  if found.details is some(details) {
+    (every shortfall in details.shortfalls { shortfall == 0 })
+      and every stay in found.stays { stay.has_left }
+  }
+}
+
+// Returns how many recipients the logs count and don't name.
+pub fn Message.unnamed_count(self) -> Size {
+  // It's the largest shortfall under any number.
+  claim if @details is some(details) {
+    (every shortfall in details.shortfalls { (shortfall else 0) <= result })
+      and (result == 0 or details.shortfalls.has(result))
+  } else {
+    result == 0
+  }
+
+  details = @details else return 0
+  details.shortfalls.map(shortfall => shortfall else 0).max() else 0
+}
+
+// Returns how many recipients it has, named or not, if the logs say.
+pub fn Message.total(self) -> Int? {
+  if @origin is :not_logged or (@details is some(details) and details.shortfalls[0] is none) {
+    return none
+  }
+
+  @recipients.size + @unnamed_count()
+}
+
+// A notice has no sender but the server.
+pub fn Message.sender(self) -> read Address? {
+  match @origin {
+    :received(sender, _) => sender
+    :notice(_) => none
+    :postfix | :not_logged => @details?.sender
+  }
 }
 
 // Returns how many recipients it was delivered to.

@@ -13,6 +13,7 @@ pub type Topic =
 pub type Row =
   | recipient(Address)
   | attempt(Attempt)
+  | unnamed              // the recipients that the logs only count
   | notice(MessageId)    // a bounce notice about this message
   | original(MessageId)  // the message that this notice is about
   | stay(StayId)
@@ -82,7 +83,7 @@ pub fn Page.link(self, loaded: Archive, row: Row) -> Topic? {
   }
 
   match row {
-    :recipient(_) => none
+    :recipient(_) | :unnamed => none
     :attempt(Attempt { stay, .. }) | :stay(stay) => :stay(Place { message: @message(), stay })
     :notice(id) | :original(id) => :message(id)
     :line(line) => {
@@ -139,6 +140,8 @@ fn message_rows(shown: Message, folded: Set<Address>) -> List<Row> {
         or every attempt in recipient.attempts { result.has(:attempt(attempt)) })
   }
 
+  claim result.has(:unnamed) == (shown.unnamed_count() > 0)
+
   // There's a link to each of the message's notices and stays, and to its original, and no others.
   claim every id: MessageId { result.has(:notice(id)) == shown.notices.has(id) }
   claim every id: MessageId { result.has(:original(id)) == (shown.origin == :notice(id)) }
@@ -151,6 +154,7 @@ fn message_rows(shown: Message, folded: Set<Address>) -> List<Row> {
     for attempt in recipient.attempts { rows.push(:attempt(attempt)) }
   }
 
+  if shown.unnamed_count() > 0 { rows.push(:unnamed) }
   for notice in shown.notices { rows.push(:notice(notice)) }
   if shown.origin is :notice(about) { rows.push(:original(about)) }
   for stay in 0..shown.stays.size { rows.push(:stay(stay)) }

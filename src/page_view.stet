@@ -73,8 +73,13 @@ fn heading(loaded: Archive, id: MessageId) {
   ui.styled_text([wording.badge(shown.outcome()), subject], wraps: false)
   details = wording.reach_and_time(loaded, id)
   ui.styled_text([details, Run { text: "from {wording.sender(shown)}" }], wraps: false)
-  if shown.origin is :not_logged {
+  if shown.total() is none {
     ui.text("The logs don't list its recipients, so there may have been others.", style: muted)
+  } else if shown.total() == shown.reached_count() and shown.may_have_others() {
+    ui.text(
+      "The logs don't show that Postfix is done with it, so there may be others.",
+      style: muted,
+    )
   }
 }
 
@@ -82,6 +87,13 @@ fn row_item(loaded: Archive, current: Page, row: Row, is_narrow: Bool) {
   match row {
     :recipient(address) => recipient_item(loaded, current, address)
     :attempt(attempt) => attempt_item(loaded, attempt, is_narrow)
+    :unnamed => {
+      count = loaded.messages[current.message()].unnamed_count()
+      ui.styled_text([
+        wording.badge(:unknown),
+        Run { text: "{count} more, not named in these logs" },
+      ])
+    }
     :notice(id) =>
       message_link(loaded, id, "Bounce notice to {wording.recipients(loaded.messages[id])}")
     :original(id) => message_link(loaded, id, "It's about: {wording.subject(loaded.messages[id])}")

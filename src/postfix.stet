@@ -1,5 +1,5 @@
 // Reads one line of a log that Postfix writes to: TIME HOST PROGRAM: TEXT
-import ./entry { Entry, Event, QueueNumber, first_word }
+import ./entry { Address, Answer, Attempt, Entry, Event, QueueNumber, first_word }
 
 // Postfix writes this in place of a number before it has accepted a message.
 const no_number = "NOQUEUE"
@@ -33,5 +33,57 @@ fn number_in(word: Str) -> QueueNumber? {
 fn event_in(text: Str) -> Event {
   if text == "removed" { return :removed }
   if text.starts_with("client=") or text.starts_with("uid=") { return :arrived }
+  if text.strip_prefix("message-id=") is some(id) { return :identified(id) }
+  if text.starts_with("from=") { return count_in(text) else :remark }
+  if text.starts_with("to=") and attempt_in(text) is some(attempt) { return :attempt(attempt) }
   :remark
+}
+
+// from=<…>, size=…, nrcpt=N (queue active)
+fn count_in(text: Str) -> Event? {
+  (sender, fields) = try address_after("from=", text)
+  if not fields.starts_with(", size=") { return none }
+  (digits, _) = first_word(try field(fields, ", nrcpt="))
+  :counted(sender, try Size.of(try digits.parse_digits(10)))
+}
+
+// to=<…>, relay=…, …, status=WORD (REPLY)
+fn attempt_in(text: Str) -> Attempt? {
+  // The reply is set apart first, so that none of its words can be taken for a field.
+  (head, some(status)) = text.cut_text(", status=") else return none
+  (word, some(in_parentheses)) = status.cut_text(" (") else return none
+  reply = try in_parentheses.strip_suffix(")")
+  (to, fields) = try address_after("to=", head)
+  relay = field(fields, ", relay=") else ""
+  Attempt { recipients: [to], answer: try answer_for(word), via: relay, reply }
+}
+
+table answer_for(word: Str) -> Answer? {
+  "sent"     => :delivered
+  "deferred" => :deferred
+  "bounced"  => :failed
+  else       => none
+}
+
+// Returns what's between this label and the next comma.
+fn field(fields: Str, label: Str) -> Str? { (try fields.cut_text(label).1).cut(',').0 }
+
+// Reads a label and an address in angle brackets, and returns the address and what follows it.
+fn address_after(label: Str, text: Str) -> (Address, Str)? {
+  inside = try (try text.strip_prefix(label)).strip_prefix("<")
+  start = try end_of_quotes(inside)
+  end = start + (try inside[start..].find('>'))
+  (entry.address(if end == 0 { "<>" } else { inside[..end] }), inside[end + 1..])
+}
+
+// A mailbox that's in quotes may hold anything, even a `>`. Returns 0 if there are no quotes.
+fn end_of_quotes(text: Str) -> Size? {
+  if not text.starts_with(`"`) { return 0 }
+  var at = 1
+  while text.get(at) is some(byte) {
+    if byte == '"' { return at + 1 }
+    at += if byte == '\\' { 2 } else { 1 }
+  }
+
+  none
 }

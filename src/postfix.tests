@@ -44,7 +44,53 @@ test "client= and uid= begin a message" {
   expect event_after_number(each("client=mx[192.0.2.7]", "uid=1000 from=<ann>")) is :arrived
 }
 
+test "a message-id is kept as it was written" {
+  expect event_after_number("message-id=<Lake@Aunt.example>") == :identified("<Lake@Aunt.example>")
+}
+
+test "a count gives the sender and the number of recipients" {
+  (written, sender) = each(
+    ("May@AUNT.example", "May@aunt.example"),
+    ("", "<>"),
+    (`"a\">, size=1, nrcpt=9 "@far`, `"a\">, size=1, nrcpt=9 "@far`),
+  )
+  expect event_after_number("from=<{written}>, size=900, nrcpt=12{each("", " (queue active)")}")
+    == :counted(Address(sender), 12)
+}
+
+test "a status is an attempt via its relay" {
+  (word, answer) = each(("sent", Answer.delivered), ("deferred", :deferred), ("bounced", :failed))
+  fields = "relay=mx[192.0.2.7]:25, conn_use=2, delay=1.8, dsn=2.0.0"
+  expect event_after_number("to=<Ann@HOME>, {fields}, status={word} (said: 250 (at last))")
+    == :attempt(Attempt {
+      recipients: [Address("Ann@home")],
+      answer,
+      via: "mx[192.0.2.7]:25",
+      reply: "said: 250 (at last)",
+    })
+}
+
+test "a mailbox in quotes can't stand in for a field" {
+  expect event_after_number(`to=<"a>, relay=local"@far>, relay=mx, status=sent (ok)`)
+      is :attempt(attempt)
+    and attempt.recipients == [Address(`"a>, relay=local"@far`)]
+    and attempt.via == "mx"
+}
+
 test "anything else after the number is only a remark" {
-  text = each("", "removed later", "host mx said: 451 client=x", "hold: header X: removed")
+  text = each(
+    "",
+    "removed later",
+    "host mx said: 451 to=<ann>, relay=local, status=sent (ok)",
+    "hold: header X: client=x",
+    "resent-message-id=<lake@aunt.example>",
+    "from=<may>, size=900",
+    "from=<may>, size=900, nrcpt=-1",
+    "from=<may>, size=900, nrcpt=99999999999999999999",
+    "to=<ann>, relay=mx, status=deliverable (250 ok)",
+    "to=<ann>, relay=mx, status=sent (250 Ok: queued as 7B",
+    "to=<ann, relay=mx, status=sent (250 <ann> ok)",
+    `to=<"ann>, relay=mx, status=deferred (451 ">, relay=mx, status=sent (ok))`,
+  )
   expect event_after_number(text) is :remark
 }

@@ -1,14 +1,33 @@
 // Works out a message's recipients and their attempts, once all of its lines are known.
 import ./entry { Address, Entry }
 import ./evidence
+import ./headcount
 import ./logs { Line }
-import ./message { Attempt, AttemptResult, LineId, Message, StayId }
+import ./message { Attempt, AttemptResult, Details, LineId, Message, StayId }
 
 // One line of one stay. `onward` is the stay that the line sends its recipients to, or else `stay`.
 data Step { line: LineId, stay: StayId, onward: StayId }
 
 pub fn fill_in(edit found: Message, lines: [Line]) {
   for step in steps_of(found, lines) { record(edit found, lines[step.line].entry, step) }
+  if found.stays.any(stay => stay.lines.any(line => lines[line].entry.is_postfix)) {
+    found.set_details(details_of(found, lines))
+  }
+}
+
+fn details_of(found: Message, lines: [Line]) -> Details {
+  var details = Details { shortfalls: found.stays.map(stay => headcount.shortfall(lines, stay)) }
+  for stay in found.stays {
+    for line in stay.lines {
+      match lines[line].entry.event {
+        :identified(id) if details.message_id is none => details.message_id = id
+        :counted(sender, _) if details.sender is none => details.sender = sender
+        else => {}
+      }
+    }
+  }
+
+  details
 }
 
 // Returns the message's lines in the order in which they take effect.
@@ -84,7 +103,7 @@ fn record(edit found: Message, logged: Entry, step: Step) {
       recorded = Attempt { line: step.line, result: result_of(attempt.answer), stay: step.onward }
       found.add_attempt_for_all(attempt.recipients, recorded)
     }
-    :removed | :arrived | :remark => {}
+    :removed | :arrived | :identified(_) | :counted(_, _) | :remark => {}
   }
 }
 

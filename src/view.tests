@@ -679,6 +679,90 @@ test "both warnings are shown together" {
     == [overlap_words, "1 line couldn't be read, so a history may be incomplete."]
 }
 
+// The two rows of each message in the list.
+fn listed(take log: Logs, keys: Str = "") -> List<Text> {
+  rows = rows_after(log, [keys], (120, 40))
+  copy rows[2..rows.size - 1]
+}
+
+// The rows of the page that these keys open, without the help.
+fn opened(take log: Logs, keys: Str = "\r") -> List<Text> {
+  rows = rows_after(log, [keys], (160, 40))
+  copy rows[..rows.size - 1]
+}
+
+const one_unnamed = "? unknown    1 more, not named in these logs"
+
+const other_servers = """
+  09:00:00 pickup A1: uid=1000 from=<ann>
+  09:00:00 qmgr A1: from=<ann@home.example>, size=900, nrcpt=2 (queue active)
+  09:00:01 smtpd B2: client=mx.town.example[192.0.2.9]
+  09:00:01 qmgr B2: from=<joe@town.example>, size=700, nrcpt=1 (queue active)
+  09:00:02 smtp A1: to=<may@aunt.example>, relay=mx.aunt.example[192.0.2.7]:25, dsn=2.0.0, status=sent (250 relay=localhost[127.0.0.1] Ok: queued as B2)
+  09:00:03 smtp A1: to=<leo@cousin.example>, relay=mx.cousin.example[192.0.2.8]:25, dsn=4.0.0, status=deferred (host said: 451 to=<bob@home.example>, status=sent (ok))
+  """
+
+test "what other servers say changes no outcome, and makes no link" {
+  log = postfix_log(other_servers)
+  expect listed(log) == [
+    "? unknown    joe@town.example → (recipients not logged)",
+    "  0 of 1     2027-01-04 09:00:01  (no subject)",
+    "? unknown    ann@home.example → may@aunt.example, leo@cousin.example",
+    "  1 of 2     2027-01-04 09:00:00  (no subject)",
+  ]
+  expect opened(log)[2..] == [one_unnamed, "→ Queued as B2  2 lines, not seen leaving"]
+  expect opened(log, "{down}\r").filter(row => not row.starts_with(" "))[1..] == [
+    "✓ delivered  may@aunt.example",
+    "? unknown    leo@cousin.example  the logs end before an outcome",
+    "→ Queued as A1  4 lines, not seen leaving",
+  ]
+  expect listed(log, "/bob\r") == ["No message matches."]
+  expect listed(log, "/joe\r") == listed(log)[..2]
+}
+
+const family = """
+  09:00:00 qmgr A1: from=<may@aunt.example>, size=900, nrcpt=3 (queue active)
+  09:00:01 local A1: to=<ann@home.example>, orig_to=<family@home.example>, relay=local, dsn=2.0.0, status=sent (delivered to mailbox)
+  09:00:01 local A1: to=<bob@home.example>, orig_to=<family@home.example>, relay=local, dsn=2.0.0, status=sent (delivered to mailbox)
+  09:05:00 postsuper A1: removed
+  09:05:00 postsuper Deleted: 1 message
+  """
+
+test "a Postfix message is delivered only once it has left, with a count that it has met" {
+  (count, first, last, badge, reach) = each(
+    (3, 0, 5, "? unknown  ", "2 of 3"),
+    (2, 0, 5, "✓ delivered", "2 of 2"),
+    (2, 0, 3, "? unknown  ", "2 of 2"),
+    (3, 1, 5, "? unknown  ", "2 of ?"),
+  )
+  log = postfix_log(family.replace("nrcpt=3", "nrcpt={count}").lines()[first..last].join("\n"))
+  expect listed(log) is [top, below] and top.starts_with(badge) and below.starts_with("  {reach} ")
+  expect opened(log).has(one_unnamed) == (reach == "2 of 3")
+  expect opened(log)[2].contains("Postfix is done") == (last == 3)
+}
+
+test "a retry doesn't count the recipients again, and a message-id stands in for the subject" {
+  log = postfix_log("""
+    09:00:00 cleanup A1: message-id=<lake@aunt.example>
+    09:00:00 qmgr A1: from=<>, size=900, nrcpt=3 (queue active)
+    09:00:01 smtp A1: to=<leo@far>, relay=none, status=deferred (Connection refused)
+    09:10:00 qmgr A1: from=<>, size=900, nrcpt=3 (queue active)
+    09:10:01 smtp A1: to=<leo@far>, relay=mx[192.0.2.8]:25, status=sent (250 ok)
+    """)
+  expect opened(log) == [
+    "? unknown    <lake@aunt.example>",
+    "  1 of 3     2027-01-04 09:00:00  from <>",
+    "✓ delivered  leo@far",
+    "    2027-01-04 09:00:01  A1  deferred via none",
+    "                             Connection refused",
+    "    2027-01-04 09:10:01  A1  delivered via mx[192.0.2.8]:25",
+    "                             250 ok",
+    "? unknown    2 more, not named in these logs",
+    "→ Queued as A1  5 lines, not seen leaving",
+  ]
+  expect opened(log, "\r{down.repeat(3)}\r") == opened(log)
+}
+
 test "no keys or clicks break a screen of any size" (
   choices: List<u8>,
   columns: u8,

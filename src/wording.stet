@@ -20,11 +20,8 @@ pub fn badge(outcome: Outcome) -> Run {
 }
 
 pub fn sender(shown: Message) -> Text {
-  match shown.origin {
-    :received(address, _) => "{address}"
-    :notice(_) => "(this server)"
-    :not_logged => "(sender not logged)"
-  }
+  if shown.origin is :notice(_) { return "(this server)" }
+  if shown.sender() is some(address) { "{address}" } else { "(sender not logged)" }
 }
 
 pub fn recipients(shown: Message) -> Text {
@@ -34,17 +31,22 @@ pub fn recipients(shown: Message) -> Text {
 
 pub fn subject(shown: Message) -> Text {
   match shown.origin {
-    :received(_, written) => if written.is_blank() { "(no subject)" } else { written }
+    :received(_, written) => or_no_subject(written)
+    :postfix => or_no_subject(shown.details?.message_id else "")
     :notice(_) => "Bounce notice"
     :not_logged => "(its arrival isn't in these logs)"
   }
+}
+
+fn or_no_subject(written: Str) -> Text {
+  if written.is_blank() { "(no subject)" } else { written }
 }
 
 // Says how many recipients it reached, as in "1 of 2", and when it was first seen. It goes on the
 // row below a badge, and lines up with what follows that.
 pub fn reach_and_time(loaded: Archive, id: MessageId) -> Run {
   shown = loaded.messages[id]
-  total = if shown.origin is :not_logged { "?" } else { "{shown.recipients.size}" }
+  total = if shown.total() is some(count) { "{count}" } else { "?" }
   reach = "  {shown.reached_count()} of {total} ".pad_end(badge_width)
   Run { text: "{reach}{loaded.first_seen(id).wall_clock()}  ", style: muted }
 }

@@ -1,0 +1,29 @@
+// Postfix counts a message's recipients, but only names each one when it tries them.
+import ./entry { Address }
+import ./logs { Line }
+import ./message { Stay }
+
+// Returns how many recipients are counted under this number and not named, if it has a count.
+pub fn shortfall(lines: [Line], stay: Stay) -> Size? {
+  counted = try largest_count(lines, stay)
+  max(counted - named(lines, stay).size, 0)
+}
+
+fn largest_count(lines: [Line], stay: Stay) -> Size? {
+  var largest: Size? = none
+  for id in stay.lines {
+    if lines[id].entry.event is :counted(_, count) { largest = max(count, largest else 0) }
+  }
+
+  largest
+}
+
+// Returns those who have a status under the number, or were sent on to it.
+fn named(lines: [Line], stay: Stay) -> Set<Address> {
+  var found = Set<Address>()
+  for id in stay.lines {
+    if lines[id].entry.event is :attempt(attempt) { found.extend(attempt.recipients) }
+  }
+
+  found
+}
