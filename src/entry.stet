@@ -24,10 +24,16 @@ pub type Event =
   | arrived                 // It's a new message, and later lines say whose.
   | identified(Text)        // its message-id
   | counted(Address, Size)  // its sender, and how many recipients it has under this number
+  | expired                 // It gave up on everyone who was deferred under this number.
+  | rejected(Rejection)
+  | turned_away(Rejection)  // It was rejected before it had a number, so it's a message of its own.
   | remark                  // It's only listed.
 
 pub data Envelope { sender: Address, recipients: List<Address>, subject: Text = "" }
 pub data Attempt { recipients: List<Address>, answer: Answer, via: Text = "", reply: Text = "" }
+
+// This server's own answer to the sender. If it isn't final, the sender was told to try again.
+pub data Rejection { sender: Address, recipient: Address?, is_final: Bool, reply: Text }
 
 // A message that's `filtered` has passed the spam filter, and carries on under the new number.
 pub type Answer = delivered | deferred | failed | blocked | filtered(QueueNumber)

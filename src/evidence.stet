@@ -72,6 +72,29 @@ pub spec fn is_same_result(recorded: AttemptResult, answer: Answer) -> Bool {
   }
 }
 
+// The line gives this result to those whom it tries.
+pub spec fn has_result(logged: Entry, recorded: AttemptResult) -> Bool {
+  match logged.event {
+    :attempt(attempt) => is_same_result(recorded, attempt.answer)
+    :expired => recorded is :failed
+    :rejected(rejection) | :turned_away(rejection) => if rejection.is_final {
+      recorded is :failed
+    } else {
+      recorded is :deferred
+    }
+    else => false
+  }
+}
+
+// The line is an attempt or a rejection for this address.
+pub spec fn names(logged: Entry, address: Address) -> Bool {
+  match logged.event {
+    :attempt(attempt) => attempt.recipients.has(address)
+    :rejected(rejection) | :turned_away(rejection) => rejection.recipient == address
+    else => false
+  }
+}
+
 pub spec fn first_line(found: Message) -> Int { found.stays[0].lines.first() else -1 }
 
 // The addresses on the message's `received` line, or for a notice, on its `bounce` line.

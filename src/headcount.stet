@@ -5,6 +5,8 @@ import ./message { Stay }
 
 // Returns how many recipients are counted under this number and not named, if it has a count.
 pub fn shortfall(lines: [Line], stay: Stay) -> Size? {
+  // It's for that one recipient.
+  if lines[stay.lines[0]].entry.event is :turned_away(_) { return 0 }
   counted = try largest_count(lines, stay)
   max(counted - named(lines, stay).size, 0)
 }

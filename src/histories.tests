@@ -188,6 +188,31 @@ test "Postfix's lines are joined by number, from an arrival to a removal" {
   expect messages.map(lines_of) == [[[0, 2]], [[1]], [[3, 4]], [[5]]]
 }
 
+test "a message expires for those whose last status under that number is deferred" {
+  messages = postfix_messages("""
+    09:00:00 smtpd A1: reject: RCPT from mx[192.0.2.7]: 450 Wait; from=<may> to=<zoe> proto=ESMTP
+    09:00:01 smtp A1: to=<ann>, relay=none, status=deferred (no answer)
+    09:00:01 smtp A1: to=<bob>, relay=none, status=deferred (no answer)
+    09:00:01 smtp A1: to=<leo>, relay=none, status=deferred (no answer)
+    09:10:00 smtp A1: to=<ann>, relay=mx, status=sent (250 ok)
+    09:10:00 smtp A1: to=<bob>, relay=none, status=deferred (no answer)
+    23:00:00 qmgr A1: from=<may>, status=expired, returned to sender
+    23:10:00 qmgr A1: from=<may>, status=expired, returned to sender
+    """)
+  expect fates(messages[0]) == [:put_off, :delivered, :refused, :refused]
+  expect messages[0].recipients.map((_, one) => one.attempts.map(attempt => attempt.line))
+    == [[0], [1, 4], [2, 5, 6], [3, 6]]
+}
+
+test "a message that's turned away leaves the number NOQUEUE to the program's own layout" {
+  log = log_of([
+    "NOQUEUE received from=may to=ann",
+    "mail postfix/smtpd: NOQUEUE: reject: RCPT from mx[192.0.2.7]: 550 No; from=<joe> to=<ann>",
+    "NOQUEUE delivered to=ann",
+  ])
+  expect outcomes(assemble(log.lines)) == [:delivered, :failed]
+}
+
 fn expect_same(found: Message, story: Story) {
   expect found.outcome().name == story.outcome.name
   expect found.stays.map(stay => ("{stay.number}", stay.lines, stay.has_left))

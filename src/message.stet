@@ -12,6 +12,8 @@ pub table Fate | outcome: Outcome {
   delivered    | :delivered
   refused      | :failed
   blocked      | :failed
+  rejected     | :failed   // by this server
+  put_off      | :unknown  // This server told the sender to try again.
   dropped      | :unknown  // It left the queue, and the logs don't say how it ended.
   waiting      | :unknown
 }
@@ -27,7 +29,8 @@ pub type Origin =
 pub data Stay { number: QueueNumber, lines: List<LineId>, has_left: Bool = false }
 
 // `stay` is the one that the recipient's copy is in afterward, which is a new one after the filter.
-pub data Attempt { line: LineId, result: AttemptResult, stay: StayId }
+// A rejection is this server's own answer to the sender.
+pub data Attempt { line: LineId, result: AttemptResult, stay: StayId, is_rejection: Bool = false }
 
 pub type AttemptResult = delivered | deferred | failed | blocked | filtered
 
@@ -136,7 +139,9 @@ pub fn Message.stay_with(self, number: QueueNumber, line: LineId) -> StayId? {
 pub fn Message.fate(self, recipient: Recipient) -> Fate {
   claim (result.outcome is :delivered) == ended_in_success(recipient.attempts)
   claim (result.outcome is :failed) == ended_in_failure(recipient.attempts)
-  claim if result.outcome is :unknown {
+  claim (result is :put_off)
+    == (recipient.attempts.last() is some(last) and last.result is :deferred and last.is_rejection)
+  claim if result.outcome is :unknown and result is not :put_off {
     (result is :dropped)
       == @stays[recipient.attempts.last()?.stay else recipient.first_stay].has_left
   }
@@ -144,8 +149,9 @@ pub fn Message.fate(self, recipient: Recipient) -> Fate {
   last = recipient.attempts.last() else return unfinished_fate(@stays[recipient.first_stay])
   match last.result {
     :delivered => :delivered
-    :failed => :refused
+    :failed => if last.is_rejection { :rejected } else { :refused }
     :blocked => :blocked
+    :deferred if last.is_rejection => :put_off
     :deferred | :filtered => unfinished_fate(@stays[last.stay])
   }
 }

@@ -3,7 +3,7 @@ import extra/term_ui as ui
 import extra/tui { Run, Style }
 import ./app { App }
 import ./archive { Archive }
-import ./entry { Address }
+import ./entry { Address, Event }
 import ./histories { Place }
 import ./logs { Source }
 import ./message { Attempt, Fate, MessageId, Stay }
@@ -26,7 +26,7 @@ fn show_page(edit app: App, is_narrow: Bool) {
   heading(loaded, current.message())
   if current.topic is :stay(place) {
     stay = loaded.stay(place)
-    ui.label("Queue number {stay.number}: {stay_summary(stay)}", style: strong)
+    ui.label("Queue number {stay.number}: {stay_summary(loaded, stay)}", style: strong)
   }
 
   ui.separator()
@@ -122,13 +122,40 @@ table explanation(fate: Fate) -> Str {
   :delivered => ""
   :refused   => "the server gave up"
   :blocked   => "stopped by the spam filter"
+  :rejected  => "this server refused it"
+  :put_off   => "the sender was told to try again"
   :dropped   => "it left the queue with no outcome logged"
   :waiting   => "the logs end before an outcome"
 }
 
 fn attempt_item(loaded: Archive, attempt: Attempt, is_narrow: Bool) {
   logged = loaded.logs.lines[attempt.line].entry
-  :attempt(details) = logged.event else panic("an attempt comes from an attempt's line")
+  (what, reply) = words_for(logged.event)
+  time_and_number = "{logged.at.wall_clock()}  {logged.queue}"
+  ui.row(gap: 2, padding: (4, 0), () => {
+    if not is_narrow { ui.label(time_and_number, style: muted) }
+    ui.column(width: :fill, () => {
+      if is_narrow { ui.text(time_and_number, style: muted) }
+      ui.text(what)
+      if not reply.is_empty() { ui.text(reply, style: muted) }
+    })
+  })
+}
+
+// Returns what an attempt's line says happened, and the reply.
+fn words_for(event: Event) -> (Text, Text) {
+  if event is :expired { return ("failed: it waited too long, and expired", "") }
+  if event is :rejected(rejection) | :turned_away(rejection) {
+    what = if rejection.is_final {
+      "failed: {explanation(:rejected)}"
+    } else {
+      "deferred: {explanation(:put_off)}"
+    }
+
+    return (what, rejection.reply)
+  }
+
+  :attempt(details) = event else panic("an attempt comes from a line that tries someone")
   via = if details.via.is_empty() { "" } else { " via {details.via}" }
   what = match details.answer {
     :delivered => "delivered{via}"
@@ -138,15 +165,7 @@ fn attempt_item(loaded: Archive, attempt: Attempt, is_narrow: Bool) {
     :filtered(number) => "passed the spam filter{via} → {number}"
   }
 
-  time_and_number = "{logged.at.wall_clock()}  {logged.queue}"
-  ui.row(gap: 2, padding: (4, 0), () => {
-    if not is_narrow { ui.label(time_and_number, style: muted) }
-    ui.column(width: :fill, () => {
-      if is_narrow { ui.text(time_and_number, style: muted) }
-      ui.text(what)
-      if not details.reply.is_empty() { ui.text(details.reply, style: muted) }
-    })
-  })
+  (what, details.reply)
 }
 
 fn message_link(loaded: Archive, id: MessageId, title: Str) {
@@ -156,14 +175,26 @@ fn message_link(loaded: Archive, id: MessageId, title: Str) {
 
 fn stay_link(loaded: Archive, place: Place) {
   stay = loaded.stay(place)
-  title = if place.stay == 0 { "Queued as" } else { "Renumbered by the spam filter as" }
+  title = if was_turned_away(loaded, stay) {
+    "Logged as"
+  } else if place.stay == 0 {
+    "Queued as"
+  } else {
+    "Renumbered by the spam filter as"
+  }
+
   ui.styled_text([
     Run { text: "→ {title} {stay.number}", style: link },
-    Run { text: "  {stay_summary(stay)}", style: muted },
+    Run { text: "  {stay_summary(loaded, stay)}", style: muted },
   ])
 }
 
-fn stay_summary(stay: Stay) -> Text {
+fn was_turned_away(loaded: Archive, stay: Stay) -> Bool {
+  loaded.logs.lines[stay.lines[0]].entry.event is :turned_away(_)
+}
+
+fn stay_summary(loaded: Archive, stay: Stay) -> Text {
+  if was_turned_away(loaded, stay) { return "1 line, never queued" }
   ending = if stay.has_left { "left the queue" } else { "not seen leaving" }
   "{stay.lines.size.with_noun("line", "lines")}, {ending}"
 }

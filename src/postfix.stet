@@ -1,5 +1,5 @@
 // Reads one line of a log that Postfix writes to: TIME HOST PROGRAM: TEXT
-import ./entry { Address, Answer, Attempt, Entry, Event, QueueNumber, first_word }
+import ./entry { Address, Answer, Attempt, Entry, Event, QueueNumber, Rejection, first_word }
 
 // Postfix writes this in place of a number before it has accepted a message.
 const no_number = "NOQUEUE"
@@ -18,6 +18,12 @@ pub fn parse(line: Str) -> Entry? {
   if not program.starts_with("postfix") { return none }
   (word, after_word) = text.trim_start().cut(':')
   rest = (try (try after_word).strip_prefix(" ")).trim_end()
+  if word == no_number {
+    rejection = try rejection_in(rest)
+    if rejection.recipient is none { return none }
+    return Entry { at, queue: QueueNumber(word), event: :turned_away(rejection), is_postfix: true }
+  }
+
   queue = try number_in(word)
   event = event_in(rest)
   Entry { at, queue, event, is_postfix: event is not :removed }
@@ -34,14 +40,17 @@ fn event_in(text: Str) -> Event {
   if text == "removed" { return :removed }
   if text.starts_with("client=") or text.starts_with("uid=") { return :arrived }
   if text.strip_prefix("message-id=") is some(id) { return :identified(id) }
-  if text.starts_with("from=") { return count_in(text) else :remark }
+  if text.starts_with("from=") { return count_or_expiry_in(text) else :remark }
   if text.starts_with("to=") and attempt_in(text) is some(attempt) { return :attempt(attempt) }
+  if rejection_in(text) is some(rejection) { return :rejected(rejection) }
   :remark
 }
 
 // from=<…>, size=…, nrcpt=N (queue active)
-fn count_in(text: Str) -> Event? {
+// from=<…>, status=expired, returned to sender
+fn count_or_expiry_in(text: Str) -> Event? {
   (sender, fields) = try address_after("from=", text)
+  if fields.starts_with(", status=expired") { return :expired }
   if not fields.starts_with(", size=") { return none }
   (digits, _) = first_word(try field(fields, ", nrcpt="))
   :counted(sender, try Size.of(try digits.parse_digits(10)))
@@ -63,6 +72,21 @@ table answer_for(word: Str) -> Answer? {
   "deferred" => :deferred
   "bounced"  => :failed
   else       => none
+}
+
+// reject: STAGE from CLIENT: REPLY; from=<…> to=<…> proto=… helo=<…>
+fn rejection_in(text: Str) -> Rejection? {
+  body = try text.trim_prefix("milter-").strip_prefix("reject: ")
+
+  // The reply may quote another server, so only the last such fields are Postfix's own.
+  (head, some(_)) = body.cut_last_text("; from=<") else return none
+  (sender, after_sender) = try address_after("from=", body[head.size + "; ".size..])
+  to = address_after(" to=", after_sender)
+
+  // A check on the content quotes the header or the line instead, and has its reply at the end.
+  is_about_content = first_word(body).0 is "header" | "body" | "mime-error"
+  reply = (if is_about_content { to?.1 else after_sender } else { head }).cut_text(": ").1 else ""
+  Rejection { sender, recipient: to?.0, is_final: reply.starts_with("5"), reply }
 }
 
 // Returns what's between this label and the next comma.

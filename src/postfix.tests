@@ -77,6 +77,47 @@ test "a mailbox in quotes can't stand in for a field" {
     and attempt.via == "mx"
 }
 
+test "a message's expiry is read" {
+  expect event_after_number("from=<may>, status=expired{each("", ", returned to sender")}")
+    is :expired
+}
+
+test "a rejection is final if its own code begins with 5" {
+  (start, reply, is_final) = each(
+    ("reject: RCPT from mx[192.0.2.7]", "550 5.1.1 <ann@home>: User unknown", true),
+    ("reject: RCPT from 5.example[2001:db8::5]:5025", "450 4.2.0 <ann@home>: 550", false),
+    ("reject: RCPT from mx[192.0.2.7]", "450 mx said: 550; from=<joe> to=<bob> proto=SMTP", false),
+    ("milter-reject: END-OF-MESSAGE from mx[192.0.2.7]", "5.7.1 Spam message rejected", true),
+    ("milter-reject: END-OF-MESSAGE from mx[192.0.2.7]", "4.7.1 Try again later", false),
+  )
+  text = "{start}: {reply}; from=<may@FAR> to=<ann@HOME> proto=ESMTP helo=<mx>"
+  expected = Rejection {
+    sender: Address("may@far"),
+    recipient: Address("ann@home"),
+    is_final,
+    reply,
+  }
+
+  expect event_after_number(text) == :rejected(expected)
+  expect entry_in("NOQUEUE: {text}")?.event == :turned_away(expected)
+}
+
+test "a check on the content has its code at the end, after the header that it quotes" {
+  quoted = "header Subject: 450 prizes from mx[192.0.2.7]"
+  fields = "from=<may> to=<ann>{each("", " proto=ESMTP helo=<mx>")}"
+  expect event_after_number("reject: {quoted}; {fields}: 5.7.1 No") is :rejected(rejection)
+    and rejection.is_final
+    and rejection.reply == "5.7.1 No"
+}
+
+test "a rejection with no recipient gives the sender, but makes no message of its own" {
+  text = "reject: DATA from mx[192.0.2.7]: 550 5.5.3 No; from=<may> proto=ESMTP helo=<mx>"
+  expect event_after_number(text) is :rejected(rejection)
+    and rejection.sender == Address("may")
+    and rejection.recipient is none
+  expect entry_in("NOQUEUE: {each(text, "reject: CONNECT from mx[192.0.2.7]: 554 No")}") is none
+}
+
 test "anything else after the number is only a remark" {
   text = each(
     "",
@@ -84,6 +125,7 @@ test "anything else after the number is only a remark" {
     "host mx said: 451 to=<ann>, relay=local, status=sent (ok)",
     "hold: header X: client=x",
     "resent-message-id=<lake@aunt.example>",
+    "reject_warning: RCPT from mx[192.0.2.7]: 550 No; from=<may> to=<ann> proto=ESMTP",
     "from=<may>, size=900",
     "from=<may>, size=900, nrcpt=-1",
     "from=<may>, size=900, nrcpt=99999999999999999999",

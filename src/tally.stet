@@ -3,13 +3,13 @@ import ./entry { Address, Entry }
 import ./evidence
 import ./headcount
 import ./logs { Line }
-import ./message { Attempt, AttemptResult, Details, LineId, Message, StayId }
+import ./message { Attempt, AttemptResult, Details, LineId, Message, Stay, StayId }
 
 // One line of one stay. `onward` is the stay that the line sends its recipients to, or else `stay`.
 data Step { line: LineId, stay: StayId, onward: StayId }
 
 pub fn fill_in(edit found: Message, lines: [Line]) {
-  for step in steps_of(found, lines) { record(edit found, lines[step.line].entry, step) }
+  for step in steps_of(found, lines) { record(edit found, lines, step) }
   if found.stays.any(stay => stay.lines.any(line => lines[line].entry.is_postfix)) {
     found.set_details(details_of(found, lines))
   }
@@ -22,6 +22,8 @@ fn details_of(found: Message, lines: [Line]) -> Details {
       match lines[line].entry.event {
         :identified(id) if details.message_id is none => details.message_id = id
         :counted(sender, _) if details.sender is none => details.sender = sender
+        :rejected(rejection) | :turned_away(rejection) if details.sender is none =>
+          details.sender = rejection.sender
         else => {}
       }
     }
@@ -56,22 +58,23 @@ fn stays_entered(found: Message, lines: [Line]) -> Map<LineId, StayId> {
   entered
 }
 
-fn record(edit found: Message, logged: Entry, step: Step) {
-  spec is_listed_as_own = logged.queue == (old found).stays[step.stay].number
+fn record(edit found: Message, lines: [Line], step: Step) {
+  spec said = lines[step.line].entry
+  spec is_listed_as_own = said.queue == (old found).stays[step.stay].number
 
   // A received line, or a notice's bounce line, adds just the recipients that the message didn't
   // have. They wait under that number, and haven't been tried yet.
-  claim if logged.event is :received(envelope) {
+  claim if said.event is :received(envelope) {
     message.has_added(old found.recipients, found.recipients, envelope.recipients, step.stay)
   }
 
-  claim if logged.event is :bounce(_, addresses) and not is_listed_as_own {
+  claim if said.event is :bounce(_, addresses) and not is_listed_as_own {
     message.has_added(old found.recipients, found.recipients, addresses, step.stay)
   }
 
   // An attempt becomes the last one for each of its recipients, with the result that the line
   // gives.
-  claim if logged.event is :attempt(attempt) and is_listed_as_own {
+  claim if said.event is :attempt(attempt) and is_listed_as_own {
     every address in attempt.recipients {
       found.recipients.get(address) is some(recipient)
         and recipient.attempts.last() is some(last)
@@ -81,20 +84,22 @@ fn record(edit found: Message, logged: Entry, step: Step) {
     }
   }
 
-  // No line takes a recipient away, or changes the attempts of one that it doesn't name.
+  // No line takes a recipient away, or changes the attempts of one that it doesn't try.
   claim every address, recipient in old found.recipients {
-    (logged.event is :attempt(attempt) and is_listed_as_own and attempt.recipients.has(address))
-      or found.recipients.get(address) == recipient
+    (is_listed_as_own and may_try(said, address)) or found.recipients.get(address) == recipient
   }
 
   // No attempt is recorded but the one that the line gives.
   claim every address, recipient in found.recipients {
     every attempt in recipient.attempts {
-      (attempt.line == step.line and is_tried(logged, address, attempt.result))
+      (attempt.line == step.line
+          and may_try(said, address)
+          and evidence.has_result(said, attempt.result))
         or ((old found.recipients).get(address) is some(had) and had.attempts.has(attempt))
     }
   }
 
+  logged = lines[step.line].entry
   is_own = logged.queue == found.stays[step.stay].number
   match logged.event {
     :received(envelope) => found.add_recipients(envelope.recipients, step.stay)
@@ -103,14 +108,42 @@ fn record(edit found: Message, logged: Entry, step: Step) {
       recorded = Attempt { line: step.line, result: result_of(attempt.answer), stay: step.onward }
       found.add_attempt_for_all(attempt.recipients, recorded)
     }
+    :expired => {
+      deferred = still_deferred(lines, found.stays[step.stay], step.line)
+      found.add_attempt_for_all(deferred, Attempt {
+        line: step.line,
+        result: :failed,
+        stay: step.stay,
+      })
+    }
+    :rejected(rejection) | :turned_away(rejection) => if rejection.recipient is some(address) {
+      answer: AttemptResult = if rejection.is_final { :failed } else { :deferred }
+      recorded = Attempt { line: step.line, result: answer, stay: step.stay, is_rejection: true }
+      found.add_attempt(address, recorded)
+    }
     :removed | :arrived | :identified(_) | :counted(_, _) | :remark => {}
   }
 }
 
-spec fn is_tried(logged: Entry, address: Address, result: AttemptResult) -> Bool {
-  logged.event is :attempt(attempt)
-    and attempt.recipients.has(address)
-    and evidence.is_same_result(result, attempt.answer)
+spec fn may_try(logged: Entry, address: Address) -> Bool {
+  logged.event is :expired or evidence.names(logged, address)
+}
+
+// Returns those whose last status under this number, before this line, is `deferred`.
+fn still_deferred(lines: [Line], stay: Stay, line: LineId) -> List<Address> {
+  var seen = Set<Address>(), deferred = List<Address>()
+  for id in reverse stay.lines[..stay.lines.partition_point(earlier => earlier < line)] {
+    logged = lines[id].entry
+    if logged.event is :expired { break }
+    :attempt(attempt) = logged.event else continue
+    if logged.queue != stay.number { continue }
+    for address in attempt.recipients {
+      if attempt.answer is :deferred and not seen.has(address) { deferred.push(address) }
+      seen.add(address)
+    }
+  }
+
+  deferred
 }
 
 table result_of(answer: entry.Answer) -> AttemptResult {

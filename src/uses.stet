@@ -33,16 +33,21 @@ pub fn find(lines: [Line]) -> List<Use> {
 // Adds a line to the use that it belongs to, and returns that.
 fn Uses.add(edit self, line: LineId, logged: Entry) -> UseId {
   // A line continues the use that holds its number. If none does, or the line says that a message
-  // was received, it begins a new one.
-  claim if logged.event is not :received(_) | :arrived
+  // was received or turned away, it begins a new one.
+  claim if logged.event is not :received(_) | :arrived | :turned_away(_)
       and (old self).holder(logged.queue) is some(holder) {
     result == holder
   } else {
     result == (old @all).size and @all[result].tie is none
   }
 
-  // A number is free again after `removed`, and not before.
-  claim @holder(logged.queue) == if logged.event is :removed { none } else { result }
+  // A number is free again after `removed`, and not before. A message that's turned away takes
+  // none.
+  claim @holder(logged.queue) == match logged.event {
+    :removed => none
+    :turned_away(_) => (old self).holder(logged.queue)
+    else => some(result)
+  }
 
   // A new number stays with a holder that fits the line, and otherwise begins a use that does.
   claim if logged.event.new_number() is some(number) {
@@ -80,6 +85,11 @@ fn Uses.holder(self, number: QueueNumber) -> UseId? {
 }
 
 fn Uses.place_line(edit self, line: LineId, logged: Entry) -> UseId {
+  if logged.event is :turned_away(_) {
+    @all.push(Use { stay: Stay { number: logged.queue, lines: [line] } })
+    return @all.size - 1
+  }
+
   if logged.event is :received(_) | :arrived { return @start(logged.queue, line, none) }
   holder = @holder(logged.queue) else return @start(logged.queue, line, none)
   @all[holder].stay.lines.push(line)

@@ -763,6 +763,51 @@ test "a retry doesn't count the recipients again, and a message-id stands in for
   expect opened(log, "\r{down.repeat(3)}\r") == opened(log)
 }
 
+const refusals = """
+  09:00:00 smtpd NOQUEUE: reject: RCPT from mx.aunt.example[192.0.2.7]: 550 5.1.1 <granpa@home.example>: Recipient address rejected: User unknown; from=<may@aunt.example> to=<granpa@home.example> proto=ESMTP helo=<mx.aunt.example>
+  09:01:00 smtpd NOQUEUE: reject: RCPT from mx.aunt.example[192.0.2.7]: 450 4.2.0 <ann@home.example>: Recipient address rejected: Greylisted; from=<may@aunt.example> to=<ann@home.example> proto=ESMTP helo=<mx.aunt.example>
+  09:02:00 smtpd A1: client=mx.aunt.example[192.0.2.7]
+  09:02:01 cleanup A1: milter-reject: END-OF-MESSAGE from mx.aunt.example[192.0.2.7]: 5.7.1 Spam message rejected; from=<may@aunt.example> to=<bob@home.example> proto=ESMTP helo=<mx.aunt.example>
+  09:03:00 smtpd A1: client=mx.town.example[192.0.2.9]
+  09:03:00 smtpd A1: reject: RCPT from mx.town.example[192.0.2.9]: 550 5.1.1 <anne@home.example>: Recipient address rejected: User unknown; from=<joe@town.example> to=<anne@home.example> proto=ESMTP helo=<mx.town.example>
+  09:03:01 qmgr A1: from=<joe@town.example>, size=700, nrcpt=2 (queue active)
+  09:03:02 local A1: to=<bob@home.example>, relay=local, dsn=2.0.0, status=sent (delivered to mailbox)
+  """
+
+test "mail that's refused at the door is listed" {
+  log = postfix_log(refusals)
+  expect listed(log) == [
+    "✗ failed     joe@town.example → anne@home.example, bob@home.example",
+    "  1 of 3     2027-01-04 09:03:00  (no subject)",
+    "✗ failed     may@aunt.example → bob@home.example",
+    "  0 of ?     2027-01-04 09:02:00  (no subject)",
+    "? unknown    may@aunt.example → ann@home.example",
+    "  0 of 1     2027-01-04 09:01:00  (no subject)",
+    "✗ failed     may@aunt.example → granpa@home.example",
+    "  0 of 1     2027-01-04 09:00:00  (no subject)",
+  ]
+  expect listed(log, "/may\r") == listed(log)[2..]
+  expect opened(log).filter(row => not row.starts_with(" "))[1..4] == [
+    "✗ failed     anne@home.example  this server refused it",
+    "✓ delivered  bob@home.example",
+    one_unnamed,
+  ]
+  expect opened(log, "{down.repeat(2)}\r")[2]
+    == "? unknown    ann@home.example  the sender was told to try again"
+  expect opened(log, "{down.repeat(3)}\r")[2..] == [
+    "✗ failed     granpa@home.example  this server refused it",
+    "    2027-01-04 09:00:00  NOQUEUE  failed: this server refused it",
+    "                                  550 5.1.1 <granpa@home.example>: Recipient address rejected: User unknown",
+    "→ Logged as NOQUEUE  1 line, never queued",
+  ]
+}
+
+test "each refused message's log lines can be opened" {
+  (row, numbers) = each<(Int, [Int])>((0, [5, 6, 7, 8]), (1, [3, 4]), (2, [2]), (3, [1]))
+  rows = opened(postfix_log(refusals), "{down.repeat(row)}\r{down}\r")
+  expect rows.filter(text => text.starts_with("mail.log")) == numbers.map(n => "mail.log:{n}")
+}
+
 test "no keys or clicks break a screen of any size" (
   choices: List<u8>,
   columns: u8,
