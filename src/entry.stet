@@ -30,18 +30,32 @@ pub type Event =
   | remark                  // It's only listed.
 
 pub data Envelope { sender: Address, recipients: List<Address>, subject: Text = "" }
-pub data Attempt { recipients: List<Address>, answer: Answer, via: Text = "", reply: Text = "" }
+
+pub data Attempt {
+  recipients: List<Address>,
+  answer: Answer,
+  via: Text = "",
+  reply: Text = "",
+  alias: Address? = none,  // Postfix's orig_to, which is the address that the sender used
+}
 
 // This server's own answer to the sender. If it isn't final, the sender was told to try again.
 pub data Rejection { sender: Address, recipient: Address?, is_final: Bool, reply: Text }
 
-// A message that's `filtered` has passed the spam filter, and carries on under the new number.
-pub type Answer = delivered | deferred | failed | blocked | filtered(QueueNumber)
+// A message that's `filtered` has passed the spam filter, and carries on under the new number. One
+// that's `forwarded` carries on in the same way.
+pub type Answer =
+  | delivered
+  | deferred
+  | failed
+  | blocked
+  | filtered(QueueNumber)
+  | forwarded(QueueNumber)
 
 // Returns the number that the event gives to a renumbered message or a bounce notice.
 pub fn Event.new_number(self) -> QueueNumber? {
   match self {
-    :attempt(attempt) => if attempt.answer is :filtered(number) { number } else { none }
+    :attempt(attempt) if attempt.answer is :filtered(number) | :forwarded(number) => number
     :bounce(number, _) => number
     else => none
   }
@@ -56,6 +70,7 @@ pub type Problem =
   | missing_field(Text)
   | bad_recipient
   | same_queue_number
+  | names_own_number
 
 pub fn Problem.explanation(self) -> Text {
   match self {
@@ -67,6 +82,7 @@ pub fn Problem.explanation(self) -> Text {
     :missing_field(name) => "it needs a value for {name}="
     :bad_recipient => "its to= has an empty address"
     :same_queue_number => "its as= has to be a new queue number"
+    :names_own_number => "it gives its own queue number as the new one"
   }
 }
 

@@ -69,6 +69,7 @@ pub spec fn is_same_result(recorded: AttemptResult, answer: Answer) -> Bool {
     :failed => recorded is :failed
     :blocked => recorded is :blocked
     :filtered(_) => recorded is :filtered
+    :forwarded(_) => recorded is :forwarded
   }
 }
 

@@ -20,11 +20,27 @@ fn largest_count(lines: [Line], stay: Stay) -> Size? {
   largest
 }
 
-// Returns those who have a status under the number, or were sent on to it.
+// Returns those who have a status under the number, or were sent on to it and not replaced there.
 fn named(lines: [Line], stay: Stay) -> Set<Address> {
+  replaced = aliases(lines, stay)
   var found = Set<Address>()
   for id in stay.lines {
-    if lines[id].entry.event is :attempt(attempt) { found.extend(attempt.recipients) }
+    :attempt(attempt) = lines[id].entry.event else continue
+    is_status = lines[id].entry.queue == stay.number
+    for address in attempt.recipients {
+      if is_status or not replaced.has(address) { found.add(address) }
+    }
+  }
+
+  found
+}
+
+// Returns each orig_to that's logged under the number.
+pub fn aliases(lines: [Line], stay: Stay) -> Set<Address> {
+  var found = Set<Address>()
+  for id in stay.lines {
+    :attempt(attempt) = lines[id].entry.event else continue
+    if attempt.alias is some(alias) and lines[id].entry.queue == stay.number { found.add(alias) }
   }
 
   found

@@ -213,6 +213,96 @@ test "a message that's turned away leaves the number NOQUEUE to the program's ow
   expect outcomes(assemble(log.lines)) == [:delivered, :failed]
 }
 
+fn passed(to: Str, number: Str) -> Text {
+  "to=<{to}>, relay=localhost[::1]:10024, status=sent (250 Ok: queued as {number})"
+}
+
+test "a new number is a stranger's if it began first, or too long ago, or another use named it" {
+  (before, time, expected) = each<(Str, Str, List<List<List<LineId>>>)>(
+    ("", "09:01:00", [[[0, 2], [1, 2]]]),
+    ("", "08:00:00", [[[0, 2], [1, 2]]]),
+    ("", "09:01:00.000001", [[[0, 2], [2]], [[1]]]),
+    ("09:00:00 smtpd A1: client=mx\n", "09:00:00", [[[0]], [[1]], [[2, 3], [3]]]),
+    ("09:00:00 smtpd B2: client=mx\n", "09:00:00", [[[0, 3], [2, 3]], [[1]]]),
+  )
+  start = "09:00:00 smtpd A1: client=mx\n09:00:00 smtpd B2: client=localhost\n"
+  expect postfix_messages("{start}{before}{time} smtp A1: {passed("ann", "B2")}").map(lines_of)
+    == expected
+}
+
+test "a use belongs to the first to name it, and the next begins one of its own" {
+  messages = postfix_messages("""
+    09:00:00 smtpd A1: client=mx
+    09:00:00 smtpd C3: client=mx
+    09:00:00 smtpd B2: client=localhost
+    09:00:00 smtp C3: {passed("ann", "B2")}
+    09:00:00 smtp A1: {passed("ann", "B2")}
+    09:00:00 qmgr B2: removed
+    """)
+  expect messages.map(lines_of) == [[[0, 4], [4, 5]], [[1, 3], [2, 3]]]
+}
+
+test "a use that's named brings along its own new numbers and notices" {
+  messages = postfix_messages("""
+    09:00:00 smtpd A1: client=mx
+    09:00:01 smtpd B2: client=localhost
+    09:00:01 cleanup C3: message-id=<lake>
+    09:00:01 smtp C3: to=<ann>, relay=mx, status=bounced (550 no)
+    09:00:01 cleanup N4: message-id=<notice>
+    09:00:01 bounce C3: sender non-delivery notification: N4
+    09:00:01 local B2: to=<ann>, relay=local, status=sent (forwarded as C3)
+    09:00:02 smtp A1: {passed("ann", "B2")}
+    """)
+  expect messages.map(lines_of) == [[[0, 7], [1, 6, 7], [2, 3, 5, 6]], [[4, 5]]]
+  expect messages[0].notices == [1] and messages[1].origin == :notice(0)
+  expect messages[0].recipients[Address("ann")].attempts.map(attempt => attempt.line) == [7, 6, 3]
+}
+
+test "a recipient's attempts under a new number follow their own line, however late that is" {
+  messages = postfix_messages("""
+    09:00:00 smtpd A1: client=mx
+    09:05:00 smtp A1: {passed("ann", "B2")}
+    09:05:01 local B2: to=<bob>, relay=local, status=sent (delivered to mailbox)
+    09:10:00 smtp A1: {passed("bob", "B2")}
+    """)
+  expect messages is [only] and fates(only) == [:waiting, :delivered]
+}
+
+// Each recipient, with the lines of their attempts.
+fn attempts_in(found: Message) -> List<(Text, List<LineId>)> {
+  found.recipients.map((address, one) => ("{address}", one.attempts.map(attempt => attempt.line)))
+}
+
+test "members inherit an alias's attempts once, even if they're tried before it's logged" {
+  messages = postfix_messages("""
+    09:00:00 smtp A1: to=<all>, relay=none, status=deferred (no answer)
+    09:00:01 smtp B2: to=<leo>, orig_to=<all>, relay=none, status=deferred (no answer)
+    09:00:01 smtp A1: {passed("all", "B2")}
+    09:00:02 smtp B2: to=<leo>, orig_to=<all>, relay=mx, status=sent (250 ok)
+    09:00:02 local B2: to=<kids>, orig_to=<all>, relay=local, status=sent (forwarded as C3)
+    09:00:03 smtp C3: to=<zoe>, orig_to=<kids>, relay=mx, status=sent (250 ok)
+    """)
+  expect attempts_in(messages[0]) == [("leo", [0, 2, 1, 3]), ("zoe", [0, 2, 4, 5])]
+}
+
+test "an alias that's one of its own members keeps its row, and its failure is its own" {
+  own = "09:00:01 local B2: to=<ann>, relay=local, status=bounced (disk full)"
+  member = "09:00:01 smtp B2: to=<bob>, orig_to=<ann>, relay=mx, status=sent (250 ok)"
+  (first, second) = each((own, member), (member, own))
+  messages = postfix_messages("09:00:00 smtp A1: {passed("ann", "B2")}\n{first}\n{second}")
+  expect fates(messages[0]) == [:refused, :delivered]
+  expect attempts_in(messages[0]).map(((_, lines)) => lines.size) == [2, 2]
+}
+
+test "an orig_to that was sent on to another number, or to none, replaces nobody" {
+  messages = postfix_messages("""
+    09:00:00 smtp A1: {passed("all", "B2")}
+    09:00:00 smtp A1: {passed("ann", "C3")}
+    09:00:01 smtp {each("A1", "C3")}: to=<leo>, orig_to=<all>, relay=mx, status=sent (250 ok)
+    """)
+  expect attempts_in(messages[0]) == [("all", [0]), ("ann", [1]), ("leo", [2])]
+}
+
 fn expect_same(found: Message, story: Story) {
   expect found.outcome().name == story.outcome.name
   expect found.stays.map(stay => ("{stay.number}", stay.lines, stay.has_left))

@@ -25,14 +25,14 @@ pub type Origin =
   | not_logged  // Its first line is missing, and with it the list of recipients.
 
 // The time that a message spends in the queue under one number. Each pass through the spam filter
-// begins another.
+// begins another, and so does forwarding.
 pub data Stay { number: QueueNumber, lines: List<LineId>, has_left: Bool = false }
 
 // `stay` is the one that the recipient's copy is in afterward, which is a new one after the filter.
 // A rejection is this server's own answer to the sender.
 pub data Attempt { line: LineId, result: AttemptResult, stay: StayId, is_rejection: Bool = false }
 
-pub type AttemptResult = delivered | deferred | failed | blocked | filtered
+pub type AttemptResult = delivered | deferred | failed | blocked | filtered | forwarded
 
 // `first_stay` is the one that their copy is in until it's tried.
 pub data Recipient { first_stay: StayId = 0, attempts: List<Attempt> = [] }
@@ -41,6 +41,7 @@ pub data Recipient { first_stay: StayId = 0, attempts: List<Attempt> = [] }
 pub data Details {
   sender: Address? = none,
   message_id: Text? = none,
+  aliases: List<Address> = [],
   // For each stay, how many recipients it counts and doesn't name, or none if it has no count.
   shortfalls: List<Size?> = [],
 }
@@ -131,6 +132,29 @@ pub fn Message.add_attempt_for_all(edit self, addresses: [Address], attempt: Att
   for address in addresses { @add_attempt(address, attempt) }
 }
 
+// If the alias was sent on to this stay, its member gets its attempts up to then.
+pub fn Message.inherit(edit self, member: Address, alias: Address, stay: StayId) {
+  attempts = @recipients.get(alias)?.attempts else return
+  sent =
+    attempts.find_last_where(attempt => attempt.stay == stay and attempt.sends_on()) else return
+
+  // A member who is tried again has them already.
+  if @recipients.get(member)?.attempts.has(attempts[sent]) == true { return }
+  for attempt in copy attempts[..=sent] {
+    @recipients.get_or_insert(member, Recipient {}).attempts.push_unique(attempt)
+  }
+}
+
+// Removes each alias whose members took its place in the stay that it was last sent on to.
+pub fn Message.drop_aliases(edit self, replaced: Set<(Address, StayId)>) {
+  @recipients.retain((address, recipient) => {
+    last = recipient.attempts.last() else return true
+    not (last.sends_on() and replaced.has((address, last.stay)))
+  })
+}
+
+fn Attempt.sends_on(self) -> Bool { @result is :filtered | :forwarded }
+
 // Returns the stay that lists this line under this number.
 pub fn Message.stay_with(self, number: QueueNumber, line: LineId) -> StayId? {
   @stays.find_where(stay => stay.number == number and stay.lines.has(line))
@@ -152,7 +176,7 @@ pub fn Message.fate(self, recipient: Recipient) -> Fate {
     :failed => if last.is_rejection { :rejected } else { :refused }
     :blocked => :blocked
     :deferred if last.is_rejection => :put_off
-    :deferred | :filtered => unfinished_fate(@stays[last.stay])
+    :deferred | :filtered | :forwarded => unfinished_fate(@stays[last.stay])
   }
 }
 

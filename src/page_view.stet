@@ -163,6 +163,7 @@ fn words_for(event: Event) -> (Text, Text) {
     :failed => "failed{via}"
     :blocked => "blocked as spam{via}"
     :filtered(number) => "passed the spam filter{via} → {number}"
+    :forwarded(number) => "forwarded{via} → {number}"
   }
 
   (what, details.reply)
@@ -179,6 +180,8 @@ fn stay_link(loaded: Archive, place: Place) {
     "Logged as"
   } else if place.stay == 0 {
     "Queued as"
+  } else if was_forwarded(loaded, stay) {
+    "Forwarded as"
   } else {
     "Renumbered by the spam filter as"
   }
@@ -191,6 +194,14 @@ fn stay_link(loaded: Archive, place: Place) {
 
 fn was_turned_away(loaded: Archive, stay: Stay) -> Bool {
   loaded.logs.lines[stay.lines[0]].entry.event is :turned_away(_)
+}
+
+// It goes by the first line that names the number.
+fn was_forwarded(loaded: Archive, stay: Stay) -> Bool {
+  lines = loaded.logs.lines
+  stay.lines.first_where(id => lines[id].entry.queue != stay.number) is some(naming)
+    and lines[naming].entry.event is :attempt(attempt)
+    and attempt.answer is :forwarded(_)
 }
 
 fn stay_summary(loaded: Archive, stay: Stay) -> Text {

@@ -1,5 +1,7 @@
 // Reads one line of a log that Postfix writes to: TIME HOST PROGRAM: TEXT
-import ./entry { Address, Answer, Attempt, Entry, Event, QueueNumber, Rejection, first_word }
+import ./entry {
+  Address, Answer, Attempt, Entry, Event, Problem, QueueNumber, Rejection, first_word,
+}
 
 // Postfix writes this in place of a number before it has accepted a message.
 const no_number = "NOQUEUE"
@@ -26,6 +28,7 @@ pub fn parse(line: Str) -> Entry? {
 
   queue = try number_in(word)
   event = event_in(rest)
+  if event.new_number() == queue { fail Problem.names_own_number }
   Entry { at, queue, event, is_postfix: event is not :removed }
 }
 
@@ -43,7 +46,8 @@ fn event_in(text: Str) -> Event {
   if text.starts_with("from=") { return count_or_expiry_in(text) else :remark }
   if text.starts_with("to=") and attempt_in(text) is some(attempt) { return :attempt(attempt) }
   if rejection_in(text) is some(rejection) { return :rejected(rejection) }
-  :remark
+  notice = text.strip_prefix("sender non-delivery notification: ") else return :remark
+  :bounce(number_in(notice) else return :remark, [])
 }
 
 // from=<…>, size=…, nrcpt=N (queue active)
@@ -56,22 +60,47 @@ fn count_or_expiry_in(text: Str) -> Event? {
   :counted(sender, try Size.of(try digits.parse_digits(10)))
 }
 
-// to=<…>, relay=…, …, status=WORD (REPLY)
+// to=<…>, orig_to=<…>, relay=…, …, status=WORD (REPLY)
 fn attempt_in(text: Str) -> Attempt? {
   // The reply is set apart first, so that none of its words can be taken for a field.
   (head, some(status)) = text.cut_text(", status=") else return none
   (word, some(in_parentheses)) = status.cut_text(" (") else return none
   reply = try in_parentheses.strip_suffix(")")
-  (to, fields) = try address_after("to=", head)
+  (to, after_to) = try address_after("to=", head)
+  alias = address_after(", orig_to=", after_to)
+  fields = alias?.1 else after_to
   relay = field(fields, ", relay=") else ""
-  Attempt { recipients: [to], answer: try answer_for(word), via: relay, reply }
+  answer = try answer_for(word, relay, reply)
+  Attempt { recipients: [to], answer, via: relay, reply, alias: alias?.0 }
 }
 
-table answer_for(word: Str) -> Answer? {
-  "sent"     => :delivered
-  "deferred" => :deferred
-  "bounced"  => :failed
-  else       => none
+fn answer_for(word: Str, relay: Str, reply: Str) -> Answer? {
+  match word {
+    "sent" => answer_when_sent(relay, reply)
+    "deferred" => :deferred
+    "bounced" => :failed
+    else => none
+  }
+}
+
+// Only this machine's own replies are believed.
+fn answer_when_sent(relay: Str, reply: Str) -> Answer {
+  if relay == "local" and reply.strip_prefix("forwarded as ") is some(word) {
+    return :forwarded(number_in(word) else return :delivered)
+  }
+
+  if not is_loopback(relay) { return :delivered }
+  if reply.cut_last_text("queued as ").1 is some(word) and number_in(word) is some(number) {
+    return :filtered(number)
+  }
+
+  if reply.contains("Ok, discarded") { :blocked } else { :delivered }
+}
+
+// A relay is written as NAME[ADDRESS]:PORT.
+fn is_loopback(relay: Str) -> Bool {
+  (_, some(address)) = relay.cut_last('[') else return false
+  address.starts_with("127.0.0.1]") or address.starts_with("::1]")
 }
 
 // reject: STAGE from CLIENT: REPLY; from=<…> to=<…> proto=… helo=<…>

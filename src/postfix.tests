@@ -70,10 +70,80 @@ test "a status is an attempt via its relay" {
     })
 }
 
+fn answer_from(relay: Str, status: Str) -> Answer {
+  :attempt(attempt) = event_after_number("to=<ann>, relay={relay}, dsn=2.0.0, status={status}")
+    else panic("it's an attempt")
+  attempt.answer
+}
+
+test "the spam filter's reply says whether it passed a message on" {
+  filter = each("127.0.0.1[127.0.0.1]:10024", "localhost[::1]:10024", "localhost[127.0.0.1]")
+  (status, answer) = each(
+    ("sent (250 from MTA([::1]): 250 Ok: queued as B2)", Answer.filtered(QueueNumber("B2"))),
+    ("sent (250 Ok, discarded one, queued as B2)", :filtered(QueueNumber("B2"))),
+    ("sent (250 2.7.0 Ok, discarded, id=00900-02 - spam)", :blocked),
+    ("sent (250 queued as B2, then Ok, discarded)", :blocked),
+    ("sent (250 2.0.0 Saved)", :delivered),
+    ("sent (250 queued as B2 for later)", :delivered),
+    ("sent (250 queued as usual)", :delivered),
+    ("sent (250 queued as NOQUEUE)", :delivered),
+    ("sent (forwarded as B2)", :delivered),
+    ("deferred (451 Ok, discarded, queued as B2)", :deferred),
+    ("bounced (550 queued as B2)", :failed),
+  )
+  expect answer_from(filter, status) == answer
+}
+
+test "only the local agent's own words forward a message" {
+  expect answer_from("local", "sent (forwarded as B2)") == :forwarded(QueueNumber("B2"))
+  reply = each("delivered to command: echo forwarded as B2", "queued as B2", "Ok, discarded")
+  expect answer_from("local", "sent ({reply})") is :delivered
+}
+
+table Bait  | text: Str {
+  queued    | "Ok: queued as B2"
+  discarded | "Ok, discarded"
+  forwarded | "forwarded as B2"
+  relay     | ", relay=localhost[127.0.0.1]:10024"
+  local     | ", relay=local"
+  status    | ", status=sent ("
+  recipient | "to=<bob>"
+  alias     | ", orig_to=<bob>"
+  count     | "from=<joe>, size=1, nrcpt=9"
+  expiry    | ", status=expired"
+  rejection | "reject: RCPT from mx[192.0.2.7]: 550 No; from=<joe> to=<bob>"
+  notice    | "sender non-delivery notification: B2"
+  line      | " postfix/qmgr[700]: B2: removed"
+  closing   | `">)`
+}
+
+test "no words in another server's reply change what a line says" (baits: List<Bait>) {
+  reply = baits.map(bait => bait.text).join("")
+  relay = each("mx[192.0.2.7]:25", "local[127.0.0.10]:25", "127.0.0.1[2001:db8::1]:25", "none")
+  (word, answer) = each(("sent", Answer.delivered), ("deferred", :deferred), ("bounced", :failed))
+  expect event_after_number("to=<ann>, relay={relay}, status={word} ({reply})")
+    == :attempt(Attempt { recipients: [Address("ann")], answer, via: relay, reply })
+}
+
+test "a notice's line gives its number, and names nobody" {
+  expect event_after_number("sender non-delivery notification: 9D0E2")
+    == :bounce(QueueNumber("9D0E2"), [])
+}
+
+test "a line that names its own number as the new one is unreadable" {
+  text = each(
+    "sender non-delivery notification: A1",
+    "to=<ann>, relay=local, status=sent (forwarded as A1)",
+  )
+  expect entry_in("A1: {text}") fails :names_own_number
+}
+
 test "a mailbox in quotes can't stand in for a field" {
-  expect event_after_number(`to=<"a>, relay=local"@far>, relay=mx, status=sent (ok)`)
+  odd = `"a>, relay=local"@far`
+  expect event_after_number("to=<{odd}>, orig_to=<{odd}>, relay=mx, status=sent (ok)")
       is :attempt(attempt)
-    and attempt.recipients == [Address(`"a>, relay=local"@far`)]
+    and attempt.recipients == [Address(odd)]
+    and attempt.alias == Address(odd)
     and attempt.via == "mx"
 }
 
@@ -126,6 +196,8 @@ test "anything else after the number is only a remark" {
     "hold: header X: client=x",
     "resent-message-id=<lake@aunt.example>",
     "reject_warning: RCPT from mx[192.0.2.7]: 550 No; from=<may> to=<ann> proto=ESMTP",
+    "sender delay notification: B2",
+    "sender non-delivery notification: unknown",
     "from=<may>, size=900",
     "from=<may>, size=900, nrcpt=-1",
     "from=<may>, size=900, nrcpt=99999999999999999999",

@@ -21,3 +21,5 @@ pub fn postfix_log(short: Str) -> Logs {
 const example_bytes: [u8] = embed "../examples/mail.log"
 
 pub fn example() -> Logs { logs.read_file("mail.log", example_bytes) }
+
+pub const postfix_example: [u8] = embed "../examples/postfix.log"

@@ -6,17 +6,31 @@ import ./logs { Line }
 import ./message { Attempt, AttemptResult, Details, LineId, Message, Stay, StayId }
 
 // One line of one stay. `onward` is the stay that the line sends its recipients to, or else `stay`.
-data Step { line: LineId, stay: StayId, onward: StayId }
+// It takes effect when the line `turn` is logged, which may be a later one.
+data Step { turn: LineId, line: LineId, stay: StayId, onward: StayId }
 
 pub fn fill_in(edit found: Message, lines: [Line]) {
   for step in steps_of(found, lines) { record(edit found, lines, step) }
   if found.stays.any(stay => stay.lines.any(line => lines[line].entry.is_postfix)) {
-    found.set_details(details_of(found, lines))
+    aliases = aliases_of(found, lines)
+    found.drop_aliases(aliases)
+    found.set_details(details_of(found, lines, aliases.map(((alias, _)) => alias)))
   }
 }
 
-fn details_of(found: Message, lines: [Line]) -> Details {
-  var details = Details { shortfalls: found.stays.map(stay => headcount.shortfall(lines, stay)) }
+// Returns each orig_to, with the stay that it was logged under.
+fn aliases_of(found: Message, lines: [Line]) -> Set<(Address, StayId)> {
+  var aliases = Set<(Address, StayId)>()
+  for at, stay in found.stays {
+    for alias in headcount.aliases(lines, stay) { aliases.add((alias, at)) }
+  }
+
+  aliases
+}
+
+fn details_of(found: Message, lines: [Line], take aliases: List<Address>) -> Details {
+  shortfalls = found.stays.map(stay => headcount.shortfall(lines, stay))
+  var details = Details { aliases, shortfalls }
   for stay in found.stays {
     for line in stay.lines {
       match lines[line].entry.event {
@@ -32,17 +46,23 @@ fn details_of(found: Message, lines: [Line]) -> Details {
   details
 }
 
-// Returns the message's lines in the order in which they take effect.
+// Returns the message's lines in the order in which they take effect. That's the order of the logs,
+// except that those under a new number wait for Postfix's last line that sends anyone there.
 fn steps_of(found: Message, lines: [Line]) -> List<Step> {
   entered = stays_entered(found, lines)
-  var steps = List<Step>()
+  var steps = List<Step>(), first_turns = List.filled(found.stays.size, LineId(0))
   for at, stay in found.stays {
     for line in stay.lines {
-      steps.push(Step { line, stay: at, onward: entered.get(line) else at })
+      turn = max(line, first_turns[at])
+      onward = entered.get(line) else at
+      steps.push(Step { turn, line, stay: at, onward })
+      if onward > at and lines[line].entry.is_postfix {
+        first_turns[onward] = max(first_turns[onward], turn)
+      }
     }
   }
 
-  steps.sort_by(step => step.line)
+  steps.sort_by(step => step.turn)  // At a tie, the earlier stay remains first.
   steps
 }
 
@@ -89,13 +109,18 @@ fn record(edit found: Message, lines: [Line], step: Step) {
     (is_listed_as_own and may_try(said, address)) or found.recipients.get(address) == recipient
   }
 
-  // No attempt is recorded but the one that the line gives.
+  // No attempt is recorded but the one that the line gives, and those that its alias had.
   claim every address, recipient in found.recipients {
     every attempt in recipient.attempts {
       (attempt.line == step.line
           and may_try(said, address)
           and evidence.has_result(said, attempt.result))
         or ((old found.recipients).get(address) is some(had) and had.attempts.has(attempt))
+        or (said.event is :attempt(written)
+          and written.recipients.has(address)
+          and written.alias is some(alias)
+          and (old found.recipients).get(alias) is some(passed_on)
+          and passed_on.attempts.has(attempt))
     }
   }
 
@@ -105,6 +130,10 @@ fn record(edit found: Message, lines: [Line], step: Step) {
     :received(envelope) => found.add_recipients(envelope.recipients, step.stay)
     :bounce(_, addresses) => if not is_own { found.add_recipients(addresses, step.stay) }
     :attempt(attempt) => if is_own {
+      if attempt.alias is some(alias) {
+        for member in attempt.recipients { found.inherit(member, alias, step.stay) }
+      }
+
       recorded = Attempt { line: step.line, result: result_of(attempt.answer), stay: step.onward }
       found.add_attempt_for_all(attempt.recipients, recorded)
     }
@@ -147,9 +176,10 @@ fn still_deferred(lines: [Line], stay: Stay, line: LineId) -> List<Address> {
 }
 
 table result_of(answer: entry.Answer) -> AttemptResult {
-  :delivered   => :delivered
-  :deferred    => :deferred
-  :failed      => :failed
-  :blocked     => :blocked
-  :filtered(_) => :filtered
+  :delivered    => :delivered
+  :deferred     => :deferred
+  :failed       => :failed
+  :blocked      => :blocked
+  :filtered(_)  => :filtered
+  :forwarded(_) => :forwarded
 }

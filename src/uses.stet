@@ -9,8 +9,14 @@ pub type UseId = Size  // a position among all the uses, which are in the order 
 // How a use belongs to the message that an earlier one is part of.
 pub type Tie = part_of(UseId) | notice_about(UseId)
 
+// The uses whose lines have named this one as their new number.
+pub type Namers = nobody | only(UseId) | several
+
 // A use with no tie begins a message.
-pub data Use { stay: Stay, tie: Tie? = none }
+pub data Use { stay: Stay, began: Moment, tie: Tie? = none, namers: Namers = :nobody }
+
+// Postfix logs a new number's first lines before the line that names it, by up to this long.
+const head_start = 60s
 
 pub type Uses { pub readonly all: List<Use> = [], latest: Map<QueueNumber, UseId> = Map() }
   // A number only ever leads to a use of that number.
@@ -49,13 +55,14 @@ fn Uses.add(edit self, line: LineId, logged: Entry) -> UseId {
     else => some(result)
   }
 
-  // A new number stays with a holder that fits the line, and otherwise begins a use that does.
+  // A new number means its latest use, if Postfix may have just begun that for this line, or if it
+  // fits the line and still holds the number. Otherwise the line begins a use.
   claim if logged.event.new_number() is some(number) {
-    @holder(number) is some(named)
+    @latest.get(number) is some(named)
       and fits(@all, named, result, logged.event)
       and named
-        == if (old self).holder(number) is some(held) and fits(@all, held, result, logged.event) {
-          held
+        == if (old @latest).get(number) is some(id) and is_meant(old @all, id, result, logged) {
+          id
         } else {
           max((old @all).size, result + 1)
         }
@@ -68,15 +75,35 @@ fn Uses.add(edit self, line: LineId, logged: Entry) -> UseId {
       or @holder(other) == (old self).holder(other)
   }
 
-  // Whatever is logged later, a use that has left the queue or lost its number stays as it is.
+  // Whatever is logged later, a use that has left the queue or lost its number stays as it is,
+  // unless Postfix names it within a minute of its beginning.
   claim every id, before in old @all {
-    (old self).holder(before.stay.number) == id or @all[id] == before
+    (old self).holder(before.stay.number) == id
+      or @all[id] == before
+      or (logged.event.new_number() == before.stay.number and is_recent(before, id, result, logged))
   }
 
   own = @place_line(line, logged)
   if logged.event is :removed { @all[own].stay.has_left = true }
   if logged.event.new_number() is some(number) { @name(number, own, line, logged) }
   own
+}
+
+spec fn is_recent(use: Use, id: UseId, own: UseId, logged: Entry) -> Bool {
+  logged.is_postfix
+    and own < id
+    and logged.at.moment <= use.began + 60s
+    and (use.namers is :nobody or use.namers == :only(own))
+}
+
+spec fn is_meant(all: [Use], id: UseId, own: UseId, logged: Entry) -> Bool {
+  use = all[id]
+  own < all.size
+    and if is_recent(use, id, own, logged) {
+      use.namers is :nobody or fits(all, id, own, logged.event)
+    } else {
+      not use.stay.has_left and fits(all, id, own, logged.event)
+    }
 }
 
 fn Uses.holder(self, number: QueueNumber) -> UseId? {
@@ -86,39 +113,56 @@ fn Uses.holder(self, number: QueueNumber) -> UseId? {
 
 fn Uses.place_line(edit self, line: LineId, logged: Entry) -> UseId {
   if logged.event is :turned_away(_) {
-    @all.push(Use { stay: Stay { number: logged.queue, lines: [line] } })
+    @all.push(Use { stay: Stay { number: logged.queue, lines: [line] }, began: logged.at.moment })
     return @all.size - 1
   }
 
-  if logged.event is :received(_) | :arrived { return @start(logged.queue, line, none) }
-  holder = @holder(logged.queue) else return @start(logged.queue, line, none)
+  if logged.event is :received(_) | :arrived { return @start(logged.queue, line, logged.at.moment) }
+  holder = @holder(logged.queue) else return @start(logged.queue, line, logged.at.moment)
   @all[holder].stay.lines.push(line)
   holder
 }
 
 // If the number seems to be in use, its last holder's `removed` line is missing. That use gets no
 // more lines, and isn't marked as having left, since the logs don't say how it ended.
-fn Uses.start(edit self, number: QueueNumber, line: LineId, tie: Tie?) -> UseId {
-  proved require if tie is some(:part_of(other) | :notice_about(other)) { other < @all.size }
-
+fn Uses.start(edit self, number: QueueNumber, line: LineId, began: Moment) -> UseId {
   id = @all.size
-  @all.push(Use { stay: Stay { number, lines: [line] }, tie })
+  @all.push(Use { stay: Stay { number, lines: [line] }, began })
   @latest[number] = id
   id
 }
 
-// Lists a line under the new number that it names. The message or its notice may hold that already,
-// as when there's a line for each recipient.
+// Lists a line under the new number that it names, and ties that use to the line's message.
 fn Uses.name(edit self, number: QueueNumber, own: UseId, line: LineId, logged: Entry) {
   proved require own < @all.size
 
-  if @holder(number) is some(held) and fits(@all, held, own, logged.event) {
-    return @all[held].stay.lines.push(line)
+  var named = @all.size
+  if @latest.get(number) is some(id) and can_name(@all, id, own, logged) {
+    named = id
+    @all[id].stay.lines.push(line)
+  } else {
+    _ = @start(number, line, logged.at.moment)
   }
 
   first = first_use(@all, own)
-  tie: Tie = if logged.event is :bounce(_, _) { :notice_about(first) } else { :part_of(first) }
-  _ = @start(number, line, tie)
+  edit use = @all[named]
+  if use.namers is :nobody and named > own {
+    use.tie = if logged.event is :bounce(_, _) { :notice_about(first) } else { :part_of(first) }
+  }
+
+  use.namers = if use.namers is :nobody or use.namers == :only(own) { :only(own) } else { :several }
+}
+
+// Returns whether a line of `own` that names this use's number means this use. The message or its
+// notice may have it already, as when there's a line for each recipient.
+fn can_name(all: [Use], id: UseId, own: UseId, logged: Entry) -> Bool {
+  use = all[id]
+  if logged.is_postfix and id > own and logged.at.moment - use.began <= head_start {
+    if use.namers is :nobody { return true }
+    if use.namers == :only(own) { return fits(all, id, own, logged.event) }
+  }
+
+  not use.stay.has_left and fits(all, id, own, logged.event)
 }
 
 // Returns whether `named` is part of `own`'s message, or for a bounce line, of a notice about it.

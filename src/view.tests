@@ -3,7 +3,7 @@ import unicode
 import extra/tui { Frame }
 import ./logs { Logs }
 import ./model { Step }
-import ./samples { example, log_of, postfix_log }
+import ./samples { example, log_of, postfix_example, postfix_log }
 
 const down = "\x1b[B"
 const escape = "\x1b"
@@ -737,6 +737,7 @@ test "a Postfix message is delivered only once it has left, with a count that it
   )
   log = postfix_log(family.replace("nrcpt=3", "nrcpt={count}").lines()[first..last].join("\n"))
   expect listed(log) is [top, below] and top.starts_with(badge) and below.starts_with("  {reach} ")
+  expect listed(log, "/family\r") == listed(log)
   expect opened(log).has(one_unnamed) == (reach == "2 of 3")
   expect opened(log)[2].contains("Postfix is done") == (last == 3)
 }
@@ -806,6 +807,158 @@ test "each refused message's log lines can be opened" {
   (row, numbers) = each<(Int, [Int])>((0, [5, 6, 7, 8]), (1, [3, 4]), (2, [2]), (3, [1]))
   rows = opened(postfix_log(refusals), "{down.repeat(row)}\r{down}\r")
   expect rows.filter(text => text.starts_with("mail.log")) == numbers.map(n => "mail.log:{n}")
+}
+
+// Leaves out the replies, which are indented furthest.
+fn without_replies(rows: [Text]) -> List<Text> { rows.filter(row => not row.starts_with("     ")) }
+
+test "a Postfix message goes through the filter and bounces, however its log is split" {
+  lines = postfix_example.utf8_lossy().lines().map(line => Text(line))
+  at = each(0..lines.size)
+  (early, late) = (lines[..at].join("\n"), lines[at..].join("\n"))
+  log = merged(each([early[..], late[..]], [late[..], early[..]]))
+  expect listed(log) == [
+    "✓ delivered  (this server) → may@aunt.example",
+    "  1 of 1     2027-01-04 09:44:41  Bounce notice",
+    "✗ failed     may@aunt.example → ann@home.example, grandpa@oldisp.example",
+    "  1 of 2     2027-01-04 09:14:02  <lake@aunt.example>",
+  ]
+  expect without_replies(opened(log, "{down}\r"))[2..] == [
+    "✓ delivered  ann@home.example",
+    "    2027-01-04 09:14:04  4F2A1  passed the spam filter via 127.0.0.1[127.0.0.1]:10024 → 7B3C9",
+    "    2027-01-04 09:14:04  7B3C9  delivered via local",
+    "✗ failed     grandpa@oldisp.example  the server gave up",
+    "    2027-01-04 09:14:04  4F2A1  passed the spam filter via 127.0.0.1[127.0.0.1]:10024 → 7B3C9",
+    "    2027-01-04 09:14:35  7B3C9  deferred via none",
+    "    2027-01-04 09:44:41  7B3C9  failed via mx.oldisp.example[198.51.100.4]:25",
+    "→ Bounce notice to may@aunt.example  ✓ delivered",
+    "→ Queued as 4F2A1  6 lines, left the queue",
+    "→ Renumbered by the spam filter as 7B3C9  11 lines, left the queue",
+  ]
+  expect opened(log, "{down}\r{down.repeat(7)}\r") == opened(log)
+  expect opened(log, "\r{down}{down}\r") == opened(log, "{down}\r")
+}
+
+test "x lists the Postfix example's other lines" {
+  rows = opened(logs.read_file("mail.log", postfix_example), "x")
+  expect rows.filter(row => row.starts_with("mail.log"))
+    == ["mail.log:1", "mail.log:8", "mail.log:14", "mail.log:15"]
+}
+
+const copy_first = """
+  09:00:00 smtpd A1: client=mx.aunt.example[192.0.2.7]
+  09:00:00 qmgr A1: from=<may@aunt.example>, size=900, nrcpt=1 (queue active)
+  09:00:01 smtpd B2: client=localhost[::1]
+  09:00:01 qmgr B2: from=<may@aunt.example>, size=990, nrcpt=1 (queue active)
+  09:00:01 local B2: to=<ann@home.example>, relay=local, dsn=2.0.0, status=sent (delivered to mailbox)
+  09:00:01 qmgr B2: removed
+  09:01:01 smtp A1: to=<ann@home.example>, relay=localhost[::1]:10024, dsn=2.0.0, status=sent (250 2.0.0 Ok: queued as B2)
+  09:01:01 qmgr A1: removed
+  """
+
+test "the filter's copy may finish up to a minute before the line that names it" {
+  log = postfix_log(copy_first)
+  expect listed(log) == [
+    "✓ delivered  may@aunt.example → ann@home.example",
+    "  1 of 1     2027-01-04 09:00:00  (no subject)",
+  ]
+  expect without_replies(opened(log))[3..5] == [
+    "    2027-01-04 09:01:01  A1  passed the spam filter via localhost[::1]:10024 → B2",
+    "    2027-01-04 09:00:01  B2  delivered via local",
+  ]
+}
+
+test "a copy that's named any later is a message of its own" {
+  log = postfix_log(copy_first.replace("09:01:01", "09:01:02"))
+  expect listed(log) == [
+    "✓ delivered  may@aunt.example → ann@home.example",
+    "  1 of 1     2027-01-04 09:00:01  (no subject)",
+    "? unknown    may@aunt.example → ann@home.example",
+    "  0 of 1     2027-01-04 09:00:00  (no subject)",
+  ]
+  expect opened(log, "{down}\r{down.repeat(3)}\r")[2..4]
+    == ["Queue number B2: 1 line, not seen leaving", "mail.log:7"]
+}
+
+const discarded_and_expired = """
+  09:00:00 qmgr A1: from=<prizes@winner.example>, size=900, nrcpt=1 (queue active)
+  09:00:01 smtp A1: to=<ann@home.example>, relay=127.0.0.1[127.0.0.1]:10024, dsn=2.7.0, status=sent (250 2.7.0 Ok, discarded, id=00900-02 - spam)
+  09:00:01 qmgr A1: removed
+  10:00:00 qmgr A1: from=<ann@home.example>, size=900, nrcpt=2 (queue active)
+  10:00:01 lmtp A1: to=<bob@home.example>, relay=127.0.0.1[127.0.0.1]:24, dsn=2.0.0, status=sent (250 2.0.0 Saved)
+  10:00:30 smtp A1: to=<leo@cousin.example>, relay=none, dsn=4.4.1, status=deferred (Connection refused)
+  23:00:00 qmgr A1: from=<ann@home.example>, status=expired, returned to sender
+  23:00:00 qmgr A1: removed
+  """
+
+test "mail that's discarded or expires has failed" {
+  log = postfix_log(discarded_and_expired)
+  expect listed(log) == [
+    "✗ failed     ann@home.example → bob@home.example, leo@cousin.example",
+    "  1 of 2     2027-01-04 10:00:00  (no subject)",
+    "✗ failed     prizes@winner.example → ann@home.example",
+    "  0 of 1     2027-01-04 09:00:00  (no subject)",
+  ]
+  expect without_replies(opened(log))[2..7] == [
+    "✓ delivered  bob@home.example",
+    "    2027-01-04 10:00:01  A1  delivered via 127.0.0.1[127.0.0.1]:24",
+    "✗ failed     leo@cousin.example  the server gave up",
+    "    2027-01-04 10:00:30  A1  deferred via none",
+    "    2027-01-04 23:00:00  A1  failed: it waited too long, and expired",
+  ]
+  expect opened(log, "{down}\r")[3].contains("blocked as spam")
+}
+
+test "beside a log in the program's own layout, Postfix's adds its messages and changes none" {
+  (own, added) = (example(), postfix_log(discarded_and_expired))
+  both = logs.merge([own, added])
+
+  // By their true times, the two that it adds are the third and the fifth from the top.
+  (had, new) = (listed(own), listed(added))
+  expect listed(both)[..18] == had[..4] + new[..2] + had[4..6] + new[2..] + had[6..14]
+  (row, moved_to) = each((0, 0), (1, 1), (2, 3), (3, 5), (4, 6), (5, 7), (6, 8))
+  page = opened(both, "{down.repeat(moved_to)}\r")
+  expect page.filter(text => text != overlap_words) == opened(own, "{down.repeat(row)}\r")
+}
+
+const cousins = """
+  09:00:00 qmgr A1: from=<may@aunt.example>, size=900, nrcpt=1 (queue active)
+  09:00:01 cleanup B2: message-id=<lake@aunt.example>
+  09:00:01 local A1: to=<cousins@home.example>, relay=local, dsn=2.0.0, status=sent (forwarded as B2)
+  09:00:01 qmgr B2: from=<may@aunt.example>, size=990, nrcpt=2 (queue active)
+  09:00:01 qmgr A1: removed
+  09:00:02 smtp B2: to=<leo@cousin.example>, orig_to=<cousins@home.example>, relay=mx.cousin.example[192.0.2.8]:25, dsn=5.1.1, status=bounced (550 no such user)
+  09:00:03 smtp B2: to=<zoe@far.example>, orig_to=<cousins@home.example>, relay=mx.far.example[192.0.2.5]:25, dsn=2.0.0, status=sent (250 ok)
+  09:00:03 qmgr B2: removed
+  """
+
+test "the members of a forwarded alias take its place" {
+  log = postfix_log(cousins)
+  expect listed(log, each("", "/cousins\r")) == [
+    "✗ failed     may@aunt.example → leo@cousin.example, zoe@far.example",
+    "  1 of 2     2027-01-04 09:00:00  <lake@aunt.example>",
+  ]
+  expect without_replies(opened(log))[2..] == [
+    "✗ failed     leo@cousin.example  the server gave up",
+    "    2027-01-04 09:00:01  A1  forwarded via local → B2",
+    "    2027-01-04 09:00:02  B2  failed via mx.cousin.example[192.0.2.8]:25",
+    "✓ delivered  zoe@far.example",
+    "    2027-01-04 09:00:01  A1  forwarded via local → B2",
+    "    2027-01-04 09:00:03  B2  delivered via mx.far.example[192.0.2.5]:25",
+    "→ Queued as A1  3 lines, left the queue",
+    "→ Forwarded as B2  6 lines, left the queue",
+  ]
+  expect opened(log, "\r{down.repeat(6)}\r{down}\r")[2].starts_with("Queue number B2")
+}
+
+test "an alias stands for one of its members until another takes its place" {
+  (count, badge, row) = each(
+    (5, "? unknown", "? unknown    cousins@home.example  the logs end before an outcome"),
+    (6, "✗ failed", "✗ failed     leo@cousin.example  the server gave up"),
+  )
+  rows = opened(postfix_log(cousins.lines()[..count].join("\n")))
+  expect rows[0].starts_with(badge) and rows[1].starts_with("  0 of 2 ")
+  expect rows[2..].filter(text => not text.starts_with(" "))[..2] == [row, one_unnamed]
 }
 
 test "no keys or clicks break a screen of any size" (
