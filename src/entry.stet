@@ -36,7 +36,8 @@ pub data Attempt {
   answer: Answer,
   via: Text = "",
   reply: Text = "",
-  alias: Address? = none,  // Postfix's orig_to, which is the address that the sender used
+  // Postfix's orig_to. It's frozen since few lines have one, and every line has room for it.
+  alias: Frozen<Address>? = none,
 }
 
 // This server's own answer to the sender. If it isn't final, the sender was told to try again.

@@ -40,7 +40,9 @@ pub fn aliases(lines: [Line], stay: Stay) -> Set<Address> {
   var found = Set<Address>()
   for id in stay.lines {
     :attempt(attempt) = lines[id].entry.event else continue
-    if attempt.alias is some(alias) and lines[id].entry.queue == stay.number { found.add(alias) }
+    if attempt.alias is some(alias) and lines[id].entry.queue == stay.number {
+      found.add(alias.value)
+    }
   }
 
   found

@@ -130,6 +130,7 @@ pub fn merge(take files: List<Logs>) -> Logs {
   timed.sort_by(((moment, _)) => moment)
   spec pairs = timed
   var lines = List<Line>()
+  lines.reserve(timed.size)
   for at, (_, line) in take timed {
     invariant lines == pairs[..at].map(pair => pair.1)
 
@@ -203,6 +204,7 @@ fn with_rising_times(take lines: List<Line>) -> List<(Moment, Line)> {
 
   believed = believed_times(lines)
   var timed = List<(Moment, Line)>()
+  timed.reserve(lines.size)
   for at, line in take lines {
     own = believed[at]
     moment = if timed.last() is some((latest, _)) { max(latest, own) } else { own }

@@ -51,7 +51,7 @@ pub type Message {
   pub readonly stays: List<Stay>,
   pub readonly recipients: Map<Address, Recipient>,
   pub readonly notices: List<MessageId> = [],
-  pub readonly details: Details? = none,  // only if it has a line that's Postfix's
+  pub readonly details: Frozen<Details>? = none,  // only if it has a line that's Postfix's
 }
   claim @stays.size > 0
   claim every _, recipient in @recipients {
@@ -73,7 +73,7 @@ pub fn Message.add_stay(edit self, take stay: Stay) -> StayId {
 
 pub fn Message.add_notice(edit self, notice: MessageId) { @notices.push(notice) }
 
-pub fn Message.set_details(edit self, take details: Details) { @details = details }
+pub fn Message.set_details(edit self, take details: Details) { @details = Frozen.of(details) }
 
 // Anyone who is a recipient already stays as they are.
 pub fn Message.add_recipients(edit self, addresses: [Address], first_stay: StayId) {

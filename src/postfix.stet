@@ -71,7 +71,13 @@ fn attempt_in(text: Str) -> Attempt? {
   fields = alias?.1 else after_to
   relay = field(fields, ", relay=") else ""
   answer = try answer_for(word, relay, reply)
-  Attempt { recipients: [to], answer, via: relay, reply, alias: alias?.0 }
+  Attempt {
+    recipients: [to],
+    answer,
+    via: relay,
+    reply,
+    alias: alias.map(found => Frozen.of(found.0)),
+  }
 }
 
 fn answer_for(word: Str, relay: Str, reply: Str) -> Answer? {

@@ -143,7 +143,7 @@ test "a mailbox in quotes can't stand in for a field" {
   expect event_after_number("to=<{odd}>, orig_to=<{odd}>, relay=mx, status=sent (ok)")
       is :attempt(attempt)
     and attempt.recipients == [Address(odd)]
-    and attempt.alias == Address(odd)
+    and attempt.alias?.value == Address(odd)
     and attempt.via == "mx"
 }
 

@@ -119,7 +119,7 @@ fn record(edit found: Message, lines: [Line], step: Step) {
         or (said.event is :attempt(written)
           and written.recipients.has(address)
           and written.alias is some(alias)
-          and (old found.recipients).get(alias) is some(passed_on)
+          and (old found.recipients).get(alias.value) is some(passed_on)
           and passed_on.attempts.has(attempt))
     }
   }
@@ -131,7 +131,7 @@ fn record(edit found: Message, lines: [Line], step: Step) {
     :bounce(_, addresses) => if not is_own { found.add_recipients(addresses, step.stay) }
     :attempt(attempt) => if is_own {
       if attempt.alias is some(alias) {
-        for member in attempt.recipients { found.inherit(member, alias, step.stay) }
+        for member in attempt.recipients { found.inherit(member, alias.value, step.stay) }
       }
 
       recorded = Attempt { line: step.line, result: result_of(attempt.answer), stay: step.onward }
