@@ -52,6 +52,6 @@
 - A rejection isn't a status. So it doesn't count toward `nrcpt`, and someone who was told to try again doesn't expire. Nobody expires twice without being deferred again.
 - Which of two uses began later goes by the order of the lines. The 60 seconds go by their times, and a use that's dated after the line that names it is within them.
 - A use is either part of the message that names it, or its notice. A line that names it as the other kind begins a new use.
-- A message's attempts are in the order of their lines, except that those under NEW wait for the last Postfix line that sends anyone there from an earlier number.
+- A message's attempts are in the order of their lines, except that those under NEW wait for the last Postfix line that sends anyone there from an earlier number. Those that waited follow it, one number at a time.
 - An alias keeps its row if it's tried again after it was sent on, as when it's one of its own members. Once it's replaced, it doesn't count toward the new number's `nrcpt`.
 - A member who is already a recipient keeps one row, with their own attempts before the ones that they inherit.

@@ -1,6 +1,7 @@
 import ./entry { Address }
 import ./message { LineId, Outcome }
 import ./model { Step, Story }
+import ./postfix_model
 import ./samples { log_of, postfix_log }
 
 fn messages_in(lines: [Str]) -> List<Message> {
@@ -325,4 +326,20 @@ test "any log gives the model's histories and outcomes" (drawn: List<Step>) {
   (messages, stories) = (assemble(model.log(steps).lines), model.stories(steps))
   expect messages.size == stories.size
   for id, story in stories { expect_same(messages[id], story) }
+}
+
+test "any Postfix log gives the model's histories and outcomes" (drawn: List<postfix_model.Step>) {
+  steps = postfix_model.readable(drawn)
+  (messages, stories) = (assemble(postfix_model.log(steps).lines), postfix_model.stories(steps))
+  expect messages.size == stories.size
+  for id, story in stories {
+    found = messages[id]
+    expect found.stays.map(stay => (stay.lines, stay.has_left)) == story.stays
+    expect Map.of_pairs(attempts_in(found)) == story.attempts
+    expect found.outcome().name == story.outcome
+    expect found.total() == story.total and found.unnamed_count() == story.unnamed
+    expect (if found.origin is :notice(about) { some(about) } else { none }) == story.original
+    expect found.notices
+      == List.filled_by(stories.size, at => Size(at)).filter(at => stories[at].original == id)
+  }
 }

@@ -1,4 +1,5 @@
 import ./model { Step, Story }
+import ./postfix_model
 import ./samples { log_of }
 
 // Returns where each of a page's rows leads.
@@ -97,4 +98,41 @@ test "in any log, an attempt is below its recipient, and opens at its line" (dra
       }
     }
   }
+}
+
+test "in any Postfix log, an attempt opens at its line, and a line leads to the number that it names" (
+  drawn: List<postfix_model.Step>,
+) {
+  steps = postfix_model.readable(drawn)
+  (loaded, stories) = (Archive(postfix_model.log(steps)), postfix_model.stories(steps))
+  for id, story in stories {
+    page = Page(loaded, :message(id))
+    for row in page.rows.value {
+      :attempt(attempt) = row else continue
+      opened = page.follow(loaded, row) else panic("it's a link")
+      expect opened.message() == id and opened.rows[opened.selected] == :line(attempt.line)
+    }
+
+    for stay, (lines, _) in story.stays {
+      expect links_on(loaded, stay_at(id, stay)) == lines.map(line => {
+        if loaded.logs.lines[line].entry.queue != loaded.messages[id].stays[stay].number {
+          return none
+        }
+
+        other_page_with(stories, Place { message: id, stay }, line)
+      })
+    }
+  }
+}
+
+// A line that names a number is listed twice: under its own, and under that one.
+fn other_page_with(stories: [postfix_model.Story], own: Place, line: LineId) -> Topic? {
+  for message, story in stories {
+    for stay, (lines, _) in story.stays {
+      if not lines.has(line) or Place { message, stay } == own { continue }
+      return if message == own.message { stay_at(message, stay) } else { :message(message) }
+    }
+  }
+
+  none
 }

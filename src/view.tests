@@ -3,6 +3,7 @@ import unicode
 import extra/tui { Frame }
 import ./logs { Logs }
 import ./model { Step }
+import ./postfix_model
 import ./samples { example, log_of, postfix_example, postfix_log }
 
 const down = "\x1b[B"
@@ -966,8 +967,15 @@ test "no keys or clicks break a screen of any size" (
   columns: u8,
   rows: u8,
   drawn: List<Step>,
+  drawn_for_postfix: List<postfix_model.Step>,
 ) {
-  log = each(example(), model.log(model.readable(drawn)))
+  log = match each(0..4) {
+    0 => example()
+    1 => model.log(model.readable(drawn))
+    2 => logs.read_file("mail.log", postfix_example)
+    else => postfix_model.log(postfix_model.readable(drawn_for_postfix))
+  }
+
   var app = App(log), session = ui.Session.new((Int(columns), Int(rows % 50)))
   _ = render(edit session, edit app)
   for choice in choices.first_items(40) {

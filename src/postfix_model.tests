@@ -1,0 +1,300 @@
+// A slow model of Postfix's histories, written from the ticket's words. It keeps no queue, and
+// searches the whole log for each answer. Apart from `log`, it calls nothing of the program's.
+import ./logs { Logs }
+import ./samples { postfix_log }
+
+pub type Number = a1 | b2 | c3  // With only three, they're often reused.
+pub type Person = ann | bob | leo
+pub type Count = Int where 1 <= it <= 3
+
+// Two steps that wait 30 seconds are just within a minute.
+pub table Wait | seconds: Int {
+  no_time      | 0
+  half         | 30
+  over_half    | 31
+}
+
+pub table Word | text: Str {
+  delivered    | "relay=mx[192.0.2.7]:25, status=sent (250 Ok: queued as b2)"
+  deferred     | "relay=none, status=deferred (Connection refused)"
+  bounced      | "relay=mx[192.0.2.7]:25, status=bounced (550 no such user)"
+  discarded    | "relay=localhost[::1]:10024, status=sent (250 Ok, discarded)"
+}
+
+pub type Status = ends(Word) | passes(Number) | forwards(Number)
+
+pub type Act =
+  | arrive
+  | count(Count)
+  | try_to(Person, Person?, Status)  // to, and orig_to
+  | notify(Number)
+  | expire
+  | reject(Person, Bool)  // and whether it's for good
+  | turn_away(Person, Bool)
+  | remove
+
+// A step is one line of a log.
+pub data Step { wait: Wait, number: Number, act: Act }
+
+fn Step.text(self) -> Text {
+  rest: Text = match @act {
+    :arrive => "client=mx[192.0.2.7]"
+    :count(count) => "from=<may>, size=900, nrcpt={count} (queue active)"
+    :try_to(to, alias, status) => {
+      original = if alias is some(person) { "orig_to=<{person.name}>, " } else { "" }
+      "to=<{to.name}>, {original}{status_text(status)}"
+    }
+    :notify(next) => "sender non-delivery notification: {next.name}"
+    :expire => "from=<may>, status=expired, returned to sender"
+    :reject(to, is_final) | :turn_away(to, is_final) =>
+      "reject: RCPT from mx[::2]: {if is_final { 550 } else { 450 }} No; from=<may> to=<{to.name}>"
+    :remove => "removed"
+  }
+
+  "{if @act is :turn_away(_, _) { "NOQUEUE" } else { @number.name }}: {rest}"
+}
+
+table status_text(status: Status) -> Text {
+  :ends(word)     => word.text
+  :passes(next)   => "relay=localhost[::1]:10024, status=sent (250 Ok: queued as {next.name})"
+  :forwards(next) => "relay=local, status=sent (forwarded as {next.name})"
+}
+
+fn Act.names(self) -> Number? {
+  if self is :try_to(_, _, :passes(next) | :forwards(next)) | :notify(next) { next } else { none }
+}
+
+// The parser refuses a line that gives a message its own number. Few logs would end in a delivery
+// by chance, so each is also tried with every number counted and removed at the end.
+pub fn readable(drawn: [Step]) -> List<Step> {
+  var steps = drawn.first_items(30).filter(step => step.act.names() != step.number)
+  if each(false, true) {
+    for number in Number.all {
+      for act in [Act.count(1), :remove] { steps.push(Step { wait: :no_time, number, act }) }
+    }
+  }
+
+  steps
+}
+
+fn second_of(steps: [Step], at: Size) -> Int { steps[..=at].sum(step => step.wait.seconds) }
+
+pub fn log(steps: [Step]) -> Logs {
+  texts = List.filled_by(steps.size, at => {
+    second = second_of(steps, at)
+    "09:{(second / 60).zero_pad(2)}:{(second % 60).zero_pad(2)} smtp {steps[at].text()}"
+  })
+
+  logs = postfix_log(texts.join("\n"))
+  expect logs.lines.size == steps.size
+  logs
+}
+
+// What the log says of one message. Other messages are known by their positions among the stories.
+pub data Story {
+  outcome: Text,
+  total: Int?,
+  unnamed: Int,
+  stays: List<(List<Size>, Bool)>,  // the steps under each number, and whether it has left
+  attempts: Map<Text, List<Size>>,
+  original: Size?,
+}
+
+// A use is known by the step at which it began. If two began there, the new number's is the later.
+type Use = (Size, Bool)
+
+// A step, with the use that it's logged under, and the one that it names.
+data Placed { step: Step, own: Use, named: Use? }
+
+fn positions(steps: [Placed]) -> List<Size> { List.filled_by(steps.size, at => Size(at)) }
+
+fn latest_use(earlier: [Placed], number: Number) -> Use? {
+  for placed in reverse earlier {
+    if placed.step.act.names() == number { return placed.named }
+    if placed.step.number == number and placed.step.act is not :turn_away(_, _) {
+      return placed.own
+    }
+  }
+
+  none
+}
+
+fn has_left(steps: [Placed], use: Use) -> Bool {
+  steps.any(placed => placed.own == use and placed.step.act is :remove)
+}
+
+// Returns the first step to name this use from an earlier one.
+fn source_of(steps: [Placed], use: Use) -> Placed? {
+  first = try steps.first_where(placed => placed.named == use)
+  if first.own < use { first } else { none }
+}
+
+// A message is known by its first use.
+fn message_of(steps: [Placed], use: Use) -> Use {
+  source = source_of(steps, use) else return use
+  if source.step.act is :notify(_) { use } else { message_of(steps, source.own) }
+}
+
+fn original_of(steps: [Placed], use: Use) -> Use? {
+  message_of(steps, (try source_of(steps, message_of(steps, use))).own)
+}
+
+fn place(steps: [Step], earlier: [Placed]) -> Placed {
+  at = earlier.size
+  step = steps[at]
+  var own: Use = (at, false)
+  if step.act is not :arrive | :turn_away(_, _)
+      and latest_use(earlier, step.number) is some(use)
+      and not has_left(earlier, use) {
+    own = use
+  }
+
+  number = step.act.names() else return Placed { step, own, named: none }
+  begun = Placed { step, own, named: (at, true) }
+  use = latest_use(earlier, number) else return begun
+  namers = earlier.filter(placed => placed.named == use)
+  is_recent = own < use
+    and second_of(steps, at) - second_of(steps, use.0) <= 60
+    and namers.all(placed => placed.own == own)
+  is_ours = message_of(earlier, own)
+    == if step.act is :notify(_) { original_of(earlier, use) } else { message_of(earlier, use) }
+  is_meant = if is_recent {
+    namers.is_empty() or is_ours
+  } else {
+    is_ours and not has_left(earlier, use)
+  }
+
+  if is_meant { Placed { step, own, named: use } } else { begun }
+}
+
+// A step waits for each one that sends anyone to its number from an earlier use.
+fn turn_of(steps: [Placed], at: Size) -> Size {
+  var turn = at
+  for other, placed in steps {
+    if placed.named == steps[at].own
+        and placed.own < steps[at].own
+        and placed.step.act is :try_to(_, _, _) {
+      turn = max(turn, turn_of(steps, other))
+    }
+  }
+
+  turn
+}
+
+fn is_status_for(placed: Placed, use: Use, person: Person) -> Bool {
+  placed.own == use and placed.step.act is :try_to(to, _, _) and to == person
+}
+
+fn is_sent_on(placed: Placed, use: Use, person: Person) -> Bool {
+  placed.named == use and placed.step.act is :try_to(to, _, _) and to == person
+}
+
+fn is_orig_to(steps: [Placed], use: Use, person: Person) -> Bool {
+  steps.any(
+    placed => placed.own == use and placed.step.act is :try_to(_, alias, _) and alias == person
+  )
+}
+
+fn tries(steps: [Placed], at: Size, person: Person) -> Bool {
+  use = steps[at].own
+  match steps[at].step.act {
+    :try_to(to, _, _) | :reject(to, _) | :turn_away(to, _) => to == person
+    :expire => steps[..at].last_where(placed => {
+      is_status_for(placed, use, person) or (placed.own == use and placed.step.act is :expire)
+    })?.step.act is some(:try_to(_, _, :ends(:deferred)))
+    else => false
+  }
+}
+
+// Returns a person's attempts after these turns.
+fn attempts_of(steps: [Placed], turns: [Size], person: Person) -> List<Size> {
+  var attempts = List<Size>()
+  for index, at in turns {
+    if not tries(steps, at, person) { continue }
+    if steps[at].step.act is :try_to(_, some(alias), _)
+        and turns[..index].any(other => is_sent_on(steps[other], steps[at].own, alias)) {
+      had = attempts_of(steps, turns[..index], alias)
+      sent = had.find_last_where(other => steps[other].named == steps[at].own) else panic("it was")
+      if not attempts.has(had[sent]) {
+        for inherited in had[..=sent] { attempts.push_unique(inherited) }
+      }
+    }
+
+    attempts.push(at)
+  }
+
+  attempts
+}
+
+fn shortfall_of(steps: [Placed], use: Use) -> Int? {
+  if steps[use.0].step.act is :turn_away(_, _) { return 0 }
+  counts = steps.filter_map(placed => {
+    if placed.own == use and placed.step.act is :count(count) { some(count) } else { none }
+  })
+
+  named = Person.all.count(person => {
+    steps.any(placed => is_status_for(placed, use, person))
+      or (steps.any(placed => is_sent_on(placed, use, person))
+        and not is_orig_to(steps, use, person))
+  })
+
+  max((try counts.max()) - named, 0)
+}
+
+table outcome_after(act: Act) -> Str {
+  :try_to(_, _, :ends(:delivered))            => "delivered"
+  :try_to(_, _, :ends(:bounced | :discarded)) => "failed"
+  :expire or :reject(_, true) or :turn_away(_, true) => "failed"
+  else                                        => "unknown"
+}
+
+// Returns a story for each message, in the order in which they first appear.
+pub fn stories(drawn: [Step]) -> List<Story> {
+  var steps = List<Placed>(), uses = List<Use>()
+  for at in 0..drawn.size {
+    steps.push(place(drawn, steps))
+    uses.push_unique(steps[at].own)
+    if steps[at].named is some(use) { uses.push_unique(use) }
+  }
+
+  firsts = uses.filter(use => message_of(steps, use) == use)
+  firsts.map(first => {
+    original = firsts.find_where(other => other == original_of(steps, first))
+    story_of(steps, uses.filter(use => message_of(steps, use) == first), original)
+  })
+}
+
+fn story_of(steps: [Placed], uses: [Use], original: Size?) -> Story {
+  turns = positions(steps)
+    .filter(at => uses.has(steps[at].own))
+    .sorted_by(at => (turn_of(steps, at), steps[at].own, at))
+  var attempts = Map<Text, List<Size>>(), endings = List<Text>()
+  for person in Person.all {
+    tried = attempts_of(steps, turns, person)
+    last = steps[tried.last() else continue]
+    if last.named is some(use) and is_orig_to(steps, use, person) { continue }
+    attempts[person.name] = tried
+    endings.push(outcome_after(last.step.act))
+  }
+
+  shortfalls = uses.map(use => shortfall_of(steps, use))
+  unnamed = shortfalls.filter_map(shortfall => shortfall).max() else 0
+  is_done = shortfalls.all(shortfall => shortfall == 0) and uses.all(use => has_left(steps, use))
+  outcome = if endings.has("failed") {
+    "failed"
+  } else if is_done and not endings.is_empty() and not endings.has("unknown") {
+    "delivered"
+  } else {
+    "unknown"
+  }
+
+  stays = uses.map(use => {
+    (
+      positions(steps).filter(at => steps[at].own == use or steps[at].named == use),
+      has_left(steps, use),
+    )
+  })
+
+  total = shortfalls[0].map(_ => attempts.size + unnamed)
+  Story { outcome, total, unnamed, stays, attempts, original }
+}
