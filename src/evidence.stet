@@ -5,7 +5,13 @@ import ./logs { Line }
 import ./message { Attempt, AttemptResult, Message, Stay }
 
 pub spec fn mentions(logged: Entry, number: QueueNumber) -> Bool {
-  logged.queue == number or logged.event.new_number() == number
+  (logged.queue == number and logged.event is not :turned_away(_))
+    or logged.event.new_number() == number
+}
+
+// Postfix may name a new number at any point in its use, even after it has left the queue.
+spec fn is_named_by_postfix(logged: Entry, number: QueueNumber) -> Bool {
+  logged.is_postfix and logged.event.new_number() == number
 }
 
 // No line between these two mentions the number.
@@ -15,26 +21,32 @@ pub spec fn is_quiet(lines: [Line], number: QueueNumber, after: Int, before: Int
   }
 }
 
-// The last line before this one to mention the number, if there is one, says `removed`.
+// The last line before this one to mention the number, if there is one, says `removed`. A line
+// in which Postfix names it doesn't count.
 pub spec fn is_free(lines: [Line], number: QueueNumber, before: Int) -> Bool {
   if before <= 0 or before > lines.size { return true }
   previous = lines[before - 1].entry
-  if mentions(previous, number) {
+  if mentions(previous, number) and not is_named_by_postfix(previous, number) {
     previous.event is :removed
   } else {
     is_free(lines, number, before - 1)
   }
 }
 
+pub spec fn is_arrival(logged: Entry) -> Bool {
+  logged.event is :received(_) | :arrived | :turned_away(_)
+}
+
 spec fn begins_use(lines: [Line], number: QueueNumber, id: Int) -> Bool {
   lines.get(id) is some(line)
     and (line.entry.event.new_number() == number
-      or (line.entry.queue == number
-        and (line.entry.event is :received(_) or is_free(lines, number, id))))
+      or (line.entry.queue == number and (is_arrival(line.entry) or is_free(lines, number, id))))
 }
 
-spec fn is_filtered_as(logged: Entry, number: QueueNumber) -> Bool {
-  logged.event is :attempt(attempt) and attempt.answer == :filtered(number)
+spec fn is_sent_on_as(logged: Entry, number: QueueNumber) -> Bool {
+  logged.event is :attempt(attempt)
+    and attempt.answer is :filtered(given) | :forwarded(given)
+    and given == number
 }
 
 spec fn is_bounced_as(logged: Entry, number: QueueNumber) -> Bool {
@@ -44,22 +56,36 @@ spec fn is_bounced_as(logged: Entry, number: QueueNumber) -> Bool {
 // If the line gives out the number, `has_no_strangers_line` says whose it has to be.
 spec fn continues_use(lines: [Line], number: QueueNumber, previous: Int, next: Int) -> Bool {
   0 <= previous < next < lines.size
-    and lines[previous].entry.event is not :removed
+    and lines[previous].entry.event is not :turned_away(_)
     and is_quiet(lines, number, previous, next)
     and mentions(lines[next].entry, number)
-    and lines[next].entry.event is not :received(_)
+    and not is_arrival(lines[next].entry)
 }
 
 // The stay begins where its number is taken, skips no line, and doesn't run on into the number's
-// next use. It has left the queue just if its last line says so.
+// next use. It has left the queue just if one of its lines says so.
 pub spec fn is_one_use(lines: [Line], stay: Stay) -> Bool {
   stay.lines.size > 0
     and begins_use(lines, stay.number, stay.lines[0])
     and (every at in 1..stay.lines.size {
       continues_use(lines, stay.number, stay.lines[at - 1], stay.lines[at])
     })
-    and lines.get(stay.lines[stay.lines.size - 1]) is some(last)
-    and stay.has_left == (last.entry.event is :removed)
+    and (every id in stay.lines {
+      lines.get(id) is some(line)
+        and (line.entry.queue == stay.number or line.entry.event.new_number() == stay.number)
+    })
+    and stay.has_left == stay.lines.any(id => is_removal(lines, id))
+    and every removal in stay.lines {
+      every id in stay.lines {
+        if is_removal(lines, removal) and id > removal {
+          lines.get(id) is some(line) and is_named_by_postfix(line.entry, stay.number)
+        }
+      }
+    }
+}
+
+spec fn is_removal(lines: [Line], id: Int) -> Bool {
+  lines.get(id) is some(line) and line.entry.event is :removed
 }
 
 pub spec fn is_same_result(recorded: AttemptResult, answer: Answer) -> Bool {
@@ -226,16 +252,17 @@ pub spec fn has_own_line(lines: [Line], found: Message, id: Int) -> Bool {
     and any stay in found.stays { stay.number == line.entry.queue and stay.lines.has(id) }
 }
 
-// This line gave the stay its number.
-pub spec fn begins_stay(lines: [Line], id: Int, stay: Stay) -> Bool {
+// This line gave the stay its number. Only Postfix does so after the stay's first line.
+pub spec fn gives_number(lines: [Line], id: Int, stay: Stay) -> Bool {
   lines.get(id) is some(line)
     and line.entry.event.new_number() == stay.number
-    and stay.lines.first() == id
+    and stay.lines.has(id)
+    and (stay.lines.first() == id or line.entry.is_postfix)
 }
 
 // This line gave out the stay's number, and is one of its lines.
 pub spec fn enters_stay(lines: [Line], id: Int, stay: Stay) -> Bool {
-  lines.get(id) is some(line) and is_filtered_as(line.entry, stay.number) and stay.lines.has(id)
+  lines.get(id) is some(line) and is_sent_on_as(line.entry, stay.number) and stay.lines.has(id)
 }
 
 // This is a bounce line, and the notice lists it under the number that it gave out.
@@ -245,7 +272,8 @@ pub spec fn enters_notice(lines: [Line], id: Int, notice: Message) -> Bool {
   }
 }
 
-// The message and its notices point to each other, and each notice began at its bounce line.
+// The message and its notices point to each other, and each notice got its number from a bounce
+// line of its original's.
 pub spec fn has_only_logged_notices(lines: [Line], messages: [Message], id: Int) -> Bool {
   found = messages.get(id) else return false
   (every notice in found.notices {
@@ -254,25 +282,29 @@ pub spec fn has_only_logged_notices(lines: [Line], messages: [Message], id: Int)
     and if found.origin is :notice(about) {
       messages.get(about) is some(original)
         and original.notices.has(id)
-        and has_own_line(lines, original, first_line(found))
+        and any line in found.stays[0].lines {
+          gives_number(lines, line, found.stays[0])
+            and lines[line].entry.event is :bounce(_, _)
+            and has_own_line(lines, original, line)
+        }
     }
 }
 
-// Each stay but the first began at one of the message's own `filtered` lines.
+// Each stay but the first got its number from one of the message's own attempts.
 pub spec fn has_only_logged_stays(lines: [Line], found: Message) -> Bool {
   every at in 1..found.stays.size {
-    found.stays[at].lines.first() is some(id)
-      and begins_stay(lines, id, found.stays[at])
-      and lines[id].entry.event is :attempt(_)
-      and has_own_line(lines, found, id)
+    any id in found.stays[at].lines {
+      gives_number(lines, id, found.stays[at])
+        and lines[id].entry.event is :attempt(_)
+        and has_own_line(lines, found, id)
+    }
   }
 }
 
-// After its first, a stay has only the message's own lines, and bounce lines from its original.
+// A stay has only the message's own lines, and bounce lines from its original.
 pub spec fn has_no_strangers_line(lines: [Line], messages: [Message], found: Message) -> Bool {
   every stay in found.stays {
-    every at in 1..stay.lines.size {
-      id = stay.lines[at]
+    every id in stay.lines {
       if lines.get(id) is some(line) and is_bounced_as(line.entry, stay.number) {
         found.origin is :notice(about)
           and messages.get(about) is some(original)

@@ -1,8 +1,11 @@
 // Sorts log lines into the uses of each queue number, and ties a new number's use to the message
 // that named it.
 import ./entry { Entry, Event, QueueNumber }
+import ./evidence
 import ./logs { Line }
 import ./message { LineId, Stay }
+
+part proofs/uses
 
 pub type UseId = Size  // a position among all the uses, which are in the order in which they began
 
@@ -23,6 +26,8 @@ pub type Uses { pub readonly all: List<Use> = [], latest: Map<QueueNumber, UseId
   claim every number, id in @latest { id < @all.size and @all[id].stay.number == number }
   // A use comes after the one that it's tied to.
   claim are_tied_backward(@all)
+  // It only has a tie if it has been named.
+  claim every use in @all { use.tie is none or use.namers is not :nobody }
 
 pub spec fn are_tied_backward(all: [Use]) -> Bool {
   every id, use in all {
@@ -31,8 +36,25 @@ pub spec fn are_tied_backward(all: [Use]) -> Bool {
 }
 
 pub fn find(lines: [Line]) -> List<Use> {
+  claim lists_each_line(lines, result, lines.size)
+  claim every use in result { evidence.is_one_use(lines, use.stay) }
+  claim are_tied_backward(result) and has_true_ties(lines, result)
+
   var uses = Uses {}
-  for id, line in lines { _ = uses.add(id, line.entry) }
+  for id, line in lines {
+    // The uses are true to the lines so far. A lemma keeps each part of that.
+    invariant lists_each_line(lines, uses.all, id)
+    invariant has_true_stays(lines, uses, id)
+    invariant has_true_ties(lines, uses.all)
+
+    spec before = uses
+    own = uses.add(id, line.entry)
+    spec named = named_use(uses, line.entry)
+    proof lines_are_kept(lines, id, before.all, uses.all, own, named)
+    proof stays_are_kept_true(lines, id, before, uses, own)
+    proof ties_are_kept_true(lines, id, before.all, uses.all, own, named)
+  }
+
   uses.all
 }
 
@@ -55,24 +77,29 @@ fn Uses.add(edit self, line: LineId, logged: Entry) -> UseId {
     else => some(result)
   }
 
+  claim logged.event is :turned_away(_) or @latest.get(logged.queue) == result
+
   // A new number means its latest use, if Postfix may have just begun that for this line, or if it
   // fits the line and still holds the number. Otherwise the line begins a use.
   claim if logged.event.new_number() is some(number) {
     @latest.get(number) is some(named)
-      and fits(@all, named, result, logged.event)
+      and is_tied(@all, named, result, logged.event)
       and named
-        == if (old @latest).get(number) is some(id) and is_meant(old @all, id, result, logged) {
-          id
-        } else {
-          max((old @all).size, result + 1)
-        }
+        == if (old @latest).get(number) is some(id)
+            and result < (old @all).size
+            and is_meant(old @all, id, result, logged) {
+              id
+            } else {
+              max((old @all).size, result + 1)
+            }
   }
+
+  // The line is listed under both, and no other use changes.
+  claim files_line(old @all, @all, line, logged, result, named_use(self, logged))
 
   // No other number changes hands.
   claim every other: QueueNumber {
-    other == logged.queue
-      or logged.event.new_number() == other
-      or @holder(other) == (old self).holder(other)
+    evidence.mentions(logged, other) or @latest.get(other) == (old @latest).get(other)
   }
 
   // Whatever is logged later, a use that has left the queue or lost its number stays as it is,
@@ -83,8 +110,15 @@ fn Uses.add(edit self, line: LineId, logged: Entry) -> UseId {
       or (logged.event.new_number() == before.stay.number and is_recent(before, id, result, logged))
   }
 
+  spec before = @all
   own = @place_line(line, logged)
   if logged.event is :removed { @all[own].stay.has_left = true }
+  spec placed = @all
+  proof same_ties_keep_roots(before, placed)
+  prove if logged.event.new_number() is some(number) and @latest.get(number) is some(id) {
+    is_meant(placed, id, own, logged) == (own < before.size and is_meant(before, id, own, logged))
+  }
+
   if logged.event.new_number() is some(number) { @name(number, own, line, logged) }
   own
 }
@@ -98,12 +132,33 @@ spec fn is_recent(use: Use, id: UseId, own: UseId, logged: Entry) -> Bool {
 
 spec fn is_meant(all: [Use], id: UseId, own: UseId, logged: Entry) -> Bool {
   use = all[id]
-  own < all.size
-    and if is_recent(use, id, own, logged) {
-      use.namers is :nobody or fits(all, id, own, logged.event)
-    } else {
-      not use.stay.has_left and fits(all, id, own, logged.event)
-    }
+  if is_recent(use, id, own, logged) {
+    use.namers is :nobody or is_tied(all, id, own, logged.event)
+  } else {
+    not use.stay.has_left and is_tied(all, id, own, logged.event)
+  }
+}
+
+// Returns the use that began this one's message.
+pub spec fn root(all: [Use], id: Int) -> Int {
+  decreases max(id, 0)
+
+  if all.get(id) is some(use) and use.tie is some(:part_of(earlier)) and 0 <= earlier < id {
+    root(all, earlier)
+  } else {
+    id
+  }
+}
+
+// `named` is part of `own`'s message, or for a bounce line, of a notice about it.
+pub spec fn is_tied(all: [Use], named: Int, own: Int, event: Event) -> Bool {
+  if event is :bounce(_, _) {
+    all.get(root(all, named)) is some(first)
+      and first.tie is some(:notice_about(original))
+      and root(all, original) == root(all, own)
+  } else {
+    root(all, named) == root(all, own)
+  }
 }
 
 fn Uses.holder(self, number: QueueNumber) -> UseId? {
@@ -135,7 +190,22 @@ fn Uses.start(edit self, number: QueueNumber, line: LineId, began: Moment) -> Us
 // Lists a line under the new number that it names, and ties that use to the line's message.
 fn Uses.name(edit self, number: QueueNumber, own: UseId, line: LineId, logged: Entry) {
   proved require own < @all.size
+  spec meant = if (old @latest).get(number) is some(id) and is_meant(old @all, id, own, logged) {
+    id
+  } else {
+    (old @all).size
+  }
 
+  claim @latest.get(number) == meant and is_tied(@all, meant, own, logged.event)
+  claim every other: QueueNumber {
+    other == number or @latest.get(other) == (old @latest).get(other)
+  }
+
+  claim @all.size == max((old @all).size, meant + 1)
+    and is_named((old @all).get(meant), @all[meant], line, logged)
+  claim every id, before in old @all { id == meant or @all[id] == before }
+
+  spec unchanged = @all
   var named = @all.size
   if @latest.get(number) is some(id) and can_name(@all, id, own, logged) {
     named = id
@@ -144,6 +214,7 @@ fn Uses.name(edit self, number: QueueNumber, own: UseId, line: LineId, logged: E
     _ = @start(number, line, logged.at.moment)
   }
 
+  proof same_ties_keep_roots(unchanged, @all)
   first = first_use(@all, own)
   edit use = @all[named]
   if use.namers is :nobody and named > own {
@@ -151,11 +222,15 @@ fn Uses.name(edit self, number: QueueNumber, own: UseId, line: LineId, logged: E
   }
 
   use.namers = if use.namers is :nobody or use.namers == :only(own) { :only(own) } else { :several }
+  proof roots_are_kept(unchanged, @all)
 }
 
 // Returns whether a line of `own` that names this use's number means this use. The message or its
 // notice may have it already, as when there's a line for each recipient.
 fn can_name(all: [Use], id: UseId, own: UseId, logged: Entry) -> Bool {
+  proved require are_tied_backward(all) and own < all.size
+  claim result == is_meant(all, id, own, logged)
+
   use = all[id]
   if logged.is_postfix and id > own and logged.at.moment - use.began <= head_start {
     if use.namers is :nobody { return true }
@@ -167,6 +242,9 @@ fn can_name(all: [Use], id: UseId, own: UseId, logged: Entry) -> Bool {
 
 // Returns whether `named` is part of `own`'s message, or for a bounce line, of a notice about it.
 fn fits(all: [Use], named: UseId, own: UseId, event: Event) -> Bool {
+  proved require are_tied_backward(all)
+  claim result == is_tied(all, named, own, event)
+
   first = first_use(all, named)
   if event is not :bounce(_, _) { return first == first_use(all, own) }
   all[first].tie is some(:notice_about(original))
@@ -175,7 +253,15 @@ fn fits(all: [Use], named: UseId, own: UseId, event: Event) -> Bool {
 
 // Returns the use that began this one's message.
 fn first_use(all: [Use], id: UseId) -> UseId {
+  proved require are_tied_backward(all)
+  claim result == root(all, id) and result <= id
+
   var first = id
-  while all[first].tie is some(:part_of(earlier)) { first = earlier }
+  while all[first].tie is some(:part_of(earlier)) {
+    invariant root(all, first) == root(all, id) and first <= id
+
+    first = earlier
+  }
+
   first
 }
