@@ -13,7 +13,7 @@ pub data Stamp { moment: Moment, offset: time.Offset }
 
 // `removed` means the same in both layouts, so that line is never marked as Postfix's.
 pub data Entry { at: Stamp, queue: QueueNumber, event: Event, is_postfix: Bool = false }
-  where event.new_number() != queue
+  where event.new_number() != queue and (is_postfix or event.is_in_own_layout())
 
 pub type Event =
   | received(Envelope)
@@ -59,6 +59,14 @@ pub fn Event.new_number(self) -> QueueNumber? {
     :attempt(attempt) if attempt.answer is :filtered(number) | :forwarded(number) => number
     :bounce(number, _) => number
     else => none
+  }
+}
+
+pub fn Event.is_in_own_layout(self) -> Bool {
+  match self {
+    :received(_) | :bounce(_, _) | :removed => true
+    :attempt(attempt) => attempt.alias is none and attempt.answer is not :forwarded(_)
+    else => false
   }
 }
 

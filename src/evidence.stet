@@ -122,6 +122,11 @@ pub spec fn names(logged: Entry, address: Address) -> Bool {
   }
 }
 
+// An expiry doesn't say whom it's for.
+pub spec fn may_try(logged: Entry, address: Address) -> Bool {
+  logged.event is :expired or names(logged, address)
+}
+
 pub spec fn first_line(found: Message) -> Int { found.stays[0].lines.first() else -1 }
 
 // The addresses on the message's `received` line, or for a notice, on its `bounce` line.
@@ -133,60 +138,134 @@ pub spec fn addressed_to(lines: [Line], found: Message) -> [Address]? {
   }
 }
 
-// The origin is what the first line says, and everyone to whom it was addressed is a recipient.
+// The origin is what the first line says. `has_only_logged_notices` says when it's a notice.
 pub spec fn has_logged_origin(lines: [Line], found: Message) -> Bool {
-  lines.get(first_line(found)) is some(first) and gives_origin(first.entry, found)
-}
-
-pub spec fn gives_origin(first: Entry, found: Message) -> Bool {
-  match first.event {
-    :received(envelope) => found.origin == :received(envelope.sender, envelope.subject)
-      and every address in envelope.recipients { found.recipients.has(address) }
-    :bounce(number, addresses) if number == found.stays[0].number => found.origin is :notice(_)
-      and every address in addresses { found.recipients.has(address) }
-    else => found.origin is :not_logged
+  first = lines.get(first_line(found))?.entry else return false
+  if found.origin is :notice(_) {
+    is_bounced_as(first, found.stays[0].number) or has_postfix_line(lines, found)
+  } else if first.is_postfix {
+    first.queue == found.stays[0].number and found.origin is :postfix
+  } else if first.event is :received(envelope) {
+    found.origin == :received(envelope.sender, envelope.subject)
+  } else {
+    first.queue == found.stays[0].number and found.origin is :not_logged
   }
 }
 
-// This line is a bounce line that addresses a notice with this number to them.
-pub spec fn is_notice_for(lines: [Line], id: Int, number: QueueNumber, address: Address) -> Bool {
-  lines.get(id) is some(line)
-    and line.entry.event is :bounce(given, addresses)
-    and given == number
-    and addresses.has(address)
+pub spec fn has_postfix_line(lines: [Line], found: Message) -> Bool {
+  any stay in found.stays {
+    any id in stay.lines { lines.get(id) is some(line) and line.entry.is_postfix }
+  }
 }
 
-// Everyone on any of a notice's bounce lines is a recipient.
+pub spec fn is_orig_to(lines: [Line], id: Int, address: Address) -> Bool {
+  lines.get(id) is some(line)
+    and line.entry.event is :attempt(attempt)
+    and attempt.alias?.value == address
+}
+
+// It's the orig_to on one of these lines, so others may have taken its place.
+pub spec fn is_alias(lines: [Line], stays: [Stay], address: Address) -> Bool {
+  any stay in stays {
+    any id in stay.lines { is_orig_to(lines, id, address) }
+  }
+}
+
+// One of these lines tries it with an orig_to, so it may have inherited attempts.
+pub spec fn is_member(lines: [Line], stays: [Stay], address: Address) -> Bool {
+  any stay in stays {
+    any id in stay.lines {
+      lines.get(id) is some(line)
+        and line.entry.event is :attempt(attempt)
+        and attempt.recipients.has(address)
+        and attempt.alias is not none
+    }
+  }
+}
+
+// This is a received line for them, or a bounce line that addresses a notice with this number to
+// them.
+pub spec fn is_addressed(lines: [Line], id: Int, number: QueueNumber, address: Address) -> Bool {
+  match lines.get(id)?.entry.event {
+    some(:received(envelope)) => envelope.recipients.has(address)
+    some(:bounce(given, addresses)) => given == number and addresses.has(address)
+    else => false
+  }
+}
+
+// Everyone on the message's received line, or on any of a notice's bounce lines, is a recipient.
 pub spec fn misses_no_addressee(lines: [Line], found: Message) -> Bool {
   every stay in found.stays {
     every id in stay.lines {
       every address: Address {
-        if is_notice_for(lines, id, stay.number, address) { found.recipients.has(address) }
+        if is_addressed(lines, id, stay.number, address) {
+          found.recipients.has(address) or is_alias(lines, found.stays, address)
+        }
       }
     }
   }
 }
 
-// The line is one of the message's, names the recipient and has the attempt's result. Their copy is
-// then under the line's number, or the new one that the filter gave it.
-pub spec fn gives_attempt(
-  logged: Entry,
-  found: Message,
+// The line is one of the message's, tries the recipient or else an alias of theirs, and has the
+// attempt's result. Their copy is then under the line's number, or the new one that it gave out.
+pub spec fn is_logged_attempt(
+  lines: [Line],
+  stays: [Stay],
   address: Address,
   attempt: Attempt,
 ) -> Bool {
-  logged.event is :attempt(written)
-    and written.recipients.has(address)
-    and is_same_result(attempt.result, written.answer)
-    and found.stays.get(attempt.stay) is some(stay)
+  lines.get(attempt.line)?.entry is some(logged)
+    and has_result(logged, attempt.result)
+    and (may_try(logged, address) or is_member(lines, stays, address))
+    and stays.get(attempt.stay) is some(stay)
     and stay.lines.has(attempt.line)
     and stay.number == (logged.event.new_number() else logged.queue)
 }
 
 pub spec fn has_only_logged_attempts(lines: [Line], found: Message) -> Bool {
   every address, recipient in found.recipients {
-    every attempt in recipient.attempts {
-      lines.get(attempt.line) is some(line) and gives_attempt(line.entry, found, address, attempt)
+    every attempt in recipient.attempts { is_logged_attempt(lines, found.stays, address, attempt) }
+  }
+}
+
+// The line was logged under the stay's number, and is an attempt or a rejection for this address.
+pub spec fn is_tried_under(lines: [Line], stay: Stay, id: Int, address: Address) -> Bool {
+  is_own(lines, stay, id) and names(lines[id].entry, address)
+}
+
+// The line may be for this address, and no later one under its number is.
+pub spec fn is_last_under_number(lines: [Line], stays: [Stay], address: Address, id: Int) -> Bool {
+  any stay in stays {
+    stay.lines.has(id)
+      and is_own(lines, stay, id)
+      and may_try(lines[id].entry, address)
+      and every later in stay.lines {
+        later <= id or not is_tried_under(lines, stay, later, address)
+      }
+  }
+}
+
+// A recipient's last attempt is their own, and their last under that number.
+pub spec fn has_true_last_attempts(lines: [Line], found: Message) -> Bool {
+  every address, recipient in found.recipients {
+    if recipient.attempts.last() is some(last) {
+      is_last_under_number(lines, found.stays, address, last.line)
+    }
+  }
+}
+
+// Whoever is tried has an attempt, unless they're an alias. With no Postfix lines, whose order may
+// be changed, none of the message's lines tries a recipient later than their last attempt.
+pub spec fn misses_no_last_attempt(lines: [Line], found: Message) -> Bool {
+  every stay in found.stays {
+    every id in stay.lines {
+      every address: Address {
+        if is_tried_under(lines, stay, id, address) and not is_alias(lines, found.stays, address) {
+          found.recipients.get(address) is some(recipient)
+            and recipient.attempts.last() is some(last)
+            and (last.line >= id or has_postfix_line(lines, found))
+        }
+      }
     }
   }
 }
@@ -195,21 +274,6 @@ pub spec fn is_attempt_for(lines: [Line], id: Int, address: Address) -> Bool {
   lines.get(id) is some(line)
     and line.entry.event is :attempt(logged)
     and logged.recipients.has(address)
-}
-
-// None of the message's lines tries a recipient later than their last attempt.
-pub spec fn misses_no_last_attempt(lines: [Line], found: Message) -> Bool {
-  every stay in found.stays {
-    every id in stay.lines {
-      every address: Address {
-        if is_attempt_for(lines, id, address) {
-          found.recipients.get(address) is some(recipient)
-            and recipient.attempts.last() is some(last)
-            and last.line >= id
-        }
-      }
-    }
-  }
 }
 
 // The last of the message's lines to try this address gives this answer.
@@ -238,12 +302,65 @@ pub spec fn reached_everyone(lines: [Line], found: Message) -> Bool {
     and every stay in found.stays {
       every id in stay.lines {
         every address: Address {
-          if is_notice_for(lines, id, stay.number, address) {
+          if is_addressed(lines, id, stay.number, address) {
             ends_in(lines, found, address, :delivered)
           }
         }
       }
     }
+}
+
+pub spec fn has_failure_line(lines: [Line], found: Message) -> Bool {
+  any stay in found.stays {
+    any id in stay.lines {
+      lines.get(id) is some(line)
+        and (has_result(line.entry, :failed) or has_result(line.entry, :blocked))
+    }
+  }
+}
+
+// Whoever is tried is an alias, or else was delivered to by their last line under some number.
+pub spec fn reached_everyone_named(lines: [Line], found: Message) -> Bool {
+  every stay in found.stays {
+    every id in stay.lines {
+      every address: Address {
+        if is_tried_under(lines, stay, id, address) and not is_alias(lines, found.stays, address) {
+          any last in 0..lines.size {
+            has_result(lines[last].entry, :delivered)
+              and is_last_under_number(lines, found.stays, address, last)
+          }
+        }
+      }
+    }
+  }
+}
+
+pub spec fn count_on(lines: [Line], id: Int) -> Int? {
+  if lines.get(id)?.entry.event is some(:counted(_, count)) { count } else { none }
+}
+
+pub spec fn has_count(lines: [Line], stay: Stay) -> Bool {
+  any id in stay.lines { count_on(lines, id) is not none }
+}
+
+// Each of these people is on one of the stay's attempts, and none of its counts is larger than
+// theirs by more than `unnamed`.
+pub spec fn meet_counts(lines: [Line], stay: Stay, named: Set<Address>, unnamed: Int) -> Bool {
+  (every address in named {
+    any id in stay.lines { is_attempt_for(lines, id, address) }
+  }) and every id in stay.lines { (count_on(lines, id) else 0) <= named.size + unnamed }
+}
+
+// Under each number, the logs name all but this many of the recipients that they count.
+pub spec fn names_all_but(lines: [Line], found: Message, unnamed: Int) -> Bool {
+  every stay in found.stays {
+    any named: Set<Address> { meet_counts(lines, stay, named, unnamed) }
+  }
+}
+
+// The line was logged under the stay's number, and didn't just give that out.
+pub spec fn is_own(lines: [Line], stay: Stay, id: Int) -> Bool {
+  lines.get(id) is some(line) and line.entry.queue == stay.number
 }
 
 // The message has this line under the line's own number, and not just under one that it gave out.
@@ -290,29 +407,39 @@ pub spec fn has_only_logged_notices(lines: [Line], messages: [Message], id: Int)
     }
 }
 
+pub spec fn is_logged_stay(lines: [Line], found: Message, stay: Stay) -> Bool {
+  any id in stay.lines {
+    gives_number(lines, id, stay)
+      and lines[id].entry.event is :attempt(_)
+      and has_own_line(lines, found, id)
+  }
+}
+
 // Each stay but the first got its number from one of the message's own attempts.
 pub spec fn has_only_logged_stays(lines: [Line], found: Message) -> Bool {
-  every at in 1..found.stays.size {
-    any id in found.stays[at].lines {
-      gives_number(lines, id, found.stays[at])
-        and lines[id].entry.event is :attempt(_)
-        and has_own_line(lines, found, id)
-    }
+  every at in 1..found.stays.size { is_logged_stay(lines, found, found.stays[at]) }
+}
+
+pub spec fn is_no_strangers_line(
+  lines: [Line],
+  messages: [Message],
+  found: Message,
+  stay: Stay,
+  id: Int,
+) -> Bool {
+  if lines.get(id) is some(line) and is_bounced_as(line.entry, stay.number) {
+    found.origin is :notice(about)
+      and messages.get(about) is some(original)
+      and has_own_line(lines, original, id)
+  } else {
+    has_own_line(lines, found, id)
   }
 }
 
 // A stay has only the message's own lines, and bounce lines from its original.
 pub spec fn has_no_strangers_line(lines: [Line], messages: [Message], found: Message) -> Bool {
   every stay in found.stays {
-    every id in stay.lines {
-      if lines.get(id) is some(line) and is_bounced_as(line.entry, stay.number) {
-        found.origin is :notice(about)
-          and messages.get(about) is some(original)
-          and has_own_line(lines, original, id)
-      } else {
-        has_own_line(lines, found, id)
-      }
-    }
+    every id in stay.lines { is_no_strangers_line(lines, messages, found, stay, id) }
   }
 }
 
@@ -332,9 +459,7 @@ pub spec fn leads_on(lines: [Line], messages: [Message], found: Message, id: Int
 pub spec fn misses_no_link(lines: [Line], messages: [Message], found: Message) -> Bool {
   every stay in found.stays {
     every id in stay.lines {
-      if lines.get(id) is some(line) and line.entry.queue == stay.number {
-        leads_on(lines, messages, found, id)
-      }
+      if is_own(lines, stay, id) { leads_on(lines, messages, found, id) }
     }
   }
 }

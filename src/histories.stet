@@ -1,8 +1,9 @@
 // Joins the uses of queue numbers into one history for each message.
-import ./entry { Entry }
+import ./entry { Address, Entry }
 import ./evidence
+import ./headcount
 import ./logs { Line }
-import ./message { Message, MessageId, Origin, StayId }
+import ./message { Message, MessageId, Origin, Stay, StayId }
 import ./tally
 import ./uses { Use }
 
@@ -29,35 +30,63 @@ pub fn assemble(lines: [Line]) -> List<Message> {
   claim every found in result { evidence.misses_no_addressee(lines, found) }
   claim every found in result { evidence.has_only_logged_attempts(lines, found) }
   claim every found in result { evidence.misses_no_last_attempt(lines, found) }
+  claim every found in result { evidence.has_true_last_attempts(lines, found) }
 
-  // Nobody is told that a message was delivered unless the logs say who it was for, and the last
-  // of its lines to name each of them says `delivered`.
+  // With no Postfix lines, nobody is told that a message was delivered unless the logs say who it
+  // was for, and the last of its lines to name each of them says `delivered`.
   claim every found in result {
-    if found.outcome() is :delivered { evidence.reached_everyone(lines, found) }
+    if found.outcome() is :delivered and not evidence.has_postfix_line(lines, found) {
+      evidence.reached_everyone(lines, found)
+    }
   }
 
-  // A message has failed exactly when the last of its lines to try someone says `failed` or
+  // With none, it has failed exactly when the last of its lines to try someone says `failed` or
   // `blocked`.
   claim every found in result {
-    (found.outcome() is :failed) == evidence.was_refused(lines, found)
+    evidence.has_postfix_line(lines, found)
+      or (found.outcome() is :failed) == evidence.was_refused(lines, found)
+  }
+
+  // In either layout, nobody is told that a message failed unless one of its lines says so.
+  claim every found in result {
+    if found.outcome() is :failed { evidence.has_failure_line(lines, found) }
+  }
+
+  // The total leaves out nobody whom the logs count.
+  claim every found in result { evidence.names_all_but(lines, found, found.unnamed_count()) }
+
+  // Nobody is told that a message was delivered while the logs count a recipient that they don't
+  // name, or name one whom it didn't reach.
+  claim every found in result {
+    if found.outcome() is :delivered {
+      evidence.names_all_but(lines, found, 0) and evidence.reached_everyone_named(lines, found)
+    }
+  }
+
+  // A Postfix message is only delivered once each of its numbers has a count, and has left.
+  claim every found in result {
+    if found.outcome() is :delivered and evidence.has_postfix_line(lines, found) {
+      every stay in found.stays { stay.has_left and evidence.has_count(lines, stay) }
+    }
   }
 
   // A message is linked to just the notices and new numbers that its own lines gave out.
   claim every id in 0..result.size { evidence.has_logged_links(lines, result, id) }
 
   var messages = gather(uses.find(lines), lines)
-  for edit found in messages { tally.fill_in(edit found, lines) }
+  spec outlines = messages
+  prove every found in outlines { tally.is_ready(lines, found) }
+  for at, edit found in messages {
+    invariant messages.size == outlines.size
+    invariant every id in at..messages.size { identical(messages[id], outlines[id]) }
+    invariant every id in 0..at { is_filled_in(lines, outlines[id], messages[id]) }
 
-  prove every found in messages {
-    if found.outcome() is :delivered { evidence.reached_everyone(lines, found) }
-  } by {
-    delivery_is_logged(lines, found)
+    tally.fill_in(edit found, lines)
   }
 
-  prove every found in messages {
-    (found.outcome() is :failed) == evidence.was_refused(lines, found)
-  } by {
-    failure_is_logged(lines, found)
+  proof outlines_are_kept(lines, outlines, messages)
+  prove every found in messages { has_logged_outcome(lines, found) } by {
+    outcome_is_logged(lines, messages, found)
   }
 
   messages
@@ -65,25 +94,38 @@ pub fn assemble(lines: [Line]) -> List<Message> {
 
 // Makes each use a stay of the message that it's tied to, or else the first stay of a new one.
 fn gather(take all: List<Use>, lines: [Line]) -> List<Message> {
-  var messages = List<Message>(), message_of = List<MessageId>()
-  for use in take all {
+  proved require uses.lists_each_line(lines, all, lines.size)
+  proved require every use in all { evidence.is_one_use(lines, use.stay) }
+  proved require uses.are_tied_backward(all) and uses.has_true_ties(lines, all)
+  claim are_true_outlines(lines, result)
+  claim every found in result { found.recipients.is_empty() and found.details is none }
+
+  spec given = all
+  var messages = List<Message>(), places = List<Place>()
+  for at, use in take all {
+    invariant places.size == at and is_gathered(lines, given, places, messages)
+    invariant every found in messages { found.recipients.is_empty() and found.details is none }
+
+    spec (earlier_places, earlier_messages) = (places, messages)
     Use { stay, tie, .. } = take use
-    var id = messages.size
+    var place = Place { message: messages.size, stay: 0 }
     match tie {
       none => messages.push(Message(origin_at(lines[stay.lines[0]].entry), stay))
       some(:notice_about(original)) => {
-        messages[message_of[original]].add_notice(id)
-        messages.push(Message(:notice(message_of[original]), stay))
+        messages[places[original].message].add_notice(place.message)
+        messages.push(Message(:notice(places[original].message), stay))
       }
       some(:part_of(earlier)) => {
-        id = message_of[earlier]
-        _ = messages[id].add_stay(stay)
+        place.message = places[earlier].message
+        place.stay = messages[place.message].add_stay(stay)
       }
     }
 
-    message_of.push(id)
+    places.push(place)
+    proof one_more_is_gathered(lines, given, earlier_places, earlier_messages, place, messages)
   }
 
+  proof gathered_uses_are_true(lines, given, places, messages)
   messages
 }
 

@@ -134,6 +134,18 @@ pub fn Message.add_attempt_for_all(edit self, addresses: [Address], attempt: Att
 
 // If the alias was sent on to this stay, its member gets its attempts up to then.
 pub fn Message.inherit(edit self, member: Address, alias: Address, stay: StayId) {
+  claim identical(self, Message { ..old self, recipients: @recipients })
+  claim every other: Address {
+    other == member or @recipients.get(other) == (old @recipients).get(other)
+  }
+
+  // The member gets no attempt but the alias's.
+  claim if @recipients.get(member) is some(recipient) {
+    every attempt in recipient.attempts {
+      has_attempt(old @recipients, member, attempt) or has_attempt(old @recipients, alias, attempt)
+    }
+  }
+
   attempts = @recipients.get(alias)?.attempts else return
   sent =
     attempts.find_last_where(attempt => attempt.stay == stay and attempt.sends_on()) else return
@@ -145,8 +157,27 @@ pub fn Message.inherit(edit self, member: Address, alias: Address, stay: StayId)
   }
 }
 
+pub spec fn has_attempt(
+  recipients: Map<Address, Recipient>,
+  address: Address,
+  attempt: Attempt,
+) -> Bool {
+  recipients.get(address) is some(recipient) and recipient.attempts.has(attempt)
+}
+
 // Removes each alias whose members took its place in the stay that it was last sent on to.
 pub fn Message.drop_aliases(edit self, replaced: Set<(Address, StayId)>) {
+  claim identical(self, Message { ..old self, recipients: @recipients })
+  claim every address, recipient in @recipients { (old @recipients).get(address) == recipient }
+
+  // No outcome is lost, since whoever is removed was last seen being sent on.
+  claim every address, recipient in old @recipients {
+    @recipients.has(address)
+      or (recipient.attempts.last() is some(last)
+        and last.result is :filtered | :forwarded
+        and replaced.has((address, last.stay)))
+  }
+
   @recipients.retain((address, recipient) => {
     last = recipient.attempts.last() else return true
     not (last.sends_on() and replaced.has((address, last.stay)))

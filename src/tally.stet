@@ -3,23 +3,50 @@ import ./entry { Address, Entry }
 import ./evidence
 import ./headcount
 import ./logs { Line }
-import ./message { Attempt, AttemptResult, Details, LineId, Message, Stay, StayId }
+import ./message { Attempt, AttemptResult, Details, LineId, Message, Recipient, Stay, StayId }
+
+part proofs/tally
 
 // One line of one stay. `onward` is the stay that the line sends its recipients to, or else `stay`.
 // It takes effect when the line `turn` is logged, which may be a later one.
 data Step { turn: LineId, line: LineId, stay: StayId, onward: StayId }
 
 pub fn fill_in(edit found: Message, lines: [Line]) {
-  for step in steps_of(found, lines) { record(edit found, lines, step) }
+  proved require is_ready(lines, found)
+  claim has_same_outline(old found, found) and is_true(lines, found)
+
+  replay(edit found, lines)
   if found.stays.any(stay => stay.lines.any(line => lines[line].entry.is_postfix)) {
+    spec replayed = found
     aliases = aliases_of(found, lines)
     found.drop_aliases(aliases)
     found.set_details(details_of(found, lines, aliases.map(((alias, _)) => alias)))
+    proof attempts_stay_true(lines, replayed, found)
   }
+}
+
+fn replay(edit found: Message, lines: [Line]) {
+  proved require is_ready(lines, found)
+  claim has_same_outline(old found, found) and found.details is none
+  claim has_true_attempts(lines, found)
+
+  steps = steps_of(found, lines)
+  for at, step in steps {
+    invariant has_same_outline(old found, found) and found.details is none
+    invariant has_taken(lines, found.stays, steps, at, found.recipients)
+
+    spec before = found.recipients
+    record(edit found, lines, step)
+    proof one_more_is_taken(lines, found.stays, steps, at, before, found.recipients)
+  }
+
+  proof taken_steps_are_true(lines, found, steps)
 }
 
 // Returns each orig_to, with the stay that it was logged under.
 fn aliases_of(found: Message, lines: [Line]) -> Set<(Address, StayId)> {
+  claim every pair in result { evidence.is_alias(lines, found.stays, pair.0) }
+
   var aliases = Set<(Address, StayId)>()
   for at, stay in found.stays {
     for alias in headcount.aliases(lines, stay) { aliases.add((alias, at)) }
@@ -29,6 +56,10 @@ fn aliases_of(found: Message, lines: [Line]) -> Set<(Address, StayId)> {
 }
 
 fn details_of(found: Message, lines: [Line], take aliases: List<Address>) -> Details {
+  proved require every stay in found.stays { evidence.is_one_use(lines, stay) }
+  claim result.shortfalls.size == found.stays.size
+  claim every at, stay in found.stays { headcount.is_shortfall(lines, stay, result.shortfalls[at]) }
+
   shortfalls = found.stays.map(stay => headcount.shortfall(lines, stay))
   var details = Details { aliases, shortfalls }
   for stay in found.stays {
@@ -49,10 +80,40 @@ fn details_of(found: Message, lines: [Line], take aliases: List<Address>) -> Det
 // Returns the message's lines in the order in which they take effect. That's the order of the logs,
 // except that those under a new number wait for Postfix's last line that sends anyone there.
 fn steps_of(found: Message, lines: [Line]) -> List<Step> {
+  proved require is_ready(lines, found)
+  claim are_steps(lines, found.stays, result)
+    and are_in_order(result, evidence.has_postfix_line(lines, found))
+
   entered = stays_entered(found, lines)
   var steps = List<Step>(), first_turns = List.filled(found.stays.size, LineId(0))
   for at, stay in found.stays {
-    for line in stay.lines {
+    invariant first_turns.size == found.stays.size
+    invariant evidence.has_postfix_line(lines, found) or every first in first_turns { first == 0 }
+    invariant every step in steps {
+      step.stay < at
+        and step.turn == max(step.line, first_turns[step.stay])
+        and is_step(lines, found.stays, step)
+    }
+
+    invariant every done in 0..at {
+      every line in found.stays[done].lines { has_step(steps, done, line) }
+    }
+
+    for index, line in stay.lines {
+      invariant first_turns.size == found.stays.size
+      invariant evidence.has_postfix_line(lines, found) or every first in first_turns { first == 0 }
+      invariant every step in steps {
+        step.stay <= at
+          and step.turn == max(step.line, first_turns[step.stay])
+          and is_step(lines, found.stays, step)
+      }
+
+      invariant every done in 0..at {
+        every earlier in found.stays[done].lines { has_step(steps, done, earlier) }
+      }
+
+      invariant every earlier in stay.lines[..index] { has_step(steps, at, earlier) }
+
       turn = max(line, first_turns[at])
       onward = entered.get(line) else at
       steps.push(Step { turn, line, stay: at, onward })
@@ -62,12 +123,22 @@ fn steps_of(found: Message, lines: [Line]) -> List<Step> {
     }
   }
 
-  steps.sort_by(step => step.turn)  // At a tie, the earlier stay remains first.
+  steps.sort_by(step => (step.turn, step.stay, step.line))
   steps
 }
 
 // Returns the stay that each line which gives out one of the message's numbers leads to.
 fn stays_entered(found: Message, lines: [Line]) -> Map<LineId, StayId> {
+  claim every line, at in result {
+    found.stays.get(at) is some(stay)
+      and stay.lines.has(line)
+      and not evidence.is_own(lines, stay, line)
+  }
+
+  claim every stay in found.stays {
+    every line in stay.lines { evidence.is_own(lines, stay, line) or result.has(line) }
+  }
+
   var entered = Map<LineId, StayId>()
   for at, stay in found.stays {
     for line in stay.lines {
@@ -79,50 +150,15 @@ fn stays_entered(found: Message, lines: [Line]) -> Map<LineId, StayId> {
 }
 
 fn record(edit found: Message, lines: [Line], step: Step) {
-  spec said = lines[step.line].entry
-  spec is_listed_as_own = said.queue == (old found).stays[step.stay].number
-
-  // A received line, or a notice's bounce line, adds just the recipients that the message didn't
-  // have. They wait under that number, and haven't been tried yet.
-  claim if said.event is :received(envelope) {
-    message.has_added(old found.recipients, found.recipients, envelope.recipients, step.stay)
-  }
-
-  claim if said.event is :bounce(_, addresses) and not is_listed_as_own {
-    message.has_added(old found.recipients, found.recipients, addresses, step.stay)
-  }
-
-  // An attempt becomes the last one for each of its recipients, with the result that the line
-  // gives.
-  claim if said.event is :attempt(attempt) and is_listed_as_own {
-    every address in attempt.recipients {
-      found.recipients.get(address) is some(recipient)
-        and recipient.attempts.last() is some(last)
-        and last.line == step.line
-        and last.stay == step.onward
-        and evidence.is_same_result(last.result, attempt.answer)
-    }
-  }
-
-  // No line takes a recipient away, or changes the attempts of one that it doesn't try.
-  claim every address, recipient in old found.recipients {
-    (is_listed_as_own and may_try(said, address)) or found.recipients.get(address) == recipient
-  }
-
-  // No attempt is recorded but the one that the line gives, and those that its alias had.
-  claim every address, recipient in found.recipients {
-    every attempt in recipient.attempts {
-      (attempt.line == step.line
-          and may_try(said, address)
-          and evidence.has_result(said, attempt.result))
-        or ((old found.recipients).get(address) is some(had) and had.attempts.has(attempt))
-        or (said.event is :attempt(written)
-          and written.recipients.has(address)
-          and written.alias is some(alias)
-          and (old found.recipients).get(alias.value) is some(passed_on)
-          and passed_on.attempts.has(attempt))
-    }
-  }
+  proved require is_step(lines, found.stays, step)
+  claim has_same_outline(old found, found) and found.details == old found.details
+  claim is_recorded(
+    lines[step.line].entry,
+    found.stays[step.stay],
+    step,
+    old found.recipients,
+    found.recipients,
+  )
 
   logged = lines[step.line].entry
   is_own = logged.queue == found.stays[step.stay].number
@@ -131,7 +167,22 @@ fn record(edit found: Message, lines: [Line], step: Step) {
     :bounce(_, addresses) => if not is_own { found.add_recipients(addresses, step.stay) }
     :attempt(attempt) => if is_own {
       if attempt.alias is some(alias) {
-        for member in attempt.recipients { found.inherit(member, alias.value, step.stay) }
+        for member in attempt.recipients {
+          invariant has_same_outline(old found, found) and found.details == old found.details
+          invariant every other: Address {
+            attempt.recipients.has(other)
+              or found.recipients.get(other) == (old found.recipients).get(other)
+          }
+
+          invariant every address, recipient in found.recipients {
+            every had in recipient.attempts {
+              message.has_attempt(old found.recipients, address, had)
+                or message.has_attempt(old found.recipients, alias.value, had)
+            }
+          }
+
+          found.inherit(member, alias.value, step.stay)
+        }
       }
 
       recorded = Attempt { line: step.line, result: result_of(attempt.answer), stay: step.onward }
@@ -154,8 +205,53 @@ fn record(edit found: Message, lines: [Line], step: Step) {
   }
 }
 
-spec fn may_try(logged: Entry, address: Address) -> Bool {
-  logged.event is :expired or evidence.names(logged, address)
+spec fn is_recorded(
+  logged: Entry,
+  stay: Stay,
+  step: Step,
+  before: Map<Address, Recipient>,
+  after: Map<Address, Recipient>,
+) -> Bool {
+  is_own = logged.queue == stay.number
+  match logged.event {
+    // A received line, or a notice's bounce line, adds just the recipients that the message didn't
+    // have. They wait under that number, and haven't been tried yet.
+    :received(envelope) => message.has_added(before, after, envelope.recipients, step.stay)
+    :bounce(_, addresses) if not is_own => message.has_added(before, after, addresses, step.stay)
+
+    // An attempt becomes the last one for each of its recipients. No line takes a recipient away,
+    // or changes one that it doesn't try.
+    else => every address: Address {
+      (is_own
+          and evidence.may_try(logged, address)
+          and is_tried(logged, step, address, before, after))
+        or (not (is_own and evidence.names(logged, address))
+          and after.get(address) == before.get(address))
+    }
+  }
+}
+
+// Their last attempt has the result that the line gives, and they have no others but those that
+// they or their alias had.
+spec fn is_tried(
+  logged: Entry,
+  step: Step,
+  address: Address,
+  before: Map<Address, Recipient>,
+  after: Map<Address, Recipient>,
+) -> Bool {
+  after.get(address) is some(recipient)
+    and recipient.attempts.last() is some(last)
+    and last.line == step.line
+    and last.stay == (if logged.event.new_number() is none { step.stay } else { step.onward })
+    and evidence.has_result(logged, last.result)
+    and every attempt in recipient.attempts {
+      attempt == last
+        or message.has_attempt(before, address, attempt)
+        or (logged.event is :attempt(written)
+          and written.alias is some(alias)
+          and message.has_attempt(before, alias.value, attempt))
+    }
 }
 
 // Returns those whose last status under this number, before this line, is `deferred`.

@@ -1,0 +1,221 @@
+// The terms and lemmas behind the claims on `fill_in`.
+part of tally
+
+// It has its stays, including each one that its lines send anyone on to, and nothing else yet.
+pub spec fn is_ready(lines: [Line], found: Message) -> Bool {
+  found.recipients.is_empty()
+    and found.details is none
+    and (every stay in found.stays { evidence.is_one_use(lines, stay) })
+    and every stay in found.stays {
+      every id in stay.lines {
+        if evidence.is_own(lines, stay, id)
+            and lines[id].entry.event is :attempt(_)
+            and lines[id].entry.event.new_number() is not none {
+          any onward in found.stays { evidence.enters_stay(lines, id, onward) }
+        }
+      }
+    }
+}
+
+pub spec fn has_same_outline(before: Message, after: Message) -> Bool {
+  after.origin == before.origin and after.stays == before.stays and after.notices == before.notices
+}
+
+spec fn has_true_attempts(lines: [Line], found: Message) -> Bool {
+  evidence.misses_no_addressee(lines, found)
+    and evidence.has_only_logged_attempts(lines, found)
+    and evidence.misses_no_last_attempt(lines, found)
+    and evidence.has_true_last_attempts(lines, found)
+}
+
+pub spec fn has_true_details(lines: [Line], found: Message) -> Bool {
+  if found.details is some(details) {
+    details.shortfalls.size == found.stays.size and every at, stay in found.stays {
+      headcount.is_shortfall(lines, stay, details.shortfalls[at])
+    }
+  } else {
+    not evidence.has_postfix_line(lines, found)
+  }
+}
+
+pub spec fn is_true(lines: [Line], found: Message) -> Bool {
+  has_true_attempts(lines, found) and has_true_details(lines, found)
+}
+
+spec fn is_step(lines: [Line], stays: [Stay], step: Step) -> Bool {
+  logged = lines.get(step.line)?.entry else return false
+  stay = stays.get(step.stay) else return false
+  onward = stays.get(step.onward) else return false
+  stay.lines.has(step.line)
+    and (logged.queue == stay.number or logged.event.new_number() == stay.number)
+    and if logged.queue == stay.number and logged.event is :attempt(_) {
+      if logged.event.new_number() is some(number) {
+        onward.number == number and onward.lines.has(step.line)
+      } else {
+        step.onward == step.stay
+      }
+    }
+}
+
+spec fn has_step(steps: [Step], stay: Int, line: Int) -> Bool {
+  any step in steps { step.stay == stay and step.line == line }
+}
+
+spec fn are_steps(lines: [Line], stays: [Stay], steps: [Step]) -> Bool {
+  (every step in steps { is_step(lines, stays, step) }) and every at, stay in stays {
+    every line in stay.lines { has_step(steps, at, line) }
+  }
+}
+
+// Only Postfix's lines change the order, and never within a stay.
+spec fn are_in_order(steps: [Step], is_postfix: Bool) -> Bool {
+  every at, step in steps {
+    every other, later in steps {
+      other <= at or step.line <= later.line or (is_postfix and step.stay != later.stay)
+    }
+  }
+}
+
+spec fn names_at(lines: [Line], stays: [Stay], step: Step, address: Address) -> Bool {
+  stays.get(step.stay) is some(stay) and evidence.is_tried_under(lines, stay, step.line, address)
+}
+
+// The step at `at` gave them this attempt, and none of the rest so far names them.
+spec fn is_last_step(
+  lines: [Line],
+  stays: [Stay],
+  steps: [Step],
+  done: Int,
+  address: Address,
+  last: Attempt,
+  at: Int,
+) -> Bool {
+  steps.get(at) is some(step)
+    and at < done
+    and step.line == last.line
+    and stays.get(step.stay) is some(stay)
+    and evidence.is_own(lines, stay, step.line)
+    and evidence.may_try(lines[step.line].entry, address)
+    and every other, later in steps {
+      other <= at or other >= done or not names_at(lines, stays, later, address)
+    }
+}
+
+// The recipients are true to the steps before `done`.
+spec fn has_taken(
+  lines: [Line],
+  stays: [Stay],
+  steps: [Step],
+  done: Int,
+  recipients: Map<Address, Recipient>,
+) -> Bool {
+  opaque
+  (every address, recipient in recipients {
+    every attempt in recipient.attempts {
+      evidence.is_logged_attempt(lines, stays, address, attempt)
+    }
+  })
+    and (every address, recipient in recipients {
+      if recipient.attempts.last() is some(last) {
+        any at in 0..done { is_last_step(lines, stays, steps, done, address, last, at) }
+      }
+    })
+    and every at, step in steps {
+      every address: Address {
+        at >= done or is_taken_for(lines, stays, step, address, recipients)
+      }
+    }
+}
+
+spec fn is_taken_for(
+  lines: [Line],
+  stays: [Stay],
+  step: Step,
+  address: Address,
+  recipients: Map<Address, Recipient>,
+) -> Bool {
+  if names_at(lines, stays, step, address) {
+    recipients.get(address) is some(recipient) and not recipient.attempts.is_empty()
+  } else if stays.get(step.stay) is some(stay)
+      and evidence.is_addressed(lines, step.line, stay.number, address) {
+    recipients.has(address)
+  } else {
+    true
+  }
+}
+
+proof fn one_more_is_taken(
+  lines: [Line],
+  stays: [Stay],
+  steps: [Step],
+  at: Size,
+  before: Map<Address, Recipient>,
+  after: Map<Address, Recipient>,
+) {
+  require at < steps.size and is_step(lines, stays, steps[at])
+  require has_taken(lines, stays, steps, at, before)
+  require is_recorded(lines[steps[at].line].entry, stays[steps[at].stay], steps[at], before, after)
+  claim has_taken(lines, stays, steps, at + 1, after)
+
+  spec step = steps[at]
+  spec logged = lines[step.line].entry
+  prove every address, recipient in after {
+    (evidence.is_own(lines, stays[step.stay], step.line)
+        and evidence.may_try(logged, address)
+        and is_tried(logged, step, address, before, after))
+      or (not names_at(lines, stays, step, address)
+        and (recipient.attempts.is_empty() or before.get(address) == recipient))
+  }
+
+  prove every address, recipient in after {
+    every attempt in recipient.attempts {
+      evidence.is_logged_attempt(lines, stays, address, attempt)
+    }
+  }
+
+  prove every address, recipient in after {
+    if recipient.attempts.last() is some(last) {
+      is_last_step(lines, stays, steps, at + 1, address, last, at)
+        or (not names_at(lines, stays, step, address) and before.get(address) == recipient)
+    }
+  }
+
+  prove every address, recipient in after {
+    if recipient.attempts.last() is some(last) {
+      any index in 0..at + 1 {
+        is_last_step(lines, stays, steps, at + 1, address, last, index)
+      }
+    }
+  }
+
+  prove every address, recipient in before {
+    after.get(address) is some(now)
+      and (recipient.attempts.is_empty() or not now.attempts.is_empty())
+  }
+
+  prove every address: Address { is_taken_for(lines, stays, step, address, after) }
+}
+
+proof fn taken_steps_are_true(lines: [Line], found: Message, steps: [Step]) {
+  require are_steps(lines, found.stays, steps)
+    and are_in_order(steps, evidence.has_postfix_line(lines, found))
+  require has_taken(lines, found.stays, steps, steps.size, found.recipients)
+  claim has_true_attempts(lines, found)
+
+  prove evidence.misses_no_addressee(lines, found)
+  prove evidence.misses_no_last_attempt(lines, found)
+  prove evidence.has_true_last_attempts(lines, found)
+}
+
+proof fn attempts_stay_true(lines: [Line], before: Message, after: Message) {
+  require has_true_attempts(lines, before) and after.stays == before.stays
+  require every address, recipient in after.recipients {
+    before.recipients.get(address) == recipient
+  }
+
+  require every address, _ in before.recipients {
+    after.recipients.has(address) or evidence.is_alias(lines, after.stays, address)
+  }
+
+  claim has_true_attempts(lines, after)
+}
