@@ -40,11 +40,16 @@ fn number_in(word: Str) -> QueueNumber? {
 }
 
 fn event_in(text: Str) -> Event {
+  // A line that reports a status is that attempt or a remark, whatever else it has in it.
+  claim if text.starts_with("to=") {
+    result == if attempt_in(text) is some(attempt) { Event.attempt(attempt) } else { :remark }
+  }
+
+  if text.starts_with("to=") { return :attempt(attempt_in(text) else return :remark) }
   if text == "removed" { return :removed }
   if text.starts_with("client=") or text.starts_with("uid=") { return :arrived }
   if text.strip_prefix("message-id=") is some(id) { return :identified(id) }
   if text.starts_with("from=") { return count_or_expiry_in(text) else :remark }
-  if text.starts_with("to=") and attempt_in(text) is some(attempt) { return :attempt(attempt) }
   if rejection_in(text) is some(rejection) { return :rejected(rejection) }
   notice = text.strip_prefix("sender non-delivery notification: ") else return :remark
   :bounce(number_in(notice) else return :remark, [])
@@ -62,6 +67,26 @@ fn count_or_expiry_in(text: Str) -> Event? {
 
 // to=<…>, orig_to=<…>, relay=…, …, status=WORD (REPLY)
 fn attempt_in(text: Str) -> Attempt? {
+  // Whom it's for and where it went come from before the status, and so from before the reply.
+  claim if result is some(attempt) {
+    address_after("to=", text.cut_text(", status=").0) is some((to, after_to))
+      and attempt.recipients == [to]
+      and attempt.alias?.value == address_after(", orig_to=", after_to)?.0
+      and attempt.via
+        == (field(address_after(", orig_to=", after_to)?.1 else after_to, ", relay=") else "")
+  }
+
+  // If that's another server, the answer is Postfix's own word, whatever the reply says.
+  claim if result is some(attempt) and not is_this_machine(attempt.via) {
+    word = (text.cut_text(", status=").1 else "").cut_text(" (").0
+    match attempt.answer {
+      :delivered => word == "sent"
+      :deferred => word == "deferred"
+      :failed => word == "bounced"
+      else => false
+    }
+  }
+
   // The reply is set apart first, so that none of its words can be taken for a field.
   (head, some(status)) = text.cut_text(", status=") else return none
   (word, some(in_parentheses)) = status.cut_text(" (") else return none
@@ -78,6 +103,11 @@ fn attempt_in(text: Str) -> Attempt? {
     reply,
     alias: alias.map(found => Frozen.of(found.0)),
   }
+}
+
+spec fn is_this_machine(relay: Str) -> Bool {
+  address = relay.cut_last('[').1 else ""
+  relay == "local" or address.starts_with("127.0.0.1]") or address.starts_with("::1]")
 }
 
 fn answer_for(word: Str, relay: Str, reply: Str) -> Answer? {
