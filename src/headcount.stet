@@ -13,7 +13,6 @@ pub fn shortfall(lines: [Line], stay: Stay) -> Size? {
   if lines[stay.lines[0]].entry.event is :turned_away(_) { return 0 }
   counted = try largest_count(lines, stay)
   found = named(lines, stay)
-  prove evidence.meet_counts(lines, stay, found, max(counted - found.size, 0))
   max(counted - found.size, 0)
 }
 

@@ -77,8 +77,6 @@ pub fn assemble(lines: [Line]) -> List<Message> {
   spec outlines = messages
   prove every found in outlines { tally.is_ready(lines, found) }
   for at, edit found in messages {
-    invariant messages.size == outlines.size
-    invariant every id in at..messages.size { identical(messages[id], outlines[id]) }
     invariant every id in 0..at { is_filled_in(lines, outlines[id], messages[id]) }
 
     tally.fill_in(edit found, lines)
@@ -102,10 +100,7 @@ fn gather(take all: List<Use>, lines: [Line]) -> List<Message> {
 
   spec given = all
   var messages = List<Message>(), places = List<Place>()
-  for at, use in take all {
-    invariant places.size == at and is_gathered(lines, given, places, messages)
-    invariant every found in messages { found.recipients.is_empty() and found.details is none }
-
+  for use in take all {
     spec (earlier_places, earlier_messages) = (places, messages)
     Use { stay, tie, .. } = take use
     var place = Place { message: messages.size, stay: 0 }

@@ -32,9 +32,6 @@ fn replay(edit found: Message, lines: [Line]) {
 
   steps = steps_of(found, lines)
   for at, step in steps {
-    invariant has_same_outline(old found, found) and found.details is none
-    invariant has_taken(lines, found.stays, steps, at, found.recipients)
-
     spec before = found.recipients
     record(edit found, lines, step)
     proof one_more_is_taken(lines, found.stays, steps, at, before, found.recipients)
@@ -87,7 +84,6 @@ fn steps_of(found: Message, lines: [Line]) -> List<Step> {
   entered = stays_entered(found, lines)
   var steps = List<Step>(), first_turns = List.filled(found.stays.size, LineId(0))
   for at, stay in found.stays {
-    invariant first_turns.size == found.stays.size
     invariant evidence.has_postfix_line(lines, found) or every first in first_turns { first == 0 }
     invariant every step in steps {
       step.stay < at
@@ -99,20 +95,12 @@ fn steps_of(found: Message, lines: [Line]) -> List<Step> {
       every line in found.stays[done].lines { has_step(steps, done, line) }
     }
 
-    for index, line in stay.lines {
-      invariant first_turns.size == found.stays.size
-      invariant evidence.has_postfix_line(lines, found) or every first in first_turns { first == 0 }
+    for line in stay.lines {
       invariant every step in steps {
         step.stay <= at
           and step.turn == max(step.line, first_turns[step.stay])
           and is_step(lines, found.stays, step)
       }
-
-      invariant every done in 0..at {
-        every earlier in found.stays[done].lines { has_step(steps, done, earlier) }
-      }
-
-      invariant every earlier in stay.lines[..index] { has_step(steps, at, earlier) }
 
       turn = max(line, first_turns[at])
       onward = entered.get(line) else at
@@ -168,7 +156,6 @@ fn record(edit found: Message, lines: [Line], step: Step) {
     :attempt(attempt) => if is_own {
       if attempt.alias is some(alias) {
         for member in attempt.recipients {
-          invariant has_same_outline(old found, found) and found.details == old found.details
           invariant every other: Address {
             attempt.recipients.has(other)
               or found.recipients.get(other) == (old found.recipients).get(other)

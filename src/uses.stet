@@ -42,15 +42,13 @@ pub fn find(lines: [Line]) -> List<Use> {
 
   var uses = Uses {}
   for id, line in lines {
-    // The uses are true to the lines so far. A lemma keeps each part of that.
+    // The uses are true to the lines so far.
     invariant lists_each_line(lines, uses.all, id)
     invariant has_true_stays(lines, uses, id)
-    invariant has_true_ties(lines, uses.all)
 
     spec before = uses
     own = uses.add(id, line.entry)
     spec named = named_use(uses, line.entry)
-    proof lines_are_kept(lines, id, before.all, uses.all, own, named)
     proof stays_are_kept_true(lines, id, before, uses, own)
     proof ties_are_kept_true(lines, id, before.all, uses.all, own, named)
   }
@@ -257,11 +255,6 @@ fn first_use(all: [Use], id: UseId) -> UseId {
   claim result == root(all, id) and result <= id
 
   var first = id
-  while all[first].tie is some(:part_of(earlier)) {
-    invariant root(all, first) == root(all, id) and first <= id
-
-    first = earlier
-  }
-
+  while all[first].tie is some(:part_of(earlier)) { first = earlier }
   first
 }

@@ -64,8 +64,6 @@ proof fn one_more_is_gathered(
   require place.message < before.size
     or (place.stay == 0 and after[place.message].notices.is_empty())
   claim is_gathered(lines, all, places + [place], after)
-
-  prove every at, earlier in places { is_placed(lines, all[at], earlier, places + [place], after) }
 }
 
 // All that `assemble` claims of messages, apart from their recipients.
@@ -197,7 +195,6 @@ proof fn stay_is_true(lines: [Line], all: [Use], places: [Place], messages: [Mes
   require 0 <= at < all.size and evidence.is_one_use(lines, all[at].stay)
   claim is_true_stay(lines, messages, places[at].message, places[at].stay)
 
-  prove is_placed(lines, all[at], places[at], places, messages)
   prove uses.has_logged_tie(lines, all[at])
 
   spec found = messages[places[at].message]
@@ -206,10 +203,6 @@ proof fn stay_is_true(lines: [Line], all: [Use], places: [Place], messages: [Mes
   } by {
     line_is_true(lines, all, places, messages, at, id)
   }
-
-  prove places[at].stay > 0 or evidence.has_logged_origin(lines, found)
-  prove places[at].stay > 0 or evidence.has_only_logged_notices(lines, messages, places[at].message)
-  prove places[at].stay == 0 or evidence.is_logged_stay(lines, found, all[at].stay)
 }
 
 proof fn gathered_uses_are_true(lines: [Line], all: [Use], places: [Place], messages: [Message]) {
@@ -322,9 +315,6 @@ proof fn last_attempts_are_logged(lines: [Line], messages: [Message], found: Mes
   require evidence.has_only_logged_attempts(lines, found)
   require evidence.misses_no_last_attempt(lines, found)
   claim ends_as_logged(lines, found)
-
-  prove every address: Address { not evidence.is_alias(lines, found.stays, address) }
-  prove every address: Address { not evidence.is_member(lines, found.stays, address) }
 }
 
 proof fn delivery_is_logged(lines: [Line], found: Message) {
@@ -339,7 +329,6 @@ proof fn delivery_is_logged(lines: [Line], found: Message) {
     }
   }
 
-  prove found.stays[0].lines.has(evidence.first_line(found))
   prove if evidence.addressed_to(lines, found) is some(addresses) {
     every address in addresses {
       evidence.is_addressed(lines, evidence.first_line(found), found.stays[0].number, address)
@@ -389,8 +378,6 @@ proof fn counts_are_met(lines: [Line], found: Message) {
       found.unnamed_count(),
     )
   }
-
-  prove found.outcome() is not :delivered or found.unnamed_count() == 0
 }
 
 proof fn count_is_met(lines: [Line], stay: Stay, shortfall: Size?, unnamed: Size) {

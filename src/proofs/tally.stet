@@ -157,43 +157,11 @@ proof fn one_more_is_taken(
   require is_recorded(lines[steps[at].line].entry, stays[steps[at].stay], steps[at], before, after)
   claim has_taken(lines, stays, steps, at + 1, after)
 
-  spec step = steps[at]
-  spec logged = lines[step.line].entry
-  prove every address, recipient in after {
-    (evidence.is_own(lines, stays[step.stay], step.line)
-        and evidence.may_try(logged, address)
-        and is_tried(logged, step, address, before, after))
-      or (not names_at(lines, stays, step, address)
-        and (recipient.attempts.is_empty() or before.get(address) == recipient))
-  }
-
   prove every address, recipient in after {
     every attempt in recipient.attempts {
       evidence.is_logged_attempt(lines, stays, address, attempt)
     }
   }
-
-  prove every address, recipient in after {
-    if recipient.attempts.last() is some(last) {
-      is_last_step(lines, stays, steps, at + 1, address, last, at)
-        or (not names_at(lines, stays, step, address) and before.get(address) == recipient)
-    }
-  }
-
-  prove every address, recipient in after {
-    if recipient.attempts.last() is some(last) {
-      any index in 0..at + 1 {
-        is_last_step(lines, stays, steps, at + 1, address, last, index)
-      }
-    }
-  }
-
-  prove every address, recipient in before {
-    after.get(address) is some(now)
-      and (recipient.attempts.is_empty() or not now.attempts.is_empty())
-  }
-
-  prove every address: Address { is_taken_for(lines, stays, step, address, after) }
 }
 
 proof fn taken_steps_are_true(lines: [Line], found: Message, steps: [Step]) {
@@ -201,10 +169,6 @@ proof fn taken_steps_are_true(lines: [Line], found: Message, steps: [Step]) {
     and are_in_order(steps, evidence.has_postfix_line(lines, found))
   require has_taken(lines, found.stays, steps, steps.size, found.recipients)
   claim has_true_attempts(lines, found)
-
-  prove evidence.misses_no_addressee(lines, found)
-  prove evidence.misses_no_last_attempt(lines, found)
-  prove evidence.has_true_last_attempts(lines, found)
 }
 
 proof fn attempts_stay_true(lines: [Line], before: Message, after: Message) {

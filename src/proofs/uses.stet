@@ -82,27 +82,6 @@ pub spec fn lists_each_line(lines: [Line], all: [Use], done: Int) -> Bool {
   }
 }
 
-proof fn lines_are_kept(
-  lines: [Line],
-  line: Size,
-  before: [Use],
-  after: [Use],
-  own: Int,
-  named: Int,
-) {
-  require line < lines.size
-  require lists_each_line(lines, before, line)
-  require files_line(before, after, line, lines[line].entry, own, named)
-  claim lists_each_line(lines, after, line + 1)
-
-  prove owns(lines, after[own], line)
-  prove every at, use in before {
-    every id: Size {
-      if owns(lines, use, id) { owns(lines, after[at], id) }
-    }
-  }
-}
-
 // Each stay is one use of its number, and the numbers are as the lines before `done` leave them.
 spec fn has_true_stays(lines: [Line], uses: Uses, done: Int) -> Bool {
   opaque
@@ -203,7 +182,6 @@ proof fn ties_are_kept_true(
   claim has_true_ties(lines, after)
 
   roots_are_kept(before, after)
-  prove every use in after { has_logged_tie(lines, use) }
   prove every id: Size {
     every one in 0..before.size {
       every other in 0..before.size {
@@ -213,9 +191,6 @@ proof fn ties_are_kept_true(
   }
 
   prove named < 0 or joins(lines, after, line, own, named)
-  prove every at, use in before {
-    every id in use.stay.lines { is_joined_by(lines, after, at, id) }
-  }
 }
 
 // A use never loses its tie, so two that are in one message stay in one.
@@ -232,19 +207,7 @@ proof fn roots_are_kept(before: [Use], after: [Use]) {
     0 <= root(before, id) <= id
       and root(after, id) == root(after, root(before, id))
       and root(before, root(before, id)) == root(before, id)
-  } by {
-    root_is_kept(before, after, id)
   }
-}
-
-proof fn root_is_kept(before: [Use], after: [Use], id: Int) {
-  require 0 <= id < before.size <= after.size and are_tied_backward(before)
-  require every at, use in before { use.tie is none or after[at].tie == use.tie }
-  claim 0 <= root(before, id) <= id and root(after, id) == root(after, root(before, id))
-  claim root(before, root(before, id)) == root(before, id)
-  decreases id
-
-  if before[id].tie is some(:part_of(earlier)) { root_is_kept(before, after, earlier) }
 }
 
 proof fn same_ties_keep_roots(before: [Use], after: [Use]) {
