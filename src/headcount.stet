@@ -9,11 +9,10 @@ pub fn shortfall(lines: [Line], stay: Stay) -> Size? {
   proved require evidence.is_one_use(lines, stay)
   claim is_shortfall(lines, stay, result)
 
-  // It's for that one recipient.
+  // A message that's turned away is for just the recipient that its line names.
   if lines[stay.lines[0]].entry.event is :turned_away(_) { return 0 }
   counted = try largest_count(lines, stay)
-  found = named(lines, stay)
-  max(counted - found.size, 0)
+  max(counted - named(lines, stay).size, 0)
 }
 
 // A stay with no count has no shortfall to give, unless it was never in the queue to leave it.

@@ -73,6 +73,9 @@ pub fn assemble(lines: [Line]) -> List<Message> {
   // A message is linked to just the notices and new numbers that its own lines gave out.
   claim every id in 0..result.size { evidence.has_logged_links(lines, result, id) }
 
+  // A notice comes after the message that it's about.
+  claim every id, found in result { is_after_its_original(found, id) }
+
   var messages = gather(uses.find(lines), lines)
   spec outlines = messages
   prove every found in outlines { tally.is_ready(lines, found) }
@@ -90,12 +93,17 @@ pub fn assemble(lines: [Line]) -> List<Message> {
   messages
 }
 
+spec fn is_after_its_original(found: Message, id: Int) -> Bool {
+  if found.origin is :notice(about) { about < id }
+}
+
 // Makes each use a stay of the message that it's tied to, or else the first stay of a new one.
 fn gather(take all: List<Use>, lines: [Line]) -> List<Message> {
   proved require uses.lists_each_line(lines, all, lines.size)
   proved require every use in all { evidence.is_one_use(lines, use.stay) }
   proved require uses.are_tied_backward(all) and uses.has_true_ties(lines, all)
   claim are_true_outlines(lines, result)
+  claim every id, found in result { is_after_its_original(found, id) }
   claim every found in result { found.recipients.is_empty() and found.details is none }
 
   spec given = all
