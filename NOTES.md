@@ -50,6 +50,7 @@
 - The sender and the `message-id` are the first that are logged under the message's earliest number to have one. A notice is shown as a notice, whatever they are.
 - The total is `?` unless the message's first number has an `nrcpt`. If a number has several, the largest counts.
 - A rejection isn't a status. So it doesn't count toward `nrcpt`, and someone who was told to try again doesn't expire. Nobody expires twice without being deferred again.
+- A Postfix message whose named recipients were all reached, but that may have others, says so below its heading.
 - Which of two uses began later goes by the order of the lines. The 60 seconds go by their times, and a use that's dated after the line that names it is within them.
 - A use is either part of the message that names it, or its notice. A line that names it as the other kind begins a new use.
 - A message's attempts are in the order of their lines, except that those under NEW wait for the last Postfix line that sends anyone there from an earlier number. Those that waited follow it, one number at a time.
