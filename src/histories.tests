@@ -304,6 +304,15 @@ test "an orig_to that was sent on to another number, or to none, replaces nobody
   expect attempts_in(messages[0]) == [("all", [0]), ("ann", [1]), ("leo", [2])]
 }
 
+test "a member isn't sent on just by inheriting, so nobody takes their place" {
+  messages = postfix_messages("""
+    09:00:00 smtp A1: {passed("bob", "B2")}
+    09:00:01 smtp B2: to=<leo>, orig_to=<bob>, relay=mx, status=bounced (550 no)
+    09:00:01 smtp B2: to=<ann>, orig_to=<leo>, relay=mx, status=sent (250 ok)
+    """)
+  expect attempts_in(messages[0]) == [("leo", [0, 1]), ("ann", [2])]
+}
+
 fn expect_same(found: Message, story: Story) {
   expect found.outcome().name == story.outcome.name
   expect found.stays.map(stay => ("{stay.number}", stay.lines, stay.has_left))

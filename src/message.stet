@@ -132,8 +132,8 @@ pub fn Message.add_attempt_for_all(edit self, addresses: [Address], attempt: Att
   for address in addresses { @add_attempt(address, attempt) }
 }
 
-// If the alias was sent on to this stay, its member gets its attempts up to then.
-pub fn Message.inherit(edit self, member: Address, alias: Address, stay: StayId) {
+// Gives a member the alias's attempts, up to the one at `sent` that sent it on.
+pub fn Message.inherit(edit self, member: Address, alias: Address, sent: Size) {
   claim identical(self, Message { ..old self, recipients: @recipients })
   claim every other: Address {
     other == member or @recipients.get(other) == (old @recipients).get(other)
@@ -146,9 +146,7 @@ pub fn Message.inherit(edit self, member: Address, alias: Address, stay: StayId)
     }
   }
 
-  attempts = @recipients.get(alias)?.attempts else return
-  sent =
-    attempts.find_last_where(attempt => attempt.stay == stay and attempt.sends_on()) else return
+  attempts = @recipients[alias].attempts
 
   // A member who is tried again has them already.
   if @recipients.get(member)?.attempts.has(attempts[sent]) == true { return }
@@ -184,7 +182,7 @@ pub fn Message.drop_aliases(edit self, replaced: Set<(Address, StayId)>) {
   })
 }
 
-fn Attempt.sends_on(self) -> Bool { @result is :filtered | :forwarded }
+pub fn Attempt.sends_on(self) -> Bool { @result is :filtered | :forwarded }
 
 // Returns the stay that lists this line under this number.
 pub fn Message.stay_with(self, number: QueueNumber, line: LineId) -> StayId? {

@@ -214,7 +214,8 @@ fn attempts_of(steps: [Placed], turns: [Size], person: Person) -> List<Size> {
     if steps[at].step.act is :try_to(_, some(alias), _)
         and turns[..index].any(other => is_sent_on(steps[other], steps[at].own, alias)) {
       had = attempts_of(steps, turns[..index], alias)
-      sent = had.find_last_where(other => steps[other].named == steps[at].own) else panic("it was")
+      sent = had.find_last_where(other => is_sent_on(steps[other], steps[at].own, alias))
+        else panic("it was")
       if not attempts.has(had[sent]) {
         for inherited in had[..=sent] { attempts.push_unique(inherited) }
       }

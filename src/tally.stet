@@ -154,7 +154,8 @@ fn record(edit found: Message, lines: [Line], step: Step) {
     :received(envelope) => found.add_recipients(envelope.recipients, step.stay)
     :bounce(_, addresses) => if not is_own { found.add_recipients(addresses, step.stay) }
     :attempt(attempt) => if is_own {
-      if attempt.alias is some(alias) {
+      if attempt.alias is some(alias)
+          and sent_on(found, lines, alias.value, step.stay) is some(sent) {
         for member in attempt.recipients {
           invariant every other: Address {
             attempt.recipients.has(other)
@@ -168,7 +169,7 @@ fn record(edit found: Message, lines: [Line], step: Step) {
             }
           }
 
-          found.inherit(member, alias.value, step.stay)
+          found.inherit(member, alias.value, sent)
         }
       }
 
@@ -239,6 +240,17 @@ spec fn is_tried(
           and written.alias is some(alias)
           and message.has_attempt(before, alias.value, attempt))
     }
+}
+
+// Returns the position of the attempt that sent this address on to this stay. One that it only
+// inherited doesn't count.
+fn sent_on(found: Message, lines: [Line], address: Address, stay: StayId) -> Size? {
+  (try found.recipients.get(address)).attempts.find_last_where(attempt => {
+    attempt.stay == stay
+      and attempt.sends_on()
+      and lines[attempt.line].entry.event is :attempt(written)
+      and written.recipients.has(address)
+  })
 }
 
 // Returns those whose last status under this number, before this line, is `deferred`.
