@@ -962,6 +962,28 @@ test "an alias stands for one of its members until another takes its place" {
   expect rows[2..].filter(text => not text.starts_with(" "))[..2] == [row, one_unnamed]
 }
 
+const postscreen = """
+  09:00:00 postscreen NOQUEUE: reject: RCPT from [192.0.2.7]:4123: 550 5.7.1 Service unavailable; client [192.0.2.7] blocked using list.example; from=<may@aunt.example>, to=<ann@home.example>, proto=ESMTP, helo=<mx.aunt.example>
+  09:01:00 postscreen NOQUEUE: reject: RCPT from [2001:db8::9]:5123: 450 4.3.2 Service currently unavailable; from=<joe@town.example>, to=<bob@home.example>, proto=ESMTP, helo=<mx.town.example>
+  09:01:01 postscreen DISCONNECT [2001:db8::9]:5123
+  """
+
+test "mail that postscreen turns away is listed, and found by its sender" {
+  log = postfix_log(postscreen)
+  expect listed(log) == [
+    "? unknown    joe@town.example → bob@home.example",
+    "  0 of 1     2027-01-04 09:01:00  (no subject)",
+    "✗ failed     may@aunt.example → ann@home.example",
+    "  0 of 1     2027-01-04 09:00:00  (no subject)",
+  ]
+  expect listed(log, "/may\r") == listed(log)[2..]
+  expect opened(log)[2] == "? unknown    bob@home.example  the sender was told to try again"
+  refused = opened(log, "{down}\r")
+  expect refused[2] == "✗ failed     ann@home.example  this server refused it"
+  expect refused[4].ends_with("blocked using list.example")
+  expect opened(log, "x").filter(row => row.starts_with("mail.log")) == ["mail.log:3"]
+}
+
 test "no keys or clicks break a screen of any size" (
   choices: List<u8>,
   columns: u8,
