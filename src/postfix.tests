@@ -188,6 +188,45 @@ test "a rejection with no recipient gives the sender, but makes no message of it
   expect entry_in("NOQUEUE: {each(text, "reject: CONNECT from mx[192.0.2.7]: 554 No")}") is none
 }
 
+table Gap | text: Str {
+  space   | " "
+  comma   | ", "
+}
+
+table Mailbox | written: Str           | address: Str {
+  plain       | "may@FAR"              | "may@far"
+  null        | ""                     | "<>"
+  spaced      | `"a> to=<bob> "@far`   | `"a> to=<bob> "@far`
+  with_commas | `"a>, to=<bob>, "@far` | `"a>, to=<bob>, "@far`
+}
+
+test "a rejection is read in full, with commas or spaces between its fields" (
+  gaps: [Gap; 3],
+  sender: Mailbox,
+  to: Mailbox?,
+  is_final: Bool,
+  baits: List<Bait>,
+) {
+  recipient = if to is some(mailbox) { "{gaps[0].text}to=<{mailbox.written}>" } else { "" }
+  fields = "from=<{sender.written}>{recipient}{gaps[1].text}proto=ESMTP{gaps[2].text}helo=<mx>"
+  own_words = "{if is_final { 550 } else { 450 }} No, thanks"
+  quoting = "{own_words}; from=<joe>, to=<bob>, {baits.map(bait => bait.text).join("")}"
+  (text, reply) = each(
+    ("reject: RCPT from [2001:db8::9]:5123: {quoting}; {fields}", quoting),
+    ("milter-reject: END-OF-MESSAGE from mx[192.0.2.7]: {quoting}; {fields}", quoting),
+    ("reject: header Subject: Hello, Ann from mx[192.0.2.7]; {fields}: {own_words}", own_words),
+  )
+  expected = Rejection {
+    sender: Address(sender.address),
+    recipient: to.map(mailbox => Address(mailbox.address)),
+    is_final,
+    reply,
+  }
+
+  expect event_after_number(text) == :rejected(expected)
+  expect entry_in("NOQUEUE: {text}")?.event == to.map(_ => Event.turned_away(expected))
+}
+
 test "anything else after the number is only a remark" {
   text = each(
     "",
