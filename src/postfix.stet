@@ -140,13 +140,14 @@ fn is_loopback(relay: Str) -> Bool {
 }
 
 // reject: STAGE from CLIENT: REPLY; from=<…> to=<…> proto=… helo=<…>
+// postscreen puts commas between those fields too.
 fn rejection_in(text: Str) -> Rejection? {
   body = try text.trim_prefix("milter-").strip_prefix("reject: ")
 
   // The reply may quote another server, so only the last such fields are Postfix's own.
   (head, some(_)) = body.cut_last_text("; from=<") else return none
   (sender, after_sender) = try address_after("from=", body[head.size + "; ".size..])
-  to = address_after(" to=", after_sender)
+  to = address_after(" to=", after_sender.trim_prefix(","))
 
   // A check on the content quotes the header or the line instead, and has its reply at the end.
   is_about_content = first_word(body).0 is "header" | "body" | "mime-error"
