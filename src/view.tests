@@ -984,6 +984,94 @@ test "mail that postscreen turns away is listed, and found by its sender" {
   expect opened(log, "x").filter(row => row.starts_with("mail.log")) == ["mail.log:3"]
 }
 
+// The outcome and the count of the only message in this log.
+fn verdict(short: Str) -> Text {
+  [top, below] = listed(postfix_log(short)) else panic("there's one message")
+  "{top.words().list()[1]}, {below.words().list()[..3].join(" ")}"
+}
+
+// The recipients and attempts on the first message's page.
+fn recipient_rows(short: Str) -> List<Text> {
+  without_replies(opened(postfix_log(short)))[2..].filter(row => not row.starts_with("→"))
+}
+
+const nightly_report = """
+  09:00:00 pickup A1: uid=0 from=<root>
+  09:00:00 qmgr A1: from=<root@home.example>, size=900, nrcpt=1 (queue active)
+  09:00:01 cleanup B2: message-id=<cron@home.example>
+  09:00:01 local A1: to=<root@home.example>, orig_to=<root>, relay=local, dsn=2.0.0, status=sent (forwarded as B2)
+  09:00:01 qmgr B2: from=<root@home.example>, size=990, nrcpt=1 (queue active)
+  09:00:01 qmgr A1: removed
+  09:00:02 smtp B2: to=<ann@far.example>, orig_to=<root>, relay=mx.far.example[192.0.2.5]:25, dsn=2.0.0, status=sent (250 ok)
+  09:00:02 qmgr B2: removed
+  """
+
+test "whoever gets root's forwarded mail takes root's place" {
+  expect verdict(nightly_report) == "delivered, 1 of 1"
+  expect recipient_rows(nightly_report) == [
+    "✓ delivered  ann@far.example",
+    "    2027-01-04 09:00:01  A1  forwarded via local → B2",
+    "    2027-01-04 09:00:02  B2  delivered via mx.far.example[192.0.2.5]:25",
+  ]
+
+  for_two = nightly_report.replace("990, nrcpt=1", "990, nrcpt=2")
+  expect verdict(for_two) == "unknown, 1 of 2"
+  expect recipient_rows(for_two) == recipient_rows(nightly_report) + [one_unnamed]
+}
+
+const both_forwarded = """
+  09:00:00 qmgr A1: from=<may@aunt.example>, size=900, nrcpt=2 (queue active)
+  09:00:01 local A1: to=<ann@home.example>, orig_to=<family@home.example>, relay=local, dsn=2.0.0, status=sent (forwarded as B2)
+  09:00:01 local A1: to=<bob@home.example>, orig_to=<family@home.example>, relay=local, dsn=2.0.0, status=sent (forwarded as C3)
+  09:00:01 qmgr A1: removed
+  09:00:01 qmgr B2: from=<may@aunt.example>, size=990, nrcpt=1 (queue active)
+  09:00:02 smtp B2: to=<ann@far.example>, orig_to=<family@home.example>, relay=mx.far.example[192.0.2.5]:25, dsn=2.0.0, status=sent (250 ok)
+  09:00:02 qmgr B2: removed
+  """
+
+test "a member takes the place of the one who was forwarded to their own number" {
+  expect verdict(both_forwarded) == "unknown, 1 of 2"
+  expect recipient_rows(both_forwarded) == [
+    "? unknown    bob@home.example  the logs end before an outcome",
+    "    2027-01-04 09:00:01  A1  forwarded via local → C3",
+    "✓ delivered  ann@far.example",
+    "    2027-01-04 09:00:01  A1  forwarded via local → B2",
+    "    2027-01-04 09:00:02  B2  delivered via mx.far.example[192.0.2.5]:25",
+  ]
+}
+
+test "if several were forwarded to one number with the same orig_to, nobody's place is taken" {
+  together = both_forwarded.replace("as C3", "as B2")
+  expect verdict(together) == "unknown, 1 of 3"
+  expect recipient_rows(together) == [
+    "? unknown    ann@home.example  it left the queue with no outcome logged",
+    "    2027-01-04 09:00:01  A1  forwarded via local → B2",
+    "? unknown    bob@home.example  it left the queue with no outcome logged",
+    "    2027-01-04 09:00:01  A1  forwarded via local → B2",
+    "✓ delivered  ann@far.example",
+    "    2027-01-04 09:00:02  B2  delivered via mx.far.example[192.0.2.5]:25",
+  ]
+}
+
+const filtered_member = """
+  09:00:00 qmgr A1: from=<may@aunt.example>, size=900, nrcpt=1 (queue active)
+  09:00:01 qmgr B2: from=<may@aunt.example>, size=990, nrcpt=1 (queue active)
+  09:00:01 smtp A1: to=<bob@home.example>, orig_to=<family@home.example>, relay=127.0.0.1[127.0.0.1]:10024, dsn=2.0.0, status=sent (250 2.0.0 Ok: queued as B2)
+  09:00:01 qmgr A1: removed
+  09:00:02 local B2: to=<ann@home.example>, orig_to=<family@home.example>, relay=local, dsn=2.0.0, status=sent (delivered to mailbox)
+  09:00:02 qmgr B2: removed
+  """
+
+test "a repeated orig_to takes the place of nobody who passed the spam filter" {
+  expect verdict(filtered_member) == "unknown, 1 of 2"
+  expect recipient_rows(filtered_member) == [
+    "? unknown    bob@home.example  it left the queue with no outcome logged",
+    "    2027-01-04 09:00:01  A1  passed the spam filter via 127.0.0.1[127.0.0.1]:10024 → B2",
+    "✓ delivered  ann@home.example",
+    "    2027-01-04 09:00:02  B2  delivered via local",
+  ]
+}
+
 test "no keys or clicks break a screen of any size" (
   choices: List<u8>,
   columns: u8,
