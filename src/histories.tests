@@ -1,7 +1,7 @@
 import ./entry { Address }
 import ./message { LineId, Outcome }
 import ./model { Step, Story }
-import ./postfix_model
+import ./postfix_model { Number, Person, Status }
 import ./samples { log_of, postfix_log }
 
 fn messages_in(lines: [Str]) -> List<Message> {
@@ -337,8 +337,7 @@ test "any log gives the model's histories and outcomes" (drawn: List<Step>) {
   for id, story in stories { expect_same(messages[id], story) }
 }
 
-test "any Postfix log gives the model's histories and outcomes" (drawn: List<postfix_model.Step>) {
-  steps = postfix_model.readable(drawn)
+fn expect_postfix_stories(steps: [postfix_model.Step]) {
   (messages, stories) = (assemble(postfix_model.log(steps).lines), postfix_model.stories(steps))
   expect messages.size == stories.size
   for id, story in stories {
@@ -351,4 +350,20 @@ test "any Postfix log gives the model's histories and outcomes" (drawn: List<pos
     expect found.notices
       == List.filled_by(stories.size, at => Size(at)).filter(at => stories[at].original == id)
   }
+}
+
+test "any Postfix log gives the model's histories and outcomes" (drawn: List<postfix_model.Step>) {
+  expect_postfix_stories(postfix_model.readable(drawn))
+}
+
+// Few of those logs send several people on to one use of a number.
+test "so do any attempts under three numbers that stay in the queue" (
+  drawn: List<(Number, Person, Person?, Status)>,
+) {
+  counts = Number.all.map(number => postfix_model.Step { wait: :no_time, number, act: :count(3) })
+  attempts = drawn.map(((number, to, orig_to, status)) => {
+    postfix_model.Step { wait: :no_time, number, act: :try_to(to, orig_to, status) }
+  })
+
+  expect_postfix_stories(postfix_model.readable(counts + attempts))
 }

@@ -195,6 +195,22 @@ fn is_orig_to(steps: [Placed], use: Use, person: Person) -> Bool {
   )
 }
 
+// Returns the recipient whose place this step's `to` takes.
+fn place_taken(steps: [Placed], placed: Placed) -> Person? {
+  :try_to(_, some(orig_to), _) = placed.step.act else return none
+  if steps.any(other => is_sent_on(other, placed.own, orig_to)) { return orig_to }
+  forwarded = Person.all.filter(person => {
+    forward = Act.try_to(person, orig_to, :forwards(placed.step.number))
+    steps.any(other => other.named == placed.own and other.step.act == forward)
+  })
+
+  if forwarded is [only] { only } else { none }
+}
+
+fn takes_place(steps: [Placed], use: Use, member: Person, alias: Person) -> Bool {
+  steps.any(placed => is_status_for(placed, use, member) and place_taken(steps, placed) == alias)
+}
+
 fn tries(steps: [Placed], at: Size, person: Person) -> Bool {
   use = steps[at].own
   match steps[at].step.act {
@@ -211,7 +227,7 @@ fn attempts_of(steps: [Placed], turns: [Size], person: Person) -> List<Size> {
   var attempts = List<Size>()
   for index, at in turns {
     if not tries(steps, at, person) { continue }
-    if steps[at].step.act is :try_to(_, some(alias), _)
+    if place_taken(steps, steps[at]) is some(alias)
         and turns[..index].any(other => is_sent_on(steps[other], steps[at].own, alias)) {
       had = attempts_of(steps, turns[..index], alias)
       sent = had.find_last_where(other => is_sent_on(steps[other], steps[at].own, alias))
@@ -236,7 +252,7 @@ fn shortfall_of(steps: [Placed], use: Use) -> Int? {
   named = Person.all.count(person => {
     steps.any(placed => is_status_for(placed, use, person))
       or (steps.any(placed => is_sent_on(placed, use, person))
-        and not is_orig_to(steps, use, person))
+        and not Person.all.any(member => takes_place(steps, use, member, person)))
   })
 
   max((try counts.max()) - named, 0)
@@ -273,7 +289,16 @@ fn story_of(steps: [Placed], uses: [Use], original: Size?) -> Story {
   for person in Person.all {
     tried = attempts_of(steps, turns, person)
     last = steps[tried.last() else continue]
-    if last.named is some(use) and is_orig_to(steps, use, person) { continue }
+    if last.named is some(use) {
+      has_heir = Person.all.any(member => {
+        member != person
+          and takes_place(steps, use, member, person)
+          and attempts_of(steps, turns, member).has(tried[tried.size - 1])
+      })
+
+      if has_heir or is_orig_to(steps, use, person) { continue }
+    }
+
     attempts[person.name] = tried
     endings.push(outcome_after(last.step.act))
   }
