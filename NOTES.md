@@ -1,7 +1,7 @@
 # Notes
 
 ## Open questions about the spec
-- An `orig_to` only takes the place of a recipient whose `to` was that address. If an alias is reached through another, Postfix may repeat the outer one as `orig_to`. The inner alias then keeps its row and stays unknown, and so does the message. Should it be replaced too?
+- If mail is sent back to a number that it still holds, and an earlier line under that number has the recipient as its `orig_to`, they lose their row though nobody inherits their last attempt. The message can then be shown as delivered, against rule 1. Postfix only gives out free numbers, so this needs a missing `removed` line. Should they keep their row, as they do when the `orig_to` is only repeated?
 - Someone who is addressed twice, as directly and through an alias, counts twice in `nrcpt` but is one recipient. The message then has "1 more, not named", and stays unknown. Should each `orig_to` count separately?
 
 ## Rules that must always hold
@@ -17,6 +17,8 @@
 10. A number that's reused after a notice has left never changes that notice.
 11. A Postfix message is never shown as delivered while the logs count a recipient that they don't name.
 12. No words in another server's reply change an outcome or make a link.
+13. A rejection gives the same history, whether its fields have commas or only spaces between them.
+14. A recipient only loses their row to someone who is logged under the number that they were sent on to.
 
 ## Other rules
 - Two layouts are read, the program's own and Postfix's, and README.md gives both. A server that writes another needs its logs converted first.
@@ -56,3 +58,4 @@
 - A message's attempts are in the order of their lines, except that those under NEW wait for the last Postfix line that sends anyone there from an earlier number. Those that waited follow it, one number at a time.
 - An alias keeps its row if it's tried again after it was sent on, as when it's one of its own members. Once it's replaced, it doesn't count toward the new number's `nrcpt`.
 - A member who is already a recipient keeps one row, with their own attempts before the ones that they inherit.
+- A line that repeats an `orig_to` only takes a row away if it inherits that row's last attempt. So someone who is forwarded back to a number that the message still holds keeps their row until a later line takes it.

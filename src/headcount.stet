@@ -1,4 +1,5 @@
 // Postfix counts a message's recipients, but only names each one when it tries them.
+import ./aliases
 import ./entry { Address }
 import ./evidence
 import ./logs { Line }
@@ -43,32 +44,13 @@ fn named(lines: [Line], stay: Stay) -> Set<Address> {
     any id in stay.lines { evidence.is_attempt_for(lines, id, address) }
   }
 
-  replaced = aliases(lines, stay)
+  replaced = Set.of(aliases.places_taken(lines, stay).values())
   var found = Set<Address>()
   for id in stay.lines {
     :attempt(attempt) = lines[id].entry.event else continue
     is_status = lines[id].entry.queue == stay.number
     for address in attempt.recipients {
       if is_status or not replaced.has(address) { found.add(address) }
-    }
-  }
-
-  found
-}
-
-// Returns each orig_to that's logged under the number.
-pub fn aliases(lines: [Line], stay: Stay) -> Set<Address> {
-  claim every address: Address {
-    result.has(address) == any id in stay.lines {
-      evidence.is_own(lines, stay, id) and evidence.is_orig_to(lines, id, address)
-    }
-  }
-
-  var found = Set<Address>()
-  for id in stay.lines {
-    :attempt(attempt) = lines[id].entry.event else continue
-    if attempt.alias is some(alias) and lines[id].entry.queue == stay.number {
-      found.add(alias.value)
     }
   }
 

@@ -313,6 +313,39 @@ test "a member isn't sent on just by inheriting, so nobody takes their place" {
   expect attempts_in(messages[0]) == [("leo", [0, 1]), ("ann", [2])]
 }
 
+fn forwarded(to: Str, orig_to: Str, number: Str) -> Text {
+  "to=<{to}>, orig_to=<{orig_to}>, relay=local, status=sent (forwarded as {number})"
+}
+
+test "an orig_to that was itself sent on is replaced, and not someone who was forwarded with it" {
+  messages = postfix_messages("""
+    09:00:00 local A1: {forwarded("kids", "all", "B2")}
+    09:00:00 smtp A1: {passed("all", "B2")}
+    09:00:01 smtp B2: to=<leo>, orig_to=<all>, relay=mx, status=sent (250 ok)
+    """)
+  expect attempts_in(messages[0]) == [("kids", [0]), ("leo", [1, 2])]
+}
+
+test "a repeated orig_to under the number's next use replaces nobody" {
+  messages = postfix_messages("""
+    09:00:00 local A1: {forwarded("ann", "all", "B2")}
+    09:00:00 postsuper B2: removed
+    09:05:00 local A1: {forwarded("bob", "all", "B2")}
+    09:05:01 smtp B2: to=<leo>, orig_to=<all>, relay=mx, status=sent (250 ok)
+    """)
+  expect attempts_in(messages[0]) == [("ann", [0]), ("leo", [2, 3])]
+}
+
+test "someone who is forwarded in a circle keeps their row until a later line takes it" {
+  circle = """
+    09:00:00 local A1: {forwarded("ann", "all", "B2")}
+    09:00:01 local B2: {forwarded("bob", "all", "A1")}
+    """
+  later = "09:00:02 smtp A1: to=<leo>, orig_to=<all>, relay=mx, status=sent (250 ok)"
+  expect attempts_in(postfix_messages(circle)[0]) == [("bob", [0, 1])]
+  expect attempts_in(postfix_messages("{circle}\n{later}")[0]) == [("leo", [0, 1, 2])]
+}
+
 fn expect_same(found: Message, story: Story) {
   expect found.outcome().name == story.outcome.name
   expect found.stays.map(stay => ("{stay.number}", stay.lines, stay.has_left))

@@ -1,4 +1,5 @@
 // Works out a message's recipients and their attempts, once all of its lines are known.
+import ./aliases
 import ./entry { Address, Entry }
 import ./evidence
 import ./headcount
@@ -18,9 +19,8 @@ pub fn fill_in(edit found: Message, lines: [Line]) {
   replay(edit found, lines)
   if found.stays.any(stay => stay.lines.any(line => lines[line].entry.is_postfix)) {
     spec replayed = found
-    aliases = aliases_of(found, lines)
-    found.drop_aliases(aliases)
-    found.set_details(details_of(found, lines, aliases.map(((alias, _)) => alias)))
+    found.drop_aliases(replaced_in(found, lines))
+    found.set_details(details_of(found, lines))
     proof attempts_stay_true(lines, replayed, found)
   }
 }
@@ -31,37 +31,46 @@ fn replay(edit found: Message, lines: [Line]) {
   claim has_true_attempts(lines, found)
 
   steps = steps_of(found, lines)
+  places = found.stays.map(stay => aliases.places_taken(lines, stay))
   for at, step in steps {
     spec before = found.recipients
-    record(edit found, lines, step)
+    record(edit found, lines, step, places[step.stay].get(step.line))
     proof one_more_is_taken(lines, found.stays, steps, at, before, found.recipients)
   }
 
   proof taken_steps_are_true(lines, found, steps)
 }
 
-// Returns each orig_to, with the stay that it was logged under.
-fn aliases_of(found: Message, lines: [Line]) -> Set<(Address, StayId)> {
-  claim every pair in result { evidence.is_alias(lines, found.stays, pair.0) }
-
-  var aliases = Set<(Address, StayId)>()
+// Returns those whose place was taken, each with the stay that it was taken in.
+fn replaced_in(found: Message, lines: [Line]) -> Set<(Address, StayId)> {
+  var replaced = Set<(Address, StayId)>()
   for at, stay in found.stays {
-    for alias in headcount.aliases(lines, stay) { aliases.add((alias, at)) }
+    for id, alias in aliases.places_taken(lines, stay) {
+      :attempt(status) = lines[id].entry.event else panic("only a status takes a place")
+
+      // If mail is forwarded in a circle, the line that repeats an orig_to may have come first.
+      // Nobody then carries on from the one who was forwarded, so they keep their row.
+      if status.alias?.value == alias
+          or status.recipients.any(member => found.carries_on(member, alias)) {
+        replaced.add((alias, at))
+      }
+    }
   }
 
-  aliases
+  replaced
 }
 
-fn details_of(found: Message, lines: [Line], take aliases: List<Address>) -> Details {
+fn details_of(found: Message, lines: [Line]) -> Details {
   proved require every stay in found.stays { evidence.is_one_use(lines, stay) }
   claim result.shortfalls.size == found.stays.size
   claim every at, stay in found.stays { headcount.is_shortfall(lines, stay, result.shortfalls[at]) }
 
   shortfalls = found.stays.map(stay => headcount.shortfall(lines, stay))
-  var details = Details { aliases, shortfalls }
+  var details = Details { shortfalls }, orig_tos = Set<Address>()
   for stay in found.stays {
     for line in stay.lines {
       match lines[line].entry.event {
+        :attempt(attempt) if attempt.alias is some(orig_to) => orig_tos.add(orig_to.value)
         :identified(id) if details.message_id is none => details.message_id = id
         :counted(sender, _) if details.sender is none => details.sender = sender
         :rejected(rejection) | :turned_away(rejection) if details.sender is none =>
@@ -71,6 +80,7 @@ fn details_of(found: Message, lines: [Line], take aliases: List<Address>) -> Det
     }
   }
 
+  details.aliases = orig_tos.into_list()
   details
 }
 
@@ -137,7 +147,8 @@ fn stays_entered(found: Message, lines: [Line]) -> Map<LineId, StayId> {
   entered
 }
 
-fn record(edit found: Message, lines: [Line], step: Step) {
+// `alias` is the recipient whose place the line's `to` takes.
+fn record(edit found: Message, lines: [Line], step: Step, alias: read Address?) {
   proved require is_step(lines, found.stays, step)
   claim has_same_outline(old found, found) and found.details == old found.details
   claim is_recorded(
@@ -154,8 +165,7 @@ fn record(edit found: Message, lines: [Line], step: Step) {
     :received(envelope) => found.add_recipients(envelope.recipients, step.stay)
     :bounce(_, addresses) => if not is_own { found.add_recipients(addresses, step.stay) }
     :attempt(attempt) => if is_own {
-      if attempt.alias is some(alias)
-          and sent_on(found, lines, alias.value, step.stay) is some(sent) {
+      if alias is some(replaced) and sent_on(found, lines, replaced, step.stay) is some(sent) {
         for member in attempt.recipients {
           invariant every other: Address {
             attempt.recipients.has(other)
@@ -165,11 +175,11 @@ fn record(edit found: Message, lines: [Line], step: Step) {
           invariant every address, recipient in found.recipients {
             every had in recipient.attempts {
               message.has_attempt(old found.recipients, address, had)
-                or message.has_attempt(old found.recipients, alias.value, had)
+                or message.has_attempt(old found.recipients, replaced, had)
             }
           }
 
-          found.inherit(member, alias.value, sent)
+          found.inherit(member, replaced, sent)
         }
       }
 
