@@ -1072,6 +1072,55 @@ test "a repeated orig_to takes the place of nobody who passed the spam filter" {
   ]
 }
 
+const addressed_twice = """
+  09:00:00 qmgr A1: from=<may@aunt.example>, size=900, nrcpt=3 (queue active)
+  09:00:01 local A1: to=<ann@home.example>, relay=local, dsn=2.0.0, status=sent (delivered to mailbox)
+  09:00:01 local A1: to=<ann@home.example>, orig_to=<family@home.example>, relay=local, dsn=2.0.0, status=sent (delivered to mailbox)
+  09:00:01 local A1: to=<bob@home.example>, orig_to=<family@home.example>, relay=local, dsn=2.0.0, status=sent (delivered to mailbox)
+  09:00:01 qmgr A1: removed
+  """
+
+test "someone who is addressed twice has one row, and nobody is missing" {
+  delivered = "    2027-01-04 09:00:01  A1  delivered via local"
+  rows: List<Text> = [
+    "✓ delivered  ann@home.example",
+    delivered,
+    delivered,
+    "✓ delivered  bob@home.example",
+    delivered,
+  ]
+  expect verdict(addressed_twice) == "delivered, 2 of 2"
+  expect recipient_rows(addressed_twice) == rows
+
+  ann = "to=<ann@home.example>"
+  retried = addressed_twice.replace("{ann}, relay", "{ann}, orig_to=<family@home.example>, relay")
+  expect verdict(retried) == "unknown, 2 of 3"
+  expect recipient_rows(retried) == rows + [one_unnamed]
+}
+
+const filtered_twice = """
+  09:00:00 qmgr A1: from=<may@aunt.example>, size=900, nrcpt=2 (queue active)
+  09:00:01 qmgr B2: from=<may@aunt.example>, size=990, nrcpt=2 (queue active)
+  09:00:01 smtp A1: to=<ann@home.example>, orig_to=<annie@home.example>, relay=127.0.0.1[127.0.0.1]:10024, dsn=2.0.0, status=sent (250 2.0.0 Ok: queued as B2)
+  09:00:01 smtp A1: to=<ann@home.example>, orig_to=<family@home.example>, relay=127.0.0.1[127.0.0.1]:10024, dsn=2.0.0, status=sent (250 2.0.0 Ok: queued as B2)
+  09:00:01 qmgr A1: removed
+  09:00:02 local B2: to=<ann@home.example>, relay=local, dsn=2.0.0, status=sent (delivered to mailbox)
+  09:00:02 local B2: to=<ann@home.example>, relay=local, dsn=2.0.0, status=sent (delivered to mailbox)
+  09:00:02 qmgr B2: removed
+  """
+
+test "someone who passed the filter twice counts twice under the new number" {
+  passed = "    2027-01-04 09:00:01  A1  passed the spam filter via 127.0.0.1[127.0.0.1]:10024 → B2"
+  delivered = "    2027-01-04 09:00:02  B2  delivered via local"
+  rows: List<Text> = ["✓ delivered  ann@home.example", passed, passed, delivered, delivered]
+  expect verdict(filtered_twice) == "delivered, 1 of 1"
+  expect recipient_rows(filtered_twice) == rows
+
+  for_three = filtered_twice.replace("990, nrcpt=2", "990, nrcpt=3")
+  expect verdict(for_three) == "unknown, 1 of 2"
+  expect recipient_rows(for_three) == rows + [one_unnamed]
+}
+
 test "no keys or clicks break a screen of any size" (
   choices: List<u8>,
   columns: u8,
