@@ -243,16 +243,24 @@ fn attempts_of(steps: [Placed], turns: [Size], person: Person) -> List<Size> {
   attempts
 }
 
+fn different_orig_tos(steps: [Placed]) -> Int {
+  Person.all.count(person => {
+    steps.any(placed => placed.step.act is :try_to(to, orig_to, _) and (orig_to else to) == person)
+  })
+}
+
 fn shortfall_of(steps: [Placed], use: Use) -> Int? {
   if steps[use.0].step.act is :turn_away(_, _) { return 0 }
   counts = steps.filter_map(placed => {
     if placed.own == use and placed.step.act is :count(count) { some(count) } else { none }
   })
 
-  named = Person.all.count(person => {
-    steps.any(placed => is_status_for(placed, use, person))
-      or (steps.any(placed => is_sent_on(placed, use, person))
-        and not Person.all.any(member => takes_place(steps, use, member, person)))
+  named = Person.all.sum(person => {
+    statuses = steps.filter(placed => is_status_for(placed, use, person))
+    is_replaced =
+      Person.all.any(other => other != person and takes_place(steps, use, other, person))
+    sent = steps.filter(placed => is_sent_on(placed, use, person) and not is_replaced)
+    max(different_orig_tos(statuses), different_orig_tos(sent))
   })
 
   max((try counts.max()) - named, 0)

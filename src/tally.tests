@@ -13,9 +13,7 @@ data Route { forwards: Forwards, people: People }
 type Routes = List<Route> where 1 <= it.size <= 4
 
 // One line with a status.
-data Handling { number: Text, to: Text, orig_to: Text, status: Text }
-
-fn mailbox(route: Size, person: Person) -> Text { "{person.name}{route}" }
+data Handling { number: Text, to: Text, orig_to: Text?, status: Text }
 
 // Postfix repeats the address that the sender wrote as the orig_to, however often it's forwarded.
 fn handlings(routes: Routes) -> List<Handling> {
@@ -32,11 +30,30 @@ fn handlings(routes: Routes) -> List<Handling> {
 
     for person in route.people {
       status = "relay=local, status=sent (delivered to mailbox)"
-      all.push(Handling { number, to: mailbox(at, person), orig_to, status })
+      all.push(Handling { number, to: person.name, orig_to, status })
     }
   }
 
   all
+}
+
+type SpamFilter = absent | keeps_orig_to | drops_orig_to
+
+// Has the message pass the filter, with its aliases expanded, before the rest happens to it.
+fn behind(filter: SpamFilter, take all: List<Handling>) -> List<Handling> {
+  if filter is :absent { return all }
+  status = "relay=localhost[::1]:10024, status=sent (250 Ok: queued as A1)"
+  passes =
+    all.filter(one => one.number == "A1").map(one => Handling { ..one, number: "A0", status })
+  if filter is :drops_orig_to {
+    // What came out of the filter is then the original address.
+    for edit one in all {
+      first = passes.first_where(pass => pass.orig_to == one.orig_to)
+      one.orig_to = if one.number == "A1" { none } else { first?.to }
+    }
+  }
+
+  passes + all
 }
 
 // Each number counts all of its recipients, even if the line for the one at `lost` isn't logged.
@@ -47,8 +64,9 @@ fn messages_after(all: [Handling], lost: Size? = none) -> List<Message> {
   })
 
   for at, one in all {
+    original = if one.orig_to is some(address) { "orig_to=<{address}>, " } else { "" }
     if at != lost {
-      texts.push("{one.number}: to=<{one.to}>, orig_to=<{one.orig_to}>, {one.status}")
+      texts.push("{one.number}: to=<{one.to}>, {original}{one.status}")
     }
   }
 
@@ -58,13 +76,10 @@ fn messages_after(all: [Handling], lost: Size? = none) -> List<Message> {
 
 test "mail that reached everyone is delivered, with a row for just those who got it" (
   routes: Routes,
+  filter: SpamFilter,
 ) {
-  var reached = Set<Address>()
-  for at, route in routes {
-    for person in route.people { reached.add(Address(mailbox(at, person))) }
-  }
-
-  [found] = messages_after(handlings(routes)) else panic("it's one message")
+  reached = Set.of(routes.flat_map(route => route.people.map(person => Address(person.name))))
+  [found] = messages_after(behind(filter, handlings(routes))) else panic("it's one message")
   expect Set.of(found.recipients.keys()) == reached
   expect found.outcome() == :delivered and found.total() == reached.size
 }
