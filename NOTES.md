@@ -2,7 +2,7 @@
 
 ## Open questions about the spec
 - If mail is sent back to a number that it still holds, and an earlier line under that number has the recipient as its `orig_to`, they lose their row though nobody inherits their last attempt. The message can then be shown as delivered, against rule 1. Postfix only gives out free numbers, so this needs a missing `removed` line. Should they keep their row, as they do when the `orig_to` is only repeated?
-- Someone who is addressed twice, as directly and through an alias, counts twice in `nrcpt` but is one recipient. The message then has "1 more, not named", and stays unknown. Should each `orig_to` count separately?
+- Someone who is addressed twice has the outcome of their last attempt. So if one copy bounces and the other is delivered, the order of those two lines decides whether the message has failed. Should either always win?
 
 ## Rules that must always hold
 1. A message is shown as delivered only when every recipient's last attempt succeeded. Getting through the spam filter isn't delivery.
@@ -56,6 +56,6 @@
 - Which of two uses began later goes by the order of the lines. The 60 seconds go by their times, and a use that's dated after the line that names it is within them.
 - A use is either part of the message that names it, or its notice. A line that names it as the other kind begins a new use.
 - A message's attempts are in the order of their lines, except that those under NEW wait for the last Postfix line that sends anyone there from an earlier number. Those that waited follow it, one number at a time.
-- An alias keeps its row if it's tried again after it was sent on, as when it's one of its own members. Once it's replaced, it doesn't count toward the new number's `nrcpt`.
+- An alias keeps its row if it's tried again after it was sent on, as when it's one of its own members. Once someone else takes its place, the lines that sent it there don't count toward the new number's `nrcpt`, though its own statuses do. Taking its own place doesn't replace it.
 - A member who is already a recipient keeps one row, with their own attempts before the ones that they inherit.
 - A line that repeats an `orig_to` only takes a row away if it inherits that row's last attempt. So someone who is forwarded back to a number that the message still holds keeps their row until a later line takes it.

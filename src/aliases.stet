@@ -16,6 +16,18 @@ pub fn places_taken(lines: [Line], stay: Stay) -> Map<LineId, Address> {
   taken
 }
 
+// Returns those whose place someone else takes under this number.
+pub fn replaced(lines: [Line], stay: Stay) -> Set<Address> {
+  var found = Set<Address>()
+  for id, alias in places_taken(lines, stay) {
+    if lines[id].entry.event is :attempt(status) and not status.recipients.has(alias) {
+      found.add(alias)
+    }
+  }
+
+  found
+}
+
 // Returns the line's orig_to, if it's a status under this number.
 fn orig_to_under(stay: Stay, line: Line) -> read Address? {
   :attempt(attempt) = line.entry.event else return none

@@ -38,21 +38,31 @@ fn largest_count(lines: [Line], stay: Stay) -> Size? {
   largest
 }
 
-// Returns those who have a status under the number, or were sent on to it and not replaced there.
-fn named(lines: [Line], stay: Stay) -> Set<Address> {
-  claim every address in result {
-    any id in stay.lines { evidence.is_attempt_for(lines, id, address) }
-  }
-
-  replaced = Set.of(aliases.places_taken(lines, stay).values())
-  var found = Set<Address>()
+// Returns what counts toward the number's nrcpt, as pairs of a `to` and an orig_to. An address has
+// those on its statuses, or those on the lines that sent it here if they're more.
+fn named(lines: [Line], stay: Stay) -> Set<(Address, Address)> {
+  replaced = aliases.replaced(lines, stay)
+  var tried = Set<(Address, Address)>(), sent = Set<(Address, Address)>()
   for id in stay.lines {
     :attempt(attempt) = lines[id].entry.event else continue
     is_status = lines[id].entry.queue == stay.number
-    for address in attempt.recipients {
-      if is_status or not replaced.has(address) { found.add(address) }
+    for to in attempt.recipients {
+      pair = (to, attempt.alias?.value else to)
+      if is_status { tried.put(pair) } else if not replaced.has(to) { sent.put(pair) }
     }
   }
 
-  found
+  larger_for_each(tried, sent)
+}
+
+// Returns each address's pairs from whichever set has more of them.
+fn larger_for_each(
+  take first: Set<(Address, Address)>,
+  second: Set<(Address, Address)>,
+) -> Set<(Address, Address)> {
+  if first.has_all(second) { return first }  // This is usual, and much quicker.
+  var lead = Map<Address, Int>()
+  for (to, _) in first { lead.get_or_insert(to, 0) += 1 }
+  for (to, _) in second { lead.get_or_insert(to, 0) -= 1 }
+  first.filter(((to, _)) => lead[to] >= 0).union(second.filter(((to, _)) => lead[to] < 0))
 }

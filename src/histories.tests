@@ -346,6 +346,25 @@ test "someone who is forwarded in a circle keeps their row until a later line ta
   expect attempts_in(postfix_messages("{circle}\n{later}")[0]) == [("leo", [0, 1, 2])]
 }
 
+test "an address counts by its statuses or by the lines that sent it, whichever gives more" {
+  (statuses, named) = each<(List<Str>, Int)>(
+    ([], 2),
+    (["to=<ann>, orig_to=<kids>"], 2),
+    (["to=<ann>", "to=<ann>, orig_to=<ann>", "to=<ann>"], 2),
+    (["to=<ann>", "to=<ann>, orig_to=<all>", "to=<ann>, orig_to=<kids>"], 3),
+    (["to=<bob>"], 3),
+    (["to=<bob>, orig_to=<all>"], 1),
+    (["to=<bob>, orig_to=<all>", "to=<ann>"], 2),
+  )
+  start = """
+    09:00:00 local A1: {forwarded("ann", "annie", "B2")}
+    09:00:00 local A1: {forwarded("ann", "all", "B2")}
+    09:00:00 qmgr B2: from=<may>, size=900, nrcpt=9
+    """
+  tried = statuses.map(fields => "\n09:00:01 smtp B2: {fields}, relay=mx, status=sent (250 ok)")
+  expect postfix_messages(start + tried.join(""))[0].unnamed_count() == 9 - named
+}
+
 fn expect_same(found: Message, story: Story) {
   expect found.outcome().name == story.outcome.name
   expect found.stays.map(stay => ("{stay.number}", stay.lines, stay.has_left))
