@@ -1,16 +1,41 @@
 // Postfix's orig_to says which address a recipient was reached through.
 import ./entry { Address }
+import ./evidence
 import ./logs { Line }
 import ./message { LineId, Stay }
 
 // Returns each status under this number whose `to` takes a recipient's place, with that recipient.
 pub fn places_taken(lines: [Line], stay: Stay) -> Map<LineId, Address> {
+  claim every id: LineId {
+    every address: Address {
+      (result.get(id) == address)
+        == (stay.lines.has(id) and evidence.takes_place(lines, stay, id, address))
+    }
+  }
+
   var taken = Map<LineId, Address>()
   if stay.lines.all(id => orig_to_under(stay, lines[id]) is none) { return taken }
   arrivals = arrivals_at(lines, stay)
-  for id in stay.lines {
+  for at, id in stay.lines {
+    invariant every line, address in taken {
+      stay.lines.has(line) and evidence.takes_place(lines, stay, line, address)
+    }
+
+    invariant every done in 0..at {
+      every address: Address {
+        if evidence.takes_place(lines, stay, stay.lines[done], address) {
+          taken.get(stay.lines[done]) == address
+        }
+      }
+    }
+
     orig_to = orig_to_under(stay, lines[id]) else continue
-    if arrivals.meant_by(orig_to) is some(alias) { taken[id] = alias }
+    meant = arrivals.meant_by(orig_to)
+    prove every address: Address {
+      (meant == address) == evidence.stands_for(lines, stay, orig_to, address)
+    }
+
+    if meant is some(alias) { taken[id] = alias }
   }
 
   taken
@@ -18,8 +43,19 @@ pub fn places_taken(lines: [Line], stay: Stay) -> Map<LineId, Address> {
 
 // Returns those whose place someone else takes under this number.
 pub fn replaced(lines: [Line], stay: Stay) -> Set<Address> {
+  claim every address: Address {
+    result.has(address) == evidence.is_replaced(lines, stay, address)
+  }
+
   var found = Set<Address>()
-  for id, alias in places_taken(lines, stay) {
+  taken = places_taken(lines, stay)
+  for id, alias in taken {
+    invariant every address in found { evidence.is_replaced(lines, stay, address) }
+    invariant every line, address in taken {
+      _rest.has(line) or evidence.is_attempt_for(lines, line, address) or found.has(address)
+    }
+
+    prove stay.lines.has(id) and evidence.takes_place(lines, stay, id, alias)
     if lines[id].entry.event is :attempt(status) and not status.recipients.has(alias) {
       found.add(alias)
     }
@@ -40,9 +76,37 @@ type Arrivals {
   forwarded_by_orig_to: Map<Address, Set<Address>> = Map(),
 }
 
+spec fn Arrivals.has_forwarded(self, address: Address, orig_to: Address) -> Bool {
+  @forwarded_by_orig_to.get(orig_to) is some(forwarded) and forwarded.has(address)
+}
+
 fn arrivals_at(lines: [Line], stay: Stay) -> Arrivals {
+  claim every address: Address {
+    result.everyone.has(address) == evidence.was_sent_here(lines, stay, address)
+  }
+
+  claim every orig_to: Address {
+    every address: Address {
+      result.has_forwarded(address, orig_to)
+        == evidence.was_forwarded_here(lines, stay, address, orig_to)
+    }
+  }
+
   var found = Arrivals {}
-  for id in stay.lines {
+  for at, id in stay.lines {
+    invariant every address: Address {
+      found.everyone.has(address)
+        == any done in 0..at { evidence.sends_here(lines, stay, stay.lines[done], address) }
+    }
+
+    invariant every orig_to: Address {
+      every address: Address {
+        found.has_forwarded(address, orig_to) == any done in 0..at {
+          evidence.forwards_here(lines, stay, stay.lines[done], address, orig_to)
+        }
+      }
+    }
+
     :attempt(attempt) = lines[id].entry.event else continue
     if lines[id].entry.queue == stay.number { continue }
     found.everyone.extend(attempt.recipients)
@@ -56,7 +120,21 @@ fn arrivals_at(lines: [Line], stay: Stay) -> Arrivals {
 
 // An orig_to is the address that was sent on, or else repeats the forwarding line's own orig_to.
 fn Arrivals.meant_by(self, orig_to: Address) -> Address? {
+  claim every address: Address {
+    (result == address)
+      == if @everyone.has(orig_to) {
+        address == orig_to
+      } else {
+        @has_forwarded(address, orig_to)
+          and every other: Address { other == address or not @has_forwarded(other, orig_to) }
+      }
+  }
+
   if @everyone.has(orig_to) { return orig_to }
   forwarded = try @forwarded_by_orig_to.get(orig_to)
+  prove forwarded.size < 2
+    or (forwarded.key_at(0) != forwarded.key_at(1)
+      and @has_forwarded(forwarded.key_at(0), orig_to)
+      and @has_forwarded(forwarded.key_at(1), orig_to))
   if forwarded.size == 1 { forwarded.key_at(0) } else { none }
 }

@@ -164,10 +164,79 @@ pub spec fn is_orig_to(lines: [Line], id: Int, address: Address) -> Bool {
     and attempt.alias?.value == address
 }
 
-// It's the orig_to on one of these lines, so others may have taken its place.
+// The line is an attempt that was logged under the stay's number.
+spec fn is_status(lines: [Line], stay: Stay, id: Int) -> Bool {
+  is_own(lines, stay, id) and lines[id].entry.event is :attempt(_)
+}
+
+// This line of the stay's sent the address on to it.
+pub spec fn sends_here(lines: [Line], stay: Stay, id: Int, address: Address) -> Bool {
+  is_attempt_for(lines, id, address) and not is_own(lines, stay, id)
+}
+
+pub spec fn was_sent_here(lines: [Line], stay: Stay, address: Address) -> Bool {
+  any id in stay.lines { sends_here(lines, stay, id, address) }
+}
+
+pub spec fn forwards_here(
+  lines: [Line],
+  stay: Stay,
+  id: Int,
+  address: Address,
+  orig_to: Address,
+) -> Bool {
+  sends_here(lines, stay, id, address)
+    and has_result(lines[id].entry, :forwarded)
+    and is_orig_to(lines, id, orig_to)
+}
+
+pub spec fn was_forwarded_here(
+  lines: [Line],
+  stay: Stay,
+  address: Address,
+  orig_to: Address,
+) -> Bool {
+  any id in stay.lines { forwards_here(lines, stay, id, address, orig_to) }
+}
+
+// Under this number, an orig_to stands for itself if it was sent on, and otherwise for the only
+// recipient who was forwarded with it.
+pub spec fn stands_for(lines: [Line], stay: Stay, orig_to: Address, address: Address) -> Bool {
+  opaque
+  if was_sent_here(lines, stay, orig_to) { return address == orig_to }
+  was_forwarded_here(lines, stay, address, orig_to) and every other: Address {
+    other == address or not was_forwarded_here(lines, stay, other, orig_to)
+  }
+}
+
+// This is a status under the stay's number, and its `to` takes the address's place.
+pub spec fn takes_place(lines: [Line], stay: Stay, id: Int, address: Address) -> Bool {
+  is_own(lines, stay, id)
+    and lines[id].entry.event is :attempt(status)
+    and status.alias is some(orig_to)
+    and stands_for(lines, stay, orig_to.value, address)
+}
+
+// A line under one of these numbers takes its place.
 pub spec fn is_alias(lines: [Line], stays: [Stay], address: Address) -> Bool {
   any stay in stays {
-    any id in stay.lines { is_orig_to(lines, id, address) }
+    any id in stay.lines { takes_place(lines, stay, id, address) }
+  }
+}
+
+// Whoever is tried has a row, or else was sent on to a number under which someone has a status.
+pub spec fn loses_rows_only_to_the_logged(lines: [Line], found: Message) -> Bool {
+  every stay in found.stays {
+    every id in stay.lines {
+      every address: Address {
+        if is_tried_under(lines, stay, id, address) and not found.recipients.has(address) {
+          any onward in found.stays {
+            was_sent_here(lines, onward, address)
+              and any status in onward.lines { is_status(lines, onward, status) }
+          }
+        }
+      }
+    }
   }
 }
 
@@ -343,18 +412,54 @@ pub spec fn has_count(lines: [Line], stay: Stay) -> Bool {
   any id in stay.lines { count_on(lines, id) is not none }
 }
 
-// Each of these people is on one of the stay's attempts, and none of its counts is larger than
-// theirs by more than `unnamed`.
-pub spec fn meet_counts(lines: [Line], stay: Stay, named: Set<Address>, unnamed: Int) -> Bool {
-  (every address in named {
-    any id in stay.lines { is_attempt_for(lines, id, address) }
-  }) and every id in stay.lines { (count_on(lines, id) else 0) <= named.size + unnamed }
+// The line is an attempt with this `to` and orig_to. One with no orig_to counts as having its `to`.
+spec fn has_pair(lines: [Line], id: Int, pair: (Address, Address)) -> Bool {
+  lines.get(id) is some(line)
+    and line.entry.event is :attempt(attempt)
+    and attempt.recipients.has(pair.0)
+    and pair.1 == (attempt.alias?.value else pair.0)
+}
+
+pub spec fn is_tried_pair(lines: [Line], stay: Stay, pair: (Address, Address)) -> Bool {
+  any id in stay.lines { is_own(lines, stay, id) and has_pair(lines, id, pair) }
+}
+
+pub spec fn is_sent_pair(lines: [Line], stay: Stay, pair: (Address, Address)) -> Bool {
+  not is_replaced(lines, stay, pair.0)
+    and any id in stay.lines { not is_own(lines, stay, id) and has_pair(lines, id, pair) }
+}
+
+// Someone else takes its place under this number.
+pub spec fn is_replaced(lines: [Line], stay: Stay, address: Address) -> Bool {
+  opaque
+  any id in stay.lines {
+    takes_place(lines, stay, id, address) and not is_attempt_for(lines, id, address)
+  }
+}
+
+// An address's pairs are all on its statuses, or all on the lines that sent it here.
+pub spec fn are_named(lines: [Line], stay: Stay, named: Set<(Address, Address)>) -> Bool {
+  every pair in named {
+    is_tried_pair(lines, stay, pair)
+      or every other in named { other.0 != pair.0 or is_sent_pair(lines, stay, other) }
+  }
+}
+
+// The stay names these, and none of its counts is larger than theirs by more than `unnamed`.
+pub spec fn meet_counts(
+  lines: [Line],
+  stay: Stay,
+  named: Set<(Address, Address)>,
+  unnamed: Int,
+) -> Bool {
+  are_named(lines, stay, named)
+    and every id in stay.lines { (count_on(lines, id) else 0) <= named.size + unnamed }
 }
 
 // Under each number, the logs name all but this many of the recipients that they count.
 pub spec fn names_all_but(lines: [Line], found: Message, unnamed: Int) -> Bool {
   every stay in found.stays {
-    any named: Set<Address> { meet_counts(lines, stay, named, unnamed) }
+    any named: Set<(Address, Address)> { meet_counts(lines, stay, named, unnamed) }
   }
 }
 

@@ -20,7 +20,7 @@ pub fn shortfall(lines: [Line], stay: Stay) -> Size? {
 pub spec fn is_shortfall(lines: [Line], stay: Stay, missing: Size?) -> Bool {
   if evidence.has_count(lines, stay) {
     missing is some(unnamed)
-      and any found: Set<Address> { evidence.meet_counts(lines, stay, found, unnamed) }
+      and any found: Set<(Address, Address)> { evidence.meet_counts(lines, stay, found, unnamed) }
   } else {
     missing is none or not stay.has_left
   }
@@ -41,12 +41,20 @@ fn largest_count(lines: [Line], stay: Stay) -> Size? {
 // Returns what counts toward the number's nrcpt, as pairs of a `to` and an orig_to. An address has
 // those on its statuses, or those on the lines that sent it here if they're more.
 fn named(lines: [Line], stay: Stay) -> Set<(Address, Address)> {
+  claim evidence.are_named(lines, stay, result)
+
   replaced = aliases.replaced(lines, stay)
   var tried = Set<(Address, Address)>(), sent = Set<(Address, Address)>()
   for id in stay.lines {
+    invariant every had in tried { evidence.is_tried_pair(lines, stay, had) }
+    invariant every had in sent { evidence.is_sent_pair(lines, stay, had) }
+
     :attempt(attempt) = lines[id].entry.event else continue
     is_status = lines[id].entry.queue == stay.number
     for to in attempt.recipients {
+      invariant every had in tried { evidence.is_tried_pair(lines, stay, had) }
+      invariant every had in sent { evidence.is_sent_pair(lines, stay, had) }
+
       pair = (to, attempt.alias?.value else to)
       if is_status { tried.put(pair) } else if not replaced.has(to) { sent.put(pair) }
     }
@@ -60,6 +68,10 @@ fn larger_for_each(
   take first: Set<(Address, Address)>,
   second: Set<(Address, Address)>,
 ) -> Set<(Address, Address)> {
+  claim every pair in result {
+    first.has(pair) or every other in result { other.0 != pair.0 or second.has(other) }
+  }
+
   if first.has_all(second) { return first }  // This is usual, and much quicker.
   var lead = Map<Address, Int>()
   for (to, _) in first { lead.get_or_insert(to, 0) += 1 }

@@ -32,6 +32,10 @@ pub fn assemble(lines: [Line]) -> List<Message> {
   claim every found in result { evidence.misses_no_last_attempt(lines, found) }
   claim every found in result { evidence.has_true_last_attempts(lines, found) }
 
+  // A recipient only loses their row to someone who is logged under the number that they were sent
+  // on to.
+  claim every found in result { evidence.loses_rows_only_to_the_logged(lines, found) }
+
   // With no Postfix lines, nobody is told that a message was delivered unless the logs say who it
   // was for, and the last of its lines to name each of them says `delivered`.
   claim every found in result {
@@ -86,6 +90,10 @@ pub fn assemble(lines: [Line]) -> List<Message> {
   }
 
   proof outlines_are_kept(lines, outlines, messages)
+  prove every found in messages { evidence.loses_rows_only_to_the_logged(lines, found) } by {
+    lost_rows_are_taken(lines, found)
+  }
+
   prove every found in messages { has_logged_outcome(lines, found) } by {
     outcome_is_logged(lines, messages, found)
   }

@@ -34,8 +34,9 @@ fn replay(edit found: Message, lines: [Line]) {
   places = found.stays.map(stay => aliases.places_taken(lines, stay))
   for at, step in steps {
     spec before = found.recipients
-    record(edit found, lines, step, places[step.stay].get(step.line))
-    proof one_more_is_taken(lines, found.stays, steps, at, before, found.recipients)
+    alias = places[step.stay].get(step.line)
+    record(edit found, lines, step, alias)
+    proof one_more_is_taken(lines, found.stays, steps, at, alias, before, found.recipients)
   }
 
   proof taken_steps_are_true(lines, found, steps)
@@ -43,6 +44,8 @@ fn replay(edit found: Message, lines: [Line]) {
 
 // Returns those whose place was taken, each with the stay that it was taken in.
 fn replaced_in(found: Message, lines: [Line]) -> Set<(Address, StayId)> {
+  claim every pair in result { evidence.is_alias(lines, found.stays, pair.0) }
+
   var replaced = Set<(Address, StayId)>()
   for at, stay in found.stays {
     for id, alias in aliases.places_taken(lines, stay) {
@@ -155,6 +158,7 @@ fn record(edit found: Message, lines: [Line], step: Step, alias: read Address?) 
     lines[step.line].entry,
     found.stays[step.stay],
     step,
+    alias,
     old found.recipients,
     found.recipients,
   )
@@ -207,6 +211,7 @@ spec fn is_recorded(
   logged: Entry,
   stay: Stay,
   step: Step,
+  alias: Address?,
   before: Map<Address, Recipient>,
   after: Map<Address, Recipient>,
 ) -> Bool {
@@ -222,7 +227,7 @@ spec fn is_recorded(
     else => every address: Address {
       (is_own
           and evidence.may_try(logged, address)
-          and is_tried(logged, step, address, before, after))
+          and is_tried(logged, step, alias, address, before, after))
         or (not (is_own and evidence.names(logged, address))
           and after.get(address) == before.get(address))
     }
@@ -234,6 +239,7 @@ spec fn is_recorded(
 spec fn is_tried(
   logged: Entry,
   step: Step,
+  alias: Address?,
   address: Address,
   before: Map<Address, Recipient>,
   after: Map<Address, Recipient>,
@@ -246,9 +252,7 @@ spec fn is_tried(
     and every attempt in recipient.attempts {
       attempt == last
         or message.has_attempt(before, address, attempt)
-        or (logged.event is :attempt(written)
-          and written.alias is some(alias)
-          and message.has_attempt(before, alias.value, attempt))
+        or (alias is some(replaced) and message.has_attempt(before, replaced, attempt))
     }
 }
 

@@ -348,6 +348,11 @@ proof fn failure_is_logged(lines: [Line], found: Message) {
   }
 }
 
+proof fn lost_rows_are_taken(lines: [Line], found: Message) {
+  require evidence.misses_no_last_attempt(lines, found)
+  claim evidence.loses_rows_only_to_the_logged(lines, found)
+}
+
 proof fn named_are_reached(lines: [Line], found: Message) {
   require evidence.has_only_logged_attempts(lines, found)
   require evidence.misses_no_last_attempt(lines, found)
@@ -367,7 +372,7 @@ proof fn counts_are_met(lines: [Line], found: Message) {
   }
 
   prove every at, stay in found.stays {
-    any named: Set<Address> {
+    any named: Set<(Address, Address)> {
       evidence.meet_counts(lines, stay, named, found.unnamed_count())
     }
   } by {
@@ -382,7 +387,7 @@ proof fn counts_are_met(lines: [Line], found: Message) {
 
 proof fn count_is_met(lines: [Line], stay: Stay, shortfall: Size?, unnamed: Size) {
   require headcount.is_shortfall(lines, stay, shortfall) and (shortfall else 0) <= unnamed
-  claim any named: Set<Address> { evidence.meet_counts(lines, stay, named, unnamed) }
+  claim any named: Set<(Address, Address)> { evidence.meet_counts(lines, stay, named, unnamed) }
 
   prove evidence.has_count(lines, stay) or evidence.meet_counts(lines, stay, Set(), unnamed)
 }

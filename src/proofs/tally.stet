@@ -149,12 +149,22 @@ proof fn one_more_is_taken(
   stays: [Stay],
   steps: [Step],
   at: Size,
+  alias: Address?,
   before: Map<Address, Recipient>,
   after: Map<Address, Recipient>,
 ) {
   require at < steps.size and is_step(lines, stays, steps[at])
   require has_taken(lines, stays, steps, at, before)
-  require is_recorded(lines[steps[at].line].entry, stays[steps[at].stay], steps[at], before, after)
+  require is_recorded(
+    lines[steps[at].line].entry,
+    stays[steps[at].stay],
+    steps[at],
+    alias,
+    before,
+    after,
+  )
+  require alias is none
+    or (lines[steps[at].line].entry.event is :attempt(status) and status.alias is not none)
   claim has_taken(lines, stays, steps, at + 1, after)
 
   prove every address, recipient in after {
