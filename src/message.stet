@@ -41,7 +41,7 @@ pub data Recipient { first_stay: StayId = 0, attempts: List<Attempt> = [] }
 pub data Details {
   sender: Address? = none,
   message_id: Text? = none,
-  aliases: List<Address> = [],
+  aliases: List<Address> = [],  // each orig_to, and each recipient whose place was taken
   // For each stay, how many recipients it counts and doesn't name, or none if it has no count.
   shortfalls: List<Size?> = [],
 }

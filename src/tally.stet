@@ -19,8 +19,9 @@ pub fn fill_in(edit found: Message, lines: [Line]) {
   replay(edit found, lines)
   if found.stays.any(stay => stay.lines.any(line => lines[line].entry.is_postfix)) {
     spec replayed = found
-    found.drop_aliases(replaced_in(found, lines))
-    found.set_details(details_of(found, lines))
+    replaced = replaced_in(found, lines)
+    found.drop_aliases(replaced)
+    found.set_details(details_of(found, lines, replaced.map(((alias, _)) => alias)))
     proof attempts_stay_true(lines, replayed, found)
   }
 }
@@ -63,17 +64,17 @@ fn replaced_in(found: Message, lines: [Line]) -> Set<(Address, StayId)> {
   replaced
 }
 
-fn details_of(found: Message, lines: [Line]) -> Details {
+fn details_of(found: Message, lines: [Line], replaced: [Address]) -> Details {
   proved require every stay in found.stays { evidence.is_one_use(lines, stay) }
   claim result.shortfalls.size == found.stays.size
   claim every at, stay in found.stays { headcount.is_shortfall(lines, stay, result.shortfalls[at]) }
 
   shortfalls = found.stays.map(stay => headcount.shortfall(lines, stay))
-  var details = Details { shortfalls }, orig_tos = Set<Address>()
+  var details = Details { shortfalls }, reached_through = Set.of(replaced)
   for stay in found.stays {
     for line in stay.lines {
       match lines[line].entry.event {
-        :attempt(attempt) if attempt.alias is some(orig_to) => orig_tos.add(orig_to.value)
+        :attempt(attempt) if attempt.alias is some(orig_to) => reached_through.add(orig_to.value)
         :identified(id) if details.message_id is none => details.message_id = id
         :counted(sender, _) if details.sender is none => details.sender = sender
         :rejected(rejection) | :turned_away(rejection) if details.sender is none =>
@@ -83,7 +84,7 @@ fn details_of(found: Message, lines: [Line]) -> Details {
     }
   }
 
-  details.aliases = orig_tos.into_list()
+  details.aliases = reached_through.into_list()
   details
 }
 

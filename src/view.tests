@@ -1040,6 +1040,11 @@ test "a member takes the place of the one who was forwarded to their own number"
   ]
 }
 
+test "a message is still found by the address of someone whose place was taken" {
+  log = postfix_log(both_forwarded)
+  expect listed(log, each("/ann@home\r", "/ann@far\r", "/family\r")) == listed(log)
+}
+
 test "if several were forwarded to one number with the same orig_to, nobody's place is taken" {
   together = both_forwarded.replace("as C3", "as B2")
   expect verdict(together) == "unknown, 1 of 3"
