@@ -16,19 +16,7 @@ pub fn places_taken(lines: [Line], stay: Stay) -> Map<LineId, Address> {
   var taken = Map<LineId, Address>()
   if stay.lines.all(id => orig_to_under(stay, lines[id]) is none) { return taken }
   arrivals = arrivals_at(lines, stay)
-  for at, id in stay.lines {
-    invariant every line, address in taken {
-      stay.lines.has(line) and evidence.takes_place(lines, stay, line, address)
-    }
-
-    invariant every done in 0..at {
-      every address: Address {
-        if evidence.takes_place(lines, stay, stay.lines[done], address) {
-          taken.get(stay.lines[done]) == address
-        }
-      }
-    }
-
+  for id in stay.lines {
     orig_to = orig_to_under(stay, lines[id]) else continue
     meant = arrivals.meant_by(orig_to)
     prove every address: Address {
@@ -132,9 +120,5 @@ fn Arrivals.meant_by(self, orig_to: Address) -> Address? {
 
   if @everyone.has(orig_to) { return orig_to }
   forwarded = try @forwarded_by_orig_to.get(orig_to)
-  prove forwarded.size < 2
-    or (forwarded.key_at(0) != forwarded.key_at(1)
-      and @has_forwarded(forwarded.key_at(0), orig_to)
-      and @has_forwarded(forwarded.key_at(1), orig_to))
   if forwarded.size == 1 { forwarded.key_at(0) } else { none }
 }

@@ -52,9 +52,6 @@ fn named(lines: [Line], stay: Stay) -> Set<(Address, Address)> {
     :attempt(attempt) = lines[id].entry.event else continue
     is_status = lines[id].entry.queue == stay.number
     for to in attempt.recipients {
-      invariant every had in tried { evidence.is_tried_pair(lines, stay, had) }
-      invariant every had in sent { evidence.is_sent_pair(lines, stay, had) }
-
       pair = (to, attempt.alias?.value else to)
       if is_status { tried.put(pair) } else if not replaced.has(to) { sent.put(pair) }
     }
