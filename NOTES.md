@@ -1,8 +1,7 @@
 # Notes
 
 ## Open questions about the spec
-- If mail is sent back to a number that it still holds, and an earlier line under that number has the recipient as its `orig_to`, they lose their row though nobody inherits their last attempt. The message can then be shown as delivered, against rule 1. Postfix only gives out free numbers, so this needs a missing `removed` line. Should they keep their row, as they do when the `orig_to` is only repeated?
-- Someone who is addressed twice has the outcome of their last attempt. So if one copy bounces and the other is delivered, the order of those two lines decides whether the message has failed. Should either always win?
+- In January, the current year is wrong for December's lines. It would put last month's log after this month's, where one message can get another's outcome, against rules 1 to 4. So a traditional time that's more than a day ahead of the computer's clock is ordered as last year's, though it's still shown in the current year, as the ticket says. Should it be shown as last year's too?
 
 ## Rules that must always hold
 1. A message is shown as delivered only when every recipient's last attempt succeeded. Getting through the spam filter isn't delivery.
@@ -19,6 +18,8 @@
 12. No words in another server's reply change an outcome or make a link.
 13. A rejection gives the same history, whether its fields have commas or only spaces between them.
 14. A recipient only loses their row to someone who is logged under the number that they were sent on to.
+15. Whichever way a line's time is written, the rest of the line is read the same.
+16. Logs whose times all have a year give the same answers on any day that I open them.
 
 ## Other rules
 - Two layouts are read, the program's own and Postfix's, and README.md gives both. A server that writes another needs its logs converted first.
@@ -46,6 +47,8 @@
 
 ## Other rules for Postfix
 - The two layouts can be mixed, and share their queue numbers. A message with any Postfix line but `removed` needs an `nrcpt` like any other of Postfix's.
+- The current year is the one in UTC when the program starts. `Feb 29` can only be read if that's a leap year.
+- A traditional time of day is read as RFC 3339's is, so `23:59:60` only exists on June 30 and December 31. Only spaces may come between the month and the day.
 - `x` lists the other lines file by file, and is only offered if there are any.
 - A `NOQUEUE` line that rejects no recipient is among the other lines. Under a number, a rejection with no `to` only gives the sender.
 - A line that's cut off before its reply's closing parenthesis is no attempt, and is only listed. A line that names its own number as NEW is unreadable.
@@ -58,4 +61,4 @@
 - A message's attempts are in the order of their lines, except that those under NEW wait for the last Postfix line that sends anyone there from an earlier number. Those that waited follow it, one number at a time.
 - An alias keeps its row if it's tried again after it was sent on, as when it's one of its own members. Once someone else takes its place, the lines that sent it there don't count toward the new number's `nrcpt`, though its own statuses do. Taking its own place doesn't replace it.
 - A member who is already a recipient keeps one row, with their own attempts before the ones that they inherit.
-- A line that repeats an `orig_to` only takes a row away if it inherits that row's last attempt. So someone who is forwarded back to a number that the message still holds keeps their row until a later line takes it.
+- A line only takes someone's row away if it comes after the last line that sent them to its number, in the order of attempts that's given above. So someone who is sent back to a number that the message still holds keeps their row until a later line takes it, whether an earlier line has them as its `orig_to` or repeats theirs. Toward `nrcpt`, the earlier line still replaces them.
