@@ -346,6 +346,23 @@ test "someone who is forwarded in a circle keeps their row until a later line ta
   expect attempts_in(postfix_messages("{circle}\n{later}")[0]) == [("leo", [0, 1, 2])]
 }
 
+test "someone who takes their own place keeps their row when they're sent back" {
+  messages = postfix_messages("""
+    09:00:00 local A1: {forwarded("bob", "bob", "B2")}
+    09:00:01 local B2: {forwarded("bob", "bob", "A1")}
+    """)
+  expect attempts_in(messages[0]) == [("bob", [0, 1])]
+}
+
+test "an earlier line takes nobody's row, even if its recipient is sent back along with them" {
+  log = log_of([
+    "A1 filtered to=ann,bob as=B2",
+    "mail postfix/local: A1: to=<ann>, orig_to=<bob>, relay=local, status=sent (ok)",
+    "B2 filtered to=ann,bob as=A1",
+  ])
+  expect attempts_in(assemble(log.lines)[0]) == [("ann", [0, 1, 2]), ("bob", [0, 2])]
+}
+
 test "an address counts by its statuses or by the lines that sent it, whichever gives more" {
   (statuses, named) = each<(List<Str>, Int)>(
     ([], 2),
@@ -396,6 +413,13 @@ fn expect_postfix_stories(steps: [postfix_model.Step]) {
     found = messages[id]
     expect found.stays.map(stay => (stay.lines, stay.has_left)) == story.stays
     expect Map.of_pairs(attempts_in(found)) == story.attempts
+
+    // Whatever the model says, no status goes missing along with someone's row.
+    shown = attempts_in(found).flat_map(((_, lines)) => lines)
+    for line in found.stays.flat_map(stay => stay.lines) {
+      expect steps[line].act is not :try_to(_, _, _) or shown.has(line)
+    }
+
     expect found.outcome().name == story.outcome
     expect found.total() == story.total and found.unnamed_count() == story.unnamed
     expect (if found.origin is :notice(about) { some(about) } else { none }) == story.original

@@ -155,12 +155,6 @@ pub fn Message.inherit(edit self, member: Address, alias: Address, sent: Size) {
   }
 }
 
-// Returns whether the member is someone else, who has inherited the alias's last attempt.
-pub fn Message.carries_on(self, member: Address, alias: Address) -> Bool {
-  last = @recipients[alias].attempts.last() else return false
-  member != alias and @recipients[member].attempts.has(last)
-}
-
 pub spec fn has_attempt(
   recipients: Map<Address, Recipient>,
   address: Address,

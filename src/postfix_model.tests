@@ -189,12 +189,6 @@ fn is_sent_on(placed: Placed, use: Use, person: Person) -> Bool {
   placed.named == use and placed.step.act is :try_to(to, _, _) and to == person
 }
 
-fn is_orig_to(steps: [Placed], use: Use, person: Person) -> Bool {
-  steps.any(
-    placed => placed.own == use and placed.step.act is :try_to(_, alias, _) and alias == person
-  )
-}
-
 // Returns the recipient whose place this step's `to` takes.
 fn place_taken(steps: [Placed], placed: Placed) -> Person? {
   :try_to(_, some(orig_to), _) = placed.step.act else return none
@@ -304,7 +298,7 @@ fn story_of(steps: [Placed], uses: [Use], original: Size?) -> Story {
           and attempts_of(steps, turns, member).has(tried[tried.size - 1])
       })
 
-      if has_heir or is_orig_to(steps, use, person) { continue }
+      if has_heir { continue }
     }
 
     attempts[person.name] = tried

@@ -16,22 +16,23 @@ pub fn fill_in(edit found: Message, lines: [Line]) {
   proved require is_ready(lines, found)
   claim has_same_outline(old found, found) and is_true(lines, found)
 
-  replay(edit found, lines)
+  steps = steps_of(found, lines)
+  replay(edit found, lines, steps)
   if found.stays.any(stay => stay.lines.any(line => lines[line].entry.is_postfix)) {
     spec replayed = found
-    replaced = replaced_in(found, lines)
+    replaced = replaced_in(found.stays, lines, steps)
     found.drop_aliases(replaced)
     found.set_details(details_of(found, lines, replaced.map(((alias, _)) => alias)))
     proof attempts_stay_true(lines, replayed, found)
   }
 }
 
-fn replay(edit found: Message, lines: [Line]) {
-  proved require is_ready(lines, found)
+fn replay(edit found: Message, lines: [Line], steps: [Step]) {
+  proved require is_ready(lines, found) and are_steps(lines, found.stays, steps)
+  proved require are_in_order(steps, evidence.has_postfix_line(lines, found))
   claim has_same_outline(old found, found) and found.details is none
   claim has_true_attempts(lines, found)
 
-  steps = steps_of(found, lines)
   places = found.stays.map(stay => aliases.places_taken(lines, stay))
   for at, step in steps {
     spec before = found.recipients
@@ -43,21 +44,24 @@ fn replay(edit found: Message, lines: [Line]) {
   proof taken_steps_are_true(lines, found, steps)
 }
 
-// Returns those whose place was taken, each with the stay that it was taken in.
-fn replaced_in(found: Message, lines: [Line]) -> Set<(Address, StayId)> {
-  claim every pair in result { evidence.is_alias(lines, found.stays, pair.0) }
+// Returns those whose place someone else took, each with the stay that it was taken in.
+fn replaced_in(stays: [Stay], lines: [Line], steps: [Step]) -> Set<(Address, StayId)> {
+  proved require are_steps(lines, stays, steps)
+  claim every pair in result { evidence.is_alias(lines, stays, pair.0) }
 
   var replaced = Set<(Address, StayId)>()
-  for at, stay in found.stays {
-    for id, alias in aliases.places_taken(lines, stay) {
-      :attempt(status) = lines[id].entry.event else panic("only a status takes a place")
+  places = stays.map(stay => aliases.places_taken(lines, stay))
+  for step in steps {
+    logged = lines[step.line].entry
+    :attempt(status) = logged.event else continue
+    if logged.queue != stays[step.stay].number { continue }
+    if places[step.stay].get(step.line) is some(alias) and not status.recipients.has(alias) {
+      replaced.add((alias, step.stay))
+    }
 
-      // If mail is forwarded in a circle, the line that repeats an orig_to may have come first.
-      // Nobody then carries on from the one who was forwarded, so they keep their row.
-      if status.alias?.value == alias
-          or status.recipients.any(member => found.carries_on(member, alias)) {
-        replaced.add((alias, at))
-      }
+    // If they're sent back to a number, nobody has carried on from there yet, whatever came before.
+    if step.onward != step.stay {
+      for address in status.recipients { replaced.swap_remove((address, step.onward)) }
     }
   }
 

@@ -1077,6 +1077,34 @@ test "a repeated orig_to takes the place of nobody who passed the spam filter" {
   ]
 }
 
+const sent_back = """
+  09:00:00 qmgr A1: from=<may@aunt.example>, size=900, nrcpt=2 (queue active)
+  09:00:01 local A1: to=<ann@home.example>, orig_to=<bob@home.example>, relay=local, dsn=2.0.0, status=sent (delivered to mailbox)
+  09:00:01 local A1: to=<bob@home.example>, relay=local, dsn=2.0.0, status=sent (forwarded as B2)
+  09:00:01 qmgr B2: from=<may@aunt.example>, size=900, nrcpt=1 (queue active)
+  09:00:02 local B2: to=<bob@home.example>, relay=local, dsn=2.0.0, status=sent (forwarded as A1)
+  09:00:02 qmgr B2: removed
+  09:00:02 qmgr A1: removed
+  """
+
+test "someone who is sent back to a number keeps their row until a later line takes it" {
+  expect verdict(sent_back) == "unknown, 1 of 2"
+  expect recipient_rows(sent_back) == [
+    "✓ delivered  ann@home.example",
+    "    2027-01-04 09:00:01  A1  delivered via local",
+    "? unknown    bob@home.example  it left the queue with no outcome logged",
+    "    2027-01-04 09:00:01  A1  forwarded via local → B2",
+    "    2027-01-04 09:00:02  B2  forwarded via local → A1",
+  ]
+
+  var lines = sent_back.lines().map(line => Text(line))
+  lines.insert(6, lines[1].replace("09:00:01", "09:00:02"))
+  taken = lines.join("\n")
+  expect verdict(taken) == "delivered, 1 of 1"
+  expect recipient_rows(taken).filter(row => not row.starts_with(" "))
+    == ["✓ delivered  ann@home.example"]
+}
+
 const addressed_twice = """
   09:00:00 qmgr A1: from=<may@aunt.example>, size=900, nrcpt=3 (queue active)
   09:00:01 local A1: to=<ann@home.example>, relay=local, dsn=2.0.0, status=sent (delivered to mailbox)
