@@ -18,23 +18,24 @@ pub data Logs {
 pub fn Source.location(self) -> Text { "{@file.value}:{@number}" }
 
 // Bytes that aren't UTF-8 are replaced, since an odd subject is no reason to lose a message.
-pub fn read_file(name: Str, contents: [u8]) -> Logs {
+// `now` is the time on this computer's clock, for lines that don't give their year.
+pub fn read_file(name: Str, contents: [u8], now: Moment) -> Logs {
   // Each line that isn't blank is read, set aside or reported, once, with its own number and text.
   claim accounts_for(result, name, contents.utf8_lossy().trim_prefix("\u{feff}").lines())
 
   // A line's entry comes from its own text.
   claim every line in result.lines {
-    any parse_line(own) returned parsed { own == line.source.text and parsed == line.entry }
+    any parse_line(own, _) returned parsed { own == line.source.text and parsed == line.entry }
   }
 
   text = contents.utf8_lossy()
-  read_lines(name, text.trim_prefix("\u{feff}").lines())
+  read_lines(name, text.trim_prefix("\u{feff}").lines(), now)
 }
 
-fn read_lines(name: Str, texts: [Str]) -> Logs {
+fn read_lines(name: Str, texts: [Str], now: Moment) -> Logs {
   claim accounts_for(result, name, texts)
   claim every line in result.lines {
-    any parse_line(text) returned parsed { text == line.source.text and parsed == line.entry }
+    any parse_line(text, _) returned parsed { text == line.source.text and parsed == line.entry }
   }
 
   file = Frozen.of(Text(name))
@@ -42,7 +43,7 @@ fn read_lines(name: Str, texts: [Str]) -> Logs {
   for index, text in texts {
     if text.is_blank() { continue }
     source = Source { file, number: index + 1, text }
-    parsed = parse_line(text) catch problem {
+    parsed = parse_line(text, now) catch problem {
       logs.unreadable.push(Unreadable { source, problem })
       continue
     }
@@ -57,8 +58,8 @@ fn read_lines(name: Str, texts: [Str]) -> Logs {
 }
 
 // Returns none for a line that isn't about a message.
-fn parse_line(text: Str) -> Entry? {
-  if postfix.has_form(text) { postfix.parse(text) } else { entry.parse(text) }
+fn parse_line(text: Str, now: Moment) -> Entry? {
+  if postfix.has_form(text) { postfix.parse(text, now) } else { entry.parse(text) }
 }
 
 spec fn accounts_for(logs: Logs, name: Str, texts: [Str]) -> Bool {

@@ -1,14 +1,20 @@
 import ./histories
+import ./samples { today }
 
 // A file with a line for each of these seconds.
 fn file_at(name: Str, seconds: [Int]) -> Logs {
-  read_file(name, seconds.map(second => "{Moment.from_seconds(second)} A1 removed\n").join(""))
+  read_file(
+    name,
+    seconds.map(second => "{Moment.from_seconds(second)} A1 removed\n").join(""),
+    today,
+  )
 }
 
 fn locations(logs: Logs) -> List<Text> { logs.lines.map(line => line.source.location()) }
 
 test "a line that can't be read is kept with its place, and the rest are still read" {
-  logs = read_file("a", "oops\r\n \r\n2027-01-05T12:00:00Z A1 removed\r\n2027-01-05T12:00:01Z A")
+  logs =
+    read_file("a", "oops\r\n \r\n2027-01-05T12:00:00Z A1 removed\r\n2027-01-05T12:00:01Z A", today)
   expect locations(logs) == ["a:3"]
   expect logs.unreadable.map(line => (line.source.location(), line.problem))
     == [("a:1", :bad_time), ("a:4", :unknown_event)]
@@ -16,7 +22,7 @@ test "a line that can't be read is kept with its place, and the rest are still r
 
 test "a byte-order mark or a byte that isn't UTF-8 loses no line" {
   start = "\u{feff}2027-01-05T12:00:00Z A1 received from=a to=b subject=caf"
-  expect read_file("a", concat([start.bytes, [0xe9]])).lines is [line]
+  expect read_file("a", concat([start.bytes, [0xe9]]), today).lines is [line]
     and line.entry.event is :received(envelope)
     and envelope.subject == "caf\u{fffd}"
 }
@@ -30,7 +36,7 @@ test "no kind of odd line is skipped, or hides or renumbers the lines after it" 
     "\u{feff}oops",
     "long ".repeat(20_000),
   )
-  logs = read_file("a", "\n \u{feff}\n{odd}\n2027-01-05T12:00:00Z A1 removed")
+  logs = read_file("a", "\n \u{feff}\n{odd}\n2027-01-05T12:00:00Z A1 removed", today)
   expect logs.unreadable.map(line => (line.source.location(), line.source.text)) == [("a:3", odd)]
   expect locations(logs) == ["a:4"]
 }
@@ -58,7 +64,7 @@ test "a line that's dated far ahead doesn't give its file's deliveries to the ne
     2027-01-05T09:00:03Z A removed
     """
   current = "2027-01-06T09:00:00Z A received from=may to=ann"
-  merged = merge([read_file("mail.log", current), read_file("mail.log.1", rotated)])
+  merged = merge([read_file("mail.log", current, today), read_file("mail.log.1", rotated, today)])
   expect histories.assemble(merged.lines).map(found => found.outcome()) == [:delivered, :unknown]
 }
 
@@ -71,7 +77,7 @@ test "merging keeps each file's lines, in their order" (files: List<List<u8>>) {
 }
 
 test "merging keeps the unreadable lines of every file" {
-  merged = merge([read_file("a", "x"), read_file("b", "y\nz")])
+  merged = merge([read_file("a", "x", today), read_file("b", "y\nz", today)])
   expect merged.unreadable.map(line => line.source.location()) == ["a:1", "b:1", "b:2"]
 }
 
@@ -81,39 +87,52 @@ test "lines that aren't about a message are kept apart, and make no files overla
     1970-01-01T00:00:09Z mail postfix/smtpd[812]: connect from far
     """
   mail = "1970-01-01T00:00:05Z mail postfix/qmgr[700]: A1: removed\n1970-01-01T00:00:06Z mail cron:"
-  merged = merge([read_file("a", imap), read_file("b", mail)])
+  merged = merge([read_file("a", imap, today), read_file("b", mail, today)])
   expect merged.others.map(source => source.location()) == ["a:1", "a:2", "b:2"]
   expect locations(merged) == ["b:1"] and merged.unreadable.is_empty() and not merged.has_overlap
 }
 
-test "a time with no year is unreadable" {
-  logs = read_file("a", "Jan  4 09:00:00 mail postfix/qmgr[700]: A1: removed")
+test "a time with no year is unreadable in the program's own layout" {
+  logs = read_file("a", "Jan  4 09:00:00 A1 removed", today)
   expect logs.lines.is_empty() and logs.others.is_empty()
   expect logs.unreadable is [line] and line.problem is :bad_time
 }
 
 test "files in different zones are merged by the true time" {
-  east =
-    read_file("east", "2027-01-05T14:00:00+05:00 A removed\n2027-01-05T14:00:02+05:00 A removed")
-  west =
-    read_file("west", "2027-01-05T01:00:01-08:00 A removed\n2027-01-05T01:00:03-08:00 A removed")
+  east = read_file(
+    "east",
+    "2027-01-05T14:00:00+05:00 A removed\n2027-01-05T14:00:02+05:00 A removed",
+    today,
+  )
+  west = read_file(
+    "west",
+    "2027-01-05T01:00:01-08:00 A removed\n2027-01-05T01:00:03-08:00 A removed",
+    today,
+  )
   expect locations(merge(each([east, west], [west, east])))
     == ["east:1", "west:1", "east:2", "west:2"]
 }
 
 test "a log that's rotated as summer time ends goes before the next one" {
   // Its first line looks the later on the wall clock, and its last ties with the next one's first.
-  before =
-    read_file("old", "2027-10-31T02:50:00+02:00 A removed\n2027-10-31T02:10:00+01:00 A removed")
-  after =
-    read_file("new", "2027-10-31T02:10:00+01:00 A removed\n2027-10-31T02:20:00+01:00 A removed")
+  before = read_file(
+    "old",
+    "2027-10-31T02:50:00+02:00 A removed\n2027-10-31T02:10:00+01:00 A removed",
+    today,
+  )
+  after = read_file(
+    "new",
+    "2027-10-31T02:10:00+01:00 A removed\n2027-10-31T02:20:00+01:00 A removed",
+    today,
+  )
   expect locations(merge(each([before, after], [after, before])))
     == ["old:1", "old:2", "new:1", "new:2"]
 }
 
 test "of two files that begin together, the one that truly ends first goes first" {
-  short = read_file("short", "2027-01-05T09:00:00Z A removed\n2027-01-05T14:00:01+05:00 A removed")
-  long = read_file("long", "2027-01-05T09:00:00Z A removed\n2027-01-05T09:00:02Z A removed")
+  short =
+    read_file("short", "2027-01-05T09:00:00Z A removed\n2027-01-05T14:00:01+05:00 A removed", today)
+  long = read_file("long", "2027-01-05T09:00:00Z A removed\n2027-01-05T09:00:02Z A removed", today)
   expect locations(merge(each([short, long], [long, short])))
     == ["short:1", "long:1", "short:2", "long:2"]
 }
@@ -131,7 +150,7 @@ fn zoned_line(second: Second, zone: Zone) -> Text {
 }
 
 fn zoned_file(name: Str, times: [(Second, Zone)]) -> Logs {
-  read_file(name, times.map(((second, zone)) => zoned_line(second, zone)).join(""))
+  read_file(name, times.map(((second, zone)) => zoned_line(second, zone)).join(""), today)
 }
 
 test "any files are merged as the notes say, whatever their zones" (

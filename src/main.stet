@@ -45,20 +45,20 @@ fn load(files: [cli.File]) -> Logs {
   // What was read is split into lines, or else a file that begins with all of it is.
   claim if succeeds {
     after io.read(_, _) returned bytes {
-      any logs.read_file(_, whole) returned _ { whole.starts_with(bytes) }
+      any logs.read_file(_, whole, _) returned _ { whole.starts_with(bytes) }
     }
   }
 
   // No copy is split into lines: of two files that are, neither begins with the other.
-  claim before logs.read_file(_, bytes) {
-    every logs.read_file(_, earlier) returned _ {
+  claim before logs.read_file(_, bytes, _) {
+    every logs.read_file(_, earlier, _) returned _ {
       not bytes.starts_with(earlier) and not earlier.starts_with(bytes)
     }
   }
 
   // Each of those lines is in the result.
   claim if succeeds {
-    every logs.read_file(_, _) returned one { logs.has_all_of(result, one) }
+    every logs.read_file(_, _, _) returned one { logs.has_all_of(result, one) }
   }
 
   var found = Originals()
@@ -75,14 +75,15 @@ fn load(files: [cli.File]) -> Logs {
     found.add(File { name: file.text(), contents })
   }
 
+  now = Clock.now()  // It's read once, so that every file gets the same year.
   var loaded = List<Logs>()
   for at, file in found.files {
-    invariant every logs.read_file(_, _) returned one { loaded.has(one) }
+    invariant every logs.read_file(_, _, _) returned one { loaded.has(one) }
     invariant after io.read(_, _) returned _ {
-      every done in found.files[..at] { logs.read_file(_, done.contents) returned _ }
+      every done in found.files[..at] { logs.read_file(_, done.contents, _) returned _ }
     }
 
-    loaded.push(logs.read_file(file.name, file.contents))
+    loaded.push(logs.read_file(file.name, file.contents, now))
   }
 
   logs.merge(loaded)

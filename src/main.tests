@@ -1,8 +1,10 @@
 // These tests run the real main on a fake terminal. Time is simulated, so waiting takes no time.
+import clock { FakeClock }
 import codec
 import sockets { FakeSignals }
 import system { FakeDisk, FakeEnv, FakeLog, FakeStdin, FakeStdout }
 import unix { FakeTerminal }
+import ./samples { today }
 
 const one_message = """
   2027-01-05T09:00:00Z A1 received from=may@far.example to=ann@home.example
@@ -115,6 +117,15 @@ test "a log with gzip's signature in the middle is still read" {
   expect loaded.lines.size == 2 and loaded.unreadable.size == 1
 }
 
+test "a traditional time is shown in the year that's on the computer's clock" {
+  run_as_written()
+  (days, year) = each((0, 2027), (366, 2028))
+  Fs.files["mail.log"] = copy "Sep  4 09:14:02 mail postfix/qmgr[700]: A1: removed".bytes
+  Stdin.after(1s, "q")
+  with Clock = FakeClock { ms: (today + 24h * days).ms() } { expect main() == 0 }
+  expect Stdout.out.contains("{year}-09-04 09:14:02")
+}
+
 test "it needs at least one log" {
   run_as_written()
   Env.arguments = []
@@ -199,7 +210,9 @@ test "of any files, just those that no other makes needless are loaded, each of 
     Fs.files["{index}.log"] = copy text.bytes
     is_repeat = texts[..index].has(text)
     is_beginning = texts.any(other => other.size > text.size and other[..text.size] == text)
-    if not is_repeat and not is_beginning { wanted.push(logs.read_file("{index}.log", text)) }
+    if not is_repeat and not is_beginning {
+      wanted.push(logs.read_file("{index}.log", text, today))
+    }
   }
 
   Env.arguments = names

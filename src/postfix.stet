@@ -2,21 +2,22 @@
 import ./entry {
   Address, Answer, Attempt, Entry, Event, Problem, QueueNumber, Rejection, first_word,
 }
+import ./syslog
 
 // Postfix writes this in place of a number before it has accepted a message.
 const no_number = "NOQUEUE"
 
 // No event in the program's own layout ends with a colon, so no line has both forms.
 pub fn has_form(line: Str) -> Bool {
-  (program, _) = first_word(first_word(first_word(line).1).1)
+  (program, _) = first_word(first_word(syslog.split_time(line).1).1)
   program.size > 1 and program.ends_with(":")
 }
 
 // Returns none for a line that isn't about a message.
-pub fn parse(line: Str) -> Entry? {
-  (time_word, after_time) = first_word(line)
+pub fn parse(line: Str, now: Moment) -> Entry? {
+  (written, after_time) = syslog.split_time(line)
   (program, text) = first_word(first_word(after_time).1)
-  at = entry.parse_time(time_word)
+  at = written.stamp(now)
   if not program.starts_with("postfix") { return none }
   (word, after_word) = text.trim_start().cut(':')
   rest = (try (try after_word).strip_prefix(" ")).trim_end()

@@ -1,12 +1,16 @@
+import ./samples { today }
+
 const noon = "2027-01-05T12:00:00Z"
 
-fn entry_in(text: Str) -> Entry? { parse("{noon} mail postfix/smtp[812]: {text}") }
+fn entry_in(text: Str) -> Entry? { parse("{noon} mail postfix/smtp[812]: {text}", today) }
 
 fn event_after_number(text: Str) -> Event {
   entry_in("A1: {text}")?.event else panic("it's about a message")
 }
 
-test "a line has the form if its third word ends with a colon" {
+test "a line has the form if the second word after its time ends with a colon" {
+  expect has_form("Jan  5 12:00:00 mail dovecot: hello")
+  expect not has_form(each("Jan  5 12:00:00 A1 removed", "Jan  5 12:00:00 A1: removed", "Jan"))
   expect has_form(each("{noon} mail dovecot: hello", "{noon}\tmail.home  cron[1]:"))
   expect not has_form(each("{noon} A1 removed", "{noon} A1: removed", "{noon} mail : x", ""))
 }
@@ -14,14 +18,15 @@ test "a line has the form if its third word ends with a colon" {
 test "a line about a message has a time and a number" {
   program = each("postfix", "postfix/amavis/smtpd[820]", "postfix-out/smtp[1]")
   number = each("4F2A1", "ABCDEF", "4Pq7Zk1x2Yz9sW3b", "007")
-  expect parse("2027-01-05T09:14:02.104211+01:00 mail {program}: {number}: removed ") is some(line)
+  expect parse("2027-01-05T09:14:02.104211+01:00 mail {program}: {number}: removed ", today)
+      is some(line)
     and "{line.queue}" == number
     and line.event is :removed
     and line.at.wall_clock() == "2027-01-05 09:14:02"
 }
 
 test "a line is about no message unless Postfix begins it with a number" {
-  expect parse("{noon} postfix {each("opendkim[5]", "not-postfix")}: A1: removed") is none
+  expect parse("{noon} postfix {each("opendkim[5]", "not-postfix")}: A1: removed", today) is none
   text = each(
     "",
     "connect from mx.aunt.example[192.0.2.7]",
@@ -37,7 +42,10 @@ test "a line is about no message unless Postfix begins it with a number" {
 }
 
 test "a line of this form is unreadable if its time is" {
-  expect parse("09:00:00 mail {each("postfix/qmgr[700]", "dovecot")}: A1: removed") fails :bad_time
+  expect parse(
+    "09:00:00 mail {each("postfix/qmgr[700]", "dovecot")}: A1: removed",
+    today,
+  ) fails :bad_time
 }
 
 test "client= and uid= begin a message" {

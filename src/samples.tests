@@ -1,11 +1,14 @@
 // Logs for the tests of several modules.
 import ./logs { Logs }
 
+// The computer's clock, at noon UTC on 2 October 2027.
+pub const today = Moment.from_seconds(1_822_478_400)
+
 // Makes mail.log from lines that have no time. They're a second apart, from 09:00:00.
 pub fn log_of(lines: [Str]) -> Logs {
   start = Moment.from_seconds(1_799_139_600)
   timed = List.filled_by(lines.size, index => "{start + 1s * index} {lines[index]}\n")
-  logs.read_file("mail.log", timed.join(""))
+  logs.read_file("mail.log", timed.join(""), today)
 }
 
 // Makes mail.log from lines such as "09:00:00 smtp TEXT", as Postfix would write them.
@@ -15,11 +18,11 @@ pub fn postfix_log(short: Str) -> Logs {
     "2027-01-04T{time}Z mail postfix/{program}[812]: {text}\n"
   })
 
-  logs.read_file("mail.log", full.join(""))
+  logs.read_file("mail.log", full.join(""), today)
 }
 
 const example_bytes: [u8] = embed "../examples/mail.log"
 
-pub fn example() -> Logs { logs.read_file("mail.log", example_bytes) }
+pub fn example() -> Logs { logs.read_file("mail.log", example_bytes, today) }
 
 pub const postfix_example: [u8] = embed "../examples/postfix.log"

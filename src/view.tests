@@ -4,7 +4,7 @@ import extra/tui { Frame }
 import ./logs { Logs }
 import ./model { Step }
 import ./postfix_model
-import ./samples { example, log_of, postfix_example, postfix_log }
+import ./samples { example, log_of, postfix_example, postfix_log, today }
 
 const down = "\x1b[B"
 const escape = "\x1b"
@@ -561,7 +561,11 @@ test "a line that couldn't be read is mentioned below every history, and u shows
 
 test "each unreadable line has its own row, with its file, its number and its reason" {
   noon = "2027-01-05T12:00:00Z"
-  first = logs.read_file("a.log", "oops\n{noon} A-1 removed\n\n{noon} A lost\n{noon} A removed now")
+  first = logs.read_file(
+    "a.log",
+    "oops\n{noon} A-1 removed\n\n{noon} A lost\n{noon} A removed now",
+    today,
+  )
   second = logs.read_file(
     "b.log",
     """
@@ -570,6 +574,7 @@ test "each unreadable line has its own row, with its file, its number and its re
       {noon} A failed to=ann,
       {noon} A bounce to=may as=A
       """,
+    today,
   )
   log = logs.merge([first, second])
   expect rows_after(log, []).has("8 lines couldn't be read, so a history may be incomplete.")
@@ -595,7 +600,7 @@ test "each unreadable line has its own row, with its file, its number and its re
 
 test "scrolling reaches every unreadable line" {
   texts = List.filled_by(50, index => "oops {index}")
-  seen = rows_while_scrolling(logs.read_file("a.log", texts.join("\n")), "u", 100)
+  seen = rows_while_scrolling(logs.read_file("a.log", texts.join("\n"), today), "u", 100)
   for text in texts { expect seen.has(text) }
 }
 
@@ -641,7 +646,9 @@ const started_in_1970 = """
   """
 
 fn merged(texts: [Str]) -> Logs {
-  logs.merge(List.filled_by(texts.size, index => logs.read_file("{index}.log", texts[index])))
+  logs.merge(
+    List.filled_by(texts.size, index => logs.read_file("{index}.log", texts[index], today))
+  )
 }
 
 test "logs that overlap are warned of below the list and every history" {
@@ -841,7 +848,7 @@ test "a Postfix message goes through the filter and bounces, however its log is 
 }
 
 test "x lists the Postfix example's other lines" {
-  rows = opened(logs.read_file("mail.log", postfix_example), "x")
+  rows = opened(logs.read_file("mail.log", postfix_example, today), "x")
   expect rows.filter(row => row.starts_with("mail.log"))
     == ["mail.log:1", "mail.log:8", "mail.log:14", "mail.log:15"]
 }
@@ -1164,7 +1171,7 @@ test "no keys or clicks break a screen of any size" (
   log = match each(0..4) {
     0 => example()
     1 => model.log(model.readable(drawn))
-    2 => logs.read_file("mail.log", postfix_example)
+    2 => logs.read_file("mail.log", postfix_example, today)
     else => postfix_model.log(postfix_model.readable(drawn_for_postfix))
   }
 

@@ -1,0 +1,33 @@
+// The time that syslog begins a line with. It's RFC 3339, or else traditional, with no year and no
+// zone: Jan  4 09:14:02
+import time
+import ./entry { Problem, Stamp, first_word }
+
+const months: [Str; 12] = [
+  "Jan", "Feb", "Mar", "Apr", "May", "Jun", "Jul", "Aug", "Sep", "Oct", "Nov", "Dec",
+]
+
+// The words of a time, which may not be one that exists.
+pub type WrittenTime = rfc_3339(Str) | traditional(month: time.Month, day: Str, clock: Str)
+
+// Returns the time that a line begins with, and what follows it.
+pub fn split_time(line: Str) -> (WrittenTime, Str) {
+  (word, after_word) = first_word(line)
+  month = months.find(word) else return (:rfc_3339(word), after_word)
+  (day, after_day) = after_word.trim_start_chars(" ").cut(' ')
+  (clock, rest) = first_word(after_day else "")
+  (:traditional(month + 1, day, clock), rest)
+}
+
+// `now` is the time on this computer's clock.
+pub fn WrittenTime.stamp(self, now: Moment) -> Stamp {
+  match self {
+    :rfc_3339(word) => entry.parse_time(word)
+    :traditional(month, digits, clock) => {
+      day = digits.parse_digits(10) else fail Problem.bad_time
+      if digits.size > 2 { fail Problem.bad_time }
+      date = time.Date.of(time.date(now).year, month, day) else fail Problem.bad_time
+      entry.parse_time("{date}T{clock}Z")
+    }
+  }
+}
