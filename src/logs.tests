@@ -1,5 +1,6 @@
 import ./histories
-import ./samples { today }
+import ./postfix_model
+import ./samples { postfix_example, today }
 
 // A file with a line for each of these seconds.
 fn file_at(name: Str, seconds: [Int]) -> Logs {
@@ -96,6 +97,43 @@ test "a time with no year is unreadable in the program's own layout" {
   logs = read_file("a", "Jan  4 09:00:00 A1 removed", today)
   expect logs.lines.is_empty() and logs.others.is_empty()
   expect logs.unreadable is [line] and line.problem is :bad_time
+}
+
+// What each line turned out to be, without its text.
+fn readings(logs: Logs) -> (List<Entry>, List<Int>, List<(Int, Problem)>) {
+  (
+    logs.lines.map(line => line.entry),
+    logs.others.map(source => source.number),
+    logs.unreadable.map(line => (line.source.number, line.problem)),
+  )
+}
+
+test "whichever way each line's time is written, the log is read the same" (
+  drawn: List<(postfix_model.Step, Bool)>,
+  noise: Text,
+) {
+  var with_years = "", mixed = ""
+  for at, (step, is_traditional) in drawn.first_items(30) {
+    clock = "09:00:{at.zero_pad(2)}"
+    odd = noise.replace("\n", " ")
+    for rest in [
+      "mail postfix/smtp[812]: {step.text()}",
+      "Jan\tpostfix:  {step.text()}{odd}",
+      "09:00:00 dovecot: {odd}",
+    ] {
+      with_years.add("2027-09-04T{clock}Z {rest}\n")
+      mixed.add(
+        if is_traditional { "Sep  4 {clock} {rest}\n" } else { "2027-09-04T{clock}Z {rest}\n" }
+      )
+    }
+  }
+
+  expect readings(read_file("a", mixed, today)) == readings(read_file("a", with_years, today))
+}
+
+test "a log whose times all have a year is read the same on any day" (now: Moment) {
+  log = concat([postfix_example, "2027-12-31T09:00:00Z A removed\n2028-02-29T09:00:00Z a b: c\n"])
+  expect read_file("a", log, now) == read_file("a", log, today)
 }
 
 test "files in different zones are merged by the true time" {

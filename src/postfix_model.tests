@@ -36,7 +36,7 @@ pub type Act =
 // A step is one line of a log.
 pub data Step { wait: Wait, number: Number, act: Act }
 
-fn Step.text(self) -> Text {
+pub fn Step.text(self) -> Text {
   rest: Text = match @act {
     :arrive => "client=mx[192.0.2.7]"
     :count(count) => "from=<may>, size=900, nrcpt={count} (queue active)"

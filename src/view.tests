@@ -1161,6 +1161,89 @@ test "someone who passed the filter twice counts twice under the new number" {
   expect recipient_rows(for_three) == rows + [one_unnamed]
 }
 
+const traditional = """
+  Sep  4 09:14:02 mail postfix/smtpd[812]: connect from mx.aunt.example[192.0.2.7]
+  Sep  4 09:14:02 mail postfix/smtpd[812]: A1: client=mx.aunt.example[192.0.2.7]
+  Sep  4 09:14:02 mail postfix/qmgr[700]: A1: from=<may@aunt.example>, size=900, nrcpt=1 (queue active)
+  Sep  4 09:14:03 mail postfix/local[822]: A1: to=<ann@home.example>, relay=local, dsn=2.0.0, status=sent (delivered to mailbox)
+  Sep  4 09:14:03 mail postfix/qmgr[700]: A1: removed
+  """
+
+test "a log with traditional times is read, and its lines are shown as they were written" {
+  day = each("Sep  4", "Sep 04", "Sep 4")
+  text = traditional.replace("Sep  4", day).replace(" mail ", each(" mail ", ".310876 mail "))
+  log = merged([text])
+  expect listed(log) == [
+    "✓ delivered  may@aunt.example → ann@home.example",
+    "  1 of 1     2027-09-04 09:14:02  (no subject)",
+  ]
+  expect opened(log, "x")[1..] == ["0.log:1", "  {text.lines()[0]}"]
+  expect opened(log)[3] == "    2027-09-04 09:14:03  A1  delivered via local"
+  expect selection_after(log, ["\r{down}\r"]).contains("0.log:4")
+  expect opened(log, "\r{down}\r").has("  {text.lines()[3]}")
+}
+
+const september = """
+  Sep 30 23:50:00 mail postfix/qmgr[700]: A1: from=<may@aunt.example>, size=900, nrcpt=1 (queue active)
+  Sep 30 23:50:30 mail postfix/smtp[823]: A1: to=<grandpa@oldisp.example>, relay=none, dsn=4.4.1, status=deferred (Connection timed out)
+  """
+
+const october = """
+  Oct  1 00:20:00 mail postfix/smtp[840]: A1: to=<grandpa@oldisp.example>, relay=mx.oldisp.example[198.51.100.4]:25, dsn=2.0.0, status=sent (250 ok)
+  Oct  1 00:20:00 mail postfix/qmgr[700]: A1: removed
+  """
+
+test "rotated logs are joined, whichever kind of time each has" {
+  later = october.replace("Oct  1 00:20:00", each("Oct  1 00:20:00", "2027-10-01T00:20:00-04:00"))
+  log = merged(each<List<Str>>([september, later], [later, september], ["{september}\n{later}"]))
+  expect listed(log) == [
+    "✓ delivered  may@aunt.example → grandpa@oldisp.example",
+    "  1 of 1     2027-09-30 23:50:00  (no subject)",
+  ]
+  expect without_replies(opened(log))[3..5] == [
+    "    2027-09-30 23:50:30  A1  deferred via none",
+    "    2027-10-01 00:20:00  A1  delivered via mx.oldisp.example[198.51.100.4]:25",
+  ]
+}
+
+const over_midnight = """
+  Sep 30 23:59:29 mail postfix/qmgr[700]: A1: from=<may@aunt.example>, size=900, nrcpt=1 (queue active)
+  Sep 30 23:59:30 mail postfix/qmgr[700]: B2: from=<may@aunt.example>, size=990, nrcpt=1 (queue active)
+  Sep 30 23:59:31 mail postfix/local[822]: B2: to=<ann@home.example>, relay=local, dsn=2.0.0, status=sent (delivered to mailbox)
+  Sep 30 23:59:31 mail postfix/qmgr[700]: B2: removed
+  Oct  1 00:00:30 mail postfix/smtp[817]: A1: to=<ann@home.example>, relay=127.0.0.1[127.0.0.1]:10024, dsn=2.0.0, status=sent (250 2.0.0 Ok: queued as B2)
+  Oct  1 00:00:31 mail postfix/qmgr[700]: A1: removed
+  """
+
+test "a new number's 60 seconds are counted between traditional times, to the fraction" {
+  expect listed(merged([over_midnight])) == [
+    "✓ delivered  may@aunt.example → ann@home.example",
+    "  1 of 1     2027-09-30 23:59:29  (no subject)",
+  ]
+  expect listed(merged([over_midnight.replace("00:00:30", "00:00:30.5")])) == [
+    "✓ delivered  may@aunt.example → ann@home.example",
+    "  1 of 1     2027-09-30 23:59:30  (no subject)",
+    "? unknown    may@aunt.example → ann@home.example",
+    "  0 of 1     2027-09-30 23:59:29  (no subject)",
+  ]
+}
+
+const bad_times = """
+  Sep 31 09:00:00 mail postfix/qmgr[700]: A1: removed
+  Sep  0 09:00:00 mail postfix/qmgr[700]: A1: removed
+  Sep  4 25:00:00 mail postfix/qmgr[700]: A1: removed
+  Sep  4 09:00 mail postfix/qmgr[700]: A1: removed
+  Mai  4 09:00:00 mail postfix/qmgr[700]: A1: removed
+  Sep  4 09:00:00 A1 received from=may@aunt.example to=ann@home.example
+  """
+
+test "a traditional time that doesn't exist, or is in the program's own layout, is unreadable" {
+  log = merged([bad_times])
+  expect rows_after(log, []).has("There are no messages in these logs.")
+  expect opened(log, "u").filter(row => row.starts_with("  "))
+    == bad_times.lines().map(line => "  {line}")
+}
+
 test "no keys or clicks break a screen of any size" (
   choices: List<u8>,
   columns: u8,

@@ -1,12 +1,13 @@
 // Types into the built program, PROGRAM, on a terminal of its own, and checks what it draws.
 //
 // It finds one bounced message among a million log lines, with two backups of them named too, and
-// then among a million of Postfix's. Whole screens are tested in src/.
+// then among a million of Postfix's, with each kind of time. Whole screens are tested in src/.
 import exec
 import io
 import net
 import settings
 import tasks
+import time
 import extra/tui
 
 // Plays the program's output on `screen`, which is a terminal emulator, until that shows `text`.
@@ -47,11 +48,17 @@ const bounced_by_postfix = """
 
   """
 
+fn traditional(at: Moment) -> Text {
+  date = time.date(at)
+  day = "{date.day}".pad_start(2)
+  "{time.month_names[date.month - 1][..3]} {day} {time.format(at)[11..19]}"
+}
+
 // Each message's copy is delivered before the filter's line names it.
-fn busy_postfix_log() -> Text {
+fn busy_postfix_log(write_time: fn(Moment) -> Text) -> Text {
   var log = Text(bounced_by_postfix)
   for index in 0..100_000 {
-    start = "{Moment.from_seconds(1_800_000_000 + index)} mail postfix/smtp[817]:"
+    start = "{write_time(Moment.from_seconds(1_800_000_000 + index))} mail postfix/smtp[817]:"
     (first, second) = ("{start} A{index % 97}:", "{start} B{index % 89}:")
     count = "from=<shop{index}@far.example>, size=900, nrcpt=1 (queue active)"
     log.add("{start} connect from far.example\n{first} client=far.example[192.0.2.7]\n")
@@ -77,7 +84,8 @@ fn on_terminal() -> exec.Start {
 
 fn main() {
   find_among_own_lines()
-  find_among_postfix_lines()
+  find_among_postfix_lines(busy_postfix_log(at => "{at}"))
+  find_among_postfix_lines(busy_postfix_log(traditional))
 }
 
 fn find_among_own_lines() {
@@ -107,9 +115,9 @@ fn find_among_own_lines() {
   if not exec.wait_for_end(child) is :exited(0) { panic("it didn't end cleanly") }
 }
 
-fn find_among_postfix_lines() {
+fn find_among_postfix_lines(log: Str) {
   program = settings.program("PROGRAM") else panic("PROGRAM isn't set")
-  io.save("postfix.log", busy_postfix_log())
+  io.save("postfix.log", log)
   :started(child) = exec.start("{program} postfix.log", on_terminal()) else panic("it didn't start")
   terminal = Exec.stream(child, :input) else panic("it has no terminal")
   var screen = tui.Pane.new(80, 24, 0)
