@@ -48,6 +48,7 @@
 ## Other rules for Postfix
 - The two layouts can be mixed, and share their queue numbers. A message with any Postfix line but `removed` needs an `nrcpt` like any other of Postfix's.
 - The current year is the one in UTC when the program starts. `Feb 29` can only be read if that's a leap year.
+- Toward merging, overlap and the 60 seconds, `Jan  1` is next year's if that's at most a day ahead, since a server east of UTC gets there first.
 - A traditional time of day is read as RFC 3339's is, so `23:59:60` only exists on June 30 and December 31. Only spaces may come between the month and the day.
 - `x` lists the other lines file by file, and is only offered if there are any.
 - A `NOQUEUE` line that rejects no recipient is among the other lines. Under a number, a rejection with no `to` only gives the sender.

@@ -8,8 +8,9 @@ pub type QueueNumber = distinct Text where is_queue_number(it)
 // The domain is in lower case, so that one mailbox has one spelling.
 pub type Address = distinct Text
 
-// `offset` is the server's distance from UTC, in minutes.
-pub data Stamp { moment: Moment, offset: time.Offset }
+// Lines are compared by `moment`. `shown` is the time on the server's own clock, as if that were
+// UTC.
+pub data Stamp { moment: Moment, shown: Moment }
 
 // `removed` means the same in both layouts, so that line is never marked as Postfix's.
 pub data Entry { at: Stamp, queue: QueueNumber, event: Event, is_postfix: Bool = false }
@@ -97,10 +98,9 @@ pub fn Problem.explanation(self) -> Text {
 
 // Returns the date and time on the server's own clock, as in 2027-01-05 09:14:02.
 pub fn Stamp.wall_clock(self) -> Text {
-  local = @moment + 1m * @offset
-  clock = time.time_of_day(local)
+  clock = time.time_of_day(@shown)
   hour = clock.hour.zero_pad(2)
-  "{time.date(local)} {hour}:{clock.minute.zero_pad(2)}:{clock.second.zero_pad(2)}"
+  "{time.date(@shown)} {hour}:{clock.minute.zero_pad(2)}:{clock.second.zero_pad(2)}"
 }
 
 pub fn parse(line: Str) -> Entry {
@@ -122,7 +122,8 @@ pub fn parse(line: Str) -> Entry {
 
 pub fn parse_time(word: Str) -> Stamp {
   (timestamp, offset) = time.Timestamp.parse_zoned(word) catch _ { fail Problem.bad_time }
-  Stamp { moment: timestamp.moment(), offset }
+  moment = timestamp.moment()
+  Stamp { moment, shown: moment + 1m * offset }
 }
 
 fn parse_event(word: Str, rest: Str) -> Event {

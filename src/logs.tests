@@ -1,3 +1,4 @@
+import time
 import ./histories
 import ./postfix_model
 import ./samples { postfix_example, today }
@@ -134,6 +135,39 @@ test "whichever way each line's time is written, the log is read the same" (
 test "a log whose times all have a year is read the same on any day" (now: Moment) {
   log = concat([postfix_example, "2027-12-31T09:00:00Z A removed\n2028-02-29T09:00:00Z a b: c\n"])
   expect read_file("a", log, now) == read_file("a", log, today)
+}
+
+// How long ago a line was dated. A server that's east of UTC dates its latest ones ahead.
+type HoursAgo = Int where -14 <= it <= 363 * 24
+
+test "the last year's logs are merged as if they had their years, on any day" (
+  days_later: u16,
+  files: List<List<(HoursAgo, Bool)>>,
+) {
+  now = today + 24h * Int(days_later)
+  var with_years = List<Logs>(), mixed = List<Logs>()
+  for index, file in files.first_items(4) {
+    var full = "", short = ""
+    for (hours, is_traditional) in file {
+      at = now - 1h * hours
+      date = time.date(at)
+      written = "{time.month_names[date.month - 1][..3]} {date.day} {time.format(at)[11..19]}"
+
+      // The ticket has this date unreadable, unless the current year has it too.
+      has_to_have_year = (date.month, date.day) == (2, 29) and date.year != time.date(now).year
+      rest = "mail postfix/qmgr[700]: A1: removed\n"
+      full.add("{at} {rest}")
+      short.add(
+        if is_traditional and not has_to_have_year { "{written} {rest}" } else { "{at} {rest}" }
+      )
+    }
+
+    with_years.push(read_file("{index}", full, now))
+    mixed.push(read_file("{index}", short, now))
+  }
+
+  (expected, found) = (merge(with_years), merge(mixed))
+  expect locations(found) == locations(expected) and found.has_overlap == expected.has_overlap
 }
 
 test "files in different zones are merged by the true time" {

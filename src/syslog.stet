@@ -7,6 +7,9 @@ const months: [Str; 12] = [
   "Jan", "Feb", "Mar", "Apr", "May", "Jun", "Jul", "Aug", "Sep", "Oct", "Nov", "Dec",
 ]
 
+// No time zone is this far ahead of UTC, so a later time can't have been written yet.
+const max_lead = 24h
+
 // The words of a time, which may not be one that exists.
 pub type WrittenTime = rfc_3339(Str) | traditional(month: time.Month, day: Str, clock: Str)
 
@@ -27,7 +30,19 @@ pub fn WrittenTime.stamp(self, now: Moment) -> Stamp {
       day = digits.parse_digits(10) else fail Problem.bad_time
       if digits.size > 2 { fail Problem.bad_time }
       date = time.Date.of(time.date(now).year, month, day) else fail Problem.bad_time
-      entry.parse_time("{date}T{clock}Z")
+      shown = entry.parse_time("{date}T{clock}Z").shown
+      Stamp { moment: last_occurrence(date, shown - date.start_of_day(), now), shown }
     }
   }
+}
+
+// Returns when this day of the year last came round. If December's lines were ordered by the
+// current year, in January they'd follow the newer ones, and could join a stranger's history.
+fn last_occurrence(date: time.Date, time_of_day: Duration, now: Moment) -> Moment {
+  for years in [1, 0, -1] {
+    moment = (date.plus_months(12 * years) else continue).start_of_day() + time_of_day
+    if moment <= now + max_lead { return moment }
+  }
+
+  panic("the computer's clock says that there was no last year")
 }

@@ -27,6 +27,19 @@ test "the year is the one on the clock, in UTC" {
   expect stamp_of("Dec 31 23:59:59", moment(now)).wall_clock() == "{year}-12-31 23:59:59"
 }
 
+test "a time that's more than a day ahead is ordered as last year's, and shown as this year's" {
+  (now, line, ordered, shown) = each(
+    ("2027-10-02T12:00:00Z", "Oct  3 12:00:00", "2027-10-03T12:00:00Z", "2027-10-03 12:00:00"),
+    ("2027-10-02T12:00:00Z", "Oct  3 12:00:01", "2026-10-03T12:00:01Z", "2027-10-03 12:00:01"),
+    ("2027-01-08T12:00:00Z", "Dec 31 23:59:59", "2026-12-31T23:59:59Z", "2027-12-31 23:59:59"),
+    ("2028-01-08T12:00:00Z", "Feb 29 09:00:00", "2027-02-28T09:00:00Z", "2028-02-29 09:00:00"),
+    // It's already next year on a server that's east of UTC.
+    ("2027-12-31T20:00:00Z", "Jan  1 09:00:00", "2028-01-01T09:00:00Z", "2027-01-01 09:00:00"),
+  )
+  at = stamp_of(line, moment(now))
+  expect at.moment == moment(ordered) and at.wall_clock() == shown
+}
+
 test "February 29 exists in a leap year" {
   now = moment(each("2028-01-01T00:00:00Z", "2028-10-02T00:00:00Z"))
   expect stamp_of("Feb 29 09:00:00", now).wall_clock() == "2028-02-29 09:00:00"

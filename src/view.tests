@@ -645,10 +645,8 @@ const started_in_1970 = """
   2027-01-04T10:00:01Z A removed
   """
 
-fn merged(texts: [Str]) -> Logs {
-  logs.merge(
-    List.filled_by(texts.size, index => logs.read_file("{index}.log", texts[index], today))
-  )
+fn merged(texts: [Str], now: Moment = today) -> Logs {
+  logs.merge(List.filled_by(texts.size, index => logs.read_file("{index}.log", texts[index], now)))
 }
 
 test "logs that overlap are warned of below the list and every history" {
@@ -1242,6 +1240,38 @@ test "a traditional time that doesn't exist, or is in the program's own layout, 
   expect rows_after(log, []).has("There are no messages in these logs.")
   expect opened(log, "u").filter(row => row.starts_with("  "))
     == bad_times.lines().map(line => "  {line}")
+}
+
+const next_january = today + 24h * 98  // 8 January 2028
+
+const december = """
+  Dec 30 09:00:00 mail postfix/qmgr[700]: A1: from=<may@aunt.example>, size=900, nrcpt=1 (queue active)
+  Dec 30 09:00:01 mail postfix/local[822]: A1: to=<ann@home.example>, relay=local, status=sent (delivered to mailbox)
+  Dec 30 09:00:01 mail postfix/qmgr[700]: A1: removed
+  """
+
+const january = """
+  Jan  4 09:00:00 mail postfix/qmgr[700]: A1: from=<joe@town.example>, size=900, nrcpt=1 (queue active)
+  Jan  4 09:00:01 mail postfix/local[822]: A1: to=<ann@home.example>, relay=local, status=deferred (disk full)
+  """
+
+test "January's mail doesn't get December's delivery, though both are shown in the current year" {
+  log = merged(each<List<Str>>([december, january], [january, december]), next_january)
+  expect listed(log) == [
+    "? unknown    joe@town.example → ann@home.example",
+    "  0 of 1     2028-01-04 09:00:00  (no subject)",
+    "✓ delivered  may@aunt.example → ann@home.example",
+    "  1 of 1     2028-12-30 09:00:00  (no subject)",
+  ]
+}
+
+test "a new number's 60 seconds are counted over New Year, so no link leads to a stranger" {
+  (named_at, count) = each(("00:00:30", 1), ("00:00:30.5", 2), ("09:00:00", 2))
+  text = over_midnight
+    .replace("Sep 30", "Dec 31")
+    .replace("Oct  1", "Jan  1")
+    .replace("00:00:30", named_at)
+  expect App(merged([text], next_january)).archive.messages.size == count
 }
 
 test "no keys or clicks break a screen of any size" (
