@@ -1,6 +1,7 @@
 // Turns log files into one sequence of lines, and keeps the rest beside it.
-import ./entry { Entry, Problem }
+import ./entry { Entry, Event, Problem, QueueNumber }
 import ./postfix
+import ./syslog
 
 // A line as it was written, and where to find it. The first line of a file is number 1.
 pub data Source { file: Frozen<Text>, number: Int, text: Text }
@@ -60,6 +61,30 @@ fn read_lines(name: Str, texts: [Str], now: Moment) -> Logs {
 // Returns none for a line that isn't about a message.
 fn parse_line(text: Str, now: Moment) -> Entry? {
   if postfix.has_form(text) { postfix.parse(text, now) } else { entry.parse(text) }
+}
+
+// Unless a line begins with a month's name, the computer's clock doesn't change how it's read.
+pub proof fn clock_is_ignored(text: Str, now: Moment, later: Moment) {
+  require syslog.split_time(text).0 is :rfc_3339(_)
+  claim if reading(text, now) returns one and reading(text, later) returns other { one == other }
+}
+
+// Two lines in Postfix's form that differ only in their times, and whose times can be read, say the
+// same thing.
+pub proof fn time_is_ignored(one: Str, other: Str, now: Moment) {
+  require postfix.has_form(one) and syslog.split_time(one).1 == syslog.split_time(other).1
+  require reading(one, now).1 != :bad_time and reading(other, now).1 != :bad_time
+  claim reading(one, now).1 == reading(other, now).1
+  claim untimed(reading(one, now).0) == untimed(reading(other, now).0)
+}
+
+// Returns what a line says, or else why it's unreadable. It's only for the claims above.
+fn reading(text: Str, now: Moment) -> (Entry?, Problem?) {
+  (parse_line(text, now) catch problem { return (none, problem) }, none)
+}
+
+spec fn untimed(about: Entry?) -> (QueueNumber, Event, Bool)? {
+  about.map(logged => (logged.queue, logged.event, logged.is_postfix))
 }
 
 spec fn accounts_for(logs: Logs, name: Str, texts: [Str]) -> Bool {

@@ -1,6 +1,6 @@
 // Reads one line of a log that Postfix writes to: TIME HOST PROGRAM: TEXT
 import ./entry {
-  Address, Answer, Attempt, Entry, Event, Problem, QueueNumber, Rejection, first_word,
+  Address, Answer, Attempt, Entry, Event, Problem, QueueNumber, Rejection, Stamp, first_word,
 }
 import ./syslog
 
@@ -16,8 +16,12 @@ pub fn has_form(line: Str) -> Bool {
 // Returns none for a line that isn't about a message.
 pub fn parse(line: Str, now: Moment) -> Entry? {
   (written, after_time) = syslog.split_time(line)
+  parse_rest(written.stamp(now), after_time)
+}
+
+// Reads what follows the time: HOST PROGRAM: TEXT
+fn parse_rest(at: Stamp, after_time: Str) -> Entry? {
   (program, text) = first_word(first_word(after_time).1)
-  at = written.stamp(now)
   if not program.starts_with("postfix") { return none }
   (word, after_word) = text.trim_start().cut(':')
   rest = (try (try after_word).strip_prefix(" ")).trim_end()

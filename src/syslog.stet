@@ -15,6 +15,9 @@ pub type WrittenTime = rfc_3339(Str) | traditional(month: time.Month, day: Str, 
 
 // Returns the time that a line begins with, and what follows it.
 pub fn split_time(line: Str) -> (WrittenTime, Str) {
+  // Only a month's name begins a traditional time.
+  claim (result.0 is :traditional(_, _, _)) == months.has(first_word(line).0)
+
   (word, after_word) = first_word(line)
   month = months.find(word) else return (:rfc_3339(word), after_word)
   (day, after_day) = after_word.trim_start_chars(" ").cut(' ')
@@ -24,6 +27,9 @@ pub fn split_time(line: Str) -> (WrittenTime, Str) {
 
 // `now` is the time on this computer's clock.
 pub fn WrittenTime.stamp(self, now: Moment) -> Stamp {
+  // No line is ordered as if it came from the future, unless it gives its own year.
+  claim if succeeds and self is :traditional(_, _, _) { result.moment <= now + 24h }
+
   match self {
     :rfc_3339(word) => entry.parse_time(word)
     :traditional(month, digits, clock) => {

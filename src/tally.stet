@@ -49,9 +49,14 @@ fn replaced_in(stays: [Stay], lines: [Line], steps: [Step]) -> Set<(Address, Sta
   proved require are_steps(lines, stays, steps)
   claim every pair in result { evidence.is_alias(lines, stays, pair.0) }
 
+  // It was taken after the last time that they were sent there.
+  claim every pair in result { is_taken_since_sent(lines, stays, steps, steps.size, pair) }
+
   var replaced = Set<(Address, StayId)>()
   places = stays.map(stay => aliases.places_taken(lines, stay))
-  for step in steps {
+  for at, step in steps {
+    invariant every pair in replaced { is_taken_since_sent(lines, stays, steps, at, pair) }
+
     logged = lines[step.line].entry
     :attempt(status) = logged.event else continue
     if logged.queue != stays[step.stay].number { continue }
@@ -61,7 +66,15 @@ fn replaced_in(stays: [Stay], lines: [Line], steps: [Step]) -> Set<(Address, Sta
 
     // If they're sent back to a number, nobody has carried on from there yet, whatever came before.
     if step.onward != step.stay {
-      for address in status.recipients { replaced.swap_remove((address, step.onward)) }
+      spec before = replaced
+      for index, address in status.recipients {
+        invariant every pair in replaced {
+          before.has(pair)
+            and not (pair.1 == step.onward and status.recipients[..index].has(pair.0))
+        }
+
+        replaced.swap_remove((address, step.onward))
+      }
     }
   }
 

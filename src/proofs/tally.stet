@@ -181,6 +181,34 @@ proof fn taken_steps_are_true(lines: [Line], found: Message, steps: [Step]) {
   claim has_true_attempts(lines, found)
 }
 
+// At one of the steps before `done`, someone else takes this address's place in this stay, and none
+// of the rest so far sends it there from another.
+spec fn is_taken_since_sent(
+  lines: [Line],
+  stays: [Stay],
+  steps: [Step],
+  done: Int,
+  pair: (Address, StayId),
+) -> Bool {
+  any at, step in steps {
+    at < done
+      and step.stay == pair.1
+      and stays.get(step.stay) is some(stay)
+      and evidence.takes_place(lines, stay, step.line, pair.0)
+      and not evidence.is_attempt_for(lines, step.line, pair.0)
+      and every other, later in steps {
+        other <= at or other >= done or not sends_to(lines, stays, later, pair)
+      }
+  }
+}
+
+spec fn sends_to(lines: [Line], stays: [Stay], step: Step, pair: (Address, StayId)) -> Bool {
+  step.onward == pair.1
+    and step.stay != pair.1
+    and evidence.is_attempt_for(lines, step.line, pair.0)
+    and names_at(lines, stays, step, pair.0)
+}
+
 proof fn attempts_stay_true(lines: [Line], before: Message, after: Message) {
   require has_true_attempts(lines, before) and after.stays == before.stays
   require every address, recipient in after.recipients {
