@@ -59,3 +59,62 @@ Traditional times:
 - One delivered message becomes two unknown ones if its lines are in two files and: the server is at +01:00 and only the newer file has zones; or they're from last January 8 and 9; or all of their lines are in one second, and the newer file is named first. It also does if summer time begins between NEW's first line and the line that names it.
 
 Two small things do give a message, but not a helpful one. `cat LOG | tmp/main /dev/stdin` stops with "can't use the terminal". And `u` says that `Jan  4 10:00:00 mail last message repeated 2 times` "doesn't begin with a time such as 2027-01-05T09:14:02Z".
+
+## 2027-01-08, a second review, at 5cbf632
+
+The code hasn't changed, so the findings above stand, and I looked elsewhere. In the built program, I tried following links there and back, folding, `v`, editing the filter, addresses that aren't ASCII, signals, bad arguments, the program's own layout, extreme times and counts, wrong clocks, partial copies, lines that run together, and the gaps in README.md and NOTES.md that the first review left. I also ran 600 random logs in both layouts, some of their lines damaged, each with 200 random keys, clicks and pastes, on screens that were resized down to 1 by 1. Nothing panicked. Postfix's lines are again from the tickets and from memory.
+
+A million lines under `x` or `u`, and a history of 200,000 attempts, each opened at once. Three things were slow, but not for minutes: 2,000 files took 8 seconds to load, the filter took 0.3 seconds a letter on a million messages, and a line of 50 MB of zero bytes took 3 to 7 seconds a key under `u`.
+
+### Bugs, worst first
+
+**4. A line that's cut off takes the status of the line that runs into it.** A full disk can leave such a line, and so can the `cat` that README.md recommends, if the older file was cut short. Here `old.log` has no newline at its end:
+
+    Jan  4 09:00:00 mail postfix/qmgr[1]: A1: from=<may@aunt.example>, size=900, nrcpt=1 (queue active)
+    Jan  4 09:00:01 mail postfix/smtp[2]: A1: to=<grandpa@oldisp.example>, relay=none, delay=1, dsn=5.4.4, st
+
+And `new.log` is:
+
+    Jan  4 09:00:02 mail postfix/local[3]: B2: to=<ann@home.example>, relay=local, status=sent (delivered to mailbox)
+    Jan  4 09:00:03 mail postfix/qmgr[1]: A1: removed
+
+Run `tmp/main <(cat old.log new.log)`.
+
+- Right: May's message is unknown, 0 of 1, as it is with `tmp/main old.log new.log`, since no attempt for Grandpa succeeded (rules 1 and 2). Ann's line is either read, or reported as unreadable (rule 5).
+- Seen: **May's message is delivered, 1 of 1,** with Grandpa "delivered via none" and "delivered to mailbox". Ann's message is gone, `/ann` finds nothing, and there's no warning. Unlike in bug 3, the cut can fall anywhere between the end of Grandpa's address and the `=` of his status.
+
+**5. If one address is forwarded under two numbers, the second copy's delivery hides that the first was lost.** B2 leaves the queue with no attempt, as when it's deleted by hand.
+
+    Jan  4 09:00:00 mail postfix/qmgr[1]: A1: from=<may@aunt.example>, size=900, nrcpt=1 (queue active)
+    Jan  4 09:00:01 mail postfix/qmgr[1]: B2: from=<may@aunt.example>, size=990, nrcpt=1 (queue active)
+    Jan  4 09:00:01 mail postfix/local[2]: A1: to=<family@home.example>, relay=local, status=sent (forwarded as B2)
+    Jan  4 09:00:01 mail postfix/qmgr[1]: C3: from=<may@aunt.example>, size=990, nrcpt=1 (queue active)
+    Jan  4 09:00:01 mail postfix/local[2]: A1: to=<family@home.example>, relay=local, status=sent (forwarded as C3)
+    Jan  4 09:00:01 mail postfix/qmgr[1]: A1: removed
+    Jan  4 09:00:02 mail postfix/smtp[3]: C3: to=<carl@far.example>, orig_to=<family@home.example>, relay=mx, status=sent (250 ok)
+    Jan  4 09:00:02 mail postfix/qmgr[1]: C3: removed
+    Jan  4 09:00:20 mail postfix/postsuper[4]: B2: removed
+
+- Right: unknown, 1 of 2. B2 counts a recipient who was never tried, and README.md says that leaving the queue with no outcome is unknown (and rules 1, 2 and 11). The program gives that answer if line 7 has `B2` for `C3`, so that it's the other copy that's lost.
+- Seen: **delivered, 1 of 1,** with no warning and no row for B2's recipient. Carl's history also has "forwarded via local → B2", though his copy was C3. Without the last line it's unknown, but still 1 of 1. This isn't the known gap in which an alias's members make up the count, since nobody has a status under B2.
+
+### For the owner to decide
+These follow the written rules, but could mislead. I saw each one, and none gives a warning unless I say so.
+
+Shown as delivered, though someone may not have got it:
+- **A filter that names no new number,** as in `relay=spamassassin, status=sent (delivered via spamassassin service)`. The message is delivered, 1 of 1, and its copy that then bounced is a separate message, with no link. README.md gives this limit, but on such a server it affects all filtered mail.
+- **Two servers in one log.** HOST is ignored, so a message that's deferred on one gets the other's delivery under the same number.
+- In the program's own layout, a line with a colon after its event, as in `A2 failed: to=bob@home.example`, goes under `x` and not `u`. The message stays delivered.
+
+Shown as unknown, though the logs give the outcome:
+- **Mail that leaves through a tunnel,** as with stunnel at `relay=127.0.0.1[127.0.0.1]:11125`. The far server's `250 2.0.0 Ok: queued as 4XYZ` is shown as "passed the spam filter", with a link to 4XYZ, and the message is unknown, 0 of 1. README.md's rule says so, but rule 12 says that another server's words never do that.
+- **A filter that keeps its own log,** with times in whole seconds. Move the `filtered` lines of examples/mail.log to a second file, and both filtered messages are split in two, so that "Term dates" is unknown and not delivered. The overlap warning is shown, though every clock is right.
+- A message that's requeued (`A1: requeued`, and then `B2: uid=105 from=<…> orig_id=A1`) stays unknown, and B2 is a separate, delivered message.
+- A rejection under a number with a code of 550 but no `to` is unknown, and so is an expiry whose `deferred` lines aren't in the logs.
+
+Other wrong impressions:
+- A rejection with no code, as in `reject: mime-error …; from=<…> to=<…>`, says that "the sender was told to try again". The line doesn't say that.
+- A log that begins just after a filtered message arrived, as `tail -n +5 examples/postfix.log` does, shows it twice: unknown, 0 of 2, and failed, 1 of ?.
+- A last line that's cut off inside a new number, as by `head -c 2767 examples/postfix.log`, makes up a notice under 9D0. The real one, 9D0E2, is a separate message.
+- A copy of a log's end, or a copy with CRLF, is read as well as the log, and adds unknown messages that never existed, despite rule 9. The overlap warning is shown.
+- In the program's own layout, `to=<ann@home.example>` and `to=ann@home.example` are two people, and so is the one address `"a,b"@home.example`.
