@@ -1274,6 +1274,45 @@ test "a new number's 60 seconds are counted over New Year, so no link leads to a
   expect App(merged([text], next_january)).archive.messages.size == count
 }
 
+const forwarded_twice = """
+  09:00:00 qmgr A1: from=<may@aunt.example>, size=900, nrcpt=1 (queue active)
+  09:00:01 qmgr B2: from=<may@aunt.example>, size=990, nrcpt=1 (queue active)
+  09:00:01 local A1: to=<family@home.example>, relay=local, status=sent (forwarded as B2)
+  09:00:01 qmgr C3: from=<may@aunt.example>, size=990, nrcpt=1 (queue active)
+  09:00:01 local A1: to=<family@home.example>, relay=local, status=sent (forwarded as C3)
+  09:00:01 qmgr A1: removed
+  09:00:02 smtp C3: to=<carl@far.example>, orig_to=<family@home.example>, relay=mx.far.example[198.51.100.9]:25, status=sent (250 ok)
+  09:00:02 qmgr C3: removed
+  09:00:20 postsuper B2: removed
+  """
+
+// The rows of someone at far.example who got the copy that A1 forwarded under this number.
+fn reached_under(number: Str, name: Str) -> List<Text> {
+  [
+    "✓ delivered  {name}@far.example",
+    "    2027-01-04 09:00:01  A1  forwarded via local → {number}",
+    "    2027-01-04 09:00:02  {number}  delivered via mx.far.example[198.51.100.9]:25",
+  ]
+}
+
+test "an address that's forwarded under two numbers keeps its row while one is untried" {
+  expect verdict(forwarded_twice) == "unknown, 1 of 2"
+  expect recipient_rows(forwarded_twice)[..3] == [
+    "? unknown    family@home.example  it left the queue with no outcome logged",
+    "    2027-01-04 09:00:01  A1  forwarded via local → B2",
+    "    2027-01-04 09:00:01  A1  forwarded via local → C3",
+  ]
+  expect recipient_rows(forwarded_twice)[3..] == reached_under("C3", "carl")
+}
+
+test "once both are tried, it loses its row, and each member has just their own copy's lines" {
+  var lines = forwarded_twice.lines().map(line => Text(line))
+  lines.insert(8, lines[6].replace("C3", "B2").replace("carl", "dora"))
+  both = lines.join("\n")
+  expect verdict(both) == "delivered, 2 of 2"
+  expect recipient_rows(both) == reached_under("C3", "carl") + reached_under("B2", "dora")
+}
+
 test "no keys or clicks break a screen of any size" (
   choices: List<u8>,
   columns: u8,
