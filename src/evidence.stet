@@ -240,6 +240,27 @@ pub spec fn loses_rows_only_to_the_logged(lines: [Line], found: Message) -> Bool
   }
 }
 
+// It was sent on to this number, which has no status for it, or for anyone who takes its place.
+pub spec fn is_untried(lines: [Line], stay: Stay, address: Address) -> Bool {
+  opaque
+  was_sent_here(lines, stay, address) and every id in stay.lines {
+    not (is_own(lines, stay, id) and is_attempt_for(lines, id, address))
+      and not takes_place(lines, stay, id, address)
+  }
+}
+
+pub spec fn shows_untried_copies(lines: [Line], found: Message) -> Bool {
+  every stay in found.stays {
+    every id in stay.lines {
+      every address: Address {
+        if is_tried_under(lines, stay, id, address) and not found.recipients.has(address) {
+          every onward in found.stays { not is_untried(lines, onward, address) }
+        }
+      }
+    }
+  }
+}
+
 // One of these lines tries it with an orig_to, so it may have inherited attempts.
 pub spec fn is_member(lines: [Line], stays: [Stay], address: Address) -> Bool {
   any stay in stays {

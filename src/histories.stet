@@ -36,6 +36,10 @@ pub fn assemble(lines: [Line]) -> List<Message> {
   // on to.
   claim every found in result { evidence.loses_rows_only_to_the_logged(lines, found) }
 
+  // They keep it while any number that they were sent on to has no status for them, or for someone
+  // who takes their place.
+  claim every found in result { evidence.shows_untried_copies(lines, found) }
+
   // With no Postfix lines, nobody is told that a message was delivered unless the logs say who it
   // was for, and the last of its lines to name each of them says `delivered`.
   claim every found in result {

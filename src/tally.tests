@@ -88,3 +88,74 @@ test "that mail is unknown if any one of its statuses isn't logged" (routes: Rou
   all = handlings(routes)
   expect messages_after(all, lost: pick % all.size)[0].outcome() == :unknown
 }
+
+table Ending | status: Str {
+  delivered  | "relay=mx, status=sent (250 ok)"
+  bounced    | "relay=mx, status=bounced (550 no)"
+}
+
+// One of the copies that Ann's mail is forwarded as, each to someone different. It may be forwarded
+// again on its way. It has no ending if it's never tried, and a slow one is tried after the rest.
+data Branch { forwards: Forwards, ending: Ending?, is_slow: Bool }
+
+type Branches = List<Branch> where 1 <= it.size <= 4
+
+fn for_ann(number: Str, status: Str) -> Handling {
+  Handling { number, to: "ann", orig_to: none, status }
+}
+
+fn arrival(is_filtered: Bool) -> List<Handling> {
+  if not is_filtered { return [] }
+  [for_ann("A0", "relay=localhost[::1]:10024, status=sent (250 Ok: queued as A1)")]
+}
+
+// Returns all that happens to the copy at this position.
+fn Branch.handlings(self, at: Size) -> List<Handling> {
+  var all = List<Handling>(), number = "A1"
+  for hop in 0..=@forwards {
+    next = "F{at}x{hop}"
+    all.push(for_ann(number, "relay=local, status=sent (forwarded as {next})"))
+    number = next
+  }
+
+  if @ending is some(ending) {
+    all.push(Handling { number, to: "member{at}", orig_to: "ann", status: ending.status })
+  }
+
+  all
+}
+
+fn branching(branches: Branches) -> List<Handling> {
+  var early = List<Handling>(), late = List<Handling>()
+  for at, branch in branches {
+    var own = branch.handlings(at)
+    if branch.is_slow { late.append(own.split_off(1)) }
+    early.append(own)
+  }
+
+  early + late
+}
+
+// Returns the lines in someone's row, if they have one. The log begins with each number's count.
+fn row_of(found: Message, all: [Handling], name: Str) -> List<Handling>? {
+  counts = Set.of(all.map(one => one.number)).size
+  (try found.recipients.get(Address(name))).attempts.map(attempt => all[attempt.line - counts])
+}
+
+fn expect_members(found: Message, all: [Handling], branches: Branches, is_filtered: Bool) {
+  for at, branch in branches {
+    expect row_of(found, all, "member{at}")
+      == branch.ending.map(_ => arrival(is_filtered) + branch.handlings(at))
+  }
+}
+
+test "each forwarded copy is shown with its own lines, or as unknown if it's never tried" (
+  branches: Branches,
+  is_filtered: Bool,
+) {
+  all = arrival(is_filtered) + branching(branches)
+  [found] = messages_after(all) else panic("it's one message")
+  expect found.recipients.get(Address("ann")).map(ann => found.fate(ann).outcome)
+    == if branches.any(branch => branch.ending is none) { some(:unknown) } else { none }
+  expect_members(found, all, branches, is_filtered)
+}
