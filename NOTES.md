@@ -63,3 +63,5 @@
 - An alias keeps its row if it's tried again after it was sent on, as when it's one of its own members. Once someone else takes its place, the lines that sent it there don't count toward the new number's `nrcpt`, though its own statuses do. Taking its own place doesn't replace it.
 - A member who is already a recipient keeps one row, with their own attempts before the ones that they inherit.
 - A line only takes someone's row away if it comes after the last line that sent them to its number, in the order of attempts that's given above. So someone who is sent back to a number that the message still holds keeps their row until a later line takes it, whether an earlier line has them as its `orig_to` or repeats theirs. Toward `nrcpt`, the earlier line still replaces them.
+- A `forwarded as` line is another copy's unless it's on the way, from number to number, to the one under which the place is taken. A pass through the spam filter is inherited whichever number it gave.
+- Someone who keeps their row for a copy that was never tried has all the lines that sent them on. Whether it says that they left the queue goes by the last of those.

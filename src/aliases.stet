@@ -52,6 +52,29 @@ pub fn replaced(lines: [Line], stay: Stay) -> Set<Address> {
   found
 }
 
+// Returns those who were sent on to this number, and have no status under it, nor has anyone who
+// takes their place.
+pub fn untried(lines: [Line], stay: Stay) -> Set<Address> {
+  claim every address: Address {
+    result.has(address) == evidence.is_untried(lines, stay, address)
+  }
+
+  taken = places_taken(lines, stay)
+  var tried = Set<Address>()
+  for at, id in stay.lines {
+    invariant every address: Address {
+      tried.has(address)
+        == any done in 0..at { evidence.carries_on(lines, stay, stay.lines[done], address) }
+    }
+
+    :attempt(status) = lines[id].entry.event else continue
+    if lines[id].entry.queue == stay.number { tried.extend(status.recipients) }
+    if taken.get(id) is some(alias) { tried.add(alias) }
+  }
+
+  arrivals_at(lines, stay).everyone.difference(tried)
+}
+
 // Returns the line's orig_to, if it's a status under this number.
 fn orig_to_under(stay: Stay, line: Line) -> read Address? {
   :attempt(attempt) = line.entry.event else return none

@@ -240,13 +240,16 @@ pub spec fn loses_rows_only_to_the_logged(lines: [Line], found: Message) -> Bool
   }
 }
 
-// It was sent on to this number, which has no status for it, or for anyone who takes its place.
+// This is a status under the stay's number for the address, or for someone who takes its place.
+pub spec fn carries_on(lines: [Line], stay: Stay, id: Int, address: Address) -> Bool {
+  (is_own(lines, stay, id) and is_attempt_for(lines, id, address))
+    or takes_place(lines, stay, id, address)
+}
+
 pub spec fn is_untried(lines: [Line], stay: Stay, address: Address) -> Bool {
   opaque
-  was_sent_here(lines, stay, address) and every id in stay.lines {
-    not (is_own(lines, stay, id) and is_attempt_for(lines, id, address))
-      and not takes_place(lines, stay, id, address)
-  }
+  was_sent_here(lines, stay, address)
+    and every id in stay.lines { not carries_on(lines, stay, id, address) }
 }
 
 pub spec fn shows_untried_copies(lines: [Line], found: Message) -> Bool {

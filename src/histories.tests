@@ -363,6 +363,33 @@ test "an earlier line takes nobody's row, even if its recipient is sent back alo
   expect attempts_in(assemble(log.lines)[0]) == [("ann", [0, 1, 2]), ("bob", [0, 2])]
 }
 
+test "an alias keeps its row until each of its numbers has a status for it or a member" {
+  (under_first, has_row) = each(
+    ("from=<may>, size=900, nrcpt=1", true),
+    ("reject: RCPT from mx[::2]: 450 No; from=<may> to=<all>", true),
+    ("to=<zoe>, relay=mx, status=sent (250 ok)", true),
+    ("to=<zoe>, orig_to=<all>, relay=none, status=deferred (no answer)", false),
+    ("to=<all>, relay=mx, status=sent (250 ok)", false),
+  )
+  messages = postfix_messages("""
+    09:00:00 smtp A1: {each(passed("all", "B2"), forwarded("all", "all", "B2"))}
+    09:00:01 smtp B2: {under_first}
+    09:00:02 smtp A1: {each(passed("all", "C3"), forwarded("all", "all", "C3"))}
+    09:00:03 smtp C3: to=<leo>, orig_to=<all>, relay=mx, status=sent (250 ok)
+    """)
+  expect messages[0].recipients.has(Address("all")) == has_row
+}
+
+test "two uses of one number are two copies" {
+  messages = postfix_messages("""
+    09:00:00 local A1: {forwarded("ann", "all", "B2")}
+    09:00:00 postsuper B2: removed
+    09:05:00 local A1: {forwarded("ann", "all", "B2")}
+    09:05:01 smtp B2: to=<leo>, orig_to=<all>, relay=mx, status=sent (250 ok)
+    """)
+  expect attempts_in(messages[0]) == [("ann", [0, 2]), ("leo", [2, 3])]
+}
+
 test "an address counts by its statuses or by the lines that sent it, whichever gives more" {
   (statuses, named) = each<(List<Str>, Int)>(
     ([], 2),
@@ -406,6 +433,26 @@ test "any log gives the model's histories and outcomes" (drawn: List<Step>) {
   for id, story in stories { expect_same(messages[id], story) }
 }
 
+// Whatever the model says, no status goes missing along with someone's row, except for a forward
+// that a member may not inherit.
+fn expect_no_status_is_lost(found: Message, steps: [postfix_model.Step]) {
+  shown = attempts_in(found).flat_map(((_, lines)) => lines)
+  is_anyone_sent_to_several = Person.all.any(person => {
+    1 < found.stays.count(stay => stay.lines.any(line => {
+      steps[line].number.name != "{stay.number}"
+        and steps[line].act is :try_to(to, _, _)
+        and to == person
+    }))
+  })
+
+  for stay in found.stays {
+    for line in stay.lines {
+      :try_to(_, _, status) = steps[line].act else continue
+      expect shown.has(line) or (status is :forwards(_) and is_anyone_sent_to_several)
+    }
+  }
+}
+
 fn expect_postfix_stories(steps: [postfix_model.Step]) {
   (messages, stories) = (assemble(postfix_model.log(steps).lines), postfix_model.stories(steps))
   expect messages.size == stories.size
@@ -413,13 +460,7 @@ fn expect_postfix_stories(steps: [postfix_model.Step]) {
     found = messages[id]
     expect found.stays.map(stay => (stay.lines, stay.has_left)) == story.stays
     expect Map.of_pairs(attempts_in(found)) == story.attempts
-
-    // Whatever the model says, no status goes missing along with someone's row.
-    shown = attempts_in(found).flat_map(((_, lines)) => lines)
-    for line in found.stays.flat_map(stay => stay.lines) {
-      expect steps[line].act is not :try_to(_, _, _) or shown.has(line)
-    }
-
+    expect_no_status_is_lost(found, steps)
     expect found.outcome().name == story.outcome
     expect found.total() == story.total and found.unnamed_count() == story.unnamed
     expect (if found.origin is :notice(about) { some(about) } else { none }) == story.original

@@ -132,25 +132,22 @@ pub fn Message.add_attempt_for_all(edit self, addresses: [Address], attempt: Att
   for address in addresses { @add_attempt(address, attempt) }
 }
 
-// Gives a member the alias's attempts, up to the one at `sent` that sent it on.
-pub fn Message.inherit(edit self, member: Address, alias: Address, sent: Size) {
+// Gives a member any of these attempts that they don't have yet.
+pub fn Message.inherit(edit self, member: Address, attempts: [Attempt]) {
+  require every attempt in attempts { attempt.stay < @stays.size }
   claim identical(self, Message { ..old self, recipients: @recipients })
   claim every other: Address {
     other == member or @recipients.get(other) == (old @recipients).get(other)
   }
 
-  // The member gets no attempt but the alias's.
+  // The member gets no others.
   claim if @recipients.get(member) is some(recipient) {
     every attempt in recipient.attempts {
-      has_attempt(old @recipients, member, attempt) or has_attempt(old @recipients, alias, attempt)
+      has_attempt(old @recipients, member, attempt) or attempts.has(attempt)
     }
   }
 
-  attempts = @recipients[alias].attempts
-
-  // A member who is tried again has them already.
-  if @recipients.get(member)?.attempts.has(attempts[sent]) == true { return }
-  for attempt in copy attempts[..=sent] {
+  for attempt in attempts {
     @recipients.get_or_insert(member, Recipient {}).attempts.push_unique(attempt)
   }
 }

@@ -216,6 +216,31 @@ fn tries(steps: [Placed], at: Size, person: Person) -> Bool {
   }
 }
 
+// Returns the uses that this one's message sent a person on to.
+fn numbers_sent_to(steps: [Placed], use: Use, person: Person) -> Set<Use> {
+  ours = steps.filter(placed => message_of(steps, placed.own) == message_of(steps, use))
+  Set.of(ours.filter_map(placed => {
+    if placed.step.act is :try_to(to, _, _) and to == person { placed.named } else { none }
+  }))
+}
+
+// The first of these attempts sent a copy on, and the rest brought it to this use.
+fn leads_to(steps: [Placed], attempts: [Size], use: Use) -> Bool {
+  next = steps[attempts[0]].named else return false
+  next == use or positions(steps).any(at => {
+    0 < at < attempts.size
+      and steps[attempts[at]].own == next
+      and leads_to(steps, attempts[at..], use)
+  })
+}
+
+// Whoever takes the alias's place under this use inherits the first of these attempts.
+fn is_inherited(steps: [Placed], alias: Person, attempts: [Size], use: Use) -> Bool {
+  if leads_to(steps, attempts, use) { return true }
+  is_forward = steps[attempts[0]].step.act is :try_to(_, _, :forwards(_))
+  not (is_forward and numbers_sent_to(steps, use, alias).size > 1)
+}
+
 // Returns a person's attempts after these turns.
 fn attempts_of(steps: [Placed], turns: [Size], person: Person) -> List<Size> {
   var attempts = List<Size>()
@@ -227,7 +252,11 @@ fn attempts_of(steps: [Placed], turns: [Size], person: Person) -> List<Size> {
       sent = had.find_last_where(other => is_sent_on(steps[other], steps[at].own, alias))
         else panic("it was")
       if not attempts.has(had[sent]) {
-        for inherited in had[..=sent] { attempts.push_unique(inherited) }
+        for first in 0..=sent {
+          if is_inherited(steps, alias, had[first..=sent], steps[at].own) {
+            attempts.push_unique(had[first])
+          }
+        }
       }
     }
 
@@ -298,7 +327,12 @@ fn story_of(steps: [Placed], uses: [Use], original: Size?) -> Story {
           and attempts_of(steps, turns, member).has(tried[tried.size - 1])
       })
 
-      if has_heir { continue }
+      is_each_tried = numbers_sent_to(steps, use, person).all(onward => {
+        steps.any(placed => is_status_for(placed, onward, person))
+          or Person.all.any(member => takes_place(steps, onward, member, person))
+      })
+
+      if has_heir and is_each_tried { continue }
     }
 
     attempts[person.name] = tried

@@ -1,5 +1,6 @@
 // Works out a message's recipients and their attempts, once all of its lines are known.
 import ./aliases
+import ./copies { Copies }
 import ./entry { Address, Entry }
 import ./evidence
 import ./headcount
@@ -21,7 +22,7 @@ pub fn fill_in(edit found: Message, lines: [Line]) {
   if found.stays.any(stay => stay.lines.any(line => lines[line].entry.is_postfix)) {
     spec replayed = found
     replaced = replaced_in(found.stays, lines, steps)
-    found.drop_aliases(replaced)
+    found.drop_aliases(without_untried(replaced, found.stays, lines))
     found.set_details(details_of(found, lines, replaced.map(((alias, _)) => alias)))
     proof attempts_stay_true(lines, replayed, found)
   }
@@ -31,13 +32,14 @@ fn replay(edit found: Message, lines: [Line], steps: [Step]) {
   proved require is_ready(lines, found) and are_steps(lines, found.stays, steps)
   proved require are_in_order(steps, evidence.has_postfix_line(lines, found))
   claim has_same_outline(old found, found) and found.details is none
-  claim has_true_attempts(lines, found)
+  claim has_true_attempts(lines, found) and has_everyone_tried(lines, found)
 
   places = found.stays.map(stay => aliases.places_taken(lines, stay))
+  made = Copies(lines, found.stays)
   for at, step in steps {
     spec before = found.recipients
     alias = places[step.stay].get(step.line)
-    record(edit found, lines, step, alias)
+    record(edit found, lines, made, step, alias)
     proof one_more_is_taken(lines, found.stays, steps, at, alias, before, found.recipients)
   }
 
@@ -79,6 +81,22 @@ fn replaced_in(stays: [Stay], lines: [Line], steps: [Step]) -> Set<(Address, Sta
   }
 
   replaced
+}
+
+// Leaves out anyone who was also sent on to a number under which their copy was never tried.
+fn without_untried(
+  replaced: Set<(Address, StayId)>,
+  stays: [Stay],
+  lines: [Line],
+) -> Set<(Address, StayId)> {
+  claim every pair in result {
+    replaced.has(pair) and every stay in stays { not evidence.is_untried(lines, stay, pair.0) }
+  }
+
+  if replaced.is_empty() { return replaced }  // This is usual, and much quicker.
+  var untried = Set<Address>()
+  for stay in stays { untried.add_all(aliases.untried(lines, stay)) }
+  replaced.filter(((alias, _)) => not untried.has(alias))
 }
 
 fn details_of(found: Message, lines: [Line], replaced: [Address]) -> Details {
@@ -169,7 +187,7 @@ fn stays_entered(found: Message, lines: [Line]) -> Map<LineId, StayId> {
 }
 
 // `alias` is the recipient whose place the line's `to` takes.
-fn record(edit found: Message, lines: [Line], step: Step, alias: read Address?) {
+fn record(edit found: Message, lines: [Line], made: Copies, step: Step, alias: read Address?) {
   proved require is_step(lines, found.stays, step)
   claim has_same_outline(old found, found) and found.details == old found.details
   claim is_recorded(
@@ -187,22 +205,8 @@ fn record(edit found: Message, lines: [Line], step: Step, alias: read Address?) 
     :received(envelope) => found.add_recipients(envelope.recipients, step.stay)
     :bounce(_, addresses) => if not is_own { found.add_recipients(addresses, step.stay) }
     :attempt(attempt) => if is_own {
-      if alias is some(replaced) and sent_on(found, lines, replaced, step.stay) is some(sent) {
-        for member in attempt.recipients {
-          invariant every other: Address {
-            attempt.recipients.has(other)
-              or found.recipients.get(other) == (old found.recipients).get(other)
-          }
-
-          invariant every address, recipient in found.recipients {
-            every had in recipient.attempts {
-              message.has_attempt(old found.recipients, address, had)
-                or message.has_attempt(old found.recipients, replaced, had)
-            }
-          }
-
-          found.inherit(member, replaced, sent)
-        }
+      if alias is some(replaced) {
+        hand_down(edit found, lines, made, replaced, attempt.recipients, step.stay)
       }
 
       recorded = Attempt { line: step.line, result: result_of(attempt.answer), stay: step.onward }
@@ -271,6 +275,44 @@ spec fn is_tried(
       attempt == last
         or message.has_attempt(before, address, attempt)
         or (alias is some(replaced) and message.has_attempt(before, replaced, attempt))
+    }
+}
+
+// Gives the members who take an alias's place in this stay the attempts that they inherit.
+fn hand_down(
+  edit found: Message,
+  lines: [Line],
+  made: Copies,
+  alias: Address,
+  members: [Address],
+  stay: StayId,
+) {
+  claim has_same_outline(old found, found) and found.details == old found.details
+  claim is_handed_down(alias, members, old found.recipients, found.recipients)
+
+  sent = sent_on(found, lines, alias, stay) else return
+  attempts = copy found.recipients[alias].attempts[..=sent]
+  for member in members {
+    invariant is_handed_down(alias, members, old found.recipients, found.recipients)
+
+    // A member who is tried again has them already.
+    if found.recipients.get(member)?.attempts.has(attempts[sent]) == true { continue }
+    found.inherit(member, made.inherited(alias, attempts, stay))
+  }
+}
+
+// Only the members change, and they get no attempts but the alias's.
+spec fn is_handed_down(
+  alias: Address,
+  members: [Address],
+  before: Map<Address, Recipient>,
+  after: Map<Address, Recipient>,
+) -> Bool {
+  (every other: Address { members.has(other) or after.get(other) == before.get(other) })
+    and every address, recipient in after {
+      every had in recipient.attempts {
+        message.has_attempt(before, address, had) or message.has_attempt(before, alias, had)
+      }
     }
 }
 

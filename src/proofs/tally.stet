@@ -28,6 +28,16 @@ spec fn has_true_attempts(lines: [Line], found: Message) -> Bool {
     and evidence.has_true_last_attempts(lines, found)
 }
 
+spec fn has_everyone_tried(lines: [Line], found: Message) -> Bool {
+  every stay in found.stays {
+    every id in stay.lines {
+      every address: Address {
+        if evidence.is_tried_under(lines, stay, id, address) { found.recipients.has(address) }
+      }
+    }
+  }
+}
+
 pub spec fn has_true_details(lines: [Line], found: Message) -> Bool {
   if found.details is some(details) {
     details.shortfalls.size == found.stays.size and every at, stay in found.stays {
@@ -39,7 +49,9 @@ pub spec fn has_true_details(lines: [Line], found: Message) -> Bool {
 }
 
 pub spec fn is_true(lines: [Line], found: Message) -> Bool {
-  has_true_attempts(lines, found) and has_true_details(lines, found)
+  has_true_attempts(lines, found)
+    and has_true_details(lines, found)
+    and evidence.shows_untried_copies(lines, found)
 }
 
 spec fn is_step(lines: [Line], stays: [Stay], step: Step) -> Bool {
@@ -178,7 +190,7 @@ proof fn taken_steps_are_true(lines: [Line], found: Message, steps: [Step]) {
   require are_steps(lines, found.stays, steps)
     and are_in_order(steps, evidence.has_postfix_line(lines, found))
   require has_taken(lines, found.stays, steps, steps.size, found.recipients)
-  claim has_true_attempts(lines, found)
+  claim has_true_attempts(lines, found) and has_everyone_tried(lines, found)
 }
 
 // At one of the steps before `done`, someone else takes this address's place in this stay, and none
@@ -209,15 +221,21 @@ spec fn sends_to(lines: [Line], stays: [Stay], step: Step, pair: (Address, StayI
     and names_at(lines, stays, step, pair.0)
 }
 
+spec fn may_lose_row(lines: [Line], stays: [Stay], address: Address) -> Bool {
+  evidence.is_alias(lines, stays, address)
+    and every stay in stays { not evidence.is_untried(lines, stay, address) }
+}
+
 proof fn attempts_stay_true(lines: [Line], before: Message, after: Message) {
-  require has_true_attempts(lines, before) and after.stays == before.stays
+  require has_true_attempts(lines, before) and has_everyone_tried(lines, before)
+  require after.stays == before.stays
   require every address, recipient in after.recipients {
     before.recipients.get(address) == recipient
   }
 
   require every address, _ in before.recipients {
-    after.recipients.has(address) or evidence.is_alias(lines, after.stays, address)
+    after.recipients.has(address) or may_lose_row(lines, after.stays, address)
   }
 
-  claim has_true_attempts(lines, after)
+  claim has_true_attempts(lines, after) and evidence.shows_untried_copies(lines, after)
 }
