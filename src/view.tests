@@ -1313,6 +1313,50 @@ test "once both are tried, it loses its row, and each member has just their own 
   expect recipient_rows(both) == reached_under("C3", "carl") + reached_under("B2", "dora")
 }
 
+const kept_copy = """
+  09:00:00 qmgr A1: from=<may@aunt.example>, size=900, nrcpt=1 (queue active)
+  09:00:01 local A1: to=<ann@home.example>, relay=local, status=bounced (mailbox is full)
+  09:00:01 qmgr B2: from=<may@aunt.example>, size=990, nrcpt=1 (queue active)
+  09:00:01 local A1: to=<ann@home.example>, relay=local, status=sent (forwarded as B2)
+  09:00:01 qmgr A1: removed
+  09:00:02 smtp B2: to=<carl@far.example>, orig_to=<ann@home.example>, relay=mx.far.example[198.51.100.9]:25, status=sent (250 ok)
+  09:00:02 qmgr B2: removed
+  """
+
+test "someone who is forwarded and keeps a copy has a row with its outcome, in either order" {
+  var lines = kept_copy.lines()
+  if each(false, true) { lines.swap(1, 3) }
+  log = lines.join("\n")
+  expect verdict(log) == "failed, 1 of 2"
+  expect recipient_rows(log)[..2] == [
+    "✗ failed     ann@home.example  the server gave up",
+    "    2027-01-04 09:00:01  A1  failed via local",
+  ]
+  expect recipient_rows(log)[2..] == reached_under("B2", "carl")
+}
+
+test "a copy that's kept doesn't stand for the one that's forwarded" {
+  log = kept_copy.replace("bounced (mailbox is full)", "sent (delivered to mailbox)")
+  ann: List<Text> = [
+    "✓ delivered  ann@home.example",
+    "    2027-01-04 09:00:01  A1  delivered via local",
+  ]
+  expect verdict(log) == "delivered, 2 of 2"
+  expect recipient_rows(log) == ann + reached_under("B2", "carl")
+
+  cut_short = log.lines()[..5].join("\n")
+  expect verdict(cut_short) == "unknown, 1 of 2"
+  expect recipient_rows(cut_short) == ann + [one_unnamed]
+}
+
+test "someone who is only deferred before they're forwarded keeps no copy" {
+  log = kept_copy.replace("bounced (mailbox is full)", "deferred (try later)")
+  var rows = reached_under("B2", "carl")
+  rows.insert(1, "    2027-01-04 09:00:01  A1  deferred via local")
+  expect verdict(log) == "delivered, 1 of 1"
+  expect recipient_rows(log) == rows
+}
+
 test "no keys or clicks break a screen of any size" (
   choices: List<u8>,
   columns: u8,
