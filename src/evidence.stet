@@ -264,6 +264,50 @@ pub spec fn shows_untried_copies(lines: [Line], found: Message) -> Bool {
   }
 }
 
+// This is a status for the address under the stay's number, with this result.
+pub spec fn is_status_with(
+  lines: [Line],
+  stay: Stay,
+  id: Int,
+  address: Address,
+  recorded: AttemptResult,
+) -> Bool {
+  is_own(lines, stay, id)
+    and is_attempt_for(lines, id, address)
+    and has_result(lines[id].entry, recorded)
+}
+
+// Under this use of a number, they were forwarded, and were also delivered to or bounced.
+pub spec fn kept_copy(lines: [Line], stay: Stay, address: Address) -> Bool {
+  opaque
+  (any id in stay.lines { is_status_with(lines, stay, id, address, :forwarded) })
+    and any id in stay.lines {
+      is_status_with(lines, stay, id, address, :delivered)
+        or is_status_with(lines, stay, id, address, :failed)
+    }
+}
+
+// Whoever kept a copy has a row. An attempt that sends nobody on is only inherited from someone who
+// kept no copy under its number.
+pub spec fn shows_kept_copies(lines: [Line], found: Message) -> Bool {
+  (every stay in found.stays {
+    every address: Address {
+      if kept_copy(lines, stay, address) { found.recipients.has(address) }
+    }
+  })
+    and every address, recipient in found.recipients {
+      every attempt in recipient.attempts { may_have(lines, found.stays, address, attempt) }
+    }
+}
+
+pub spec fn may_have(lines: [Line], stays: [Stay], address: Address, attempt: Attempt) -> Bool {
+  logged = lines.get(attempt.line)?.entry else return false
+  stay = stays.get(attempt.stay) else return false
+  attempt.result is :filtered | :forwarded
+    or may_try(logged, address)
+    or any alias: Address { may_try(logged, alias) and not kept_copy(lines, stay, alias) }
+}
+
 // One of these lines tries it with an orig_to, so it may have inherited attempts.
 pub spec fn is_member(lines: [Line], stays: [Stay], address: Address) -> Bool {
   any stay in stays {

@@ -40,6 +40,10 @@ pub fn assemble(lines: [Line]) -> List<Message> {
   // who takes their place.
   claim every found in result { evidence.shows_untried_copies(lines, found) }
 
+  // Someone who kept a copy of a forwarded message never loses their row, and nobody else inherits
+  // that copy's delivery or bounce.
+  claim every found in result { evidence.shows_kept_copies(lines, found) }
+
   // With no Postfix lines, nobody is told that a message was delivered unless the logs say who it
   // was for, and the last of its lines to name each of them says `delivered`.
   claim every found in result {

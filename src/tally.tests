@@ -159,3 +159,23 @@ test "each forwarded copy is shown with its own lines, or as unknown if it's nev
     == if branches.any(branch => branch.ending is none) { some(:unknown) } else { none }
   expect_members(found, all, branches, is_filtered)
 }
+
+test "a copy that's kept is shown apart from those that are forwarded, whenever it's logged" (
+  branches: Branches,
+  is_filtered: Bool,
+  ending: Ending,
+  pick: Size,
+) {
+  own = [for_ann("A1", "relay=local, status=deferred (locked)"), for_ann("A1", ending.status)]
+  var rest = branching(branches)
+  rest.insert(pick % (rest.size + 1), own[1])
+  all = arrival(is_filtered) + [own[0]] + rest
+  [found] = messages_after(all) else panic("it's one message")
+  expect_members(found, all, branches, is_filtered)
+
+  // If she's forwarded again under a later number, she keeps no copy there.
+  again = rest.filter(one => one.to == "ann" and one.number != "A1")
+  row = row_of(found, all, "ann") else panic("she has no row")
+  expect row.filter(one => not again.has(one)) == arrival(is_filtered) + own
+  if ending is :bounced { expect found.outcome() != :delivered }
+}
