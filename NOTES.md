@@ -20,6 +20,7 @@
 14. A recipient only loses their row to someone who is logged under the number that they were sent on to.
 15. Whichever way a line's time is written, the rest of the line is read the same.
 16. Logs whose times all have a year give the same answers on any day that I open them.
+17. Someone who kept a copy of a forwarded message never loses their row, and nobody else inherits that copy's delivery or bounce.
 
 ## Other rules
 - Two layouts are read, the program's own and Postfix's, and README.md gives both. A server that writes another needs its logs converted first.
@@ -65,3 +66,4 @@
 - A line only takes someone's row away if it comes after the last line that sent them to its number, in the order of attempts that's given above. So someone who is sent back to a number that the message still holds keeps their row until a later line takes it, whether an earlier line has them as its `orig_to` or repeats theirs. Toward `nrcpt`, the earlier line still replaces them.
 - A `forwarded as` line is another copy's unless it's on the way, from number to number, to the one under which the place is taken. A pass through the spam filter is inherited whichever number it gave.
 - Someone who keeps their row for a copy that was never tried has all the lines that sent them on. Whether it says that they left the queue goes by the last of those.
+- Someone who kept a copy has the outcome of their own last attempt under any number, which goes after any that they inherit with the forwarding line. So if a later number sends them on and keeps nothing, they're unknown, even once their place is taken.

@@ -1,31 +1,116 @@
 // Forwarding can make several copies of one recipient's mail, each with attempts of its own.
 import ./entry { Address }
+import ./evidence
 import ./logs { Line }
 import ./message { Attempt, LineId, Stay, StayId }
 
 pub type Copies {
+  pub readonly kept: Set<(Address, StayId)> = Set(),  // who kept a copy, and in which stay
+  // The lines that forwarded them from there, which are about a spare copy and not about theirs.
+  pub readonly spares: Set<(Address, LineId)> = Set(),
   sources: Map<LineId, StayId> = Map(),  // the stay that each line sends its recipients on from
   destinations: Map<Address, Set<StayId>> = Map(),
 }
 
-pub fn Copies.new(lines: [Line], stays: [Stay]) -> Copies {
-  var found = Copies {}
-  if not stays.any(stay => stay.lines.any(id => is_forward(lines[id]))) { return found }
-  for at, stay in stays {
-    for id in stay.lines {
-      :attempt(attempt) = lines[id].entry.event else continue
-      if attempt.answer is not :filtered(_) | :forwarded(_) { continue }
-      if lines[id].entry.queue == stay.number {
-        found.sources[id] = at
-      } else {
-        for address in attempt.recipients {
-          found.destinations.get_or_insert(address, Set()).add(at)
-        }
+pub spec fn Copies.is_true(self, lines: [Line], stays: [Stay]) -> Bool {
+  (every at, stay in stays {
+    every address: Address {
+      @kept.has((address, at)) == evidence.kept_copy(lines, stay, address)
+    }
+  })
+    and every address: Address {
+      every id: LineId {
+        @spares.has((address, id)) == evidence.is_spare(lines, stays, id, address)
       }
     }
+}
+
+pub fn Copies.new(lines: [Line], stays: [Stay]) -> Copies {
+  claim result.is_true(lines, stays)
+
+  if not stays.any(stay => stay.lines.any(id => is_forward(lines[id]))) { return Copies {} }
+  var found = Copies {}
+  for at, stay in stays {
+    invariant found.is_true(lines, stays[..at]) and every pair in found.kept { pair.1 < at }
+
+    spares = spares_under(lines, stay)
+    prove every address: Address {
+      evidence.kept_copy(lines, stay, address) == any pair in spares { pair.0 == address }
+    }
+
+    found.add_spares(spares, at)
+    found.add_routes(lines, stay, at)
   }
 
   found
+}
+
+fn Copies.add_spares(edit self, spares: Set<(Address, LineId)>, at: StayId) {
+  claim every pair: (Address, LineId) {
+    @spares.has(pair) == ((old @spares).has(pair) or spares.has(pair))
+  }
+
+  claim every pair in old @kept { @kept.has(pair) }
+  claim every pair in spares { @kept.has((pair.0, at)) }
+  claim every pair in @kept {
+    (old @kept).has(pair) or (pair.1 == at and any spare in spares { spare.0 == pair.0 })
+  }
+
+  for (address, _) in spares { @kept.add((address, at)) }
+  @spares.add_all(spares)
+}
+
+fn Copies.add_routes(edit self, lines: [Line], stay: Stay, at: StayId) {
+  claim identical(@kept, old @kept) and identical(@spares, old @spares)
+
+  for id in stay.lines {
+    :attempt(attempt) = lines[id].entry.event else continue
+    if attempt.answer is not :filtered(_) | :forwarded(_) { continue }
+    if lines[id].entry.queue == stay.number {
+      @sources[id] = at
+    } else {
+      for address in attempt.recipients { @destinations.get_or_insert(address, Set()).add(at) }
+    }
+  }
+}
+
+// Returns those who kept a copy under this number, with each line that forwarded them from it.
+fn spares_under(lines: [Line], stay: Stay) -> Set<(Address, LineId)> {
+  claim every address: Address {
+    every id: LineId {
+      result.has((address, id)) == evidence.forwards_spare(lines, stay, id, address)
+    }
+  }
+
+  var forwards = Set<(Address, LineId)>(), ended = Set<Address>()
+  for at, id in stay.lines {
+    invariant every address: Address {
+      every line: LineId {
+        forwards.has((address, line))
+          == (stay.lines[..at].has(line)
+            and evidence.is_status_with(lines, stay, line, address, :forwarded))
+      }
+    }
+
+    invariant every address: Address {
+      ended.has(address)
+        == any done in 0..at { evidence.ends_copy(lines, stay, stay.lines[done], address) }
+    }
+
+    :attempt(status) = lines[id].entry.event else continue
+    if lines[id].entry.queue != stay.number { continue }
+    if status.answer is :forwarded(_) { forwards.extend(status.recipients.map(to => (to, id))) }
+    if status.answer is :delivered | :failed { ended.extend(status.recipients) }
+  }
+
+  forwards.filter(((address, _)) => ended.has(address))
+}
+
+// Returns those who kept a copy under any number.
+pub fn Copies.keepers(self) -> Set<Address> {
+  claim every pair in @kept { result.has(pair.0) }
+
+  Set.of(@kept.map(((address, _)) => address))
 }
 
 fn is_forward(line: Line) -> Bool {
@@ -36,9 +121,22 @@ fn is_forward(line: Line) -> Bool {
 pub fn Copies.inherited(self, alias: Address, attempts: [Attempt], stay: StayId) -> List<Attempt> {
   claim every attempt in result { attempts.has(attempt) }
 
-  if (@destinations.get(alias)?.size else 0) < 2 { return attempts }
+  // A copy that the alias kept is nobody else's.
+  claim every attempt in result { attempt.sends_on() or not @kept.has((alias, attempt.stay)) }
+
+  was_sent_to_several = (@destinations.get(alias)?.size else 0) > 1
+  if @kept.is_empty() and not was_sent_to_several { return attempts }
   route = @route_to(stay, attempts)
-  attempts.filter(attempt => route.has(attempt.line) or attempt.result is not :forwarded)
+  attempts.filter(attempt => {
+    if attempt.sends_on() and route.has(attempt.line) { return true }
+    if attempt.result is :forwarded and was_sent_to_several { return false }
+    not @kept.has((alias, @source_of(attempt)))
+  })
+}
+
+// Returns the stay that an attempt was logged under.
+fn Copies.source_of(self, attempt: Attempt) -> StayId {
+  if attempt.sends_on() { @sources[attempt.line] } else { attempt.stay }
 }
 
 // Returns the lines of the attempts that brought a copy to this stay, from one number to the next.
@@ -47,7 +145,7 @@ fn Copies.route_to(self, stay: StayId, attempts: [Attempt]) -> Set<LineId> {
   for attempt in reverse attempts {
     if attempt.sends_on() and passed.has(attempt.stay) {
       route.add(attempt.line)
-      passed.add(@sources[attempt.line])
+      passed.add(@source_of(attempt))
     }
   }
 

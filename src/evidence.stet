@@ -2,7 +2,7 @@
 // of the log lines alone, and not of the queue that's kept while the histories are assembled.
 import ./entry { Address, Answer, Entry, QueueNumber }
 import ./logs { Line }
-import ./message { Attempt, AttemptResult, Message, Stay }
+import ./message { Attempt, AttemptResult, Message, Recipient, Stay }
 
 pub spec fn mentions(logged: Entry, number: QueueNumber) -> Bool {
   (logged.queue == number and logged.event is not :turned_away(_))
@@ -277,29 +277,49 @@ pub spec fn is_status_with(
     and has_result(lines[id].entry, recorded)
 }
 
+pub spec fn ends_copy(lines: [Line], stay: Stay, id: Int, address: Address) -> Bool {
+  is_status_with(lines, stay, id, address, :delivered)
+    or is_status_with(lines, stay, id, address, :failed)
+}
+
 // Under this use of a number, they were forwarded, and were also delivered to or bounced.
 pub spec fn kept_copy(lines: [Line], stay: Stay, address: Address) -> Bool {
   opaque
   (any id in stay.lines { is_status_with(lines, stay, id, address, :forwarded) })
-    and any id in stay.lines {
-      is_status_with(lines, stay, id, address, :delivered)
-        or is_status_with(lines, stay, id, address, :failed)
-    }
+    and any id in stay.lines { ends_copy(lines, stay, id, address) }
 }
 
-// Whoever kept a copy has a row. An attempt that sends nobody on is only inherited from someone who
-// kept no copy under its number.
+// This line forwards them from a number under which they kept a copy.
+pub spec fn forwards_spare(lines: [Line], stay: Stay, id: Int, address: Address) -> Bool {
+  stay.lines.has(id)
+    and is_status_with(lines, stay, id, address, :forwarded)
+    and kept_copy(lines, stay, address)
+}
+
+pub spec fn is_spare(lines: [Line], stays: [Stay], id: Int, address: Address) -> Bool {
+  opaque
+  any stay in stays { forwards_spare(lines, stay, id, address) }
+}
+
 pub spec fn shows_kept_copies(lines: [Line], found: Message) -> Bool {
-  (every stay in found.stays {
+  shares_no_kept_copy(lines, found.stays, found.recipients) and every stay in found.stays {
     every address: Address {
       if kept_copy(lines, stay, address) { found.recipients.has(address) }
     }
-  })
-    and every address, recipient in found.recipients {
-      every attempt in recipient.attempts { may_have(lines, found.stays, address, attempt) }
-    }
+  }
 }
 
+pub spec fn shares_no_kept_copy(
+  lines: [Line],
+  stays: [Stay],
+  recipients: Map<Address, Recipient>,
+) -> Bool {
+  every address, recipient in recipients {
+    every attempt in recipient.attempts { may_have(lines, stays, address, attempt) }
+  }
+}
+
+// An attempt that sends nobody on is only inherited from someone who kept no copy under its number.
 pub spec fn may_have(lines: [Line], stays: [Stay], address: Address, attempt: Attempt) -> Bool {
   logged = lines.get(attempt.line)?.entry else return false
   stay = stays.get(attempt.stay) else return false
@@ -370,14 +390,17 @@ pub spec fn is_tried_under(lines: [Line], stay: Stay, id: Int, address: Address)
   is_own(lines, stay, id) and names(lines[id].entry, address)
 }
 
-// The line may be for this address, and no later one under its number is.
+// The line may be for this address, and no later one under its number is, unless that forwards them
+// and they kept a copy.
 pub spec fn is_last_under_number(lines: [Line], stays: [Stay], address: Address, id: Int) -> Bool {
   any stay in stays {
     stay.lines.has(id)
       and is_own(lines, stay, id)
       and may_try(lines[id].entry, address)
       and every later in stay.lines {
-        later <= id or not is_tried_under(lines, stay, later, address)
+        later <= id
+          or not is_tried_under(lines, stay, later, address)
+          or is_spare(lines, stays, later, address)
       }
   }
 }
@@ -492,9 +515,17 @@ pub spec fn is_tried_pair(lines: [Line], stay: Stay, pair: (Address, Address)) -
   any id in stay.lines { is_own(lines, stay, id) and has_pair(lines, id, pair) }
 }
 
-pub spec fn is_sent_pair(lines: [Line], stay: Stay, pair: (Address, Address)) -> Bool {
-  not is_replaced(lines, stay, pair.0)
-    and any id in stay.lines { not is_own(lines, stay, id) and has_pair(lines, id, pair) }
+pub spec fn is_sent_pair(
+  lines: [Line],
+  stays: [Stay],
+  stay: Stay,
+  pair: (Address, Address),
+) -> Bool {
+  not is_replaced(lines, stay, pair.0) and any id in stay.lines {
+    not is_own(lines, stay, id)
+      and has_pair(lines, id, pair)
+      and not is_spare(lines, stays, id, pair.0)
+  }
 }
 
 // Someone else takes its place under this number.
@@ -506,28 +537,34 @@ pub spec fn is_replaced(lines: [Line], stay: Stay, address: Address) -> Bool {
 }
 
 // An address's pairs are all on its statuses, or all on the lines that sent it here.
-pub spec fn are_named(lines: [Line], stay: Stay, named: Set<(Address, Address)>) -> Bool {
+pub spec fn are_named(
+  lines: [Line],
+  stays: [Stay],
+  stay: Stay,
+  named: Set<(Address, Address)>,
+) -> Bool {
   every pair in named {
     is_tried_pair(lines, stay, pair)
-      or every other in named { other.0 != pair.0 or is_sent_pair(lines, stay, other) }
+      or every other in named { other.0 != pair.0 or is_sent_pair(lines, stays, stay, other) }
   }
 }
 
 // The stay names these, and none of its counts is larger than theirs by more than `unnamed`.
 pub spec fn meet_counts(
   lines: [Line],
+  stays: [Stay],
   stay: Stay,
   named: Set<(Address, Address)>,
   unnamed: Int,
 ) -> Bool {
-  are_named(lines, stay, named)
+  are_named(lines, stays, stay, named)
     and every id in stay.lines { (count_on(lines, id) else 0) <= named.size + unnamed }
 }
 
 // Under each number, the logs name all but this many of the recipients that they count.
 pub spec fn names_all_but(lines: [Line], found: Message, unnamed: Int) -> Bool {
   every stay in found.stays {
-    any named: Set<(Address, Address)> { meet_counts(lines, stay, named, unnamed) }
+    any named: Set<(Address, Address)> { meet_counts(lines, found.stays, stay, named, unnamed) }
   }
 }
 

@@ -1,26 +1,30 @@
 // Postfix counts a message's recipients, but only names each one when it tries them.
 import ./aliases
+import ./copies { Copies }
 import ./entry { Address }
 import ./evidence
 import ./logs { Line }
 import ./message { Stay }
 
 // Returns how many recipients are counted under this number and not named, if it has a count.
-pub fn shortfall(lines: [Line], stay: Stay) -> Size? {
+pub fn shortfall(lines: [Line], stay: Stay, made: Copies) -> Size? {
   proved require evidence.is_one_use(lines, stay)
-  claim is_shortfall(lines, stay, result)
+  claim every stays: List<Stay> {
+    if made.is_true(lines, stays) { is_shortfall(lines, stays, stay, result) }
+  }
 
   // A message that's turned away is for just the recipient that its line names.
   if lines[stay.lines[0]].entry.event is :turned_away(_) { return 0 }
   counted = try largest_count(lines, stay)
-  max(counted - named(lines, stay).size, 0)
+  max(counted - named(lines, stay, made).size, 0)
 }
 
 // A stay with no count has no shortfall to give, unless it was never in the queue to leave it.
-pub spec fn is_shortfall(lines: [Line], stay: Stay, missing: Size?) -> Bool {
+pub spec fn is_shortfall(lines: [Line], stays: [Stay], stay: Stay, missing: Size?) -> Bool {
   if evidence.has_count(lines, stay) {
-    missing is some(unnamed)
-      and any found: Set<(Address, Address)> { evidence.meet_counts(lines, stay, found, unnamed) }
+    missing is some(unnamed) and any found: Set<(Address, Address)> {
+      evidence.meet_counts(lines, stays, stay, found, unnamed)
+    }
   } else {
     missing is none or not stay.has_left
   }
@@ -40,20 +44,30 @@ fn largest_count(lines: [Line], stay: Stay) -> Size? {
 
 // Returns what counts toward the number's nrcpt, as pairs of a `to` and an orig_to. An address has
 // those on its statuses, or those on the lines that sent it here if they're more.
-fn named(lines: [Line], stay: Stay) -> Set<(Address, Address)> {
-  claim evidence.are_named(lines, stay, result)
+fn named(lines: [Line], stay: Stay, made: Copies) -> Set<(Address, Address)> {
+  claim every stays: List<Stay> {
+    if made.is_true(lines, stays) { evidence.are_named(lines, stays, stay, result) }
+  }
 
   replaced = aliases.replaced(lines, stay)
   var tried = Set<(Address, Address)>(), sent = Set<(Address, Address)>()
   for id in stay.lines {
     invariant every had in tried { evidence.is_tried_pair(lines, stay, had) }
-    invariant every had in sent { evidence.is_sent_pair(lines, stay, had) }
+    invariant every stays: List<Stay> {
+      if made.is_true(lines, stays) {
+        every had in sent { evidence.is_sent_pair(lines, stays, stay, had) }
+      }
+    }
 
     :attempt(attempt) = lines[id].entry.event else continue
     is_status = lines[id].entry.queue == stay.number
     for to in attempt.recipients {
       pair = (to, attempt.alias?.value else to)
-      if is_status { tried.put(pair) } else if not replaced.has(to) { sent.put(pair) }
+      if is_status {
+        tried.put(pair)
+      } else if not replaced.has(to) and not made.spares.has((to, id)) {
+        sent.put(pair)
+      }
     }
   }
 

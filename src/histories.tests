@@ -390,6 +390,30 @@ test "two uses of one number are two copies" {
   expect attempts_in(messages[0]) == [("ann", [0, 2]), ("leo", [2, 3])]
 }
 
+test "a kept copy gives the outcome, though its keeper inherits more with the forwarding line" {
+  own = "09:00:01 local B2: to=<ann>, relay=local, status=bounced (disk full)"
+  onward = "09:00:01 local B2: {forwarded("ann", "all", "C3")}"
+  (lines, kept, sent) = each(("{own}\n{onward}", 1, 2), ("{onward}\n{own}", 2, 1))
+  messages = postfix_messages("""
+    09:00:00 smtp A1: {passed("all", "B2")}
+    {lines}
+    09:00:02 smtp C3: to=<leo>, orig_to=<all>, relay=mx, status=sent (250 ok)
+    """)
+  expect attempts_in(messages[0]) == [("ann", [0, kept]), ("leo", [0, sent, 3])]
+  expect fates(messages[0]) == [:refused, :delivered]
+}
+
+test "someone who keeps a copy still has the line that forwarded it to them" {
+  messages = postfix_messages("""
+    09:00:00 local A1: to=<ann>, relay=local, status=sent (delivered to mailbox)
+    09:00:00 local A1: {forwarded("ann", "all", "B2")}
+    09:00:01 local B2: to=<bob>, orig_to=<all>, relay=local, status=sent (delivered to mailbox)
+    09:00:01 local B2: {forwarded("bob", "all", "C3")}
+    09:00:02 smtp C3: to=<leo>, orig_to=<all>, relay=mx, status=sent (250 ok)
+    """)
+  expect attempts_in(messages[0]) == [("ann", [0]), ("bob", [1, 2]), ("leo", [1, 3, 4])]
+}
+
 test "an address counts by its statuses or by the lines that sent it, whichever gives more" {
   (statuses, named) = each<(List<Str>, Int)>(
     ([], 2),
@@ -434,7 +458,7 @@ test "any log gives the model's histories and outcomes" (drawn: List<Step>) {
 }
 
 // Whatever the model says, no status goes missing along with someone's row, except for a forward
-// that a member may not inherit.
+// that a member may not inherit, or whose recipient kept a copy.
 fn expect_no_status_is_lost(found: Message, steps: [postfix_model.Step]) {
   shown = attempts_in(found).flat_map(((_, lines)) => lines)
   is_anyone_sent_to_several = Person.all.any(person => {
@@ -446,9 +470,14 @@ fn expect_no_status_is_lost(found: Message, steps: [postfix_model.Step]) {
   })
 
   for stay in found.stays {
-    for line in stay.lines {
-      :try_to(_, _, status) = steps[line].act else continue
-      expect shown.has(line) or (status is :forwards(_) and is_anyone_sent_to_several)
+    own = stay.lines.filter(line => steps[line].number.name == "{stay.number}")
+    for line in own {
+      :try_to(to, _, status) = steps[line].act else continue
+      kept_copy = own.any(
+        other => steps[other].act is :try_to(same, _, :ends(:delivered | :bounced)) and same == to
+      )
+      expect shown.has(line)
+        or (status is :forwards(_) and (is_anyone_sent_to_several or kept_copy))
     }
   }
 }

@@ -160,6 +160,29 @@ pub spec fn has_attempt(
   recipients.get(address) is some(recipient) and recipient.attempts.has(attempt)
 }
 
+// Takes the lines that forwarded spare copies out of a recipient's attempts. Their attempt on the
+// line `last` goes at the end, since they may have inherited others along with one of those lines.
+pub fn Message.drop_spares(
+  edit self,
+  address: Address,
+  spares: Set<(Address, LineId)>,
+  last: LineId,
+) {
+  claim identical(self, Message { ..old self, recipients: @recipients })
+  claim every other: Address {
+    other == address or @recipients.get(other) == (old @recipients).get(other)
+  }
+
+  claim @recipients.get(address) is some(recipient)
+    and recipient.attempts.last()?.line == last
+    and every attempt in recipient.attempts { has_attempt(old @recipients, address, attempt) }
+
+  edit attempts = @recipients[address].attempts
+  own = attempts.last_where(attempt => attempt.line == last) else panic("that line tried them")
+  attempts.retain(attempt => attempt != own and not spares.has((address, attempt.line)))
+  attempts.push(own)
+}
+
 // Removes each alias whose members took its place in the stay that it was last sent on to.
 pub fn Message.drop_aliases(edit self, replaced: Set<(Address, StayId)>) {
   claim identical(self, Message { ..old self, recipients: @recipients })

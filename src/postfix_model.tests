@@ -216,6 +216,18 @@ fn tries(steps: [Placed], at: Size, person: Person) -> Bool {
   }
 }
 
+fn kept_copy(steps: [Placed], use: Use, person: Person) -> Bool {
+  acts = steps.filter(placed => is_status_for(placed, use, person)).map(placed => placed.step.act)
+  acts.any(act => act is :try_to(_, _, :forwards(_)))
+    and acts.any(act => act is :try_to(_, _, :ends(:delivered | :bounced)))
+}
+
+fn forwards_keeper(steps: [Placed], placed: Placed, person: Person) -> Bool {
+  placed.step.act is :try_to(to, _, :forwards(_))
+    and to == person
+    and kept_copy(steps, placed.own, person)
+}
+
 // Returns the uses that this one's message sent a person on to.
 fn numbers_sent_to(steps: [Placed], use: Use, person: Person) -> Set<Use> {
   ours = steps.filter(placed => message_of(steps, placed.own) == message_of(steps, use))
@@ -237,6 +249,7 @@ fn leads_to(steps: [Placed], attempts: [Size], use: Use) -> Bool {
 // Whoever takes the alias's place under this use inherits the first of these attempts.
 fn is_inherited(steps: [Placed], alias: Person, attempts: [Size], use: Use) -> Bool {
   if leads_to(steps, attempts, use) { return true }
+  if kept_copy(steps, steps[attempts[0]].own, alias) { return false }
   is_forward = steps[attempts[0]].step.act is :try_to(_, _, :forwards(_))
   not (is_forward and numbers_sent_to(steps, use, alias).size > 1)
 }
@@ -266,6 +279,13 @@ fn attempts_of(steps: [Placed], turns: [Size], person: Person) -> List<Size> {
   attempts
 }
 
+// A row leaves out the forwards of someone who kept a copy, and ends with an attempt of their own.
+fn row_of(steps: [Placed], turns: [Size], person: Person) -> List<Size> {
+  shown = turns.filter(at => not forwards_keeper(steps, steps[at], person))
+  last = shown.last_where(at => tries(steps, at, person)) else return []
+  attempts_of(steps, turns, person).filter(at => shown.has(at) and at != last) + [last]
+}
+
 fn different_orig_tos(steps: [Placed]) -> Int {
   Person.all.count(person => {
     steps.any(placed => placed.step.act is :try_to(to, orig_to, _) and (orig_to else to) == person)
@@ -282,7 +302,11 @@ fn shortfall_of(steps: [Placed], use: Use) -> Int? {
     statuses = steps.filter(placed => is_status_for(placed, use, person))
     is_replaced =
       Person.all.any(other => other != person and takes_place(steps, use, other, person))
-    sent = steps.filter(placed => is_sent_on(placed, use, person) and not is_replaced)
+    sent = steps.filter(
+      placed => is_sent_on(placed, use, person)
+        and not is_replaced
+        and not forwards_keeper(steps, placed, person)
+    )
     max(different_orig_tos(statuses), different_orig_tos(sent))
   })
 
@@ -318,9 +342,9 @@ fn story_of(steps: [Placed], uses: [Use], original: Size?) -> Story {
     .sorted_by(at => (turn_of(steps, at), steps[at].own, at))
   var attempts = Map<Text, List<Size>>(), endings = List<Text>()
   for person in Person.all {
-    tried = attempts_of(steps, turns, person)
+    tried = row_of(steps, turns, person)
     last = steps[tried.last() else continue]
-    if last.named is some(use) {
+    if last.named is some(use) and not uses.any(other => kept_copy(steps, other, person)) {
       has_heir = Person.all.any(member => {
         member != person
           and takes_place(steps, use, member, person)

@@ -18,24 +18,27 @@ pub fn fill_in(edit found: Message, lines: [Line]) {
   claim has_same_outline(old found, found) and is_true(lines, found)
 
   steps = steps_of(found, lines)
-  replay(edit found, lines, steps)
+  made = Copies(lines, found.stays)
+  replay(edit found, lines, made, steps)
   if found.stays.any(stay => stay.lines.any(line => lines[line].entry.is_postfix)) {
+    drop_spares(edit found, lines, made, last_tries(found.stays, lines, made, steps))
     spec replayed = found
     replaced = replaced_in(found.stays, lines, steps)
-    found.drop_aliases(without_untried(replaced, found.stays, lines))
-    found.set_details(details_of(found, lines, replaced.map(((alias, _)) => alias)))
+    found.drop_aliases(losing_rows(replaced, found.stays, lines, made))
+    found.set_details(details_of(found, lines, made, replaced.map(((alias, _)) => alias)))
     proof attempts_stay_true(lines, replayed, found)
   }
 }
 
-fn replay(edit found: Message, lines: [Line], steps: [Step]) {
+// Someone who kept a copy gets the lines that forwarded them too, for their members to inherit.
+fn replay(edit found: Message, lines: [Line], made: Copies, steps: [Step]) {
+  proved require made.is_true(lines, found.stays)
   proved require is_ready(lines, found) and are_steps(lines, found.stays, steps)
   proved require are_in_order(steps, evidence.has_postfix_line(lines, found))
   claim has_same_outline(old found, found) and found.details is none
   claim has_true_attempts(lines, found) and has_everyone_tried(lines, found)
 
   places = found.stays.map(stay => aliases.places_taken(lines, stay))
-  made = Copies(lines, found.stays)
   for at, step in steps {
     spec before = found.recipients
     alias = places[step.stay].get(step.line)
@@ -44,6 +47,82 @@ fn replay(edit found: Message, lines: [Line], steps: [Step]) {
   }
 
   proof taken_steps_are_true(lines, found, steps)
+}
+
+fn drop_spares(edit found: Message, lines: [Line], made: Copies, last_lines: Map<Address, LineId>) {
+  proved require evidence.has_postfix_line(lines, found)
+  proved require has_true_attempts(lines, found) and has_everyone_tried(lines, found)
+  proved require every address, last in last_lines {
+    evidence.is_last_under_number(lines, found.stays, address, last)
+  }
+
+  claim has_same_outline(old found, found) and found.details == old found.details
+  claim has_true_attempts(lines, found) and has_everyone_tried(lines, found)
+
+  for address, last in last_lines {
+    invariant has_true_attempts(lines, found) and has_everyone_tried(lines, found)
+
+    found.drop_spares(address, made.spares, last)
+  }
+}
+
+// Returns the last line to try each of those who kept a copy, apart from those about spare copies.
+fn last_tries(stays: [Stay], lines: [Line], made: Copies, steps: [Step]) -> Map<Address, LineId> {
+  proved require made.is_true(lines, stays)
+    and are_steps(lines, stays, steps)
+    and are_in_order(steps, true)
+  claim every address, line in result { evidence.is_last_under_number(lines, stays, address, line) }
+
+  keepers = made.keepers()
+  var last = Map<Address, LineId>()
+  if keepers.is_empty() { return last }
+  for at, step in reverse steps {
+    invariant every address, line in last {
+      evidence.is_last_under_number(lines, stays, address, line)
+    }
+
+    invariant every address in keepers {
+      last.has(address) or is_untried_from(lines, stays, steps, at, address)
+    }
+
+    spec before = last
+    tried = tried_by(lines, stays[step.stay], step.line)
+    for index, address in tried {
+      invariant every had, _ in before { last.has(had) }
+      invariant every done in tried[..index] {
+        last.has(done) or not keepers.has(done) or evidence.is_spare(lines, stays, step.line, done)
+      }
+
+      if keepers.has(address)
+          and not last.has(address)
+          and not made.spares.has((address, step.line)) {
+        last[address] = step.line
+      }
+    }
+  }
+
+  last
+}
+
+// Returns those whom this line tries under this number.
+fn tried_by(lines: [Line], stay: Stay, line: LineId) -> List<Address> {
+  claim every address in result {
+    evidence.is_own(lines, stay, line) and evidence.may_try(lines[line].entry, address)
+  }
+
+  claim every address: Address {
+    if evidence.is_tried_under(lines, stay, line, address) { result.has(address) }
+  }
+
+  if lines[line].entry.queue != stay.number { return [] }
+  match lines[line].entry.event {
+    :attempt(attempt) => attempt.recipients
+    :expired => still_deferred(lines, stay, line)
+    :rejected(rejection) | :turned_away(rejection) if rejection.recipient is some(address) => [
+      address,
+    ]
+    else => []
+  }
 }
 
 // Returns those whose place someone else took, each with the stay that it was taken in.
@@ -83,28 +162,41 @@ fn replaced_in(stays: [Stay], lines: [Line], steps: [Step]) -> Set<(Address, Sta
   replaced
 }
 
-// Leaves out anyone who was also sent on to a number under which their copy was never tried.
-fn without_untried(
+// Leaves out anyone who kept a copy, or was sent on to a number under which theirs was never tried.
+fn losing_rows(
   replaced: Set<(Address, StayId)>,
   stays: [Stay],
   lines: [Line],
+  made: Copies,
 ) -> Set<(Address, StayId)> {
-  claim every pair in result {
-    replaced.has(pair) and every stay in stays { not evidence.is_untried(lines, stay, pair.0) }
-  }
+  proved require made.is_true(lines, stays)
+  proved require every pair in replaced { evidence.is_alias(lines, stays, pair.0) }
+  claim every pair in result { replaced.has(pair) and may_lose_row(lines, stays, pair.0) }
 
   if replaced.is_empty() { return replaced }  // This is usual, and much quicker.
-  var untried = Set<Address>()
-  for stay in stays { untried.add_all(aliases.untried(lines, stay)) }
-  replaced.filter(((alias, _)) => not untried.has(alias))
+  var staying = made.keepers()
+  for at, stay in stays {
+    invariant every pair in made.kept { staying.has(pair.0) }
+    invariant every address: Address {
+      staying.has(address)
+        or every done in 0..at { not evidence.is_untried(lines, stays[done], address) }
+    }
+
+    staying.add_all(aliases.untried(lines, stay))
+  }
+
+  replaced.filter(((alias, _)) => not staying.has(alias))
 }
 
-fn details_of(found: Message, lines: [Line], replaced: [Address]) -> Details {
+fn details_of(found: Message, lines: [Line], made: Copies, replaced: [Address]) -> Details {
+  proved require made.is_true(lines, found.stays)
   proved require every stay in found.stays { evidence.is_one_use(lines, stay) }
   claim result.shortfalls.size == found.stays.size
-  claim every at, stay in found.stays { headcount.is_shortfall(lines, stay, result.shortfalls[at]) }
+  claim every at, stay in found.stays {
+    headcount.is_shortfall(lines, found.stays, stay, result.shortfalls[at])
+  }
 
-  shortfalls = found.stays.map(stay => headcount.shortfall(lines, stay))
+  shortfalls = found.stays.map(stay => headcount.shortfall(lines, stay, made))
   var details = Details { shortfalls }, reached_through = Set.of(replaced)
   for stay in found.stays {
     for line in stay.lines {
@@ -189,6 +281,9 @@ fn stays_entered(found: Message, lines: [Line]) -> Map<LineId, StayId> {
 // `alias` is the recipient whose place the line's `to` takes.
 fn record(edit found: Message, lines: [Line], made: Copies, step: Step, alias: read Address?) {
   proved require is_step(lines, found.stays, step)
+  proved require made.is_true(lines, found.stays)
+  proved require evidence.shares_no_kept_copy(lines, found.stays, found.recipients)
+  claim evidence.shares_no_kept_copy(lines, found.stays, found.recipients)
   claim has_same_outline(old found, found) and found.details == old found.details
   claim is_recorded(
     lines[step.line].entry,
@@ -287,6 +382,9 @@ fn hand_down(
   members: [Address],
   stay: StayId,
 ) {
+  proved require made.is_true(lines, found.stays)
+  proved require evidence.shares_no_kept_copy(lines, found.stays, found.recipients)
+  claim evidence.shares_no_kept_copy(lines, found.stays, found.recipients)
   claim has_same_outline(old found, found) and found.details == old found.details
   claim is_handed_down(alias, members, old found.recipients, found.recipients)
 

@@ -373,11 +373,12 @@ proof fn counts_are_met(lines: [Line], found: Message) {
 
   prove every at, stay in found.stays {
     any named: Set<(Address, Address)> {
-      evidence.meet_counts(lines, stay, named, found.unnamed_count())
+      evidence.meet_counts(lines, found.stays, stay, named, found.unnamed_count())
     }
   } by {
     count_is_met(
       lines,
+      found.stays,
       stay,
       if found.details is some(details) { details.shortfalls[at] } else { none },
       found.unnamed_count(),
@@ -385,9 +386,11 @@ proof fn counts_are_met(lines: [Line], found: Message) {
   }
 }
 
-proof fn count_is_met(lines: [Line], stay: Stay, shortfall: Size?, unnamed: Size) {
-  require headcount.is_shortfall(lines, stay, shortfall) and (shortfall else 0) <= unnamed
-  claim any named: Set<(Address, Address)> { evidence.meet_counts(lines, stay, named, unnamed) }
+proof fn count_is_met(lines: [Line], stays: [Stay], stay: Stay, shortfall: Size?, unnamed: Size) {
+  require headcount.is_shortfall(lines, stays, stay, shortfall) and (shortfall else 0) <= unnamed
+  claim any named: Set<(Address, Address)> {
+    evidence.meet_counts(lines, stays, stay, named, unnamed)
+  }
 
-  prove evidence.has_count(lines, stay) or evidence.meet_counts(lines, stay, Set(), unnamed)
+  prove evidence.has_count(lines, stay) or evidence.meet_counts(lines, stays, stay, Set(), unnamed)
 }

@@ -26,6 +26,7 @@ spec fn has_true_attempts(lines: [Line], found: Message) -> Bool {
     and evidence.has_only_logged_attempts(lines, found)
     and evidence.misses_no_last_attempt(lines, found)
     and evidence.has_true_last_attempts(lines, found)
+    and evidence.shares_no_kept_copy(lines, found.stays, found.recipients)
 }
 
 spec fn has_everyone_tried(lines: [Line], found: Message) -> Bool {
@@ -41,7 +42,7 @@ spec fn has_everyone_tried(lines: [Line], found: Message) -> Bool {
 pub spec fn has_true_details(lines: [Line], found: Message) -> Bool {
   if found.details is some(details) {
     details.shortfalls.size == found.stays.size and every at, stay in found.stays {
-      headcount.is_shortfall(lines, stay, details.shortfalls[at])
+      headcount.is_shortfall(lines, found.stays, stay, details.shortfalls[at])
     }
   } else {
     not evidence.has_postfix_line(lines, found)
@@ -52,6 +53,7 @@ pub spec fn is_true(lines: [Line], found: Message) -> Bool {
   has_true_attempts(lines, found)
     and has_true_details(lines, found)
     and evidence.shows_untried_copies(lines, found)
+    and evidence.shows_kept_copies(lines, found)
 }
 
 spec fn is_step(lines: [Line], stays: [Stay], step: Step) -> Bool {
@@ -90,6 +92,21 @@ spec fn are_in_order(steps: [Step], is_postfix: Bool) -> Bool {
 
 spec fn names_at(lines: [Line], stays: [Stay], step: Step, address: Address) -> Bool {
   stays.get(step.stay) is some(stay) and evidence.is_tried_under(lines, stay, step.line, address)
+}
+
+// No step from `first` on names them, except to forward a spare copy.
+spec fn is_untried_from(
+  lines: [Line],
+  stays: [Stay],
+  steps: [Step],
+  first: Int,
+  address: Address,
+) -> Bool {
+  every at, step in steps {
+    at < first
+      or not names_at(lines, stays, step, address)
+      or evidence.is_spare(lines, stays, step.line, address)
+  }
 }
 
 // The step at `at` gave them this attempt, and none of the rest so far names them.
@@ -190,6 +207,7 @@ proof fn taken_steps_are_true(lines: [Line], found: Message, steps: [Step]) {
   require are_steps(lines, found.stays, steps)
     and are_in_order(steps, evidence.has_postfix_line(lines, found))
   require has_taken(lines, found.stays, steps, steps.size, found.recipients)
+  require evidence.shares_no_kept_copy(lines, found.stays, found.recipients)
   claim has_true_attempts(lines, found) and has_everyone_tried(lines, found)
 }
 
@@ -222,8 +240,9 @@ spec fn sends_to(lines: [Line], stays: [Stay], step: Step, pair: (Address, StayI
 }
 
 spec fn may_lose_row(lines: [Line], stays: [Stay], address: Address) -> Bool {
-  evidence.is_alias(lines, stays, address)
-    and every stay in stays { not evidence.is_untried(lines, stay, address) }
+  evidence.is_alias(lines, stays, address) and every stay in stays {
+    not evidence.is_untried(lines, stay, address) and not evidence.kept_copy(lines, stay, address)
+  }
 }
 
 proof fn attempts_stay_true(lines: [Line], before: Message, after: Message) {
@@ -238,4 +257,5 @@ proof fn attempts_stay_true(lines: [Line], before: Message, after: Message) {
   }
 
   claim has_true_attempts(lines, after) and evidence.shows_untried_copies(lines, after)
+  claim evidence.shows_kept_copies(lines, after)
 }
