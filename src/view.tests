@@ -1357,6 +1357,42 @@ test "someone who is only deferred before they're forwarded keeps no copy" {
   expect recipient_rows(log) == rows
 }
 
+const partly_discarded = """
+  09:00:00 qmgr A1: from=<may@aunt.example>, size=900, nrcpt=2 (queue active)
+  09:00:01 qmgr B2: from=<may@aunt.example>, size=990, nrcpt=1 (queue active)
+  09:00:01 smtp A1: to=<ann@home.example>, relay=127.0.0.1[127.0.0.1]:10024, status=sent (250 2.0.0 Ok: queued as B2, but 1 DISCARD)
+  09:00:01 smtp A1: to=<bob@home.example>, relay=127.0.0.1[127.0.0.1]:10024, status=sent (250 2.0.0 Ok: queued as B2, but 1 DISCARD)
+  09:00:01 qmgr A1: removed
+  09:00:02 local B2: to=<ann@home.example>, relay=local, status=sent (delivered to mailbox)
+  09:00:02 qmgr B2: removed
+  """
+
+test "mail has passed the filter even if more words follow its new number" {
+  passed = "    2027-01-04 09:00:01  A1  passed the spam filter via 127.0.0.1[127.0.0.1]:10024 → B2"
+  expect verdict(partly_discarded) == "unknown, 1 of 2"
+  expect without_replies(opened(postfix_log(partly_discarded)))[2..] == [
+    "✓ delivered  ann@home.example",
+    passed,
+    "    2027-01-04 09:00:02  B2  delivered via local",
+    "? unknown    bob@home.example  it left the queue with no outcome logged",
+    passed,
+    "→ Queued as A1  4 lines, left the queue",
+    "→ Renumbered by the spam filter as B2  5 lines, left the queue",
+  ]
+}
+
+const bounced_by_filter = """
+  09:00:00 qmgr A1: from=<may@aunt.example>, size=900, nrcpt=1 (queue active)
+  09:00:01 smtp A1: to=<ann@home.example>, relay=127.0.0.1[127.0.0.1]:10024, status=sent (250 2.5.0 Ok, id=00900-01, BOUNCE)
+  09:00:01 qmgr A1: removed
+  """
+
+test "mail that the filter bounces is blocked" {
+  expect verdict(bounced_by_filter) == "failed, 0 of 1"
+  expect recipient_rows(bounced_by_filter)[0]
+    == "✗ failed     ann@home.example  stopped by the spam filter"
+}
+
 test "no keys or clicks break a screen of any size" (
   choices: List<u8>,
   columns: u8,
