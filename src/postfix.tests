@@ -102,6 +102,27 @@ test "the spam filter's reply says whether it passed a message on" {
   expect answer_from(filter, status) == answer
 }
 
+// What a filter may say between the commas of its reply.
+table Clause | text: Str {
+  id         | "id=00900-01"
+  partly     | "but 1 DISCARD"
+  discarded  | "Ok, discarded"
+  bounce     | "BOUNCE"
+  no_number  | "queued as usual"
+}
+
+test "mail that the filter passes on or bounces is never delivered, whatever else it says" (
+  earlier: List<Clause>,
+  later: List<Clause>,
+) {
+  filter = each("127.0.0.1[127.0.0.1]:10024", "localhost[::1]:10024")
+  start = "250 2.0.0{earlier.map(clause => ", {clause.text}").join("")}"
+  end = later.map(clause => ", {clause.text}").join("")
+  expect answer_from(filter, "sent ({start} from MTA([::1]): queued as B2{end})")
+    == :filtered(QueueNumber("B2"))
+  expect answer_from(filter, "sent ({start}{end}, BOUNCE)") is :blocked
+}
+
 test "only the local agent's own words forward a message" {
   expect answer_from("local", "sent (forwarded as B2)") == :forwarded(QueueNumber("B2"))
   reply = each("delivered to command: echo forwarded as B2", "queued as B2", "Ok, discarded")
@@ -111,6 +132,7 @@ test "only the local agent's own words forward a message" {
 table Bait  | text: Str {
   queued    | "Ok: queued as B2"
   discarded | "Ok, discarded"
+  bounce    | ", BOUNCE"
   forwarded | "forwarded as B2"
   relay     | ", relay=localhost[127.0.0.1]:10024"
   local     | ", relay=local"
