@@ -11,7 +11,7 @@
 5. No log line disappears. Each is in a history or among the other lines, or I'm told that it couldn't be read.
 6. A filter shows all the messages that match it, and no others.
 7. Looking at my logs never changes them.
-8. I'm told that a message failed only when a line in its history says so: `failed` or `blocked`, or in Postfix's words, that it bounced, expired, was discarded by the filter or was rejected with a code that begins with 5.
+8. I'm told that a message failed only when a line in its history says so: `failed` or `blocked`, or in Postfix's words, that it bounced, expired, was discarded or bounced by the filter or was rejected with a code that begins with 5.
 9. A copy of a log never makes a line count twice, or go missing.
 10. A number that's reused after a notice has left never changes that notice.
 11. A Postfix message is never shown as delivered while the logs count a recipient that they don't name.
@@ -67,3 +67,4 @@
 - A `forwarded as` line is another copy's unless it's on the way, from number to number, to the one under which the place is taken. A pass through the spam filter is inherited whichever number it gave.
 - Someone who keeps their row for a copy that was never tried has all the lines that sent them on. Whether it says that they left the queue goes by the last of those.
 - Someone who kept a copy has the outcome of their own last attempt under any number, which goes after any that they inherit with the forwarding line. So if a later number sends them on and keeps nothing, they're unknown, even once their place is taken.
+- If the filter's reply names several new numbers, the last counts.

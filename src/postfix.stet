@@ -131,11 +131,20 @@ fn answer_when_sent(relay: Str, reply: Str) -> Answer {
   }
 
   if not is_loopback(relay) { return :delivered }
-  if reply.cut_last_text("queued as ").1 is some(word) and number_in(word) is some(number) {
-    return :filtered(number)
+  if new_number_in(reply) is some(number) { return :filtered(number) }
+  if reply.contains("Ok, discarded") or reply.ends_with(", BOUNCE") { :blocked } else { :delivered }
+}
+
+// Finds the last `queued as NEW` that ends the reply, or has a comma and more words after it.
+fn new_number_in(reply: Str) -> QueueNumber? {
+  clauses = reply.split(',').list()
+  for at, clause in reverse clauses {
+    if clauses[at + 1..] is [last] and last.is_blank() { continue }
+    word = clause.cut_last_text("queued as ").1 else continue
+    return number_in(word) else continue
   }
 
-  if reply.contains("Ok, discarded") { :blocked } else { :delivered }
+  none
 }
 
 // A relay is written as NAME[ADDRESS]:PORT.

@@ -90,7 +90,11 @@ test "the spam filter's reply says whether it passed a message on" {
     ("sent (250 from MTA([::1]): 250 Ok: queued as B2)", Answer.filtered(QueueNumber("B2"))),
     ("sent (250 Ok, discarded one, queued as B2)", :filtered(QueueNumber("B2"))),
     ("sent (250 2.7.0 Ok, discarded, id=00900-02 - spam)", :blocked),
-    ("sent (250 queued as B2, then Ok, discarded)", :blocked),
+    ("sent (250 queued as B2, then Ok, discarded)", :filtered(QueueNumber("B2"))),
+    ("sent (250 queued as C3, then queued as B2)", :filtered(QueueNumber("B2"))),
+    ("sent (250 queued as B2,)", :delivered),
+    ("sent (250 Ok, no BOUNCE)", :delivered),
+    ("sent (250 Ok, BOUNCE, saved)", :delivered),
     ("sent (250 2.0.0 Saved)", :delivered),
     ("sent (250 queued as B2 for later)", :delivered),
     ("sent (250 queued as usual)", :delivered),
