@@ -4,6 +4,8 @@ import ./logs { Logs }
 // The computer's clock, at noon UTC on 2 October 2027.
 pub const today = Moment.from_seconds(1_822_478_400)
 
+pub const january_8 = Moment.from_seconds(1_799_409_600)  // at noon UTC, in 2027
+
 // Makes mail.log from lines that have no time. They're a second apart, from 09:00:00.
 pub fn log_of(lines: [Str]) -> Logs {
   start = Moment.from_seconds(1_799_139_600)

@@ -4,7 +4,7 @@ import extra/tui { Frame }
 import ./logs { Logs }
 import ./model { Step }
 import ./postfix_model
-import ./samples { example, log_of, postfix_example, postfix_log, today }
+import ./samples { example, january_8, log_of, postfix_example, postfix_log, today }
 
 const down = "\x1b[B"
 const escape = "\x1b"
@@ -1391,6 +1391,28 @@ test "mail that the filter bounces is blocked" {
   expect verdict(bounced_by_filter) == "failed, 0 of 1"
   expect recipient_rows(bounced_by_filter)[0]
     == "✗ failed     ann@home.example  stopped by the spam filter"
+}
+
+test "a line that's cut short is unreadable, and doesn't take the status of one that runs into it" {
+  minute = each("Jan  4 09:00", "2027-01-04T09:00")
+  zone = if minute.starts_with("Jan") { "" } else { "Z" }
+  cut_short = each(
+    "to=<grandpa@oldisp.example>, relay=none, dsn=5.4.4, st",
+    "to=<grandpa@old",
+    "to=<grandpa@oldisp.example>, relay=127.0.0.1[127.0.0.1]:10024, status=sent (250 2.0",
+  )
+  text = """
+    {minute}:00{zone} mail postfix/qmgr[1]: A1: from=<may@aunt.example>, size=900, nrcpt=1 (queue active)
+    {minute}:01{zone} mail postfix/smtp[2]: A1: {cut_short}{minute}:02{zone} mail postfix/local[3]: B2: to=<ann@home.example>, relay=local, status=sent (delivered to mailbox)
+    {minute}:03{zone} mail postfix/qmgr[1]: A1: removed
+    """
+  log = merged([text], january_8)
+  expect listed(log) == [
+    "? unknown    may@aunt.example → (recipients not logged)",
+    "  0 of 1     2027-01-04 09:00:00  (no subject)",
+    "1 line couldn't be read, so a history may be incomplete.",
+  ]
+  expect opened(log, "u")[1] == "0.log:2: it was cut short, and another line ran into it"
 }
 
 test "no keys or clicks break a screen of any size" (
