@@ -1,3 +1,4 @@
+import ./postfix_model { Step }
 import ./samples { today }
 
 const noon = "2027-01-05T12:00:00Z"
@@ -280,4 +281,69 @@ test "anything else after the number is only a remark" {
     `to=<"ann>, relay=mx, status=deferred (451 ">, relay=mx, status=sent (ok))`,
   )
   expect event_after_number(text) is :remark
+}
+
+table Relay | name: Str                    | is_this_machine: Bool {
+  local     | "local"                      | true
+  filter    | "127.0.0.1[127.0.0.1]:10024" | true
+  filter_v6 | "localhost[::1]:10024"       | true
+  far       | "mx[192.0.2.7]:25"           | false
+  unreached | "none"                       | false
+}
+
+fn up_to_reply(to: Str, orig_to: Str?, relay: Relay) -> Text {
+  original = if orig_to is some(address) { "orig_to=<{address}>, " } else { "" }
+  "to=<{to}>, {original}relay={relay.name}, dsn=2.0.0, status=sent ("
+}
+
+test "a status that another line runs into is unreadable, wherever Postfix's own words were cut" (
+  to: Mailbox,
+  orig_to: Mailbox?,
+  relay: Relay,
+  next: Step,
+) {
+  start = up_to_reply(to.written, orig_to?.written, relay)
+  own_words = start[..start.size - 1]
+    + if relay.is_this_machine { `(sent to "a b" (ok))` } else { "" }
+  text = each(next.text(), "B2: {start}250 ok)")
+  second = "{each(noon, "Jan  5 12:00:00")} mail postfix-out/local[3]: {text}"
+  for size in "to=".size..=own_words.size {
+    expect is_unreadable("A1: {own_words[..size]}{second}")
+  }
+}
+
+fn is_unreadable(text: Str) -> Bool {
+  _ = entry_in(text) catch _ { return true }
+  false
+}
+
+const second_start = "mx postfix/smtpd[9]: C3: "
+
+test "no words in another server's reply make a line unreadable, even if it's cut off" (
+  baits: List<Bait>,
+) {
+  to = each("ann", `"a, status=b (, relay=local"@far`, "a, relay=local,@far")
+  start = up_to_reply(to, each(none, some(to)), each(Relay.far, :unreached))
+  expect not is_unreadable("A1: {start}{baits.map(bait => bait.text).join("")}{second_start}ok")
+}
+
+test "nor do any in a quoted address" (relay: Relay) {
+  odd = `"\" ` + second_start + each(`"@far`, `"`)
+  expect event_after_number("{up_to_reply(odd, odd, relay)}250 <{odd}> Saved)") is :attempt(attempt)
+    and attempt.recipients == [Address(odd)]
+    and attempt.answer is :delivered
+}
+
+test "a second line is known by one of Postfix's programs and a number" {
+  (words, is_second) = each(
+    (second_start, true),
+    ("postfix:\tABC: x)", true),
+    (`"` + second_start + `")`, true),
+    ("mx postfix/smtpd[9]: warning: x)", false),
+    ("mx postfix/smtpd[9]: C3:x)", false),
+    ("mx postfix/smtpd[9] C3: x)", false),
+    ("mx not-postfix[9]: C3: x)", false),
+  )
+  expect is_unreadable("A1: {up_to_reply("ann", none, :local)}{words}") == is_second
+  expect not is_unreadable("A1: {each("message-id=<", "from=<may>, si", "")}{words}")
 }
