@@ -15,7 +15,7 @@
 9. A copy of a log never makes a line count twice, or go missing.
 10. A number that's reused after a notice has left never changes that notice.
 11. A Postfix message is never shown as delivered while the logs count a recipient that they don't name.
-12. No words in another server's reply change an outcome or make a link.
+12. No words in another server's reply change an outcome, make a link or make a line unreadable.
 13. A rejection gives the same history, whether its fields have commas or only spaces between them.
 14. A recipient only loses their row to someone who is logged under the number that they were sent on to.
 15. Whichever way a line's time is written, the rest of the line is read the same.
@@ -68,3 +68,4 @@
 - Someone who keeps their row for a copy that was never tried has all the lines that sent them on. Whether it says that they left the queue goes by the last of those.
 - Someone who kept a copy has the outcome of their own last attempt under any number, which goes after any that they inherit with the forwarding line. So if a later number sends them on and keeps nothing, they're unknown, even once their place is taken.
 - If the filter's reply names several new numbers, the last counts.
+- In lines that run together, `NOQUEUE` counts as the second one's number. This machine is `relay=local`, `[127.0.0.1]` or `[::1]`, so `none`, `virtual` and a socket aren't. A quoted address begins `<"`, and has `@` or `>` after its closing quote.

@@ -81,6 +81,7 @@ pub type Problem =
   | bad_recipient
   | same_queue_number
   | names_own_number
+  | runs_together
 
 pub fn Problem.explanation(self) -> Text {
   match self {
@@ -93,6 +94,7 @@ pub fn Problem.explanation(self) -> Text {
     :bad_recipient => "its to= has an empty address"
     :same_queue_number => "its as= has to be a new queue number"
     :names_own_number => "it gives its own queue number as the new one"
+    :runs_together => "it was cut short, and another line ran into it"
   }
 }
 

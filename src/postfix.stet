@@ -21,10 +21,8 @@ pub fn parse(line: Str, now: Moment) -> Entry? {
 
 // Reads what follows the time: HOST PROGRAM: TEXT
 fn parse_rest(at: Stamp, after_time: Str) -> Entry? {
-  (program, text) = first_word(first_word(after_time).1)
-  if not program.starts_with("postfix") { return none }
-  (word, after_word) = text.trim_start().cut(':')
-  rest = (try (try after_word).strip_prefix(" ")).trim_end()
+  (word, after_word) = try after_program(first_word(after_time).1)
+  rest = after_word.trim_end()
   if word == no_number {
     rejection = try rejection_in(rest)
     if rejection.recipient is none { return none }
@@ -32,9 +30,57 @@ fn parse_rest(at: Stamp, after_time: Str) -> Entry? {
   }
 
   queue = try number_in(word)
+  if rest.starts_with("to=") and runs_together(after_word) { fail Problem.runs_together }
   event = event_in(rest)
   if event.new_number() == queue { fail Problem.names_own_number }
   Entry { at, queue, event, is_postfix: event is not :removed }
+}
+
+// Reads `PROGRAM: WORD: ` if that's one of Postfix's programs, and returns WORD and what follows.
+fn after_program(text: Str) -> (Str, Str)? {
+  (program, rest) = first_word(text)
+  if not program.starts_with("postfix") or not program.ends_with(":") { return none }
+  (word, after_word) = rest.trim_start().cut(':')
+  (word, try (try after_word).strip_prefix(" "))
+}
+
+// Returns whether a second line begins inside this `to=` line. A stranger may have chosen the words
+// in a quoted address or in another server's reply, so those don't count.
+fn runs_together(text: Str) -> Bool {
+  if not text.contains("postfix") { return false }  // This is usual, and much quicker.
+  plain = without_quoted_mailboxes(text)
+  (head, status) = plain.cut_text(", status=")
+  (word, reply) = (status else "").cut_text(" (")
+  if has_line_start(head) or has_line_start(word) { return true }
+  relay = field(head.cut_last('>').1 else head, ", relay=") else ""
+  (relay == "local" or is_loopback(relay)) and has_line_start(reply else "")
+}
+
+// Looks for PROGRAM: NUMBER: at each word.
+fn has_line_start(text: Str) -> Bool {
+  var rest = text
+  while not rest.is_empty() {
+    if after_program(rest) is some((word, _))
+        and (word == no_number or number_in(word) is not none) {
+      return true
+    }
+
+    rest = first_word(rest).1
+  }
+
+  false
+}
+
+// Quotes that don't end where a mailbox does are left in, since they may span two lines.
+fn without_quoted_mailboxes(text: Str) -> Text {
+  var plain = "", rest = text
+  while rest.cut('<') is (before, some(inside)) {
+    plain.add("{before}<")
+    end = end_of_quotes(inside) else 0
+    rest = if inside.get(end) is some('@' | '>') { inside[end..] } else { inside }
+  }
+
+  plain + rest
 }
 
 // Words such as `warning` stand in the same place as a number.
