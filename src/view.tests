@@ -1415,6 +1415,60 @@ test "a line that's cut short is unreadable, and doesn't take the status of one 
   expect opened(log, "u")[1] == "0.log:2: it was cut short, and another line ran into it"
 }
 
+const rejected_and_reused = """
+  Jan  4 09:00:00 mail postfix/smtpd[1]: B2: client=mx.aunt.example[192.0.2.7]
+  Jan  4 09:00:01 mail postfix/cleanup[2]: B2: milter-reject: END-OF-MESSAGE from mx.aunt.example[192.0.2.7]: 4.7.1 Try again later; from=<may@aunt.example> to=<ann@home.example> proto=ESMTP helo=<mx>
+  Jan  6 10:00:00 mail postfix/qmgr[3]: A1: from=<ann@home.example>, size=900, nrcpt=1 (queue active)
+  Jan  6 10:00:01 mail postfix/smtp[4]: A1: to=<grandpa@oldisp.example>, relay=none, status=deferred (Host not found)
+  Jan  6 10:00:01 mail postfix/cleanup[2]: B2: message-id=<notice@home.example>
+  Jan  6 10:00:01 mail postfix/qmgr[3]: B2: from=<>, size=2900, nrcpt=1 (queue active)
+  Jan  6 10:00:01 mail postfix/bounce[5]: A1: sender delay notification: B2
+  Jan  6 10:00:02 mail postfix/local[6]: B2: to=<ann@home.example>, relay=local, status=sent (delivered to mailbox)
+  Jan  6 10:00:02 mail postfix/qmgr[3]: B2: removed
+  """
+
+test "a rejected message doesn't get the lines of a notice that reuses its number days later" {
+  (status, kind, badge, sender, title) = each(
+    ("deferred", "delay", "? unknown", "<>", "<notice@home.example>"),
+    ("bounced", "non-delivery", "✗ failed ", "(this server)", "Bounce notice"),
+  )
+  log = merged([rejected_and_reused.replace("deferred", status).replace("delay", kind)], january_8)
+  expect listed(log) == [
+    "✓ delivered  {sender} → ann@home.example",
+    "  1 of 1     2027-01-06 10:00:01  {title}",
+    "{badge}    ann@home.example → grandpa@oldisp.example",
+    "  0 of 1     2027-01-06 10:00:00  (no subject)",
+    "? unknown    may@aunt.example → ann@home.example",
+    "  0 of ?     2027-01-04 09:00:00  (no subject)",
+  ]
+  expect opened(log, "{down}{down}\r").last() == "→ Queued as B2  2 lines, not seen leaving"
+  expect opened(log, "{down}\r").has("→ Bounce notice to ann@home.example  ✓ delivered")
+    == (status == "bounced")
+}
+
+const accepted_late = """
+  09:00:00 smtpd A1: client=mx.aunt.example[192.0.2.7]
+  09:00:01 smtpd A1: reject: RCPT from mx.aunt.example[192.0.2.7]: 550 5.1.1 User unknown; from=<may@aunt.example> to=<bbo@home.example> proto=ESMTP helo=<mx>
+  10:00:01 qmgr A1: from=<may@aunt.example>, size=900, nrcpt=1 (queue active)
+  15:00:00 smtp A1: to=<carl@far.example>, relay=mx.far.example[198.51.100.9]:25, status=sent (250 mx postfix/smtpd[9]: C3: queued as C3, BOUNCE)
+  15:00:00 qmgr A1: removed
+  """
+
+test "a message that's counted within an hour of its rejection keeps its number" {
+  expect verdict(accepted_late) == "failed, 1 of 2"
+  expect opened(postfix_log(accepted_late)).filter(row => not row.starts_with(" "))[1..] == [
+    "✗ failed     bbo@home.example  this server refused it",
+    "✓ delivered  carl@far.example",
+    "→ Queued as A1  5 lines, left the queue",
+  ]
+  expect listed(postfix_log(accepted_late.replace("10:00:01", "10:00:02"))) == [
+    "✓ delivered  may@aunt.example → carl@far.example",
+    "  1 of 1     2027-01-04 10:00:02  (no subject)",
+    "✗ failed     may@aunt.example → bbo@home.example",
+    "  0 of ?     2027-01-04 09:00:00  (no subject)",
+  ]
+}
+
 test "no keys or clicks break a screen of any size" (
   choices: List<u8>,
   columns: u8,
