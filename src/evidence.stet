@@ -2,7 +2,7 @@
 // of the log lines alone, and not of the queue that's kept while the histories are assembled.
 import ./entry { Address, Answer, Entry, QueueNumber }
 import ./logs { Line }
-import ./message { Attempt, AttemptResult, Message, Recipient, Stay }
+import ./message { Attempt, AttemptResult, LineId, Message, Recipient, Stay }
 
 pub spec fn mentions(logged: Entry, number: QueueNumber) -> Bool {
   (logged.queue == number and logged.event is not :turned_away(_))
@@ -37,6 +37,34 @@ pub spec fn is_arrival(logged: Entry) -> Bool {
   logged.event is :received(_) | :arrived | :turned_away(_)
 }
 
+// These lines have a rejection, but no count and no other attempt.
+pub spec fn are_only_rejected(lines: [Line], ids: [LineId]) -> Bool {
+  (any id in ids { lines.get(id)?.entry.event is some(:rejected(_)) })
+    and not show_acceptance(lines, ids)
+}
+
+pub spec fn show_acceptance(lines: [Line], ids: [LineId]) -> Bool {
+  any id in ids {
+    lines.get(id)?.entry.event is some(:counted(_, _) | :attempt(_))
+  }
+}
+
+// A use with these lines has given up its number by the time of the line `next`.
+pub spec fn has_lapsed(lines: [Line], ids: [LineId], next: Int) -> Bool {
+  are_only_rejected(lines, ids)
+    and lines.get(ids.last() else -1) is some(last)
+    and lines.get(next) is some(line)
+    and line.entry.at.moment > last.entry.at.moment + 1h
+}
+
+// None of the stay's own lines comes after it has lapsed.
+pub spec fn ends_if_lapsed(lines: [Line], stay: Stay) -> Bool {
+  opaque
+  every at, id in stay.lines {
+    not (is_own(lines, stay, id) and has_lapsed(lines, stay.lines[..at], id))
+  }
+}
+
 spec fn begins_use(lines: [Line], number: QueueNumber, id: Int) -> Bool {
   lines.get(id) is some(line)
     and (line.entry.event.new_number() == number
@@ -67,6 +95,7 @@ spec fn continues_use(lines: [Line], number: QueueNumber, previous: Int, next: I
 pub spec fn is_one_use(lines: [Line], stay: Stay) -> Bool {
   stay.lines.size > 0
     and begins_use(lines, stay.number, stay.lines[0])
+    and ends_if_lapsed(lines, stay)
     and (every at in 1..stay.lines.size {
       continues_use(lines, stay.number, stay.lines[at - 1], stay.lines[at])
     })

@@ -513,3 +513,23 @@ test "so do any attempts under three numbers that stay in the queue" (
 
   expect_postfix_stories(postfix_model.readable(counts + attempts))
 }
+
+test "a rejected message and the mail that's logged over an hour later don't affect each other" (
+  rejections: List<(Number, Person, Bool)>,
+  drawn: List<postfix_model.Step>,
+) {
+  earlier = rejections.map(((number, to, is_final)) => {
+    "09:00:00 smtpd {postfix_model.Step { wait: :no_time, number, act: :reject(to, is_final) }.text()}"
+  })
+
+  later = postfix_model.readable(drawn).map(step => "10:00:00.000001 smtp {step.text()}")
+  expect summaries(earlier + later) == summaries(earlier) + summaries(later)
+}
+
+// Each message's outcome, and its lines as they were written.
+fn summaries(short: [Text]) -> List<(Outcome, List<Text>)> {
+  lines = postfix_log(short.join("\n")).lines
+  assemble(lines).map(found => {
+    (found.outcome(), found.stays.flat_map(stay => stay.lines.map(id => lines[id].source.text)))
+  })
+}
