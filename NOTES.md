@@ -26,7 +26,7 @@
 - Two layouts are read, the program's own and Postfix's, and README.md gives both. A server that writes another needs its logs converted first.
 - One failed recipient makes the message failed, even while another waits. The waiting one is shown as unknown.
 - In the program's own layout, a message whose arrival isn't logged is never delivered, even if each attempt succeeded. It's unknown, or failed if a recipient failed.
-- A number never expires. It's held until a line frees it or takes it over, so a missing log in the middle can join two messages.
+- Only a rejected message's number expires, as README.md says. Any other is held until a line frees it or takes it over, so a missing log in the middle can join two messages.
 - A last line with no newline is read as it stands.
 - Files are merged by time, but a file's own lines are never reordered, even if its clock was set back. At a tie, the file that began earlier goes first.
 - A line that's dated after its file's last line is merged as if it had the next line's time, unless the file also ends earlier than it begins.
@@ -69,3 +69,4 @@
 - Someone who kept a copy has the outcome of their own last attempt under any number, which goes after any that they inherit with the forwarding line. So if a later number sends them on and keeps nothing, they're unknown, even once their place is taken.
 - If the filter's reply names several new numbers, the last counts.
 - In lines that run together, `NOQUEUE` counts as the second one's number. This machine is `relay=local`, `[127.0.0.1]` or `[::1]`, so `none`, `virtual` and a socket aren't. A quoted address begins `<"`, and has `@` or `>` after its closing quote.
+- A line that names a use as NEW is one of its lines. So a use that anyone was sent on to never expires, even if it has a rejection.

@@ -65,10 +65,22 @@ pub spec fn ends_if_lapsed(lines: [Line], stay: Stay) -> Bool {
   }
 }
 
+// The stay has the number's last lines before this one, and has lapsed.
+pub spec fn lapses_before(lines: [Line], stay: Stay, number: QueueNumber, id: Int) -> Bool {
+  opaque
+  stay.number == number
+    and is_unbroken(lines, stay)
+    and is_quiet(lines, number, stay.lines.last() else -1, id)
+    and has_lapsed(lines, stay.lines, id)
+}
+
 spec fn begins_use(lines: [Line], number: QueueNumber, id: Int) -> Bool {
   lines.get(id) is some(line)
     and (line.entry.event.new_number() == number
-      or (line.entry.queue == number and (is_arrival(line.entry) or is_free(lines, number, id))))
+      or (line.entry.queue == number
+        and (is_arrival(line.entry)
+          or is_free(lines, number, id)
+          or any earlier: Stay { lapses_before(lines, earlier, number, id) })))
 }
 
 spec fn is_sent_on_as(logged: Entry, number: QueueNumber) -> Bool {
@@ -90,19 +102,23 @@ spec fn continues_use(lines: [Line], number: QueueNumber, previous: Int, next: I
     and not is_arrival(lines[next].entry)
 }
 
+spec fn is_unbroken(lines: [Line], stay: Stay) -> Bool {
+  (every at in 1..stay.lines.size {
+    continues_use(lines, stay.number, stay.lines[at - 1], stay.lines[at])
+  })
+    and (every id in stay.lines {
+      lines.get(id) is some(line)
+        and (line.entry.queue == stay.number or line.entry.event.new_number() == stay.number)
+    })
+}
+
 // The stay begins where its number is taken, skips no line, and doesn't run on into the number's
 // next use. It has left the queue just if one of its lines says so.
 pub spec fn is_one_use(lines: [Line], stay: Stay) -> Bool {
   stay.lines.size > 0
     and begins_use(lines, stay.number, stay.lines[0])
     and ends_if_lapsed(lines, stay)
-    and (every at in 1..stay.lines.size {
-      continues_use(lines, stay.number, stay.lines[at - 1], stay.lines[at])
-    })
-    and (every id in stay.lines {
-      lines.get(id) is some(line)
-        and (line.entry.queue == stay.number or line.entry.event.new_number() == stay.number)
-    })
+    and is_unbroken(lines, stay)
     and stay.has_left == stay.lines.any(id => is_removal(lines, id))
     and every removal in stay.lines {
       every id in stay.lines {

@@ -218,6 +218,40 @@ fn passed(to: Str, number: Str) -> Text {
   "to=<{to}>, relay=localhost[::1]:10024, status=sent (250 Ok: queued as {number})"
 }
 
+test "a number only expires if its use has a rejection, and no count or other attempt" {
+  rejection = "B2: reject: RCPT from mx[::2]: 550 No; from=<may>{each("", " to=<bob>")}"
+  (second, third, is_joined) = each<(Text, Text, Bool)>(
+    (rejection, "B2: message-id=<lake>", false),
+    (rejection, "B2: from=<may>, size=900, nrcpt=1", true),
+    ("B2: from=<may>, size=900, nrcpt=1", rejection, true),
+    ("B2: to=<ann>, relay=none, status=deferred (no answer)", rejection, true),
+    (rejection, "A1: {passed("ann", "B2")}", true),
+    ("B2: client=mx", "B2: message-id=<lake>", true),
+  )
+  messages = postfix_messages("""
+    09:00:00 smtpd A1: client=mx
+    09:00:00 smtpd {second}
+    09:00:00 smtpd {third}
+    23:00:00 qmgr B2: removed
+    """)
+  expect messages.flat_map(lines_of).has([1, 2, 3]) == is_joined
+}
+
+test "the hour after a rejection is counted from the use's last line, whatever that says" {
+  (last, next, count) = each(
+    ("09:50:00", "10:50:00", 1),
+    ("09:50:00", "10:50:00.000001", 2),
+    ("09:50:00", "01:00:00", 1),
+    ("07:00:00", "09:00:00", 2),
+  )
+  messages = postfix_messages("""
+    09:00:00 smtpd A1: reject: RCPT from mx[::2]: 550 No; from=<may> to=<bob>
+    {last} cleanup A1: warning: header X
+    {next} qmgr A1: from=<may>, size=900, nrcpt=1
+    """)
+  expect messages.size == count
+}
+
 test "a new number is a stranger's if it began first, or too long ago, or another use named it" {
   (before, time, expected) = each<(Str, Str, List<List<List<LineId>>>)>(
     ("", "09:01:00", [[[0, 2], [1, 2]]]),

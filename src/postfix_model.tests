@@ -1,7 +1,7 @@
 // A slow model of Postfix's histories, written from the ticket's words. It keeps no queue, and
 // searches the whole log for each answer. Apart from `log`, it calls nothing of the program's.
 import ./logs { Logs }
-import ./samples { postfix_log }
+import ./samples { today }
 
 pub type Number = a1 | b2 | c3  // With only three, they're often reused.
 pub type Person = ann | bob | leo
@@ -12,6 +12,7 @@ pub table Wait | seconds: Int {
   no_time      | 0
   half         | 30
   over_half    | 31
+  hour         | 3600
 }
 
 pub table Word | text: Str {
@@ -81,13 +82,12 @@ fn second_of(steps: [Step], at: Size) -> Int { steps[..=at].sum(step => step.wai
 
 pub fn log(steps: [Step]) -> Logs {
   texts = List.filled_by(steps.size, at => {
-    second = second_of(steps, at)
-    "09:{(second / 60).zero_pad(2)}:{(second % 60).zero_pad(2)} smtp {steps[at].text()}"
+    "{today + 1s * second_of(steps, at)} mail postfix/smtp[812]: {steps[at].text()}"
   })
 
-  logs = postfix_log(texts.join("\n"))
-  expect logs.lines.size == steps.size
-  logs
+  written = logs.read_file("mail.log", texts.join("\n"), today)
+  expect written.lines.size == steps.size
+  written
 }
 
 // What the log says of one message. Other messages are known by their positions among the stories.
@@ -139,13 +139,22 @@ fn original_of(steps: [Placed], use: Use) -> Use? {
   message_of(steps, (try source_of(steps, message_of(steps, use))).own)
 }
 
+// The use was only ever rejected, and its last step is over an hour before the next.
+fn has_lapsed(steps: [Step], earlier: [Placed], use: Use) -> Bool {
+  its = positions(earlier).filter(at => earlier[at].own == use or earlier[at].named == use)
+  its.any(at => steps[at].act is :reject(_, _))
+    and not its.any(at => steps[at].act is :count(_) | :try_to(_, _, _))
+    and second_of(steps, earlier.size) - second_of(steps, its[its.size - 1]) > 3600
+}
+
 fn place(steps: [Step], earlier: [Placed]) -> Placed {
   at = earlier.size
   step = steps[at]
   var own: Use = (at, false)
   if step.act is not :arrive | :turn_away(_, _)
       and latest_use(earlier, step.number) is some(use)
-      and not has_left(earlier, use) {
+      and not has_left(earlier, use)
+      and not has_lapsed(steps, earlier, use) {
     own = use
   }
 

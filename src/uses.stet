@@ -15,11 +15,45 @@ pub type Tie = part_of(UseId) | notice_about(UseId)
 // The uses whose lines have named this one as their new number.
 pub type Namers = nobody | only(UseId) | several
 
+pub type Standing =
+  | unsettled
+  | rejected(last_line: Moment)  // It has a rejection, and nothing to show that it was accepted.
+  | accepted                     // It has a count or an attempt.
+
+fn Standing.after(self, logged: Entry) -> Standing {
+  if self is :accepted or logged.event is :counted(_, _) | :attempt(_) { return :accepted }
+  if self is :rejected(_) or logged.event is :rejected(_) {
+    :rejected(logged.at.moment)
+  } else {
+    :unsettled
+  }
+}
+
 // A use with no tie begins a message.
-pub data Use { stay: Stay, began: Moment, tie: Tie? = none, namers: Namers = :nobody }
+pub data Use {
+  stay: Stay,
+  began: Moment,
+  standing: Standing,
+  tie: Tie? = none,
+  namers: Namers = :nobody,
+}
+
+fn Use.new(number: QueueNumber, line: LineId, logged: Entry) -> Use {
+  standing = Standing.unsettled.after(logged)
+  Use { stay: Stay { number, lines: [line] }, began: logged.at.moment, standing }
+}
+
+fn Use.add_line(edit self, line: LineId, logged: Entry) {
+  @stay.lines.push(line)
+  @standing = @standing.after(logged)
+}
 
 // Postfix logs a new number's first lines before the line that names it, by up to this long.
 const head_start = 60s
+
+// Postfix logs no `removed` for mail that it rejects, so that only holds its number for this long
+// after its last line.
+const hold_after_rejection = 1h
 
 pub type Uses { pub readonly all: List<Use> = [], latest: Map<QueueNumber, UseId> = Map() }
   // A number only ever leads to a use of that number.
@@ -39,17 +73,20 @@ pub fn find(lines: [Line]) -> List<Use> {
   claim lists_each_line(lines, result, lines.size)
   claim every use in result { evidence.is_one_use(lines, use.stay) }
   claim are_tied_backward(result) and has_true_ties(lines, result)
+  claim every use in result { has_true_standing(lines, use) }
 
   var uses = Uses {}
   for id, line in lines {
     // The uses are true to the lines so far.
     invariant lists_each_line(lines, uses.all, id)
     invariant has_true_stays(lines, uses, id)
+    invariant every use in uses.all { has_true_standing(lines, use) }
 
     spec before = uses
     own = uses.add(id, line.entry)
     spec named = named_use(uses, line.entry)
     proof stays_are_kept_true(lines, id, before, uses, own)
+    proof standings_are_kept_true(lines, id, before.all, uses.all, own, named)
     proof ties_are_kept_true(lines, id, before.all, uses.all, own, named)
   }
 
@@ -58,10 +95,12 @@ pub fn find(lines: [Line]) -> List<Use> {
 
 // Adds a line to the use that it belongs to, and returns that.
 fn Uses.add(edit self, line: LineId, logged: Entry) -> UseId {
-  // A line continues the use that holds its number. If none does, or the line says that a message
-  // was received or turned away, it begins a new one.
+  // A line continues the use that holds its number. If none does, or that was only rejected and has
+  // been quiet for over an hour, or the line says that a message was received or turned away, it
+  // begins a new one.
   claim if logged.event is not :received(_) | :arrived | :turned_away(_)
-      and (old self).holder(logged.queue) is some(holder) {
+      and (old self).holder(logged.queue) is some(holder)
+      and not is_stale((old @all)[holder], logged) {
     result == holder
   } else {
     result == (old @all).size and @all[result].tie is none
@@ -121,6 +160,10 @@ fn Uses.add(edit self, line: LineId, logged: Entry) -> UseId {
   own
 }
 
+spec fn is_stale(use: Use, logged: Entry) -> Bool {
+  use.standing is :rejected(last_line) and logged.at.moment > last_line + 1h
+}
+
 spec fn is_recent(use: Use, id: UseId, own: UseId, logged: Entry) -> Bool {
   logged.is_postfix
     and own < id
@@ -166,21 +209,26 @@ fn Uses.holder(self, number: QueueNumber) -> UseId? {
 
 fn Uses.place_line(edit self, line: LineId, logged: Entry) -> UseId {
   if logged.event is :turned_away(_) {
-    @all.push(Use { stay: Stay { number: logged.queue, lines: [line] }, began: logged.at.moment })
+    @all.push(Use(logged.queue, line, logged))
     return @all.size - 1
   }
 
-  if logged.event is :received(_) | :arrived { return @start(logged.queue, line, logged.at.moment) }
-  holder = @holder(logged.queue) else return @start(logged.queue, line, logged.at.moment)
-  @all[holder].stay.lines.push(line)
+  if logged.event is :received(_) | :arrived { return @start(logged.queue, line, logged) }
+  holder = @holder(logged.queue) else return @start(logged.queue, line, logged)
+  if @all[holder].standing is :rejected(last_line)
+      and logged.at.moment - last_line > hold_after_rejection {
+    return @start(logged.queue, line, logged)
+  }
+
+  @all[holder].add_line(line, logged)
   holder
 }
 
 // If the number seems to be in use, its last holder's `removed` line is missing. That use gets no
 // more lines, and isn't marked as having left, since the logs don't say how it ended.
-fn Uses.start(edit self, number: QueueNumber, line: LineId, began: Moment) -> UseId {
+fn Uses.start(edit self, number: QueueNumber, line: LineId, logged: Entry) -> UseId {
   id = @all.size
-  @all.push(Use { stay: Stay { number, lines: [line] }, began })
+  @all.push(Use(number, line, logged))
   @latest[number] = id
   id
 }
@@ -207,9 +255,9 @@ fn Uses.name(edit self, number: QueueNumber, own: UseId, line: LineId, logged: E
   var named = @all.size
   if @latest.get(number) is some(id) and can_name(@all, id, own, logged) {
     named = id
-    @all[id].stay.lines.push(line)
+    @all[id].add_line(line, logged)
   } else {
-    _ = @start(number, line, logged.at.moment)
+    _ = @start(number, line, logged)
   }
 
   proof same_ties_keep_roots(unchanged, @all)

@@ -30,6 +30,7 @@ spec fn files_line(
         } else {
           logged.event.new_number() == use.stay.number
         })
+          and use.standing == (had?.standing else Standing.unsettled).after(logged)
           and if had is some(earlier) {
             use.stay.number == earlier.stay.number
               and use.stay.lines == earlier.stay.lines + [line]
@@ -52,15 +53,16 @@ spec fn files_line(
 }
 
 spec fn is_named(had: Use?, use: Use, line: Int, logged: Entry) -> Bool {
-  if had is some(earlier) {
-    use.stay.number == earlier.stay.number
-      and use.stay.lines == earlier.stay.lines + [line]
-      and use.stay.has_left == earlier.stay.has_left
-      and (use.tie == earlier.tie
-        or (earlier.tie is none and logged.is_postfix and is_tie_for(use.tie, logged)))
-  } else {
-    use.stay.lines == [line] and not use.stay.has_left and is_tie_for(use.tie, logged)
-  }
+  use.standing == (had?.standing else Standing.unsettled).after(logged)
+    and if had is some(earlier) {
+      use.stay.number == earlier.stay.number
+        and use.stay.lines == earlier.stay.lines + [line]
+        and use.stay.has_left == earlier.stay.has_left
+        and (use.tie == earlier.tie
+          or (earlier.tie is none and logged.is_postfix and is_tie_for(use.tie, logged)))
+    } else {
+      use.stay.lines == [line] and not use.stay.has_left and is_tie_for(use.tie, logged)
+    }
 }
 
 spec fn is_tie_for(tie: Tie?, logged: Entry) -> Bool {
@@ -80,6 +82,32 @@ pub spec fn lists_each_line(lines: [Line], all: [Use], done: Int) -> Bool {
   every id in 0..done {
     any use in all { owns(lines, use, id) }
   }
+}
+
+spec fn has_true_standing(lines: [Line], use: Use) -> Bool {
+  opaque
+  ids = use.stay.lines
+  (use.standing is :accepted) == evidence.show_acceptance(lines, ids)
+    and (use.standing is :rejected(_)) == evidence.are_only_rejected(lines, ids)
+    and if use.standing is :rejected(last_line) {
+      lines.get(ids.last() else -1)?.entry.at.moment == last_line
+    }
+}
+
+proof fn standings_are_kept_true(
+  lines: [Line],
+  line: Size,
+  before: [Use],
+  after: [Use],
+  own: Int,
+  named: Int,
+) {
+  require line < lines.size and files_line(before, after, line, lines[line].entry, own, named)
+  require every use in before { has_true_standing(lines, use) }
+  claim every use in after { has_true_standing(lines, use) }
+
+  prove has_true_standing(lines, after[own])
+  prove if named >= 0 { has_true_standing(lines, after[named]) }
 }
 
 // Each stay is one use of its number, and the numbers are as the lines before `done` leave them.
@@ -106,8 +134,11 @@ proof fn stays_are_kept_true(lines: [Line], line: Size, before: Uses, after: Use
   spec named = named_use(after, logged)
 
   require has_true_stays(lines, before, line)
+  require every use in before.all { has_true_standing(lines, use) }
   require files_line(before.all, after.all, line, logged, own, named)
-  require if not evidence.is_arrival(logged) and before.holder(logged.queue) is some(holder) {
+  require if not evidence.is_arrival(logged)
+      and before.holder(logged.queue) is some(holder)
+      and not is_stale(before.all[holder], logged) {
     own == holder
   } else {
     own == before.all.size
@@ -124,6 +155,16 @@ proof fn stays_are_kept_true(lines: [Line], line: Size, before: Uses, after: Use
 
   claim has_true_stays(lines, after, line + 1)
 
+  prove every use in before.all {
+    is_stale(use, logged) == evidence.has_lapsed(lines, use.stay.lines, line)
+  }
+
+  prove if before.holder(logged.queue) is some(holder) and is_stale(before.all[holder], logged) {
+    evidence.lapses_before(lines, before.all[holder].stay, logged.queue, line)
+  }
+
+  prove evidence.ends_if_lapsed(lines, after.all[own].stay)
+  prove if named >= 0 { evidence.ends_if_lapsed(lines, after.all[named].stay) }
   prove evidence.is_one_use(lines, after.all[own].stay)
   prove if named >= 0 { evidence.is_one_use(lines, after.all[named].stay) }
 }
