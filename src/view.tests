@@ -1469,6 +1469,26 @@ test "a message that's counted within an hour of its rejection keeps its number"
   ]
 }
 
+const over_new_year = """
+  Dec 31 23:50:00 mail postfix/qmgr[1]: A1: from=<may@aunt.example>, size=900, nrcpt=1 (queue active)
+  Dec 31 23:50:01 mail postfix/smtp[2]: A1: to=<grandpa@oldisp.example>, relay=none, status=deferred (Connection timed out)
+  Jan  1 00:20:00 mail postfix/smtp[2]: A1: to=<grandpa@oldisp.example>, relay=mx.oldisp.example[198.51.100.4]:25, status=sent (250 ok)
+  Jan  1 00:20:00 mail postfix/qmgr[1]: A1: removed
+  """
+
+test "December's lines are shown in the year before January's" {
+  new_years_eve = january_8 - 24h * 7 - 12h - 30m
+  log = merged([over_new_year], each(january_8, new_years_eve))
+  expect listed(log) == [
+    "✓ delivered  may@aunt.example → grandpa@oldisp.example",
+    "  1 of 1     2026-12-31 23:50:00  (no subject)",
+  ]
+  expect without_replies(opened(log))[3..5] == [
+    "    2026-12-31 23:50:01  A1  deferred via none",
+    "    2027-01-01 00:20:00  A1  delivered via mx.oldisp.example[198.51.100.4]:25",
+  ]
+}
+
 test "no keys or clicks break a screen of any size" (
   choices: List<u8>,
   columns: u8,
