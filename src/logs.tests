@@ -140,7 +140,7 @@ test "a log whose times all have a year is read the same on any day" (now: Momen
 // How long ago a line was dated. A server that's east of UTC dates its latest ones ahead.
 type HoursAgo = Int where -14 <= it <= 363 * 24
 
-test "the last year's logs are merged as if they had their years, on any day" (
+test "the last year's logs are merged and shown as if they had their years, on any day" (
   days_later: u16,
   files: List<List<(HoursAgo, Bool)>>,
 ) {
@@ -152,14 +152,9 @@ test "the last year's logs are merged as if they had their years, on any day" (
       at = now - 1h * hours
       date = time.date(at)
       written = "{time.month_names[date.month - 1][..3]} {date.day} {time.format(at)[11..19]}"
-
-      // The ticket has this date unreadable, unless the current year has it too.
-      has_to_have_year = (date.month, date.day) == (2, 29) and date.year != time.date(now).year
       rest = "mail postfix/qmgr[700]: A1: removed\n"
       full.add("{at} {rest}")
-      short.add(
-        if is_traditional and not has_to_have_year { "{written} {rest}" } else { "{at} {rest}" }
-      )
+      short.add(if is_traditional { "{written} {rest}" } else { "{at} {rest}" })
     }
 
     with_years.push(read_file("{index}", full, now))
@@ -168,6 +163,7 @@ test "the last year's logs are merged as if they had their years, on any day" (
 
   (expected, found) = (merge(with_years), merge(mixed))
   expect locations(found) == locations(expected) and found.has_overlap == expected.has_overlap
+  expect readings(found) == readings(expected)
 }
 
 test "files in different zones are merged by the true time" {

@@ -30,6 +30,9 @@ pub fn WrittenTime.stamp(self, now: Moment) -> Stamp {
   // No line is ordered as if it came from the future, unless it gives its own year.
   claim if succeeds and self is :traditional(_, _, _) { result.moment <= now + 24h }
 
+  // A traditional time is shown as it's ordered, year and all.
+  claim if succeeds and self is :traditional(_, _, _) { result.shown == result.moment }
+
   match self {
     :rfc_3339(word) => entry.parse_time(word)
     :traditional(month, digits, clock) => {
