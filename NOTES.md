@@ -1,7 +1,7 @@
 # Notes
 
 ## Open questions about the spec
-- In January, the current year is wrong for December's lines. It would put last month's log after this month's, where one message can get another's outcome, against rules 1 to 4. So a traditional time that's more than a day ahead of the computer's clock is ordered as last year's, though it's still shown in the current year, as the ticket says. Should it be shown as last year's too?
+None.
 
 ## Rules that must always hold
 1. A message is shown as delivered only when every recipient's last attempt succeeded. Getting through the spam filter isn't delivery.
@@ -21,6 +21,7 @@
 15. Whichever way a line's time is written, the rest of the line is read the same.
 16. Logs whose times all have a year give the same answers on any day that I open them.
 17. Someone who kept a copy of a forwarded message never loses their row, and nobody else inherits that copy's delivery or bounce.
+18. A traditional time is shown in the year that it's ordered in.
 
 ## Other rules
 - Two layouts are read, the program's own and Postfix's, and README.md gives both. A server that writes another needs its logs converted first.
@@ -48,8 +49,7 @@
 
 ## Other rules for Postfix
 - The two layouts can be mixed, and share their queue numbers. A message with any Postfix line but `removed` needs an `nrcpt` like any other of Postfix's.
-- The current year is the one in UTC when the program starts. `Feb 29` can only be read if that's a leap year.
-- Toward merging, overlap and the 60 seconds, `Jan  1` is next year's if that's at most a day ahead, since a server east of UTC gets there first.
+- The computer's clock is read once, when the program starts, and its year is the one in UTC.
 - A traditional time of day is read as RFC 3339's is, so `23:59:60` only exists on June 30 and December 31. Only spaces may come between the month and the day.
 - `x` lists the other lines file by file, and is only offered if there are any.
 - A `NOQUEUE` line that rejects no recipient is among the other lines. Under a number, a rejection with no `to` only gives the sender.

@@ -117,7 +117,7 @@ test "a log with gzip's signature in the middle is still read" {
   expect loaded.lines.size == 2 and loaded.unreadable.size == 1
 }
 
-test "a traditional time is shown in the year that's on the computer's clock" {
+test "a traditional time gets its year from the computer's clock" {
   run_as_written()
   (days, year) = each((0, 2027), (366, 2028))
   Fs.files["mail.log"] = copy "Sep  4 09:14:02 mail postfix/qmgr[700]: A1: removed".bytes

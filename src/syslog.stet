@@ -38,20 +38,21 @@ pub fn WrittenTime.stamp(self, now: Moment) -> Stamp {
     :traditional(month, digits, clock) => {
       day = digits.parse_digits(10) else fail Problem.bad_time
       if digits.size > 2 { fail Problem.bad_time }
-      date = time.Date.of(time.date(now).year, month, day) else fail Problem.bad_time
-      shown = entry.parse_time("{date}T{clock}Z").shown
-      Stamp { moment: last_occurrence(date, shown - date.start_of_day(), now), shown }
+      moment = last_occurrence(month, day, clock, now)
+      Stamp { moment, shown: moment }
     }
   }
 }
 
-// Returns when this day of the year last came round. If December's lines were ordered by the
-// current year, in January they'd follow the newer ones, and could join a stranger's history.
-fn last_occurrence(date: time.Date, time_of_day: Duration, now: Moment) -> Moment {
-  for years in [1, 0, -1] {
-    moment = (date.plus_months(12 * years) else continue).start_of_day() + time_of_day
+// Returns when this time last came round. It may be next year already, on a server east of UTC.
+fn last_occurrence(month: time.Month, day: Int, clock: Str, now: Moment) -> Moment {
+  this_year = time.date(now).year
+  for years_ahead in [1, 0, -1] {
+    date = time.Date.of(this_year + years_ahead, month, day) else continue
+    if date.start_of_day() > now + max_lead { continue }  // This saves reading the time of day.
+    moment = entry.parse_time("{date}T{clock}Z").moment
     if moment <= now + max_lead { return moment }
   }
 
-  panic("the computer's clock says that there was no last year")
+  fail Problem.bad_time
 }

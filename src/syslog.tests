@@ -17,32 +17,44 @@ test "each month has its name, and ends on its last day" {
   name = time.month_names[month - 1][..3]
   last = [31, 28, 31, 30, 31, 30, 31, 31, 30, 31, 30, 31][month - 1]
   expect stamp_of("{name} {last} 23:59:59").wall_clock()
-    == "2027-{month.zero_pad(2)}-{last} 23:59:59"
+    == "{if month < 10 { 2027 } else { 2026 }}-{month.zero_pad(2)}-{last} 23:59:59"
   expect stamp_of("{name} {last + 1} 00:00:00") fails :bad_time
 }
 
-test "the year is the one on the clock, in UTC" {
-  (now, year) = each(("2027-12-31T23:59:59.999999Z", 2027), ("2027-12-31T19:00:00-05:00", 2028))
-  expect stamp_of("Jan  1 00:00:00", moment(now)).wall_clock() == "{year}-01-01 00:00:00"
-  expect stamp_of("Dec 31 23:59:59", moment(now)).wall_clock() == "{year}-12-31 23:59:59"
+test "the years are the same on either side of midnight at New Year" {
+  now = moment(each("2027-12-31T23:59:59.999999Z", "2027-12-31T19:00:00-05:00"))
+  expect stamp_of("Jan  1 00:00:00", now).wall_clock() == "2028-01-01 00:00:00"
+  expect stamp_of("Dec 31 23:59:59", now).wall_clock() == "2027-12-31 23:59:59"
 }
 
-test "a time that's more than a day ahead is ordered as last year's, and shown as this year's" {
-  (now, line, ordered, shown) = each(
-    ("2027-10-02T12:00:00Z", "Oct  3 12:00:00", "2027-10-03T12:00:00Z", "2027-10-03 12:00:00"),
-    ("2027-10-02T12:00:00Z", "Oct  3 12:00:01", "2026-10-03T12:00:01Z", "2027-10-03 12:00:01"),
-    ("2027-01-08T12:00:00Z", "Dec 31 23:59:59", "2026-12-31T23:59:59Z", "2027-12-31 23:59:59"),
-    ("2028-01-08T12:00:00Z", "Feb 29 09:00:00", "2027-02-28T09:00:00Z", "2028-02-29 09:00:00"),
+test "a time is in the latest year in which it exists and is at most a day ahead" {
+  (now, line, expected) = each(
+    ("2027-10-02T12:00:00Z", "Oct  3 12:00:00", "2027-10-03 12:00:00"),
+    ("2027-10-02T12:00:00Z", "Oct  3 12:00:01", "2026-10-03 12:00:01"),
+    ("2027-01-08T12:00:00Z", "Jan  9 12:00:00", "2027-01-09 12:00:00"),
+    ("2027-01-08T12:00:00Z", "Jan  9 12:00:01", "2026-01-09 12:00:01"),
+    ("2027-01-08T00:00:00Z", "Jan  9 00:00:00", "2027-01-09 00:00:00"),
+    ("2027-01-08T12:00:00Z", "Dec 31 23:59:59", "2026-12-31 23:59:59"),
+    ("2028-03-01T12:00:00Z", "Feb 29 09:00:00", "2028-02-29 09:00:00"),
+    ("2028-10-02T00:00:00Z", "Feb 29 09:00:00", "2028-02-29 09:00:00"),
+    ("2029-01-08T12:00:00Z", "Feb 29 09:00:00", "2028-02-29 09:00:00"),
     // It's already next year on a server that's east of UTC.
-    ("2027-12-31T20:00:00Z", "Jan  1 09:00:00", "2028-01-01T09:00:00Z", "2027-01-01 09:00:00"),
+    ("2027-12-31T20:00:00Z", "Jan  1 09:00:00", "2028-01-01 09:00:00"),
   )
   at = stamp_of(line, moment(now))
-  expect at.moment == moment(ordered) and at.wall_clock() == shown
+  expect at.moment == moment("{expected.replace(" ", "T")}Z") and at.wall_clock() == expected
 }
 
-test "February 29 exists in a leap year" {
-  now = moment(each("2028-01-01T00:00:00Z", "2028-10-02T00:00:00Z"))
-  expect stamp_of("Feb 29 09:00:00", now).wall_clock() == "2028-02-29 09:00:00"
+test "February 29 is unreadable unless it came round this year or last" {
+  now = moment(
+    each(
+      "2027-01-08T12:00:00Z",
+      "2028-01-01T00:00:00Z",
+      "2028-01-08T12:00:00Z",
+      "2030-01-01T00:00:00Z",
+    )
+  )
+  expect stamp_of("Feb 29 09:00:00", now) fails :bad_time
 }
 
 test "a traditional time can't be written in any other way" {

@@ -1255,13 +1255,13 @@ const january = """
   Jan  4 09:00:01 mail postfix/local[822]: A1: to=<ann@home.example>, relay=local, status=deferred (disk full)
   """
 
-test "January's mail doesn't get December's delivery, though both are shown in the current year" {
+test "January's mail doesn't get December's delivery" {
   log = merged(each<List<Str>>([december, january], [january, december]), next_january)
   expect listed(log) == [
     "? unknown    joe@town.example → ann@home.example",
     "  0 of 1     2028-01-04 09:00:00  (no subject)",
     "✓ delivered  may@aunt.example → ann@home.example",
-    "  1 of 1     2028-12-30 09:00:00  (no subject)",
+    "  1 of 1     2027-12-30 09:00:00  (no subject)",
   ]
 }
 
