@@ -1,7 +1,8 @@
 # Notes
 
 ## Open questions about the spec
-None.
+- Someone who is sent on to two numbers can still be shown as delivered when one copy wasn't, if they have a status of their own under one of them. README.md's limits give both ways. That follows the ticket's words and rule 1, and is the answer that it gave before. Should each copy have to arrive?
+- A line that's cut short inside its reply goes unnoticed unless its relay is this machine, which is taken to mean `local`, `[127.0.0.1]` or `[::1]`, as it does for the filter. Should `none`, `virtual` and Dovecot's socket count too? The line keeps its own status, but the one that ran into it is lost.
 
 ## Rules that must always hold
 1. A message is shown as delivered only when every recipient's last attempt succeeded. Getting through the spam filter isn't delivery.
@@ -64,9 +65,9 @@ None.
 - An alias keeps its row if it's tried again after it was sent on, as when it's one of its own members. Once someone else takes its place, the lines that sent it there don't count toward the new number's `nrcpt`, though its own statuses do. Taking its own place doesn't replace it.
 - A member who is already a recipient keeps one row, with their own attempts before the ones that they inherit.
 - A line only takes someone's row away if it comes after the last line that sent them to its number, in the order of attempts that's given above. So someone who is sent back to a number that the message still holds keeps their row until a later line takes it, whether an earlier line has them as its `orig_to` or repeats theirs. Toward `nrcpt`, the earlier line still replaces them.
-- A `forwarded as` line is another copy's unless it's on the way, from number to number, to the one under which the place is taken. A pass through the spam filter is inherited whichever number it gave.
+- A `forwarded as` line is another copy's unless it's on the way, from number to number, to the one under which the place is taken. A pass through the spam filter isn't a forward, so it's inherited even if it gave another number.
 - Someone who keeps their row for a copy that was never tried has all the lines that sent them on. Whether it says that they left the queue goes by the last of those.
 - Someone who kept a copy has the outcome of their own last attempt under any number, which goes after any that they inherit with the forwarding line. So if a later number sends them on and keeps nothing, they're unknown, even once their place is taken.
 - If the filter's reply names several new numbers, the last counts.
-- In lines that run together, `NOQUEUE` counts as the second one's number. This machine is `relay=local`, `[127.0.0.1]` or `[::1]`, so `none`, `virtual` and a socket aren't. A quoted address begins `<"`, and has `@` or `>` after its closing quote.
+- In lines that run together, `NOQUEUE` counts as the second one's number. A quoted address begins `<"`, and has `@` or `>` after its closing quote.
 - A line that names a use as NEW is one of its lines. So a use that anyone was sent on to never expires, even if it has a rejection.
