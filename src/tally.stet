@@ -70,7 +70,7 @@ fn drop_spares(edit found: Message, lines: [Line], made: Copies, last_lines: Map
 fn last_tries(stays: [Stay], lines: [Line], made: Copies, steps: [Step]) -> Map<Address, LineId> {
   proved require made.is_true(lines, stays)
     and are_steps(lines, stays, steps)
-    and are_in_order(steps, true)
+    and are_in_order(steps, is_postfix: true)
   claim every address, line in result { evidence.is_last_under_number(lines, stays, address, line) }
 
   keepers = made.keepers()
