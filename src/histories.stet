@@ -92,6 +92,7 @@ pub fn assemble(lines: [Line]) -> List<Message> {
   spec outlines = messages
   prove every found in outlines { tally.is_ready(lines, found) }
   for at, edit found in messages {
+    // Each message so far has kept its outline, and its recipients are true to its lines.
     invariant every id in 0..at { is_filled_in(lines, outlines[id], messages[id]) }
 
     tally.fill_in(edit found, lines)

@@ -80,6 +80,8 @@ pub fn find(lines: [Line]) -> List<Use> {
     // The uses are true to the lines so far.
     invariant lists_each_line(lines, uses.all, id)
     invariant has_true_stays(lines, uses, id)
+
+    // So a use's standing can stand in for its lines, to say whether its number has expired.
     invariant every use in uses.all { has_true_standing(lines, use) }
 
     spec before = uses

@@ -328,12 +328,6 @@ proof fn delivery_is_logged(lines: [Line], found: Message) {
       evidence.ends_in(lines, found, address, :delivered)
     }
   }
-
-  prove if evidence.addressed_to(lines, found) is some(addresses) {
-    every address in addresses {
-      evidence.is_addressed(lines, evidence.first_line(found), found.stays[0].number, address)
-    }
-  }
 }
 
 proof fn failure_is_logged(lines: [Line], found: Message) {

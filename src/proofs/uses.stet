@@ -105,9 +105,6 @@ proof fn standings_are_kept_true(
   require line < lines.size and files_line(before, after, line, lines[line].entry, own, named)
   require every use in before { has_true_standing(lines, use) }
   claim every use in after { has_true_standing(lines, use) }
-
-  prove has_true_standing(lines, after[own])
-  prove if named >= 0 { has_true_standing(lines, after[named]) }
 }
 
 // Each stay is one use of its number, and the numbers are as the lines before `done` leave them.
@@ -239,12 +236,6 @@ proof fn roots_are_kept(before: [Use], after: [Use]) {
   require before.size <= after.size and are_tied_backward(before)
   require every id, use in before { use.tie is none or after[id].tie == use.tie }
   claim every id in 0..before.size {
-    0 <= root(before, id) <= id
-      and root(after, id) == root(after, root(before, id))
-      and root(before, root(before, id)) == root(before, id)
-  }
-
-  prove every id in 0..before.size {
     0 <= root(before, id) <= id
       and root(after, id) == root(after, root(before, id))
       and root(before, root(before, id)) == root(before, id)
