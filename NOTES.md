@@ -1,28 +1,18 @@
 # Notes
 
-## Open questions about the spec
-- Someone who is sent on to two numbers can still be shown as delivered when one copy wasn't, if they have a status of their own under one of them. README.md's limits give both ways. That follows the ticket's words and rule 1, and is the answer that it gave before. Should each copy have to arrive?
-- A line that's cut short inside its reply goes unnoticed unless its relay is this machine, which is taken to mean `local`, `[127.0.0.1]` or `[::1]`, as it does for the filter. Should `none`, `virtual` and Dovecot's socket count too? The line keeps its own status, but the one that ran into it is lost.
-
 ## Rules that must always hold
-1. A message is shown as delivered only when every recipient's last attempt succeeded. Getting through the spam filter isn't delivery.
-2. When the logs end before an outcome, I'm told that it's unknown, and not given a guess.
-3. A queue number that's reused after a message has left starts a new history, and never changes the old one.
-4. A link takes me to the renumbered message or the bounce notice that it's about, and never to a stranger with the same number.
-5. No log line disappears. Each is in a history or among the other lines, or I'm told that it couldn't be read.
-6. A filter shows all the messages that match it, and no others.
-7. Looking at my logs never changes them.
-8. I'm told that a message failed only when a line in its history says so: `failed` or `blocked`, or in Postfix's words, that it bounced, expired, was discarded or bounced by the filter or was rejected with a code that begins with 5.
-9. A copy of a log never makes a line count twice, or go missing.
-10. A number that's reused after a notice has left never changes that notice.
-11. A Postfix message is never shown as delivered while the logs count a recipient that they don't name.
-12. No words in another server's reply change an outcome, make a link or make a line unreadable.
-13. A rejection gives the same history, whether its fields have commas or only spaces between them.
-14. A recipient only loses their row to someone who is logged under the number that they were sent on to.
-15. Whichever way a line's time is written, the rest of the line is read the same.
-16. Logs whose times all have a year give the same answers on any day that I open them.
-17. Someone who kept a copy of a forwarded message never loses their row, and nobody else inherits that copy's delivery or bounce.
-18. A traditional time is shown in the year that it's ordered in.
+1. A message is shown as delivered only when every recipient's last attempt succeeded, and never while the logs count a recipient that they don't name. Getting through the spam filter isn't delivery.
+2. I'm told that a message failed only when a line in its history says so: `failed` or `blocked`, or in Postfix's words, that it bounced, expired, was discarded or bounced by the filter or was rejected with a code that begins with 5.
+3. When the logs end before an outcome, I'm told that it's unknown, and not given a guess.
+4. A queue number that's reused after a message or a bounce notice has left starts a new history, and never changes the old one.
+5. A link takes me to the renumbered message or the bounce notice that it's about, and never to a stranger with the same number.
+6. A recipient only loses their row to someone who is logged under the number that they were sent on to. Someone who kept a copy of a forwarded message never loses theirs, and nobody else inherits that copy's delivery or bounce.
+7. No log line disappears. Each is in a history or among the other lines, or I'm told that it couldn't be read. A copy of a log never makes a line count twice, or go missing.
+8. No words in another server's reply change an outcome, make a link or make a line unreadable.
+9. A line says the same thing whichever way its time is written, and whether a rejection's fields have commas or only spaces between them.
+10. A traditional time is shown in the year that it's ordered in. Logs whose times all have a year give the same answers on any day that I open them.
+11. A filter shows all the messages that match it, and no others.
+12. Looking at my logs never changes them.
 
 ## Other rules
 - Two layouts are read, the program's own and Postfix's, and README.md gives both. A server that writes another needs its logs converted first.
