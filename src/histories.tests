@@ -1,23 +1,9 @@
+import ./assembled { attempts_in, fates, lines_of, messages_in, outcomes, postfix_messages }
 import ./entry { Address }
 import ./message { LineId, Outcome }
 import ./model { Step, Story }
 import ./postfix_model { Number, Person, Status }
 import ./samples { log_of, postfix_log }
-
-fn messages_in(lines: [Str]) -> List<Message> {
-  log = log_of(lines)
-  expect log.unreadable.is_empty()
-  assemble(log.lines)
-}
-
-fn outcomes(messages: [Message]) -> List<Outcome> { messages.map(each_one => each_one.outcome()) }
-
-fn fates(found: Message) -> List<message.Fate> {
-  found.recipients.map((_, recipient) => found.fate(recipient))
-}
-
-// The lines of each of a message's stays.
-fn lines_of(found: Message) -> List<List<LineId>> { found.stays.map(stay => stay.lines) }
 
 test "interleaved lines are joined by queue number" {
   messages = messages_in([
@@ -171,12 +157,6 @@ test "a delivery counts when its line repeats a field that the layout doesn't ha
   expect outcomes(assemble(log.lines)) == [:delivered]
 }
 
-fn postfix_messages(short: Str) -> List<Message> {
-  log = postfix_log(short)
-  expect log.unreadable.is_empty()
-  assemble(log.lines)
-}
-
 test "Postfix's lines are joined by number, from an arrival to a removal" {
   messages = postfix_messages("""
     09:00:00 smtpd A1: client=mx[192.0.2.7]
@@ -301,11 +281,6 @@ test "a recipient's attempts under a new number follow their own line, however l
     09:10:00 smtp A1: {passed("bob", "B2")}
     """)
   expect messages is [only] and fates(only) == [:waiting, :delivered]
-}
-
-// Each recipient, with the lines of their attempts.
-fn attempts_in(found: Message) -> List<(Text, List<LineId>)> {
-  found.recipients.map((address, one) => ("{address}", one.attempts.map(attempt => attempt.line)))
 }
 
 test "members inherit an alias's attempts once, even if they're tried before it's logged" {

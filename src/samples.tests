@@ -23,6 +23,11 @@ pub fn postfix_log(short: Str) -> Logs {
   logs.read_file("mail.log", full.join(""), today)
 }
 
+// Makes 0.log, 1.log and so on from these texts, and merges them.
+pub fn merged(texts: [Str], now: Moment = today) -> Logs {
+  logs.merge(List.filled_by(texts.size, index => logs.read_file("{index}.log", texts[index], now)))
+}
+
 const example_bytes: [u8] = embed "../examples/mail.log"
 
 pub fn example() -> Logs { logs.read_file("mail.log", example_bytes, today) }

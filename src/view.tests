@@ -1,49 +1,11 @@
-// A Session runs the view with no terminal.
-import unicode
-import extra/tui { Frame }
 import ./logs { Logs }
 import ./model { Step }
 import ./postfix_model
-import ./samples { example, january_8, log_of, postfix_example, postfix_log, today }
-
-const down = "\x1b[B"
-const escape = "\x1b"
-
-fn render(edit session: ui.Session, edit app: App) -> Frame {
-  session.render((edit provider) => with ui.View = edit provider { show(edit app) })
-}
-
-// Types each group of keys in turn, and returns the screen.
-fn frame_after(take log: Logs, groups: [Str], size: (Size, Size) = (80, 24)) -> Frame {
-  var app = App(log), session = ui.Session.new(size)
-  for keys in groups { session.send_keys(keys) }
-  render(edit session, edit app)
-}
-
-// The rows that aren't blank or rules.
-fn rows_after(take log: Logs, groups: [Str], size: (Size, Size) = (80, 24)) -> List<Text> {
-  screen = frame_after(log, groups, size).text()
-  screen.lines()
-    .filter(row => not row.is_blank() and not row.starts_with("─"))
-    .map(row => Text(row.trim_end()))
-}
-
-fn selection_after(take log: Logs, groups: [Str]) -> Text {
-  ui.highlighted_text(frame_after(log, groups))
-}
-
-// Presses Down this many times, and returns each different row that was on the screen on the way.
-// The last column is left out, since it has the scroll bar.
-fn rows_while_scrolling(take log: Logs, keys: Str, presses: Int) -> Set<Text> {
-  var app = App(log), session = ui.Session.new((80, 24)), seen = Set<Text>()
-  session.send_keys(keys)
-  for _ in 0..=presses {
-    screen = render(edit session, edit app).text()
-    for row in screen.lines() { seen.add(unicode.first_graphemes(row, 79).trim()) }
-    session.send_keys(down)
-  }
-
-  seen
+import ./samples { example, january_8, log_of, merged, postfix_example, postfix_log, today }
+import ./screens {
+  down, escape, frame_after, listed, one_unnamed, open_photos, opened, overlap_words,
+  recipient_rows, render, rows_after, rows_at_width, rows_while_scrolling, selection_after, verdict,
+  without_replies,
 }
 
 test "the list has each message once, newest first, with its outcome" {
@@ -148,9 +110,6 @@ test "a message stays selected when the filter changes" {
   expect selection_after(example(), ["o", down, escape]).contains("may@aunt.example → ann")
 }
 
-// These keys open Aunt May's photos, which bounced for Grandpa.
-const open_photos = "/grandpa\r\r"
-
 test "an opened message shows each recipient's attempts" {
   expect rows_after(example(), [open_photos]).join("\n").starts_with("""
     ✗ failed     Photos from the lake
@@ -172,12 +131,6 @@ test "an opened message shows each recipient's attempts" {
     → Queued as 4F2A1  3 lines, left the queue
     → Renumbered by the spam filter as 7B3C9  7 lines, left the queue
     """)
-}
-
-// The same, without the scroll bar.
-fn rows_at_width(take log: Logs, keys: Str, columns: Size) -> List<Text> {
-  rows_after(log, [keys], (columns, 30))
-    .map(row => Text(unicode.first_graphemes(row, columns - 1).trim_end()))
 }
 
 test "at 40 columns, an attempt's text is on the rows under its time and queue number" {
@@ -630,8 +583,6 @@ test "scrolling reaches every one of the other lines" {
   for number in 1..=50 { expect seen.has("mail.log:{number}") }
 }
 
-const overlap_words = "The times in these logs overlap, so lines may be in the wrong history."
-
 const deferred_for_may = """
   2027-01-04T09:00:00Z A received from=may@aunt.example to=ann@home.example subject=May
   2027-01-04T09:00:01Z A deferred to=ann@home.example
@@ -644,10 +595,6 @@ const started_in_1970 = """
   2027-01-04T10:00:00Z A delivered to=ann@home.example
   2027-01-04T10:00:01Z A removed
   """
-
-fn merged(texts: [Str], now: Moment = today) -> Logs {
-  logs.merge(List.filled_by(texts.size, index => logs.read_file("{index}.log", texts[index], now)))
-}
 
 test "logs that overlap are warned of below the list and every history" {
   log = merged(each([deferred_for_may, started_in_1970], [started_in_1970, deferred_for_may]))
@@ -684,20 +631,6 @@ test "both warnings are shown together" {
   expect rows[rows.size - 3..rows.size - 1]
     == [overlap_words, "1 line couldn't be read, so a history may be incomplete."]
 }
-
-// The two rows of each message in the list.
-fn listed(take log: Logs, keys: Str = "") -> List<Text> {
-  rows = rows_after(log, [keys], (120, 40))
-  copy rows[2..rows.size - 1]
-}
-
-// The rows of the page that these keys open, without the help.
-fn opened(take log: Logs, keys: Str = "\r") -> List<Text> {
-  rows = rows_after(log, [keys], (160, 40))
-  copy rows[..rows.size - 1]
-}
-
-const one_unnamed = "? unknown    1 more, not named in these logs"
 
 const other_servers = """
   09:00:00 pickup A1: uid=1000 from=<ann>
@@ -814,9 +747,6 @@ test "each refused message's log lines can be opened" {
   rows = opened(postfix_log(refusals), "{down.repeat(row)}\r{down}\r")
   expect rows.filter(text => text.starts_with("mail.log")) == numbers.map(n => "mail.log:{n}")
 }
-
-// Leaves out the replies, which are indented furthest.
-fn without_replies(rows: [Text]) -> List<Text> { rows.filter(row => not row.starts_with("     ")) }
 
 test "a Postfix message goes through the filter and bounces, however its log is split" {
   lines = postfix_example.utf8_lossy().lines().map(line => Text(line))
@@ -987,17 +917,6 @@ test "mail that postscreen turns away is listed, and found by its sender" {
   expect refused[2] == "✗ failed     ann@home.example  this server refused it"
   expect refused[4].ends_with("blocked using list.example")
   expect opened(log, "x").filter(row => row.starts_with("mail.log")) == ["mail.log:3"]
-}
-
-// The outcome and the count of the only message in this log.
-fn verdict(short: Str) -> Text {
-  [top, below] = listed(postfix_log(short)) else panic("there's one message")
-  "{top.words().list()[1]}, {below.words().list()[..3].join(" ")}"
-}
-
-// The recipients and attempts on the first message's page.
-fn recipient_rows(short: Str) -> List<Text> {
-  without_replies(opened(postfix_log(short)))[2..].filter(row => not row.starts_with("→"))
 }
 
 const nightly_report = """
