@@ -4,6 +4,7 @@ import ./message { LineId, Outcome }
 import ./model { Step, Story }
 import ./postfix_model { Number, Person, Status }
 import ./samples { log_of, postfix_log }
+import ./statuses { forwarded, passed }
 
 test "interleaved lines are joined by queue number" {
   messages = messages_in([
@@ -194,10 +195,6 @@ test "a message that's turned away leaves the number NOQUEUE to the program's ow
   expect outcomes(assemble(log.lines)) == [:delivered, :failed]
 }
 
-fn passed(to: Str, number: Str) -> Text {
-  "to=<{to}>, relay=localhost[::1]:10024, status=sent (250 Ok: queued as {number})"
-}
-
 test "a number only expires if its use has a rejection, and no count or other attempt" {
   rejection = "B2: reject: RCPT from mx[::2]: 550 No; from=<may>{each("", " to=<bob>")}"
   (second, third, is_joined) = each<(Text, Text, Bool)>(
@@ -320,10 +317,6 @@ test "a member isn't sent on just by inheriting, so nobody takes their place" {
     09:00:01 smtp B2: to=<ann>, orig_to=<leo>, relay=mx, status=sent (250 ok)
     """)
   expect attempts_in(messages[0]) == [("leo", [0, 1]), ("ann", [2])]
-}
-
-fn forwarded(to: Str, orig_to: Str, number: Str) -> Text {
-  "to=<{to}>, orig_to=<{orig_to}>, relay=local, status=sent (forwarded as {number})"
 }
 
 test "an orig_to that was itself sent on is replaced, and not someone who was forwarded with it" {

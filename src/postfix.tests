@@ -1,5 +1,6 @@
 import ./postfix_model { Step }
 import ./samples { today }
+import ./statuses { up_to_reply }
 
 const noon = "2027-01-05T12:00:00Z"
 
@@ -291,18 +292,13 @@ table Relay | name: Str                    | is_this_machine: Bool {
   unreached | "none"                       | false
 }
 
-fn up_to_reply(to: Str, orig_to: Str?, relay: Relay) -> Text {
-  original = if orig_to is some(address) { "orig_to=<{address}>, " } else { "" }
-  "to=<{to}>, {original}relay={relay.name}, dsn=2.0.0, status=sent ("
-}
-
 test "a status that another line runs into is unreadable, wherever Postfix's own words were cut" (
   to: Mailbox,
   orig_to: Mailbox?,
   relay: Relay,
   next: Step,
 ) {
-  start = up_to_reply(to.written, orig_to?.written, relay)
+  start = up_to_reply(to.written, orig_to?.written, relay.name)
   own_words = start[..start.size - 1]
     + if relay.is_this_machine { `(sent to "a b" (ok))` } else { "" }
   text = each(next.text(), "B2: {start}250 ok)")
@@ -323,13 +319,14 @@ test "no words in another server's reply make a line unreadable, even if it's cu
   baits: List<Bait>,
 ) {
   to = each("ann", `"a, status=b (, relay=local"@far`, "a, relay=local,@far")
-  start = up_to_reply(to, each(none, some(to)), each(Relay.far, :unreached))
+  start = up_to_reply(to, each(none, some(to)), each(Relay.far, :unreached).name)
   expect not is_unreadable("A1: {start}{baits.map(bait => bait.text).join("")}{second_start}ok")
 }
 
 test "nor do any in a quoted address" (relay: Relay) {
   odd = `"\" ` + second_start + each(`"@far`, `"`)
-  expect event_after_number("{up_to_reply(odd, odd, relay)}250 <{odd}> Saved)") is :attempt(attempt)
+  expect event_after_number("{up_to_reply(odd, odd, relay.name)}250 <{odd}> Saved)")
+      is :attempt(attempt)
     and attempt.recipients == [Address(odd)]
     and attempt.answer is :delivered
 }
@@ -344,6 +341,6 @@ test "a second line is known by one of Postfix's programs and a number" {
     ("mx postfix/smtpd[9] C3: x)", false),
     ("mx not-postfix[9]: C3: x)", false),
   )
-  expect is_unreadable("A1: {up_to_reply("ann", none, :local)}{words}") == is_second
+  expect is_unreadable("A1: {up_to_reply("ann", none, "local")}{words}") == is_second
   expect not is_unreadable("A1: {each("message-id=<", "from=<may>, si", "")}{words}")
 }

@@ -3,6 +3,7 @@
 import ./histories
 import ./postfix_model { Person }
 import ./samples { postfix_log }
+import ./statuses { Response, forwarded_as, queued_as, status_line }
 
 type Forwards = Int where 0 <= it <= 2
 type People = Set<Person> where not it.is_empty()
@@ -13,7 +14,7 @@ data Route { forwards: Forwards, people: People }
 type Routes = List<Route> where 1 <= it.size <= 4
 
 // One line with a status.
-data Handling { number: Text, to: Text, orig_to: Text?, status: Text }
+data Handling { number: Text, to: Text, orig_to: Text?, response: Response }
 
 // Postfix repeats the address that the sender wrote as the orig_to, however often it's forwarded.
 fn handlings(routes: Routes) -> List<Handling> {
@@ -23,14 +24,13 @@ fn handlings(routes: Routes) -> List<Handling> {
     var number = "A1"
     for hop in 0..route.forwards {
       next = "F{at}x{hop}"
-      status = "relay=local, status=sent (forwarded as {next})"
-      all.push(Handling { number, to: "inner{at}x{hop}", orig_to, status })
+      all.push(Handling { number, to: "inner{at}x{hop}", orig_to, response: forwarded_as(next) })
       number = next
     }
 
     for person in route.people {
-      status = "relay=local, status=sent (delivered to mailbox)"
-      all.push(Handling { number, to: person.name, orig_to, status })
+      response = Response { relay: "local", reply: "delivered to mailbox" }
+      all.push(Handling { number, to: person.name, orig_to, response })
     }
   }
 
@@ -42,9 +42,9 @@ type SpamFilter = absent | keeps_orig_to | drops_orig_to
 // Has the message pass the filter, with its aliases expanded, before the rest happens to it.
 fn behind(filter: SpamFilter, take all: List<Handling>) -> List<Handling> {
   if filter is :absent { return all }
-  status = "relay=localhost[::1]:10024, status=sent (250 Ok: queued as A1)"
+  response = queued_as("A1")
   passes =
-    all.filter(one => one.number == "A1").map(one => Handling { ..one, number: "A0", status })
+    all.filter(one => one.number == "A1").map(one => Handling { ..one, number: "A0", response })
   if filter is :drops_orig_to {
     // What came out of the filter is then the original address.
     for edit one in all {
@@ -64,9 +64,8 @@ fn messages_after(all: [Handling], lost: Size? = none) -> List<Message> {
   })
 
   for at, one in all {
-    original = if one.orig_to is some(address) { "orig_to=<{address}>, " } else { "" }
     if at != lost {
-      texts.push("{one.number}: to=<{one.to}>, {original}{one.status}")
+      texts.push("{one.number}: {status_line(one.to, one.orig_to, one.response)}")
     }
   }
 
@@ -89,9 +88,9 @@ test "that mail is unknown if any one of its statuses isn't logged" (routes: Rou
   expect messages_after(all, lost: pick % all.size)[0].outcome() == :unknown
 }
 
-table Ending | status: Str {
-  delivered  | "relay=mx, status=sent (250 ok)"
-  bounced    | "relay=mx, status=bounced (550 no)"
+table Ending | response: Response {
+  delivered  | Response { relay: "mx" }
+  bounced    | Response { relay: "mx", word: "bounced", reply: "550 no" }
 }
 
 // One of the copies that Ann's mail is forwarded as, each to someone different. It may be forwarded
@@ -100,13 +99,13 @@ data Branch { forwards: Forwards, ending: Ending?, is_slow: Bool }
 
 type Branches = List<Branch> where 1 <= it.size <= 4
 
-fn for_ann(number: Str, status: Str) -> Handling {
-  Handling { number, to: "ann", orig_to: none, status }
+fn for_ann(number: Str, response: Response) -> Handling {
+  Handling { number, to: "ann", orig_to: none, response }
 }
 
 fn arrival(is_filtered: Bool) -> List<Handling> {
   if not is_filtered { return [] }
-  [for_ann("A0", "relay=localhost[::1]:10024, status=sent (250 Ok: queued as A1)")]
+  [for_ann("A0", queued_as("A1"))]
 }
 
 // Returns all that happens to the copy at this position.
@@ -114,12 +113,12 @@ fn Branch.handlings(self, at: Size) -> List<Handling> {
   var all = List<Handling>(), number = "A1"
   for hop in 0..=@forwards {
     next = "F{at}x{hop}"
-    all.push(for_ann(number, "relay=local, status=sent (forwarded as {next})"))
+    all.push(for_ann(number, forwarded_as(next)))
     number = next
   }
 
   if @ending is some(ending) {
-    all.push(Handling { number, to: "member{at}", orig_to: "ann", status: ending.status })
+    all.push(Handling { number, to: "member{at}", orig_to: "ann", response: ending.response })
   }
 
   all
@@ -166,7 +165,8 @@ test "a copy that's kept is shown apart from those that are forwarded, whenever 
   ending: Ending,
   pick: Size,
 ) {
-  own = [for_ann("A1", "relay=local, status=deferred (locked)"), for_ann("A1", ending.status)]
+  locked = Response { relay: "local", word: "deferred", reply: "locked" }
+  own = [for_ann("A1", locked), for_ann("A1", ending.response)]
   var rest = branching(branches)
   rest.insert(pick % (rest.size + 1), own[1])
   all = arrival(is_filtered) + [own[0]] + rest
