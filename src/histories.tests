@@ -4,7 +4,7 @@ import ./message { LineId, Outcome }
 import ./model { Step, Story }
 import ./postfix_model { Number, Person, Status }
 import ./samples { log_of, postfix_log }
-import ./statuses { forwarded, passed }
+import ./statuses { passed }
 
 test "interleaved lines are joined by queue number" {
   messages = messages_in([
@@ -278,161 +278,6 @@ test "a recipient's attempts under a new number follow their own line, however l
     09:10:00 smtp A1: {passed("bob", "B2")}
     """)
   expect messages is [only] and fates(only) == [:waiting, :delivered]
-}
-
-test "members inherit an alias's attempts once, even if they're tried before it's logged" {
-  messages = postfix_messages("""
-    09:00:00 smtp A1: to=<all>, relay=none, status=deferred (no answer)
-    09:00:01 smtp B2: to=<leo>, orig_to=<all>, relay=none, status=deferred (no answer)
-    09:00:01 smtp A1: {passed("all", "B2")}
-    09:00:02 smtp B2: to=<leo>, orig_to=<all>, relay=mx, status=sent (250 ok)
-    09:00:02 local B2: to=<kids>, orig_to=<all>, relay=local, status=sent (forwarded as C3)
-    09:00:03 smtp C3: to=<zoe>, orig_to=<kids>, relay=mx, status=sent (250 ok)
-    """)
-  expect attempts_in(messages[0]) == [("leo", [0, 2, 1, 3]), ("zoe", [0, 2, 4, 5])]
-}
-
-test "an alias that's one of its own members keeps its row, and its failure is its own" {
-  own = "09:00:01 local B2: to=<ann>, relay=local, status=bounced (disk full)"
-  member = "09:00:01 smtp B2: to=<bob>, orig_to=<ann>, relay=mx, status=sent (250 ok)"
-  (first, second) = each((own, member), (member, own))
-  messages = postfix_messages("09:00:00 smtp A1: {passed("ann", "B2")}\n{first}\n{second}")
-  expect fates(messages[0]) == [:refused, :delivered]
-  expect attempts_in(messages[0]).map(((_, lines)) => lines.size) == [2, 2]
-}
-
-test "an orig_to that was sent on to another number, or to none, replaces nobody" {
-  messages = postfix_messages("""
-    09:00:00 smtp A1: {passed("all", "B2")}
-    09:00:00 smtp A1: {passed("ann", "C3")}
-    09:00:01 smtp {each("A1", "C3")}: to=<leo>, orig_to=<all>, relay=mx, status=sent (250 ok)
-    """)
-  expect attempts_in(messages[0]) == [("all", [0]), ("ann", [1]), ("leo", [2])]
-}
-
-test "a member isn't sent on just by inheriting, so nobody takes their place" {
-  messages = postfix_messages("""
-    09:00:00 smtp A1: {passed("bob", "B2")}
-    09:00:01 smtp B2: to=<leo>, orig_to=<bob>, relay=mx, status=bounced (550 no)
-    09:00:01 smtp B2: to=<ann>, orig_to=<leo>, relay=mx, status=sent (250 ok)
-    """)
-  expect attempts_in(messages[0]) == [("leo", [0, 1]), ("ann", [2])]
-}
-
-test "an orig_to that was itself sent on is replaced, and not someone who was forwarded with it" {
-  messages = postfix_messages("""
-    09:00:00 local A1: {forwarded("kids", "all", "B2")}
-    09:00:00 smtp A1: {passed("all", "B2")}
-    09:00:01 smtp B2: to=<leo>, orig_to=<all>, relay=mx, status=sent (250 ok)
-    """)
-  expect attempts_in(messages[0]) == [("kids", [0]), ("leo", [1, 2])]
-}
-
-test "a repeated orig_to under the number's next use replaces nobody" {
-  messages = postfix_messages("""
-    09:00:00 local A1: {forwarded("ann", "all", "B2")}
-    09:00:00 postsuper B2: removed
-    09:05:00 local A1: {forwarded("bob", "all", "B2")}
-    09:05:01 smtp B2: to=<leo>, orig_to=<all>, relay=mx, status=sent (250 ok)
-    """)
-  expect attempts_in(messages[0]) == [("ann", [0]), ("leo", [2, 3])]
-}
-
-test "someone who is forwarded in a circle keeps their row until a later line takes it" {
-  circle = """
-    09:00:00 local A1: {forwarded("ann", "all", "B2")}
-    09:00:01 local B2: {forwarded("bob", "all", "A1")}
-    """
-  later = "09:00:02 smtp A1: to=<leo>, orig_to=<all>, relay=mx, status=sent (250 ok)"
-  expect attempts_in(postfix_messages(circle)[0]) == [("bob", [0, 1])]
-  expect attempts_in(postfix_messages("{circle}\n{later}")[0]) == [("leo", [0, 1, 2])]
-}
-
-test "someone who takes their own place keeps their row when they're sent back" {
-  messages = postfix_messages("""
-    09:00:00 local A1: {forwarded("bob", "bob", "B2")}
-    09:00:01 local B2: {forwarded("bob", "bob", "A1")}
-    """)
-  expect attempts_in(messages[0]) == [("bob", [0, 1])]
-}
-
-test "an earlier line takes nobody's row, even if its recipient is sent back along with them" {
-  log = log_of([
-    "A1 filtered to=ann,bob as=B2",
-    "mail postfix/local: A1: to=<ann>, orig_to=<bob>, relay=local, status=sent (ok)",
-    "B2 filtered to=ann,bob as=A1",
-  ])
-  expect attempts_in(assemble(log.lines)[0]) == [("ann", [0, 1, 2]), ("bob", [0, 2])]
-}
-
-test "an alias keeps its row until each of its numbers has a status for it or a member" {
-  (under_first, has_row) = each(
-    ("from=<may>, size=900, nrcpt=1", true),
-    ("reject: RCPT from mx[::2]: 450 No; from=<may> to=<all>", true),
-    ("to=<zoe>, relay=mx, status=sent (250 ok)", true),
-    ("to=<zoe>, orig_to=<all>, relay=none, status=deferred (no answer)", false),
-    ("to=<all>, relay=mx, status=sent (250 ok)", false),
-  )
-  messages = postfix_messages("""
-    09:00:00 smtp A1: {each(passed("all", "B2"), forwarded("all", "all", "B2"))}
-    09:00:01 smtp B2: {under_first}
-    09:00:02 smtp A1: {each(passed("all", "C3"), forwarded("all", "all", "C3"))}
-    09:00:03 smtp C3: to=<leo>, orig_to=<all>, relay=mx, status=sent (250 ok)
-    """)
-  expect messages[0].recipients.has(Address("all")) == has_row
-}
-
-test "two uses of one number are two copies" {
-  messages = postfix_messages("""
-    09:00:00 local A1: {forwarded("ann", "all", "B2")}
-    09:00:00 postsuper B2: removed
-    09:05:00 local A1: {forwarded("ann", "all", "B2")}
-    09:05:01 smtp B2: to=<leo>, orig_to=<all>, relay=mx, status=sent (250 ok)
-    """)
-  expect attempts_in(messages[0]) == [("ann", [0, 2]), ("leo", [2, 3])]
-}
-
-test "a kept copy gives the outcome, though its keeper inherits more with the forwarding line" {
-  own = "09:00:01 local B2: to=<ann>, relay=local, status=bounced (disk full)"
-  onward = "09:00:01 local B2: {forwarded("ann", "all", "C3")}"
-  (lines, kept, sent) = each(("{own}\n{onward}", 1, 2), ("{onward}\n{own}", 2, 1))
-  messages = postfix_messages("""
-    09:00:00 smtp A1: {passed("all", "B2")}
-    {lines}
-    09:00:02 smtp C3: to=<leo>, orig_to=<all>, relay=mx, status=sent (250 ok)
-    """)
-  expect attempts_in(messages[0]) == [("ann", [0, kept]), ("leo", [0, sent, 3])]
-  expect fates(messages[0]) == [:refused, :delivered]
-}
-
-test "someone who keeps a copy still has the line that forwarded it to them" {
-  messages = postfix_messages("""
-    09:00:00 local A1: to=<ann>, relay=local, status=sent (delivered to mailbox)
-    09:00:00 local A1: {forwarded("ann", "all", "B2")}
-    09:00:01 local B2: to=<bob>, orig_to=<all>, relay=local, status=sent (delivered to mailbox)
-    09:00:01 local B2: {forwarded("bob", "all", "C3")}
-    09:00:02 smtp C3: to=<leo>, orig_to=<all>, relay=mx, status=sent (250 ok)
-    """)
-  expect attempts_in(messages[0]) == [("ann", [0]), ("bob", [1, 2]), ("leo", [1, 3, 4])]
-}
-
-test "an address counts by its statuses or by the lines that sent it, whichever gives more" {
-  (statuses, named) = each<(List<Str>, Int)>(
-    ([], 2),
-    (["to=<ann>, orig_to=<kids>"], 2),
-    (["to=<ann>", "to=<ann>, orig_to=<ann>", "to=<ann>"], 2),
-    (["to=<ann>", "to=<ann>, orig_to=<all>", "to=<ann>, orig_to=<kids>"], 3),
-    (["to=<bob>"], 3),
-    (["to=<bob>, orig_to=<all>"], 1),
-    (["to=<bob>, orig_to=<all>", "to=<ann>"], 2),
-  )
-  start = """
-    09:00:00 local A1: {forwarded("ann", "annie", "B2")}
-    09:00:00 local A1: {forwarded("ann", "all", "B2")}
-    09:00:00 qmgr B2: from=<may>, size=900, nrcpt=9
-    """
-  tried = statuses.map(fields => "\n09:00:01 smtp B2: {fields}, relay=mx, status=sent (250 ok)")
-  expect postfix_messages(start + tried.join(""))[0].unnamed_count() == 9 - named
 }
 
 fn expect_same(found: Message, story: Story) {

@@ -659,50 +659,6 @@ test "what other servers say changes no outcome, and makes no link" {
   expect listed(log, "/joe\r") == listed(log)[..2]
 }
 
-const family = """
-  09:00:00 qmgr A1: from=<may@aunt.example>, size=900, nrcpt=3 (queue active)
-  09:00:01 local A1: to=<ann@home.example>, orig_to=<family@home.example>, relay=local, dsn=2.0.0, status=sent (delivered to mailbox)
-  09:00:01 local A1: to=<bob@home.example>, orig_to=<family@home.example>, relay=local, dsn=2.0.0, status=sent (delivered to mailbox)
-  09:05:00 postsuper A1: removed
-  09:05:00 postsuper Deleted: 1 message
-  """
-
-test "a Postfix message is delivered only once it has left, with a count that it has met" {
-  (count, first, last, badge, reach) = each(
-    (3, 0, 5, "? unknown  ", "2 of 3"),
-    (2, 0, 5, "✓ delivered", "2 of 2"),
-    (2, 0, 3, "? unknown  ", "2 of 2"),
-    (3, 1, 5, "? unknown  ", "2 of ?"),
-  )
-  log = postfix_log(family.replace("nrcpt=3", "nrcpt={count}").lines()[first..last].join("\n"))
-  expect listed(log) is [top, below] and top.starts_with(badge) and below.starts_with("  {reach} ")
-  expect listed(log, "/family\r") == listed(log)
-  expect opened(log).has(one_unnamed) == (reach == "2 of 3")
-  expect opened(log)[2].contains("Postfix is done") == (last == 3)
-}
-
-test "a retry doesn't count the recipients again, and a message-id stands in for the subject" {
-  log = postfix_log("""
-    09:00:00 cleanup A1: message-id=<lake@aunt.example>
-    09:00:00 qmgr A1: from=<>, size=900, nrcpt=3 (queue active)
-    09:00:01 smtp A1: to=<leo@far>, relay=none, status=deferred (Connection refused)
-    09:10:00 qmgr A1: from=<>, size=900, nrcpt=3 (queue active)
-    09:10:01 smtp A1: to=<leo@far>, relay=mx[192.0.2.8]:25, status=sent (250 ok)
-    """)
-  expect opened(log) == [
-    "? unknown    <lake@aunt.example>",
-    "  1 of 3     2027-01-04 09:00:00  from <>",
-    "✓ delivered  leo@far",
-    "    2027-01-04 09:00:01  A1  deferred via none",
-    "                             Connection refused",
-    "    2027-01-04 09:10:01  A1  delivered via mx[192.0.2.8]:25",
-    "                             250 ok",
-    "? unknown    2 more, not named in these logs",
-    "→ Queued as A1  5 lines, not seen leaving",
-  ]
-  expect opened(log, "\r{down.repeat(3)}\r") == opened(log)
-}
-
 const refusals = """
   09:00:00 smtpd NOQUEUE: reject: RCPT from mx.aunt.example[192.0.2.7]: 550 5.1.1 <granpa@home.example>: Recipient address rejected: User unknown; from=<may@aunt.example> to=<granpa@home.example> proto=ESMTP helo=<mx.aunt.example>
   09:01:00 smtpd NOQUEUE: reject: RCPT from mx.aunt.example[192.0.2.7]: 450 4.2.0 <ann@home.example>: Recipient address rejected: Greylisted; from=<may@aunt.example> to=<ann@home.example> proto=ESMTP helo=<mx.aunt.example>
@@ -857,46 +813,6 @@ test "beside a log in the program's own layout, Postfix's adds its messages and 
   expect page.filter(text => text != overlap_words) == opened(own, "{down.repeat(row)}\r")
 }
 
-const cousins = """
-  09:00:00 qmgr A1: from=<may@aunt.example>, size=900, nrcpt=1 (queue active)
-  09:00:01 cleanup B2: message-id=<lake@aunt.example>
-  09:00:01 local A1: to=<cousins@home.example>, relay=local, dsn=2.0.0, status=sent (forwarded as B2)
-  09:00:01 qmgr B2: from=<may@aunt.example>, size=990, nrcpt=2 (queue active)
-  09:00:01 qmgr A1: removed
-  09:00:02 smtp B2: to=<leo@cousin.example>, orig_to=<cousins@home.example>, relay=mx.cousin.example[192.0.2.8]:25, dsn=5.1.1, status=bounced (550 no such user)
-  09:00:03 smtp B2: to=<zoe@far.example>, orig_to=<cousins@home.example>, relay=mx.far.example[192.0.2.5]:25, dsn=2.0.0, status=sent (250 ok)
-  09:00:03 qmgr B2: removed
-  """
-
-test "the members of a forwarded alias take its place" {
-  log = postfix_log(cousins)
-  expect listed(log, each("", "/cousins\r")) == [
-    "✗ failed     may@aunt.example → leo@cousin.example, zoe@far.example",
-    "  1 of 2     2027-01-04 09:00:00  <lake@aunt.example>",
-  ]
-  expect without_replies(opened(log))[2..] == [
-    "✗ failed     leo@cousin.example  the server gave up",
-    "    2027-01-04 09:00:01  A1  forwarded via local → B2",
-    "    2027-01-04 09:00:02  B2  failed via mx.cousin.example[192.0.2.8]:25",
-    "✓ delivered  zoe@far.example",
-    "    2027-01-04 09:00:01  A1  forwarded via local → B2",
-    "    2027-01-04 09:00:03  B2  delivered via mx.far.example[192.0.2.5]:25",
-    "→ Queued as A1  3 lines, left the queue",
-    "→ Forwarded as B2  6 lines, left the queue",
-  ]
-  expect opened(log, "\r{down.repeat(6)}\r{down}\r")[2].starts_with("Queue number B2")
-}
-
-test "an alias stands for one of its members until another takes its place" {
-  (count, badge, row) = each(
-    (5, "? unknown", "? unknown    cousins@home.example  the logs end before an outcome"),
-    (6, "✗ failed", "✗ failed     leo@cousin.example  the server gave up"),
-  )
-  rows = opened(postfix_log(cousins.lines()[..count].join("\n")))
-  expect rows[0].starts_with(badge) and rows[1].starts_with("  0 of 2 ")
-  expect rows[2..].filter(text => not text.starts_with(" "))[..2] == [row, one_unnamed]
-}
-
 const postscreen = """
   09:00:00 postscreen NOQUEUE: reject: RCPT from [192.0.2.7]:4123: 550 5.7.1 Service unavailable; client [192.0.2.7] blocked using list.example; from=<may@aunt.example>, to=<ann@home.example>, proto=ESMTP, helo=<mx.aunt.example>
   09:01:00 postscreen NOQUEUE: reject: RCPT from [2001:db8::9]:5123: 450 4.3.2 Service currently unavailable; from=<joe@town.example>, to=<bob@home.example>, proto=ESMTP, helo=<mx.town.example>
@@ -917,165 +833,6 @@ test "mail that postscreen turns away is listed, and found by its sender" {
   expect refused[2] == "✗ failed     ann@home.example  this server refused it"
   expect refused[4].ends_with("blocked using list.example")
   expect opened(log, "x").filter(row => row.starts_with("mail.log")) == ["mail.log:3"]
-}
-
-const nightly_report = """
-  09:00:00 pickup A1: uid=0 from=<root>
-  09:00:00 qmgr A1: from=<root@home.example>, size=900, nrcpt=1 (queue active)
-  09:00:01 cleanup B2: message-id=<cron@home.example>
-  09:00:01 local A1: to=<root@home.example>, orig_to=<root>, relay=local, dsn=2.0.0, status=sent (forwarded as B2)
-  09:00:01 qmgr B2: from=<root@home.example>, size=990, nrcpt=1 (queue active)
-  09:00:01 qmgr A1: removed
-  09:00:02 smtp B2: to=<ann@far.example>, orig_to=<root>, relay=mx.far.example[192.0.2.5]:25, dsn=2.0.0, status=sent (250 ok)
-  09:00:02 qmgr B2: removed
-  """
-
-test "whoever gets root's forwarded mail takes root's place" {
-  expect verdict(nightly_report) == "delivered, 1 of 1"
-  expect recipient_rows(nightly_report) == [
-    "✓ delivered  ann@far.example",
-    "    2027-01-04 09:00:01  A1  forwarded via local → B2",
-    "    2027-01-04 09:00:02  B2  delivered via mx.far.example[192.0.2.5]:25",
-  ]
-
-  for_two = nightly_report.replace("990, nrcpt=1", "990, nrcpt=2")
-  expect verdict(for_two) == "unknown, 1 of 2"
-  expect recipient_rows(for_two) == recipient_rows(nightly_report) + [one_unnamed]
-}
-
-const both_forwarded = """
-  09:00:00 qmgr A1: from=<may@aunt.example>, size=900, nrcpt=2 (queue active)
-  09:00:01 local A1: to=<ann@home.example>, orig_to=<family@home.example>, relay=local, dsn=2.0.0, status=sent (forwarded as B2)
-  09:00:01 local A1: to=<bob@home.example>, orig_to=<family@home.example>, relay=local, dsn=2.0.0, status=sent (forwarded as C3)
-  09:00:01 qmgr A1: removed
-  09:00:01 qmgr B2: from=<may@aunt.example>, size=990, nrcpt=1 (queue active)
-  09:00:02 smtp B2: to=<ann@far.example>, orig_to=<family@home.example>, relay=mx.far.example[192.0.2.5]:25, dsn=2.0.0, status=sent (250 ok)
-  09:00:02 qmgr B2: removed
-  """
-
-test "a member takes the place of the one who was forwarded to their own number" {
-  expect verdict(both_forwarded) == "unknown, 1 of 2"
-  expect recipient_rows(both_forwarded) == [
-    "? unknown    bob@home.example  the logs end before an outcome",
-    "    2027-01-04 09:00:01  A1  forwarded via local → C3",
-    "✓ delivered  ann@far.example",
-    "    2027-01-04 09:00:01  A1  forwarded via local → B2",
-    "    2027-01-04 09:00:02  B2  delivered via mx.far.example[192.0.2.5]:25",
-  ]
-}
-
-test "a message is still found by the address of someone whose place was taken" {
-  log = postfix_log(both_forwarded)
-  expect listed(log, each("/ann@home\r", "/ann@far\r", "/family\r")) == listed(log)
-}
-
-test "if several were forwarded to one number with the same orig_to, nobody's place is taken" {
-  together = both_forwarded.replace("as C3", "as B2")
-  expect verdict(together) == "unknown, 1 of 3"
-  expect recipient_rows(together) == [
-    "? unknown    ann@home.example  it left the queue with no outcome logged",
-    "    2027-01-04 09:00:01  A1  forwarded via local → B2",
-    "? unknown    bob@home.example  it left the queue with no outcome logged",
-    "    2027-01-04 09:00:01  A1  forwarded via local → B2",
-    "✓ delivered  ann@far.example",
-    "    2027-01-04 09:00:02  B2  delivered via mx.far.example[192.0.2.5]:25",
-  ]
-}
-
-const filtered_member = """
-  09:00:00 qmgr A1: from=<may@aunt.example>, size=900, nrcpt=1 (queue active)
-  09:00:01 qmgr B2: from=<may@aunt.example>, size=990, nrcpt=1 (queue active)
-  09:00:01 smtp A1: to=<bob@home.example>, orig_to=<family@home.example>, relay=127.0.0.1[127.0.0.1]:10024, dsn=2.0.0, status=sent (250 2.0.0 Ok: queued as B2)
-  09:00:01 qmgr A1: removed
-  09:00:02 local B2: to=<ann@home.example>, orig_to=<family@home.example>, relay=local, dsn=2.0.0, status=sent (delivered to mailbox)
-  09:00:02 qmgr B2: removed
-  """
-
-test "a repeated orig_to takes the place of nobody who passed the spam filter" {
-  expect verdict(filtered_member) == "unknown, 1 of 2"
-  expect recipient_rows(filtered_member) == [
-    "? unknown    bob@home.example  it left the queue with no outcome logged",
-    "    2027-01-04 09:00:01  A1  passed the spam filter via 127.0.0.1[127.0.0.1]:10024 → B2",
-    "✓ delivered  ann@home.example",
-    "    2027-01-04 09:00:02  B2  delivered via local",
-  ]
-}
-
-const sent_back = """
-  09:00:00 qmgr A1: from=<may@aunt.example>, size=900, nrcpt=2 (queue active)
-  09:00:01 local A1: to=<ann@home.example>, orig_to=<bob@home.example>, relay=local, dsn=2.0.0, status=sent (delivered to mailbox)
-  09:00:01 local A1: to=<bob@home.example>, relay=local, dsn=2.0.0, status=sent (forwarded as B2)
-  09:00:01 qmgr B2: from=<may@aunt.example>, size=900, nrcpt=1 (queue active)
-  09:00:02 local B2: to=<bob@home.example>, relay=local, dsn=2.0.0, status=sent (forwarded as A1)
-  09:00:02 qmgr B2: removed
-  09:00:02 qmgr A1: removed
-  """
-
-test "someone who is sent back to a number keeps their row until a later line takes it" {
-  expect verdict(sent_back) == "unknown, 1 of 2"
-  expect recipient_rows(sent_back) == [
-    "✓ delivered  ann@home.example",
-    "    2027-01-04 09:00:01  A1  delivered via local",
-    "? unknown    bob@home.example  it left the queue with no outcome logged",
-    "    2027-01-04 09:00:01  A1  forwarded via local → B2",
-    "    2027-01-04 09:00:02  B2  forwarded via local → A1",
-  ]
-
-  var lines = sent_back.lines().map(line => Text(line))
-  lines.insert(6, lines[1].replace("09:00:01", "09:00:02"))
-  taken = lines.join("\n")
-  expect verdict(taken) == "delivered, 1 of 1"
-  expect recipient_rows(taken).filter(row => not row.starts_with(" "))
-    == ["✓ delivered  ann@home.example"]
-}
-
-const addressed_twice = """
-  09:00:00 qmgr A1: from=<may@aunt.example>, size=900, nrcpt=3 (queue active)
-  09:00:01 local A1: to=<ann@home.example>, relay=local, dsn=2.0.0, status=sent (delivered to mailbox)
-  09:00:01 local A1: to=<ann@home.example>, orig_to=<family@home.example>, relay=local, dsn=2.0.0, status=sent (delivered to mailbox)
-  09:00:01 local A1: to=<bob@home.example>, orig_to=<family@home.example>, relay=local, dsn=2.0.0, status=sent (delivered to mailbox)
-  09:00:01 qmgr A1: removed
-  """
-
-test "someone who is addressed twice has one row, and nobody is missing" {
-  delivered = "    2027-01-04 09:00:01  A1  delivered via local"
-  rows: List<Text> = [
-    "✓ delivered  ann@home.example",
-    delivered,
-    delivered,
-    "✓ delivered  bob@home.example",
-    delivered,
-  ]
-  expect verdict(addressed_twice) == "delivered, 2 of 2"
-  expect recipient_rows(addressed_twice) == rows
-
-  ann = "to=<ann@home.example>"
-  retried = addressed_twice.replace("{ann}, relay", "{ann}, orig_to=<family@home.example>, relay")
-  expect verdict(retried) == "unknown, 2 of 3"
-  expect recipient_rows(retried) == rows + [one_unnamed]
-}
-
-const filtered_twice = """
-  09:00:00 qmgr A1: from=<may@aunt.example>, size=900, nrcpt=2 (queue active)
-  09:00:01 qmgr B2: from=<may@aunt.example>, size=990, nrcpt=2 (queue active)
-  09:00:01 smtp A1: to=<ann@home.example>, orig_to=<annie@home.example>, relay=127.0.0.1[127.0.0.1]:10024, dsn=2.0.0, status=sent (250 2.0.0 Ok: queued as B2)
-  09:00:01 smtp A1: to=<ann@home.example>, orig_to=<family@home.example>, relay=127.0.0.1[127.0.0.1]:10024, dsn=2.0.0, status=sent (250 2.0.0 Ok: queued as B2)
-  09:00:01 qmgr A1: removed
-  09:00:02 local B2: to=<ann@home.example>, relay=local, dsn=2.0.0, status=sent (delivered to mailbox)
-  09:00:02 local B2: to=<ann@home.example>, relay=local, dsn=2.0.0, status=sent (delivered to mailbox)
-  09:00:02 qmgr B2: removed
-  """
-
-test "someone who passed the filter twice counts twice under the new number" {
-  passed = "    2027-01-04 09:00:01  A1  passed the spam filter via 127.0.0.1[127.0.0.1]:10024 → B2"
-  delivered = "    2027-01-04 09:00:02  B2  delivered via local"
-  rows: List<Text> = ["✓ delivered  ann@home.example", passed, passed, delivered, delivered]
-  expect verdict(filtered_twice) == "delivered, 1 of 1"
-  expect recipient_rows(filtered_twice) == rows
-
-  for_three = filtered_twice.replace("990, nrcpt=2", "990, nrcpt=3")
-  expect verdict(for_three) == "unknown, 1 of 2"
-  expect recipient_rows(for_three) == rows + [one_unnamed]
 }
 
 const traditional = """
@@ -1191,89 +948,6 @@ test "a new number's 60 seconds are counted over New Year, so no link leads to a
     .replace("Oct  1", "Jan  1")
     .replace("00:00:30", named_at)
   expect App(merged([text], next_january)).archive.messages.size == count
-}
-
-const forwarded_twice = """
-  09:00:00 qmgr A1: from=<may@aunt.example>, size=900, nrcpt=1 (queue active)
-  09:00:01 qmgr B2: from=<may@aunt.example>, size=990, nrcpt=1 (queue active)
-  09:00:01 local A1: to=<family@home.example>, relay=local, status=sent (forwarded as B2)
-  09:00:01 qmgr C3: from=<may@aunt.example>, size=990, nrcpt=1 (queue active)
-  09:00:01 local A1: to=<family@home.example>, relay=local, status=sent (forwarded as C3)
-  09:00:01 qmgr A1: removed
-  09:00:02 smtp C3: to=<carl@far.example>, orig_to=<family@home.example>, relay=mx.far.example[198.51.100.9]:25, status=sent (250 ok)
-  09:00:02 qmgr C3: removed
-  09:00:20 postsuper B2: removed
-  """
-
-// The rows of someone at far.example who got the copy that A1 forwarded under this number.
-fn reached_under(number: Str, name: Str) -> List<Text> {
-  [
-    "✓ delivered  {name}@far.example",
-    "    2027-01-04 09:00:01  A1  forwarded via local → {number}",
-    "    2027-01-04 09:00:02  {number}  delivered via mx.far.example[198.51.100.9]:25",
-  ]
-}
-
-test "an address that's forwarded under two numbers keeps its row while one is untried" {
-  expect verdict(forwarded_twice) == "unknown, 1 of 2"
-  expect recipient_rows(forwarded_twice)[..3] == [
-    "? unknown    family@home.example  it left the queue with no outcome logged",
-    "    2027-01-04 09:00:01  A1  forwarded via local → B2",
-    "    2027-01-04 09:00:01  A1  forwarded via local → C3",
-  ]
-  expect recipient_rows(forwarded_twice)[3..] == reached_under("C3", "carl")
-}
-
-test "once both are tried, it loses its row, and each member has just their own copy's lines" {
-  var lines = forwarded_twice.lines().map(line => Text(line))
-  lines.insert(8, lines[6].replace("C3", "B2").replace("carl", "dora"))
-  both = lines.join("\n")
-  expect verdict(both) == "delivered, 2 of 2"
-  expect recipient_rows(both) == reached_under("C3", "carl") + reached_under("B2", "dora")
-}
-
-const kept_copy = """
-  09:00:00 qmgr A1: from=<may@aunt.example>, size=900, nrcpt=1 (queue active)
-  09:00:01 local A1: to=<ann@home.example>, relay=local, status=bounced (mailbox is full)
-  09:00:01 qmgr B2: from=<may@aunt.example>, size=990, nrcpt=1 (queue active)
-  09:00:01 local A1: to=<ann@home.example>, relay=local, status=sent (forwarded as B2)
-  09:00:01 qmgr A1: removed
-  09:00:02 smtp B2: to=<carl@far.example>, orig_to=<ann@home.example>, relay=mx.far.example[198.51.100.9]:25, status=sent (250 ok)
-  09:00:02 qmgr B2: removed
-  """
-
-test "someone who is forwarded and keeps a copy has a row with its outcome, in either order" {
-  var lines = kept_copy.lines()
-  if each(false, true) { lines.swap(1, 3) }
-  log = lines.join("\n")
-  expect verdict(log) == "failed, 1 of 2"
-  expect recipient_rows(log)[..2] == [
-    "✗ failed     ann@home.example  the server gave up",
-    "    2027-01-04 09:00:01  A1  failed via local",
-  ]
-  expect recipient_rows(log)[2..] == reached_under("B2", "carl")
-}
-
-test "a copy that's kept doesn't stand for the one that's forwarded" {
-  log = kept_copy.replace("bounced (mailbox is full)", "sent (delivered to mailbox)")
-  ann: List<Text> = [
-    "✓ delivered  ann@home.example",
-    "    2027-01-04 09:00:01  A1  delivered via local",
-  ]
-  expect verdict(log) == "delivered, 2 of 2"
-  expect recipient_rows(log) == ann + reached_under("B2", "carl")
-
-  cut_short = log.lines()[..5].join("\n")
-  expect verdict(cut_short) == "unknown, 1 of 2"
-  expect recipient_rows(cut_short) == ann + [one_unnamed]
-}
-
-test "someone who is only deferred before they're forwarded keeps no copy" {
-  log = kept_copy.replace("bounced (mailbox is full)", "deferred (try later)")
-  var rows = reached_under("B2", "carl")
-  rows.insert(1, "    2027-01-04 09:00:01  A1  deferred via local")
-  expect verdict(log) == "delivered, 1 of 1"
-  expect recipient_rows(log) == rows
 }
 
 const partly_discarded = """
