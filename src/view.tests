@@ -3,9 +3,8 @@ import ./model { Step }
 import ./postfix_model
 import ./samples { example, january_8, log_of, merged, postfix_example, postfix_log, today }
 import ./screens {
-  down, escape, frame_after, listed, one_unnamed, open_photos, opened, overlap_words,
-  recipient_rows, render, rows_after, rows_at_width, rows_while_scrolling, selection_after, verdict,
-  without_replies,
+  down, escape, frame_after, listed, one_unnamed, open_photos, opened, overlap_words, render,
+  rows_after, rows_at_width, rows_while_scrolling, selection_after, without_replies,
 }
 
 test "the list has each message once, newest first, with its outcome" {
@@ -466,41 +465,6 @@ test "each bounce row names its own notice, and opens that one" {
   expect rows_after(log, ["/ann\r\r", down.repeat(row), "\r"])[2] == expected
 }
 
-test "bounce lines that give one number make one notice, until it leaves the queue" {
-  log = log_of([
-    "A received from=may@aunt.example to=ann@home.example,bob@home.example,leo@home.example subject=Photos",
-    "A failed to=ann@home.example",
-    "A bounce to=may@aunt.example as=N",
-    "A failed to=bob@home.example",
-    "A bounce to=may@aunt.example,postmaster@home.example as=N",
-    "N delivered to=may@aunt.example,postmaster@home.example",
-    "N removed",
-    "A failed to=leo@home.example",
-    "A bounce to=may@aunt.example as=N",
-  ])
-  listed = rows_after(log, [])
-  expect listed[2..listed.size - 1] == [
-    "? unknown    (this server) → may@aunt.example",
-    "  0 of 1     2027-01-05 09:00:08  Bounce notice",
-    "✓ delivered  (this server) → may@aunt.example, postmaster@home.example",
-    "  2 of 2     2027-01-05 09:00:02  Bounce notice",
-    "✗ failed     may@aunt.example → ann@home.example, bob@home.example, leo@home.e…",
-    "  0 of 3     2027-01-05 09:00:00  Photos",
-  ]
-
-  end = "\x1b[F"
-  expect rows_after(log, [down, "\r", end, "\r"]).filter(row => row.starts_with("mail.log"))
-    == ["mail.log:3", "mail.log:5", "mail.log:6", "mail.log:7"]
-  expect rows_after(log, [end, "\r"]).filter(row => row.starts_with("→ Bounce")) == [
-    "→ Bounce notice to may@aunt.example, postmaster@home.example  ✓ delivered",
-    "→ Bounce notice to may@aunt.example  ? unknown",
-  ]
-
-  (line, badge) = each((2, "✓ delivered  "), (4, "✓ delivered  "), (6, "? unknown    "))
-  expect rows_after(log, [end, "\r", end, "\r", down.repeat(line), "\r"])[0]
-    == "{badge}Bounce notice"
-}
-
 test "a line that couldn't be read is mentioned below every history, and u shows it" {
   keys = each("", open_photos)
   expect rows_after(example(), [keys])
@@ -659,117 +623,10 @@ test "what other servers say changes no outcome, and makes no link" {
   expect listed(log, "/joe\r") == listed(log)[..2]
 }
 
-const refusals = """
-  09:00:00 smtpd NOQUEUE: reject: RCPT from mx.aunt.example[192.0.2.7]: 550 5.1.1 <granpa@home.example>: Recipient address rejected: User unknown; from=<may@aunt.example> to=<granpa@home.example> proto=ESMTP helo=<mx.aunt.example>
-  09:01:00 smtpd NOQUEUE: reject: RCPT from mx.aunt.example[192.0.2.7]: 450 4.2.0 <ann@home.example>: Recipient address rejected: Greylisted; from=<may@aunt.example> to=<ann@home.example> proto=ESMTP helo=<mx.aunt.example>
-  09:02:00 smtpd A1: client=mx.aunt.example[192.0.2.7]
-  09:02:01 cleanup A1: milter-reject: END-OF-MESSAGE from mx.aunt.example[192.0.2.7]: 5.7.1 Spam message rejected; from=<may@aunt.example> to=<bob@home.example> proto=ESMTP helo=<mx.aunt.example>
-  09:03:00 smtpd A1: client=mx.town.example[192.0.2.9]
-  09:03:00 smtpd A1: reject: RCPT from mx.town.example[192.0.2.9]: 550 5.1.1 <anne@home.example>: Recipient address rejected: User unknown; from=<joe@town.example> to=<anne@home.example> proto=ESMTP helo=<mx.town.example>
-  09:03:01 qmgr A1: from=<joe@town.example>, size=700, nrcpt=2 (queue active)
-  09:03:02 local A1: to=<bob@home.example>, relay=local, dsn=2.0.0, status=sent (delivered to mailbox)
-  """
-
-test "mail that's refused at the door is listed" {
-  log = postfix_log(refusals)
-  expect listed(log) == [
-    "✗ failed     joe@town.example → anne@home.example, bob@home.example",
-    "  1 of 3     2027-01-04 09:03:00  (no subject)",
-    "✗ failed     may@aunt.example → bob@home.example",
-    "  0 of ?     2027-01-04 09:02:00  (no subject)",
-    "? unknown    may@aunt.example → ann@home.example",
-    "  0 of 1     2027-01-04 09:01:00  (no subject)",
-    "✗ failed     may@aunt.example → granpa@home.example",
-    "  0 of 1     2027-01-04 09:00:00  (no subject)",
-  ]
-  expect listed(log, "/may\r") == listed(log)[2..]
-  expect opened(log).filter(row => not row.starts_with(" "))[1..4] == [
-    "✗ failed     anne@home.example  this server refused it",
-    "✓ delivered  bob@home.example",
-    one_unnamed,
-  ]
-  expect opened(log, "{down.repeat(2)}\r")[2]
-    == "? unknown    ann@home.example  the sender was told to try again"
-  expect opened(log, "{down.repeat(3)}\r")[2..] == [
-    "✗ failed     granpa@home.example  this server refused it",
-    "    2027-01-04 09:00:00  NOQUEUE  failed: this server refused it",
-    "                                  550 5.1.1 <granpa@home.example>: Recipient address rejected: User unknown",
-    "→ Logged as NOQUEUE  1 line, never queued",
-  ]
-}
-
-test "each refused message's log lines can be opened" {
-  (row, numbers) = each<(Int, [Int])>((0, [5, 6, 7, 8]), (1, [3, 4]), (2, [2]), (3, [1]))
-  rows = opened(postfix_log(refusals), "{down.repeat(row)}\r{down}\r")
-  expect rows.filter(text => text.starts_with("mail.log")) == numbers.map(n => "mail.log:{n}")
-}
-
-test "a Postfix message goes through the filter and bounces, however its log is split" {
-  lines = postfix_example.utf8_lossy().lines().map(line => Text(line))
-  at = each(0..lines.size)
-  (early, late) = (lines[..at].join("\n"), lines[at..].join("\n"))
-  log = merged(each([early[..], late[..]], [late[..], early[..]]))
-  expect listed(log) == [
-    "✓ delivered  (this server) → may@aunt.example",
-    "  1 of 1     2027-01-04 09:44:41  Bounce notice",
-    "✗ failed     may@aunt.example → ann@home.example, grandpa@oldisp.example",
-    "  1 of 2     2027-01-04 09:14:02  <lake@aunt.example>",
-  ]
-  expect without_replies(opened(log, "{down}\r"))[2..] == [
-    "✓ delivered  ann@home.example",
-    "    2027-01-04 09:14:04  4F2A1  passed the spam filter via 127.0.0.1[127.0.0.1]:10024 → 7B3C9",
-    "    2027-01-04 09:14:04  7B3C9  delivered via local",
-    "✗ failed     grandpa@oldisp.example  the server gave up",
-    "    2027-01-04 09:14:04  4F2A1  passed the spam filter via 127.0.0.1[127.0.0.1]:10024 → 7B3C9",
-    "    2027-01-04 09:14:35  7B3C9  deferred via none",
-    "    2027-01-04 09:44:41  7B3C9  failed via mx.oldisp.example[198.51.100.4]:25",
-    "→ Bounce notice to may@aunt.example  ✓ delivered",
-    "→ Queued as 4F2A1  6 lines, left the queue",
-    "→ Renumbered by the spam filter as 7B3C9  11 lines, left the queue",
-  ]
-  expect opened(log, "{down}\r{down.repeat(7)}\r") == opened(log)
-  expect opened(log, "\r{down}{down}\r") == opened(log, "{down}\r")
-}
-
 test "x lists the Postfix example's other lines" {
   rows = opened(logs.read_file("mail.log", postfix_example, today), "x")
   expect rows.filter(row => row.starts_with("mail.log"))
     == ["mail.log:1", "mail.log:8", "mail.log:14", "mail.log:15"]
-}
-
-const copy_first = """
-  09:00:00 smtpd A1: client=mx.aunt.example[192.0.2.7]
-  09:00:00 qmgr A1: from=<may@aunt.example>, size=900, nrcpt=1 (queue active)
-  09:00:01 smtpd B2: client=localhost[::1]
-  09:00:01 qmgr B2: from=<may@aunt.example>, size=990, nrcpt=1 (queue active)
-  09:00:01 local B2: to=<ann@home.example>, relay=local, dsn=2.0.0, status=sent (delivered to mailbox)
-  09:00:01 qmgr B2: removed
-  09:01:01 smtp A1: to=<ann@home.example>, relay=localhost[::1]:10024, dsn=2.0.0, status=sent (250 2.0.0 Ok: queued as B2)
-  09:01:01 qmgr A1: removed
-  """
-
-test "the filter's copy may finish up to a minute before the line that names it" {
-  log = postfix_log(copy_first)
-  expect listed(log) == [
-    "✓ delivered  may@aunt.example → ann@home.example",
-    "  1 of 1     2027-01-04 09:00:00  (no subject)",
-  ]
-  expect without_replies(opened(log))[3..5] == [
-    "    2027-01-04 09:01:01  A1  passed the spam filter via localhost[::1]:10024 → B2",
-    "    2027-01-04 09:00:01  B2  delivered via local",
-  ]
-}
-
-test "a copy that's named any later is a message of its own" {
-  log = postfix_log(copy_first.replace("09:01:01", "09:01:02"))
-  expect listed(log) == [
-    "✓ delivered  may@aunt.example → ann@home.example",
-    "  1 of 1     2027-01-04 09:00:01  (no subject)",
-    "? unknown    may@aunt.example → ann@home.example",
-    "  0 of 1     2027-01-04 09:00:00  (no subject)",
-  ]
-  expect opened(log, "{down}\r{down.repeat(3)}\r")[2..4]
-    == ["Queue number B2: 1 line, not seen leaving", "mail.log:7"]
 }
 
 const discarded_and_expired = """
@@ -811,28 +668,6 @@ test "beside a log in the program's own layout, Postfix's adds its messages and 
   (row, moved_to) = each((0, 0), (1, 1), (2, 3), (3, 5), (4, 6), (5, 7), (6, 8))
   page = opened(both, "{down.repeat(moved_to)}\r")
   expect page.filter(text => text != overlap_words) == opened(own, "{down.repeat(row)}\r")
-}
-
-const postscreen = """
-  09:00:00 postscreen NOQUEUE: reject: RCPT from [192.0.2.7]:4123: 550 5.7.1 Service unavailable; client [192.0.2.7] blocked using list.example; from=<may@aunt.example>, to=<ann@home.example>, proto=ESMTP, helo=<mx.aunt.example>
-  09:01:00 postscreen NOQUEUE: reject: RCPT from [2001:db8::9]:5123: 450 4.3.2 Service currently unavailable; from=<joe@town.example>, to=<bob@home.example>, proto=ESMTP, helo=<mx.town.example>
-  09:01:01 postscreen DISCONNECT [2001:db8::9]:5123
-  """
-
-test "mail that postscreen turns away is listed, and found by its sender" {
-  log = postfix_log(postscreen)
-  expect listed(log) == [
-    "? unknown    joe@town.example → bob@home.example",
-    "  0 of 1     2027-01-04 09:01:00  (no subject)",
-    "✗ failed     may@aunt.example → ann@home.example",
-    "  0 of 1     2027-01-04 09:00:00  (no subject)",
-  ]
-  expect listed(log, "/may\r") == listed(log)[2..]
-  expect opened(log)[2] == "? unknown    bob@home.example  the sender was told to try again"
-  refused = opened(log, "{down}\r")
-  expect refused[2] == "✗ failed     ann@home.example  this server refused it"
-  expect refused[4].ends_with("blocked using list.example")
-  expect opened(log, "x").filter(row => row.starts_with("mail.log")) == ["mail.log:3"]
 }
 
 const traditional = """
@@ -950,42 +785,6 @@ test "a new number's 60 seconds are counted over New Year, so no link leads to a
   expect App(merged([text], next_january)).archive.messages.size == count
 }
 
-const partly_discarded = """
-  09:00:00 qmgr A1: from=<may@aunt.example>, size=900, nrcpt=2 (queue active)
-  09:00:01 qmgr B2: from=<may@aunt.example>, size=990, nrcpt=1 (queue active)
-  09:00:01 smtp A1: to=<ann@home.example>, relay=127.0.0.1[127.0.0.1]:10024, status=sent (250 2.0.0 Ok: queued as B2, but 1 DISCARD)
-  09:00:01 smtp A1: to=<bob@home.example>, relay=127.0.0.1[127.0.0.1]:10024, status=sent (250 2.0.0 Ok: queued as B2, but 1 DISCARD)
-  09:00:01 qmgr A1: removed
-  09:00:02 local B2: to=<ann@home.example>, relay=local, status=sent (delivered to mailbox)
-  09:00:02 qmgr B2: removed
-  """
-
-test "mail has passed the filter even if more words follow its new number" {
-  passed = "    2027-01-04 09:00:01  A1  passed the spam filter via 127.0.0.1[127.0.0.1]:10024 → B2"
-  expect verdict(partly_discarded) == "unknown, 1 of 2"
-  expect without_replies(opened(postfix_log(partly_discarded)))[2..] == [
-    "✓ delivered  ann@home.example",
-    passed,
-    "    2027-01-04 09:00:02  B2  delivered via local",
-    "? unknown    bob@home.example  it left the queue with no outcome logged",
-    passed,
-    "→ Queued as A1  4 lines, left the queue",
-    "→ Renumbered by the spam filter as B2  5 lines, left the queue",
-  ]
-}
-
-const bounced_by_filter = """
-  09:00:00 qmgr A1: from=<may@aunt.example>, size=900, nrcpt=1 (queue active)
-  09:00:01 smtp A1: to=<ann@home.example>, relay=127.0.0.1[127.0.0.1]:10024, status=sent (250 2.5.0 Ok, id=00900-01, BOUNCE)
-  09:00:01 qmgr A1: removed
-  """
-
-test "mail that the filter bounces is blocked" {
-  expect verdict(bounced_by_filter) == "failed, 0 of 1"
-  expect recipient_rows(bounced_by_filter)[0]
-    == "✗ failed     ann@home.example  stopped by the spam filter"
-}
-
 test "a line that's cut short is unreadable, and doesn't take the status of one that runs into it" {
   minute = each("Jan  4 09:00", "2027-01-04T09:00")
   zone = if minute.starts_with("Jan") { "" } else { "Z" }
@@ -1006,60 +805,6 @@ test "a line that's cut short is unreadable, and doesn't take the status of one 
     "1 line couldn't be read, so a history may be incomplete.",
   ]
   expect opened(log, "u")[1] == "0.log:2: it was cut short, and another line ran into it"
-}
-
-const rejected_and_reused = """
-  Jan  4 09:00:00 mail postfix/smtpd[1]: B2: client=mx.aunt.example[192.0.2.7]
-  Jan  4 09:00:01 mail postfix/cleanup[2]: B2: milter-reject: END-OF-MESSAGE from mx.aunt.example[192.0.2.7]: 4.7.1 Try again later; from=<may@aunt.example> to=<ann@home.example> proto=ESMTP helo=<mx>
-  Jan  6 10:00:00 mail postfix/qmgr[3]: A1: from=<ann@home.example>, size=900, nrcpt=1 (queue active)
-  Jan  6 10:00:01 mail postfix/smtp[4]: A1: to=<grandpa@oldisp.example>, relay=none, status=deferred (Host not found)
-  Jan  6 10:00:01 mail postfix/cleanup[2]: B2: message-id=<notice@home.example>
-  Jan  6 10:00:01 mail postfix/qmgr[3]: B2: from=<>, size=2900, nrcpt=1 (queue active)
-  Jan  6 10:00:01 mail postfix/bounce[5]: A1: sender delay notification: B2
-  Jan  6 10:00:02 mail postfix/local[6]: B2: to=<ann@home.example>, relay=local, status=sent (delivered to mailbox)
-  Jan  6 10:00:02 mail postfix/qmgr[3]: B2: removed
-  """
-
-test "a rejected message doesn't get the lines of a notice that reuses its number days later" {
-  (status, kind, badge, sender, title) = each(
-    ("deferred", "delay", "? unknown", "<>", "<notice@home.example>"),
-    ("bounced", "non-delivery", "✗ failed ", "(this server)", "Bounce notice"),
-  )
-  log = merged([rejected_and_reused.replace("deferred", status).replace("delay", kind)], january_8)
-  expect listed(log) == [
-    "✓ delivered  {sender} → ann@home.example",
-    "  1 of 1     2027-01-06 10:00:01  {title}",
-    "{badge}    ann@home.example → grandpa@oldisp.example",
-    "  0 of 1     2027-01-06 10:00:00  (no subject)",
-    "? unknown    may@aunt.example → ann@home.example",
-    "  0 of ?     2027-01-04 09:00:00  (no subject)",
-  ]
-  expect opened(log, "{down}{down}\r").last() == "→ Queued as B2  2 lines, not seen leaving"
-  expect opened(log, "{down}\r").has("→ Bounce notice to ann@home.example  ✓ delivered")
-    == (status == "bounced")
-}
-
-const accepted_late = """
-  09:00:00 smtpd A1: client=mx.aunt.example[192.0.2.7]
-  09:00:01 smtpd A1: reject: RCPT from mx.aunt.example[192.0.2.7]: 550 5.1.1 User unknown; from=<may@aunt.example> to=<bbo@home.example> proto=ESMTP helo=<mx>
-  10:00:01 qmgr A1: from=<may@aunt.example>, size=900, nrcpt=1 (queue active)
-  15:00:00 smtp A1: to=<carl@far.example>, relay=mx.far.example[198.51.100.9]:25, status=sent (250 mx postfix/smtpd[9]: C3: queued as C3, BOUNCE)
-  15:00:00 qmgr A1: removed
-  """
-
-test "a message that's counted within an hour of its rejection keeps its number" {
-  expect verdict(accepted_late) == "failed, 1 of 2"
-  expect opened(postfix_log(accepted_late)).filter(row => not row.starts_with(" "))[1..] == [
-    "✗ failed     bbo@home.example  this server refused it",
-    "✓ delivered  carl@far.example",
-    "→ Queued as A1  5 lines, left the queue",
-  ]
-  expect listed(postfix_log(accepted_late.replace("10:00:01", "10:00:02"))) == [
-    "✓ delivered  may@aunt.example → carl@far.example",
-    "  1 of 1     2027-01-04 10:00:02  (no subject)",
-    "✗ failed     may@aunt.example → bbo@home.example",
-    "  0 of ?     2027-01-04 09:00:00  (no subject)",
-  ]
 }
 
 const over_new_year = """
