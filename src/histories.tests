@@ -1,34 +1,8 @@
-import ./assembled { attempts_in, fates, messages_in, outcomes, postfix_messages }
+// Compares the histories with the slow models. Each rule's own cases are in rules/, by subject.
+import ./assembled { attempts_in }
 import ./entry { Address }
 import ./model { Step, Story }
 import ./postfix_model { Number, Person, Status }
-import ./samples { log_of }
-
-test "a delivery counts when its line has the domain in another case, even outside ASCII" {
-  lines = ["A received from=may to=ann@MÜLLER.example", "A delivered to=ann@müller.example"]
-  expect outcomes(messages_in(lines + ["A removed"])) == [:delivered]
-}
-
-test "a delivery counts when its line repeats a field that the layout doesn't have" {
-  log = log_of(["A received from=may to=ann", "A delivered to=ann tag=a tag=b", "A removed"])
-  expect outcomes(assemble(log.lines)) == [:delivered]
-}
-
-test "a message expires for those whose last status under that number is deferred" {
-  messages = postfix_messages("""
-    09:00:00 smtpd A1: reject: RCPT from mx[192.0.2.7]: 450 Wait; from=<may> to=<zoe> proto=ESMTP
-    09:00:01 smtp A1: to=<ann>, relay=none, status=deferred (no answer)
-    09:00:01 smtp A1: to=<bob>, relay=none, status=deferred (no answer)
-    09:00:01 smtp A1: to=<leo>, relay=none, status=deferred (no answer)
-    09:10:00 smtp A1: to=<ann>, relay=mx, status=sent (250 ok)
-    09:10:00 smtp A1: to=<bob>, relay=none, status=deferred (no answer)
-    23:00:00 qmgr A1: from=<may>, status=expired, returned to sender
-    23:10:00 qmgr A1: from=<may>, status=expired, returned to sender
-    """)
-  expect fates(messages[0]) == [:put_off, :delivered, :refused, :refused]
-  expect messages[0].recipients.map((_, one) => one.attempts.map(attempt => attempt.line))
-    == [[0], [1, 4], [2, 5, 6], [3, 6]]
-}
 
 fn expect_same(found: Message, story: Story) {
   expect found.outcome().name == story.outcome.name

@@ -33,3 +33,14 @@ const example_bytes: [u8] = embed "../examples/mail.log"
 pub fn example() -> Logs { logs.read_file("mail.log", example_bytes, today) }
 
 pub const postfix_example: [u8] = embed "../examples/postfix.log"
+
+pub const discarded_and_expired = """
+  09:00:00 qmgr A1: from=<prizes@winner.example>, size=900, nrcpt=1 (queue active)
+  09:00:01 smtp A1: to=<ann@home.example>, relay=127.0.0.1[127.0.0.1]:10024, dsn=2.7.0, status=sent (250 2.7.0 Ok, discarded, id=00900-02 - spam)
+  09:00:01 qmgr A1: removed
+  10:00:00 qmgr A1: from=<ann@home.example>, size=900, nrcpt=2 (queue active)
+  10:00:01 lmtp A1: to=<bob@home.example>, relay=127.0.0.1[127.0.0.1]:24, dsn=2.0.0, status=sent (250 2.0.0 Saved)
+  10:00:30 smtp A1: to=<leo@cousin.example>, relay=none, dsn=4.4.1, status=deferred (Connection refused)
+  23:00:00 qmgr A1: from=<ann@home.example>, status=expired, returned to sender
+  23:00:00 qmgr A1: removed
+  """

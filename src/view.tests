@@ -1,10 +1,10 @@
 import ./logs { Logs }
 import ./model { Step }
 import ./postfix_model
-import ./samples { example, january_8, log_of, merged, postfix_example, postfix_log, today }
+import ./samples { example, log_of, postfix_example, postfix_log, today }
 import ./screens {
-  down, escape, frame_after, listed, one_unnamed, open_photos, opened, overlap_words, render,
-  rows_after, rows_at_width, rows_while_scrolling, selection_after, without_replies,
+  down, escape, frame_after, open_photos, opened, render, rows_after, rows_at_width,
+  rows_while_scrolling, selection_after,
 }
 
 test "the list has each message once, newest first, with its outcome" {
@@ -164,12 +164,9 @@ test "at any width, an attempt is beside its time from 60 columns up, and else u
   expect rows[top..top + expected.size] == expected
 }
 
-test "a narrow screen shows all of a long queue number, and of the warning of overlap" {
+test "a narrow screen shows all of a long queue number" {
   log = log_of(["4Xk9Tq2Lm7zB1cD received from=may to=ann", "4Xk9Tq2Lm7zB1cD failed to=ann"])
   expect rows_at_width(log, "\r{down}v", 40).any(row => row.ends_with(" 4Xk9Tq2Lm7zB1cD"))
-  expect rows_after(merged([deferred_for_may, started_in_1970]), [], (40, 30))
-    .join(" ")
-    .contains(overlap_words)
 }
 
 test "an attempt is shown with the answer that its line gives" {
@@ -547,284 +544,10 @@ test "scrolling reaches every one of the other lines" {
   for number in 1..=50 { expect seen.has("mail.log:{number}") }
 }
 
-const deferred_for_may = """
-  2027-01-04T09:00:00Z A received from=may@aunt.example to=ann@home.example subject=May
-  2027-01-04T09:00:01Z A deferred to=ann@home.example
-  """
-
-const started_in_1970 = """
-  1970-01-01T00:00:10Z A failed to=ann@home.example
-  1970-01-01T00:00:11Z A removed
-  1970-01-01T00:00:20Z A received from=joe@town.example to=ann@home.example subject=Joe
-  2027-01-04T10:00:00Z A delivered to=ann@home.example
-  2027-01-04T10:00:01Z A removed
-  """
-
-test "logs that overlap are warned of below the list and every history" {
-  log = merged(each([deferred_for_may, started_in_1970], [started_in_1970, deferred_for_may]))
-  message = down.repeat(each(0..3))
-  keys = each("", "/nobody", "{message}\r", "{message}\rv", "{message}\r{down}\r")
-  rows = rows_after(log, [keys])
-  expect rows[rows.size - 2] == overlap_words
-}
-
-test "joining those logs, oldest first, gives the true outcomes and no warning" {
-  rows = rows_after(merged(["{deferred_for_may}\n{started_in_1970}"]), [])
-  expect rows[2..rows.size - 1] == [
-    "✓ delivered  joe@town.example → ann@home.example",
-    "  1 of 1     1970-01-01 00:00:20  Joe",
-    "✗ failed     may@aunt.example → ann@home.example",
-    "  0 of 1     2027-01-04 09:00:00  May",
-  ]
-}
-
-test "logs that only meet within a second don't overlap, whatever their zones" {
-  next = """
-    2027-01-04T10:00:01+01:00 A delivered to=ann@home.example
-    2027-01-04T10:00:02+01:00 A removed
-    """
-  rows = rows_after(merged([deferred_for_may, next]), [])
-  expect rows[2..rows.size - 1]
-    == ["✓ delivered  may@aunt.example → ann@home.example", "  1 of 1     2027-01-04 09:00:00  May"]
-  expect rows_after(merged([deferred_for_may, next.replace("10:00:01", "10:00:00")]), [])
-    .has(overlap_words)
-}
-
-test "both warnings are shown together" {
-  rows = rows_after(merged([deferred_for_may, started_in_1970, "oops"]), [each("", "\r")])
-  expect rows[rows.size - 3..rows.size - 1]
-    == [overlap_words, "1 line couldn't be read, so a history may be incomplete."]
-}
-
-const other_servers = """
-  09:00:00 pickup A1: uid=1000 from=<ann>
-  09:00:00 qmgr A1: from=<ann@home.example>, size=900, nrcpt=2 (queue active)
-  09:00:01 smtpd B2: client=mx.town.example[192.0.2.9]
-  09:00:01 qmgr B2: from=<joe@town.example>, size=700, nrcpt=1 (queue active)
-  09:00:02 smtp A1: to=<may@aunt.example>, relay=mx.aunt.example[192.0.2.7]:25, dsn=2.0.0, status=sent (250 relay=localhost[127.0.0.1] Ok: queued as B2)
-  09:00:03 smtp A1: to=<leo@cousin.example>, relay=mx.cousin.example[192.0.2.8]:25, dsn=4.0.0, status=deferred (host said: 451 to=<bob@home.example>, status=sent (ok))
-  """
-
-test "what other servers say changes no outcome, and makes no link" {
-  log = postfix_log(other_servers)
-  expect listed(log) == [
-    "? unknown    joe@town.example → (recipients not logged)",
-    "  0 of 1     2027-01-04 09:00:01  (no subject)",
-    "? unknown    ann@home.example → may@aunt.example, leo@cousin.example",
-    "  1 of 2     2027-01-04 09:00:00  (no subject)",
-  ]
-  expect opened(log)[2..] == [one_unnamed, "→ Queued as B2  2 lines, not seen leaving"]
-  expect opened(log, "{down}\r").filter(row => not row.starts_with(" "))[1..] == [
-    "✓ delivered  may@aunt.example",
-    "? unknown    leo@cousin.example  the logs end before an outcome",
-    "→ Queued as A1  4 lines, not seen leaving",
-  ]
-  expect listed(log, "/bob\r") == ["No message matches."]
-  expect listed(log, "/joe\r") == listed(log)[..2]
-}
-
 test "x lists the Postfix example's other lines" {
   rows = opened(logs.read_file("mail.log", postfix_example, today), "x")
   expect rows.filter(row => row.starts_with("mail.log"))
     == ["mail.log:1", "mail.log:8", "mail.log:14", "mail.log:15"]
-}
-
-const discarded_and_expired = """
-  09:00:00 qmgr A1: from=<prizes@winner.example>, size=900, nrcpt=1 (queue active)
-  09:00:01 smtp A1: to=<ann@home.example>, relay=127.0.0.1[127.0.0.1]:10024, dsn=2.7.0, status=sent (250 2.7.0 Ok, discarded, id=00900-02 - spam)
-  09:00:01 qmgr A1: removed
-  10:00:00 qmgr A1: from=<ann@home.example>, size=900, nrcpt=2 (queue active)
-  10:00:01 lmtp A1: to=<bob@home.example>, relay=127.0.0.1[127.0.0.1]:24, dsn=2.0.0, status=sent (250 2.0.0 Saved)
-  10:00:30 smtp A1: to=<leo@cousin.example>, relay=none, dsn=4.4.1, status=deferred (Connection refused)
-  23:00:00 qmgr A1: from=<ann@home.example>, status=expired, returned to sender
-  23:00:00 qmgr A1: removed
-  """
-
-test "mail that's discarded or expires has failed" {
-  log = postfix_log(discarded_and_expired)
-  expect listed(log) == [
-    "✗ failed     ann@home.example → bob@home.example, leo@cousin.example",
-    "  1 of 2     2027-01-04 10:00:00  (no subject)",
-    "✗ failed     prizes@winner.example → ann@home.example",
-    "  0 of 1     2027-01-04 09:00:00  (no subject)",
-  ]
-  expect without_replies(opened(log))[2..7] == [
-    "✓ delivered  bob@home.example",
-    "    2027-01-04 10:00:01  A1  delivered via 127.0.0.1[127.0.0.1]:24",
-    "✗ failed     leo@cousin.example  the server gave up",
-    "    2027-01-04 10:00:30  A1  deferred via none",
-    "    2027-01-04 23:00:00  A1  failed: it waited too long, and expired",
-  ]
-  expect opened(log, "{down}\r")[3].contains("blocked as spam")
-}
-
-test "beside a log in the program's own layout, Postfix's adds its messages and changes none" {
-  (own, added) = (example(), postfix_log(discarded_and_expired))
-  both = logs.merge([own, added])
-
-  // By their true times, the two that it adds are the third and the fifth from the top.
-  (had, new) = (listed(own), listed(added))
-  expect listed(both)[..18] == had[..4] + new[..2] + had[4..6] + new[2..] + had[6..14]
-  (row, moved_to) = each((0, 0), (1, 1), (2, 3), (3, 5), (4, 6), (5, 7), (6, 8))
-  page = opened(both, "{down.repeat(moved_to)}\r")
-  expect page.filter(text => text != overlap_words) == opened(own, "{down.repeat(row)}\r")
-}
-
-const traditional = """
-  Sep  4 09:14:02 mail postfix/smtpd[812]: connect from mx.aunt.example[192.0.2.7]
-  Sep  4 09:14:02 mail postfix/smtpd[812]: A1: client=mx.aunt.example[192.0.2.7]
-  Sep  4 09:14:02 mail postfix/qmgr[700]: A1: from=<may@aunt.example>, size=900, nrcpt=1 (queue active)
-  Sep  4 09:14:03 mail postfix/local[822]: A1: to=<ann@home.example>, relay=local, dsn=2.0.0, status=sent (delivered to mailbox)
-  Sep  4 09:14:03 mail postfix/qmgr[700]: A1: removed
-  """
-
-test "a log with traditional times is read, and its lines are shown as they were written" {
-  day = each("Sep  4", "Sep 04", "Sep 4")
-  text = traditional.replace("Sep  4", day).replace(" mail ", each(" mail ", ".310876 mail "))
-  log = merged([text])
-  expect listed(log) == [
-    "✓ delivered  may@aunt.example → ann@home.example",
-    "  1 of 1     2027-09-04 09:14:02  (no subject)",
-  ]
-  expect opened(log, "x")[1..] == ["0.log:1", "  {text.lines()[0]}"]
-  expect opened(log)[3] == "    2027-09-04 09:14:03  A1  delivered via local"
-  expect selection_after(log, ["\r{down}\r"]).contains("0.log:4")
-  expect opened(log, "\r{down}\r").has("  {text.lines()[3]}")
-}
-
-const september = """
-  Sep 30 23:50:00 mail postfix/qmgr[700]: A1: from=<may@aunt.example>, size=900, nrcpt=1 (queue active)
-  Sep 30 23:50:30 mail postfix/smtp[823]: A1: to=<grandpa@oldisp.example>, relay=none, dsn=4.4.1, status=deferred (Connection timed out)
-  """
-
-const october = """
-  Oct  1 00:20:00 mail postfix/smtp[840]: A1: to=<grandpa@oldisp.example>, relay=mx.oldisp.example[198.51.100.4]:25, dsn=2.0.0, status=sent (250 ok)
-  Oct  1 00:20:00 mail postfix/qmgr[700]: A1: removed
-  """
-
-test "rotated logs are joined, whichever kind of time each has" {
-  later = october.replace("Oct  1 00:20:00", each("Oct  1 00:20:00", "2027-10-01T00:20:00-04:00"))
-  log = merged(each<List<Str>>([september, later], [later, september], ["{september}\n{later}"]))
-  expect listed(log) == [
-    "✓ delivered  may@aunt.example → grandpa@oldisp.example",
-    "  1 of 1     2027-09-30 23:50:00  (no subject)",
-  ]
-  expect without_replies(opened(log))[3..5] == [
-    "    2027-09-30 23:50:30  A1  deferred via none",
-    "    2027-10-01 00:20:00  A1  delivered via mx.oldisp.example[198.51.100.4]:25",
-  ]
-}
-
-const over_midnight = """
-  Sep 30 23:59:29 mail postfix/qmgr[700]: A1: from=<may@aunt.example>, size=900, nrcpt=1 (queue active)
-  Sep 30 23:59:30 mail postfix/qmgr[700]: B2: from=<may@aunt.example>, size=990, nrcpt=1 (queue active)
-  Sep 30 23:59:31 mail postfix/local[822]: B2: to=<ann@home.example>, relay=local, dsn=2.0.0, status=sent (delivered to mailbox)
-  Sep 30 23:59:31 mail postfix/qmgr[700]: B2: removed
-  Oct  1 00:00:30 mail postfix/smtp[817]: A1: to=<ann@home.example>, relay=127.0.0.1[127.0.0.1]:10024, dsn=2.0.0, status=sent (250 2.0.0 Ok: queued as B2)
-  Oct  1 00:00:31 mail postfix/qmgr[700]: A1: removed
-  """
-
-test "a new number's 60 seconds are counted between traditional times, to the fraction" {
-  expect listed(merged([over_midnight])) == [
-    "✓ delivered  may@aunt.example → ann@home.example",
-    "  1 of 1     2027-09-30 23:59:29  (no subject)",
-  ]
-  expect listed(merged([over_midnight.replace("00:00:30", "00:00:30.5")])) == [
-    "✓ delivered  may@aunt.example → ann@home.example",
-    "  1 of 1     2027-09-30 23:59:30  (no subject)",
-    "? unknown    may@aunt.example → ann@home.example",
-    "  0 of 1     2027-09-30 23:59:29  (no subject)",
-  ]
-}
-
-const bad_times = """
-  Sep 31 09:00:00 mail postfix/qmgr[700]: A1: removed
-  Sep  0 09:00:00 mail postfix/qmgr[700]: A1: removed
-  Sep  4 25:00:00 mail postfix/qmgr[700]: A1: removed
-  Sep  4 09:00 mail postfix/qmgr[700]: A1: removed
-  Mai  4 09:00:00 mail postfix/qmgr[700]: A1: removed
-  Sep  4 09:00:00 A1 received from=may@aunt.example to=ann@home.example
-  """
-
-test "a traditional time that doesn't exist, or is in the program's own layout, is unreadable" {
-  log = merged([bad_times])
-  expect rows_after(log, []).has("There are no messages in these logs.")
-  expect opened(log, "u").filter(row => row.starts_with("  "))
-    == bad_times.lines().map(line => "  {line}")
-}
-
-const next_january = today + 24h * 98  // 8 January 2028
-
-const december = """
-  Dec 30 09:00:00 mail postfix/qmgr[700]: A1: from=<may@aunt.example>, size=900, nrcpt=1 (queue active)
-  Dec 30 09:00:01 mail postfix/local[822]: A1: to=<ann@home.example>, relay=local, status=sent (delivered to mailbox)
-  Dec 30 09:00:01 mail postfix/qmgr[700]: A1: removed
-  """
-
-const january = """
-  Jan  4 09:00:00 mail postfix/qmgr[700]: A1: from=<joe@town.example>, size=900, nrcpt=1 (queue active)
-  Jan  4 09:00:01 mail postfix/local[822]: A1: to=<ann@home.example>, relay=local, status=deferred (disk full)
-  """
-
-test "January's mail doesn't get December's delivery" {
-  log = merged(each<List<Str>>([december, january], [january, december]), next_january)
-  expect listed(log) == [
-    "? unknown    joe@town.example → ann@home.example",
-    "  0 of 1     2028-01-04 09:00:00  (no subject)",
-    "✓ delivered  may@aunt.example → ann@home.example",
-    "  1 of 1     2027-12-30 09:00:00  (no subject)",
-  ]
-}
-
-test "a new number's 60 seconds are counted over New Year, so no link leads to a stranger" {
-  (named_at, count) = each(("00:00:30", 1), ("00:00:30.5", 2), ("09:00:00", 2))
-  text = over_midnight
-    .replace("Sep 30", "Dec 31")
-    .replace("Oct  1", "Jan  1")
-    .replace("00:00:30", named_at)
-  expect App(merged([text], next_january)).archive.messages.size == count
-}
-
-test "a line that's cut short is unreadable, and doesn't take the status of one that runs into it" {
-  minute = each("Jan  4 09:00", "2027-01-04T09:00")
-  zone = if minute.starts_with("Jan") { "" } else { "Z" }
-  cut_short = each(
-    "to=<grandpa@oldisp.example>, relay=none, dsn=5.4.4, st",
-    "to=<grandpa@old",
-    "to=<grandpa@oldisp.example>, relay=127.0.0.1[127.0.0.1]:10024, status=sent (250 2.0",
-  )
-  text = """
-    {minute}:00{zone} mail postfix/qmgr[1]: A1: from=<may@aunt.example>, size=900, nrcpt=1 (queue active)
-    {minute}:01{zone} mail postfix/smtp[2]: A1: {cut_short}{minute}:02{zone} mail postfix/local[3]: B2: to=<ann@home.example>, relay=local, status=sent (delivered to mailbox)
-    {minute}:03{zone} mail postfix/qmgr[1]: A1: removed
-    """
-  log = merged([text], january_8)
-  expect listed(log) == [
-    "? unknown    may@aunt.example → (recipients not logged)",
-    "  0 of 1     2027-01-04 09:00:00  (no subject)",
-    "1 line couldn't be read, so a history may be incomplete.",
-  ]
-  expect opened(log, "u")[1] == "0.log:2: it was cut short, and another line ran into it"
-}
-
-const over_new_year = """
-  Dec 31 23:50:00 mail postfix/qmgr[1]: A1: from=<may@aunt.example>, size=900, nrcpt=1 (queue active)
-  Dec 31 23:50:01 mail postfix/smtp[2]: A1: to=<grandpa@oldisp.example>, relay=none, status=deferred (Connection timed out)
-  Jan  1 00:20:00 mail postfix/smtp[2]: A1: to=<grandpa@oldisp.example>, relay=mx.oldisp.example[198.51.100.4]:25, status=sent (250 ok)
-  Jan  1 00:20:00 mail postfix/qmgr[1]: A1: removed
-  """
-
-test "December's lines are shown in the year before January's" {
-  new_years_eve = january_8 - 24h * 7 - 12h - 30m
-  log = merged([over_new_year], each(january_8, new_years_eve))
-  expect listed(log) == [
-    "✓ delivered  may@aunt.example → grandpa@oldisp.example",
-    "  1 of 1     2026-12-31 23:50:00  (no subject)",
-  ]
-  expect without_replies(opened(log))[3..5] == [
-    "    2026-12-31 23:50:01  A1  deferred via none",
-    "    2027-01-01 00:20:00  A1  delivered via mx.oldisp.example[198.51.100.4]:25",
-  ]
 }
 
 test "no keys or clicks break a screen of any size" (
