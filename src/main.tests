@@ -4,7 +4,8 @@ import codec
 import sockets { FakeSignals }
 import system { FakeDisk, FakeEnv, FakeLog, FakeStdin, FakeStdout }
 import unix { FakeTerminal }
-import ./samples { today }
+import extra/tui
+import ./samples { january_8, today }
 
 const one_message = """
   2027-01-05T09:00:00Z A1 received from=may@far.example to=ann@home.example
@@ -124,6 +125,24 @@ test "a traditional time gets its year from the computer's clock" {
   Stdin.after(1s, "q")
   with Clock = FakeClock { ms: (today + 24h * days).ms() } { expect main() == 0 }
   expect Stdout.out.contains("{year}-09-04 09:14:02")
+}
+
+test "the whole program goes by the computer's clock, to the day" {
+  run_as_written()
+  log = """
+    Jan  9 11:00:00 mail postfix/qmgr[700]: A1: removed
+    Jan  9 13:00:00 mail postfix/qmgr[700]: B2: removed
+    """
+  Fs.files["mail.log"] = copy log.bytes
+  Stdin.after(1s, "q")
+  with Clock = FakeClock { ms: january_8.ms() } { expect main() == 0 }
+
+  // This plays the output on a terminal emulator, up to where the screen is put back.
+  var pane = tui.Pane.new(80, 24, 0)
+  _ = pane.push(Stdout.out.cut_bytes("\x1b[?1049l").0)
+  shown = pane.frame(0).text()
+  expect shown.contains(" 2 messages")
+  expect shown.contains("2027-01-09 11:00:00") and shown.contains("2026-01-09 13:00:00")
 }
 
 test "it needs at least one log" {

@@ -2,7 +2,8 @@
 import ../assembled { attempts_in, fates, postfix_messages }
 import ../entry { Address }
 import ../message { Message }
-import ../screens { one_unnamed, recipient_rows, verdict }
+import ../samples { postfix_log }
+import ../screens { one_unnamed, opened, recipient_rows, verdict }
 import ../statuses { Response, forwarded, forwarded_as, passed, queued_as }
 import ./handling { Forwards, Handling, messages_after }
 
@@ -74,6 +75,29 @@ test "two uses of one number are two copies" {
   expect attempts_in(messages[0]) == [("ann", [0, 2]), ("leo", [2, 3])]
 }
 
+const one_of_two_copies = """
+  09:00:00 qmgr A1: from=<may@aunt.example>, size=900, nrcpt=1 (queue active)
+  09:00:01 qmgr B2: from=<may@aunt.example>, size=990, nrcpt=1 (queue active)
+  09:00:01 local A1: to=<ann@home.example>, relay=local, status=sent (forwarded as B2)
+  09:00:01 qmgr C3: from=<may@aunt.example>, size=990, nrcpt=1 (queue active)
+  09:00:01 local A1: to=<ann@home.example>, relay=local, status=sent (forwarded as C3)
+  09:00:01 qmgr A1: removed
+  09:00:02 local C3: to=<ann@home.example>, relay=local, status=sent (delivered to mailbox)
+  09:00:02 qmgr C3: removed
+  09:00:20 postsuper B2: removed
+  """
+
+// README.md gives this as a limit.
+test "a delivery of their own under one number is enough, once the other has left" {
+  expect verdict(one_of_two_copies) == "delivered, 1 of 1"
+  expect attempts_in(postfix_messages(one_of_two_copies)[0]) == [("ann@home.example", [2, 4, 6])]
+
+  still_queued = one_of_two_copies.lines()[..8].join("\n")
+  expect verdict(still_queued) == "unknown, 1 of 1"
+  expect opened(postfix_log(still_queued))[2]
+    == "The logs don't show that Postfix is done with it, so there may be others."
+}
+
 // ---- A forward that keeps a copy ----
 
 const kept_copy = """
@@ -118,6 +142,22 @@ test "someone who is only deferred before they're forwarded keeps no copy" {
   rows.insert(1, "    2027-01-04 09:00:01  A1  deferred via local")
   expect verdict(log) == "delivered, 1 of 1"
   expect recipient_rows(log) == rows
+}
+
+test "someone who is forwarded and then expires kept no copy" {
+  log = """
+    09:00:00 qmgr A1: from=<may@aunt.example>, size=900, nrcpt=1 (queue active)
+    09:00:01 local A1: to=<ann@home.example>, relay=local, status=sent (forwarded as B2)
+    09:00:01 local A1: to=<ann@home.example>, relay=local, status=deferred (mailbox is locked)
+    23:00:00 qmgr A1: from=<may@aunt.example>, status=expired, returned to sender
+    """
+  expect verdict(log) == "failed, 0 of 1"
+  expect recipient_rows(log) == [
+    "✗ failed     ann@home.example  the server gave up",
+    "    2027-01-04 09:00:01  A1  forwarded via local → B2",
+    "    2027-01-04 09:00:01  A1  deferred via local",
+    "    2027-01-04 23:00:00  A1  failed: it waited too long, and expired",
+  ]
 }
 
 test "a kept copy gives the outcome, though its keeper inherits more with the forwarding line" {

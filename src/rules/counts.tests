@@ -50,6 +50,34 @@ test "a retry doesn't count the recipients again, and a message-id stands in for
   expect opened(log, "\r{down.repeat(3)}\r") == opened(log)
 }
 
+const several_of_each = """
+  09:00:00 smtpd A1: client=mx.aunt.example[192.0.2.7]
+  09:00:00 cleanup B2: message-id=<second@home.example>
+  09:00:00 qmgr B2: from=<list@home.example>, size=990, nrcpt=1 (queue active)
+  09:00:01 cleanup A1: message-id=<first@aunt.example>
+  09:00:01 qmgr A1: from=<may@aunt.example>, size=900, nrcpt=3 (queue active)
+  09:00:01 qmgr A1: from=<joe@town.example>, size=900, nrcpt=2 (queue active)
+  09:00:02 local A1: to=<ann@home.example>, relay=local, status=sent (forwarded as B2)
+  09:00:02 smtp A1: to=<bob@home.example>, relay=localhost[::1]:10024, status=sent (250 Ok: queued as B2)
+  """
+
+test "the largest count is used, and the first sender, message-id and line to name a number" {
+  (is_swapped, link) = each((false, "Forwarded"), (true, "Renumbered by the spam filter"))
+  var lines = several_of_each.lines()
+  if is_swapped { lines.swap(6, 7) }
+  expect verdict(lines.join("\n")) == "unknown, 0 of 3"
+  rows = opened(postfix_log(lines.join("\n")))
+  expect rows[..2] == [
+    "? unknown    <first@aunt.example>",
+    "  0 of 3     2027-01-04 09:00:00  from may@aunt.example",
+  ]
+  for name in ["ann", "bob"] {
+    expect rows.has("? unknown    {name}@home.example  the logs end before an outcome")
+  }
+
+  expect rows.has(one_unnamed) and rows.last() == "→ {link} as B2  4 lines, not seen leaving"
+}
+
 // ---- Someone who is addressed twice ----
 
 const addressed_twice = """

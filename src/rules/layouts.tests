@@ -24,6 +24,30 @@ test "beside a log in the program's own layout, Postfix's adds its messages and 
   expect page.filter(text => text != overlap_words) == opened(own, "{down.repeat(row)}\r")
 }
 
+test "a message with any Postfix line but removed needs a count, and keeps its own subject" {
+  (added, badge, total) = each(
+    ("", "✓ delivered", "1"),
+    ("cleanup[812]: A1: message-id=<lake@aunt.example>", "? unknown  ", "?"),
+    (
+      "qmgr[812]: A1: from=<may@aunt.example>, size=900, nrcpt=1 (queue active)",
+      "✓ delivered",
+      "1",
+    ),
+  )
+  text = """
+    2027-01-04T09:00:00Z A1 received from=may@aunt.example to=ann@home.example subject=Photos
+    2027-01-04T09:00:01Z A1 delivered to=ann@home.example
+    {if added.is_empty() { "" } else { "2027-01-04T09:00:01Z mail postfix/{added}" }}
+    2027-01-04T09:00:02Z mail postfix/qmgr[812]: A1: removed
+    """
+  log = merged([text])
+  expect listed(log) == [
+    "{badge}  may@aunt.example → ann@home.example",
+    "  1 of {total}     2027-01-04 09:00:00  Photos",
+  ]
+  expect opened(log).last() is some(link) and link.ends_with("lines, left the queue")
+}
+
 // ---- Lines that run together ----
 
 test "a line that's cut short is unreadable, and doesn't take the status of one that runs into it" {
@@ -46,4 +70,26 @@ test "a line that's cut short is unreadable, and doesn't take the status of one 
     "1 line couldn't be read, so a history may be incomplete.",
   ]
   expect opened(log, "u")[1] == "0.log:2: it was cut short, and another line ran into it"
+}
+
+const cut_in_virtual = """
+  09:00:00 qmgr A1: from=<may@aunt.example>, size=900, nrcpt=1 (queue active)
+  09:00:01 virtual A1: to=<bob@home.example>, relay=virtual, status=bounced (mailbox is f2027-01-04T09:00:02Z mail postfix/local[812]: B2: to=<ann@home.example>, relay=local, status=sent (delivered to mailbox)
+  09:00:03 qmgr A1: removed
+  """
+
+// README.md gives this as a limit.
+test "a cut inside a reply from virtual goes unnoticed, unlike one in a reply from local" {
+  expect listed(postfix_log(cut_in_virtual)) == [
+    "✗ failed     may@aunt.example → bob@home.example",
+    "  0 of 1     2027-01-04 09:00:00  (no subject)",
+  ]
+
+  from_local = postfix_log(cut_in_virtual.replace("relay=virtual", "relay=local"))
+  expect listed(from_local) == [
+    "? unknown    may@aunt.example → (recipients not logged)",
+    "  0 of 1     2027-01-04 09:00:00  (no subject)",
+    "1 line couldn't be read, so a history may be incomplete.",
+  ]
+  expect opened(from_local, "u")[1] == "mail.log:2: it was cut short, and another line ran into it"
 }
