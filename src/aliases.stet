@@ -40,11 +40,11 @@ pub fn replaced(lines: [Line], stay: Stay) -> Set<Address> {
   for id, alias in taken {
     invariant every address in found { evidence.is_replaced(lines, stay, address) }
     invariant every line, address in taken {
-      _rest.has(line) or evidence.is_attempt_for(lines, line, address) or found.has(address)
+      _rest.has(line) or evidence.is_status_for(lines, line, address) or found.has(address)
     }
 
     prove stay.lines.has(id) and evidence.takes_place(lines, stay, id, alias)
-    if lines[id].entry.event is :attempt(status) and not status.recipients.has(alias) {
+    if lines[id].entry.event is :status(status) and not status.recipients.has(alias) {
       found.add(alias)
     }
   }
@@ -67,7 +67,7 @@ pub fn untried(lines: [Line], stay: Stay) -> Set<Address> {
         == any done in 0..at { evidence.carries_on(lines, stay, stay.lines[done], address) }
     }
 
-    :attempt(status) = lines[id].entry.event else continue
+    :status(status) = lines[id].entry.event else continue
     if lines[id].entry.queue == stay.number { tried.extend(status.recipients) }
     if taken.get(id) is some(alias) { tried.add(alias) }
   }
@@ -77,8 +77,8 @@ pub fn untried(lines: [Line], stay: Stay) -> Set<Address> {
 
 // Returns the line's orig_to, if it's a status under this number.
 fn orig_to_under(stay: Stay, line: Line) -> read Address? {
-  :attempt(attempt) = line.entry.event else return none
-  if line.entry.queue == stay.number { attempt.alias?.value } else { none }
+  :status(status) = line.entry.event else return none
+  if line.entry.queue == stay.number { status.orig_to?.value } else { none }
 }
 
 // Those who were sent on to one use of a number.
@@ -118,11 +118,11 @@ fn arrivals_at(lines: [Line], stay: Stay) -> Arrivals {
       }
     }
 
-    :attempt(attempt) = lines[id].entry.event else continue
+    :status(status) = lines[id].entry.event else continue
     if lines[id].entry.queue == stay.number { continue }
-    found.everyone.extend(attempt.recipients)
-    if attempt.answer is :forwarded(_) and attempt.alias is some(orig_to) {
-      found.forwarded_by_orig_to.get_or_insert(orig_to.value, Set()).extend(attempt.recipients)
+    found.everyone.extend(status.recipients)
+    if status.answer is :forwarded(_) and status.orig_to is some(orig_to) {
+      found.forwarded_by_orig_to.get_or_insert(orig_to.value, Set()).extend(status.recipients)
     }
   }
 

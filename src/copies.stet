@@ -64,12 +64,12 @@ fn Copies.add_routes(edit self, lines: [Line], stay: Stay, at: StayId) {
   claim identical(@kept, old @kept) and identical(@spares, old @spares)
 
   for id in stay.lines {
-    :attempt(attempt) = lines[id].entry.event else continue
-    if attempt.answer is not :filtered(_) | :forwarded(_) { continue }
+    :status(status) = lines[id].entry.event else continue
+    if status.answer is not :filtered(_) | :forwarded(_) { continue }
     if lines[id].entry.queue == stay.number {
       @sources[id] = at
     } else {
-      for address in attempt.recipients { @destinations.get_or_insert(address, Set()).add(at) }
+      for address in status.recipients { @destinations.get_or_insert(address, Set()).add(at) }
     }
   }
 }
@@ -97,7 +97,7 @@ fn spares_under(lines: [Line], stay: Stay) -> Set<(Address, LineId)> {
         == any done in 0..at { evidence.ends_copy(lines, stay, stay.lines[done], address) }
     }
 
-    :attempt(status) = lines[id].entry.event else continue
+    :status(status) = lines[id].entry.event else continue
     if lines[id].entry.queue != stay.number { continue }
     if status.answer is :forwarded(_) { forwards.extend(status.recipients.map(to => (to, id))) }
     if status.answer is :delivered | :failed { ended.extend(status.recipients) }
@@ -114,7 +114,7 @@ pub fn Copies.keepers(self) -> Set<Address> {
 }
 
 fn is_forward(line: Line) -> Bool {
-  line.entry.event is :attempt(attempt) and attempt.answer is :forwarded(_)
+  line.entry.event is :status(status) and status.answer is :forwarded(_)
 }
 
 // Returns those of an alias's attempts that go to whoever takes its place in this stay.

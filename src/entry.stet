@@ -18,7 +18,7 @@ pub data Entry { at: Stamp, queue: QueueNumber, event: Event, is_postfix: Bool =
 
 pub type Event =
   | received(Envelope)
-  | attempt(Attempt)
+  | status(Status)
   | bounce(QueueNumber, List<Address>)  // the notice's own number, and who it's for
   | removed
   // The rest are only Postfix's.
@@ -32,13 +32,14 @@ pub type Event =
 
 pub data Envelope { sender: Address, recipients: List<Address>, subject: Text = "" }
 
-pub data Attempt {
+// What a line says came of trying some recipients. A history records it as each one's `Attempt`.
+pub data Status {
   recipients: List<Address>,
   answer: Answer,
   via: Text = "",
   reply: Text = "",
   // Postfix's orig_to. It's frozen since few lines have one, and every line has room for it.
-  alias: Frozen<Address>? = none,
+  orig_to: Frozen<Address>? = none,
 }
 
 // This server's own answer to the sender. If it isn't final, the sender was told to try again.
@@ -57,7 +58,7 @@ pub type Answer =
 // Returns the number that the event gives to a renumbered message or a bounce notice.
 pub fn Event.new_number(self) -> QueueNumber? {
   match self {
-    :attempt(attempt) if attempt.answer is :filtered(number) | :forwarded(number) => number
+    :status(status) if status.answer is :filtered(number) | :forwarded(number) => number
     :bounce(number, _) => number
     else => none
   }
@@ -66,7 +67,7 @@ pub fn Event.new_number(self) -> QueueNumber? {
 pub fn Event.is_in_own_layout(self) -> Bool {
   match self {
     :received(_) | :bounce(_, _) | :removed => true
-    :attempt(attempt) => attempt.alias is none and attempt.answer is not :forwarded(_)
+    :status(status) => status.orig_to is none and status.answer is not :forwarded(_)
     else => false
   }
 }
@@ -131,7 +132,7 @@ pub fn parse_time(word: Str) -> Stamp {
 fn parse_event(word: Str, rest: Str) -> Event {
   // No other word is taken for a delivery, or for leaving the queue.
   claim if succeeds {
-    (result is :attempt(attempt) and attempt.answer is :delivered) == (word == "delivered")
+    (result is :status(status) and status.answer is :delivered) == (word == "delivered")
       and (result is :removed) == (word == "removed")
   }
 
@@ -142,13 +143,13 @@ fn parse_event(word: Str, rest: Str) -> Event {
 
   match word {
     "received" => :received(parse_fields(rest).envelope())
-    "delivered" => :attempt(parse_fields(rest).attempt(:delivered))
-    "deferred" => :attempt(parse_fields(rest).attempt(:deferred))
-    "failed" => :attempt(parse_fields(rest).attempt(:failed))
-    "blocked" => :attempt(parse_fields(rest).attempt(:blocked))
+    "delivered" => :status(parse_fields(rest).status(:delivered))
+    "deferred" => :status(parse_fields(rest).status(:deferred))
+    "failed" => :status(parse_fields(rest).status(:failed))
+    "blocked" => :status(parse_fields(rest).status(:blocked))
     "filtered" => {
       fields = parse_fields(rest)
-      :attempt(fields.attempt(:filtered(fields.new_number())))
+      :status(fields.status(:filtered(fields.new_number())))
     }
     "bounce" => {
       fields = parse_fields(rest)
@@ -165,7 +166,7 @@ fn parse_event(word: Str, rest: Str) -> Event {
 spec fn addresses_in(event: Event) -> [Address]? {
   match event {
     :received(envelope) => envelope.recipients
-    :attempt(attempt) => attempt.recipients
+    :status(status) => status.recipients
     :bounce(_, recipients) => recipients
     else => none
   }
@@ -240,8 +241,8 @@ fn Fields.envelope(self) -> Envelope {
   Envelope { sender, recipients: @recipients(), subject: @optional(:subject) }
 }
 
-fn Fields.attempt(self, take answer: Answer) -> Attempt {
-  Attempt { recipients: @recipients(), answer, via: @optional(:via), reply: @optional(:reply) }
+fn Fields.status(self, take answer: Answer) -> Status {
+  Status { recipients: @recipients(), answer, via: @optional(:via), reply: @optional(:reply) }
 }
 
 fn Fields.new_number(self) -> QueueNumber {

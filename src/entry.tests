@@ -52,7 +52,7 @@ test "each kind of attempt is read" {
     ("blocked", Answer.blocked),
     ("filtered as=B2", Answer.filtered(QueueNumber("B2"))),
   )
-  expect event_in("{word} reply=\"250 to=bob@home\" to=ann@home via=mx") == :attempt(Attempt {
+  expect event_in("{word} reply=\"250 to=bob@home\" to=ann@home via=mx") == :status(Status {
     recipients: addresses(["ann@home"]),
     answer,
     via: "mx",
@@ -69,7 +69,7 @@ fn recipients_in(to: Str) -> List<Address> {
   start = each("received from=may", "delivered", "failed", "filtered as=B2", "bounce as=C3")
   match event_in("{start} to=\"{to}\"") {
     :received(envelope) => envelope.recipients
-    :attempt(attempt) => attempt.recipients
+    :status(status) => status.recipients
     :bounce(_, recipients) => recipients
     else => panic("it has no recipients")
   }
@@ -91,8 +91,8 @@ test "an address that's listed again counts once, and hides no other" (
 }
 
 test "a domain's case is ignored, and a mailbox's isn't" {
-  expect event_in(`failed to="Ann@HOME, ann@Home,ann@home,root"`) is :attempt(attempt)
-    and attempt.recipients == addresses(["Ann@home", "ann@home", "root"])
+  expect event_in(`failed to="Ann@HOME, ann@Home,ann@home,root"`) is :status(status)
+    and status.recipients == addresses(["Ann@home", "ann@home", "root"])
 }
 
 test "only what follows an address's last @ is its domain" {
@@ -108,8 +108,8 @@ test "any subject can be written in quotes" (subject: Text) {
 }
 
 test "a backslash that escapes nothing is kept" {
-  expect event_in(`failed to=ann reply="no user HOME\ann"`) is :attempt(attempt)
-    and attempt.reply == `no user HOME\ann`
+  expect event_in(`failed to=ann reply="no user HOME\ann"`) is :status(status)
+    and status.reply == `no user HOME\ann`
 }
 
 test "quotes change no text that has neither of the layout's escapes" (parts: List<Text>) {

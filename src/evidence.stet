@@ -37,7 +37,7 @@ pub spec fn is_arrival(logged: Entry) -> Bool {
   logged.event is :received(_) | :arrived | :turned_away(_)
 }
 
-// These lines have a rejection, but no count and no other attempt.
+// These lines have a rejection, but no count and no status.
 pub spec fn are_only_rejected(lines: [Line], ids: [LineId]) -> Bool {
   (any id in ids { lines.get(id)?.entry.event is some(:rejected(_)) })
     and not show_acceptance(lines, ids)
@@ -45,7 +45,7 @@ pub spec fn are_only_rejected(lines: [Line], ids: [LineId]) -> Bool {
 
 pub spec fn show_acceptance(lines: [Line], ids: [LineId]) -> Bool {
   any id in ids {
-    lines.get(id)?.entry.event is some(:counted(_, _) | :attempt(_))
+    lines.get(id)?.entry.event is some(:counted(_, _) | :status(_))
   }
 }
 
@@ -84,8 +84,8 @@ spec fn begins_use(lines: [Line], number: QueueNumber, id: Int) -> Bool {
 }
 
 spec fn is_sent_on_as(logged: Entry, number: QueueNumber) -> Bool {
-  logged.event is :attempt(attempt)
-    and attempt.answer is :filtered(given) | :forwarded(given)
+  logged.event is :status(status)
+    and status.answer is :filtered(given) | :forwarded(given)
     and given == number
 }
 
@@ -147,7 +147,7 @@ pub spec fn is_same_result(recorded: AttemptResult, answer: Answer) -> Bool {
 // The line gives this result to those whom it tries.
 pub spec fn has_result(logged: Entry, recorded: AttemptResult) -> Bool {
   match logged.event {
-    :attempt(attempt) => is_same_result(recorded, attempt.answer)
+    :status(status) => is_same_result(recorded, status.answer)
     :expired => recorded is :failed
     :rejected(rejection) | :turned_away(rejection) => if rejection.is_final {
       recorded is :failed
@@ -158,10 +158,10 @@ pub spec fn has_result(logged: Entry, recorded: AttemptResult) -> Bool {
   }
 }
 
-// The line is an attempt or a rejection for this address.
+// The line is a status or a rejection for this address.
 pub spec fn names(logged: Entry, address: Address) -> Bool {
   match logged.event {
-    :attempt(attempt) => attempt.recipients.has(address)
+    :status(status) => status.recipients.has(address)
     :rejected(rejection) | :turned_away(rejection) => rejection.recipient == address
     else => false
   }
@@ -205,18 +205,18 @@ pub spec fn has_postfix_line(lines: [Line], found: Message) -> Bool {
 
 pub spec fn is_orig_to(lines: [Line], id: Int, address: Address) -> Bool {
   lines.get(id) is some(line)
-    and line.entry.event is :attempt(attempt)
-    and attempt.alias?.value == address
+    and line.entry.event is :status(status)
+    and status.orig_to?.value == address
 }
 
-// The line is an attempt that was logged under the stay's number.
+// The line is a status that was logged under the stay's number.
 spec fn is_status(lines: [Line], stay: Stay, id: Int) -> Bool {
-  is_own(lines, stay, id) and lines[id].entry.event is :attempt(_)
+  is_own(lines, stay, id) and lines[id].entry.event is :status(_)
 }
 
 // This line of the stay's sent the address on to it.
 pub spec fn sends_here(lines: [Line], stay: Stay, id: Int, address: Address) -> Bool {
-  is_attempt_for(lines, id, address) and not is_own(lines, stay, id)
+  is_status_for(lines, id, address) and not is_own(lines, stay, id)
 }
 
 pub spec fn was_sent_here(lines: [Line], stay: Stay, address: Address) -> Bool {
@@ -257,8 +257,8 @@ pub spec fn stands_for(lines: [Line], stay: Stay, orig_to: Address, address: Add
 // This is a status under the stay's number, and its `to` takes the address's place.
 pub spec fn takes_place(lines: [Line], stay: Stay, id: Int, address: Address) -> Bool {
   is_own(lines, stay, id)
-    and lines[id].entry.event is :attempt(status)
-    and status.alias is some(orig_to)
+    and lines[id].entry.event is :status(status)
+    and status.orig_to is some(orig_to)
     and stands_for(lines, stay, orig_to.value, address)
 }
 
@@ -287,7 +287,7 @@ pub spec fn loses_rows_only_to_the_logged(lines: [Line], found: Message) -> Bool
 
 // This is a status under the stay's number for the address, or for someone who takes its place.
 pub spec fn carries_on(lines: [Line], stay: Stay, id: Int, address: Address) -> Bool {
-  (is_own(lines, stay, id) and is_attempt_for(lines, id, address))
+  (is_own(lines, stay, id) and is_status_for(lines, id, address))
     or takes_place(lines, stay, id, address)
 }
 
@@ -318,7 +318,7 @@ pub spec fn is_status_with(
   recorded: AttemptResult,
 ) -> Bool {
   is_own(lines, stay, id)
-    and is_attempt_for(lines, id, address)
+    and is_status_for(lines, id, address)
     and has_result(lines[id].entry, recorded)
 }
 
@@ -378,9 +378,9 @@ pub spec fn is_member(lines: [Line], stays: [Stay], address: Address) -> Bool {
   any stay in stays {
     any id in stay.lines {
       lines.get(id) is some(line)
-        and line.entry.event is :attempt(attempt)
-        and attempt.recipients.has(address)
-        and attempt.alias is not none
+        and line.entry.event is :status(status)
+        and status.recipients.has(address)
+        and status.orig_to is not none
     }
   }
 }
@@ -430,7 +430,7 @@ pub spec fn has_only_logged_attempts(lines: [Line], found: Message) -> Bool {
   }
 }
 
-// The line was logged under the stay's number, and is an attempt or a rejection for this address.
+// The line was logged under the stay's number, and is a status or a rejection for this address.
 pub spec fn is_tried_under(lines: [Line], stay: Stay, id: Int, address: Address) -> Bool {
   is_own(lines, stay, id) and names(lines[id].entry, address)
 }
@@ -475,21 +475,21 @@ pub spec fn misses_no_last_attempt(lines: [Line], found: Message) -> Bool {
   }
 }
 
-pub spec fn is_attempt_for(lines: [Line], id: Int, address: Address) -> Bool {
+pub spec fn is_status_for(lines: [Line], id: Int, address: Address) -> Bool {
   lines.get(id) is some(line)
-    and line.entry.event is :attempt(logged)
-    and logged.recipients.has(address)
+    and line.entry.event is :status(status)
+    and status.recipients.has(address)
 }
 
 // The last of the message's lines to try this address gives this answer.
 pub spec fn ends_in(lines: [Line], found: Message, address: Address, answer: Answer) -> Bool {
   any stay in found.stays {
     any id in stay.lines {
-      is_attempt_for(lines, id, address)
-        and lines[id].entry.event is :attempt(logged)
-        and logged.answer == answer
+      is_status_for(lines, id, address)
+        and lines[id].entry.event is :status(status)
+        and status.answer == answer
         and every other in found.stays {
-          every later in other.lines { later <= id or not is_attempt_for(lines, later, address) }
+          every later in other.lines { later <= id or not is_status_for(lines, later, address) }
         }
     }
   }
@@ -548,12 +548,12 @@ pub spec fn has_count(lines: [Line], stay: Stay) -> Bool {
   any id in stay.lines { count_on(lines, id) is not none }
 }
 
-// The line is an attempt with this `to` and orig_to. One with no orig_to counts as having its `to`.
+// The line is a status with this `to` and orig_to. One with no orig_to counts as having its `to`.
 spec fn has_pair(lines: [Line], id: Int, pair: (Address, Address)) -> Bool {
   lines.get(id) is some(line)
-    and line.entry.event is :attempt(attempt)
-    and attempt.recipients.has(pair.0)
-    and pair.1 == (attempt.alias?.value else pair.0)
+    and line.entry.event is :status(status)
+    and status.recipients.has(pair.0)
+    and pair.1 == (status.orig_to?.value else pair.0)
 }
 
 pub spec fn is_tried_pair(lines: [Line], stay: Stay, pair: (Address, Address)) -> Bool {
@@ -577,7 +577,7 @@ pub spec fn is_sent_pair(
 pub spec fn is_replaced(lines: [Line], stay: Stay, address: Address) -> Bool {
   opaque
   any id in stay.lines {
-    takes_place(lines, stay, id, address) and not is_attempt_for(lines, id, address)
+    takes_place(lines, stay, id, address) and not is_status_for(lines, id, address)
   }
 }
 
@@ -665,7 +665,7 @@ pub spec fn has_only_logged_notices(lines: [Line], messages: [Message], id: Int)
 pub spec fn is_logged_stay(lines: [Line], found: Message, stay: Stay) -> Bool {
   any id in stay.lines {
     gives_number(lines, id, stay)
-      and lines[id].entry.event is :attempt(_)
+      and lines[id].entry.event is :status(_)
       and has_own_line(lines, found, id)
   }
 }

@@ -59,10 +59,10 @@ fn named(lines: [Line], stay: Stay, made: Copies) -> Set<(Address, Address)> {
       }
     }
 
-    :attempt(attempt) = lines[id].entry.event else continue
+    :status(status) = lines[id].entry.event else continue
     is_status = lines[id].entry.queue == stay.number
-    for to in attempt.recipients {
-      pair = (to, attempt.alias?.value else to)
+    for to in status.recipients {
+      pair = (to, status.orig_to?.value else to)
       if is_status {
         tried.put(pair)
       } else if not replaced.has(to) and not made.spares.has((to, id)) {

@@ -119,7 +119,7 @@ fn destination(loaded: Archive, id: MessageId, line: LineId) -> Topic? {
     :bounce(number, _) => :message(try owner.notices.first_where(notice => {
       loaded.messages[notice].stay_with(number, line) is not none
     }))
-    :attempt(attempt) if attempt.answer is :filtered(number) | :forwarded(number) =>
+    :status(status) if status.answer is :filtered(number) | :forwarded(number) =>
       :stay(Place { message: id, stay: try owner.stay_with(number, line) })
     else => none
   }

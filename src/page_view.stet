@@ -155,9 +155,9 @@ fn words_for(event: Event) -> (Text, Text) {
     return (what, rejection.reply)
   }
 
-  :attempt(details) = event else panic("an attempt comes from a line that tries someone")
-  via = if details.via.is_empty() { "" } else { " via {details.via}" }
-  what = match details.answer {
+  :status(status) = event else panic("an attempt comes from a line that tries someone")
+  via = if status.via.is_empty() { "" } else { " via {status.via}" }
+  what = match status.answer {
     :delivered => "delivered{via}"
     :deferred => "deferred{via}"
     :failed => "failed{via}"
@@ -166,7 +166,7 @@ fn words_for(event: Event) -> (Text, Text) {
     :forwarded(number) => "forwarded{via} → {number}"
   }
 
-  (what, details.reply)
+  (what, status.reply)
 }
 
 fn message_link(loaded: Archive, id: MessageId, title: Str) {
@@ -200,8 +200,8 @@ fn was_turned_away(loaded: Archive, stay: Stay) -> Bool {
 fn was_forwarded(loaded: Archive, stay: Stay) -> Bool {
   lines = loaded.logs.lines
   stay.lines.first_where(id => lines[id].entry.queue != stay.number) is some(naming)
-    and lines[naming].entry.event is :attempt(attempt)
-    and attempt.answer is :forwarded(_)
+    and lines[naming].entry.event is :status(status)
+    and status.answer is :forwarded(_)
 }
 
 fn stay_summary(loaded: Archive, stay: Stay) -> Text {

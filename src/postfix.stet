@@ -1,6 +1,6 @@
 // Reads one line of a log that Postfix writes to: TIME HOST PROGRAM: TEXT
 import ./entry {
-  Address, Answer, Attempt, Entry, Event, Problem, QueueNumber, Rejection, Stamp, first_word,
+  Address, Answer, Status, Entry, Event, Problem, QueueNumber, Rejection, Stamp, first_word,
 }
 import ./syslog
 
@@ -91,12 +91,12 @@ fn number_in(word: Str) -> QueueNumber? {
 }
 
 fn event_in(text: Str) -> Event {
-  // A line that reports a status is that attempt or a remark, whatever else it has in it.
+  // A line that reports a status is that status or a remark, whatever else it has in it.
   claim if text.starts_with("to=") {
-    result == if attempt_in(text) is some(attempt) { Event.attempt(attempt) } else { :remark }
+    result == if status_in(text) is some(status) { Event.status(status) } else { :remark }
   }
 
-  if text.starts_with("to=") { return :attempt(attempt_in(text) else return :remark) }
+  if text.starts_with("to=") { return :status(status_in(text) else return :remark) }
   if text == "removed" { return :removed }
   if text.starts_with("client=") or text.starts_with("uid=") { return :arrived }
   if text.strip_prefix("message-id=") is some(id) { return :identified(id) }
@@ -117,20 +117,20 @@ fn count_or_expiry_in(text: Str) -> Event? {
 }
 
 // to=<…>, orig_to=<…>, relay=…, …, status=WORD (REPLY)
-fn attempt_in(text: Str) -> Attempt? {
+fn status_in(text: Str) -> Status? {
   // Whom it's for and where it went come from before the status, and so from before the reply.
-  claim if result is some(attempt) {
+  claim if result is some(status) {
     address_after("to=", text.cut_text(", status=").0) is some((to, after_to))
-      and attempt.recipients == [to]
-      and attempt.alias?.value == address_after(", orig_to=", after_to)?.0
-      and attempt.via
+      and status.recipients == [to]
+      and status.orig_to?.value == address_after(", orig_to=", after_to)?.0
+      and status.via
         == (field(address_after(", orig_to=", after_to)?.1 else after_to, ", relay=") else "")
   }
 
   // If that's another server, the answer is Postfix's own word, whatever the reply says.
-  claim if result is some(attempt) and not is_this_machine(attempt.via) {
+  claim if result is some(status) and not is_this_machine(status.via) {
     word = (text.cut_text(", status=").1 else "").cut_text(" (").0
-    match attempt.answer {
+    match status.answer {
       :delivered => word == "sent"
       :deferred => word == "deferred"
       :failed => word == "bounced"
@@ -139,20 +139,20 @@ fn attempt_in(text: Str) -> Attempt? {
   }
 
   // The reply is set apart first, so that none of its words can be taken for a field.
-  (head, some(status)) = text.cut_text(", status=") else return none
-  (word, some(in_parentheses)) = status.cut_text(" (") else return none
+  (head, some(tail)) = text.cut_text(", status=") else return none
+  (word, some(in_parentheses)) = tail.cut_text(" (") else return none
   reply = try in_parentheses.strip_suffix(")")
   (to, after_to) = try address_after("to=", head)
-  alias = address_after(", orig_to=", after_to)
-  fields = alias?.1 else after_to
+  orig_to = address_after(", orig_to=", after_to)
+  fields = orig_to?.1 else after_to
   relay = field(fields, ", relay=") else ""
   answer = try answer_for(word, relay, reply)
-  Attempt {
+  Status {
     recipients: [to],
     answer,
     via: relay,
     reply,
-    alias: alias.map(found => Frozen.of(found.0)),
+    orig_to: orig_to.map(found => Frozen.of(found.0)),
   }
 }
 

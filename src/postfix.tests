@@ -72,7 +72,7 @@ test "a status is an attempt via its relay" {
   (word, answer) = each(("sent", Answer.delivered), ("deferred", :deferred), ("bounced", :failed))
   fields = "relay=mx[192.0.2.7]:25, conn_use=2, delay=1.8, dsn=2.0.0"
   expect event_after_number("to=<Ann@HOME>, {fields}, status={word} (said: 250 (at last))")
-    == :attempt(Attempt {
+    == :status(Status {
       recipients: [Address("Ann@home")],
       answer,
       via: "mx[192.0.2.7]:25",
@@ -80,10 +80,10 @@ test "a status is an attempt via its relay" {
     })
 }
 
-fn answer_from(relay: Str, status: Str) -> Answer {
-  :attempt(attempt) = event_after_number("to=<ann>, relay={relay}, dsn=2.0.0, status={status}")
-    else panic("it's an attempt")
-  attempt.answer
+fn answer_from(relay: Str, ending: Str) -> Answer {
+  :status(status) = event_after_number("to=<ann>, relay={relay}, dsn=2.0.0, status={ending}")
+    else panic("it's a status")
+  status.answer
 }
 
 test "the spam filter's reply says whether it passed a message on" {
@@ -158,7 +158,7 @@ test "no words in another server's reply change what a line says" (baits: List<B
   relay = each("mx[192.0.2.7]:25", "local[127.0.0.10]:25", "127.0.0.1[2001:db8::1]:25", "none")
   (word, answer) = each(("sent", Answer.delivered), ("deferred", :deferred), ("bounced", :failed))
   expect event_after_number("to=<ann>, relay={relay}, status={word} ({reply})")
-    == :attempt(Attempt { recipients: [Address("ann")], answer, via: relay, reply })
+    == :status(Status { recipients: [Address("ann")], answer, via: relay, reply })
 }
 
 test "a notice's line gives its number, and names nobody" {
@@ -177,10 +177,10 @@ test "a line that names its own number as the new one is unreadable" {
 test "a mailbox in quotes can't stand in for a field" {
   odd = `"a>, relay=local"@far`
   expect event_after_number("to=<{odd}>, orig_to=<{odd}>, relay=mx, status=sent (ok)")
-      is :attempt(attempt)
-    and attempt.recipients == [Address(odd)]
-    and attempt.alias?.value == Address(odd)
-    and attempt.via == "mx"
+      is :status(status)
+    and status.recipients == [Address(odd)]
+    and status.orig_to?.value == Address(odd)
+    and status.via == "mx"
 }
 
 test "a message's expiry is read" {
@@ -326,9 +326,9 @@ test "no words in another server's reply make a line unreadable, even if it's cu
 test "nor do any in a quoted address" (relay: Relay) {
   odd = `"\" ` + second_start + each(`"@far`, `"`)
   expect event_after_number("{up_to_reply(odd, odd, relay.name)}250 <{odd}> Saved)")
-      is :attempt(attempt)
-    and attempt.recipients == [Address(odd)]
-    and attempt.answer is :delivered
+      is :status(status)
+    and status.recipients == [Address(odd)]
+    and status.answer is :delivered
 }
 
 test "a second line is known by one of Postfix's programs and a number" {

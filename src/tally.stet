@@ -116,7 +116,7 @@ fn tried_by(lines: [Line], stay: Stay, line: LineId) -> List<Address> {
 
   if lines[line].entry.queue != stay.number { return [] }
   match lines[line].entry.event {
-    :attempt(attempt) => attempt.recipients
+    :status(status) => status.recipients
     :expired => still_deferred(lines, stay, line)
     :rejected(rejection) | :turned_away(rejection) if rejection.recipient is some(address) => [
       address,
@@ -139,7 +139,7 @@ fn replaced_in(stays: [Stay], lines: [Line], steps: [Step]) -> Set<(Address, Sta
     invariant every pair in replaced { is_taken_since_sent(lines, stays, steps, at, pair) }
 
     logged = lines[step.line].entry
-    :attempt(status) = logged.event else continue
+    :status(status) = logged.event else continue
     if logged.queue != stays[step.stay].number { continue }
     if places[step.stay].get(step.line) is some(alias) and not status.recipients.has(alias) {
       replaced.add((alias, step.stay))
@@ -201,7 +201,7 @@ fn details_of(found: Message, lines: [Line], made: Copies, replaced: [Address]) 
   for stay in found.stays {
     for line in stay.lines {
       match lines[line].entry.event {
-        :attempt(attempt) if attempt.alias is some(orig_to) => reached_through.add(orig_to.value)
+        :status(status) if status.orig_to is some(orig_to) => reached_through.add(orig_to.value)
         :identified(id) if details.message_id is none => details.message_id = id
         :counted(sender, _) if details.sender is none => details.sender = sender
         :rejected(rejection) | :turned_away(rejection) if details.sender is none =>
@@ -299,13 +299,13 @@ fn record(edit found: Message, lines: [Line], made: Copies, step: Step, alias: r
   match logged.event {
     :received(envelope) => found.add_recipients(envelope.recipients, step.stay)
     :bounce(_, addresses) => if not is_own { found.add_recipients(addresses, step.stay) }
-    :attempt(attempt) => if is_own {
+    :status(status) => if is_own {
       if alias is some(replaced) {
-        hand_down(edit found, lines, made, replaced, attempt.recipients, step.stay)
+        hand_down(edit found, lines, made, replaced, status.recipients, step.stay)
       }
 
-      recorded = Attempt { line: step.line, result: result_of(attempt.answer), stay: step.onward }
-      found.add_attempt_for_all(attempt.recipients, recorded)
+      recorded = Attempt { line: step.line, result: result_of(status.answer), stay: step.onward }
+      found.add_attempt_for_all(status.recipients, recorded)
     }
     :expired => {
       deferred = still_deferred(lines, found.stays[step.stay], step.line)
@@ -420,8 +420,8 @@ fn sent_on(found: Message, lines: [Line], address: Address, stay: StayId) -> Siz
   (try found.recipients.get(address)).attempts.find_last_where(attempt => {
     attempt.stay == stay
       and attempt.sends_on()
-      and lines[attempt.line].entry.event is :attempt(written)
-      and written.recipients.has(address)
+      and lines[attempt.line].entry.event is :status(status)
+      and status.recipients.has(address)
   })
 }
 
@@ -431,10 +431,10 @@ fn still_deferred(lines: [Line], stay: Stay, line: LineId) -> List<Address> {
   for id in reverse stay.lines[..stay.lines.partition_point(earlier => earlier < line)] {
     logged = lines[id].entry
     if logged.event is :expired { break }
-    :attempt(attempt) = logged.event else continue
+    :status(status) = logged.event else continue
     if logged.queue != stay.number { continue }
-    for address in attempt.recipients {
-      if attempt.answer is :deferred and not seen.has(address) { deferred.push(address) }
+    for address in status.recipients {
+      if status.answer is :deferred and not seen.has(address) { deferred.push(address) }
       seen.add(address)
     }
   }

@@ -18,10 +18,10 @@ pub type Namers = nobody | only(UseId) | several
 pub type Standing =
   | unsettled
   | rejected(last_line: Moment)  // It has a rejection, and nothing to show that it was accepted.
-  | accepted                     // It has a count or an attempt.
+  | accepted                     // It has a count or a status.
 
 fn Standing.after(self, logged: Entry) -> Standing {
-  if self is :accepted or logged.event is :counted(_, _) | :attempt(_) { return :accepted }
+  if self is :accepted or logged.event is :counted(_, _) | :status(_) { return :accepted }
   if self is :rejected(_) or logged.event is :rejected(_) {
     :rejected(logged.at.moment)
   } else {

@@ -291,7 +291,7 @@ spec fn ends_as_logged(lines: [Line], found: Message) -> Bool {
   (every stay in found.stays {
     every id in stay.lines {
       every address: Address {
-        if evidence.is_attempt_for(lines, id, address) {
+        if evidence.is_status_for(lines, id, address) {
           found.recipients.get(address) is some(recipient)
             and recipient.attempts.last() is some(last)
             and last.line >= id
@@ -301,7 +301,7 @@ spec fn ends_as_logged(lines: [Line], found: Message) -> Bool {
   })
     and (every address, recipient in found.recipients {
       if recipient.attempts.last() is some(last) {
-        evidence.is_attempt_for(lines, last.line, address)
+        evidence.is_status_for(lines, last.line, address)
           and evidence.has_result(lines[last.line].entry, last.result)
           and found.stays[last.stay].lines.has(last.line)
       }

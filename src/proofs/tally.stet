@@ -9,7 +9,7 @@ pub spec fn is_ready(lines: [Line], found: Message) -> Bool {
     and every stay in found.stays {
       every id in stay.lines {
         if evidence.is_own(lines, stay, id)
-            and lines[id].entry.event is :attempt(_)
+            and lines[id].entry.event is :status(_)
             and lines[id].entry.event.new_number() is not none {
           any onward in found.stays { evidence.enters_stay(lines, id, onward) }
         }
@@ -62,7 +62,7 @@ spec fn is_step(lines: [Line], stays: [Stay], step: Step) -> Bool {
   onward = stays.get(step.onward) else return false
   stay.lines.has(step.line)
     and (logged.queue == stay.number or logged.event.new_number() == stay.number)
-    and if logged.queue == stay.number and logged.event is :attempt(_) {
+    and if logged.queue == stay.number and logged.event is :status(_) {
       if logged.event.new_number() is some(number) {
         onward.number == number and onward.lines.has(step.line)
       } else {
@@ -193,7 +193,7 @@ proof fn one_more_is_taken(
     after,
   )
   require alias is none
-    or (lines[steps[at].line].entry.event is :attempt(status) and status.alias is not none)
+    or (lines[steps[at].line].entry.event is :status(status) and status.orig_to is not none)
   claim has_taken(lines, stays, steps, at + 1, after)
 
   prove every address, recipient in after {
@@ -225,7 +225,7 @@ spec fn is_taken_since_sent(
       and step.stay == pair.1
       and stays.get(step.stay) is some(stay)
       and evidence.takes_place(lines, stay, step.line, pair.0)
-      and not evidence.is_attempt_for(lines, step.line, pair.0)
+      and not evidence.is_status_for(lines, step.line, pair.0)
       and every other, later in steps {
         other <= at or other >= done or not sends_to(lines, stays, later, pair)
       }
@@ -235,7 +235,7 @@ spec fn is_taken_since_sent(
 spec fn sends_to(lines: [Line], stays: [Stay], step: Step, pair: (Address, StayId)) -> Bool {
   step.onward == pair.1
     and step.stay != pair.1
-    and evidence.is_attempt_for(lines, step.line, pair.0)
+    and evidence.is_status_for(lines, step.line, pair.0)
     and names_at(lines, stays, step, pair.0)
 }
 
