@@ -1,4 +1,5 @@
-// Forwarding can make several copies of one recipient's mail, each with attempts of its own.
+// Forwarding can make several copies of one recipient's mail, each with attempts of its own. A
+// keeper is someone who is forwarded from a stay, and is also delivered to or bounced in it.
 import ./entry { Address }
 import ./evidence
 import ./logs { Line }
@@ -6,8 +7,8 @@ import ./message { Attempt, LineId, Stay, StayId }
 
 pub type Copies {
   pub readonly kept: Set<(Address, StayId)> = Set(),  // who kept a copy, and in which stay
-  // The lines that forwarded them from there, which are about a spare copy and not about theirs.
-  pub readonly spares: Set<(Address, LineId)> = Set(),
+  // The lines that forwarded them from there, which are about another copy and not about theirs.
+  pub readonly keepers_forwards: Set<(Address, LineId)> = Set(),
   sources: Map<LineId, StayId> = Map(),  // the stay that each line sends its recipients on from
   destinations: Map<Address, Set<StayId>> = Map(),
 }
@@ -20,7 +21,7 @@ pub spec fn Copies.is_true(self, lines: [Line], stays: [Stay]) -> Bool {
   })
     and every address: Address {
       every id: LineId {
-        @spares.has((address, id)) == evidence.is_spare(lines, stays, id, address)
+        @keepers_forwards.has((address, id)) == evidence.forwards_keeper(lines, stays, id, address)
       }
     }
 }
@@ -33,35 +34,35 @@ pub fn Copies.new(lines: [Line], stays: [Stay]) -> Copies {
   for at, stay in stays {
     invariant found.is_true(lines, stays[..at]) and every pair in found.kept { pair.1 < at }
 
-    spares = spares_under(lines, stay)
+    forwards = keepers_forwards_from(lines, stay)
     prove every address: Address {
-      evidence.kept_copy(lines, stay, address) == any pair in spares { pair.0 == address }
+      evidence.kept_copy(lines, stay, address) == any pair in forwards { pair.0 == address }
     }
 
-    found.add_spares(spares, at)
+    found.add_keepers(forwards, at)
     found.add_routes(lines, stay, at)
   }
 
   found
 }
 
-fn Copies.add_spares(edit self, spares: Set<(Address, LineId)>, at: StayId) {
+fn Copies.add_keepers(edit self, forwards: Set<(Address, LineId)>, at: StayId) {
   claim every pair: (Address, LineId) {
-    @spares.has(pair) == ((old @spares).has(pair) or spares.has(pair))
+    @keepers_forwards.has(pair) == ((old @keepers_forwards).has(pair) or forwards.has(pair))
   }
 
   claim every pair in old @kept { @kept.has(pair) }
-  claim every pair in spares { @kept.has((pair.0, at)) }
+  claim every pair in forwards { @kept.has((pair.0, at)) }
   claim every pair in @kept {
-    (old @kept).has(pair) or (pair.1 == at and any spare in spares { spare.0 == pair.0 })
+    (old @kept).has(pair) or (pair.1 == at and any forward in forwards { forward.0 == pair.0 })
   }
 
-  for (address, _) in spares { @kept.add((address, at)) }
-  @spares.add_all(spares)
+  for (address, _) in forwards { @kept.add((address, at)) }
+  @keepers_forwards.add_all(forwards)
 }
 
 fn Copies.add_routes(edit self, lines: [Line], stay: Stay, at: StayId) {
-  claim identical(@kept, old @kept) and identical(@spares, old @spares)
+  claim identical(@kept, old @kept) and identical(@keepers_forwards, old @keepers_forwards)
 
   for id in stay.lines {
     :status(status) = lines[id].entry.event else continue
@@ -75,10 +76,10 @@ fn Copies.add_routes(edit self, lines: [Line], stay: Stay, at: StayId) {
 }
 
 // Returns those who kept a copy under this number, with each line that forwarded them from it.
-fn spares_under(lines: [Line], stay: Stay) -> Set<(Address, LineId)> {
+fn keepers_forwards_from(lines: [Line], stay: Stay) -> Set<(Address, LineId)> {
   claim every address: Address {
     every id: LineId {
-      result.has((address, id)) == evidence.forwards_spare(lines, stay, id, address)
+      result.has((address, id)) == evidence.forwards_keeper_from(lines, stay, id, address)
     }
   }
 
@@ -117,20 +118,27 @@ fn is_forward(line: Line) -> Bool {
   line.entry.event is :status(status) and status.answer is :forwarded(_)
 }
 
-// Returns those of an alias's attempts that go to whoever takes its place in this stay.
-pub fn Copies.inherited(self, alias: Address, attempts: [Attempt], stay: StayId) -> List<Attempt> {
+// Returns those of a predecessor's attempts that go to their successors in this stay.
+pub fn Copies.inherited(
+  self,
+  predecessor: Address,
+  attempts: [Attempt],
+  stay: StayId,
+) -> List<Attempt> {
   claim every attempt in result { attempts.has(attempt) }
 
-  // A copy that the alias kept is nobody else's.
-  claim every attempt in result { attempt.sends_on() or not @kept.has((alias, attempt.stay)) }
+  // A copy that the predecessor kept is nobody else's.
+  claim every attempt in result {
+    attempt.sends_on() or not @kept.has((predecessor, attempt.stay))
+  }
 
-  was_sent_to_several = (@destinations.get(alias)?.size else 0) > 1
+  was_sent_to_several = (@destinations.get(predecessor)?.size else 0) > 1
   if @kept.is_empty() and not was_sent_to_several { return attempts }
   route = @route_to(stay, attempts)
   attempts.filter(attempt => {
     if attempt.sends_on() and route.has(attempt.line) { return true }
     if attempt.result is :forwarded and was_sent_to_several { return false }
-    not @kept.has((alias, @source_of(attempt)))
+    not @kept.has((predecessor, @source_of(attempt)))
   })
 }
 

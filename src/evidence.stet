@@ -263,7 +263,7 @@ pub spec fn takes_place(lines: [Line], stay: Stay, id: Int, address: Address) ->
 }
 
 // A line under one of these numbers takes its place.
-pub spec fn is_alias(lines: [Line], stays: [Stay], address: Address) -> Bool {
+pub spec fn is_predecessor(lines: [Line], stays: [Stay], address: Address) -> Bool {
   any stay in stays {
     any id in stay.lines { takes_place(lines, stay, id, address) }
   }
@@ -335,15 +335,15 @@ pub spec fn kept_copy(lines: [Line], stay: Stay, address: Address) -> Bool {
 }
 
 // This line forwards them from a number under which they kept a copy.
-pub spec fn forwards_spare(lines: [Line], stay: Stay, id: Int, address: Address) -> Bool {
+pub spec fn forwards_keeper_from(lines: [Line], stay: Stay, id: Int, address: Address) -> Bool {
   stay.lines.has(id)
     and is_status_with(lines, stay, id, address, :forwarded)
     and kept_copy(lines, stay, address)
 }
 
-pub spec fn is_spare(lines: [Line], stays: [Stay], id: Int, address: Address) -> Bool {
+pub spec fn forwards_keeper(lines: [Line], stays: [Stay], id: Int, address: Address) -> Bool {
   opaque
-  any stay in stays { forwards_spare(lines, stay, id, address) }
+  any stay in stays { forwards_keeper_from(lines, stay, id, address) }
 }
 
 pub spec fn shows_kept_copies(lines: [Line], found: Message) -> Bool {
@@ -368,13 +368,13 @@ pub spec fn shares_no_kept_copy(
 pub spec fn may_have(lines: [Line], stays: [Stay], address: Address, attempt: Attempt) -> Bool {
   logged = lines.get(attempt.line)?.entry else return false
   stay = stays.get(attempt.stay) else return false
-  attempt.result is :filtered | :forwarded
-    or may_try(logged, address)
-    or any alias: Address { may_try(logged, alias) and not kept_copy(lines, stay, alias) }
+  attempt.result is :filtered | :forwarded or may_try(logged, address) or any predecessor: Address {
+    may_try(logged, predecessor) and not kept_copy(lines, stay, predecessor)
+  }
 }
 
 // One of these lines tries it with an orig_to, so it may have inherited attempts.
-pub spec fn is_member(lines: [Line], stays: [Stay], address: Address) -> Bool {
+pub spec fn may_inherit(lines: [Line], stays: [Stay], address: Address) -> Bool {
   any stay in stays {
     any id in stay.lines {
       lines.get(id) is some(line)
@@ -401,15 +401,16 @@ pub spec fn misses_no_addressee(lines: [Line], found: Message) -> Bool {
     every id in stay.lines {
       every address: Address {
         if is_addressed(lines, id, stay.number, address) {
-          found.recipients.has(address) or is_alias(lines, found.stays, address)
+          found.recipients.has(address) or is_predecessor(lines, found.stays, address)
         }
       }
     }
   }
 }
 
-// The line is one of the message's, tries the recipient or else an alias of theirs, and has the
-// attempt's result. Their copy is then under the line's number, or the new one that it gave out.
+// The line is one of the message's, tries the recipient or else a predecessor of theirs, and has
+// the attempt's result. Their copy is then under the line's number, or the new one that it gave
+// out.
 pub spec fn is_logged_attempt(
   lines: [Line],
   stays: [Stay],
@@ -418,7 +419,7 @@ pub spec fn is_logged_attempt(
 ) -> Bool {
   lines.get(attempt.line)?.entry is some(logged)
     and has_result(logged, attempt.result)
-    and (may_try(logged, address) or is_member(lines, stays, address))
+    and (may_try(logged, address) or may_inherit(lines, stays, address))
     and stays.get(attempt.stay) is some(stay)
     and stay.lines.has(attempt.line)
     and stay.number == (logged.event.new_number() else logged.queue)
@@ -445,7 +446,7 @@ pub spec fn is_last_under_number(lines: [Line], stays: [Stay], address: Address,
       and every later in stay.lines {
         later <= id
           or not is_tried_under(lines, stay, later, address)
-          or is_spare(lines, stays, later, address)
+          or forwards_keeper(lines, stays, later, address)
       }
   }
 }
@@ -459,13 +460,14 @@ pub spec fn has_true_last_attempts(lines: [Line], found: Message) -> Bool {
   }
 }
 
-// Whoever is tried has an attempt, unless they're an alias. With no Postfix lines, whose order may
-// be changed, none of the message's lines tries a recipient later than their last attempt.
+// Whoever is tried has an attempt, unless they're a predecessor. With no Postfix lines, whose order
+// may be changed, none of the message's lines tries a recipient later than their last attempt.
 pub spec fn misses_no_last_attempt(lines: [Line], found: Message) -> Bool {
   every stay in found.stays {
     every id in stay.lines {
       every address: Address {
-        if is_tried_under(lines, stay, id, address) and not is_alias(lines, found.stays, address) {
+        if is_tried_under(lines, stay, id, address)
+            and not is_predecessor(lines, found.stays, address) {
           found.recipients.get(address) is some(recipient)
             and recipient.attempts.last() is some(last)
             and (last.line >= id or has_postfix_line(lines, found))
@@ -495,7 +497,7 @@ pub spec fn ends_in(lines: [Line], found: Message, address: Address, answer: Ans
   }
 }
 
-pub spec fn was_refused(lines: [Line], found: Message) -> Bool {
+pub spec fn failed_for_someone(lines: [Line], found: Message) -> Bool {
   any address: Address {
     ends_in(lines, found, address, :failed) or ends_in(lines, found, address, :blocked)
   }
@@ -524,12 +526,13 @@ pub spec fn has_failure_line(lines: [Line], found: Message) -> Bool {
   }
 }
 
-// Whoever is tried is an alias, or else was delivered to by their last line under some number.
+// Whoever is tried is a predecessor, or else was delivered to by their last line under some number.
 pub spec fn reached_everyone_named(lines: [Line], found: Message) -> Bool {
   every stay in found.stays {
     every id in stay.lines {
       every address: Address {
-        if is_tried_under(lines, stay, id, address) and not is_alias(lines, found.stays, address) {
+        if is_tried_under(lines, stay, id, address)
+            and not is_predecessor(lines, found.stays, address) {
           any last in 0..lines.size {
             has_result(lines[last].entry, :delivered)
               and is_last_under_number(lines, found.stays, address, last)
@@ -566,15 +569,15 @@ pub spec fn is_sent_pair(
   stay: Stay,
   pair: (Address, Address),
 ) -> Bool {
-  not is_replaced(lines, stay, pair.0) and any id in stay.lines {
+  not is_counted_by_successor(lines, stay, pair.0) and any id in stay.lines {
     not is_own(lines, stay, id)
       and has_pair(lines, id, pair)
-      and not is_spare(lines, stays, id, pair.0)
+      and not forwards_keeper(lines, stays, id, pair.0)
   }
 }
 
 // Someone else takes its place under this number.
-pub spec fn is_replaced(lines: [Line], stay: Stay, address: Address) -> Bool {
+pub spec fn is_counted_by_successor(lines: [Line], stay: Stay, address: Address) -> Bool {
   opaque
   any id in stay.lines {
     takes_place(lines, stay, id, address) and not is_status_for(lines, id, address)

@@ -18,9 +18,9 @@ spec fn is_wanted(filter: Filter, candidate: Message) -> Bool {
   }
 
   is_recipient = any address, _ in candidate.recipients { is_part_of(filter.address, address) }
-  is_alias = candidate.details is some(details)
-    and any alias in details.aliases { is_part_of(filter.address, alias) }
-  has_outcome and (filter.address.is_blank() or is_sender or is_recipient or is_alias)
+  is_other = candidate.details is some(details)
+    and any other in details.other_addresses { is_part_of(filter.address, other) }
+  has_outcome and (filter.address.is_blank() or is_sender or is_recipient or is_other)
 }
 
 spec fn is_part_of(typed: Str, address: Address) -> Bool {
@@ -51,10 +51,10 @@ fn Filter.matches(self, candidate: Message) -> Bool {
     and (@address.is_blank() or involves(candidate, unicode.name_key(@address)))
 }
 
-// Returns whether `wanted` is part of the sender's address, or of any recipient's or alias's.
+// Returns whether `wanted` is part of the sender's address, a recipient's or one of its others.
 fn involves(candidate: Message, wanted: Str) -> Bool {
   (candidate.sender() is some(sender) and unicode.name_key(Str(sender)).contains(wanted))
     or candidate.recipients.any((address, _) => unicode.name_key(Str(address)).contains(wanted))
     or (candidate.details is some(details)
-      and details.aliases.any(alias => unicode.name_key(Str(alias)).contains(wanted)))
+      and details.other_addresses.any(other => unicode.name_key(Str(other)).contains(wanted)))
 }

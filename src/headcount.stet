@@ -1,5 +1,5 @@
 // Postfix counts a message's recipients, but only names each one when it tries them.
-import ./aliases
+import ./succession
 import ./copies { Copies }
 import ./entry { Address }
 import ./evidence
@@ -7,16 +7,16 @@ import ./logs { Line }
 import ./message { Stay }
 
 // Returns how many recipients are counted under this number and not named, if it has a count.
-pub fn shortfall(lines: [Line], stay: Stay, made: Copies) -> Size? {
+pub fn shortfall(lines: [Line], stay: Stay, copies: Copies) -> Size? {
   proved require evidence.is_one_use(lines, stay)
   claim every stays: List<Stay> {
-    if made.is_true(lines, stays) { is_shortfall(lines, stays, stay, result) }
+    if copies.is_true(lines, stays) { is_shortfall(lines, stays, stay, result) }
   }
 
   // A message that's turned away is for just the recipient that its line names.
   if lines[stay.lines[0]].entry.event is :turned_away(_) { return 0 }
   counted = try largest_count(lines, stay)
-  max(counted - named(lines, stay, made).size, 0)
+  max(counted - named(lines, stay, copies).size, 0)
 }
 
 // A stay with no count has no shortfall to give, unless it was never in the queue to leave it.
@@ -44,17 +44,17 @@ fn largest_count(lines: [Line], stay: Stay) -> Size? {
 
 // Returns what counts toward the number's nrcpt, as pairs of a `to` and an orig_to. An address has
 // those on its statuses, or those on the lines that sent it here if they're more.
-fn named(lines: [Line], stay: Stay, made: Copies) -> Set<(Address, Address)> {
+fn named(lines: [Line], stay: Stay, copies: Copies) -> Set<(Address, Address)> {
   claim every stays: List<Stay> {
-    if made.is_true(lines, stays) { evidence.are_named(lines, stays, stay, result) }
+    if copies.is_true(lines, stays) { evidence.are_named(lines, stays, stay, result) }
   }
 
-  replaced = aliases.replaced(lines, stay)
+  replaced = succession.counted_by_successor(lines, stay)
   var tried = Set<(Address, Address)>(), sent = Set<(Address, Address)>()
   for id in stay.lines {
     invariant every had in tried { evidence.is_tried_pair(lines, stay, had) }
     invariant every stays: List<Stay> {
-      if made.is_true(lines, stays) {
+      if copies.is_true(lines, stays) {
         every had in sent { evidence.is_sent_pair(lines, stays, stay, had) }
       }
     }
@@ -65,7 +65,7 @@ fn named(lines: [Line], stay: Stay, made: Copies) -> Set<(Address, Address)> {
       pair = (to, status.orig_to?.value else to)
       if is_status {
         tried.put(pair)
-      } else if not replaced.has(to) and not made.spares.has((to, id)) {
+      } else if not replaced.has(to) and not copies.keepers_forwards.has((to, id)) {
         sent.put(pair)
       }
     }

@@ -56,7 +56,7 @@ pub fn assemble(lines: [Line]) -> List<Message> {
   // `blocked`.
   claim every found in result {
     evidence.has_postfix_line(lines, found)
-      or (found.outcome() is :failed) == evidence.was_refused(lines, found)
+      or (found.outcome() is :failed) == evidence.failed_for_someone(lines, found)
   }
 
   // In either layout, nobody is told that a message failed unless one of its lines says so.

@@ -10,7 +10,7 @@ pub type Outcome = delivered | failed | unknown
 // What became of the message for one recipient.
 pub table Fate | outcome: Outcome {
   delivered    | :delivered
-  refused      | :failed
+  given_up     | :failed  // It bounced or expired.
   blocked      | :failed
   rejected     | :failed   // by this server
   put_off      | :unknown  // This server told the sender to try again.
@@ -41,7 +41,8 @@ pub data Recipient { first_stay: StayId = 0, attempts: List<Attempt> = [] }
 pub data Details {
   sender: Address? = none,
   message_id: Text? = none,
-  aliases: List<Address> = [],  // each orig_to, and each recipient whose place was taken
+  // What else it can be found by: each orig_to, and each recipient whose place was taken.
+  other_addresses: List<Address> = [],
   // For each stay, how many recipients it counts and doesn't name, or none if it has no count.
   shortfalls: List<Size?> = [],
 }
@@ -132,23 +133,23 @@ pub fn Message.add_attempt_for_all(edit self, addresses: [Address], attempt: Att
   for address in addresses { @add_attempt(address, attempt) }
 }
 
-// Gives a member any of these attempts that they don't have yet.
-pub fn Message.inherit(edit self, member: Address, attempts: [Attempt]) {
+// Gives a successor any of these attempts that they don't have yet.
+pub fn Message.inherit(edit self, successor: Address, attempts: [Attempt]) {
   require every attempt in attempts { attempt.stay < @stays.size }
   claim identical(self, Message { ..old self, recipients: @recipients })
   claim every other: Address {
-    other == member or @recipients.get(other) == (old @recipients).get(other)
+    other == successor or @recipients.get(other) == (old @recipients).get(other)
   }
 
-  // The member gets no others.
-  claim if @recipients.get(member) is some(recipient) {
+  // The successor gets no others.
+  claim if @recipients.get(successor) is some(recipient) {
     every attempt in recipient.attempts {
-      has_attempt(old @recipients, member, attempt) or attempts.has(attempt)
+      has_attempt(old @recipients, successor, attempt) or attempts.has(attempt)
     }
   }
 
   for attempt in attempts {
-    @recipients.get_or_insert(member, Recipient {}).attempts.push_unique(attempt)
+    @recipients.get_or_insert(successor, Recipient {}).attempts.push_unique(attempt)
   }
 }
 
@@ -160,12 +161,12 @@ pub spec fn has_attempt(
   recipients.get(address) is some(recipient) and recipient.attempts.has(attempt)
 }
 
-// Takes the lines that forwarded spare copies out of a recipient's attempts. Their attempt on the
+// Takes the lines that forwarded other copies out of a recipient's attempts. Their attempt on the
 // line `last` goes at the end, since they may have inherited others along with one of those lines.
-pub fn Message.drop_spares(
+pub fn Message.drop_forwards(
   edit self,
   address: Address,
-  spares: Set<(Address, LineId)>,
+  forwards: Set<(Address, LineId)>,
   last: LineId,
 ) {
   claim identical(self, Message { ..old self, recipients: @recipients })
@@ -179,12 +180,12 @@ pub fn Message.drop_spares(
 
   edit attempts = @recipients[address].attempts
   own = attempts.last_where(attempt => attempt.line == last) else panic("that line tried them")
-  attempts.retain(attempt => attempt != own and not spares.has((address, attempt.line)))
+  attempts.retain(attempt => attempt != own and not forwards.has((address, attempt.line)))
   attempts.push(own)
 }
 
-// Removes each alias whose members took its place in the stay that it was last sent on to.
-pub fn Message.drop_aliases(edit self, replaced: Set<(Address, StayId)>) {
+// Removes each predecessor whose successors took its place in the stay that it was last sent on to.
+pub fn Message.drop_predecessors(edit self, replaced: Set<(Address, StayId)>) {
   claim identical(self, Message { ..old self, recipients: @recipients })
   claim every address, recipient in @recipients { (old @recipients).get(address) == recipient }
 
@@ -222,7 +223,7 @@ pub fn Message.fate(self, recipient: Recipient) -> Fate {
   last = recipient.attempts.last() else return unfinished_fate(@stays[recipient.first_stay])
   match last.result {
     :delivered => :delivered
-    :failed => if last.is_rejection { :rejected } else { :refused }
+    :failed => if last.is_rejection { :rejected } else { :given_up }
     :blocked => :blocked
     :deferred if last.is_rejection => :put_off
     :deferred | :filtered | :forwarded => unfinished_fate(@stays[last.stay])

@@ -63,7 +63,7 @@ pub data Story {
 pub data Stay { number: Number, steps: List<Size>, has_left: Bool }
 pub data Recipient { person: Text, attempts: List<Size>, fate: Fate }
 pub type Outcome = delivered | failed | unknown
-pub type Fate = delivered | refused | blocked | dropped | waiting
+pub type Fate = delivered | given_up | blocked | dropped | waiting
 
 // A use of a queue number is known by the step at which it began.
 data Use { step: Size, number: Number }
@@ -162,7 +162,7 @@ fn fate_of(steps: [Placed], start: Use, attempts: [Size]) -> Fate {
   if attempts.last() is some(last) {
     match steps[last].act {
       :try_to(:delivered, _) => return :delivered
-      :try_to(:failed, _) => return :refused
+      :try_to(:failed, _) => return :given_up
       :try_to(:blocked, _) => return :blocked
       :renumber(_, _) => holder = steps[last].given_use()
       else => holder = steps[last].own.use
@@ -174,7 +174,7 @@ fn fate_of(steps: [Placed], start: Use, attempts: [Size]) -> Fate {
 
 fn outcome_of(recipients: [Recipient], is_start_logged: Bool) -> Outcome {
   fates = recipients.map(recipient => recipient.fate)
-  if fates.any(fate => fate is :refused | :blocked) { return :failed }
+  if fates.any(fate => fate is :given_up | :blocked) { return :failed }
   if is_start_logged and fates.all(fate => fate is :delivered) { :delivered } else { :unknown }
 }
 

@@ -120,7 +120,7 @@ fn recipient_item(loaded: Archive, current: Page, address: Address) {
 
 table explanation(fate: Fate) -> Str {
   :delivered => ""
-  :refused   => "the server gave up"
+  :given_up  => "the server gave up"
   :blocked   => "stopped by the spam filter"
   :rejected  => "this server refused it"
   :put_off   => "the sender was told to try again"

@@ -1,5 +1,5 @@
 // Works out a message's recipients and their attempts, once all of its lines are known.
-import ./aliases
+import ./succession
 import ./copies { Copies }
 import ./entry { Address, Entry }
 import ./evidence
@@ -18,38 +18,45 @@ pub fn fill_in(edit found: Message, lines: [Line]) {
   claim has_same_outline(old found, found) and is_true(lines, found)
 
   steps = steps_of(found, lines)
-  made = Copies(lines, found.stays)
-  replay(edit found, lines, made, steps)
+  copies = Copies(lines, found.stays)
+  replay(edit found, lines, copies, steps)
   if found.stays.any(stay => stay.lines.any(line => lines[line].entry.is_postfix)) {
-    drop_spares(edit found, lines, made, last_tries(found.stays, lines, made, steps))
+    drop_forwards(edit found, lines, copies, last_tries(found.stays, lines, copies, steps))
     spec replayed = found
     replaced = replaced_in(found.stays, lines, steps)
-    found.drop_aliases(losing_rows(replaced, found.stays, lines, made))
-    found.set_details(details_of(found, lines, made, replaced.map(((alias, _)) => alias)))
+    found.drop_predecessors(losing_rows(replaced, found.stays, lines, copies))
+    found.set_details(
+      details_of(found, lines, copies, replaced.map(((predecessor, _)) => predecessor))
+    )
     proof attempts_stay_true(lines, replayed, found)
   }
 }
 
-// Someone who kept a copy gets the lines that forwarded them too, for their members to inherit.
-fn replay(edit found: Message, lines: [Line], made: Copies, steps: [Step]) {
-  proved require made.is_true(lines, found.stays)
+// Someone who kept a copy gets the lines that forwarded them too, for their successors to inherit.
+fn replay(edit found: Message, lines: [Line], copies: Copies, steps: [Step]) {
+  proved require copies.is_true(lines, found.stays)
   proved require is_ready(lines, found) and are_steps(lines, found.stays, steps)
   proved require are_in_order(steps, evidence.has_postfix_line(lines, found))
   claim has_same_outline(old found, found) and found.details is none
   claim has_true_attempts(lines, found) and has_everyone_tried(lines, found)
 
-  places = found.stays.map(stay => aliases.places_taken(lines, stay))
+  places = found.stays.map(stay => succession.places_taken(lines, stay))
   for at, step in steps {
     spec before = found.recipients
-    alias = places[step.stay].get(step.line)
-    record(edit found, lines, made, step, alias)
-    proof one_more_is_taken(lines, found.stays, steps, at, alias, before, found.recipients)
+    predecessor = places[step.stay].get(step.line)
+    record(edit found, lines, copies, step, predecessor)
+    proof one_more_is_taken(lines, found.stays, steps, at, predecessor, before, found.recipients)
   }
 
   proof taken_steps_are_true(lines, found, steps)
 }
 
-fn drop_spares(edit found: Message, lines: [Line], made: Copies, last_lines: Map<Address, LineId>) {
+fn drop_forwards(
+  edit found: Message,
+  lines: [Line],
+  copies: Copies,
+  last_lines: Map<Address, LineId>,
+) {
   proved require evidence.has_postfix_line(lines, found)
   proved require has_true_attempts(lines, found) and has_everyone_tried(lines, found)
   proved require every address, last in last_lines {
@@ -62,18 +69,18 @@ fn drop_spares(edit found: Message, lines: [Line], made: Copies, last_lines: Map
   for address, last in last_lines {
     invariant has_true_attempts(lines, found) and has_everyone_tried(lines, found)
 
-    found.drop_spares(address, made.spares, last)
+    found.drop_forwards(address, copies.keepers_forwards, last)
   }
 }
 
-// Returns the last line to try each of those who kept a copy, apart from those about spare copies.
-fn last_tries(stays: [Stay], lines: [Line], made: Copies, steps: [Step]) -> Map<Address, LineId> {
-  proved require made.is_true(lines, stays)
+// Returns the last line to try each of those who kept a copy, apart from those that forward them.
+fn last_tries(stays: [Stay], lines: [Line], copies: Copies, steps: [Step]) -> Map<Address, LineId> {
+  proved require copies.is_true(lines, stays)
     and are_steps(lines, stays, steps)
     and are_in_order(steps, is_postfix: true)
   claim every address, line in result { evidence.is_last_under_number(lines, stays, address, line) }
 
-  keepers = made.keepers()
+  keepers = copies.keepers()
   var last = Map<Address, LineId>()
   if keepers.is_empty() { return last }
   for at, step in reverse steps {
@@ -90,12 +97,14 @@ fn last_tries(stays: [Stay], lines: [Line], made: Copies, steps: [Step]) -> Map<
     for index, address in tried {
       invariant every had, _ in before { last.has(had) }
       invariant every done in tried[..index] {
-        last.has(done) or not keepers.has(done) or evidence.is_spare(lines, stays, step.line, done)
+        last.has(done)
+          or not keepers.has(done)
+          or evidence.forwards_keeper(lines, stays, step.line, done)
       }
 
       if keepers.has(address)
           and not last.has(address)
-          and not made.spares.has((address, step.line)) {
+          and not copies.keepers_forwards.has((address, step.line)) {
         last[address] = step.line
       }
     }
@@ -128,21 +137,22 @@ fn tried_by(lines: [Line], stay: Stay, line: LineId) -> List<Address> {
 // Returns those whose place someone else took, each with the stay that it was taken in.
 fn replaced_in(stays: [Stay], lines: [Line], steps: [Step]) -> Set<(Address, StayId)> {
   proved require are_steps(lines, stays, steps)
-  claim every pair in result { evidence.is_alias(lines, stays, pair.0) }
+  claim every pair in result { evidence.is_predecessor(lines, stays, pair.0) }
 
   // It was taken after the last time that they were sent there.
   claim every pair in result { is_taken_since_sent(lines, stays, steps, steps.size, pair) }
 
   var replaced = Set<(Address, StayId)>()
-  places = stays.map(stay => aliases.places_taken(lines, stay))
+  places = stays.map(stay => succession.places_taken(lines, stay))
   for at, step in steps {
     invariant every pair in replaced { is_taken_since_sent(lines, stays, steps, at, pair) }
 
     logged = lines[step.line].entry
     :status(status) = logged.event else continue
     if logged.queue != stays[step.stay].number { continue }
-    if places[step.stay].get(step.line) is some(alias) and not status.recipients.has(alias) {
-      replaced.add((alias, step.stay))
+    if places[step.stay].get(step.line) is some(predecessor)
+        and not status.recipients.has(predecessor) {
+      replaced.add((predecessor, step.stay))
     }
 
     // If they're sent back to a number, nobody has carried on from there yet, whatever came before.
@@ -167,36 +177,36 @@ fn losing_rows(
   replaced: Set<(Address, StayId)>,
   stays: [Stay],
   lines: [Line],
-  made: Copies,
+  copies: Copies,
 ) -> Set<(Address, StayId)> {
-  proved require made.is_true(lines, stays)
-  proved require every pair in replaced { evidence.is_alias(lines, stays, pair.0) }
+  proved require copies.is_true(lines, stays)
+  proved require every pair in replaced { evidence.is_predecessor(lines, stays, pair.0) }
   claim every pair in result { replaced.has(pair) and may_lose_row(lines, stays, pair.0) }
 
   if replaced.is_empty() { return replaced }  // This is usual, and much quicker.
-  var staying = made.keepers()
+  var staying = copies.keepers()
   for at, stay in stays {
-    invariant every pair in made.kept { staying.has(pair.0) }
+    invariant every pair in copies.kept { staying.has(pair.0) }
     invariant every address: Address {
       staying.has(address)
         or every done in 0..at { not evidence.is_untried(lines, stays[done], address) }
     }
 
-    staying.add_all(aliases.untried(lines, stay))
+    staying.add_all(succession.untried(lines, stay))
   }
 
-  replaced.filter(((alias, _)) => not staying.has(alias))
+  replaced.filter(((predecessor, _)) => not staying.has(predecessor))
 }
 
-fn details_of(found: Message, lines: [Line], made: Copies, replaced: [Address]) -> Details {
-  proved require made.is_true(lines, found.stays)
+fn details_of(found: Message, lines: [Line], copies: Copies, replaced: [Address]) -> Details {
+  proved require copies.is_true(lines, found.stays)
   proved require every stay in found.stays { evidence.is_one_use(lines, stay) }
   claim result.shortfalls.size == found.stays.size
   claim every at, stay in found.stays {
     headcount.is_shortfall(lines, found.stays, stay, result.shortfalls[at])
   }
 
-  shortfalls = found.stays.map(stay => headcount.shortfall(lines, stay, made))
+  shortfalls = found.stays.map(stay => headcount.shortfall(lines, stay, copies))
   var details = Details { shortfalls }, reached_through = Set.of(replaced)
   for stay in found.stays {
     for line in stay.lines {
@@ -211,7 +221,7 @@ fn details_of(found: Message, lines: [Line], made: Copies, replaced: [Address]) 
     }
   }
 
-  details.aliases = reached_through.into_list()
+  details.other_addresses = reached_through.into_list()
   details
 }
 
@@ -278,10 +288,16 @@ fn stays_entered(found: Message, lines: [Line]) -> Map<LineId, StayId> {
   entered
 }
 
-// `alias` is the recipient whose place the line's `to` takes.
-fn record(edit found: Message, lines: [Line], made: Copies, step: Step, alias: read Address?) {
+// `predecessor` is the recipient whose place the line's `to` takes.
+fn record(
+  edit found: Message,
+  lines: [Line],
+  copies: Copies,
+  step: Step,
+  predecessor: read Address?,
+) {
   proved require is_step(lines, found.stays, step)
-  proved require made.is_true(lines, found.stays)
+  proved require copies.is_true(lines, found.stays)
   proved require evidence.shares_no_kept_copy(lines, found.stays, found.recipients)
   claim evidence.shares_no_kept_copy(lines, found.stays, found.recipients)
   claim has_same_outline(old found, found) and found.details == old found.details
@@ -289,7 +305,7 @@ fn record(edit found: Message, lines: [Line], made: Copies, step: Step, alias: r
     lines[step.line].entry,
     found.stays[step.stay],
     step,
-    alias,
+    predecessor,
     old found.recipients,
     found.recipients,
   )
@@ -300,8 +316,8 @@ fn record(edit found: Message, lines: [Line], made: Copies, step: Step, alias: r
     :received(envelope) => found.add_recipients(envelope.recipients, step.stay)
     :bounce(_, addresses) => if not is_own { found.add_recipients(addresses, step.stay) }
     :status(status) => if is_own {
-      if alias is some(replaced) {
-        hand_down(edit found, lines, made, replaced, status.recipients, step.stay)
+      if predecessor is some(replaced) {
+        hand_down(edit found, lines, copies, replaced, status.recipients, step.stay)
       }
 
       recorded = Attempt { line: step.line, result: result_of(status.answer), stay: step.onward }
@@ -328,7 +344,7 @@ spec fn is_recorded(
   logged: Entry,
   stay: Stay,
   step: Step,
-  alias: Address?,
+  predecessor: Address?,
   before: Map<Address, Recipient>,
   after: Map<Address, Recipient>,
 ) -> Bool {
@@ -344,7 +360,7 @@ spec fn is_recorded(
     else => every address: Address {
       (is_own
           and evidence.may_try(logged, address)
-          and is_tried(logged, step, alias, address, before, after))
+          and is_tried(logged, step, predecessor, address, before, after))
         or (not (is_own and evidence.names(logged, address))
           and after.get(address) == before.get(address))
     }
@@ -352,11 +368,11 @@ spec fn is_recorded(
 }
 
 // Their last attempt has the result that the line gives, and they have no others but those that
-// they or their alias had.
+// they or their predecessor had.
 spec fn is_tried(
   logged: Entry,
   step: Step,
-  alias: Address?,
+  predecessor: Address?,
   address: Address,
   before: Map<Address, Recipient>,
   after: Map<Address, Recipient>,
@@ -369,47 +385,49 @@ spec fn is_tried(
     and every attempt in recipient.attempts {
       attempt == last
         or message.has_attempt(before, address, attempt)
-        or (alias is some(replaced) and message.has_attempt(before, replaced, attempt))
+        or (predecessor is some(replaced) and message.has_attempt(before, replaced, attempt))
     }
 }
 
-// Gives the members who take an alias's place in this stay the attempts that they inherit.
+// Gives the successors who take a predecessor's place in this stay the attempts that they inherit.
 fn hand_down(
   edit found: Message,
   lines: [Line],
-  made: Copies,
-  alias: Address,
-  members: [Address],
+  copies: Copies,
+  predecessor: Address,
+  successors: [Address],
   stay: StayId,
 ) {
-  proved require made.is_true(lines, found.stays)
+  proved require copies.is_true(lines, found.stays)
   proved require evidence.shares_no_kept_copy(lines, found.stays, found.recipients)
   claim evidence.shares_no_kept_copy(lines, found.stays, found.recipients)
   claim has_same_outline(old found, found) and found.details == old found.details
-  claim is_handed_down(alias, members, old found.recipients, found.recipients)
+  claim is_handed_down(predecessor, successors, old found.recipients, found.recipients)
 
-  sent = sent_on(found, lines, alias, stay) else return
-  attempts = copy found.recipients[alias].attempts[..=sent]
-  for member in members {
-    invariant is_handed_down(alias, members, old found.recipients, found.recipients)
+  sent = sent_on(found, lines, predecessor, stay) else return
+  attempts = copy found.recipients[predecessor].attempts[..=sent]
+  for successor in successors {
+    invariant is_handed_down(predecessor, successors, old found.recipients, found.recipients)
 
-    // A member who is tried again has them already.
-    if found.recipients.get(member)?.attempts.has(attempts[sent]) == true { continue }
-    found.inherit(member, made.inherited(alias, attempts, stay))
+    // A successor who is tried again has them already.
+    if found.recipients.get(successor)?.attempts.has(attempts[sent]) == true { continue }
+    found.inherit(successor, copies.inherited(predecessor, attempts, stay))
   }
 }
 
-// Only the members change, and they get no attempts but the alias's.
+// Only the successors change, and they get no attempts but the predecessor's.
 spec fn is_handed_down(
-  alias: Address,
-  members: [Address],
+  predecessor: Address,
+  successors: [Address],
   before: Map<Address, Recipient>,
   after: Map<Address, Recipient>,
 ) -> Bool {
-  (every other: Address { members.has(other) or after.get(other) == before.get(other) })
+  (every other: Address {
+    successors.has(other) or after.get(other) == before.get(other)
+  })
     and every address, recipient in after {
       every had in recipient.attempts {
-        message.has_attempt(before, address, had) or message.has_attempt(before, alias, had)
+        message.has_attempt(before, address, had) or message.has_attempt(before, predecessor, had)
       }
     }
 }

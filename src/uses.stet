@@ -51,9 +51,9 @@ fn Use.add_line(edit self, line: LineId, logged: Entry) {
 // Postfix logs a new number's first lines before the line that names it, by up to this long.
 const head_start = 60s
 
-// Postfix logs no `removed` for mail that it rejects, so that only holds its number for this long
+// Postfix logs no `removed` for mail that it rejects, so that use of a number lapses this long
 // after its last line.
-const hold_after_rejection = 1h
+const time_to_lapse = 1h
 
 pub type Uses { pub readonly all: List<Use> = [], latest: Map<QueueNumber, UseId> = Map() }
   // A number only ever leads to a use of that number.
@@ -81,7 +81,7 @@ pub fn find(lines: [Line]) -> List<Use> {
     invariant lists_each_line(lines, uses.all, id)
     invariant has_true_stays(lines, uses, id)
 
-    // So a use's standing can stand in for its lines, to say whether its number has expired.
+    // So a use's standing can stand in for its lines, to say whether its number has lapsed.
     invariant every use in uses.all { has_true_standing(lines, use) }
 
     spec before = uses
@@ -102,7 +102,7 @@ fn Uses.add(edit self, line: LineId, logged: Entry) -> UseId {
   // begins a new one.
   claim if logged.event is not :received(_) | :arrived | :turned_away(_)
       and (old self).holder(logged.queue) is some(holder)
-      and not is_stale((old @all)[holder], logged) {
+      and not is_lapsed((old @all)[holder], logged) {
     result == holder
   } else {
     result == (old @all).size and @all[result].tie is none
@@ -162,7 +162,7 @@ fn Uses.add(edit self, line: LineId, logged: Entry) -> UseId {
   own
 }
 
-spec fn is_stale(use: Use, logged: Entry) -> Bool {
+spec fn is_lapsed(use: Use, logged: Entry) -> Bool {
   use.standing is :rejected(last_line) and logged.at.moment > last_line + 1h
 }
 
@@ -218,7 +218,7 @@ fn Uses.place_line(edit self, line: LineId, logged: Entry) -> UseId {
   if logged.event is :received(_) | :arrived { return @start(logged.queue, line, logged) }
   holder = @holder(logged.queue) else return @start(logged.queue, line, logged)
   if @all[holder].standing is :rejected(last_line)
-      and logged.at.moment - last_line > hold_after_rejection {
+      and logged.at.moment - last_line > time_to_lapse {
     return @start(logged.queue, line, logged)
   }
 

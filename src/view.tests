@@ -123,7 +123,7 @@ table badge_for(outcome: model.Outcome) -> Str {
 
 table row_for(fate: model.Fate, person: Str) -> Text {
   :delivered | _ => "✓ delivered  {person}"
-  :refused   | _ => "✗ failed     {person}  the server gave up"
+  :given_up  | _ => "✗ failed     {person}  the server gave up"
   :blocked   | _ => "✗ failed     {person}  stopped by the spam filter"
   :dropped   | _ => "? unknown    {person}  it left the queue with no outcome logged"
   :waiting   | _ => "? unknown    {person}  the logs end before an outcome"

@@ -255,7 +255,7 @@ proof fn outlines_are_kept(lines: [Line], before: [Message], after: [Message]) {
 // All that `assemble` claims of a message's outcome.
 spec fn has_logged_outcome(lines: [Line], found: Message) -> Bool {
   is_postfix = evidence.has_postfix_line(lines, found)
-  (is_postfix or (found.outcome() is :failed) == evidence.was_refused(lines, found))
+  (is_postfix or (found.outcome() is :failed) == evidence.failed_for_someone(lines, found))
     and (found.outcome() is not :failed or evidence.has_failure_line(lines, found))
     and evidence.names_all_but(lines, found, found.unnamed_count())
     and if found.outcome() is :delivered {
@@ -306,7 +306,7 @@ spec fn ends_as_logged(lines: [Line], found: Message) -> Bool {
           and found.stays[last.stay].lines.has(last.line)
       }
     })
-    and every address: Address { not evidence.is_alias(lines, found.stays, address) }
+    and every address: Address { not evidence.is_predecessor(lines, found.stays, address) }
 }
 
 proof fn last_attempts_are_logged(lines: [Line], messages: [Message], found: Message) {
@@ -332,7 +332,7 @@ proof fn delivery_is_logged(lines: [Line], found: Message) {
 
 proof fn failure_is_logged(lines: [Line], found: Message) {
   require ends_as_logged(lines, found)
-  claim (found.outcome() is :failed) == evidence.was_refused(lines, found)
+  claim (found.outcome() is :failed) == evidence.failed_for_someone(lines, found)
 
   prove every address, recipient in found.recipients {
     (recipient.attempts.last()?.result == :failed)

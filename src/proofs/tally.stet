@@ -94,7 +94,7 @@ spec fn names_at(lines: [Line], stays: [Stay], step: Step, address: Address) -> 
   stays.get(step.stay) is some(stay) and evidence.is_tried_under(lines, stay, step.line, address)
 }
 
-// No step from `first` on names them, except to forward a spare copy.
+// No step from `first` on names them, except to forward them while they keep a copy.
 spec fn is_untried_from(
   lines: [Line],
   stays: [Stay],
@@ -105,7 +105,7 @@ spec fn is_untried_from(
   every at, step in steps {
     at < first
       or not names_at(lines, stays, step, address)
-      or evidence.is_spare(lines, stays, step.line, address)
+      or evidence.forwards_keeper(lines, stays, step.line, address)
   }
 }
 
@@ -178,7 +178,7 @@ proof fn one_more_is_taken(
   stays: [Stay],
   steps: [Step],
   at: Size,
-  alias: Address?,
+  predecessor: Address?,
   before: Map<Address, Recipient>,
   after: Map<Address, Recipient>,
 ) {
@@ -188,11 +188,11 @@ proof fn one_more_is_taken(
     lines[steps[at].line].entry,
     stays[steps[at].stay],
     steps[at],
-    alias,
+    predecessor,
     before,
     after,
   )
-  require alias is none
+  require predecessor is none
     or (lines[steps[at].line].entry.event is :status(status) and status.orig_to is not none)
   claim has_taken(lines, stays, steps, at + 1, after)
 
@@ -240,7 +240,7 @@ spec fn sends_to(lines: [Line], stays: [Stay], step: Step, pair: (Address, StayI
 }
 
 spec fn may_lose_row(lines: [Line], stays: [Stay], address: Address) -> Bool {
-  evidence.is_alias(lines, stays, address) and every stay in stays {
+  evidence.is_predecessor(lines, stays, address) and every stay in stays {
     not evidence.is_untried(lines, stay, address) and not evidence.kept_copy(lines, stay, address)
   }
 }

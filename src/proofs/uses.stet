@@ -135,7 +135,7 @@ proof fn stays_are_kept_true(lines: [Line], line: Size, before: Uses, after: Use
   require files_line(before.all, after.all, line, logged, own, named)
   require if not evidence.is_arrival(logged)
       and before.holder(logged.queue) is some(holder)
-      and not is_stale(before.all[holder], logged) {
+      and not is_lapsed(before.all[holder], logged) {
     own == holder
   } else {
     own == before.all.size
@@ -153,10 +153,10 @@ proof fn stays_are_kept_true(lines: [Line], line: Size, before: Uses, after: Use
   claim has_true_stays(lines, after, line + 1)
 
   prove every use in before.all {
-    is_stale(use, logged) == evidence.has_lapsed(lines, use.stay.lines, line)
+    is_lapsed(use, logged) == evidence.has_lapsed(lines, use.stay.lines, line)
   }
 
-  prove if before.holder(logged.queue) is some(holder) and is_stale(before.all[holder], logged) {
+  prove if before.holder(logged.queue) is some(holder) and is_lapsed(before.all[holder], logged) {
     evidence.lapses_before(lines, before.all[holder].stay, logged.queue, line)
   }
 

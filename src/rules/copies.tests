@@ -170,7 +170,7 @@ test "a kept copy gives the outcome, though its keeper inherits more with the fo
     09:00:02 smtp C3: to=<leo>, orig_to=<all>, relay=mx, status=sent (250 ok)
     """)
   expect attempts_in(messages[0]) == [("ann", [0, kept]), ("leo", [0, sent, 3])]
-  expect fates(messages[0]) == [:refused, :delivered]
+  expect fates(messages[0]) == [:given_up, :delivered]
 }
 
 test "someone who keeps a copy still has the line that forwarded it to them" {

@@ -67,7 +67,7 @@ test "an alias that's one of its own members keeps its row, and its failure is i
   member = "09:00:01 smtp B2: to=<bob>, orig_to=<ann>, relay=mx, status=sent (250 ok)"
   (first, second) = each((own, member), (member, own))
   messages = postfix_messages("09:00:00 smtp A1: {passed("ann", "B2")}\n{first}\n{second}")
-  expect fates(messages[0]) == [:refused, :delivered]
+  expect fates(messages[0]) == [:given_up, :delivered]
   expect attempts_in(messages[0]).map(((_, lines)) => lines.size) == [2, 2]
 }
 

@@ -66,7 +66,7 @@ test "a message expires for those whose last status under that number is deferre
     23:00:00 qmgr A1: from=<may>, status=expired, returned to sender
     23:10:00 qmgr A1: from=<may>, status=expired, returned to sender
     """)
-  expect fates(messages[0]) == [:put_off, :delivered, :refused, :refused]
+  expect fates(messages[0]) == [:put_off, :delivered, :given_up, :given_up]
   expect messages[0].recipients.map((_, one) => one.attempts.map(attempt => attempt.line))
     == [[0], [1, 4], [2, 5, 6], [3, 6]]
 }

@@ -141,7 +141,7 @@ test "a message that's counted within an hour of its rejection keeps its number"
   ]
 }
 
-test "a number only expires if its use has a rejection, and no count or other attempt" {
+test "a number only lapses if its use has a rejection, and no count or other attempt" {
   rejection = "B2: reject: RCPT from mx[::2]: 550 No; from=<may>{each("", " to=<bob>")}"
   (second, third, is_joined) = each<(Text, Text, Bool)>(
     (rejection, "B2: message-id=<lake>", false),

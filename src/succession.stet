@@ -1,4 +1,6 @@
-// Postfix's orig_to says which address a recipient was reached through.
+// Says whose place each status takes. When someone is sent on to a new number, Postfix may try
+// other people for them there, and its orig_to shows that. The one who was sent on is the
+// predecessor, and whoever takes their place is a successor.
 import ./entry { Address }
 import ./evidence
 import ./logs { Line }
@@ -23,29 +25,29 @@ pub fn places_taken(lines: [Line], stay: Stay) -> Map<LineId, Address> {
       (meant == address) == evidence.stands_for(lines, stay, orig_to, address)
     }
 
-    if meant is some(alias) { taken[id] = alias }
+    if meant is some(predecessor) { taken[id] = predecessor }
   }
 
   taken
 }
 
 // Returns those whose place someone else takes under this number.
-pub fn replaced(lines: [Line], stay: Stay) -> Set<Address> {
+pub fn counted_by_successor(lines: [Line], stay: Stay) -> Set<Address> {
   claim every address: Address {
-    result.has(address) == evidence.is_replaced(lines, stay, address)
+    result.has(address) == evidence.is_counted_by_successor(lines, stay, address)
   }
 
   var found = Set<Address>()
   taken = places_taken(lines, stay)
-  for id, alias in taken {
-    invariant every address in found { evidence.is_replaced(lines, stay, address) }
+  for id, predecessor in taken {
+    invariant every address in found { evidence.is_counted_by_successor(lines, stay, address) }
     invariant every line, address in taken {
       _rest.has(line) or evidence.is_status_for(lines, line, address) or found.has(address)
     }
 
-    prove stay.lines.has(id) and evidence.takes_place(lines, stay, id, alias)
-    if lines[id].entry.event is :status(status) and not status.recipients.has(alias) {
-      found.add(alias)
+    prove stay.lines.has(id) and evidence.takes_place(lines, stay, id, predecessor)
+    if lines[id].entry.event is :status(status) and not status.recipients.has(predecessor) {
+      found.add(predecessor)
     }
   }
 
@@ -69,7 +71,7 @@ pub fn untried(lines: [Line], stay: Stay) -> Set<Address> {
 
     :status(status) = lines[id].entry.event else continue
     if lines[id].entry.queue == stay.number { tried.extend(status.recipients) }
-    if taken.get(id) is some(alias) { tried.add(alias) }
+    if taken.get(id) is some(predecessor) { tried.add(predecessor) }
   }
 
   arrivals_at(lines, stay).everyone.difference(tried)
