@@ -67,7 +67,7 @@ fn Copies.add_routes(edit self, lines: [Line], stay: Stay, at: StayId) {
   for id in stay.lines {
     :status(status) = lines[id].entry.event else continue
     if status.answer is not :filtered(_) | :forwarded(_) { continue }
-    if lines[id].entry.queue == stay.number {
+    if stay.kind_of(lines[id].entry) is :own {
       @sources[id] = at
     } else {
       for address in status.recipients { @destinations.get_or_insert(address, Set()).add(at) }
@@ -99,7 +99,7 @@ fn keepers_forwards_from(lines: [Line], stay: Stay) -> Set<(Address, LineId)> {
     }
 
     :status(status) = lines[id].entry.event else continue
-    if lines[id].entry.queue != stay.number { continue }
+    if stay.kind_of(lines[id].entry) is :naming { continue }
     if status.answer is :forwarded(_) { forwards.extend(status.recipients.map(to => (to, id))) }
     if status.answer is :delivered | :failed { ended.extend(status.recipients) }
   }

@@ -60,10 +60,10 @@ fn named(lines: [Line], stay: Stay, copies: Copies) -> Set<(Address, Address)> {
     }
 
     :status(status) = lines[id].entry.event else continue
-    is_status = lines[id].entry.queue == stay.number
+    kind = stay.kind_of(lines[id].entry)
     for to in status.recipients {
       pair = (to, status.orig_to?.value else to)
-      if is_status {
+      if kind is :own {
         tried.put(pair)
       } else if not replaced.has(to) and not copies.keepers_forwards.has((to, id)) {
         sent.put(pair)

@@ -1,5 +1,5 @@
 // One message's history, and what it says about the outcome.
-import ./entry { Address, QueueNumber }
+import ./entry { Address, Entry, QueueNumber }
 
 pub type MessageId = Size  // a position among all the messages
 pub type LineId = Size     // a position among all the log lines
@@ -25,8 +25,17 @@ pub type Origin =
   | not_logged  // Its first line is missing, and with it the list of recipients.
 
 // The time that a message spends in the queue under one number. Each pass through the spam filter
-// begins another, and so does forwarding.
+// begins another, and so does forwarding. Its `lines` are of both kinds below, in the logs' order.
 pub data Stay { number: QueueNumber, lines: List<LineId>, has_left: Bool = false }
+
+pub type LineKind =
+  | own     // It was logged under the stay's number.
+  | naming  // It was logged under another number, and gives this one to a copy or a bounce notice.
+
+// `logged` is one of the stay's lines.
+pub fn Stay.kind_of(self, logged: Entry) -> LineKind {
+  if logged.queue == @number { :own } else { :naming }
+}
 
 // `stay` is the one that the recipient's copy is in afterward, which is a new one after the filter.
 // A rejection is this server's own answer to the sender.

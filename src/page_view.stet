@@ -199,7 +199,7 @@ fn was_turned_away(loaded: Archive, stay: Stay) -> Bool {
 // It goes by the first line that names the number.
 fn was_forwarded(loaded: Archive, stay: Stay) -> Bool {
   lines = loaded.logs.lines
-  stay.lines.first_where(id => lines[id].entry.queue != stay.number) is some(naming)
+  stay.lines.first_where(id => stay.kind_of(lines[id].entry) is :naming) is some(naming)
     and lines[naming].entry.event is :status(status)
     and status.answer is :forwarded(_)
 }

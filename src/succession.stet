@@ -70,7 +70,7 @@ pub fn untried(lines: [Line], stay: Stay) -> Set<Address> {
     }
 
     :status(status) = lines[id].entry.event else continue
-    if lines[id].entry.queue == stay.number { tried.extend(status.recipients) }
+    if stay.kind_of(lines[id].entry) is :own { tried.extend(status.recipients) }
     if taken.get(id) is some(predecessor) { tried.add(predecessor) }
   }
 
@@ -80,7 +80,7 @@ pub fn untried(lines: [Line], stay: Stay) -> Set<Address> {
 // Returns the line's orig_to, if it's a status under this number.
 fn orig_to_under(stay: Stay, line: Line) -> read Address? {
   :status(status) = line.entry.event else return none
-  if line.entry.queue == stay.number { status.orig_to?.value } else { none }
+  if stay.kind_of(line.entry) is :own { status.orig_to?.value } else { none }
 }
 
 // Those who were sent on to one use of a number.
@@ -121,7 +121,7 @@ fn arrivals_at(lines: [Line], stay: Stay) -> Arrivals {
     }
 
     :status(status) = lines[id].entry.event else continue
-    if lines[id].entry.queue == stay.number { continue }
+    if stay.kind_of(lines[id].entry) is :own { continue }
     found.everyone.extend(status.recipients)
     if status.answer is :forwarded(_) and status.orig_to is some(orig_to) {
       found.forwarded_by_orig_to.get_or_insert(orig_to.value, Set()).extend(status.recipients)

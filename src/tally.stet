@@ -123,7 +123,7 @@ fn tried_by(lines: [Line], stay: Stay, line: LineId) -> List<Address> {
     if evidence.is_tried_under(lines, stay, line, address) { result.has(address) }
   }
 
-  if lines[line].entry.queue != stay.number { return [] }
+  if stay.kind_of(lines[line].entry) is :naming { return [] }
   match lines[line].entry.event {
     :status(status) => status.recipients
     :expired => still_deferred(lines, stay, line)
@@ -149,7 +149,7 @@ fn replaced_in(stays: [Stay], lines: [Line], steps: [Step]) -> Set<(Address, Sta
 
     logged = lines[step.line].entry
     :status(status) = logged.event else continue
-    if logged.queue != stays[step.stay].number { continue }
+    if stays[step.stay].kind_of(logged) is :naming { continue }
     if places[step.stay].get(step.line) is some(predecessor)
         and not status.recipients.has(predecessor) {
       replaced.add((predecessor, step.stay))
@@ -281,7 +281,7 @@ fn stays_entered(found: Message, lines: [Line]) -> Map<LineId, StayId> {
   var entered = Map<LineId, StayId>()
   for at, stay in found.stays {
     for line in stay.lines {
-      if lines[line].entry.queue != stay.number { entered[line] = at }
+      if stay.kind_of(lines[line].entry) is :naming { entered[line] = at }
     }
   }
 
@@ -302,7 +302,7 @@ fn record(
   claim evidence.shares_no_kept_copy(lines, found.stays, found.recipients)
   claim has_same_outline(old found, found) and found.details == old found.details
   claim is_recorded(
-    lines[step.line].entry,
+    lines,
     found.stays[step.stay],
     step,
     predecessor,
@@ -311,7 +311,7 @@ fn record(
   )
 
   logged = lines[step.line].entry
-  is_own = logged.queue == found.stays[step.stay].number
+  is_own = found.stays[step.stay].kind_of(logged) is :own
   match logged.event {
     :received(envelope) => found.add_recipients(envelope.recipients, step.stay)
     :bounce(_, addresses) => if not is_own { found.add_recipients(addresses, step.stay) }
@@ -341,14 +341,15 @@ fn record(
 }
 
 spec fn is_recorded(
-  logged: Entry,
+  lines: [Line],
   stay: Stay,
   step: Step,
   predecessor: Address?,
   before: Map<Address, Recipient>,
   after: Map<Address, Recipient>,
 ) -> Bool {
-  is_own = logged.queue == stay.number
+  logged = lines.get(step.line)?.entry else return false
+  is_own = evidence.is_own(lines, stay, step.line)
   match logged.event {
     // A received line, or a notice's bounce line, adds just the recipients that the message didn't
     // have. They wait under that number, and haven't been tried yet.
@@ -450,7 +451,7 @@ fn still_deferred(lines: [Line], stay: Stay, line: LineId) -> List<Address> {
     logged = lines[id].entry
     if logged.event is :expired { break }
     :status(status) = logged.event else continue
-    if logged.queue != stay.number { continue }
+    if stay.kind_of(logged) is :naming { continue }
     for address in status.recipients {
       if status.answer is :deferred and not seen.has(address) { deferred.push(address) }
       seen.add(address)

@@ -61,8 +61,8 @@ spec fn is_step(lines: [Line], stays: [Stay], step: Step) -> Bool {
   stay = stays.get(step.stay) else return false
   onward = stays.get(step.onward) else return false
   stay.lines.has(step.line)
-    and (logged.queue == stay.number or logged.event.new_number() == stay.number)
-    and if logged.queue == stay.number and logged.event is :status(_) {
+    and (evidence.is_own(lines, stay, step.line) or logged.event.new_number() == stay.number)
+    and if evidence.is_own(lines, stay, step.line) and logged.event is :status(_) {
       if logged.event.new_number() is some(number) {
         onward.number == number and onward.lines.has(step.line)
       } else {
@@ -184,14 +184,7 @@ proof fn one_more_is_taken(
 ) {
   require at < steps.size and is_step(lines, stays, steps[at])
   require has_taken(lines, stays, steps, at, before)
-  require is_recorded(
-    lines[steps[at].line].entry,
-    stays[steps[at].stay],
-    steps[at],
-    predecessor,
-    before,
-    after,
-  )
+  require is_recorded(lines, stays[steps[at].stay], steps[at], predecessor, before, after)
   require predecessor is none
     or (lines[steps[at].line].entry.event is :status(status) and status.orig_to is not none)
   claim has_taken(lines, stays, steps, at + 1, after)
