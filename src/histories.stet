@@ -1,7 +1,7 @@
 // Joins the uses of queue numbers into one history for each message.
 import ./entry { Address, Entry }
 import ./evidence
-import ./headcount
+import ./tally/headcount
 import ./logs { Line }
 import ./message { Message, MessageId, Origin, Stay, StayId }
 import ./tally

@@ -1,23 +1,21 @@
 // Works out a message's recipients and their attempts, once all of its lines are known.
-import ./succession
-import ./copies { Copies }
 import ./entry { Address, Entry }
 import ./evidence
-import ./headcount
 import ./logs { Line }
-import ./message { Attempt, AttemptResult, Details, LineId, Message, Recipient, Stay, StayId }
+import ./message { Attempt, AttemptResult, LineId, Message, Recipient, Stay, StayId }
+import ./tally/copies { Copies }
+import ./tally/details
+import ./tally/headcount
+import ./tally/ordering { Step, are_in_order, are_steps, is_step, names_at }
+import ./tally/succession
 
 part proofs/tally
-
-// One line of one stay. `onward` is the stay that the line sends its recipients to, or else `stay`.
-// It takes effect when the line `turn` is logged, which may be a later one.
-data Step { turn: LineId, line: LineId, stay: StayId, onward: StayId }
 
 pub fn fill_in(edit found: Message, lines: [Line]) {
   proved require is_ready(lines, found)
   claim has_same_outline(old found, found) and is_true(lines, found)
 
-  steps = steps_of(found, lines)
+  steps = ordering.steps_of(found, lines)
   copies = Copies(lines, found.stays)
   replay(edit found, lines, copies, steps)
   if found.stays.any(stay => stay.lines.any(line => lines[line].entry.is_postfix)) {
@@ -26,7 +24,7 @@ pub fn fill_in(edit found: Message, lines: [Line]) {
     replaced = replaced_in(found.stays, lines, steps)
     found.drop_predecessors(losing_rows(replaced, found.stays, lines, copies))
     found.set_details(
-      details_of(found, lines, copies, replaced.map(((predecessor, _)) => predecessor))
+      details.collect(lines, found.stays, copies, replaced.map(((predecessor, _)) => predecessor))
     )
     proof attempts_stay_true(lines, replayed, found)
   }
@@ -196,96 +194,6 @@ fn losing_rows(
   }
 
   replaced.filter(((predecessor, _)) => not staying.has(predecessor))
-}
-
-fn details_of(found: Message, lines: [Line], copies: Copies, replaced: [Address]) -> Details {
-  proved require copies.is_true(lines, found.stays)
-  proved require every stay in found.stays { evidence.is_one_use(lines, stay) }
-  claim result.shortfalls.size == found.stays.size
-  claim every at, stay in found.stays {
-    headcount.is_shortfall(lines, found.stays, stay, result.shortfalls[at])
-  }
-
-  shortfalls = found.stays.map(stay => headcount.shortfall(lines, stay, copies))
-  var details = Details { shortfalls }, reached_through = Set.of(replaced)
-  for stay in found.stays {
-    for line in stay.lines {
-      match lines[line].entry.event {
-        :status(status) if status.orig_to is some(orig_to) => reached_through.add(orig_to.value)
-        :identified(id) if details.message_id is none => details.message_id = id
-        :counted(sender, _) if details.sender is none => details.sender = sender
-        :rejected(rejection) | :turned_away(rejection) if details.sender is none =>
-          details.sender = rejection.sender
-        else => {}
-      }
-    }
-  }
-
-  details.other_addresses = reached_through.into_list()
-  details
-}
-
-// Returns the message's lines in the order in which they take effect. That's the order of the logs,
-// except that those under a new number wait for Postfix's last line that sends anyone there.
-fn steps_of(found: Message, lines: [Line]) -> List<Step> {
-  proved require is_ready(lines, found)
-  claim are_steps(lines, found.stays, result)
-    and are_in_order(result, evidence.has_postfix_line(lines, found))
-
-  entered = stays_entered(found, lines)
-  var steps = List<Step>(), first_turns = List.filled(found.stays.size, LineId(0))
-  for at, stay in found.stays {
-    invariant evidence.has_postfix_line(lines, found) or every first in first_turns { first == 0 }
-    invariant every step in steps {
-      step.stay < at
-        and step.turn == max(step.line, first_turns[step.stay])
-        and is_step(lines, found.stays, step)
-    }
-
-    invariant every done in 0..at {
-      every line in found.stays[done].lines { has_step(steps, done, line) }
-    }
-
-    for line in stay.lines {
-      invariant every step in steps {
-        step.stay <= at
-          and step.turn == max(step.line, first_turns[step.stay])
-          and is_step(lines, found.stays, step)
-      }
-
-      turn = max(line, first_turns[at])
-      onward = entered.get(line) else at
-      steps.push(Step { turn, line, stay: at, onward })
-      if onward > at and lines[line].entry.is_postfix {
-        first_turns[onward] = max(first_turns[onward], turn)
-      }
-    }
-  }
-
-  steps.sort_by(step => (step.turn, step.stay, step.line))
-  steps
-}
-
-// Returns the stay that each line which gives out one of the message's numbers leads to.
-fn stays_entered(found: Message, lines: [Line]) -> Map<LineId, StayId> {
-  claim every line, at in result {
-    found.stays.get(at) is some(stay)
-      and stay.lines.has(line)
-      and not evidence.is_own(lines, stay, line)
-  }
-
-  claim every stay in found.stays {
-    every line in stay.lines { evidence.is_own(lines, stay, line) or result.has(line) }
-  }
-
-  var entered = Map<LineId, StayId>()
-  for at, stay in found.stays {
-    for line in stay.lines {
-      if stay.kind_of(lines[line].entry) is :naming { entered[line] = at }
-    }
-  }
-
-  entered
 }
 
 // `predecessor` is the recipient whose place the line's `to` takes.

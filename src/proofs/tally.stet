@@ -1,20 +1,9 @@
 // The terms and lemmas behind the claims on `fill_in`.
 part of tally
 
-// It has its stays, including each one that its lines send anyone on to, and nothing else yet.
+// It has its stays, and nothing else yet.
 pub spec fn is_ready(lines: [Line], found: Message) -> Bool {
-  found.recipients.is_empty()
-    and found.details is none
-    and (every stay in found.stays { evidence.is_one_use(lines, stay) })
-    and every stay in found.stays {
-      every id in stay.lines {
-        if evidence.is_own(lines, stay, id)
-            and lines[id].entry.event is :status(_)
-            and lines[id].entry.event.new_number() is not none {
-          any onward in found.stays { evidence.enters_stay(lines, id, onward) }
-        }
-      }
-    }
+  found.recipients.is_empty() and found.details is none and ordering.has_onward_stays(lines, found)
 }
 
 pub spec fn has_same_outline(before: Message, after: Message) -> Bool {
@@ -54,44 +43,6 @@ pub spec fn is_true(lines: [Line], found: Message) -> Bool {
     and has_true_details(lines, found)
     and evidence.shows_untried_copies(lines, found)
     and evidence.shows_kept_copies(lines, found)
-}
-
-spec fn is_step(lines: [Line], stays: [Stay], step: Step) -> Bool {
-  logged = lines.get(step.line)?.entry else return false
-  stay = stays.get(step.stay) else return false
-  onward = stays.get(step.onward) else return false
-  stay.lines.has(step.line)
-    and (evidence.is_own(lines, stay, step.line) or logged.event.new_number() == stay.number)
-    and if evidence.is_own(lines, stay, step.line) and logged.event is :status(_) {
-      if logged.event.new_number() is some(number) {
-        onward.number == number and onward.lines.has(step.line)
-      } else {
-        step.onward == step.stay
-      }
-    }
-}
-
-spec fn has_step(steps: [Step], stay: Int, line: Int) -> Bool {
-  any step in steps { step.stay == stay and step.line == line }
-}
-
-spec fn are_steps(lines: [Line], stays: [Stay], steps: [Step]) -> Bool {
-  (every step in steps { is_step(lines, stays, step) }) and every at, stay in stays {
-    every line in stay.lines { has_step(steps, at, line) }
-  }
-}
-
-// Only Postfix's lines change the order, and never within a stay.
-spec fn are_in_order(steps: [Step], is_postfix: Bool) -> Bool {
-  every at, step in steps {
-    every other, later in steps {
-      other <= at or step.line <= later.line or (is_postfix and step.stay != later.stay)
-    }
-  }
-}
-
-spec fn names_at(lines: [Line], stays: [Stay], step: Step, address: Address) -> Bool {
-  stays.get(step.stay) is some(stay) and evidence.is_tried_under(lines, stay, step.line, address)
 }
 
 // No step from `first` on names them, except to forward them while they keep a copy.

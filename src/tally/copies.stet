@@ -1,9 +1,9 @@
 // Forwarding can make several copies of one recipient's mail, each with attempts of its own. A
 // keeper is someone who is forwarded from a stay, and is also delivered to or bounced in it.
-import ./entry { Address }
-import ./evidence
-import ./logs { Line }
-import ./message { Attempt, LineId, Stay, StayId }
+import ../entry { Address }
+import ../evidence
+import ../logs { Line }
+import ../message { Attempt, LineId, Stay, StayId }
 
 pub type Copies {
   pub readonly kept: Set<(Address, StayId)> = Set(),  // who kept a copy, and in which stay

@@ -1,10 +1,10 @@
 // Says whose place each status takes. When someone is sent on to a new number, Postfix may try
 // other people for them there, and its orig_to shows that. The one who was sent on is the
 // predecessor, and whoever takes their place is a successor.
-import ./entry { Address }
-import ./evidence
-import ./logs { Line }
-import ./message { LineId, Stay }
+import ../entry { Address }
+import ../evidence
+import ../logs { Line }
+import ../message { LineId, Stay }
 
 // Returns each status under this number whose `to` takes a recipient's place, with that recipient.
 pub fn places_taken(lines: [Line], stay: Stay) -> Map<LineId, Address> {

@@ -1,10 +1,10 @@
 // Postfix counts a message's recipients, but only names each one when it tries them.
 import ./succession
 import ./copies { Copies }
-import ./entry { Address }
-import ./evidence
-import ./logs { Line }
-import ./message { Stay }
+import ../entry { Address }
+import ../evidence
+import ../logs { Line }
+import ../message { Stay }
 
 // Returns how many recipients are counted under this number and not named, if it has a count.
 pub fn shortfall(lines: [Line], stay: Stay, copies: Copies) -> Size? {
