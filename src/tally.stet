@@ -7,7 +7,7 @@ import ./tally/copies { Copies }
 import ./tally/details
 import ./tally/headcount
 import ./tally/ordering { Step, are_in_order, are_steps, is_step, names_at }
-import ./tally/succession
+import ./tally/succession { Succession }
 
 part proofs/tally
 
@@ -17,31 +17,44 @@ pub fn fill_in(edit found: Message, lines: [Line]) {
 
   steps = ordering.steps_of(found, lines)
   copies = Copies(lines, found.stays)
-  replay(edit found, lines, copies, steps)
+  successions = found.stays.map(stay => Succession(lines, stay))
+  replay(edit found, lines, copies, successions, steps)
   if found.stays.any(stay => stay.lines.any(line => lines[line].entry.is_postfix)) {
     drop_forwards(edit found, lines, copies, last_tries(found.stays, lines, copies, steps))
     spec replayed = found
-    replaced = replaced_in(found.stays, lines, steps)
-    found.drop_predecessors(losing_rows(replaced, found.stays, lines, copies))
+    replaced = replaced_in(found.stays, lines, successions, steps)
+    found.drop_predecessors(losing_rows(replaced, found.stays, lines, copies, successions))
     found.set_details(
-      details.collect(lines, found.stays, copies, replaced.map(((predecessor, _)) => predecessor))
+      details.collect(
+        lines,
+        found.stays,
+        copies,
+        successions,
+        replaced.map(((predecessor, _)) => predecessor),
+      )
     )
     proof attempts_stay_true(lines, replayed, found)
   }
 }
 
 // Someone who kept a copy gets the lines that forwarded them too, for their successors to inherit.
-fn replay(edit found: Message, lines: [Line], copies: Copies, steps: [Step]) {
+fn replay(
+  edit found: Message,
+  lines: [Line],
+  copies: Copies,
+  successions: [Succession],
+  steps: [Step],
+) {
+  proved require succession.are_true(lines, found.stays, successions)
   proved require copies.is_true(lines, found.stays)
   proved require is_ready(lines, found) and are_steps(lines, found.stays, steps)
   proved require are_in_order(steps, evidence.has_postfix_line(lines, found))
   claim has_same_outline(old found, found) and found.details is none
   claim has_true_attempts(lines, found) and has_everyone_tried(lines, found)
 
-  places = found.stays.map(stay => succession.places_taken(lines, stay))
   for at, step in steps {
     spec before = found.recipients
-    predecessor = places[step.stay].get(step.line)
+    predecessor = successions[step.stay].predecessors.get(step.line)
     record(edit found, lines, copies, step, predecessor)
     proof one_more_is_taken(lines, found.stays, steps, at, predecessor, before, found.recipients)
   }
@@ -133,7 +146,13 @@ fn tried_by(lines: [Line], stay: Stay, line: LineId) -> List<Address> {
 }
 
 // Returns those whose place someone else took, each with the stay that it was taken in.
-fn replaced_in(stays: [Stay], lines: [Line], steps: [Step]) -> Set<(Address, StayId)> {
+fn replaced_in(
+  stays: [Stay],
+  lines: [Line],
+  successions: [Succession],
+  steps: [Step],
+) -> Set<(Address, StayId)> {
+  proved require succession.are_true(lines, stays, successions)
   proved require are_steps(lines, stays, steps)
   claim every pair in result { evidence.is_predecessor(lines, stays, pair.0) }
 
@@ -141,14 +160,13 @@ fn replaced_in(stays: [Stay], lines: [Line], steps: [Step]) -> Set<(Address, Sta
   claim every pair in result { is_taken_since_sent(lines, stays, steps, steps.size, pair) }
 
   var replaced = Set<(Address, StayId)>()
-  places = stays.map(stay => succession.places_taken(lines, stay))
   for at, step in steps {
     invariant every pair in replaced { is_taken_since_sent(lines, stays, steps, at, pair) }
 
     logged = lines[step.line].entry
     :status(status) = logged.event else continue
     if stays[step.stay].kind_of(logged) is :naming { continue }
-    if places[step.stay].get(step.line) is some(predecessor)
+    if successions[step.stay].predecessors.get(step.line) is some(predecessor)
         and not status.recipients.has(predecessor) {
       replaced.add((predecessor, step.stay))
     }
@@ -176,7 +194,9 @@ fn losing_rows(
   stays: [Stay],
   lines: [Line],
   copies: Copies,
+  successions: [Succession],
 ) -> Set<(Address, StayId)> {
+  proved require succession.are_true(lines, stays, successions)
   proved require copies.is_true(lines, stays)
   proved require every pair in replaced { evidence.is_predecessor(lines, stays, pair.0) }
   claim every pair in result { replaced.has(pair) and may_lose_row(lines, stays, pair.0) }
@@ -190,7 +210,7 @@ fn losing_rows(
         or every done in 0..at { not evidence.is_untried(lines, stays[done], address) }
     }
 
-    staying.add_all(succession.untried(lines, stay))
+    staying.add_all(successions[at].untried(lines, stay))
   }
 
   replaced.filter(((predecessor, _)) => not staying.has(predecessor))

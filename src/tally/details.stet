@@ -5,17 +5,28 @@ import ../logs { Line }
 import ../message { Details, Stay }
 import ./copies { Copies }
 import ./headcount
+import ./succession { Succession }
 
-pub fn collect(lines: [Line], stays: [Stay], copies: Copies, replaced: [Address]) -> Details {
-  proved require copies.is_true(lines, stays)
+// `predecessors` are those whose place was taken, by whom the message can still be found.
+pub fn collect(
+  lines: [Line],
+  stays: [Stay],
+  copies: Copies,
+  successions: [Succession],
+  predecessors: [Address],
+) -> Details {
+  proved require copies.is_true(lines, stays) and succession.are_true(lines, stays, successions)
   proved require every stay in stays { evidence.is_one_use(lines, stay) }
   claim result.shortfalls.size == stays.size
   claim every at, stay in stays {
     headcount.is_shortfall(lines, stays, stay, result.shortfalls[at])
   }
 
-  shortfalls = stays.map(stay => headcount.shortfall(lines, stay, copies))
-  var details = Details { shortfalls }, reached_through = Set.of(replaced)
+  shortfalls = List.filled_by(stays.size, at => {
+    headcount.shortfall(lines, stays[at], copies, successions[at])
+  })
+
+  var details = Details { shortfalls }, reached_through = Set.of(predecessors)
   for stay in stays {
     for line in stay.lines {
       match lines[line].entry.event {

@@ -1,14 +1,14 @@
 // Postfix counts a message's recipients, but only names each one when it tries them.
-import ./succession
-import ./copies { Copies }
 import ../entry { Address }
 import ../evidence
 import ../logs { Line }
 import ../message { Stay }
+import ./copies { Copies }
+import ./succession { Succession }
 
 // Returns how many recipients are counted under this number and not named, if it has a count.
-pub fn shortfall(lines: [Line], stay: Stay, copies: Copies) -> Size? {
-  proved require evidence.is_one_use(lines, stay)
+pub fn shortfall(lines: [Line], stay: Stay, copies: Copies, succession: Succession) -> Size? {
+  proved require evidence.is_one_use(lines, stay) and succession.is_true(lines, stay)
   claim every stays: List<Stay> {
     if copies.is_true(lines, stays) { is_shortfall(lines, stays, stay, result) }
   }
@@ -16,7 +16,7 @@ pub fn shortfall(lines: [Line], stay: Stay, copies: Copies) -> Size? {
   // A message that's turned away is for just the recipient that its line names.
   if lines[stay.lines[0]].entry.event is :turned_away(_) { return 0 }
   counted = try largest_count(lines, stay)
-  max(counted - named(lines, stay, copies).size, 0)
+  max(counted - named(lines, stay, copies, succession).size, 0)
 }
 
 // A stay with no count has no shortfall to give, unless it was never in the queue to leave it.
@@ -44,12 +44,18 @@ fn largest_count(lines: [Line], stay: Stay) -> Size? {
 
 // Returns what counts toward the number's nrcpt, as pairs of a `to` and an orig_to. An address has
 // those on its statuses, or those on the lines that sent it here if they're more.
-fn named(lines: [Line], stay: Stay, copies: Copies) -> Set<(Address, Address)> {
+fn named(
+  lines: [Line],
+  stay: Stay,
+  copies: Copies,
+  succession: Succession,
+) -> Set<(Address, Address)> {
+  proved require succession.is_true(lines, stay)
   claim every stays: List<Stay> {
     if copies.is_true(lines, stays) { evidence.are_named(lines, stays, stay, result) }
   }
 
-  replaced = succession.counted_by_successor(lines, stay)
+  discounted = counted_by_successor(lines, stay, succession)
   var tried = Set<(Address, Address)>(), sent = Set<(Address, Address)>()
   for id in stay.lines {
     invariant every had in tried { evidence.is_tried_pair(lines, stay, had) }
@@ -65,13 +71,38 @@ fn named(lines: [Line], stay: Stay, copies: Copies) -> Set<(Address, Address)> {
       pair = (to, status.orig_to?.value else to)
       if kind is :own {
         tried.put(pair)
-      } else if not replaced.has(to) and not copies.keepers_forwards.has((to, id)) {
+      } else if not discounted.has(to) and not copies.keepers_forwards.has((to, id)) {
         sent.put(pair)
       }
     }
   }
 
   larger_for_each(tried, sent)
+}
+
+// Returns those whose place someone else takes under this number, and who are counted as that
+// successor instead. It goes by any line at all, so they may still keep their row.
+fn counted_by_successor(lines: [Line], stay: Stay, succession: Succession) -> Set<Address> {
+  proved require succession.is_true(lines, stay)
+  claim every address: Address {
+    result.has(address) == evidence.is_counted_by_successor(lines, stay, address)
+  }
+
+  var found = Set<Address>()
+  taken = succession.predecessors
+  for id, predecessor in taken {
+    invariant every address in found { evidence.is_counted_by_successor(lines, stay, address) }
+    invariant every line, address in taken {
+      _rest.has(line) or evidence.is_status_for(lines, line, address) or found.has(address)
+    }
+
+    prove stay.lines.has(id) and evidence.takes_place(lines, stay, id, predecessor)
+    if lines[id].entry.event is :status(status) and not status.recipients.has(predecessor) {
+      found.add(predecessor)
+    }
+  }
+
+  found
 }
 
 // Returns each address's pairs from whichever set has more of them.

@@ -6,17 +6,29 @@ import ../evidence
 import ../logs { Line }
 import ../message { LineId, Stay }
 
-// Returns each status under this number whose `to` takes a recipient's place, with that recipient.
-pub fn places_taken(lines: [Line], stay: Stay) -> Map<LineId, Address> {
-  claim every id: LineId {
+// Each of one stay's statuses that takes a place, with whose that is.
+pub type Succession { pub readonly predecessors: Map<LineId, Address> = Map() }
+
+pub spec fn Succession.is_true(self, lines: [Line], stay: Stay) -> Bool {
+  every id: LineId {
     every address: Address {
-      (result.get(id) == address)
+      (@predecessors.get(id) == address)
         == (stay.lines.has(id) and evidence.takes_place(lines, stay, id, address))
     }
   }
+}
 
-  var taken = Map<LineId, Address>()
-  if stay.lines.all(id => orig_to_under(stay, lines[id]) is none) { return taken }
+// There's one for each stay.
+pub spec fn are_true(lines: [Line], stays: [Stay], successions: [Succession]) -> Bool {
+  successions.size == stays.size
+    and every at, stay in stays { successions[at].is_true(lines, stay) }
+}
+
+pub fn Succession.new(lines: [Line], stay: Stay) -> Succession {
+  claim result.is_true(lines, stay)
+
+  if stay.lines.all(id => orig_to_under(stay, lines[id]) is none) { return Succession {} }
+  var predecessors = Map<LineId, Address>()
   arrivals = arrivals_at(lines, stay)
   for id in stay.lines {
     orig_to = orig_to_under(stay, lines[id]) else continue
@@ -25,43 +37,20 @@ pub fn places_taken(lines: [Line], stay: Stay) -> Map<LineId, Address> {
       (meant == address) == evidence.stands_for(lines, stay, orig_to, address)
     }
 
-    if meant is some(predecessor) { taken[id] = predecessor }
+    if meant is some(predecessor) { predecessors[id] = predecessor }
   }
 
-  taken
-}
-
-// Returns those whose place someone else takes under this number.
-pub fn counted_by_successor(lines: [Line], stay: Stay) -> Set<Address> {
-  claim every address: Address {
-    result.has(address) == evidence.is_counted_by_successor(lines, stay, address)
-  }
-
-  var found = Set<Address>()
-  taken = places_taken(lines, stay)
-  for id, predecessor in taken {
-    invariant every address in found { evidence.is_counted_by_successor(lines, stay, address) }
-    invariant every line, address in taken {
-      _rest.has(line) or evidence.is_status_for(lines, line, address) or found.has(address)
-    }
-
-    prove stay.lines.has(id) and evidence.takes_place(lines, stay, id, predecessor)
-    if lines[id].entry.event is :status(status) and not status.recipients.has(predecessor) {
-      found.add(predecessor)
-    }
-  }
-
-  found
+  Succession { predecessors }
 }
 
 // Returns those who were sent on to this number, and have no status under it, nor has anyone who
 // takes their place.
-pub fn untried(lines: [Line], stay: Stay) -> Set<Address> {
+pub fn Succession.untried(self, lines: [Line], stay: Stay) -> Set<Address> {
+  proved require @is_true(lines, stay)
   claim every address: Address {
     result.has(address) == evidence.is_untried(lines, stay, address)
   }
 
-  taken = places_taken(lines, stay)
   var tried = Set<Address>()
   for at, id in stay.lines {
     invariant every address: Address {
@@ -71,7 +60,7 @@ pub fn untried(lines: [Line], stay: Stay) -> Set<Address> {
 
     :status(status) = lines[id].entry.event else continue
     if stay.kind_of(lines[id].entry) is :own { tried.extend(status.recipients) }
-    if taken.get(id) is some(predecessor) { tried.add(predecessor) }
+    if @predecessors.get(id) is some(predecessor) { tried.add(predecessor) }
   }
 
   arrivals_at(lines, stay).everyone.difference(tried)
