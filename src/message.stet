@@ -85,6 +85,15 @@ pub fn Message.add_notice(edit self, notice: MessageId) { @notices.push(notice) 
 
 pub fn Message.set_details(edit self, take details: Details) { @details = Frozen.of(details) }
 
+pub fn Message.set_recipients(edit self, take recipients: Map<Address, Recipient>) {
+  require every _, recipient in recipients {
+    recipient.first_stay < @stays.size
+      and every attempt in recipient.attempts { attempt.stay < @stays.size }
+  }
+
+  @recipients = recipients
+}
+
 // Anyone who is a recipient already stays as they are.
 pub fn Message.add_recipients(edit self, addresses: [Address], first_stay: StayId) {
   require first_stay < @stays.size
@@ -191,25 +200,6 @@ pub fn Message.drop_forwards(
   own = attempts.last_where(attempt => attempt.line == last) else panic("that line tried them")
   attempts.retain(attempt => attempt != own and not forwards.has((address, attempt.line)))
   attempts.push(own)
-}
-
-// Removes each predecessor whose successors took its place in the stay that it was last sent on to.
-pub fn Message.drop_predecessors(edit self, replaced: Set<(Address, StayId)>) {
-  claim identical(self, Message { ..old self, recipients: @recipients })
-  claim every address, recipient in @recipients { (old @recipients).get(address) == recipient }
-
-  // No outcome is lost, since whoever is removed was last seen being sent on.
-  claim every address, recipient in old @recipients {
-    @recipients.has(address)
-      or (recipient.attempts.last() is some(last)
-        and last.result is :filtered | :forwarded
-        and replaced.has((address, last.stay)))
-  }
-
-  @recipients.retain((address, recipient) => {
-    last = recipient.attempts.last() else return true
-    not (last.sends_on() and replaced.has((address, last.stay)))
-  })
 }
 
 pub fn Attempt.sends_on(self) -> Bool { @result is :filtered | :forwarded }

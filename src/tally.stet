@@ -7,6 +7,7 @@ import ./tally/copies { Copies }
 import ./tally/details
 import ./tally/headcount
 import ./tally/ordering { Step, are_in_order, are_steps, is_step, names_at }
+import ./tally/rows { Handovers }
 import ./tally/succession { Succession }
 
 part proofs/tally
@@ -22,17 +23,13 @@ pub fn fill_in(edit found: Message, lines: [Line]) {
   if found.stays.any(stay => stay.lines.any(line => lines[line].entry.is_postfix)) {
     drop_forwards(edit found, lines, copies, last_tries(found.stays, lines, copies, steps))
     spec replayed = found
-    replaced = replaced_in(found.stays, lines, successions, steps)
-    found.drop_predecessors(losing_rows(replaced, found.stays, lines, copies, successions))
-    found.set_details(
-      details.collect(
-        lines,
-        found.stays,
-        copies,
-        successions,
-        replaced.map(((predecessor, _)) => predecessor),
-      )
-    )
+    handovers = Handovers(lines, found.stays, steps, copies, successions)
+    found.set_recipients(found.recipients.filter((address, recipient) => {
+      not (recipient.attempts.last() is some(last) and handovers.loses_row(address, last))
+    }))
+
+    predecessors = handovers.predecessors()
+    found.set_details(details.collect(lines, found.stays, copies, successions, predecessors))
     proof attempts_stay_true(lines, replayed, found)
   }
 }
@@ -143,77 +140,6 @@ fn tried_by(lines: [Line], stay: Stay, line: LineId) -> List<Address> {
     ]
     else => []
   }
-}
-
-// Returns those whose place someone else took, each with the stay that it was taken in.
-fn replaced_in(
-  stays: [Stay],
-  lines: [Line],
-  successions: [Succession],
-  steps: [Step],
-) -> Set<(Address, StayId)> {
-  proved require succession.are_true(lines, stays, successions)
-  proved require are_steps(lines, stays, steps)
-  claim every pair in result { evidence.is_predecessor(lines, stays, pair.0) }
-
-  // It was taken after the last time that they were sent there.
-  claim every pair in result { is_taken_since_sent(lines, stays, steps, steps.size, pair) }
-
-  var replaced = Set<(Address, StayId)>()
-  for at, step in steps {
-    invariant every pair in replaced { is_taken_since_sent(lines, stays, steps, at, pair) }
-
-    logged = lines[step.line].entry
-    :status(status) = logged.event else continue
-    if stays[step.stay].kind_of(logged) is :naming { continue }
-    if successions[step.stay].predecessors.get(step.line) is some(predecessor)
-        and not status.recipients.has(predecessor) {
-      replaced.add((predecessor, step.stay))
-    }
-
-    // If they're sent back to a number, nobody has carried on from there yet, whatever came before.
-    if step.onward != step.stay {
-      spec before = replaced
-      for index, address in status.recipients {
-        invariant every pair in replaced {
-          before.has(pair)
-            and not (pair.1 == step.onward and status.recipients[..index].has(pair.0))
-        }
-
-        replaced.swap_remove((address, step.onward))
-      }
-    }
-  }
-
-  replaced
-}
-
-// Leaves out anyone who kept a copy, or was sent on to a number under which theirs was never tried.
-fn losing_rows(
-  replaced: Set<(Address, StayId)>,
-  stays: [Stay],
-  lines: [Line],
-  copies: Copies,
-  successions: [Succession],
-) -> Set<(Address, StayId)> {
-  proved require succession.are_true(lines, stays, successions)
-  proved require copies.is_true(lines, stays)
-  proved require every pair in replaced { evidence.is_predecessor(lines, stays, pair.0) }
-  claim every pair in result { replaced.has(pair) and may_lose_row(lines, stays, pair.0) }
-
-  if replaced.is_empty() { return replaced }  // This is usual, and much quicker.
-  var staying = copies.keepers()
-  for at, stay in stays {
-    invariant every pair in copies.kept { staying.has(pair.0) }
-    invariant every address: Address {
-      staying.has(address)
-        or every done in 0..at { not evidence.is_untried(lines, stays[done], address) }
-    }
-
-    staying.add_all(successions[at].untried(lines, stay))
-  }
-
-  replaced.filter(((predecessor, _)) => not staying.has(predecessor))
 }
 
 // `predecessor` is the recipient whose place the line's `to` takes.

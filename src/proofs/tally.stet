@@ -155,40 +155,6 @@ proof fn taken_steps_are_true(lines: [Line], found: Message, steps: [Step]) {
   claim has_true_attempts(lines, found) and has_everyone_tried(lines, found)
 }
 
-// At one of the steps before `done`, someone else takes this address's place in this stay, and none
-// of the rest so far sends it there from another.
-spec fn is_taken_since_sent(
-  lines: [Line],
-  stays: [Stay],
-  steps: [Step],
-  done: Int,
-  pair: (Address, StayId),
-) -> Bool {
-  any at, step in steps {
-    at < done
-      and step.stay == pair.1
-      and stays.get(step.stay) is some(stay)
-      and evidence.takes_place(lines, stay, step.line, pair.0)
-      and not evidence.is_status_for(lines, step.line, pair.0)
-      and every other, later in steps {
-        other <= at or other >= done or not sends_to(lines, stays, later, pair)
-      }
-  }
-}
-
-spec fn sends_to(lines: [Line], stays: [Stay], step: Step, pair: (Address, StayId)) -> Bool {
-  step.onward == pair.1
-    and step.stay != pair.1
-    and evidence.is_status_for(lines, step.line, pair.0)
-    and names_at(lines, stays, step, pair.0)
-}
-
-spec fn may_lose_row(lines: [Line], stays: [Stay], address: Address) -> Bool {
-  evidence.is_predecessor(lines, stays, address) and every stay in stays {
-    not evidence.is_untried(lines, stay, address) and not evidence.kept_copy(lines, stay, address)
-  }
-}
-
 proof fn attempts_stay_true(lines: [Line], before: Message, after: Message) {
   require has_true_attempts(lines, before) and has_everyone_tried(lines, before)
   require after.stays == before.stays
@@ -197,7 +163,7 @@ proof fn attempts_stay_true(lines: [Line], before: Message, after: Message) {
   }
 
   require every address, _ in before.recipients {
-    after.recipients.has(address) or may_lose_row(lines, after.stays, address)
+    after.recipients.has(address) or rows.may_lose_row(lines, after.stays, address)
   }
 
   claim has_true_attempts(lines, after) and evidence.shows_untried_copies(lines, after)

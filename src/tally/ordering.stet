@@ -2,7 +2,7 @@
 import ../evidence
 import ../logs { Line }
 import ../message { LineId, Message, Stay, StayId }
-import ../entry
+import ../entry { Address }
 
 // One line of one stay. `onward` is the stay that the line sends its recipients to, or else `stay`.
 // It takes effect when the line `turn` is logged, which may be a later one.
@@ -119,6 +119,6 @@ pub spec fn are_in_order(steps: [Step], is_postfix: Bool) -> Bool {
 }
 
 // The step's line is its stay's own, and is a status or a rejection for this address.
-pub spec fn names_at(lines: [Line], stays: [Stay], step: Step, address: entry.Address) -> Bool {
+pub spec fn names_at(lines: [Line], stays: [Stay], step: Step, address: Address) -> Bool {
   stays.get(step.stay) is some(stay) and evidence.is_tried_under(lines, stay, step.line, address)
 }

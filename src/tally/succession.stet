@@ -43,29 +43,6 @@ pub fn Succession.new(lines: [Line], stay: Stay) -> Succession {
   Succession { predecessors }
 }
 
-// Returns those who were sent on to this number, and have no status under it, nor has anyone who
-// takes their place.
-pub fn Succession.untried(self, lines: [Line], stay: Stay) -> Set<Address> {
-  proved require @is_true(lines, stay)
-  claim every address: Address {
-    result.has(address) == evidence.is_untried(lines, stay, address)
-  }
-
-  var tried = Set<Address>()
-  for at, id in stay.lines {
-    invariant every address: Address {
-      tried.has(address)
-        == any done in 0..at { evidence.carries_on(lines, stay, stay.lines[done], address) }
-    }
-
-    :status(status) = lines[id].entry.event else continue
-    if stay.kind_of(lines[id].entry) is :own { tried.extend(status.recipients) }
-    if @predecessors.get(id) is some(predecessor) { tried.add(predecessor) }
-  }
-
-  arrivals_at(lines, stay).everyone.difference(tried)
-}
-
 // Returns the line's orig_to, if it's a status under this number.
 fn orig_to_under(stay: Stay, line: Line) -> read Address? {
   :status(status) = line.entry.event else return none
