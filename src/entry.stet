@@ -196,8 +196,7 @@ fn parse_fields(text: Str) -> Fields {
     (value, size) = first_value(after_name) else fail Problem.bad_field
     rest = after_name[size..].trim_start()
     field = Field.from_name(name) else continue
-    if values.has(field) { fail Problem.repeated_field(name) }
-    values[field] = value
+    if values.put(field, value) is not none { fail Problem.repeated_field(name) }
   }
 
   Fields { values }
@@ -272,7 +271,7 @@ fn Fields.recipients(self) -> List<Address> {
     found.add(address(written.trim()))
   }
 
-  found.keys()
+  found.into_list()
 }
 
 // A server may treat Ann@ and ann@ as two mailboxes, so the part before the @ keeps its case.
