@@ -86,120 +86,12 @@ pub fn Message.add_notice(edit self, notice: MessageId) { @notices.push(notice) 
 pub fn Message.set_details(edit self, take details: Details) { @details = Frozen.of(details) }
 
 pub fn Message.set_recipients(edit self, take recipients: Map<Address, Recipient>) {
-  require every _, recipient in recipients {
+  proved require every _, recipient in recipients {
     recipient.first_stay < @stays.size
       and every attempt in recipient.attempts { attempt.stay < @stays.size }
   }
 
   @recipients = recipients
-}
-
-// Anyone who is a recipient already stays as they are.
-pub fn Message.add_recipients(edit self, addresses: [Address], first_stay: StayId) {
-  require first_stay < @stays.size
-  claim identical(self, Message { ..old self, recipients: @recipients })
-  claim has_added(old @recipients, @recipients, addresses, first_stay)
-
-  for address in addresses {
-    if not @recipients.has(address) { @recipients[address] = Recipient { first_stay } }
-  }
-}
-
-pub spec fn has_added(
-  before: Map<Address, Recipient>,
-  after: Map<Address, Recipient>,
-  addresses: [Address],
-  first_stay: StayId,
-) -> Bool {
-  every address: Address {
-    is_new = addresses.has(address) and not before.has(address)
-    after.get(address) == if is_new { some(Recipient { first_stay }) } else { before.get(address) }
-  }
-}
-
-// An address that wasn't on the envelope becomes a recipient too.
-pub fn Message.add_attempt(edit self, address: Address, attempt: Attempt) {
-  require attempt.stay < @stays.size
-  claim @recipients.get(address) is some(recipient)
-    and recipient.attempts == ((old @recipients).get(address)?.attempts else []) + [attempt]
-  claim every other: Address {
-    other == address or @recipients.get(other) == (old @recipients).get(other)
-  }
-
-  @recipients.get_or_insert(address, Recipient {}).attempts.push(attempt)
-}
-
-pub fn Message.add_attempt_for_all(edit self, addresses: [Address], attempt: Attempt) {
-  require attempt.stay < @stays.size
-  claim identical(self, Message { ..old self, recipients: @recipients })
-  claim every address in addresses {
-    @recipients.get(address) is some(recipient) and recipient.attempts.last() == attempt
-  }
-
-  claim every other: Address {
-    addresses.has(other) or @recipients.get(other) == (old @recipients).get(other)
-  }
-
-  // It makes up no other attempt.
-  claim every address, recipient in @recipients {
-    every found in recipient.attempts {
-      found == attempt
-        or ((old @recipients).get(address) is some(before) and before.attempts.has(found))
-    }
-  }
-
-  for address in addresses { @add_attempt(address, attempt) }
-}
-
-// Gives a successor any of these attempts that they don't have yet.
-pub fn Message.inherit(edit self, successor: Address, attempts: [Attempt]) {
-  require every attempt in attempts { attempt.stay < @stays.size }
-  claim identical(self, Message { ..old self, recipients: @recipients })
-  claim every other: Address {
-    other == successor or @recipients.get(other) == (old @recipients).get(other)
-  }
-
-  // The successor gets no others.
-  claim if @recipients.get(successor) is some(recipient) {
-    every attempt in recipient.attempts {
-      has_attempt(old @recipients, successor, attempt) or attempts.has(attempt)
-    }
-  }
-
-  for attempt in attempts {
-    @recipients.get_or_insert(successor, Recipient {}).attempts.push_unique(attempt)
-  }
-}
-
-pub spec fn has_attempt(
-  recipients: Map<Address, Recipient>,
-  address: Address,
-  attempt: Attempt,
-) -> Bool {
-  recipients.get(address) is some(recipient) and recipient.attempts.has(attempt)
-}
-
-// Takes the lines that forwarded other copies out of a recipient's attempts. Their attempt on the
-// line `last` goes at the end, since they may have inherited others along with one of those lines.
-pub fn Message.drop_forwards(
-  edit self,
-  address: Address,
-  forwards: Set<(Address, LineId)>,
-  last: LineId,
-) {
-  claim identical(self, Message { ..old self, recipients: @recipients })
-  claim every other: Address {
-    other == address or @recipients.get(other) == (old @recipients).get(other)
-  }
-
-  claim @recipients.get(address) is some(recipient)
-    and recipient.attempts.last()?.line == last
-    and every attempt in recipient.attempts { has_attempt(old @recipients, address, attempt) }
-
-  edit attempts = @recipients[address].attempts
-  own = attempts.last_where(attempt => attempt.line == last) else panic("that line tried them")
-  attempts.retain(attempt => attempt != own and not forwards.has((address, attempt.line)))
-  attempts.push(own)
 }
 
 pub fn Attempt.sends_on(self) -> Bool { @result is :filtered | :forwarded }

@@ -3,10 +3,14 @@ const bob = Address("bob@home")
 
 fn stay_under(number: Str) -> Stay { Stay { number: QueueNumber(number), lines: [] } }
 
+fn Message.add_attempt(edit self, address: Address, attempt: Attempt) {
+  @recipients.get_or_insert(address, Recipient {}).attempts.push(attempt)
+}
+
 // A message to Ann and Bob that has had these attempts, all in its first stay.
 fn message_after(for_ann: [AttemptResult], for_bob: [AttemptResult]) -> Message {
   var message = Message.new(:received(Address("may@far"), ""), stay_under("A1"))
-  message.add_recipients([ann, bob], 0)
+  message.set_recipients(Map.of_pairs([(ann, Recipient {}), (bob, Recipient {})]))
   for result in for_ann {
     message.add_attempt(ann, Attempt { line: 0, result, stay: 0 })
   }

@@ -114,6 +114,11 @@ pub fn Copies.keepers(self) -> Set<Address> {
   Set.of(@kept.map(((address, _)) => address))
 }
 
+// Returns whether this attempt forwarded them from a stay in which they kept a copy.
+pub fn Copies.is_keepers_forward(self, address: Address, attempt: Attempt) -> Bool {
+  attempt.result is :forwarded and @keepers_forwards.has((address, attempt.line))
+}
+
 fn is_forward(line: Line) -> Bool {
   line.entry.event is :status(status) and status.answer is :forwarded(_)
 }

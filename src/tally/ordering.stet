@@ -17,6 +17,7 @@ pub fn steps_of(found: Message, lines: [Line]) -> List<Step> {
 
   entered = stays_entered(found, lines)
   var steps = List<Step>(), first_turns = List.filled(found.stays.size, LineId(0))
+  steps.reserve(found.stays.sum(stay => stay.lines.size))
   for at, stay in found.stays {
     invariant evidence.has_postfix_line(lines, found) or every first in first_turns { first == 0 }
     invariant every step in steps {

@@ -1,11 +1,71 @@
-// Decides who loses their row to a successor. `loses_row` has the whole rule.
+// Decides which recipients have a row, and what it shows. `loses_row` and `row_of` are the rules.
 import ../entry { Address }
 import ../evidence
 import ../logs { Line }
-import ../message { Attempt, Stay, StayId }
+import ../message { Attempt, Recipient, Stay, StayId }
 import ./copies { Copies }
 import ./ordering { Step, are_steps, names_at }
 import ./succession { Succession }
+import ./trails { Trail, Trails }
+
+pub fn from_trails(
+  take all: Trails,
+  copies: Copies,
+  handovers: Handovers,
+) -> Map<Address, Recipient> {
+  claim every address, row in result { all.get(address) is some(trail) and is_row_of(trail, row) }
+  claim every address, trail in all {
+    result.has(address) or (trail.deciding is some(last) and handovers.loses_row(address, last))
+  }
+
+  var rows = Map<Address, Recipient>()
+  for (address, trail) in take all.into_list() {
+    if trail.deciding is some(last) and handovers.loses_row(address, last) { continue }
+    row = row_of(address, trail, copies)
+    rows.put(address, row)
+  }
+
+  rows
+}
+
+// A keeper's forward is about another copy than theirs. They may have inherited more attempts along
+// with it, so the deciding one has to be put last.
+fn row_of(address: Address, take trail: Trail, copies: Copies) -> Recipient {
+  claim is_row_of(trail, result)
+
+  // It leaves out a keeper's forwards, and nothing else.
+  claim if trail.deciding is some(deciding) {
+    every attempt in trail.attempts {
+      result.attempts.has(attempt)
+        == (attempt == deciding or not copies.is_keepers_forward(address, attempt))
+    }
+  }
+
+  last = trail.deciding else return Recipient { first_stay: trail.first_stay }
+  trail.attempts.retain(
+    attempt => attempt != last and not copies.is_keepers_forward(address, attempt)
+  )
+  trail.attempts.push(last)
+  Recipient { first_stay: trail.first_stay, attempts: take trail.attempts }
+}
+
+spec fn is_row_of(trail: Trail, row: Recipient) -> Bool {
+  row.first_stay == trail.first_stay
+    and row.attempts.last() == trail.deciding
+    and every attempt in row.attempts { attempt == trail.deciding or trail.attempts.has(attempt) }
+}
+
+pub spec fn are_rows_of(
+  lines: [Line],
+  stays: [Stay],
+  all: Trails,
+  rows: Map<Address, Recipient>,
+) -> Bool {
+  (every address, row in rows { all.get(address) is some(trail) and is_row_of(trail, row) })
+    and every address, _ in all { rows.has(address) or may_lose_row(lines, stays, address) }
+}
+
+// ---- Who loses a row ----
 
 // What became of those who were sent on.
 pub type Handovers {
@@ -15,7 +75,7 @@ pub type Handovers {
 }
 
 // `last` is this person's last attempt.
-pub fn Handovers.loses_row(self, address: Address, last: Attempt) -> Bool {
+fn Handovers.loses_row(self, address: Address, last: Attempt) -> Bool {
   // No outcome is lost, since whoever loses their row was last seen being sent on.
   claim if result {
     last.result is :filtered | :forwarded and @taken_over.has((address, last.stay))
@@ -27,7 +87,7 @@ pub fn Handovers.loses_row(self, address: Address, last: Attempt) -> Bool {
     and not @keepers.has(address)
 }
 
-pub spec fn may_lose_row(lines: [Line], stays: [Stay], address: Address) -> Bool {
+spec fn may_lose_row(lines: [Line], stays: [Stay], address: Address) -> Bool {
   evidence.is_predecessor(lines, stays, address) and every stay in stays {
     not evidence.is_untried(lines, stay, address) and not evidence.kept_copy(lines, stay, address)
   }
@@ -50,8 +110,10 @@ pub fn Handovers.new(
   proved require copies.is_true(lines, stays) and succession.are_true(lines, stays, successions)
   claim result.is_true(lines, stays)
 
+  // This is usual, and much quicker.
+  if successions.all(one => one.predecessors.is_empty()) { return Handovers {} }
+
   taken = taken_over(lines, stays, steps, successions)
-  if taken.is_empty() { return Handovers {} }
   var untried = Set<Address>()
   for at, stay in stays {
     invariant every address: Address {
@@ -83,7 +145,6 @@ fn taken_over(
   claim every pair in result { is_taken_since_sent(lines, stays, steps, steps.size, pair) }
 
   var taken = Set<(Address, StayId)>()
-  if successions.all(one => one.predecessors.is_empty()) { return taken }  // This is usual.
   for at, step in steps {
     invariant every pair in taken { is_taken_since_sent(lines, stays, steps, at, pair) }
 
