@@ -1,8 +1,8 @@
 // Puts a message's lines in the order in which they take effect.
+import ../entry { Address }
 import ../evidence
 import ../logs { Line }
 import ../message { LineId, Message, Stay, StayId }
-import ../entry { Address }
 
 // One line of one stay. `onward` is the stay that the line sends its recipients to, or else `stay`.
 // It takes effect when the line `turn` is logged, which may be a later one.

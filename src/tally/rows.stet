@@ -8,24 +8,26 @@ import ./ordering { Step, are_steps, names_at }
 import ./succession { Succession }
 import ./trails { Trail, Trails }
 
-pub fn from_trails(
-  take all: Trails,
-  copies: Copies,
-  handovers: Handovers,
-) -> Map<Address, Recipient> {
-  claim every address, row in result { all.get(address) is some(trail) and is_row_of(trail, row) }
-  claim every address, trail in all {
-    result.has(address) or (trail.deciding is some(last) and handovers.loses_row(address, last))
+part proofs/rows
+
+// What became of those who were sent on.
+pub type Handovers {
+  taken_over: Set<(Address, StayId)> = Set(),  // Since they got to that stay, someone took over.
+  untried: Set<Address> = Set(),               // One of their copies was never tried.
+  keepers: Set<Address> = Set(),               // They kept a copy.
+}
+
+// `last` is this person's deciding attempt.
+fn Handovers.loses_row(self, address: Address, last: Attempt) -> Bool {
+  // No outcome is lost, since whoever loses their row was last seen being sent on.
+  claim if result {
+    last.result is :filtered | :forwarded and @taken_over.has((address, last.stay))
   }
 
-  var rows = Map<Address, Recipient>()
-  for (address, trail) in take all.into_list() {
-    if trail.deciding is some(last) and handovers.loses_row(address, last) { continue }
-    row = row_of(address, trail, copies)
-    rows.put(address, row)
-  }
-
-  rows
+  last.sends_on()
+    and @taken_over.has((address, last.stay))
+    and not @untried.has(address)
+    and not @keepers.has(address)
 }
 
 // A keeper's forward is about another copy than theirs. They may have inherited more attempts along
@@ -49,55 +51,27 @@ fn row_of(address: Address, take trail: Trail, copies: Copies) -> Recipient {
   Recipient { first_stay: trail.first_stay, attempts: take trail.attempts }
 }
 
-spec fn is_row_of(trail: Trail, row: Recipient) -> Bool {
-  row.first_stay == trail.first_stay
-    and row.attempts.last() == trail.deciding
-    and every attempt in row.attempts { attempt == trail.deciding or trail.attempts.has(attempt) }
-}
-
-pub spec fn are_rows_of(
-  lines: [Line],
-  stays: [Stay],
-  all: Trails,
-  rows: Map<Address, Recipient>,
-) -> Bool {
-  (every address, row in rows { all.get(address) is some(trail) and is_row_of(trail, row) })
-    and every address, _ in all { rows.has(address) or may_lose_row(lines, stays, address) }
-}
-
-// ---- Who loses a row ----
-
-// What became of those who were sent on.
-pub type Handovers {
-  taken_over: Set<(Address, StayId)> = Set(),  // Since they got to that stay, someone took over.
-  untried: Set<Address> = Set(),               // One of their copies was never tried.
-  keepers: Set<Address> = Set(),               // They kept a copy.
-}
-
-// `last` is this person's last attempt.
-fn Handovers.loses_row(self, address: Address, last: Attempt) -> Bool {
-  // No outcome is lost, since whoever loses their row was last seen being sent on.
-  claim if result {
-    last.result is :filtered | :forwarded and @taken_over.has((address, last.stay))
+pub fn from_trails(
+  take all: Trails,
+  copies: Copies,
+  handovers: Handovers,
+) -> Map<Address, Recipient> {
+  claim every address, row in result { all.get(address) is some(trail) and is_row_of(trail, row) }
+  claim every address, trail in all {
+    result.has(address) or (trail.deciding is some(last) and handovers.loses_row(address, last))
   }
 
-  last.sends_on()
-    and @taken_over.has((address, last.stay))
-    and not @untried.has(address)
-    and not @keepers.has(address)
+  var rows = Map<Address, Recipient>()
+  for (address, trail) in take all.into_list() {
+    if trail.deciding is some(last) and handovers.loses_row(address, last) { continue }
+    row = row_of(address, trail, copies)
+    rows.put(address, row)
+  }
+
+  rows
 }
 
-spec fn may_lose_row(lines: [Line], stays: [Stay], address: Address) -> Bool {
-  evidence.is_predecessor(lines, stays, address) and every stay in stays {
-    not evidence.is_untried(lines, stay, address) and not evidence.kept_copy(lines, stay, address)
-  }
-}
-
-pub spec fn Handovers.is_true(self, lines: [Line], stays: [Stay]) -> Bool {
-  every pair in @taken_over {
-    @untried.has(pair.0) or @keepers.has(pair.0) or may_lose_row(lines, stays, pair.0)
-  }
-}
+// ---- Finding the handovers ----
 
 pub fn Handovers.new(
   lines: [Line],
@@ -130,7 +104,7 @@ pub fn Handovers.new(
 // Returns those whom someone took over from, whether or not they lose their row.
 pub fn Handovers.predecessors(self) -> List<Address> { @taken_over.map(((address, _)) => address) }
 
-// Returns those whose place someone else took, each with the stay that it was taken in.
+// Returns those whose place someone else took since they were last sent to a stay, with that stay.
 fn taken_over(
   lines: [Line],
   stays: [Stay],
@@ -171,34 +145,6 @@ fn taken_over(
   }
 
   taken
-}
-
-// At one of the steps before `done`, someone else takes this address's place in this stay, and none
-// of the rest so far sends it there from another.
-spec fn is_taken_since_sent(
-  lines: [Line],
-  stays: [Stay],
-  steps: [Step],
-  done: Int,
-  pair: (Address, StayId),
-) -> Bool {
-  any at, step in steps {
-    at < done
-      and step.stay == pair.1
-      and stays.get(step.stay) is some(stay)
-      and evidence.takes_place(lines, stay, step.line, pair.0)
-      and not evidence.is_status_for(lines, step.line, pair.0)
-      and every other, later in steps {
-        other <= at or other >= done or not sends_to(lines, stays, later, pair)
-      }
-  }
-}
-
-spec fn sends_to(lines: [Line], stays: [Stay], step: Step, pair: (Address, StayId)) -> Bool {
-  step.onward == pair.1
-    and step.stay != pair.1
-    and evidence.is_status_for(lines, step.line, pair.0)
-    and names_at(lines, stays, step, pair.0)
 }
 
 // Returns those who were sent on to this number, and have no status under it, nor has anyone who
