@@ -11,8 +11,10 @@ part proofs/histories
 
 pub data Place { message: MessageId, stay: StayId }
 
-// Returns the messages in the order in which they first appear.
+// Returns the messages in the order in which they first appear. The rules are those in NOTES.md.
 pub fn assemble(lines: [Line]) -> List<Message> {
+  // ---- Lines and numbers: rules 7 and 4 ----
+
   // No line disappears. Each is in a history, under its own queue number.
   claim every id, line in lines {
     any found in result {
@@ -25,6 +27,16 @@ pub fn assemble(lines: [Line]) -> List<Message> {
     every stay in found.stays { evidence.is_one_use(lines, stay) }
   }
 
+  // ---- Links: rule 5 ----
+
+  // A message is linked to just the notices and new numbers that its own lines gave out.
+  claim every id in 0..result.size { evidence.has_logged_links(lines, result, id) }
+
+  // A notice comes after the message that it's about.
+  claim every id, found in result { is_after_its_original(found, id) }
+
+  // ---- Attempts, which the outcomes rest on ----
+
   // Its sender, its recipients and their attempts are what its own lines say.
   claim every found in result { evidence.has_logged_origin(lines, found) }
   claim every found in result { evidence.misses_no_addressee(lines, found) }
@@ -32,37 +44,21 @@ pub fn assemble(lines: [Line]) -> List<Message> {
   claim every found in result { evidence.misses_no_last_attempt(lines, found) }
   claim every found in result { evidence.has_true_last_attempts(lines, found) }
 
-  // A recipient only loses their row to someone who is logged under the number that they were sent
-  // on to.
-  claim every found in result { evidence.loses_rows_only_to_the_logged(lines, found) }
+  // ---- Rows: rule 6 ----
 
-  // They keep it while any number that they were sent on to has no status for them, or for someone
-  // who takes their place.
+  // A recipient keeps their row while any number that they were sent on to has no status for them,
+  // or for someone who takes their place.
   claim every found in result { evidence.shows_untried_copies(lines, found) }
 
   // Someone who kept a copy of a forwarded message never loses their row, and nobody else inherits
   // that copy's delivery or bounce.
   claim every found in result { evidence.shows_kept_copies(lines, found) }
 
-  // With no Postfix lines, nobody is told that a message was delivered unless the logs say who it
-  // was for, and the last of its lines to name each of them says `delivered`.
-  claim every found in result {
-    if found.outcome() is :delivered and not evidence.has_postfix_line(lines, found) {
-      evidence.reached_everyone(lines, found)
-    }
-  }
+  // A recipient only loses their row to someone who is logged under the number that they were sent
+  // on to. This only restates part of `misses_no_last_attempt`, in the rule's words.
+  claim every found in result { evidence.loses_rows_only_to_the_logged(lines, found) }
 
-  // With none, it has failed exactly when the last of its lines to try someone says `failed` or
-  // `blocked`.
-  claim every found in result {
-    evidence.has_postfix_line(lines, found)
-      or (found.outcome() is :failed) == evidence.failed_for_someone(lines, found)
-  }
-
-  // In either layout, nobody is told that a message failed unless one of its lines says so.
-  claim every found in result {
-    if found.outcome() is :failed { evidence.has_failure_line(lines, found) }
-  }
+  // ---- Counts and delivery: rules 1 and 3 ----
 
   // The total leaves out nobody whom the logs count.
   claim every found in result { evidence.names_all_but(lines, found, found.unnamed_count()) }
@@ -82,11 +78,27 @@ pub fn assemble(lines: [Line]) -> List<Message> {
     }
   }
 
-  // A message is linked to just the notices and new numbers that its own lines gave out.
-  claim every id in 0..result.size { evidence.has_logged_links(lines, result, id) }
+  // With no Postfix lines, nobody is told that a message was delivered unless the logs say who it
+  // was for, and the last of its lines to name each of them says `delivered`.
+  claim every found in result {
+    if found.outcome() is :delivered and not evidence.has_postfix_line(lines, found) {
+      evidence.reached_everyone(lines, found)
+    }
+  }
 
-  // A notice comes after the message that it's about.
-  claim every id, found in result { is_after_its_original(found, id) }
+  // ---- Failure: rules 2 and 3 ----
+
+  // In either layout, nobody is told that a message failed unless one of its lines says so.
+  claim every found in result {
+    if found.outcome() is :failed { evidence.has_failure_line(lines, found) }
+  }
+
+  // With no Postfix lines, it has failed exactly when the last of its lines to try someone says
+  // `failed` or `blocked`.
+  claim every found in result {
+    evidence.has_postfix_line(lines, found)
+      or (found.outcome() is :failed) == evidence.failed_for_someone(lines, found)
+  }
 
   var messages = gather(uses.find(lines), lines)
   spec outlines = messages

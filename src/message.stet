@@ -126,7 +126,7 @@ fn unfinished_fate(stay: Stay) -> Fate {
 }
 
 pub fn Message.outcome(self) -> Outcome {
-  // It's delivered exactly when the logs list its recipients, and each one's last attempt
+  // Rule 1: it's delivered exactly when the logs list its recipients, and each one's last attempt
   // succeeded. Postfix has no list, so it has to be done with all that it counted.
   claim (result is :delivered)
     == (@origin is not :not_logged
@@ -134,9 +134,12 @@ pub fn Message.outcome(self) -> Outcome {
       and is_accounted_for(self)
       and every _, recipient in @recipients { ended_in_success(recipient.attempts) })
 
-  // It has failed exactly when that's certain for some recipient. Anything else is unknown.
+  // Rules 2 and 3: it has failed exactly when that's certain for some recipient. Anything else is
+  // unknown.
   claim (result is :failed)
     == any _, recipient in @recipients { ended_in_failure(recipient.attempts) }
+
+  // ---- These two only restate the two above, more weakly, as the harm that they rule out ----
 
   // Nobody is told that it arrived while there's a recipient to whom it was never handed over.
   claim if result is :delivered {
@@ -145,7 +148,7 @@ pub fn Message.outcome(self) -> Outcome {
     }
   }
 
-  // Nobody is told that it's lost when nothing has been refused.
+  // Nobody is told that it's lost when no attempt has failed.
   claim if result is :failed {
     any _, recipient in @recipients {
       recipient.attempts.any(attempt => attempt.result is :failed | :blocked)
