@@ -1,5 +1,6 @@
 // Turns log files into one sequence of lines, and keeps the rest beside it.
 import ./entry { Entry, Event, Problem, QueueNumber }
+import ./own_layout
 import ./postfix
 import ./syslog
 
@@ -60,7 +61,7 @@ fn read_lines(name: Str, texts: [Str], now: Moment) -> Logs {
 
 // Returns none for a line that isn't about a message.
 fn parse_line(text: Str, now: Moment) -> Entry? {
-  if postfix.has_form(text) { postfix.parse(text, now) } else { entry.parse(text) }
+  if postfix.has_form(text) { postfix.parse(text, now) } else { own_layout.parse(text) }
 }
 
 // Unless a line begins with a month's name, the computer's clock doesn't change how it's read.

@@ -1,8 +1,7 @@
 // Reads one line of a log that Postfix writes to: TIME HOST PROGRAM: TEXT
-import ./entry {
-  Address, Answer, Status, Entry, Event, Problem, QueueNumber, Rejection, Stamp, first_word,
-}
+import ./entry { Address, Answer, Entry, Event, Problem, QueueNumber, Rejection, Stamp, Status }
 import ./syslog
+import ./words { first_word }
 
 // Postfix writes this in place of a number before it has accepted a message.
 const no_number = "NOQUEUE"

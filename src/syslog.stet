@@ -1,7 +1,8 @@
 // The time that syslog begins a line with. It's RFC 3339, or else traditional, with no year and no
 // zone: Jan  4 09:14:02
 import time
-import ./entry { Problem, Stamp, first_word }
+import ./entry { Problem, Stamp }
+import ./words { first_word }
 
 const months: [Str; 12] = [
   "Jan", "Feb", "Mar", "Apr", "May", "Jun", "Jul", "Aug", "Sep", "Oct", "Nov", "Dec",
@@ -34,7 +35,7 @@ pub fn WrittenTime.stamp(self, now: Moment) -> Stamp {
   claim if succeeds and self is :traditional(_, _, _) { result.shown == result.moment }
 
   match self {
-    :rfc_3339(word) => entry.parse_time(word)
+    :rfc_3339(word) => parse_rfc_3339(word)
     :traditional(month, digits, clock) => {
       day = digits.parse_digits(10) else fail Problem.bad_time
       if digits.size > 2 { fail Problem.bad_time }
@@ -44,13 +45,20 @@ pub fn WrittenTime.stamp(self, now: Moment) -> Stamp {
   }
 }
 
+// This is the only kind of time that the program's own layout has.
+pub fn parse_rfc_3339(word: Str) -> Stamp {
+  (timestamp, offset) = time.Timestamp.parse_zoned(word) catch _ { fail Problem.bad_time }
+  moment = timestamp.moment()
+  Stamp { moment, shown: moment + 1m * offset }
+}
+
 // Returns when this time last came round. It may be next year already, on a server east of UTC.
 fn last_occurrence(month: time.Month, day: Int, clock: Str, now: Moment) -> Moment {
   this_year = time.date(now).year
   for years_ahead in [1, 0, -1] {
     date = time.Date.of(this_year + years_ahead, month, day) else continue
     if date.start_of_day() > now + max_lead { continue }  // This saves reading the time of day.
-    moment = entry.parse_time("{date}T{clock}Z").moment
+    moment = parse_rfc_3339("{date}T{clock}Z").moment
     if moment <= now + max_lead { return moment }
   }
 

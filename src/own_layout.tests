@@ -1,3 +1,5 @@
+import time
+
 const noon = "2027-01-05T12:00:00Z"
 
 fn event_in(rest: Str) -> Event { parse("{noon} A1 {rest}").event }
