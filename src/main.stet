@@ -10,6 +10,7 @@ import extra/term_ui as ui
 import ./app { App }
 import ./compression
 import ./logs { Logs }
+import ./merging
 import ./originals { File, Originals }
 import ./view
 
@@ -58,7 +59,7 @@ fn load(files: [cli.File]) -> Logs {
 
   // Each of those lines is in the result.
   claim if succeeds {
-    every logs.read_file(_, _, _) returned one { logs.has_all_of(result, one) }
+    every logs.read_file(_, _, _) returned one { merging.has_all_of(result, one) }
   }
 
   var found = Originals()
@@ -86,7 +87,7 @@ fn load(files: [cli.File]) -> Logs {
     loaded.push(logs.read_file(file.name, file.contents, now))
   }
 
-  logs.merge(loaded)
+  merging.merge(loaded)
 }
 
 // Takes over the terminal, runs the view until it ends, and then puts the terminal back.

@@ -235,7 +235,7 @@ test "of any files, just those that no other makes needless are loaded, each of 
   }
 
   Env.arguments = names
-  expect load(cli.read<Options>("mailtrail").files) == logs.merge(wanted)
+  expect load(cli.read<Options>("mailtrail").files) == merging.merge(wanted)
 }
 
 test "the screen has every log's messages and bad lines, and the logs are left as they were" {

@@ -1,5 +1,7 @@
-// Logs for the tests of several modules.
+// Logs for the tests of several modules, and ways to read back their lines.
+import ./entry { Entry, Problem }
 import ./logs { Logs }
+import ./merging
 
 // The computer's clock, at noon UTC on 2 October 2027.
 pub const today = Moment.from_seconds(1_822_478_400)
@@ -25,7 +27,9 @@ pub fn postfix_log(short: Str) -> Logs {
 
 // Makes 0.log, 1.log and so on from these texts, and merges them.
 pub fn merged(texts: [Str], now: Moment = today) -> Logs {
-  logs.merge(List.filled_by(texts.size, index => logs.read_file("{index}.log", texts[index], now)))
+  merging.merge(
+    List.filled_by(texts.size, index => logs.read_file("{index}.log", texts[index], now))
+  )
 }
 
 const example_bytes: [u8] = embed "../examples/mail.log"
@@ -44,3 +48,14 @@ pub const discarded_and_expired = """
   23:00:00 qmgr A1: from=<ann@home.example>, status=expired, returned to sender
   23:00:00 qmgr A1: removed
   """
+
+pub fn locations(logs: Logs) -> List<Text> { logs.lines.map(line => line.source.location()) }
+
+// What each line turned out to be, without its text.
+pub fn readings(logs: Logs) -> (List<Entry>, List<Int>, List<(Int, Problem)>) {
+  (
+    logs.lines.map(line => line.entry),
+    logs.others.map(source => source.number),
+    logs.unreadable.map(line => (line.source.number, line.problem)),
+  )
+}

@@ -1,3 +1,4 @@
+import ./merging
 import ./model { Step }
 import ./postfix_model
 import ./samples { example, log_of, postfix_example, postfix_log, today }
@@ -35,7 +36,7 @@ test "each unreadable line has its own row, with its file, its number and its re
       """,
     today,
   )
-  log = logs.merge([first, second])
+  log = merging.merge([first, second])
   expect rows_after(log, []).has("8 lines couldn't be read, so a history may be incomplete.")
   expect rows_after(log, ["u"])[1..17] == [
     "a.log:1: it doesn't begin with a time such as 2027-01-05T09:14:02Z",

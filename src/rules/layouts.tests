@@ -1,7 +1,7 @@
 // Logs that mix the two layouts, or have lines that depart from them.
 import ../assembled { outcomes }
 import ../histories
-import ../logs
+import ../merging
 import ../samples { discarded_and_expired, example, january_8, log_of, merged, postfix_log }
 import ../screens { down, listed, opened, overlap_words }
 
@@ -14,7 +14,7 @@ test "a delivery counts when its line repeats a field that the layout doesn't ha
 
 test "beside a log in the program's own layout, Postfix's adds its messages and changes none" {
   (own, added) = (example(), postfix_log(discarded_and_expired))
-  both = logs.merge([own, added])
+  both = merging.merge([own, added])
 
   // By their true times, the two that it adds are the third and the fifth from the top.
   (had, new) = (listed(own), listed(added))
