@@ -43,45 +43,6 @@ fn after_program(text: Str) -> (Str, Str)? {
   (word, try (try after_word).strip_prefix(" "))
 }
 
-// Returns whether a second line begins inside this `to=` line. A stranger may have chosen the words
-// in a quoted address or in another server's reply, so those don't count.
-fn runs_together(text: Str) -> Bool {
-  if not text.contains("postfix") { return false }  // This is usual, and much quicker.
-  plain = without_quoted_mailboxes(text)
-  (head, status) = plain.cut_text(", status=")
-  (word, reply) = (status else "").cut_text(" (")
-  if has_line_start(head) or has_line_start(word) { return true }
-  relay = field(head.cut_last('>').1 else head, ", relay=") else ""
-  (relay == "local" or is_loopback(relay)) and has_line_start(reply else "")
-}
-
-// Looks for PROGRAM: NUMBER: at each word.
-fn has_line_start(text: Str) -> Bool {
-  var rest = text
-  while not rest.is_empty() {
-    if after_program(rest) is some((word, _))
-        and (word == no_number or number_in(word) is not none) {
-      return true
-    }
-
-    rest = first_word(rest).1
-  }
-
-  false
-}
-
-// Quotes that don't end where a mailbox does are left in, since they may span two lines.
-fn without_quoted_mailboxes(text: Str) -> Text {
-  var plain = "", rest = text
-  while rest.cut('<') is (before, some(inside)) {
-    plain.add("{before}<")
-    end = end_of_quotes(inside) else 0
-    rest = if inside.get(end) is some('@' | '>') { inside[end..] } else { inside }
-  }
-
-  plain + rest
-}
-
 // Words such as `warning` stand in the same place as a number.
 fn number_in(word: Str) -> QueueNumber? {
   is_ordinary_word =
@@ -115,6 +76,38 @@ fn count_or_expiry_in(text: Str) -> Event? {
   :counted(sender, try Size.of(try digits.parse_digits(10)))
 }
 
+// reject: STAGE from CLIENT: REPLY; from=<…> to=<…> proto=… helo=<…>
+// postscreen puts commas between those fields too.
+fn rejection_in(text: Str) -> Rejection? {
+  body = try text.trim_prefix("milter-").strip_prefix("reject: ")
+
+  // The reply may quote another server, so only the last such fields are Postfix's own.
+  (head, some(_)) = body.cut_last_text("; from=<") else return none
+  (sender, after_sender) = try address_after("from=", body[head.size + "; ".size..])
+  to = address_after(" to=", after_sender.trim_prefix(","))
+
+  // A check on the content quotes the header or the line instead, and has its reply at the end.
+  is_about_content = first_word(body).0 is "header" | "body" | "mime-error"
+  reply = (if is_about_content { to?.1 else after_sender } else { head }).cut_text(": ").1 else ""
+  Rejection { sender, recipient: to?.0, is_final: reply.starts_with("5"), reply }
+}
+
+// ---- Statuses ----
+
+// HEAD, status=WORD (REST
+// The parts that a line doesn't get as far as are empty.
+data StatusParts { head: Str, word: Str, rest: Str }
+
+// The reply is set apart first, so that none of its words can be taken for a field.
+fn split_status(text: Str) -> StatusParts {
+  (head, tail) = text.cut_text(", status=")
+  (word, rest) = (tail else "").cut_text(" (")
+  StatusParts { head, word, rest: rest else "" }
+}
+
+// `fields` are those that follow a status's addresses, since an address may hold `, relay=`.
+fn relay_in(fields: Str) -> Str { field(fields, ", relay=") else "" }
+
 // to=<…>, orig_to=<…>, relay=…, …, status=WORD (REPLY)
 fn status_in(text: Str) -> Status? {
   // Whom it's for and where it went come from before the status, and so from before the reply.
@@ -137,15 +130,12 @@ fn status_in(text: Str) -> Status? {
     }
   }
 
-  // The reply is set apart first, so that none of its words can be taken for a field.
-  (head, some(tail)) = text.cut_text(", status=") else return none
-  (word, some(in_parentheses)) = tail.cut_text(" (") else return none
-  reply = try in_parentheses.strip_suffix(")")
-  (to, after_to) = try address_after("to=", head)
+  parts = split_status(text)
+  reply = try parts.rest.strip_suffix(")")
+  (to, after_to) = try address_after("to=", parts.head)
   orig_to = address_after(", orig_to=", after_to)
-  fields = orig_to?.1 else after_to
-  relay = field(fields, ", relay=") else ""
-  answer = try answer_for(word, relay, reply)
+  relay = relay_in(orig_to?.1 else after_to)
+  answer = try answer_for(parts.word, relay, reply)
   Status {
     recipients: [to],
     answer,
@@ -198,21 +188,50 @@ fn is_loopback(relay: Str) -> Bool {
   address.starts_with("127.0.0.1]") or address.starts_with("::1]")
 }
 
-// reject: STAGE from CLIENT: REPLY; from=<…> to=<…> proto=… helo=<…>
-// postscreen puts commas between those fields too.
-fn rejection_in(text: Str) -> Rejection? {
-  body = try text.trim_prefix("milter-").strip_prefix("reject: ")
+// ---- Lines that run together ----
 
-  // The reply may quote another server, so only the last such fields are Postfix's own.
-  (head, some(_)) = body.cut_last_text("; from=<") else return none
-  (sender, after_sender) = try address_after("from=", body[head.size + "; ".size..])
-  to = address_after(" to=", after_sender.trim_prefix(","))
+// Returns whether a second line begins inside this `to=` line. A stranger may have chosen the words
+// in a quoted address or in another server's reply, so those don't count.
+fn runs_together(text: Str) -> Bool {
+  if not text.contains("postfix") { return false }  // This is usual, and much quicker.
+  plain = without_quoted_mailboxes(text)
+  parts = split_status(plain)
+  if has_line_start(parts.head) or has_line_start(parts.word) { return true }
 
-  // A check on the content quotes the header or the line instead, and has its reply at the end.
-  is_about_content = first_word(body).0 is "header" | "body" | "mime-error"
-  reply = (if is_about_content { to?.1 else after_sender } else { head }).cut_text(": ").1 else ""
-  Rejection { sender, recipient: to?.0, is_final: reply.starts_with("5"), reply }
+  // `status_in` finds the relay by reading the addresses before it. A damaged line's addresses may
+  // not be readable, so this only skips to the last `>`.
+  relay = relay_in(parts.head.cut_last('>').1 else parts.head)
+  (relay == "local" or is_loopback(relay)) and has_line_start(parts.rest)
 }
+
+// Looks for PROGRAM: NUMBER: at each word.
+fn has_line_start(text: Str) -> Bool {
+  var rest = text
+  while not rest.is_empty() {
+    if after_program(rest) is some((word, _))
+        and (word == no_number or number_in(word) is not none) {
+      return true
+    }
+
+    rest = first_word(rest).1
+  }
+
+  false
+}
+
+// Quotes that don't end where a mailbox does are left in, since they may span two lines.
+fn without_quoted_mailboxes(text: Str) -> Text {
+  var plain = "", rest = text
+  while rest.cut('<') is (before, some(inside)) {
+    plain.add("{before}<")
+    end = end_of_quotes(inside) else 0
+    rest = if inside.get(end) is some('@' | '>') { inside[end..] } else { inside }
+  }
+
+  plain + rest
+}
+
+// ---- Fields and addresses ----
 
 // Returns what's between this label and the next comma.
 fn field(fields: Str, label: Str) -> Str? { (try fields.cut_text(label).1).cut(',').0 }
