@@ -124,7 +124,17 @@ fn add_for_all(edit trails: Trails, copies: Copies, addresses: [Address], attemp
     addresses.has(other) or trails.get(other) == (old trails).get(other)
   }
 
-  for address in addresses { add(edit trails, copies, address, attempt) }
+  for at, address in addresses {
+    invariant every other: Address {
+      if addresses[..at].has(other) {
+        is_added(old trails, trails, other, attempt, copies.is_keepers_forward(other, attempt))
+      } else {
+        trails.get(other) == (old trails).get(other)
+      }
+    }
+
+    add(edit trails, copies, address, attempt)
+  }
 }
 
 // Gives those who take a predecessor's place in this stay the attempts that they inherit.
