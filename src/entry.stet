@@ -14,7 +14,9 @@ pub type Address = distinct Text
 // A server may treat Ann@ and ann@ as two mailboxes, so the part before the @ keeps its case.
 pub fn address(written: Str) -> Address {
   (mailbox, some(domain)) = written.cut_last('@') else return Address(written)
-  Address("{mailbox}@{unicode.lower_simple(domain)}")
+  lowered = unicode.lower_simple(domain)
+  if lowered == domain { return Address(written) }  // This is usual, and quicker.
+  Address("{mailbox}@{lowered}")
 }
 
 // Lines are compared by `moment`. `shown` is the time on the server's own clock, as if that were
