@@ -15,49 +15,59 @@
 12. Looking at my logs never changes them.
 
 ## Other rules
-- Two layouts are read, the program's own and Postfix's, and README.md gives both. A server that writes another needs its logs converted first.
-- One failed recipient makes the message failed, even while another waits. The waiting one is shown as unknown.
-- In the program's own layout, a message whose arrival isn't logged is never delivered, even if each attempt succeeded. It's unknown, or failed if a recipient failed.
-- Only a rejected message's number expires, as README.md says. Any other is held until a line frees it or takes it over, so a missing log in the middle can join two messages.
-- A last line with no newline is read as it stands.
-- Files are merged by time, but a file's own lines are never reordered, even if its clock was set back. At a tie, the file that began earlier goes first.
-- A line that's dated after its file's last line is merged as if it had the next line's time, unless the file also ends earlier than it begins.
-- Files that overlap are merged like any others, since a filter may keep a log of its own. Overlap goes by the own times of lines that are in histories, to the microsecond, allowing for zones. Files that only meet at one time don't overlap, and a single file never does.
-- A file whose bytes are the same as another's, or the beginning of them, is skipped, and causes no warning. Of identical files, the one that's named first is kept. Files that only share some lines are both read, and equal lines within one file all count.
+These add to the rules in README.md, which explains their words.
+
+### Files
+- The logs are read once, at the start.
 - A file that's missing, unreadable or compressed stops the program with exit code 1. gzip, xz, bzip2 and zstd are known by their contents, and the message names the tool that unpacks each. A wrong command line exits with 2, and Ctrl-C with 130.
-- The logs are read once, at the start. The list has the message that appeared last at the top.
-- Times are shown as the server wrote them, without converting time zones.
-- Below 60 columns, an attempt's text is on the rows under its time and queue number.
-- A `received`, `client=`, `uid=`, `filtered` or `bounce` line takes over its new number even if the last holder has no `removed` line. Whoever was still waiting under it stays unknown. But if the filter gives a message a number that it still holds, its lines under that number carry on, and a notice's can too, as below.
-- A bounce notice is a message of its own, with its own outcome. It doesn't change the original's.
-- A `bounce` line whose new number is still held by a notice about the same message belongs to that notice, even if the filter gave it that number. It's listed under the number, and adds any new recipients, who wait under it. Earlier attempts stay as they are. If the number has left, or anything else holds it, the line begins a new notice.
-- An attempt for an address that wasn't on the `received` line adds that recipient.
-- Two recipients are the same if they differ only in the case of the domain. The address filter ignores case altogether.
-- The outcome filter goes by the whole message, even when an address is given too.
+- Of identical files, the one that's named first is kept, and a skipped copy causes no warning. Equal lines within one file all count.
+- At a tie in merging, the file that began earlier goes first.
+- A line that's dated after its file's last line is merged as if it had the next line's time, unless the file also ends earlier than it begins.
+- Overlap goes by the lines' own times, to the microsecond, allowing for zones.
+
+### Lines
 - A line with nothing but spaces is blank, even if they're Unicode or zero-width ones. It still counts in the line numbers.
 - Bytes that aren't UTF-8 are replaced, and the line is still read.
 - A line that can't be read is in no history, so outcomes are as if it had never been logged. A warning is shown below the list and every history.
-
-## Other rules for Postfix
 - The two layouts can be mixed, and share their queue numbers. A message with any Postfix line but `removed` needs an `nrcpt` like any other of Postfix's.
+- `x` lists the other lines file by file.
+- A `NOQUEUE` line that rejects no recipient is among the other lines. Under a number, a rejection with no `to` only gives the sender.
+- A status that's cut off, and so doesn't end with `)`, is no attempt, and is only listed. A line that names its own number as NEW is unreadable.
+- If the filter's reply names several new numbers, the last counts.
+- In lines that run together, `NOQUEUE` counts as the second one's number. A quoted address begins `<"`, and has `@` or `>` after its closing quote.
+
+### Times
+- Times are shown as the server wrote them, without converting time zones.
 - The computer's clock is read once, when the program starts, and its year is the one in UTC.
 - A traditional time of day is read as RFC 3339's is, so `23:59:60` only exists on June 30 and December 31. Only spaces may come between the month and the day.
-- `x` lists the other lines file by file, and is only offered if there are any.
-- A `NOQUEUE` line that rejects no recipient is among the other lines. Under a number, a rejection with no `to` only gives the sender.
-- A line that's cut off before its reply's closing parenthesis is no attempt, and is only listed. A line that names its own number as NEW is unreadable.
-- The sender and the `message-id` are the first that are logged under the message's earliest number to have one. A notice is shown as a notice, whatever they are.
-- The total is `?` unless the message's first number has an `nrcpt`. If a number has several, the largest counts.
-- A rejection isn't a status. So it doesn't count toward `nrcpt`, and someone who was told to try again doesn't expire. Nobody expires twice without being deferred again.
-- A Postfix message whose named recipients were all reached, but that may have others, says so below its heading.
+
+### Queue numbers and notices
+- A `received`, `client=`, `uid=`, `filtered` or `bounce` line takes over its new number even if the last holder has no `removed` line. Whoever was still waiting under it stays unknown. But if the filter gives a message a number that it still holds, its lines under that number carry on, and a notice's can too, as below.
+- A bounce notice is a message of its own, with its own outcome. It doesn't change the original's.
+- A `bounce` line whose new number is still held by a notice about the same message belongs to that notice, even if the filter gave it that number. It's listed under the number, and adds any new recipients, who wait under it. Earlier attempts stay as they are. If the number has left, or anything else holds it, the line begins a new notice.
 - Which of two uses began later goes by the order of the lines. The 60 seconds go by their times, and a use that's dated after the line that names it is within them.
 - A use is either part of the message that names it, or its notice. A line that names it as the other kind begins a new use.
+- A line that names a use as NEW is one of its lines. So a use that anyone was sent on to never lapses, even if it has a rejection.
+
+### Recipients and outcomes
+- An attempt for an address that wasn't on the `received` line adds that recipient.
+- Two recipients are the same if they differ only in the case of the domain.
+- In the program's own layout, only its `received` line, or a notice's `bounce` lines, account for a message's recipients. Without one, it's never delivered.
+- The sender and the `message-id` are the first that are logged under the message's earliest number to have one. A notice is shown as a notice, whatever they are.
+- The total is `?` unless the message's first number has an `nrcpt`. If a number has several, the largest counts.
+- Someone who was only told to try again doesn't expire. Nobody expires twice without being deferred again.
 - A message's attempts are in the order of their lines, except that those under NEW wait for the last Postfix line that sends anyone there from an earlier number. Those that waited follow it, one number at a time.
-- An alias keeps its row if it's tried again after it was sent on, as when it's one of its own members. Once someone else takes its place, the lines that sent it there don't count toward the new number's `nrcpt`, though its own statuses do. Taking its own place doesn't replace it.
-- A member who is already a recipient keeps one row, with their own attempts before the ones that they inherit.
+
+### Forwarding
+- Someone whose place is taken keeps their row if they're tried again after they were sent on, as an alias is when it's one of its own members. Their own statuses still count toward `nrcpt`. Nobody loses their row by taking their own place.
+- Someone who is already a recipient, and takes another's place, keeps one row, with their own attempts before the ones that they inherit.
 - A line only takes someone's row away if it comes after the last line that sent them to its number, in the order of attempts that's given above. So someone who is sent back to a number that the message still holds keeps their row until a later line takes it, whether an earlier line has them as its `orig_to` or repeats theirs. Toward `nrcpt`, the earlier line still replaces them.
 - A `forwarded as` line is another copy's unless it's on the way, from number to number, to the one under which the place is taken. A pass through the spam filter isn't a forward, so it's inherited even if it gave another number.
 - Someone who keeps their row for a copy that was never tried has all the lines that sent them on. Whether it says that they left the queue goes by the last of those.
 - Someone who kept a copy has the outcome of their own last attempt under any number, which goes after any that they inherit with the forwarding line. So if a later number sends them on and keeps nothing, they're unknown, even once their place is taken.
-- If the filter's reply names several new numbers, the last counts.
-- In lines that run together, `NOQUEUE` counts as the second one's number. A quoted address begins `<"`, and has `@` or `>` after its closing quote.
-- A line that names a use as NEW is one of its lines. So a use that anyone was sent on to never expires, even if it has a rejection.
+
+### The screen
+- The outcome filter goes by the whole message, even when an address is given too.
+- A Postfix message whose named recipients were all reached, but that may have others, says so below its heading.
+- Below 60 columns, an attempt's text is on the rows under its time and queue number.
+- The address filter ignores case, spaces at either end and how an accent is encoded. Changing the outcome keeps the address that was typed.
