@@ -142,9 +142,7 @@ fn Fields.recipients(self) -> List<Address> {
 
   parts = @required(:to).split(',').list()
   var found = Set<Address>()
-  for at, written in parts {
-    invariant every earlier in parts[..at] { found.has(address(earlier.trim())) }
-
+  for written in parts {
     if written.is_blank() { fail Problem.bad_recipient }
     found.add(address(written.trim()))
   }

@@ -79,9 +79,11 @@ pub fn find(lines: [Line]) -> List<Use> {
   for id, line in lines {
     // The uses are true to the lines so far.
     invariant lists_each_line(lines, uses.all, id)
+
+    // Each is one use of its number, and the numbers are held as those lines leave them.
     invariant has_true_stays(lines, uses, id)
 
-    // So a use's standing can stand in for its lines, to say whether its number has lapsed.
+    // A use's standing can stand in for its lines, to say whether its number has lapsed.
     invariant every use in uses.all { has_true_standing(lines, use) }
 
     spec before = uses

@@ -34,6 +34,7 @@ pub fn replay(
 
   var trails = Trails()
   for at, step in steps {
+    // The trails are true to the steps so far.
     invariant has_taken(lines, stays, steps, at, trails)
 
     spec before = trails
